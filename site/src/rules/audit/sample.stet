@@ -1,0 +1,82 @@
+// The sample: the pages that are audited, the components on them and the journeys through them.
+// Each `save_` method replaces what has the given id, or adds something new if there's none.
+part of audit
+
+// Every component on a page, at any depth.
+pub fn Audit.components_on(self, id: PageId) -> List<ComponentId> {
+  page = @pages.get(id) else return []
+  all_within(@components, page.parts)
+}
+
+pub fn Audit.pages_with(self, component: ComponentId) -> List<PageId> {
+  @pages.keys().filter(page => @components_on(page).has(component))
+}
+
+pub fn Audit.can_hold(self, holder: ComponentId, part: ComponentId) -> Bool {
+  not all_within(@components, [part]).has(holder)
+}
+
+pub fn Audit.save_component(edit self, id: ComponentId?, component: Component) -> ComponentId {
+  if not component.parts.all(part => @components.has(part)) { fail Refusal.gone }
+  if id is some(holder) {
+    if not @components.has(holder) { fail Refusal.gone }
+    if not component.parts.all(part => @can_hold(holder, part)) { fail Refusal.holds_itself }
+  }
+
+  if @components.any((other, saved) => other != id and is_same_name(saved.name, component.name)) {
+    fail Refusal.name_taken
+  }
+
+  saved_as = id else ComponentId(take_id(edit @next_id))
+  @components[saved_as] = component
+  saved_as
+}
+
+// What was inside the component stays in the audit, but is no longer on its pages by way of it.
+pub fn Audit.remove_component(edit self, id: ComponentId) {
+  for _, edit holder in @components { take_out(edit holder.parts, id) }
+  for _, edit page in @pages { take_out(edit page.parts, id) }
+  @components.retain((other, _) => other != id)
+}
+
+fn take_out(edit parts: List<ComponentId>, id: ComponentId) {
+  claim every part in parts { part != id and (old parts).has(part) }
+
+  parts.retain(part => part != id)
+}
+
+pub fn Audit.save_page(edit self, id: PageId?, page: Page) -> PageId {
+  if id is some(given) and not @pages.has(given) { fail Refusal.gone }
+  if not page.parts.all(part => @components.has(part)) { fail Refusal.gone }
+  if @pages.any((other, saved) => other != id and is_same_name(saved.name, page.name)) {
+    fail Refusal.name_taken
+  }
+
+  saved_as = id else PageId(take_id(edit @next_id))
+  @pages[saved_as] = page
+  saved_as
+}
+
+// A journey that quietly lost a step could begin to pass, so a page that's a step has to stay.
+pub fn Audit.remove_page(edit self, id: PageId) {
+  if @journeys.any((_, journey) => journey.visits(id)) { fail Refusal.in_journey }
+  @pages.retain((other, _) => other != id)
+}
+
+pub fn Journey.visits(self, page: PageId) -> Bool { @steps.any(step => step.page == page) }
+
+pub fn Audit.save_journey(edit self, id: JourneyId?, journey: Journey) -> JourneyId {
+  if id is some(given) and not @journeys.has(given) { fail Refusal.gone }
+  if not journey.steps.all(step => @pages.has(step.page)) { fail Refusal.gone }
+  if @journeys.any((other, saved) => other != id and is_same_name(saved.name, journey.name)) {
+    fail Refusal.name_taken
+  }
+
+  saved_as = id else JourneyId(take_id(edit @next_id))
+  @journeys[saved_as] = journey
+  saved_as
+}
+
+pub fn Audit.remove_journey(edit self, id: JourneyId) {
+  @journeys.retain((other, _) => other != id)
+}

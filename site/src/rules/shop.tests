@@ -1,0 +1,27 @@
+// A small audit for the rules' tests to start from.
+import ./audit { Audit, Journey, JourneyId, Page, PageId, Step }
+import ./nesting { Component, ComponentId }
+
+// The picker is inside the form, which is on Home and Checkout. About has no components, and the
+// journey goes from About to Checkout.
+pub data Shop {
+  audit: Audit,
+  picker: ComponentId,
+  form: ComponentId,
+  home: PageId,
+  checkout: PageId,
+  about: PageId,
+  buying: JourneyId,
+}
+
+pub fn new_shop() -> Shop {
+  var audit = Audit()
+  picker = audit.save_component(none, Component { name: "Picker" })
+  form = audit.save_component(none, Component { name: "Form", parts: [picker] })
+  home = audit.save_page(none, Page { name: "Home", parts: [form] })
+  checkout = audit.save_page(none, Page { name: "Checkout", parts: [form] })
+  about = audit.save_page(none, Page { name: "About" })
+  steps: List<Step> = [Step { page: about }, Step { page: checkout }]
+  buying = audit.save_journey(none, Journey { name: "Buying", steps })
+  Shop { audit, picker, form, home, checkout, about, buying }
+}

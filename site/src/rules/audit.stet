@@ -1,14 +1,20 @@
 // All that the auditor has recorded. Other modules can read it, and can change it only through the
 // methods in this module's parts, which leave it as it was when they refuse.
 import json { Json }
+import extra/text_order
+import ./finding { Fault, Finding, FindingId, Source }
 import ./name { Name, is_same_name }
 import ./nesting { Component, ComponentId, Components, all_within }
 import ./refusal { Refusal }
+import ./verdict { Verdict }
 
-part audit/sample
+part audit/checklist, audit/sample, audit/testing
 
+pub type CheckId = distinct Int
 pub type PageId = distinct Int
 pub type JourneyId = distinct Int
+
+pub data Check is Json { code: Name, title: Name }
 
 // `parts` has only the components that the page holds directly.
 pub data Page is Json { name: Name, address: Text = "", parts: List<ComponentId> = [] }
@@ -16,16 +22,28 @@ pub data Page is Json { name: Name, address: Text = "", parts: List<ComponentId>
 pub data Step is Json { page: PageId, action: Text = "" }
 pub data Journey is Json { name: Name, steps: List<Step> = [] }
 
+// What's tested. Each one's result covers its own content, and not the components inside it.
+pub type Subject = page(PageId) | component(ComponentId)
+
+// A failure is never just a result, since it needs a finding that says what's wrong.
+pub type Outcome = Verdict where it != :failed
+
 pub type Audit {
+  pub readonly checks: Map<CheckId, Check> = Map(),
   pub readonly components: Components = Map(),
   pub readonly pages: Map<PageId, Page> = Map(),
   pub readonly journeys: Map<JourneyId, Journey> = Map(),
+  pub readonly results: Map<(Subject, CheckId), Outcome> = Map(),
+  pub readonly findings: Map<FindingId, Finding> = Map(),
   next_id: Int = 1,
+  next_finding: Int = 1,
 }
   claim every method {
     if fails { identical(self, old self) }
   }
   // An id is never given out twice.
+  claim every id, _ in @checks { Int(id) < @next_id }
+  claim every id, _ in @findings { Int(id) < @next_finding }
   claim every id, _ in @components { Int(id) < @next_id }
   claim every id, _ in @pages { Int(id) < @next_id }
   claim every id, _ in @journeys { Int(id) < @next_id }
@@ -39,6 +57,12 @@ pub type Audit {
   claim every _, journey in @journeys {
     every step in journey.steps { @pages.has(step.page) }
   }
+  claim every (subject, check), _ in @results {
+    @checks.has(check) and is_among(subject, @pages, @components)
+  }
+  claim every _, finding in @findings {
+    @checks.has(finding.check) and is_in_sample(finding.source, @pages, @components)
+  }
 
 pub Audit is Json
 
@@ -47,4 +71,19 @@ pub fn Audit.new() -> Audit { Audit {} }
 fn take_id(edit next_id: Int) -> Int {
   next_id += 1
   next_id - 1
+}
+
+fn is_among(subject: Subject, pages: Map<PageId, Page>, components: Components) -> Bool {
+  match subject {
+    :page(page) => pages.has(page)
+    :component(component) => components.has(component)
+  }
+}
+
+fn is_in_sample(source: Source, pages: Map<PageId, Page>, components: Components) -> Bool {
+  match source {
+    :page(page) => pages.has(page)
+    :shared(component) => components.has(component)
+    :local(page, component) => pages.has(page) and components.has(component)
+  }
 }

@@ -37,3 +37,38 @@ test "a page stays for as long as a journey goes through it" {
   expect shop.audit.pages.keys() == [shop.home, shop.checkout]
   expect shop.audit.save_page(shop.about, Page { name: "About" }) fails :gone
 }
+
+test "the checklist is in the order of its references, and each is used once" {
+  var shop = new_shop()
+  _ = shop.audit.save_check(none, Check { code: "1.4.10", title: "Reflow" })
+  _ = shop.audit.save_check(none, Check { code: "1.4.3", title: "Contrast" })
+  codes = shop.audit.checklist().map(id => "{shop.audit.checks[id].code}")
+  expect codes == ["1.4.3", "1.4.10", "2.1.1"]
+  expect shop.audit.save_check(none, Check { code: "2.1.1", title: "Again" }) fails :code_taken
+}
+
+test "a finding replaces a pass, which doesn't come back when it's withdrawn" {
+  var shop = new_shop()
+  picker = Subject.component(shop.picker)
+  shop.audit.record(picker, shop.keyboard, :passed)
+  finding = shop.log(:shared(shop.picker))
+  expect shop.audit.record(picker, shop.keyboard, :passed) fails :needs_retest
+  shop.audit.withdraw_finding(finding)
+  expect shop.audit.result_of(picker, shop.keyboard) == :untested
+}
+
+test "a fault isn't logged twice, and a withdrawn finding's number isn't reused" {
+  var shop = new_shop()
+  first = shop.log(:shared(shop.picker), "No label")
+  expect shop.log(:shared(shop.picker), "no label") fails :already_logged
+  shop.audit.withdraw_finding(first)
+  expect shop.log(:shared(shop.picker), "No label") == FindingId(2)
+}
+
+test "nothing that a finding is recorded against can be removed" {
+  var shop = new_shop()
+  _ = shop.log(:local(shop.home, shop.picker))
+  expect shop.audit.remove_page(shop.home) fails :has_findings
+  expect shop.audit.remove_component(shop.picker) fails :has_findings
+  expect shop.audit.remove_check(shop.keyboard) fails :has_findings
+}

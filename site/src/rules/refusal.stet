@@ -5,4 +5,7 @@ pub table Refusal | message: Str {
   code_taken      | "Another check already has that reference."
   holds_itself    | "A component can't hold itself, or anything that it's inside."
   in_journey      | "This page is a step in a journey. Take it out of the journey first."
+  has_findings    | "Findings are recorded against this, so it stays until they're withdrawn."
+  needs_retest    | "A finding is open here, and only a retest can close it."
+  already_logged  | "That fault is already in the book, for the same check and the same place."
 }

@@ -1,11 +1,14 @@
 // A small audit for the rules' tests to start from.
-import ./audit { Audit, Journey, JourneyId, Page, PageId, Step }
+import ./audit { Audit, Check, CheckId, Journey, JourneyId, Page, PageId, Step }
+import ./finding { Fault, FindingId, Source }
+import ./name { Name }
 import ./nesting { Component, ComponentId }
 
 // The picker is inside the form, which is on Home and Checkout. About has no components, and the
 // journey goes from About to Checkout.
 pub data Shop {
   audit: Audit,
+  keyboard: CheckId,
   picker: ComponentId,
   form: ComponentId,
   home: PageId,
@@ -16,6 +19,7 @@ pub data Shop {
 
 pub fn new_shop() -> Shop {
   var audit = Audit()
+  keyboard = audit.save_check(none, Check { code: "2.1.1", title: "Keyboard" })
   picker = audit.save_component(none, Component { name: "Picker" })
   form = audit.save_component(none, Component { name: "Form", parts: [picker] })
   home = audit.save_page(none, Page { name: "Home", parts: [form] })
@@ -23,5 +27,9 @@ pub fn new_shop() -> Shop {
   about = audit.save_page(none, Page { name: "About" })
   steps: List<Step> = [Step { page: about }, Step { page: checkout }]
   buying = audit.save_journey(none, Journey { name: "Buying", steps })
-  Shop { audit, picker, form, home, checkout, about, buying }
+  Shop { audit, keyboard, picker, form, home, checkout, about, buying }
+}
+
+pub fn Shop.log(edit self, source: Source, title: Name = "It traps the focus") -> FindingId {
+  @audit.log_finding(@keyboard, source, Fault { title })
 }

@@ -1,0 +1,60 @@
+// What testing finds. A check that's met is recorded as a result, and one that isn't as a finding.
+part of audit
+
+// The result that's recorded for a page's own content, or for a component's.
+pub fn Audit.result_of(self, subject: Subject, check: CheckId) -> Outcome {
+  @results.get((subject, check)) else :untested
+}
+
+pub fn Audit.has_open_finding(self, subject: Subject, check: CheckId) -> Bool {
+  @findings.any((_, finding) => {
+    finding.check == check and finding.source.subject() == subject and finding.is_open()
+  })
+}
+
+pub fn Audit.record(edit self, subject: Subject, check: CheckId, outcome: Outcome) {
+  claim if succeeds { @result_of(subject, check) == outcome }
+  claim every other: (Subject, CheckId) {
+    other == (subject, check) or @results.get(other) == (old @results).get(other)
+  }
+
+  if not @checks.has(check) or not is_among(subject, @pages, @components) { fail Refusal.gone }
+  if @has_open_finding(subject, check) { fail Refusal.needs_retest }
+  if outcome == :untested {
+    @results.swap_remove((subject, check))
+  } else {
+    @results[(subject, check)] = outcome
+  }
+}
+
+// A finding takes the place of any earlier result, so an old pass can't come back if it's
+// withdrawn.
+pub fn Audit.log_finding(edit self, check: CheckId, source: Source, fault: Fault) -> FindingId {
+  claim if succeeds {
+    not (old @findings).has(result) and @findings.get(result) == Finding { check, source, fault }
+  }
+
+  if not @checks.has(check) or not is_in_sample(source, @pages, @components) { fail Refusal.gone }
+  is_repeat = @findings.any((_, other) => {
+    other.check == check and other.source == source and is_same_name(other.fault.title, fault.title)
+  })
+
+  if is_repeat { fail Refusal.already_logged }
+
+  if source.subject() is some(subject) { @results.swap_remove((subject, check)) }
+  id = FindingId(take_id(edit @next_finding))
+  @findings[id] = Finding { check, source, fault }
+  id
+}
+
+pub fn Audit.reword_finding(edit self, id: FindingId, fault: Fault) {
+  edit finding = @findings.get(id) else fail Refusal.gone
+  finding.fault = fault
+}
+
+// This is for a finding that was logged by mistake. It records no pass.
+internal fn Audit.withdraw_finding(edit self, id: FindingId) {
+  claim identical(@results, old @results)
+
+  @findings.retain((other, _) => other != id)
+}

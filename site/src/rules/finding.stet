@@ -1,0 +1,72 @@
+// A fault, and what has been done about it since it was found.
+import json { Json }
+import time
+import ./audit { CheckId, PageId, Subject }
+import ./name { Name }
+import ./nesting { ComponentId }
+
+pub type FindingId = distinct Int
+
+pub table Severity | label: Str {
+  critical         | "Critical"
+  serious          | "Serious"
+  moderate         | "Moderate"
+  minor            | "Minor"
+}
+
+pub type Source =
+  | page(PageId)                // The fault is in a page's own content.
+  | shared(ComponentId)         // It's in a component, wherever that's used.
+  | local(PageId, ComponentId)  // It's in a component, but only on this page.
+
+pub data Fault is Json { title: Name, severity: Severity = :serious, detail: Text = "" }
+
+pub data Finding is Json {
+  check: CheckId,
+  source: Source,
+  fault: Fault,
+  retests: List<Retest> = [],
+}
+
+// The client's word that a fault has been fixed.
+pub data Claim is Json { day: time.Date, note: Text = "" }
+
+// `page` is the name that the page had that day, or none if the component was tested by itself.
+pub data Retest is Json {
+  day: time.Date,
+  page: Text?,
+  is_fixed: Bool,
+  note: Text = "",
+  answers: Claim? = none,
+}
+
+pub fn Finding.is_open(self) -> Bool {
+  claim result == (@retests.is_empty() or not @retests[@retests.size - 1].is_fixed)
+
+  latest = @retests.last() else return true
+  not latest.is_fixed
+}
+
+// The page or component whose own result the fault stands in for. A local fault has none, since it
+// says nothing about its component elsewhere.
+pub fn Source.subject(self) -> Subject? {
+  match self {
+    :page(page) => Subject.page(page)
+    :shared(component) => Subject.component(component)
+    :local(_, _) => none
+  }
+}
+
+pub fn Source.page_id(self) -> PageId? {
+  match self {
+    :page(page) | :local(page, _) => page
+    :shared(_) => none
+  }
+}
+
+pub fn Source.component_id(self) -> ComponentId? {
+  match self {
+    :shared(component) | :local(_, component) => component
+    :page(_) => none
+  }
+}

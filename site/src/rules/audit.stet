@@ -8,7 +8,7 @@ import ./nesting { Component, ComponentId, Components, all_within }
 import ./refusal { Refusal }
 import ./verdict { Verdict }
 
-part audit/checklist, audit/sample, audit/testing
+part audit/carrying, audit/checklist, audit/sample, audit/testing
 
 pub type CheckId = distinct Int
 pub type PageId = distinct Int
@@ -28,12 +28,19 @@ pub type Subject = page(PageId) | component(ComponentId)
 // A failure is never just a result, since it needs a finding that says what's wrong.
 pub type Outcome = Verdict where it != :failed
 
+// One check of one component on one page, which is what an exception applies to.
+pub data Spot is Json { page: PageId, component: ComponentId, check: CheckId }
+
+// `waives` has the component's faults that were seen not to occur at that spot.
+pub data Exception is Json { outcome: Outcome, reason: Name, waives: List<FindingId> = [] }
+
 pub type Audit {
   pub readonly checks: Map<CheckId, Check> = Map(),
   pub readonly components: Components = Map(),
   pub readonly pages: Map<PageId, Page> = Map(),
   pub readonly journeys: Map<JourneyId, Journey> = Map(),
   pub readonly results: Map<(Subject, CheckId), Outcome> = Map(),
+  pub readonly exceptions: Map<Spot, Exception> = Map(),
   pub readonly findings: Map<FindingId, Finding> = Map(),
   next_id: Int = 1,
   next_finding: Int = 1,
@@ -62,6 +69,13 @@ pub type Audit {
   }
   claim every _, finding in @findings {
     @checks.has(finding.check) and is_in_sample(finding.source, @pages, @components)
+  }
+  claim every spot, _ in @exceptions {
+    @checks.has(spot.check) and @pages.has(spot.page) and @components.has(spot.component)
+  }
+  // No exception covers a fault that's yet to be found.
+  claim every _, exception in @exceptions {
+    every id in exception.waives { Int(id) < @next_finding }
   }
 
 pub Audit is Json

@@ -72,3 +72,32 @@ test "nothing that a finding is recorded against can be removed" {
   expect shop.audit.remove_component(shop.picker) fails :has_findings
   expect shop.audit.remove_check(shop.keyboard) fails :has_findings
 }
+
+test "a shared fault is on each page that has its component, and a local one on one page" {
+  var shop = new_shop()
+  shared = shop.log(:shared(shop.picker))
+  local = shop.log(:local(shop.home, shop.picker))
+  expect shop.audit.locations(shared) == [shop.home, shop.checkout]
+  expect shop.audit.journeys_hit(shared) == [shop.buying]
+  expect shop.audit.locations(local) == [shop.home]
+  expect shop.audit.journeys_hit(local) == []
+}
+
+test "an exception takes one fault off one page, and doesn't cover a later fault" {
+  var shop = new_shop()
+  first = shop.log(:shared(shop.picker))
+  shop.excuse(shop.home, [first])
+  later = shop.log(:shared(shop.picker), "The arrows do nothing")
+  expect shop.audit.locations(first) == [shop.checkout]
+  expect shop.audit.locations(later) == [shop.home, shop.checkout]
+  expect shop.excuse(shop.about, [first]) fails :gone
+}
+
+test "an exception doesn't come back with a component that had left the page" {
+  var shop = new_shop()
+  finding = shop.log(:shared(shop.picker))
+  shop.excuse(shop.home, [finding])
+  _ = shop.audit.save_component(shop.form, Component { name: "Form" })
+  _ = shop.audit.save_component(shop.form, Component { name: "Form", parts: [shop.picker] })
+  expect shop.audit.locations(finding) == [shop.home, shop.checkout]
+}

@@ -1,5 +1,5 @@
 // A small audit for the rules' tests to start from.
-import ./audit { Audit, Check, CheckId, Journey, JourneyId, Page, PageId, Step }
+import ./audit { Audit, Check, CheckId, Exception, Journey, JourneyId, Page, PageId, Spot, Step }
 import ./finding { Fault, FindingId, Source }
 import ./name { Name }
 import ./nesting { Component, ComponentId }
@@ -32,4 +32,10 @@ pub fn new_shop() -> Shop {
 
 pub fn Shop.log(edit self, source: Source, title: Name = "It traps the focus") -> FindingId {
   @audit.log_finding(@keyboard, source, Fault { title })
+}
+
+// Records that the picker passes on one page, where these faults of its own don't occur.
+pub fn Shop.excuse(edit self, page: PageId, waives: List<FindingId>) {
+  spot = Spot { page, component: @picker, check: @keyboard }
+  @audit.make_exception(spot, Exception { outcome: :passed, reason: "It's a text field", waives })
 }

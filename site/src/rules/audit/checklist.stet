@@ -22,5 +22,6 @@ pub fn Audit.save_check(edit self, id: CheckId?, check: Check) -> CheckId {
 pub fn Audit.remove_check(edit self, id: CheckId) {
   if @findings.any((_, finding) => finding.check == id) { fail Refusal.has_findings }
   @results.retain(((_, check), _) => check != id)
+  @exceptions.retain((spot, _) => spot.check != id)
   @checks.retain((other, _) => other != id)
 }

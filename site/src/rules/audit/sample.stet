@@ -29,6 +29,7 @@ pub fn Audit.save_component(edit self, id: ComponentId?, component: Component) -
 
   saved_as = id else ComponentId(take_id(edit @next_id))
   @components[saved_as] = component
+  drop_strays(edit @exceptions, @pages, @components)
   saved_as
 }
 
@@ -42,6 +43,7 @@ pub fn Audit.remove_component(edit self, id: ComponentId) {
   for _, edit holder in @components { take_out(edit holder.parts, id) }
   for _, edit page in @pages { take_out(edit page.parts, id) }
   @components.retain((other, _) => other != id)
+  drop_strays(edit @exceptions, @pages, @components)
 }
 
 fn take_out(edit parts: List<ComponentId>, id: ComponentId) {
@@ -59,6 +61,7 @@ pub fn Audit.save_page(edit self, id: PageId?, page: Page) -> PageId {
 
   saved_as = id else PageId(take_id(edit @next_id))
   @pages[saved_as] = page
+  drop_strays(edit @exceptions, @pages, @components)
   saved_as
 }
 
@@ -68,6 +71,7 @@ pub fn Audit.remove_page(edit self, id: PageId) {
   if @findings.any((_, finding) => finding.source.page_id() == id) { fail Refusal.has_findings }
   @results.retain(((subject, _), _) => subject != :page(id))
   @pages.retain((other, _) => other != id)
+  drop_strays(edit @exceptions, @pages, @components)
 }
 
 pub fn Journey.visits(self, page: PageId) -> Bool { @steps.any(step => step.page == page) }

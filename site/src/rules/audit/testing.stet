@@ -34,6 +34,11 @@ pub fn Audit.log_finding(edit self, check: CheckId, source: Source, fault: Fault
     not (old @findings).has(result) and @findings.get(result) == Finding { check, source, fault }
   }
 
+  // No earlier exception can hide a new fault.
+  claim if succeeds {
+    every spot: Spot { not @is_waived(result, spot) }
+  }
+
   if not @checks.has(check) or not is_in_sample(source, @pages, @components) { fail Refusal.gone }
   is_repeat = @findings.any((_, other) => {
     other.check == check and other.source == source and is_same_name(other.fault.title, fault.title)

@@ -1,0 +1,85 @@
+// How a component's results and faults reach the pages that use it, and the exceptions to that.
+part of audit
+
+// The result for a component on one page: its exception's if there's one, and otherwise its own.
+pub fn Audit.result_at(self, spot: Spot) -> Outcome {
+  claim match @exceptions.get(spot) {
+    some(exception) => result == exception.outcome
+    none => result == (@results.get((:component(spot.component), spot.check)) else :untested)
+  }
+
+  exception = @exceptions.get(spot) else return @result_of(:component(spot.component), spot.check)
+  exception.outcome
+}
+
+pub fn Audit.is_waived(self, id: FindingId, spot: Spot) -> Bool {
+  claim result == (@exceptions.get(spot) is some(exception) and exception.waives.has(id))
+
+  exception = @exceptions.get(spot) else return false
+  exception.waives.has(id)
+}
+
+// Whether a page is one of a finding's locations. That doesn't depend on whether it's still open.
+pub fn Audit.occurs_on(self, id: FindingId, page: PageId) -> Bool {
+  finding = @findings.get(id) else return false
+  match finding.source {
+    :page(only) | :local(only, _) => page == only
+    :shared(component) => {
+      @components_on(page).has(component)
+        and not @is_waived(id, Spot { page, component, check: finding.check })
+    }
+  }
+}
+
+pub fn Audit.locations(self, id: FindingId) -> List<PageId> {
+  claim every page: PageId { result.has(page) == @occurs_on(id, page) }
+  claim result.all_distinct(page => page)
+
+  @pages.keys().filter(page => @occurs_on(id, page))
+}
+
+// The journeys that have a step on one of a finding's locations.
+pub fn Audit.journeys_hit(self, id: FindingId) -> List<JourneyId> {
+  claim every journey_id, journey in @journeys {
+    result.has(journey_id) == any step in journey.steps { @occurs_on(id, step.page) }
+  }
+
+  @journeys.keys()
+    .filter(journey => @journeys[journey].steps.any(step => @occurs_on(id, step.page)))
+}
+
+pub fn Audit.make_exception(edit self, spot: Spot, exception: Exception) {
+  claim if succeeds { @exceptions.get(spot) == exception }
+  claim every other: Spot {
+    other == spot or @exceptions.get(other) == (old @exceptions).get(other)
+  }
+
+  claim identical(@results, old @results)
+
+  if not @checks.has(spot.check) or not @components.has(spot.component) { fail Refusal.gone }
+  if not @components_on(spot.page).has(spot.component) { fail Refusal.gone }
+  if not exception.waives.all(id => @findings.has(id)) { fail Refusal.gone }
+  @exceptions[spot] = exception
+}
+
+pub fn Audit.remove_exception(edit self, spot: Spot) {
+  @exceptions.retain((other, _) => other != spot)
+}
+
+// An exception goes when its component leaves the page, so it can't hide a fault if that returns.
+fn drop_strays(
+  edit exceptions: Map<Spot, Exception>,
+  pages: Map<PageId, Page>,
+  components: Components,
+) {
+  claim every spot, exception in exceptions {
+    (old exceptions).get(spot) == exception
+      and pages.has(spot.page)
+      and components.has(spot.component)
+  }
+
+  exceptions.retain((spot, _) => {
+    page = pages.get(spot.page) else return false
+    components.has(spot.component) and all_within(components, page.parts).has(spot.component)
+  })
+}

@@ -2,13 +2,13 @@
 // methods in this module's parts, which leave it as it was when they refuse.
 import json { Json }
 import extra/text_order
-import ./finding { Fault, Finding, FindingId, Source }
+import ./finding { Fault, Finding, FindingId, Place }
 import ./name { Name, is_same_name }
 import ./nesting { Component, ComponentId, Components, all_within }
 import ./refusal { Refusal }
-import ./verdict { Verdict }
+import ./verdict { Verdict, combine }
 
-part audit/carrying, audit/checklist, audit/sample, audit/testing
+part audit/carrying, audit/checklist, audit/sample, audit/testing, audit/verdicts
 
 pub type CheckId = distinct Int
 pub type PageId = distinct Int
@@ -68,7 +68,7 @@ pub type Audit {
     @checks.has(check) and is_among(subject, @pages, @components)
   }
   claim every _, finding in @findings {
-    @checks.has(finding.check) and is_in_sample(finding.source, @pages, @components)
+    @checks.has(finding.check) and is_in_sample(finding.place, @pages, @components)
   }
   claim every spot, _ in @exceptions {
     @checks.has(spot.check) and @pages.has(spot.page) and @components.has(spot.component)
@@ -94,8 +94,8 @@ fn is_among(subject: Subject, pages: Map<PageId, Page>, components: Components) 
   }
 }
 
-fn is_in_sample(source: Source, pages: Map<PageId, Page>, components: Components) -> Bool {
-  match source {
+fn is_in_sample(place: Place, pages: Map<PageId, Page>, components: Components) -> Bool {
+  match place {
     :page(page) => pages.has(page)
     :shared(component) => components.has(component)
     :local(page, component) => pages.has(page) and components.has(component)

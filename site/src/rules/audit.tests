@@ -101,3 +101,44 @@ test "an exception doesn't come back with a component that had left the page" {
   _ = shop.audit.save_component(shop.form, Component { name: "Form", parts: [shop.picker] })
   expect shop.audit.locations(finding) == [shop.home, shop.checkout]
 }
+
+test "one untested component keeps its pages, their journeys and the check from passing" {
+  var shop = new_shop()
+  expect shop.verdicts() == "untested untested untested, untested, untested"
+  shop.record_all(:passed)
+  expect shop.verdicts() == "passed passed passed, passed, passed"
+  shop.audit.record(:component(shop.picker), shop.keyboard, :untested)
+  expect shop.verdicts() == "untested untested passed, untested, untested"
+}
+
+test "a shared fault fails its pages, apart from one that has an exception" {
+  var shop = new_shop()
+  shop.record_all(:passed)
+  finding = shop.log(:shared(shop.picker))
+  expect shop.verdicts() == "failed failed passed, failed, failed"
+  shop.excuse(shop.checkout, [finding])
+  expect shop.verdicts() == "failed passed passed, passed, failed"
+}
+
+test "an open fault fails its check even when it's on no page" {
+  var shop = new_shop()
+  shop.record_all(:passed)
+  _ = shop.log(:shared(shop.picker))
+  shop.audit.remove_component(shop.form)
+  expect shop.verdicts() == "passed passed passed, passed, failed"
+}
+
+test "a check that applies nowhere isn't called passed, and doesn't hold a journey back" {
+  var shop = new_shop()
+  shop.record_all(:not_applicable)
+  expect shop.verdicts() == "not_applicable not_applicable not_applicable, passed, not_applicable"
+}
+
+test "nothing passes for being empty" {
+  var no_checks = Audit(), no_pages = Audit()
+  page = no_checks.save_page(none, Page { name: "Home" })
+  check = no_pages.save_check(none, Check { code: "1", title: "Keyboard" })
+  expect no_checks.page_verdict(page) == :untested
+  expect no_pages.check_verdict(check) == :untested
+  expect no_pages.journey_verdict(Journey { name: "Nowhere" }) == :untested
+}

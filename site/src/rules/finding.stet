@@ -14,19 +14,14 @@ pub table Severity | label: Str {
   minor            | "Minor"
 }
 
-pub type Source =
+pub type Place =
   | page(PageId)                // The fault is in a page's own content.
   | shared(ComponentId)         // It's in a component, wherever that's used.
   | local(PageId, ComponentId)  // It's in a component, but only on this page.
 
 pub data Fault is Json { title: Name, severity: Severity = :serious, detail: Text = "" }
 
-pub data Finding is Json {
-  check: CheckId,
-  source: Source,
-  fault: Fault,
-  retests: List<Retest> = [],
-}
+pub data Finding is Json { check: CheckId, place: Place, fault: Fault, retests: List<Retest> = [] }
 
 // The client's word that a fault has been fixed.
 pub data Claim is Json { day: time.Date, note: Text = "" }
@@ -49,7 +44,7 @@ pub fn Finding.is_open(self) -> Bool {
 
 // The page or component whose own result the fault stands in for. A local fault has none, since it
 // says nothing about its component elsewhere.
-pub fn Source.subject(self) -> Subject? {
+pub fn Place.subject(self) -> Subject? {
   match self {
     :page(page) => Subject.page(page)
     :shared(component) => Subject.component(component)
@@ -57,14 +52,14 @@ pub fn Source.subject(self) -> Subject? {
   }
 }
 
-pub fn Source.page_id(self) -> PageId? {
+pub fn Place.page_id(self) -> PageId? {
   match self {
     :page(page) | :local(page, _) => page
     :shared(_) => none
   }
 }
 
-pub fn Source.component_id(self) -> ComponentId? {
+pub fn Place.component_id(self) -> ComponentId? {
   match self {
     :shared(component) | :local(_, component) => component
     :page(_) => none

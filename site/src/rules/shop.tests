@@ -1,6 +1,8 @@
 // A small audit for the rules' tests to start from.
-import ./audit { Audit, Check, CheckId, Exception, Journey, JourneyId, Page, PageId, Spot, Step }
-import ./finding { Fault, FindingId, Source }
+import ./audit {
+  Audit, Check, CheckId, Exception, Journey, JourneyId, Outcome, Page, PageId, Spot, Step,
+}
+import ./finding { Fault, FindingId, Place }
 import ./name { Name }
 import ./nesting { Component, ComponentId }
 
@@ -30,12 +32,25 @@ pub fn new_shop() -> Shop {
   Shop { audit, keyboard, picker, form, home, checkout, about, buying }
 }
 
-pub fn Shop.log(edit self, source: Source, title: Name = "It traps the focus") -> FindingId {
-  @audit.log_finding(@keyboard, source, Fault { title })
+pub fn Shop.log(edit self, place: Place, title: Name = "It traps the focus") -> FindingId {
+  @audit.log_finding(@keyboard, place, Fault { title })
 }
 
 // Records that the picker passes on one page, where these faults of its own don't occur.
 pub fn Shop.excuse(edit self, page: PageId, waives: List<FindingId>) {
   spot = Spot { page, component: @picker, check: @keyboard }
   @audit.make_exception(spot, Exception { outcome: :passed, reason: "It's a text field", waives })
+}
+
+// Records one outcome for every page and component.
+pub fn Shop.record_all(edit self, outcome: Outcome) {
+  for page in [@home, @checkout, @about] { @audit.record(:page(page), @keyboard, outcome) }
+  for part in [@picker, @form] { @audit.record(:component(part), @keyboard, outcome) }
+}
+
+// The verdicts on Home, Checkout, About, the journey and the check, in that order.
+pub fn Shop.verdicts(self) -> Text {
+  pages = [@home, @checkout, @about].map(page => @audit.verdict(page, @keyboard).name).join(" ")
+  journey = @audit.journey_verdict(@audit.journeys[@buying])
+  "{pages}, {journey.name}, {@audit.check_verdict(@keyboard).name}"
 }

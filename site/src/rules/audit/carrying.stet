@@ -22,7 +22,7 @@ pub fn Audit.is_waived(self, id: FindingId, spot: Spot) -> Bool {
 // Whether a page is one of a finding's locations. That doesn't depend on whether it's still open.
 pub fn Audit.occurs_on(self, id: FindingId, page: PageId) -> Bool {
   finding = @findings.get(id) else return false
-  match finding.source {
+  match finding.place {
     :page(only) | :local(only, _) => page == only
     :shared(component) => {
       @components_on(page).has(component)

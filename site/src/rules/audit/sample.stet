@@ -35,9 +35,7 @@ pub fn Audit.save_component(edit self, id: ComponentId?, component: Component) -
 
 // What was inside the component stays in the audit, but is no longer on its pages by way of it.
 pub fn Audit.remove_component(edit self, id: ComponentId) {
-  if @findings.any((_, finding) => finding.source.component_id() == id) {
-    fail Refusal.has_findings
-  }
+  if @findings.any((_, finding) => finding.place.component_id() == id) { fail Refusal.has_findings }
 
   @results.retain(((subject, _), _) => subject != :component(id))
   for _, edit holder in @components { take_out(edit holder.parts, id) }
@@ -68,7 +66,7 @@ pub fn Audit.save_page(edit self, id: PageId?, page: Page) -> PageId {
 // A journey that quietly lost a step could begin to pass, so a page that's a step has to stay.
 pub fn Audit.remove_page(edit self, id: PageId) {
   if @journeys.any((_, journey) => journey.visits(id)) { fail Refusal.in_journey }
-  if @findings.any((_, finding) => finding.source.page_id() == id) { fail Refusal.has_findings }
+  if @findings.any((_, finding) => finding.place.page_id() == id) { fail Refusal.has_findings }
   @results.retain(((subject, _), _) => subject != :page(id))
   @pages.retain((other, _) => other != id)
   drop_strays(edit @exceptions, @pages, @components)

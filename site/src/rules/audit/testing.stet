@@ -8,7 +8,7 @@ pub fn Audit.result_of(self, subject: Subject, check: CheckId) -> Outcome {
 
 pub fn Audit.has_open_finding(self, subject: Subject, check: CheckId) -> Bool {
   @findings.any((_, finding) => {
-    finding.check == check and finding.source.subject() == subject and finding.is_open()
+    finding.check == check and finding.place.subject() == subject and finding.is_open()
   })
 }
 
@@ -29,9 +29,9 @@ pub fn Audit.record(edit self, subject: Subject, check: CheckId, outcome: Outcom
 
 // A finding takes the place of any earlier result, so an old pass can't come back if it's
 // withdrawn.
-pub fn Audit.log_finding(edit self, check: CheckId, source: Source, fault: Fault) -> FindingId {
+pub fn Audit.log_finding(edit self, check: CheckId, place: Place, fault: Fault) -> FindingId {
   claim if succeeds {
-    not (old @findings).has(result) and @findings.get(result) == Finding { check, source, fault }
+    not (old @findings).has(result) and @findings.get(result) == Finding { check, place, fault }
   }
 
   // No earlier exception can hide a new fault.
@@ -39,16 +39,16 @@ pub fn Audit.log_finding(edit self, check: CheckId, source: Source, fault: Fault
     every spot: Spot { not @is_waived(result, spot) }
   }
 
-  if not @checks.has(check) or not is_in_sample(source, @pages, @components) { fail Refusal.gone }
+  if not @checks.has(check) or not is_in_sample(place, @pages, @components) { fail Refusal.gone }
   is_repeat = @findings.any((_, other) => {
-    other.check == check and other.source == source and is_same_name(other.fault.title, fault.title)
+    other.check == check and other.place == place and is_same_name(other.fault.title, fault.title)
   })
 
   if is_repeat { fail Refusal.already_logged }
 
-  if source.subject() is some(subject) { @results.swap_remove((subject, check)) }
+  if place.subject() is some(subject) { @results.swap_remove((subject, check)) }
   id = FindingId(take_id(edit @next_finding))
-  @findings[id] = Finding { check, source, fault }
+  @findings[id] = Finding { check, place, fault }
   id
 }
 

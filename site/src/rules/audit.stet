@@ -2,7 +2,7 @@
 // methods in this module's parts, which leave it as it was when they refuse.
 import json { Json }
 import extra/text_order
-import ./finding { Fault, Finding, FindingId, Place }
+import ./finding { Fault, Finding, FindingId, Place, Retest }
 import ./name { Name, is_same_name }
 import ./nesting { Component, ComponentId, Components, all_within }
 import ./refusal { Refusal }
@@ -47,6 +47,12 @@ pub type Audit {
 }
   claim every method {
     if fails { identical(self, old self) }
+  }
+  // No finding is closed, moved or lost, except by a retest or by being withdrawn.
+  claim every method except [add_retest, withdraw_finding] {
+    every id, was in old @findings {
+      @findings.get(id) is some(now) and now == Finding { ..was, fault: now.fault }
+    }
   }
   // An id is never given out twice.
   claim every id, _ in @checks { Int(id) < @next_id }

@@ -8,4 +8,6 @@ pub table Refusal | message: Str {
   has_findings    | "Findings are recorded against this, so it stays until they're withdrawn."
   needs_retest    | "A finding is open here, and only a retest can close it."
   already_logged  | "That fault is already in the book, for the same check and the same place."
+  already_fixed   | "A retest has already shown that this is fixed."
+  not_a_location  | "A fault has to be retested on one of the pages that have it."
 }

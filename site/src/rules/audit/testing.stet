@@ -57,9 +57,30 @@ pub fn Audit.reword_finding(edit self, id: FindingId, fault: Fault) {
   finding.fault = fault
 }
 
+// The retest that closes a subject's last open fault for a check is also a pass for that check.
+internal fn Audit.add_retest(edit self, id: FindingId, retest: Retest) {
+  claim succeeds == (old @findings).has(id)
+  claim if succeeds {
+    @findings[id].retests == (old @findings)[id].retests + [retest]
+  }
+
+  claim every other, finding in old @findings { other == id or @findings.get(other) == finding }
+
+  edit finding = @findings.get(id) else fail Refusal.gone
+  finding.retests.push(retest)
+  check = copy finding.check
+  subject = finding.place.subject() else return
+  if @has_open_finding(subject, check) {
+    @results.swap_remove((subject, check))
+  } else {
+    @results[(subject, check)] = :passed
+  }
+}
+
 // This is for a finding that was logged by mistake. It records no pass.
 internal fn Audit.withdraw_finding(edit self, id: FindingId) {
   claim identical(@results, old @results)
+  claim every other, finding in old @findings { other == id or @findings.get(other) == finding }
 
   @findings.retain((other, _) => other != id)
 }

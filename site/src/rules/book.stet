@@ -1,0 +1,83 @@
+// An audit together with the client's claims of fixes. Every verdict is worked out from the `Audit`
+// alone, and the claims are kept outside it, where no verdict can read them.
+import json { Json }
+import time
+import ./audit { Audit, PageId }
+import ./finding { Claim, FindingId, Retest }
+import ./refusal { Refusal }
+
+pub data Cover is Json { title: Text = "", client: Text = "", auditor: Text = "" }
+
+pub table Status | label: Str {
+  open           | "Open"
+  claimed        | "Fix claimed"
+  fixed          | "Fixed"
+}
+
+// `claims` has those that are waiting for a retest.
+pub type Book { pub cover: Cover, pub audit: Audit, pub readonly claims: Map<FindingId, Claim> }
+
+pub Book is Json
+
+pub fn Book.new(cover: Cover = Cover {}, audit: Audit = Audit()) -> Book {
+  Book { cover, audit, claims: Map() }
+}
+
+pub fn Book.status(self, id: FindingId) -> Status {
+  require @audit.findings.has(id)
+  claim (result == :fixed) == not @audit.findings[id].is_open()
+
+  if not @audit.findings[id].is_open() { return :fixed }
+  if @claims.has(id) { :claimed } else { :open }
+}
+
+pub fn Book.claim_fix(edit self, id: FindingId, statement: Claim) {
+  // A claim of a fix changes no verdict.
+  claim identical(@audit, old @audit)
+  claim succeeds == (@audit.findings.get(id) is some(finding) and finding.is_open())
+  claim if succeeds { @claims.get(id) == statement }
+
+  finding = @audit.findings.get(id) else fail Refusal.gone
+  if not finding.is_open() { fail Refusal.already_fixed }
+  @claims[id] = statement
+}
+
+pub fn Book.drop_claim(edit self, id: FindingId) {
+  claim identical(@audit, old @audit)
+
+  @claims.retain((other, _) => other != id)
+}
+
+// Records what the auditor saw when she tried a finding again. Whatever that was, it answers the
+// claim that was waiting.
+pub fn Book.retest(
+  edit self,
+  id: FindingId,
+  page: PageId?,
+  day: time.Date,
+  is_fixed: Bool,
+  note: Str = "",
+) {
+  claim if fails { identical(self, old self) }
+  claim if succeeds {
+    @audit.findings[id].is_open() == not is_fixed and not @claims.has(id)
+  }
+
+  // A page that never had the fault can't show that it's been fixed.
+  claim if succeeds and page is some(tried) { (old @audit).occurs_on(id, tried) }
+
+  if not @audit.findings.has(id) { fail Refusal.gone }
+  page_name: Text? = match page {
+    some(tried) if @audit.occurs_on(id, tried) => @audit.pages[tried].name
+    none if @audit.locations(id).is_empty() => none
+    else => fail Refusal.not_a_location
+  }
+
+  @audit.add_retest(id, Retest { day, page: page_name, is_fixed, note, answers: @claims.get(id) })
+  @claims.retain((other, _) => other != id)
+}
+
+pub fn Book.withdraw_finding(edit self, id: FindingId) {
+  @audit.withdraw_finding(id)
+  @drop_claim(id)
+}

@@ -1,0 +1,61 @@
+import ./finding { Fault }
+import ./shop { Shop, new_shop }
+
+const day = time.Date.of(2027, 1, 4) else panic("that's a date")
+
+// Everything in the shop passes, apart from one fault in the picker.
+fn faulty_shop() -> (Shop, Book, FindingId) {
+  var shop = new_shop()
+  shop.record_all(:passed)
+  finding = shop.log(:shared(shop.picker))
+  (copy shop, Book(audit: shop.audit), finding)
+}
+
+fn verdicts(shop: Shop, book: Book) -> Text { Shop { ..shop, audit: book.audit }.verdicts() }
+
+const failing = "failed failed passed, failed, failed"
+const passing = "passed passed passed, passed, passed"
+
+test "a claim changes no verdict, and one retest closes a shared fault everywhere" {
+  var (shop, book, finding) = faulty_shop()
+  book.claim_fix(finding, Claim { day, note: "In 2.4" })
+  expect book.status(finding) == :claimed and verdicts(shop, book) == failing
+  book.retest(finding, shop.home, day, true)
+  expect book.status(finding) == :fixed and verdicts(shop, book) == passing
+  expect book.audit.findings[finding].retests[0].answers?.note == "In 2.4"
+  expect book.claim_fix(finding, Claim { day }) fails :already_fixed
+}
+
+test "a retest that fails answers the claim, and leaves the fault open" {
+  var (shop, book, finding) = faulty_shop()
+  book.claim_fix(finding, Claim { day })
+  book.retest(finding, shop.home, day, false)
+  expect book.status(finding) == :open and verdicts(shop, book) == failing
+}
+
+test "a fault that comes back takes its pass away" {
+  var (shop, book, finding) = faulty_shop()
+  book.retest(finding, shop.home, day, true)
+  book.retest(finding, shop.checkout, day, false)
+  expect verdicts(shop, book) == failing
+  book.withdraw_finding(finding)
+  expect verdicts(shop, book) == "untested untested passed, untested, untested"
+}
+
+test "fixing one of two faults isn't a pass" {
+  var (shop, book, finding) = faulty_shop()
+  other = book.audit.log_finding(shop.keyboard, :shared(shop.picker), Fault { title: "No arrows" })
+  book.retest(finding, shop.home, day, true)
+  expect verdicts(shop, book) == failing
+  book.retest(other, shop.home, day, true)
+  expect verdicts(shop, book) == passing
+}
+
+test "a fault is retested on a page that has it, or by itself if none does" {
+  var (shop, book, finding) = faulty_shop()
+  expect book.retest(finding, shop.about, day, true) fails :not_a_location
+  expect book.retest(finding, none, day, true) fails :not_a_location
+  book.audit.remove_component(shop.form)
+  book.retest(finding, none, day, true)
+  expect book.status(finding) == :fixed
+}

@@ -1,0 +1,63 @@
+// What must never happen to someone who relies on a report. These are worded from the stored
+// records, and without the helpers that the verdicts are worked out by.
+import ./audit { Audit, CheckId, Journey, PageId, Spot }
+import ./finding { FindingId }
+import ./nesting { ComponentId }
+
+// Whether the page holds the first component in `chain`, that holds the second, and so on.
+spec fn leads_down(audit: Audit, page: PageId, chain: [ComponentId]) -> Bool {
+  chain.size > 0
+    and audit.pages.get(page) is some(top)
+    and top.parts.has(chain[0])
+    and every at in 1..chain.size {
+      audit.components.get(chain[at - 1]) is some(holder) and holder.parts.has(chain[at])
+    }
+}
+
+proof fn reaches_the_end(audit: Audit, page: PageId, chain: [ComponentId]) {
+  require leads_down(audit, page, chain)
+  claim audit.components_on(page).has(chain[chain.size - 1])
+
+  if chain.size > 1 { reaches_the_end(audit, page, chain[..chain.size - 1]) }
+}
+
+// However deep a component is buried, its open fault fails the page, unless an exception there
+// names that very fault.
+pub proof fn no_fault_is_buried(audit: Audit, page: PageId, chain: [ComponentId], id: FindingId) {
+  require leads_down(audit, page, chain) and audit.findings.has(id)
+  require audit.occurs_on(id, page) returns _
+
+  spec component = chain[chain.size - 1]
+  spec finding = audit.findings[id]
+  spec exception = audit.exceptions.get(Spot { page, component, check: finding.check })
+  claim if finding.place == :shared(component) and finding.is_open() {
+    audit.verdict(page, finding.check) == :failed
+      or (exception is some(made) and made.waives.has(id))
+  }
+
+  reaches_the_end(audit, page, chain)
+}
+
+// A page isn't cleared while anything on it, at any depth, has nothing recorded.
+pub proof fn no_gap_is_buried(audit: Audit, page: PageId, chain: [ComponentId], check: CheckId) {
+  require leads_down(audit, page, chain)
+  require audit.components_on(page) returns _
+
+  spec component = chain[chain.size - 1]
+  claim if audit.verdict(page, check).is_clear() {
+    audit.results.has((:page(page), check))
+      and (audit.results.has((:component(component), check))
+        or audit.exceptions.has(Spot { page, component, check }))
+  }
+
+  reaches_the_end(audit, page, chain)
+}
+
+// Nobody is told that a journey works while a fault is open on one of its steps.
+pub proof fn no_journey_passes_over_a_fault(audit: Audit, journey: Journey, id: FindingId) {
+  require audit.findings.get(id) is some(finding) and finding.is_open()
+
+  claim every step in journey.steps {
+    if audit.occurs_on(id, step.page) { audit.journey_verdict(journey) == :failed }
+  }
+}

@@ -1,0 +1,119 @@
+// Proposes a few pages on which all the claimed fixes can be retested.
+import ./audit { PageId }
+import ./book { Book }
+import ./finding { FindingId }
+
+pub data Visit { key page: PageId, findings: List<FindingId> }
+
+// `unplaced` has the claimed fixes whose faults are on no page of the sample.
+pub data RetestPlan { visits: List<Visit>, unplaced: List<FindingId> }
+
+pub fn plan_retest(book: Book) -> RetestPlan {
+  // No claimed fix is left out.
+  claim every id, _ in book.claims {
+    result.unplaced.has(id) or any visit in result.visits { visit.findings.has(id) }
+  }
+
+  // She's only sent to look for a claimed fix, and only where its fault was.
+  claim every visit in result.visits {
+    every id in visit.findings { book.claims.has(id) and book.audit.occurs_on(id, visit.page) }
+  }
+
+  claim every id in result.unplaced {
+    every page: PageId { not book.audit.occurs_on(id, page) }
+  }
+
+  // The plan is short: each of its pages has a claimed fix that none of the others has.
+  claim every visit in result.visits {
+    any id, _ in book.claims {
+      every other in result.visits {
+        book.audit.occurs_on(id, other.page) == (other.page == visit.page)
+      }
+    }
+  }
+
+  needs = needs_of(book)
+  RetestPlan {
+    visits: share_out(needs, choose_pages(needs)),
+    unplaced: needs.filter(need => need.pages.is_empty()).map(need => need.id),
+  }
+}
+
+// A claimed fix, and the pages on which it could be retested.
+data Need { id: FindingId, pages: List<PageId> }
+
+fn needs_of(book: Book) -> List<Need> {
+  claim every id, _ in book.claims {
+    any need in result { need.id == id }
+  }
+
+  claim every need in result {
+    book.claims.has(need.id)
+      and every page: PageId { need.pages.has(page) == book.audit.occurs_on(need.id, page) }
+  }
+
+  book.claims.keys().map(id => Need { id, pages: book.audit.locations(id) })
+}
+
+// A fix that could be retested on several of the chosen pages is listed under the first.
+fn share_out(needs: [Need], chosen: [PageId]) -> List<Visit> {
+  require every need in needs { need.is_met_by(chosen) }
+  claim result.map(visit => visit.page) == chosen
+  claim every need in needs {
+    need.pages.is_empty() or any visit in result { visit.findings.has(need.id) }
+  }
+
+  claim every visit in result {
+    every id in visit.findings {
+      any need in needs { need.id == id and need.pages.has(visit.page) }
+    }
+  }
+
+  var visits = chosen.map(page => Visit { page, findings: [] })
+  for need in needs {
+    at = chosen.find_where(page => need.pages.has(page)) else continue
+    visits[at].findings.push(need.id)
+  }
+
+  visits
+}
+
+fn Need.is_met_by(self, chosen: [PageId]) -> Bool {
+  @pages.is_empty() or chosen.any(page => @pages.has(page))
+}
+
+// Finding the very shortest list is too slow in general. This takes the most useful page until
+// every need is met, and then drops any page that later ones made needless.
+fn choose_pages(needs: [Need]) -> List<PageId> {
+  claim every need in needs { need.is_met_by(result) }
+
+  // No page could be left out.
+  claim every page in result { is_needed(page, result, needs) }
+
+  var chosen = List<PageId>()
+  while not needs.all(need => need.is_met_by(chosen)) {
+    chosen.push(most_useful(needs.filter(need => not need.is_met_by(chosen))))
+  }
+
+  while chosen.first_where(page => not is_needed(page, chosen, needs)) is some(found) {
+    spare = copy found
+    chosen.retain(page => page != spare)
+  }
+
+  chosen
+}
+
+// Whether there's a fix that can be retested on this page, and on no other chosen one.
+fn is_needed(page: PageId, chosen: [PageId], needs: [Need]) -> Bool {
+  needs.any(need => need.pages.has(page) and chosen.all(it => it == page or not need.pages.has(it)))
+}
+
+// The page that meets the most needs. A tie goes to the one that was added to the sample first.
+fn most_useful(needs: [Need]) -> PageId {
+  var counts = Map<PageId, Int>()
+  for need in needs {
+    for page in need.pages { counts.increment(page) }
+  }
+
+  counts.keys().min_by(page => (-counts[page], Int(page))) else panic("an unmet need has a page")
+}

@@ -6,7 +6,12 @@ import ./audit { Audit, PageId }
 import ./finding { Claim, FindingId, Retest }
 import ./refusal { Refusal }
 
-pub data Cover is Json { title: Text = "", client: Text = "", auditor: Text = "" }
+pub data Cover is Json {
+  title: Text = "",
+  client: Text = "",
+  auditor: Text = "",
+  is_example: Bool = false,
+}
 
 pub table Status | label: Str {
   open           | "Open"

@@ -1,0 +1,32 @@
+// How a verdict is shown. It always has a shape and a word, and never only a color.
+import icons { Icon }
+import ../rules/verdict { Verdict }
+
+pub view VerdictIcon(verdict: Verdict) {
+  match verdict {
+    :failed => <Icon name={icons.x}/>
+    :untested => <Icon name={icons.circle_dashed}/>
+    :passed => <Icon name={icons.check}/>
+    :not_applicable => <Icon name={icons.minus}/>
+  }
+}
+
+pub view VerdictBadge(verdict: Verdict) {
+  <span class="verdict" data-verdict={verdict}>
+    <VerdictIcon verdict={verdict}/>{verdict.label}
+  </span>
+}
+
+// Such as "2 failed, 9 passed".
+pub fn tally(verdicts: [Verdict]) -> Text {
+  present = Verdict.all.filter(verdict => verdicts.has(verdict))
+  present.map(it => "{verdicts.count(other => other == it)} {it.label.lower_ascii()}").join(", ")
+}
+
+pub view TallyBar(verdicts: [Verdict]) {
+  <span class="tally" role="img" aria-label={tally(verdicts)} data-tip={tally(verdicts)}>
+    for verdict in Verdict.all if verdicts.has(verdict) {
+      <span data-verdict={verdict} style.flex-grow="{verdicts.count(it => it == verdict)}"></span>
+    }
+  </span>
+}

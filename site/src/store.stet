@@ -1,0 +1,9 @@
+// The open book, which is saved in the browser at every change.
+import storage
+import ./example { example_book }
+
+live slot = storage.slot("book", example_book())
+
+pub live book = @slot.value
+pub live audit = @book.audit
+pub live checklist = @audit.checklist()

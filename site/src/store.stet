@@ -7,3 +7,8 @@ live slot = storage.slot("book", example_book())
 pub live book = @slot.value
 pub live audit = @book.audit
 pub live checklist = @audit.checklist()
+
+// The worst come first, and of those the ones on the most pages.
+pub live open_faults = @audit.open_findings().sorted_by(id => {
+  (Int(@audit.findings[id].fault.severity), -@audit.locations(id).size)
+})

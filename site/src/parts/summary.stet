@@ -3,7 +3,6 @@ import ../store
 import ./marks { TallyBar, tally }
 
 pub view Summary() {
-  live open = store.audit.open_findings()
   live pages = store.audit.pages.keys().map(page => store.audit.page_verdict(page))
   live checks = store.checklist.map(check => store.audit.check_verdict(check))
   live journeys = store.audit.journeys.values().map(it => store.audit.journey_verdict(it))
@@ -11,7 +10,7 @@ pub view Summary() {
   <dl class="stats">
     <div>
       <dt>"Open faults"</dt>
-      <dd>"{@open.size}"</dd>
+      <dd>"{store.open_faults.size}"</dd>
       <dd>"{store.book.claims.size} claimed fixed, not yet retested"</dd>
     </div>
     for (label, verdicts) in [("Checks", @checks), ("Pages", @pages), ("Journeys", @journeys)]

@@ -48,3 +48,27 @@ fn add_new(edit found: List<ComponentId>, more: [ComponentId]) {
     if not found.has(id) { found.push(id) }
   }
 }
+
+// The components that lead down to another, outermost first. It's empty for one that's held
+// directly.
+pub type Route = List<ComponentId>
+
+// The shortest route to `target` by way of each root that has it. Listing every route could take
+// exponential time.
+pub fn routes_to(components: Components, roots: [ComponentId], target: ComponentId) -> List<Route> {
+  roots.filter_map(root => shortest_route(components, root, target))
+}
+
+fn shortest_route(components: Components, root: ComponentId, target: ComponentId) -> Route? {
+  var routes = Map<ComponentId, Route>()
+  routes[root] = []
+
+  // `all_within` goes level by level, so the first route to reach a part is a shortest one.
+  for holder in all_within(components, [root]) {
+    for part in parts_of(components, holder) {
+      if not routes.has(part) { routes[part] = routes[holder] + [holder] }
+    }
+  }
+
+  routes.get(target)
+}

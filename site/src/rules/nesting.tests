@@ -23,3 +23,10 @@ test "a component that's reached in two ways is found once" {
 test "the search ends even if a file that was edited by hand has a loop" {
   expect within([[1], [0]], 0) == [0, 1]
 }
+
+test "each root that has a component gives its shortest route to it" {
+  components = nested([[1, 3], [2], [4], [4], [], []])
+  roots = [0, 5, 4].map(n => ComponentId(n))
+  routes = routes_to(components, roots, ComponentId(4))
+  expect routes.map(route => route.map(id => Int(id))) == [[0, 3], []]
+}

@@ -1,4 +1,5 @@
 import ../frame { Frame }
+import ../parts/fault_explorer { FaultExplorer }
 import ../parts/summary { Summary }
 import ../parts/verdict_grid { VerdictGrid }
 import ../store
@@ -11,6 +12,12 @@ view Overview() at "/" in Frame {
     <hgroup><h1>{cover.title}</h1><p>{cover.client}</p></hgroup>
   </header>
   <Summary/>
+  if not store.open_faults.is_empty() {
+    <section>
+      <h2>"Each fault once, and everywhere it reaches"</h2>
+      <FaultExplorer/>
+    </section>
+  }
   <section>
     <h2>"Every check on every page"</h2>
     <VerdictGrid/>

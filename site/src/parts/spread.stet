@@ -1,0 +1,107 @@
+// Lays out the way that a fault spreads: from its place, through the components that hold it, to
+// pages, and on to journeys.
+import ../rules/audit { Audit, PageId, Spot }
+import ../rules/finding { FindingId, Place }
+import ../rules/nesting { Route, routes_to }
+import ../wording { route_name }
+
+// `fed_by` has positions in the column before. A page is spared if an exception waives the fault.
+pub data Node {
+  label: Text,
+  href: Href?,
+  note: Text = "",
+  fed_by: List<Int> = [],
+  is_spared: Bool = false,
+}
+
+pub data Column { key title: Text, nodes: List<Node> }
+
+// A page that the fault gets to, and how. `excuse` is the reason of an exception that stops it
+// there.
+data Stop { page: PageId, routes: List<Route>, excuse: Text? }
+
+pub fn spread_of(audit: Audit, id: FindingId) -> List<Column> {
+  var stops = stops_of(audit, id)
+  routes = Set.of(stops.flat_map(stop => stop.routes)).keys()
+  is_nested = routes.any(route => not route.is_empty())
+
+  // Keeping each route's pages together leaves fewer wires to cross.
+  stops.sort_by(stop => feeders(stop, routes).min() else 0)
+
+  var columns: List<Column> = [
+    Column { title: "Recorded once", nodes: [origin(audit, audit.findings[id].place)] },
+  ]
+  if is_nested {
+    nodes = routes.map(route => Node {
+      label: route_name(audit, route),
+      href: link_to(route),
+      fed_by: [0],
+    })
+
+    columns.push(Column { title: "Carried by", nodes })
+  }
+
+  pages =
+    stops.map(stop => page_node(audit, stop, if is_nested { feeders(stop, routes) } else { [0] }))
+  columns.push(Column { title: "Pages", nodes: pages })
+  columns.push(Column { title: "Journeys", nodes: journey_nodes(audit, id, stops) })
+  columns.filter(column => not column.nodes.is_empty())
+}
+
+fn stops_of(audit: Audit, id: FindingId) -> List<Stop> {
+  finding = audit.findings[id]
+  var stops = List<Stop>()
+  for page, record in audit.pages {
+    var stop = Stop { page, routes: [], excuse: none }
+    if finding.place.component_id() is some(component) {
+      stop.routes = routes_to(audit.components, record.parts, component)
+      spot = Spot { page, component, check: finding.check }
+      if finding.place is :shared(_) and audit.is_waived(id, spot) {
+        stop.excuse = audit.exceptions[spot].reason
+      }
+    }
+
+    if audit.occurs_on(id, page) or stop.excuse is not none { stops.push(stop) }
+  }
+
+  stops
+}
+
+fn feeders(stop: Stop, routes: [Route]) -> List<Int> {
+  stop.routes.filter_map(route => routes.find(route))
+}
+
+fn link_to(route: Route) -> Href? { "/components/{try route.first()}" }
+
+fn origin(audit: Audit, place: Place) -> Node {
+  match place {
+    :page(page) => Node { label: "Own content", href: "/pages/{page}" }
+    :shared(component) | :local(_, component) => {
+      Node { label: audit.components[component].name, href: "/components/{component}" }
+    }
+  }
+}
+
+fn page_node(audit: Audit, stop: Stop, fed_by: [Int]) -> Node {
+  Node {
+    label: audit.pages[stop.page].name,
+    href: "/pages/{stop.page}",
+    note: if stop.excuse is none { "" } else { "exception" },
+    fed_by,
+    is_spared: stop.excuse is not none,
+  }
+}
+
+fn journey_nodes(audit: Audit, id: FindingId, stops: [Stop]) -> List<Node> {
+  audit.journeys_hit(id).map(journey_id => {
+    journey = audit.journeys[journey_id]
+    hit = journey.steps.count(step => audit.occurs_on(id, step.page))
+    var fed_by = List<Int>()
+    for at, stop in stops {
+      if stop.excuse is none and journey.visits(stop.page) { fed_by.push(at) }
+    }
+
+    note = "{hit} of {journey.steps.size.with_noun("step", "steps")}"
+    Node { label: journey.name, href: "/journeys", note, fed_by }
+  })
+}

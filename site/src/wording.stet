@@ -1,0 +1,35 @@
+// What things are called, on the screen and in exported files.
+import ./rules/audit { Audit, CheckId, PageId }
+import ./rules/finding { FindingId, Place }
+import ./rules/nesting { Route }
+
+pub fn finding_code(id: FindingId) -> Text { "F{id}" }
+
+pub fn check_name(audit: Audit, id: CheckId) -> Text {
+  "{audit.checks[id].code} {audit.checks[id].title}"
+}
+
+pub fn place_name(audit: Audit, place: Place) -> Text {
+  match place {
+    :page(page) => "{audit.pages[page].name} (own content)"
+    :shared(component) => "{audit.components[component].name}"
+    :local(page, component) =>
+      "{audit.components[component].name} (only on {audit.pages[page].name})"
+  }
+}
+
+pub fn route_name(audit: Audit, route: Route) -> Text {
+  if route.is_empty() { return "Directly on the page" }
+  route.map(id => "{audit.components[id].name}").join(" › ")
+}
+
+pub fn page_names(audit: Audit, pages: [PageId]) -> Text {
+  pages.map(id => "{audit.pages[id].name}").join(", ")
+}
+
+// Such as "5 pages, 2 journeys".
+pub fn reach(audit: Audit, id: FindingId) -> Text {
+  pages = audit.locations(id).size.with_noun("page", "pages")
+  journeys = audit.journeys_hit(id).size
+  if journeys == 0 { pages } else { "{pages}, {journeys.with_noun("journey", "journeys")}" }
+}

@@ -48,3 +48,9 @@ main:focus { outline: none; }
 .skip:not(:focus) { clip-path: inset(50%); }
 
 .stats .tally { margin-block: 0.25rem 0.4rem; }
+
+.crumb { margin: 0 0 0.35rem; font-size: 0.875rem; }
+.prose { max-width: 44rem; white-space: pre-line; }
+
+/* A second line under a title. */
+.under { display: block; color: var(--muted-foreground); font-weight: 400; }

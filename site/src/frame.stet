@@ -10,6 +10,9 @@ pub view Frame(children: view()) {
       <a class="brand" href="/"><Icon name={icons.book_open_check}/>"Findings Book"</a>
       <nav aria-label="Sections">
         <a href="/" aria-current={current("")}><Icon name={icons.layout_grid}/>"Overview"</a>
+        <a href="/findings" aria-current={current("findings")}>
+          <Icon name={icons.flag}/>"Findings"
+        </a>
       </nav>
     </header>
     <main id="main" class="flow" tabindex="-1">children()</main>

@@ -15,3 +15,8 @@
 
 .tally { display: flex; gap: 2px; min-width: 6rem; height: 0.5rem; }
 .tally > span { border-radius: 2px; background: var(--verdict-fill); }
+
+.severity, .pips { display: inline-flex; align-items: center; gap: 0.4em; white-space: nowrap; }
+.pips { gap: 2px; }
+.pips i { width: 3px; height: 0.8em; border-radius: 1px; background: var(--accent); }
+.pips .lit { background: var(--foreground); }

@@ -1,5 +1,7 @@
 // How a verdict is shown. It always has a shape and a word, and never only a color.
 import icons { Icon }
+import ../rules/book { Status }
+import ../rules/finding { Severity }
 import ../rules/verdict { Verdict }
 
 pub view VerdictIcon(verdict: Verdict) {
@@ -28,5 +30,25 @@ pub view TallyBar(verdicts: [Verdict]) {
     for verdict in Verdict.all if verdicts.has(verdict) {
       <span data-verdict={verdict} style.flex-grow="{verdicts.count(it => it == verdict)}"></span>
     }
+  </span>
+}
+
+pub view StatusBadge(status: Status) {
+  <span
+    class="badge"
+    class.danger={status == :open}
+    class.primary={status == :claimed}
+    class.success={status == :fixed}
+  >
+    {status.label}
+  </span>
+}
+
+pub view SeverityMark(severity: Severity) {
+  <span class="severity">
+    <span class="pips" aria-hidden="true">
+      for level in Severity.all.reversed() { <i class.lit={Int(level) >= Int(severity)}></i> }
+    </span>
+    {severity.label}
   </span>
 }

@@ -1,0 +1,80 @@
+import locale
+import ../frame { Frame, Missing }
+import ../parts/marks { SeverityMark, StatusBadge }
+import ../parts/spread_diagram { SpreadDiagram }
+import ../rules/finding { Claim, FindingId, Retest }
+import ../store
+import ../wording { check_name, finding_code, place_name, reach }
+
+view FindingScreen(number: Int) at "/findings/{number}" in Frame {
+  id = FindingId(number)
+
+  if store.audit.findings.has(id) { <Details id={id}/> } else { <Missing what="finding"/> }
+}
+
+view Details(id: FindingId) {
+  audit = store.audit
+  finding = audit.findings.get(id) else return
+
+  <title>"{finding_code(id)} {finding.fault.title} · Findings Book"</title>
+  <header>
+    <hgroup>
+      <p class="crumb"><a href="/findings">"Findings"</a>" / {finding_code(id)}"</p>
+      <h1>{finding.fault.title}</h1>
+    </hgroup>
+  </header>
+  <dl class="facts">
+    <div><dt>"Status"</dt><dd><StatusBadge status={store.book.status(id)}/></dd></div>
+    <div><dt>"Severity"</dt><dd><SeverityMark severity={finding.fault.severity}/></dd></div>
+    <div><dt>"Check"</dt><dd>{check_name(audit, finding.check)}</dd></div>
+    <div><dt>"Found in"</dt><dd>{place_name(audit, finding.place)}</dd></div>
+    <div><dt>"Reach"</dt><dd>{reach(audit, id)}</dd></div>
+  </dl>
+  if not finding.fault.detail.is_empty() { <p class="prose">{finding.fault.detail}</p> }
+  <section>
+    <h2>
+      if finding.is_open() { "Where it reaches" } else { "Where it was" }
+    </h2>
+    <SpreadDiagram id={id}/>
+  </section>
+  <section>
+    <h2>"Claims and retests"</h2>
+    <ol class="history">
+      for at, retest in finding.retests key at {
+        if retest.answers is some(statement) { <ClaimEntry statement={statement}/> }
+        <RetestEntry retest={retest}/>
+      }
+      if store.book.claims.get(id) is some(statement) { <ClaimEntry statement={statement}/> }
+    </ol>
+    <p class="muted">
+      match store.book.status(id) {
+        :open => "When the client says that it's fixed, record the claim, and it joins the retest plan."
+        :claimed => "A claim changes no verdict. This stays a failure until you record a retest."
+        :fixed => "If it comes back, record another retest."
+      }
+    </p>
+  </section>
+}
+
+view ClaimEntry(statement: Claim) {
+  <li>
+    <span class="day">{locale.date(statement.day)}</span>
+    " "
+    <div><strong>"The client claimed a fix."</strong>" {statement.note}"</div>
+  </li>
+}
+
+view RetestEntry(retest: Retest) {
+  tried = if retest.page is some(name) { "on {name}" } else { "by itself" }
+
+  <li class.fixed={retest.is_fixed} class.failing={not retest.is_fixed}>
+    <span class="day">{locale.date(retest.day)}</span>
+    " "
+    <div>
+      <strong>
+        "Retested {tried}: {if retest.is_fixed { "fixed" } else { "still failing" }}."
+      </strong>
+      " {retest.note}"
+    </div>
+  </li>
+}

@@ -1,0 +1,75 @@
+import fields
+import extra/data_table { DataTable, FilterOption, column }
+import ../frame { Frame }
+import ../parts/marks { SeverityMark, StatusBadge }
+import ../rules/book { Book, Status }
+import ../rules/finding { FindingId, Severity }
+import ../store
+import ../wording { check_name, finding_code, place_name }
+
+data Row {
+  code: Text,
+  id: FindingId,
+  title: Text,
+  place: Text,
+  check: Text,
+  severity: Severity,
+  pages: Int,
+  status: Status,
+}
+
+Row is fields.Fields
+
+fn row_for(book: Book, id: FindingId) -> Row {
+  finding = book.audit.findings[id]
+  Row {
+    code: finding_code(id),
+    id,
+    title: finding.fault.title,
+    place: place_name(book.audit, finding.place),
+    check: check_name(book.audit, finding.check),
+    severity: finding.fault.severity,
+    pages: book.audit.locations(id).size,
+    status: book.status(id),
+  }
+}
+
+view Findings() at "/findings" in Frame {
+  live rows = store.audit.findings.keys().map(id => row_for(store.book, id))
+  live columns = [
+    column("code", "No.", cell_class: "card-top"),
+    column("title", "Fault", cell_class: "wrap", also_shows: ["place"]),
+    column("check", "Check", cell_class: "wrap"),
+    column("severity", "Severity", options: Severity.all.map(it => FilterOption {
+      value: it.name,
+      label: it.label,
+    })),
+    column("pages", "Pages"),
+    column("status", "Status", options: Status.all.map(it => FilterOption {
+      value: it.name,
+      label: it.label,
+    })),
+  ]
+  live table = data_table.table(@rows, row => row.code, @columns, default_sort: "code")
+
+  <title>"Findings · Findings Book"</title>
+  <header>
+    <hgroup>
+      <h1>"Findings"</h1><p>"Each fault is here once, however many pages have it."</p>
+    </hgroup>
+  </header>
+  <DataTable table={@table} label="Findings" empty="No faults have been logged.">
+    view cell(row, field) {
+      match field {
+        "title" => {
+          <a class="row-link" href="/findings/{row.id}">{row.title}</a>
+          " "
+          <small class="under">{row.place}</small>
+        }
+        "severity" => <SeverityMark severity={row.severity}/>
+        "status" => <StatusBadge status={row.status}/>
+        else => "{@table.cell_text(row, field)}"
+      }
+    }
+  </DataTable>
+}

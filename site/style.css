@@ -54,3 +54,5 @@ main:focus { outline: none; }
 
 /* A second line under a title. */
 .under { display: block; color: var(--muted-foreground); font-weight: 400; }
+
+dialog.form-dialog { width: min(36rem, 100vw - 1.5rem); max-width: none; }

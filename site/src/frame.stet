@@ -1,7 +1,10 @@
 // What surrounds every screen.
 import icons { Icon }
 import router
+import widgets/dialog
+import widgets/toasts
 import widgets/tooltips
+import ./store
 
 pub view Frame(children: view()) {
   <div class="shell side">
@@ -14,8 +17,30 @@ pub view Frame(children: view()) {
           <Icon name={icons.flag}/>"Findings"
         </a>
       </nav>
+      <div class="row tools">
+        <button
+          class="ghost icon"
+          aria-label="Undo"
+          data-tip="Undo"
+          disabled={not store.can_undo}
+          on.click={store.undo()}
+        >
+          <Icon name={icons.undo_2}/>
+        </button>
+        <button
+          class="ghost icon"
+          aria-label="Redo"
+          data-tip="Redo"
+          disabled={not store.can_redo}
+          on.click={store.redo()}
+        >
+          <Icon name={icons.redo_2}/>
+        </button>
+      </div>
     </header>
     <main id="main" class="flow" tabindex="-1">children()</main>
+    <dialog.ConfirmDialog/>
+    <toasts.ToastList/>
     <tooltips.Tooltips/>
   </div>
 }

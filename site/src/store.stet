@@ -1,8 +1,16 @@
-// The open book, which is saved in the browser at every change.
+// The open book, which is saved in the browser at every change, and the way back through its
+// changes.
+import locale
 import storage
+import time
+import extra/undo { History }
+import widgets/toasts
 import ./example { example_book }
+import ./rules/book { Book }
+import ./rules/refusal { Refusal }
 
-live slot = storage.slot("book", example_book())
+// Undo would erase another tab's work, so a change from outside empties the history.
+live slot = storage.slot("book", example_book(), on.outside_change: @history.clear())
 
 pub live book = @slot.value
 pub live audit = @book.audit
@@ -12,3 +20,58 @@ pub live checklist = @audit.checklist()
 pub live open_faults = @audit.open_findings().sorted_by(id => {
   (Int(@audit.findings[id].fault.severity), -@audit.locations(id).size)
 })
+
+// `made_by` names the change that led to this version, so that Undo can say what it took back.
+data Version { book: Book, made_by: Text }
+
+var history = History<Version>.new(max_steps: 100)
+var last_change = ""
+
+pub live can_undo = @history.can_undo()
+pub live can_redo = @history.can_redo()
+
+// Makes one change that can be undone, or none of it if it's refused. `label` says what it is, as
+// in "record a retest".
+pub fn change<R: Owned>(label: Str, make: fn(edit Book) -> R fails Refusal) -> R fails Refusal {
+  // Another tab may have saved a moment ago. After a failed save, though, this copy is the newer.
+  if not @slot.has_failed { @slot.read_again() }
+  var changed = copy @book
+  made = make(edit changed)
+  if changed != @book {
+    @history.record(Version { book: @book, made_by: @last_change })
+    save(Version { book: changed, made_by: label })
+  }
+
+  made
+}
+
+// The same for a control that has no form in which to show a refusal. Returns whether it was made.
+pub fn attempt(label: Str, make: fn(edit Book) fails Refusal) -> ignorable Bool {
+  change(label, make) catch refusal {
+    toasts.show(refusal.message, kind: :error, duration: 10s)
+    return false
+  }
+
+  true
+}
+
+pub fn undo() {
+  var version = Version { book: @book, made_by: @last_change }
+  if not @history.undo(edit version) { return }
+  toasts.show("Undone: {@last_change}")
+  save(version)
+}
+
+pub fn redo() {
+  var version = Version { book: @book, made_by: @last_change }
+  if not @history.redo(edit version) { return }
+  toasts.show("Redone: {version.made_by}")
+  save(version)
+}
+
+fn save(version: Version) {
+  @slot.set(version.book)
+  @last_change = version.made_by
+}
+
+pub fn today() -> time.Date { locale.local_date(Clock.now()) else time.date(Clock.now()) }

@@ -1,4 +1,6 @@
 import locale
+import ../forms/claim_form { ClaimForm }
+import ../forms/retest_form { RetestForm }
 import ../frame { Frame, Missing }
 import ../parts/marks { SeverityMark, StatusBadge }
 import ../parts/spread_diagram { SpreadDiagram }
@@ -12,7 +14,11 @@ view FindingScreen(number: Int) at "/findings/{number}" in Frame {
   if store.audit.findings.has(id) { <Details id={id}/> } else { <Missing what="finding"/> }
 }
 
+type Form = claiming | retesting
+
 view Details(id: FindingId) {
+  var form: Form? = none
+
   audit = store.audit
   finding = audit.findings.get(id) else return
 
@@ -22,7 +28,22 @@ view Details(id: FindingId) {
       <p class="crumb"><a href="/findings">"Findings"</a>" / {finding_code(id)}"</p>
       <h1>{finding.fault.title}</h1>
     </hgroup>
+    <div class="row">
+      match store.book.status(id) {
+        :open => <button on.click={@form = :claiming}>"Record a claimed fix"</button>
+        :claimed => <button on.click={store.attempt("drop a claim", book => book.drop_claim(id))}>
+          "Drop the claim"
+        </button>
+        :fixed => {}
+      }
+      <button class="primary" on.click={@form = :retesting}>"Record a retest"</button>
+    </div>
   </header>
+  match @form {
+    some(:claiming) => <ClaimForm id={id} on.close={@form = none}/>
+    some(:retesting) => <RetestForm id={id} on.close={@form = none}/>
+    none => {}
+  }
   <dl class="facts">
     <div><dt>"Status"</dt><dd><StatusBadge status={store.book.status(id)}/></dd></div>
     <div><dt>"Severity"</dt><dd><SeverityMark severity={finding.fault.severity}/></dd></div>

@@ -1,5 +1,7 @@
 import test_tabs { css, open_tab }
 
+import ../steps { go_to, grid_row, problem }
+
 with test_tabs
 
 test "a finding shows its facts, its locations and its history" {
@@ -17,4 +19,69 @@ test "a finding shows its facts, its locations and its history" {
 
 test "a finding that isn't in the book says so" {
   expect open_tab("/findings/99").is_visible("There's no such finding")
+}
+
+test "a claim leaves the verdicts alone, and a retest changes them on every page" {
+  tab = open_tab("/findings/2")
+  tab.click("Record a claimed fix")
+  tab.type("What they changed (optional)", "Labels added")
+  tab.click("Record the claim")
+  expect tab.texts(css(".facts .badge")) == ["Fix claimed"]
+  expect grid_row(tab, 12) == "F FFFFPPPPFPFP"
+
+  tab.back()
+  tab.click("Record a retest")
+  tab.type("Retested on", "Timetables")
+  tab.click("It's fixed")
+  expect tab.is_visible("It's a shared fault, so this closes it on all 6 pages.")
+  tab.click("Record the retest")
+  expect tab.texts(css(".history li > div"))[2..]
+    == ["The client claimed a fix. Labels added", "Retested on Timetables: fixed."]
+  expect grid_row(tab, 12) == "P PPPPPPPPPPPP"
+  tab.reload()
+  expect grid_row(tab, 12) == "P PPPPPPPPPPPP"
+}
+
+test "a retest needs an answer, and offers only the pages that have the fault" {
+  tab = open_tab("/findings/1")
+  tab.click("Record a retest")
+  expect tab.texts(css("dialog option"))
+    == ["Home", "Search results", "Passenger details", "Change booking", "Island guide"]
+  tab.click("Record the retest")
+  expect problem(tab) == "Say whether it's fixed."
+  tab.click("It still fails")
+  tab.click("Record the retest")
+  expect tab.texts(css(".facts .badge")) == ["Open"]
+}
+
+test "a retest that's abandoned records nothing, and isn't remembered" {
+  tab = open_tab("/findings/1")
+  tab.click("Record a retest")
+  tab.click("It's fixed")
+  tab.press("escape")
+  expect tab.texts(css(".facts .badge")) == ["Fix claimed"] and tab.is_disabled("Undo")
+  tab.click("Record a retest")
+  expect not tab.is_checked("It's fixed")
+}
+
+test "a change can be undone and redone, until another tab changes the book" {
+  tab = open_tab("/findings/1")
+  tab.click("Drop the claim")
+  tab.click("Undo")
+  expect tab.is_visible("Undone: drop a claim")
+    and tab.texts(css(".facts .badge")) == ["Fix claimed"]
+  tab.click("Redo")
+  expect tab.texts(css(".facts .badge")) == ["Open"] and not tab.is_disabled("Undo")
+  open_tab("/findings/3").click("Drop the claim")
+  expect tab.is_disabled("Undo")
+}
+
+test "a claim is refused if another tab has meanwhile retested the fault as fixed" {
+  (tab, other) = (open_tab("/findings/2"), open_tab("/findings/2"))
+  tab.click("Record a claimed fix")
+  other.click("Record a retest")
+  other.click("It's fixed")
+  other.click("Record the retest")
+  tab.click("Record the claim")
+  expect problem(tab) == "A retest has already shown that this is fixed."
 }

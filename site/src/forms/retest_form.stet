@@ -1,0 +1,84 @@
+import widgets/toasts
+import ../rules/audit { PageId }
+import ../rules/finding { FindingId }
+import ../store
+import ../wording { finding_code }
+import ./form_dialog { FormDialog }
+
+// `suggested` is the page that's chosen at first.
+pub view RetestForm(id: FindingId, suggested: PageId? = none, on.close) {
+  live locations = store.audit.locations(id)
+  var page: PageId? = if suggested is some(planned) {
+    planned
+  } else {
+    store.audit.locations(id).first()
+  }
+
+  // Neither answer is chosen at first, so that a hasty Enter can't close a fault.
+  var is_fixed: Bool? = none
+  var note = ""
+  var problem: Text? = none
+
+  fn save() {
+    answer = @is_fixed else {
+      @problem = "Say whether it's fixed."
+      return
+    }
+
+    day = store.today()
+    store.change(
+      "record a retest",
+      book => book.retest(id, @page, day, answer, note: @note.trim()),
+    ) catch refusal {
+      @problem = refusal.message
+      return
+    }
+
+    toasts.show("{finding_code(id)} is {if answer { "fixed" } else { "still open" }}.")
+    on.close()
+  }
+
+  finding = store.audit.findings.get(id) else return
+
+  <FormDialog
+    title="Retest {finding_code(id)}"
+    accept="Record the retest"
+    problem={@problem}
+    on.save={save()}
+    on.close={on.close()}
+  >
+    <p>{finding.fault.title}</p>
+    if @locations.is_empty() {
+      <p class="muted">"No page in the sample has this fault, so test the component by itself."</p>
+    } else {
+      <label>
+        "Retested on"
+        <select value={edit @page}>
+          for location in @locations {
+            <option value="{location}">{store.audit.pages[location].name}</option>
+          }
+        </select>
+      </label>
+    }
+    <fieldset>
+      <legend>"What did you find?"</legend>
+      <label>
+        <input type="radio" name="found" checked={@is_fixed == true} on.change={@is_fixed = true}/>
+        "It's fixed"
+      </label>
+      <label>
+        <input
+          type="radio"
+          name="found"
+          checked={@is_fixed == false}
+          on.change={@is_fixed = false}
+        />
+        "It still fails"
+      </label>
+    </fieldset>
+    if @is_fixed == true and @locations.size > 1 {
+      <p class="alert">"It's a shared fault, so this closes it on all {@locations.size} pages."</p>
+    }
+    <label>"Note (optional)" <textarea value={edit @note}></textarea></label>
+  </FormDialog>
+}

@@ -1,0 +1,14 @@
+// Steps and questions that the page tests share.
+import test_tabs { BrowserTab, css }
+
+pub fn go_to(tab: BrowserTab, section: Str) { tab.click(css("nav a", text: section)) }
+
+// The overview's row for a check, with a letter for each verdict: the check's own, and then each
+// page's. F is failed, U untested, P passed and N not applicable.
+pub fn grid_row(tab: BrowserTab, row: Int) -> Text {
+  go_to(tab, "Overview")
+  letters = tab.texts(css(".grid tbody tr:nth-child({row}) td")).map(it => "{it.first_bytes(1)}")
+  "{letters[0]} {letters[1..].join("")}"
+}
+
+pub fn problem(tab: BrowserTab) -> Text { tab.texts(css("dialog .alert.danger")).join(" ") }

@@ -56,3 +56,6 @@ main:focus { outline: none; }
 .under { display: block; color: var(--muted-foreground); font-weight: 400; }
 
 dialog.form-dialog { width: min(36rem, 100vw - 1.5rem); max-width: none; }
+
+/* Two fields side by side, while there's room. */
+.pair { display: grid; grid-template-columns: repeat(auto-fit, minmax(13rem, 1fr)); gap: 1rem; }

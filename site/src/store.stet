@@ -3,6 +3,7 @@
 import locale
 import storage
 import time
+import extra/text_order { sort_key }
 import extra/undo { History }
 import widgets/toasts
 import ./example { example_book }
@@ -15,6 +16,7 @@ live slot = storage.slot("book", example_book(), on.outside_change: @history.cle
 pub live book = @slot.value
 pub live audit = @book.audit
 pub live checklist = @audit.checklist()
+pub live components = @audit.components.keys().sorted_by(id => sort_key(@audit.components[id].name))
 
 // The worst come first, and of those the ones on the most pages.
 pub live open_faults = @audit.open_findings().sorted_by(id => {

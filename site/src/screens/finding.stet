@@ -1,5 +1,9 @@
+import icons { Icon }
 import locale
+import router
+import widgets/dialog
 import ../forms/claim_form { ClaimForm }
+import ../forms/finding_form { RewordForm }
 import ../forms/retest_form { RetestForm }
 import ../frame { Frame, Missing }
 import ../parts/marks { SeverityMark, StatusBadge }
@@ -14,7 +18,21 @@ view FindingScreen(number: Int) at "/findings/{number}" in Frame {
   if store.audit.findings.has(id) { <Details id={id}/> } else { <Missing what="finding"/> }
 }
 
-type Form = claiming | retesting
+action withdraw(id: FindingId) {
+  skip if running
+
+  detail = "This is for a finding that was logged by mistake, and erases its history. If the fault has been fixed, record a retest instead."
+  question = "Withdraw {finding_code(id)}?"
+  if not await dialog.confirm(question, detail, accept: "Withdraw it", is_destructive: true) {
+    return
+  }
+
+  if store.attempt("withdraw a finding", book => book.withdraw_finding(id)) {
+    router.replace("/findings")
+  }
+}
+
+type Form = claiming | retesting | editing
 
 view Details(id: FindingId) {
   var form: Form? = none
@@ -29,6 +47,8 @@ view Details(id: FindingId) {
       <h1>{finding.fault.title}</h1>
     </hgroup>
     <div class="row">
+      <button class="ghost" on.click={@form = :editing}><Icon name={icons.pencil}/>"Edit"</button>
+      <button class="ghost" on.click={withdraw(id)}><Icon name={icons.trash_2}/>"Withdraw"</button>
       match store.book.status(id) {
         :open => <button on.click={@form = :claiming}>"Record a claimed fix"</button>
         :claimed => <button on.click={store.attempt("drop a claim", book => book.drop_claim(id))}>
@@ -42,6 +62,7 @@ view Details(id: FindingId) {
   match @form {
     some(:claiming) => <ClaimForm id={id} on.close={@form = none}/>
     some(:retesting) => <RetestForm id={id} on.close={@form = none}/>
+    some(:editing) => <RewordForm id={id} saved={finding.fault} on.close={@form = none}/>
     none => {}
   }
   <dl class="facts">

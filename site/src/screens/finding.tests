@@ -85,3 +85,21 @@ test "a claim is refused if another tab has meanwhile retested the fault as fixe
   tab.click("Record the claim")
   expect problem(tab) == "A retest has already shown that this is fixed."
 }
+
+test "a finding can be reworded" {
+  tab = open_tab("/findings/6")
+  tab.click("Edit")
+  tab.type("What's wrong", "The map is unlabeled")
+  tab.type("Severity", "Minor")
+  tab.click("Save")
+  expect tab.texts(css("h1, .facts .severity")) == ["The map is unlabeled", "Minor"]
+}
+
+test "a withdrawn finding leaves its check untested, and takes its claim with it" {
+  tab = open_tab("/findings/3")
+  tab.click("Withdraw")
+  tab.click("Withdraw it")
+  expect tab.address() == "/findings" and tab.count(css("tbody tr")) == 7
+  expect grid_row(tab, 3) == "U PUUPPPPPPPPP"
+  expect tab.is_visible("2 claimed fixed, not yet retested")
+}

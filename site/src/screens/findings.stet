@@ -1,5 +1,7 @@
 import fields
+import icons { Icon }
 import extra/data_table { DataTable, FilterOption, column }
+import ../forms/finding_form { NewFindingForm }
 import ../frame { Frame }
 import ../parts/marks { SeverityMark, StatusBadge }
 import ../rules/book { Book, Status }
@@ -35,6 +37,7 @@ fn row_for(book: Book, id: FindingId) -> Row {
 }
 
 view Findings() at "/findings" in Frame {
+  var is_logging = false
   live rows = store.audit.findings.keys().map(id => row_for(store.book, id))
   live columns = [
     column("code", "No.", cell_class: "card-top"),
@@ -57,7 +60,11 @@ view Findings() at "/findings" in Frame {
     <hgroup>
       <h1>"Findings"</h1><p>"Each fault is here once, however many pages have it."</p>
     </hgroup>
+    <button class="primary" on.click={@is_logging = true}>
+      <Icon name={icons.plus}/>"Log a finding"
+    </button>
   </header>
+  if @is_logging { <NewFindingForm on.close={@is_logging = false}/> }
   <DataTable table={@table} label="Findings" empty="No faults have been logged.">
     view cell(row, field) {
       match field {

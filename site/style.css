@@ -59,3 +59,12 @@ dialog.form-dialog { width: min(36rem, 100vw - 1.5rem); max-width: none; }
 
 /* Two fields side by side, while there's room. */
 .pair { display: grid; grid-template-columns: repeat(auto-fit, minmax(13rem, 1fr)); gap: 1rem; }
+
+.with-aside { display: grid; grid-template-columns: minmax(0, 1fr) 16rem; align-items: start; gap: 2rem 2.5rem; }
+
+@media (width < 72rem) {
+  .with-aside { grid-template-columns: minmax(0, 1fr); }
+}
+
+.sheet { margin-top: 0.5rem; padding: 0; list-style: none; }
+.sheet-head { min-height: 2rem; }

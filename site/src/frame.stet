@@ -16,6 +16,9 @@ pub view Frame(children: view()) {
         <a href="/findings" aria-current={current("findings")}>
           <Icon name={icons.flag}/>"Findings"
         </a>
+        <a href="/components" aria-current={current("components")}>
+          <Icon name={icons.blocks}/>"Components"
+        </a>
       </nav>
       <div class="row tools">
         <button

@@ -12,3 +12,9 @@ pub fn grid_row(tab: BrowserTab, row: Int) -> Text {
 }
 
 pub fn problem(tab: BrowserTab) -> Text { tab.texts(css("dialog .alert.danger")).join(" ") }
+
+// Opens a page or a component from its section's table.
+pub fn open_row(tab: BrowserTab, section: Str, name: Str) {
+  go_to(tab, section)
+  tab.click(css(".row-link", text: name))
+}

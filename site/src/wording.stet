@@ -1,7 +1,7 @@
 // What things are called, on the screen and in exported files.
 import ./rules/audit { Audit, CheckId, PageId }
 import ./rules/finding { FindingId, Place }
-import ./rules/nesting { Route }
+import ./rules/nesting { ComponentId, Route }
 
 pub fn finding_code(id: FindingId) -> Text { "F{id}" }
 
@@ -21,6 +21,10 @@ pub fn place_name(audit: Audit, place: Place) -> Text {
 pub fn route_name(audit: Audit, route: Route) -> Text {
   if route.is_empty() { return "Directly on the page" }
   route.map(id => "{audit.components[id].name}").join(" › ")
+}
+
+pub fn component_names(audit: Audit, components: [ComponentId]) -> Text {
+  components.map(id => "{audit.components[id].name}").join(", ")
 }
 
 pub fn page_names(audit: Audit, pages: [PageId]) -> Text {

@@ -36,7 +36,7 @@ pub view NewFindingForm(for_check: CheckId? = none, found_at: Place? = none, on.
     failed_check = @check else return "Choose the check that it fails."
     chosen_place = @place else return "Choose the component or the page that has the fault."
     id = store.change(
-      "log a finding",
+      "log a fault",
       book => book.audit.log_finding(failed_check, chosen_place, fault),
     ) catch refusal {
       return refusal.message
@@ -50,7 +50,7 @@ pub view NewFindingForm(for_check: CheckId? = none, found_at: Place? = none, on.
   audit = store.audit
 
   <FormDialog
-    title="Log a finding"
+    title="Log a fault"
     accept="Log it"
     problem={@problem}
     on.save={@problem = save()}

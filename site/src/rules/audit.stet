@@ -107,3 +107,12 @@ fn is_in_sample(place: Place, pages: Map<PageId, Page>, components: Components) 
     :local(page, component) => pages.has(page) and components.has(component)
   }
 }
+
+pub fn Subject.place(self) -> Place {
+  claim result.subject() == self
+
+  match self {
+    :page(page) => :page(page)
+    :component(component) => :shared(component)
+  }
+}

@@ -61,7 +61,7 @@ view Findings() at "/findings" in Frame {
       <h1>"Findings"</h1><p>"Each fault is here once, however many pages have it."</p>
     </hgroup>
     <button class="primary" on.click={@is_logging = true}>
-      <Icon name={icons.plus}/>"Log a finding"
+      <Icon name={icons.plus}/>"Log a fault"
     </button>
   </header>
   if @is_logging { <NewFindingForm on.close={@is_logging = false}/> }

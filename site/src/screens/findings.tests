@@ -27,7 +27,7 @@ test "a search finds a fault by its component" {
 
 test "a fault that's logged on a nested component fails every page that has it" {
   tab = open_tab("/findings")
-  tab.click("Log a finding")
+  tab.click("Log a fault")
   tab.type("What's wrong", "The placeholder is the only label")
   tab.type("Check that it fails", "3.3.2 Labels or instructions")
   tab.type("Component", "Text field")
@@ -39,7 +39,7 @@ test "a fault that's logged on a nested component fails every page that has it" 
 
 test "a fault can be kept to one of a component's pages" {
   tab = open_tab("/findings")
-  tab.click("Log a finding")
+  tab.click("Log a fault")
   tab.type("What's wrong", "The label is covered")
   tab.type("Check that it fails", "3.3.2 Labels or instructions")
   tab.type("Component", "Text field")
@@ -50,7 +50,7 @@ test "a fault can be kept to one of a component's pages" {
 
 test "the form asks for what's missing, and won't take a fault twice" {
   tab = open_tab("/findings")
-  tab.click("Log a finding")
+  tab.click("Log a fault")
   tab.click("Log it")
   expect problem(tab) == "Say what's wrong."
   tab.type("What's wrong", "The route map has no text alternative")

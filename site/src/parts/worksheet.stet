@@ -1,0 +1,91 @@
+// The checklist, to be filled in for one page's own content or for one component.
+import icons { Icon }
+import widgets/menus
+import ../forms/finding_form { NewFindingForm }
+import ../rules/audit { CheckId, Outcome, Subject }
+import ../store
+import ../wording { check_name }
+import ./check_row { CheckRow, FaultLinks }
+import ./marks { VerdictBadge, VerdictIcon, tally }
+
+pub view Worksheet(subject: Subject) {
+  live verdicts = store.checklist.map(check => store.audit.own_verdict(subject, check))
+  live untested =
+    store.checklist.filter(check => store.audit.own_verdict(subject, check) == :untested)
+
+  fn record_rest(outcome: Outcome) {
+    store.attempt("record {@untested.size.with_noun("result", "results")}", book => {
+      for check in @untested { book.audit.record(subject, check, outcome) }
+    })
+  }
+
+  <div class="row sheet-head">
+    <p class="muted" role="status">{tally(@verdicts)}</p>
+    if not @untested.is_empty() {
+      <menus.Menu class="small end">
+        view label() {
+          "Record the {@untested.size} untested as" <Icon name={icons.chevron_down}/>
+        }
+        <menus.MenuItem on.click={record_rest(:not_applicable)}>"Not applicable"</menus.MenuItem>
+        <menus.MenuItem on.click={record_rest(:passed)}>"Passed"</menus.MenuItem>
+      </menus.Menu>
+    }
+  </div>
+  <ul class="sheet" aria-label="Results">
+    for check in store.checklist { <ResultRow subject={subject} check={check}/> }
+  </ul>
+}
+
+const choices: List<(Outcome, Text)> = [
+  (:untested, "Untested"), (:not_applicable, "N/A"), (:passed, "Passed"),
+]
+
+view ResultRow(subject: Subject, check: CheckId) {
+  var is_logging = false
+
+  audit = store.audit
+
+  if not audit.checks.has(check) { return }
+
+  name = check_name(audit, check)
+  verdict = audit.own_verdict(subject, check)
+  faults = store.open_faults.filter(id => {
+    audit.findings[id].check == check and audit.findings[id].place.subject() == subject
+  })
+
+  <CheckRow check={check}>
+    view reasons() { <FaultLinks faults={faults}/> }
+    if verdict == :failed {
+      <VerdictBadge verdict={verdict}/>
+    } else {
+      <div class="outcomes" role="radiogroup" aria-label={name}>
+        for (outcome, word) in choices key outcome {
+          <label data-verdict={outcome}>
+            <input
+              type="radio"
+              name="result-{check}"
+              aria-label="{word}: {audit.checks[check].code}"
+              checked={verdict == outcome}
+              on.change={store.attempt(
+                "record a result",
+                book => book.audit.record(subject, check, outcome),
+              )}
+            />
+            <VerdictIcon verdict={outcome}/>
+            {word}
+          </label>
+        }
+      </div>
+    }
+    <button
+      class="ghost small"
+      aria-label="Log a fault: {audit.checks[check].code}"
+      on.click={@is_logging = true}
+    >
+      <Icon name={icons.flag}/>"Log a fault"
+    </button>
+    if @is_logging {
+      <NewFindingForm for_check={check} found_at={subject.place()} on.close={@is_logging = false}/>
+    }
+  </CheckRow>
+}

@@ -11,6 +11,7 @@
 :root:has(:modal) { overflow: hidden; }
 
 h1 { font-size: 2rem; line-height: 1.15; }
+h1 .verdict { vertical-align: middle; }
 h2 { font-size: 1.3rem; }
 main { overflow-wrap: break-word; }
 main:focus { outline: none; }
@@ -61,9 +62,10 @@ dialog.form-dialog { width: min(36rem, 100vw - 1.5rem); max-width: none; }
 .pair { display: grid; grid-template-columns: repeat(auto-fit, minmax(13rem, 1fr)); gap: 1rem; }
 
 .with-aside { display: grid; grid-template-columns: minmax(0, 1fr) 16rem; align-items: start; gap: 2rem 2.5rem; }
+.with-aside.leading { grid-template-columns: 16rem minmax(0, 1fr); }
 
 @media (width < 72rem) {
-  .with-aside { grid-template-columns: minmax(0, 1fr); }
+  .with-aside, .with-aside.leading { grid-template-columns: minmax(0, 1fr); }
 }
 
 .sheet { margin-top: 0.5rem; padding: 0; list-style: none; }

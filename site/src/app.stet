@@ -6,5 +6,7 @@ import ./screens/components
 import ./screens/finding
 import ./screens/findings
 import ./screens/overview
+import ./screens/page
+import ./screens/pages
 
 view NotFound(error: CallError) at else in Frame { <Missing what="screen"/> }

@@ -16,6 +16,7 @@ pub view Frame(children: view()) {
         <a href="/findings" aria-current={current("findings")}>
           <Icon name={icons.flag}/>"Findings"
         </a>
+        <a href="/pages" aria-current={current("pages")}><Icon name={icons.files}/>"Pages"</a>
         <a href="/components" aria-current={current("components")}>
           <Icon name={icons.blocks}/>"Components"
         </a>

@@ -18,3 +18,9 @@ pub fn open_row(tab: BrowserTab, section: Str, name: Str) {
   go_to(tab, section)
   tab.click(css(".row-link", text: name))
 }
+
+// Opens one part of a page, from its tree.
+pub fn open_part(tab: BrowserTab, page: Str, part: Str) {
+  open_row(tab, "Pages", page)
+  tab.click(css(".part", text: part))
+}

@@ -1,8 +1,11 @@
 // How a verdict is shown. It always has a shape and a word, and never only a color.
 import icons { Icon }
+import extra/data_table { FilterOption }
 import ../rules/book { Status }
 import ../rules/finding { Severity }
 import ../rules/verdict { Verdict }
+
+pub const verdict_options = Verdict.all.map(it => FilterOption { value: it.name, label: it.label })
 
 pub view VerdictIcon(verdict: Verdict) {
   match verdict {

@@ -17,6 +17,12 @@ pub fn Audit.faults_on(self, page: PageId, check: CheckId) -> List<FindingId> {
   @findings.keys().filter(id => @is_failing(id, page, check))
 }
 
+// Those of them that are in one component.
+pub fn Audit.faults_at(self, spot: Spot) -> List<FindingId> {
+  @faults_on(spot.page, spot.check)
+    .filter(id => @findings[id].place.component_id() == spot.component)
+}
+
 fn Audit.is_failing(self, id: FindingId, page: PageId, check: CheckId) -> Bool {
   finding = @findings.get(id) else return false
   finding.check == check and finding.is_open() and @occurs_on(id, page)
@@ -29,9 +35,7 @@ pub fn Audit.own_verdict(self, subject: Subject, check: CheckId) -> Verdict {
 
 // The verdict on a component as one page has it.
 pub fn Audit.spot_verdict(self, spot: Spot) -> Verdict {
-  faults = @faults_on(spot.page, spot.check)
-  is_at_fault = faults.any(id => @findings[id].place.component_id() == spot.component)
-  if is_at_fault { :failed } else { @result_at(spot) }
+  if @faults_at(spot).is_empty() { @result_at(spot) } else { :failed }
 }
 
 // The verdict on one check for a whole page, with all its components.

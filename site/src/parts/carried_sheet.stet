@@ -1,0 +1,52 @@
+// A component's results as one page has them.
+import icons { Icon }
+import ../forms/finding_form { NewFindingForm }
+import ../rules/audit { PageId, Spot }
+import ../rules/nesting { ComponentId }
+import ../store
+import ./check_row { CheckRow, FaultLinks }
+import ./marks { VerdictBadge }
+
+pub view CarriedSheet(page: PageId, component: ComponentId) {
+  name = store.audit.components.get(component)?.name else return
+
+  <h2>"{name} on this page"</h2>
+  <p class="muted">
+    "These are carried from "
+    <a href="/components/{component}">"the results for {name}"</a>
+    ". If it behaves differently here, make an exception."
+  </p>
+  <ul class="sheet" aria-label="Carried results">
+    for check in store.checklist { <CarriedRow spot={Spot { page, component, check }}/> }
+  </ul>
+}
+
+type Form = logging
+
+view CarriedRow(spot: Spot) {
+  var form: Form? = none
+
+  audit = store.audit
+  code = audit.checks.get(spot.check)?.code else return
+
+  <CheckRow check={spot.check}>
+    view reasons() {
+      <FaultLinks faults={audit.faults_at(spot)}/>
+      if audit.exceptions.get(spot) is some(exception) {
+        <span>"Exception: {exception.reason}"</span>
+      }
+    }
+    <VerdictBadge verdict={audit.spot_verdict(spot)}/>
+    <button class="ghost small" aria-label="Log a fault: {code}" on.click={@form = :logging}>
+      <Icon name={icons.flag}/>"Log a fault"
+    </button>
+    match @form {
+      some(:logging) => <NewFindingForm
+        for_check={spot.check}
+        found_at={:shared(spot.component)}
+        on.close={@form = none}
+      />
+      none => {}
+    }
+  </CheckRow>
+}

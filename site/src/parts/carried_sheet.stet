@@ -1,5 +1,6 @@
 // A component's results as one page has them.
 import icons { Icon }
+import ../forms/exception_form { ExceptionForm }
 import ../forms/finding_form { NewFindingForm }
 import ../rules/audit { PageId, Spot }
 import ../rules/nesting { ComponentId }
@@ -21,7 +22,7 @@ pub view CarriedSheet(page: PageId, component: ComponentId) {
   </ul>
 }
 
-type Form = logging
+type Form = excepting | logging
 
 view CarriedRow(spot: Spot) {
   var form: Form? = none
@@ -37,10 +38,18 @@ view CarriedRow(spot: Spot) {
       }
     }
     <VerdictBadge verdict={audit.spot_verdict(spot)}/>
+    <button class="ghost small" aria-label="Exception: {code}" on.click={@form = :excepting}>
+      <Icon name={icons.split}/>"Exception"
+    </button>
     <button class="ghost small" aria-label="Log a fault: {code}" on.click={@form = :logging}>
       <Icon name={icons.flag}/>"Log a fault"
     </button>
     match @form {
+      some(:excepting) => <ExceptionForm
+        spot={spot}
+        saved={audit.exceptions.get(spot)}
+        on.close={@form = none}
+      />
       some(:logging) => <NewFindingForm
         for_check={spot.check}
         found_at={:shared(spot.component)}

@@ -1,0 +1,94 @@
+import ../rules/audit { Audit, Exception, Outcome, Spot }
+import ../rules/finding { FindingId }
+import ../rules/name { read_name }
+import ../store
+import ../wording { check_name, finding_code }
+import ./form_dialog { FormDialog }
+
+const outcomes: List<(Outcome, Text)> = [
+  (:passed, "It passes here"),
+  (:not_applicable, "The check doesn't apply here"),
+  (:untested, "It needs a test of its own here"),
+]
+
+// The open faults that the component brings to every page.
+fn shared_faults(audit: Audit, spot: Spot) -> List<FindingId> {
+  audit.open_findings().filter(id => {
+    audit.findings[id].check == spot.check and audit.findings[id].place == :shared(spot.component)
+  })
+}
+
+pub view ExceptionForm(spot: Spot, saved: Exception?, on.close) {
+  var outcome: Outcome = saved?.outcome else :untested
+  var reason: Text = saved?.reason else ""
+  var waives = Set.of(saved?.waives else shared_faults(store.audit, spot))
+  var problem: Text? = none
+
+  fn save() -> Text? {
+    given = read_name(@reason) else return "Say why this page is different."
+    still_logged = @waives.keys().filter(id => store.audit.findings.has(id))
+    exception = Exception { outcome: @outcome, reason: given, waives: still_logged }
+    store.change(
+      "make an exception",
+      book => book.audit.make_exception(spot, exception),
+    ) catch refusal {
+      return refusal.message
+    }
+
+    on.close()
+    none
+  }
+
+  fn remove() {
+    store.attempt("remove an exception", book => book.audit.remove_exception(spot))
+    on.close()
+  }
+
+  audit = store.audit
+  title = "{audit.components[spot.component].name} on {audit.pages[spot.page].name}"
+  faults = shared_faults(audit, spot)
+
+  <FormDialog
+    title="Exception for {title}"
+    accept="Save the exception"
+    problem={@problem}
+    on.save={@problem = save()}
+    on.close={on.close()}
+  >
+    <fieldset>
+      <legend>{check_name(audit, spot.check)}</legend>
+      for (choice, words) in outcomes key choice {
+        <label>
+          <input
+            type="radio"
+            name="outcome"
+            checked={@outcome == choice}
+            on.change={@outcome = choice}
+          />
+          {words}
+        </label>
+      }
+      <small>"If it fails here alone, log a fault instead, and choose only this page."</small>
+    </fieldset>
+    if not faults.is_empty() {
+      <fieldset>
+        <legend>"Faults that don't carry to this page"</legend>
+        for id in faults {
+          <label>
+            <input
+              type="checkbox"
+              checked={@waives.has(id)}
+              on.change={if checked { @waives.add(id) } else { @waives.swap_remove(id) }}
+            />
+            "{finding_code(id)} {audit.findings[id].fault.title}"
+          </label>
+        }
+        <small>"Any other fault still fails this page, including one that's found later."</small>
+      </fieldset>
+    }
+    <label>"Why it's different" <input value={edit @reason}/></label>
+    if saved is not none {
+      <p><button type="button" class="link" on.click={remove()}>"Remove the exception"</button></p>
+    }
+  </FormDialog>
+}

@@ -1,0 +1,57 @@
+import test_tabs { BrowserTab, css, open_tab }
+import ../steps { grid_row, open_part, open_row, problem }
+
+with test_tabs
+
+fn begin_exception(page: Str, part: Str, code: Str) -> BrowserTab {
+  tab = open_tab("/")
+  open_part(tab, page, part)
+  tab.click("Exception: {code}")
+  tab
+}
+
+fn finish_exception(tab: BrowserTab) {
+  tab.type("Why it's different", "It's a plain field here")
+  tab.click("Save the exception")
+}
+
+test "an exception needs a reason, and changes one page alone" {
+  tab = begin_exception("Home", "Date picker Failed", "2.1.1")
+  tab.click("It passes here")
+  tab.click("Save the exception")
+  expect problem(tab) == "Say why this page is different."
+  finish_exception(tab)
+  expect tab.is_visible("Exception: It's a plain field here")
+  expect grid_row(tab, 6) == "F PPFFPPPUFPFP"
+}
+
+test "an exception is untested unless she says otherwise" {
+  tab = begin_exception("Sign in", "Text field Passed", "2.4.7")
+  finish_exception(tab)
+  expect grid_row(tab, 8) == "U PPPPPPUPPPPP"
+}
+
+test "a fault that's left unticked still fails the page" {
+  tab = begin_exception("Home", "Date picker Failed", "2.1.1")
+  tab.click("It passes here")
+  tab.click("F1 Calendar days can't be reached by keyboard")
+  finish_exception(tab)
+  expect grid_row(tab, 6) == "F FPFFPPPUFPFP"
+}
+
+test "a fault that's found later gets past an exception" {
+  tab = open_tab("/")
+  open_row(tab, "Components", "Date picker")
+  tab.click("Log a fault: 2.1.1")
+  tab.type("What's wrong", "Escape doesn't close it")
+  tab.click("Log it")
+  expect grid_row(tab, 6) == "F FFFFPPPUFPFP"
+}
+
+test "removing an exception brings the shared fault back" {
+  tab = begin_exception("Timetables", "Date picker Passed", "2.1.1")
+  expect tab.is_checked("It passes here")
+  tab.click("Remove the exception")
+  expect tab.texts(css(".fault-link")) == ["F1 Calendar days can't be reached by keyboard"]
+  expect grid_row(tab, 6) == "F FFFFPPPUFPFP"
+}

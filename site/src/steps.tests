@@ -24,3 +24,10 @@ pub fn open_part(tab: BrowserTab, page: Str, part: Str) {
   open_row(tab, "Pages", page)
   tab.click(css(".part", text: part))
 }
+
+// Types a name into a field for several, and enters it.
+pub fn pick(tab: BrowserTab, field: Str, name: Str) {
+  tab.type(field, name)
+  offered = css("[role=option]", text: name)
+  if tab.count(offered) > 0 { tab.click(offered) } else { tab.press("enter") }
+}

@@ -20,15 +20,15 @@ pub fn place_name(audit: Audit, place: Place) -> Text {
 
 pub fn route_name(audit: Audit, route: Route) -> Text {
   if route.is_empty() { return "Directly on the page" }
-  route.map(id => "{audit.components[id].name}").join(" › ")
+  component_names(audit, route).join(" › ")
 }
 
-pub fn component_names(audit: Audit, components: [ComponentId]) -> Text {
-  components.map(id => "{audit.components[id].name}").join(", ")
+pub fn component_names(audit: Audit, components: [ComponentId]) -> List<Text> {
+  components.map(id => "{audit.components[id].name}")
 }
 
-pub fn page_names(audit: Audit, pages: [PageId]) -> Text {
-  pages.map(id => "{audit.pages[id].name}").join(", ")
+pub fn page_names(audit: Audit, pages: [PageId]) -> List<Text> {
+  pages.map(id => "{audit.pages[id].name}")
 }
 
 // Such as "5 pages, 2 journeys".

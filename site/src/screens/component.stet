@@ -1,4 +1,6 @@
+import ../forms/component_form { ComponentForm }
 import ../frame { Frame, Missing }
+import ../parts/edit_buttons { EditButtons }
 import ../parts/worksheet { Worksheet }
 import ../rules/nesting { ComponentId, routes_to }
 import ../store
@@ -11,6 +13,8 @@ view ComponentScreen(number: Int) at "/components/{number}" in Frame {
 }
 
 view Details(id: ComponentId) {
+  var is_editing = false
+
   component = store.audit.components.get(id) else return
 
   <title>"{component.name} · Findings Book"</title>
@@ -19,7 +23,16 @@ view Details(id: ComponentId) {
       <p class="crumb"><a href="/components">"Components"</a></p>
       <h1>{component.name}</h1>
     </hgroup>
+    <EditButtons
+      name={component.name}
+      removal={:component(id)}
+      list="/components"
+      on.open_form={@is_editing = true}
+    />
   </header>
+  if @is_editing {
+    <ComponentForm id={id} saved={component} on.close={@is_editing = false}/>
+  }
   <div class="with-aside">
     <section>
       <h2>"Results"</h2>

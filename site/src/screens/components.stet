@@ -1,5 +1,7 @@
 import fields
+import icons { Icon }
 import extra/data_table { DataTable, column }
+import ../forms/component_form { ComponentForm }
 import ../frame { Frame }
 import ../parts/marks { TallyBar }
 import ../rules/audit { Audit }
@@ -19,7 +21,7 @@ fn row_for(audit: Audit, id: ComponentId) -> Row {
   Row {
     id,
     name: audit.components[id].name,
-    holds: component_names(audit, audit.components[id].parts),
+    holds: component_names(audit, audit.components[id].parts).join(", "),
     pages: audit.pages_with(id).size,
     faults: audit.open_findings().count(it => audit.findings[it].place.component_id() == id),
     untested: verdicts_of(audit, id).count(it => it == :untested),
@@ -35,6 +37,7 @@ const columns = [
 ]
 
 view Components() at "/components" in Frame {
+  var is_adding = false
   live rows = store.components.map(id => row_for(store.audit, id))
   live table = data_table.table(@rows, row => "{row.id}", columns, default_sort: "name")
 
@@ -43,7 +46,11 @@ view Components() at "/components" in Frame {
     <hgroup>
       <h1>"Components"</h1><p>"Test one once, and its results carry to every page that has it."</p>
     </hgroup>
+    <button class="primary" on.click={@is_adding = true}>
+      <Icon name={icons.plus}/>"Add a component"
+    </button>
   </header>
+  if @is_adding { <ComponentForm on.close={@is_adding = false}/> }
   <DataTable
     table={@table}
     label="Components"

@@ -1,4 +1,6 @@
+import ../forms/page_form { PageForm }
 import ../frame { Frame, Missing }
+import ../parts/edit_buttons { EditButtons }
 import ../parts/carried_sheet { CarriedSheet }
 import ../parts/check_row { CheckRow }
 import ../parts/marks { VerdictBadge, tally }
@@ -20,6 +22,7 @@ view PageScreen(number: Int, edit part: Text = "") at "/pages/{number}" in Frame
 }
 
 view Details(id: PageId, edit part: Text) {
+  var is_editing = false
   live subject = read_part(store.audit, id, @part)
 
   page = store.audit.pages.get(id) else return
@@ -32,11 +35,21 @@ view Details(id: PageId, edit part: Text) {
       </p>
       <h1>"{page.name} " <VerdictBadge verdict={store.audit.page_verdict(id)}/></h1>
     </hgroup>
+    <EditButtons
+      name={page.name}
+      removal={:page(id)}
+      list="/pages"
+      on.open_form={@is_editing = true}
+    />
   </header>
+  if @is_editing {
+    <PageForm id={id} saved={page} on.close={@is_editing = false}/>
+  }
   <div class="with-aside leading">
     <section>
       <h2>"What's on it"</h2>
       <PageTree page={id} selected={@subject} on.select={@part = value}/>
+      <p class="muted"><small>"A component's mark leaves out what it holds."</small></p>
     </section>
     <section>
       match @subject {

@@ -1,0 +1,72 @@
+import widgets/toasts
+import ../rules/audit { Audit }
+import ../rules/by_name { find_or_add_components, place_on_pages }
+import ../rules/name { read_name }
+import ../rules/nesting { Component, ComponentId }
+import ../store
+import ../wording { component_names, page_names }
+import ./form_dialog { FormDialog }
+import ./name_picker { NamePicker }
+
+fn direct_pages(audit: Audit, id: ComponentId?) -> List<Text> {
+  component = id else return []
+  page_names(audit, audit.pages.keys().filter(page => audit.pages[page].parts.has(component)))
+}
+
+// Edits the component with this id, or adds one.
+pub view ComponentForm(id: ComponentId? = none, saved: Component? = none, on.close) {
+  var name: Text = saved?.name else ""
+  var parts = component_names(store.audit, saved?.parts else [])
+  var pages = direct_pages(store.audit, id)
+  var problem: Text? = none
+  live all_pages = page_names(store.audit, store.audit.pages.keys())
+  live holdable =
+    store.components.filter(part => id is not some(holder) or store.audit.can_hold(holder, part))
+
+  fn save() -> Text? {
+    given = read_name(@name) else return "Give the component a name."
+    store.change("save a component", book => {
+      held = find_or_add_components(edit book.audit, @parts)
+      component = book.audit.save_component(id, Component { name: given, parts: held })
+      place_on_pages(edit book.audit, component, @pages)
+    }) catch refusal {
+      return refusal.message
+    }
+
+    if id is none { toasts.show("Added {given}.") }
+    on.close()
+    none
+  }
+
+  <FormDialog
+    title={if id is none { "Add a component" } else { "Edit the component" }}
+    accept="Save"
+    problem={@problem}
+    on.save={@problem = save()}
+    on.close={on.close()}
+  >
+    <label>"Name" <input value={edit @name}/></label>
+    <NamePicker
+      id="component-parts"
+      label="Components inside it"
+      hint="Pick some, or type a new name and press Enter."
+      chosen={edit @parts}
+      offered={component_names(store.audit, @holdable)}
+      allows_new
+    />
+    if not @all_pages.is_empty() {
+      <NamePicker
+        id="component-pages"
+        label="Directly on these pages"
+        hint="Leave out the pages that have it only inside another component."
+        chosen={edit @pages}
+        offered={@all_pages}
+      />
+      <p>
+        <button type="button" class="link" on.click={@pages = @all_pages}>
+          "Put it on every page"
+        </button>
+      </p>
+    }
+  </FormDialog>
+}

@@ -1,0 +1,57 @@
+import icons { Icon }
+import router
+import widgets/dialog
+import widgets/toasts
+import ../rules/audit { PageId }
+import ../rules/book { Book }
+import ../rules/nesting { ComponentId }
+import ../rules/refusal { Refusal }
+import ../store
+
+pub type Removal = page(PageId) | component(ComponentId)
+
+fn Removal.apply(self, edit book: Book) fails Refusal {
+  match self {
+    :page(id) => book.audit.remove_page(id)
+    :component(id) => book.audit.remove_component(id)
+  }
+}
+
+table consequence(removal: Removal) -> Str {
+  :page(_)      => "Its own results and its exceptions go with it."
+  :component(_) => "Its results and its exceptions go with it. What it holds stays in the book, but is no longer carried by it."
+}
+
+// `list` is the screen to go to once the thing is gone.
+pub view EditButtons(name: Str, removal: Removal, list: Href, on.open_form) {
+  <div class="row">
+    <button aria-label="Edit {name}" on.click={on.open_form()}>
+      <Icon name={icons.pencil}/>"Edit"
+    </button>
+    <button class="ghost" aria-label="Remove {name}" on.click={remove(name, removal, list)}>
+      <Icon name={icons.trash_2}/>"Remove"
+    </button>
+  </div>
+}
+
+action remove(name: Text, removal: Removal, list: Href) {
+  skip if running
+
+  // It's tried on a copy first, so that she isn't asked to confirm what would then be refused.
+  var trial = copy store.book
+  removal.apply(edit trial) catch refusal {
+    toasts.show(refusal.message, kind: :error, duration: 10s)
+    return
+  }
+
+  if not await dialog.confirm(
+    "Remove {name}?",
+    consequence(removal),
+    accept: "Remove it",
+    is_destructive: true,
+  ) {
+    return
+  }
+
+  if store.attempt("remove {name}", book => removal.apply(edit book)) { router.replace(list) }
+}

@@ -11,7 +11,7 @@
 :root:has(:modal) { overflow: hidden; }
 
 h1 { font-size: 2rem; line-height: 1.15; }
-h1 .verdict { vertical-align: middle; }
+:is(h1, h2, h3) .verdict { vertical-align: middle; }
 h2 { font-size: 1.3rem; }
 main { overflow-wrap: break-word; }
 main:focus { outline: none; }
@@ -67,6 +67,8 @@ dialog.form-dialog { width: min(36rem, 100vw - 1.5rem); max-width: none; }
 @media (width < 72rem) {
   .with-aside, .with-aside.leading { grid-template-columns: minmax(0, 1fr); }
 }
+
+.spaced { justify-content: space-between; }
 
 .sheet { margin-top: 0.5rem; padding: 0; list-style: none; }
 .sheet-head { min-height: 2rem; }

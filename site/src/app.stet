@@ -5,6 +5,7 @@ import ./screens/component
 import ./screens/components
 import ./screens/finding
 import ./screens/findings
+import ./screens/journeys
 import ./screens/overview
 import ./screens/page
 import ./screens/pages

@@ -20,6 +20,9 @@ pub view Frame(children: view()) {
         <a href="/components" aria-current={current("components")}>
           <Icon name={icons.blocks}/>"Components"
         </a>
+        <a href="/journeys" aria-current={current("journeys")}>
+          <Icon name={icons.route}/>"Journeys"
+        </a>
       </nav>
       <div class="row tools">
         <button

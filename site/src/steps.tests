@@ -25,9 +25,10 @@ pub fn open_part(tab: BrowserTab, page: Str, part: Str) {
   tab.click(css(".part", text: part))
 }
 
-// Types a name into a field for several, and enters it.
+// Enters a name in a field for several, and then leaves the field, whose open list may cover Save.
 pub fn pick(tab: BrowserTab, field: Str, name: Str) {
   tab.type(field, name)
   offered = css("[role=option]", text: name)
-  if tab.count(offered) > 0 { tab.click(offered) } else { tab.press("enter") }
+  if tab.count(offered) > 0 { tab.click(offered) } else { tab.press(",") }
+  tab.press("tab")
 }

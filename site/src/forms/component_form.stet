@@ -49,7 +49,7 @@ pub view ComponentForm(id: ComponentId? = none, saved: Component? = none, on.clo
     <NamePicker
       id="component-parts"
       label="Components inside it"
-      hint="Pick some, or type a new name and press Enter."
+      hint="Pick some, or type a new name and then a comma."
       chosen={edit @parts}
       offered={component_names(store.audit, @holdable)}
       allows_new

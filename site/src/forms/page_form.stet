@@ -49,7 +49,7 @@ pub view PageForm(id: PageId? = none, saved: Page? = none, on.close) {
     <NamePicker
       id="page-parts"
       label="Components on it"
-      hint="Pick the outermost ones, or type a new name and press Enter. What they hold comes with them."
+      hint="Pick the outermost ones, or type a new name and then a comma. What they hold comes with them."
       chosen={edit @parts}
       offered={component_names(store.audit, store.components)}
       allows_new

@@ -2,30 +2,32 @@ import icons { Icon }
 import router
 import widgets/dialog
 import widgets/toasts
-import ../rules/audit { PageId }
+import ../rules/audit { JourneyId, PageId }
 import ../rules/book { Book }
 import ../rules/nesting { ComponentId }
 import ../rules/refusal { Refusal }
 import ../store
 
-pub type Removal = page(PageId) | component(ComponentId)
+pub type Removal = page(PageId) | component(ComponentId) | journey(JourneyId)
 
 fn Removal.apply(self, edit book: Book) fails Refusal {
   match self {
     :page(id) => book.audit.remove_page(id)
     :component(id) => book.audit.remove_component(id)
+    :journey(id) => book.audit.remove_journey(id)
   }
 }
 
 table consequence(removal: Removal) -> Str {
   :page(_)      => "Its own results and its exceptions go with it."
   :component(_) => "Its results and its exceptions go with it. What it holds stays in the book, but is no longer carried by it."
+  :journey(_)   => "Its pages stay in the book."
 }
 
 // `list` is the screen to go to once the thing is gone.
 pub view EditButtons(name: Str, removal: Removal, list: Href, on.open_form) {
   <div class="row">
-    <button aria-label="Edit {name}" on.click={on.open_form()}>
+    <button class="ghost" aria-label="Edit {name}" on.click={on.open_form()}>
       <Icon name={icons.pencil}/>"Edit"
     </button>
     <button class="ghost" aria-label="Remove {name}" on.click={remove(name, removal, list)}>

@@ -70,5 +70,6 @@ dialog.form-dialog { width: min(36rem, 100vw - 1.5rem); max-width: none; }
 
 .spaced { justify-content: space-between; }
 
+.reasons { display: grid; justify-items: start; color: var(--muted-foreground); font-size: 0.8125rem; }
 .sheet { margin-top: 0.5rem; padding: 0; list-style: none; }
 .sheet-head { min-height: 2rem; }

@@ -1,6 +1,8 @@
 // An auditor's register, which records each fault once and works out what it affects.
 import calls { CallError }
 import ./frame { Frame, Missing }
+import ./screens/check
+import ./screens/checklist
 import ./screens/component
 import ./screens/components
 import ./screens/finding

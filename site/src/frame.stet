@@ -23,6 +23,9 @@ pub view Frame(children: view()) {
         <a href="/journeys" aria-current={current("journeys")}>
           <Icon name={icons.route}/>"Journeys"
         </a>
+        <a href="/checklist" aria-current={current("checklist")}>
+          <Icon name={icons.list_checks}/>"Checklist"
+        </a>
       </nav>
       <div class="row tools">
         <button

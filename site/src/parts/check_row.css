@@ -10,6 +10,5 @@ li {
 }
 
 .about { display: grid; flex: 1 1 14rem; grid-template-columns: minmax(3.25rem, auto) minmax(0, 1fr); gap: 0.25rem; }
-.reasons { display: grid; justify-items: start; color: var(--muted-foreground); font-size: 0.8125rem; }
 .controls { display: flex; flex-wrap: wrap; align-items: center; gap: 0.4rem; margin-left: auto; }
 .fault-link { color: var(--destructive); }

@@ -2,19 +2,20 @@ import icons { Icon }
 import router
 import widgets/dialog
 import widgets/toasts
-import ../rules/audit { JourneyId, PageId }
+import ../rules/audit { CheckId, JourneyId, PageId }
 import ../rules/book { Book }
 import ../rules/nesting { ComponentId }
 import ../rules/refusal { Refusal }
 import ../store
 
-pub type Removal = page(PageId) | component(ComponentId) | journey(JourneyId)
+pub type Removal = page(PageId) | component(ComponentId) | journey(JourneyId) | check(CheckId)
 
 fn Removal.apply(self, edit book: Book) fails Refusal {
   match self {
     :page(id) => book.audit.remove_page(id)
     :component(id) => book.audit.remove_component(id)
     :journey(id) => book.audit.remove_journey(id)
+    :check(id) => book.audit.remove_check(id)
   }
 }
 
@@ -22,6 +23,7 @@ table consequence(removal: Removal) -> Str {
   :page(_)      => "Its own results and its exceptions go with it."
   :component(_) => "Its results and its exceptions go with it. What it holds stays in the book, but is no longer carried by it."
   :journey(_)   => "Its pages stay in the book."
+  :check(_)     => "Every result and exception for it goes too."
 }
 
 // `list` is the screen to go to once the thing is gone.

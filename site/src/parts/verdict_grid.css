@@ -12,14 +12,13 @@
   max-height: 8.5rem;
   overflow: hidden;
   rotate: 180deg;
-  color: inherit;
-  text-decoration: none;
   text-overflow: ellipsis;
   white-space: nowrap;
   writing-mode: vertical-rl;
 }
 
-.page a:hover { text-decoration: underline; }
+.grid a { color: inherit; text-decoration: none; }
+.grid a:hover { text-decoration: underline; }
 
 .grid .cell {
   width: 3rem;

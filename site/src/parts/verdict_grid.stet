@@ -20,7 +20,9 @@ pub view VerdictGrid() {
         for id in store.checklist key id {
           check = audit.checks[id]
           <tr>
-            <th scope="row"><span class="code">{check.code}</span>" {check.title}"</th>
+            <th scope="row">
+              <a href="/checklist/{id}"><span class="code">{check.code}</span>" {check.title}"</a>
+            </th>
             <td><VerdictBadge verdict={audit.check_verdict(id)}/></td>
             for page_id, page in audit.pages key page_id {
               verdict = audit.verdict(page_id, id)

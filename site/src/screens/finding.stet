@@ -68,7 +68,10 @@ view Details(id: FindingId) {
   <dl class="facts">
     <div><dt>"Status"</dt><dd><StatusBadge status={store.book.status(id)}/></dd></div>
     <div><dt>"Severity"</dt><dd><SeverityMark severity={finding.fault.severity}/></dd></div>
-    <div><dt>"Check"</dt><dd>{check_name(audit, finding.check)}</dd></div>
+    <div>
+      <dt>"Check"</dt>
+      <dd><a href="/checklist/{finding.check}">{check_name(audit, finding.check)}</a></dd>
+    </div>
     <div><dt>"Found in"</dt><dd>{place_name(audit, finding.place)}</dd></div>
     <div><dt>"Reach"</dt><dd>{reach(audit, id)}</dd></div>
   </dl>

@@ -1,0 +1,1 @@
+.lines { min-height: 8rem; max-height: 14rem; }

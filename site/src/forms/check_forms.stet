@@ -1,0 +1,91 @@
+import widgets/toasts
+import ../rules/audit { Check, CheckId }
+import ../rules/name { read_name }
+import ../rules/pasted_checks { read_checks }
+import ../store
+import ./form_dialog { FormDialog }
+
+// The names of WCAG 2.2's success criteria at levels A and AA.
+const wcag: Str = embed "wcag.txt"
+
+pub view AddChecksForm(on.close) {
+  var text = ""
+  var problem: Text? = none
+  live pasted = read_checks(@text, store.audit.checks.values())
+
+  fn save() -> Text? {
+    checks = copy @pasted.checks
+    if checks.is_empty() { return "There's no new check to add." }
+    count = checks.size.with_noun("check", "checks")
+    store.change(
+      "add {count}",
+      book => for check in checks { _ = book.audit.save_check(none, check) },
+    ) catch refusal {
+      return refusal.message
+    }
+
+    toasts.show("Added {count}.")
+    on.close()
+    none
+  }
+
+  <FormDialog
+    title="Add checks"
+    accept="Add them"
+    problem={@problem}
+    on.save={@problem = save()}
+    on.close={on.close()}
+  >
+    <label>
+      "Checks, one on each line"
+      <textarea class="lines" placeholder="2.1.1 Keyboard" value={edit @text}></textarea>
+      <small>
+        "Type or paste them. A line that doesn't begin with a reference is given a number."
+      </small>
+    </label>
+    <p>
+      <button type="button" class="link" on.click={@text = "{@text.trim()}\n{wcag}".trim()}>
+        "Fill in WCAG 2.2, levels A and AA"
+      </button>
+    </p>
+    <p class="muted" role="status">
+      "{@pasted.checks.size.with_noun("new check", "new checks")}."
+      if not @pasted.repeats.is_empty() { " Left out, as repeats: {@pasted.repeats.join("; ")}." }
+    </p>
+  </FormDialog>
+}
+
+pub view CheckForm(id: CheckId, saved: Check, on.close) {
+  var code: Text = saved.code
+  var title: Text = saved.title
+  var problem: Text? = none
+
+  fn save() -> Text? {
+    check = Check {
+      code: read_name(@code) else return "Give the check a reference.",
+      title: read_name(@title) else return "Say what's checked.",
+    }
+
+    _ = store.change("edit a check", book => book.audit.save_check(id, check)) catch refusal {
+      return refusal.message
+    }
+
+    on.close()
+    none
+  }
+
+  <FormDialog
+    title="Edit the check"
+    accept="Save"
+    problem={@problem}
+    on.save={@problem = save()}
+    on.close={on.close()}
+  >
+    <label>
+      "Reference"
+      <input value={edit @code}/>
+      <small>"The checklist is in the order of these."</small>
+    </label>
+    <label>"What's checked" <input value={edit @title}/></label>
+  </FormDialog>
+}

@@ -1,0 +1,65 @@
+// Reads a checklist that's typed, or pasted from a document or a spreadsheet, with a check on each
+// line.
+import unicode
+import ./audit { Check }
+import ./name { Name, is_same_name, read_name }
+
+// `repeats` has the lines that are left out, since the checklist has them already.
+pub data Pasted { checks: List<Check> = [], repeats: List<Text> = [] }
+
+data Line { code: Name?, title: Name }
+
+pub fn read_checks(text: Str, existing: [Check]) -> Pasted {
+  lines = text.lines().filter_map(line => read_line(line))
+  var pasted = Pasted {}, known: List<Check> = copy existing
+  for line in lines {
+    if known.any(check => line.repeats(check)) {
+      pasted.repeats.push(
+        if line.code is some(code) { "{code} {line.title}" } else { "{line.title}" }
+      )
+      continue
+    }
+
+    check = Check { code: line.code else free_number(known, lines), title: line.title }
+    known.push(check)
+    pasted.checks.push(check)
+  }
+
+  pasted
+}
+
+fn Line.repeats(self, check: Check) -> Bool {
+  if @code is some(code) {
+    is_same_name(code, check.code)
+  } else {
+    is_same_name(@title, check.title)
+  }
+}
+
+fn read_line(line: Str) -> Line? {
+  text = unicode.trim(line)
+  is_from_spreadsheet = text.has('\t')
+  (first, rest) = text.cut(if is_from_spreadsheet { '\t' } else { ' ' })
+  if rest is some(after) and (is_from_spreadsheet or is_reference(first)) {
+    code = first.strip_suffix(".") else first.strip_suffix(":") else first
+    return Line { code: read_name(code), title: try read_name(after.replace("\t", " ")) }
+  }
+
+  Line { code: none, title: try read_name(text) }
+}
+
+// Such as "1.4.3", "KB-2" or "7.", but not "200%".
+fn is_reference(word: Str) -> Bool {
+  word.bytes.any(byte => byte.is_digit())
+    and word.bytes.all(byte => byte is '0'..='9' | 'a'..='z' | 'A'..='Z' | '.' | '-' | ':')
+}
+
+// The lowest number that no check has, and that no line asks for.
+fn free_number(known: [Check], lines: [Line]) -> Name {
+  var number = 1
+  while known.any(check => check.code == "{number}") or lines.any(line => line.code == "{number}") {
+    number += 1
+  }
+
+  "{number}"
+}

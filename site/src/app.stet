@@ -1,5 +1,4 @@
 // An auditor's register, which records each fault once and works out what it affects.
-import calls { CallError }
 import ./frame { Frame, Missing }
 import ./screens/check
 import ./screens/checklist
@@ -11,5 +10,6 @@ import ./screens/journeys
 import ./screens/overview
 import ./screens/page
 import ./screens/pages
+import ./screens/retest
 
-view NotFound(error: CallError) at else in Frame { <Missing what="screen"/> }
+view NotFound() at else in Frame { <Missing what="screen"/> }

@@ -26,6 +26,9 @@ pub view Frame(children: view()) {
         <a href="/checklist" aria-current={current("checklist")}>
           <Icon name={icons.list_checks}/>"Checklist"
         </a>
+        <a href="/retest" aria-current={current("retest")}>
+          <Icon name={icons.rotate_cw}/>"Retest"
+        </a>
       </nav>
       <div class="row tools">
         <button

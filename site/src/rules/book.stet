@@ -19,8 +19,13 @@ pub table Status | label: Str {
   fixed          | "Fixed"
 }
 
-// `claims` has those that are waiting for a retest.
-pub type Book { pub cover: Cover, pub audit: Audit, pub readonly claims: Map<FindingId, Claim> }
+pub type Book {
+  pub cover: Cover,
+  pub audit: Audit,
+  pub readonly claims: Map<FindingId, Claim>,  // Those that are waiting for a retest.
+  // The page of the latest retest.
+  pub readonly retesting_on: PageId? = none,
+}
 
 pub Book is Json
 
@@ -79,6 +84,7 @@ pub fn Book.retest(
   }
 
   @audit.add_retest(id, Retest { day, page: page_name, is_fixed, note, answers: @claims.get(id) })
+  @retesting_on = page
   @claims.retain((other, _) => other != id)
 }
 

@@ -34,7 +34,7 @@ pub fn plan_retest(book: Book) -> RetestPlan {
 
   needs = needs_of(book)
   RetestPlan {
-    visits: share_out(needs, choose_pages(needs)),
+    visits: share_out(needs, choose_pages(needs, book.retesting_on)),
     unplaced: needs.filter(need => need.pages.is_empty()).map(need => need.id),
   }
 }
@@ -82,20 +82,30 @@ fn Need.is_met_by(self, chosen: [PageId]) -> Bool {
   @pages.is_empty() or chosen.any(page => @pages.has(page))
 }
 
-// Finding the very shortest list is too slow in general. This takes the most useful page until
-// every need is met, and then drops any page that later ones made needless.
-fn choose_pages(needs: [Need]) -> List<PageId> {
+// She's kept on the page that she's retesting unless that makes the plan longer. Otherwise one
+// retest could move that page's other fixes away.
+fn choose_pages(needs: [Need], current: PageId?) -> List<PageId> {
+  claim every need in needs { need.is_met_by(result) }
+  claim every page in result { is_needed(page, result, needs) }
+
+  (steady, fresh) = (cover(needs, current), cover(needs, none))
+  if steady.size <= fresh.size { steady } else { fresh }
+}
+
+// Finding the very shortest list is too slow in general. After `start`, this takes the most useful
+// page until every need is met, and then drops any page that the others made needless.
+fn cover(needs: [Need], start: PageId?) -> List<PageId> {
   claim every need in needs { need.is_met_by(result) }
 
   // No page could be left out.
   claim every page in result { is_needed(page, result, needs) }
 
-  var chosen = List<PageId>()
+  var chosen: List<PageId> = if start is some(page) { [page] } else { [] }
   while not needs.all(need => need.is_met_by(chosen)) {
     chosen.push(most_useful(needs.filter(need => not need.is_met_by(chosen))))
   }
 
-  while chosen.first_where(page => not is_needed(page, chosen, needs)) is some(found) {
+  while chosen.last_where(page => not is_needed(page, chosen, needs)) is some(found) {
     spare = copy found
     chosen.retain(page => page != spare)
   }

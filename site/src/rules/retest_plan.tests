@@ -5,7 +5,7 @@ import ./shop { new_shop }
 
 fn chosen_for(locations: [List<Int>]) -> List<Int> {
   needs = locations.map(pages => Need { id: FindingId(1), pages: pages.map(n => PageId(n)) })
-  choose_pages(needs).map(page => Int(page))
+  choose_pages(needs, none).map(page => Int(page))
 }
 
 expect chosen_for([]) == []
@@ -40,4 +40,10 @@ test "only claimed fixes are planned, each once, and never where an exception ap
 
   expect plan_retest(book).visits
     == [Visit { page: shop.home, findings: [shared, everywhere, local] }]
+}
+
+test "the page that she's on is kept, unless that would add a page" {
+  needs = [[1, 2], [2, 3]].map(pages => Need { id: FindingId(1), pages: pages.map(n => PageId(n)) })
+  expect choose_pages(needs[..1], PageId(2)) == [PageId(2)]
+  expect choose_pages(needs, PageId(1)) == [PageId(2)]
 }

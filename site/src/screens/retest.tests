@@ -1,0 +1,33 @@
+import test_tabs { BrowserTab, css, open_tab }
+import ../steps { grid_row }
+
+with test_tabs
+
+fn retest(tab: BrowserTab, code: Str, answer: Str) {
+  tab.click("Retest {code}")
+  tab.click(answer)
+  tab.click("Record the retest")
+}
+
+test "the plan finds the one page that has both the date picker and the fare table's fault" {
+  tab = open_tab("/retest")
+  expect tab.texts(css(".lead"))
+    == ["Visit 2 pages to retest 3 claimed fixes, for faults on 7 pages in all."]
+
+  // Timetables has both components too, but its date picker never had the fault.
+  expect tab.texts(css(".visit h3 a")) == ["Search results", "Payment"]
+  expect tab.texts(css(".visit:first-of-type li a"))
+    == ["F1 Calendar days can't be reached by keyboard", "F3 Fares aren't tied to their headers"]
+}
+
+test "working through the plan empties it, and only the real fixes change verdicts" {
+  tab = open_tab("/retest")
+  retest(tab, "F1", "It's fixed")
+  retest(tab, "F3", "It still fails")
+  retest(tab, "F4", "It's fixed")
+  expect tab.is_visible("No claimed fix is waiting for a retest.")
+  expect grid_row(tab, 6) == "U PPPPPPPUPPPP"
+  expect grid_row(tab, 3) == "F PFFPPPPPPPPP"
+  tab.visit("/findings/3")
+  expect tab.texts(css(".history strong")).last() == "Retested on Search results: still failing."
+}

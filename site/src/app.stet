@@ -10,6 +10,7 @@ import ./screens/journeys
 import ./screens/overview
 import ./screens/page
 import ./screens/pages
+import ./screens/report
 import ./screens/retest
 
 view NotFound() at else in Frame { <Missing what="screen"/> }

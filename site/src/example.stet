@@ -58,9 +58,12 @@ const journeys: List<(Name, List<(Text, Text)>)> = [
   ),
   (
     "Change a booking",
-    [("Sign in", "Sign in"), ("My bookings", "Find the trip"), ("Change booking", "Move the date")],
+    [
+      ("Sign in", "Enter a password"), ("My bookings", "Find the trip"),
+      ("Change booking", "Move the date"),
+    ],
   ),
-  ("Show my tickets", [("Sign in", "Sign in"), ("My bookings", "Open the tickets")]),
+  ("Show my tickets", [("Sign in", "Enter a password"), ("My bookings", "Open the tickets")]),
   (
     "Ask about a cancellation",
     [("Service updates", "Read the notice"), ("Contact us", "Send a question")],

@@ -29,6 +29,9 @@ pub view Frame(children: view()) {
         <a href="/retest" aria-current={current("retest")}>
           <Icon name={icons.rotate_cw}/>"Retest"
         </a>
+        <a href="/report" aria-current={current("report")}>
+          <Icon name={icons.file_text}/>"Report"
+        </a>
       </nav>
       <div class="row tools">
         <button

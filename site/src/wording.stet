@@ -1,6 +1,6 @@
 // What things are called, on the screen and in exported files.
-import ./rules/audit { Audit, CheckId, PageId }
-import ./rules/finding { FindingId, Place }
+import ./rules/audit { Audit, CheckId, JourneyId, PageId }
+import ./rules/finding { FindingId, Place, Retest }
 import ./rules/nesting { ComponentId, Route }
 
 pub fn finding_code(id: FindingId) -> Text { "F{id}" }
@@ -18,6 +18,10 @@ pub fn place_name(audit: Audit, place: Place) -> Text {
   }
 }
 
+pub fn retest_place(retest: Retest) -> Text {
+  if retest.page is some(name) { "on {name}" } else { "by itself" }
+}
+
 pub fn route_name(audit: Audit, route: Route) -> Text {
   if route.is_empty() { return "Directly on the page" }
   component_names(audit, route).join(" › ")
@@ -29,6 +33,10 @@ pub fn component_names(audit: Audit, components: [ComponentId]) -> List<Text> {
 
 pub fn page_names(audit: Audit, pages: [PageId]) -> List<Text> {
   pages.map(id => "{audit.pages[id].name}")
+}
+
+pub fn journey_names(audit: Audit, journeys: [JourneyId]) -> List<Text> {
+  journeys.map(id => "{audit.journeys[id].name}")
 }
 
 // Such as "5 pages, 2 journeys".

@@ -13,6 +13,16 @@ pub data Cover is Json {
   is_example: Bool = false,
 }
 
+// Such as "For Skerray Ferries, by Imani Ross".
+pub fn Cover.byline(self) -> Text {
+  match (@client.is_empty(), @auditor.is_empty()) {
+    (false, false) => "For {@client}, by {@auditor}"
+    (false, true) => "For {@client}"
+    (true, false) => "By {@auditor}"
+    (true, true) => ""
+  }
+}
+
 pub table Status | label: Str {
   open           | "Open"
   claimed        | "Fix claimed"

@@ -46,3 +46,13 @@ pub fn gaps(audit: Audit) -> List<Gap> {
     })
     .filter(gap => not gap.checks.is_empty())
 }
+
+// The pages that can't pass until this gap is closed.
+pub fn Gap.pages(self, audit: Audit) -> List<PageId> {
+  match @place {
+    :page(page) | :local(page, _) => [page]
+    :shared(component) => audit.pages_with(component).filter(page => {
+      @checks.any(check => not audit.exceptions.has(Spot { page, component, check }))
+    })
+  }
+}

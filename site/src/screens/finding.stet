@@ -10,7 +10,7 @@ import ../parts/marks { SeverityMark, StatusBadge }
 import ../parts/spread_diagram { SpreadDiagram }
 import ../rules/finding { Claim, FindingId, Retest }
 import ../store
-import ../wording { check_name, finding_code, place_name, reach }
+import ../wording { check_name, finding_code, place_name, reach, retest_place }
 
 view FindingScreen(number: Int) at "/findings/{number}" in Frame {
   id = FindingId(number)
@@ -110,14 +110,12 @@ view ClaimEntry(statement: Claim) {
 }
 
 view RetestEntry(retest: Retest) {
-  tried = if retest.page is some(name) { "on {name}" } else { "by itself" }
-
   <li class.fixed={retest.is_fixed} class.failing={not retest.is_fixed}>
     <span class="day">{locale.date(retest.day)}</span>
     " "
     <div>
       <strong>
-        "Retested {tried}: {if retest.is_fixed { "fixed" } else { "still failing" }}."
+        "Retested {retest_place(retest)}: {if retest.is_fixed { "fixed" } else { "still failing" }}."
       </strong>
       " {retest.note}"
     </div>

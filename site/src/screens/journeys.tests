@@ -17,7 +17,7 @@ test "each journey shows its verdict, and each step its own with its faults" {
     "Ask about a cancellation Passed",
   ]
   expect tab.texts(css("[aria-label='Steps of Change a booking'] li")) == [
-    "Sign in Sign in Passed",
+    "Sign in Enter a password Passed",
     "My bookings Find the trip Untested",
     "Change booking Move the date Failed F1 F2",
   ]

@@ -9,7 +9,7 @@ view Overview() at "/" in Frame {
 
   <title>"Overview · Findings Book"</title>
   <header>
-    <hgroup><h1>{cover.title}</h1><p>{cover.client}</p></hgroup>
+    <hgroup><h1>{cover.title}</h1><p>{cover.byline()}</p></hgroup>
   </header>
   <Summary/>
   if not store.open_faults.is_empty() {

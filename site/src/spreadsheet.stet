@@ -1,0 +1,27 @@
+// The findings as a CSV file, for the client's issue tracker.
+import csv
+import ./rules/book { Book }
+import ./wording { check_name, finding_code, journey_names, page_names, place_name }
+
+pub fn findings_csv(book: Book) -> Text {
+  audit = book.audit
+  var writer = csv.Writer.for_people(',')
+  writer.write_row([
+    "Finding", "Fault", "Status", "Severity", "Check", "Found in", "Pages", "Journeys", "Details",
+  ])
+  for id, finding in audit.findings {
+    writer.write_row([
+      finding_code(id),
+      finding.fault.title,
+      book.status(id).label,
+      finding.fault.severity.label,
+      check_name(audit, finding.check),
+      place_name(audit, finding.place),
+      page_names(audit, audit.locations(id)).join("; "),
+      journey_names(audit, audit.journeys_hit(id)).join("; "),
+      finding.fault.detail,
+    ])
+  }
+
+  writer.take_text()
+}

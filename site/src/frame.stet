@@ -4,6 +4,7 @@ import router
 import widgets/dialog
 import widgets/toasts
 import widgets/tooltips
+import ./book_files { save_to_file, save_unreadable }
 import ./store
 
 pub view Frame(children: view()) {
@@ -54,11 +55,32 @@ pub view Frame(children: view()) {
         </button>
       </div>
     </header>
-    <main id="main" class="flow" tabindex="-1">children()</main>
+    <main id="main" class="flow" tabindex="-1">
+      <StorageWarnings/>
+      children()
+    </main>
     <dialog.ConfirmDialog/>
     <toasts.ToastList/>
     <tooltips.Tooltips/>
   </div>
+}
+
+view StorageWarnings() {
+  if store.is_unsaved {
+    <div class="alert danger" role="alert">
+      <div>
+        "This browser couldn't save your latest changes, so they'll be lost when the tab closes. "
+        <button class="link" on.click={save_to_file()}>"Save them to a file"</button>
+      </div>
+    </div>
+  } else if store.is_unreadable {
+    <div class="alert danger" role="alert">
+      <div>
+        "The book that was saved here can't be read, so this is the example. Before you change anything, "
+        <button class="link" on.click={save_unreadable()}>"download what was saved"</button>"."
+      </div>
+    </div>
+  }
 }
 
 fn current(section: Str) -> Literal? {

@@ -32,3 +32,9 @@ pub fn pick(tab: BrowserTab, field: Str, name: Str) {
   if tab.count(offered) > 0 { tab.click(offered) } else { tab.press(",") }
   tab.press("tab")
 }
+
+pub fn start_audit(tab: BrowserTab, title: Str) {
+  tab.click("Start a new audit")
+  tab.type("Title", title)
+  tab.click("Start it")
+}

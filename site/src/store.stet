@@ -7,13 +7,21 @@ import extra/text_order { sort_key }
 import extra/undo { History }
 import widgets/toasts
 import ./example { example_book }
-import ./rules/book { Book }
+import ./rules/book { Book, read_book }
 import ./rules/refusal { Refusal }
 
 // Undo would erase another tab's work, so a change from outside empties the history.
-live slot = storage.slot("book", example_book(), on.outside_change: @history.clear())
+live slot = storage.slot(
+  "book",
+  example_book(),
+  from_text: read_book,
+  shows_notice: false,
+  on.outside_change: @history.clear(),
+)
 
 pub live book = @slot.value
+pub live is_unreadable = @slot.is_unreadable
+pub live is_unsaved = @slot.has_failed
 pub live audit = @book.audit
 pub live checklist = @audit.checklist()
 pub live components = @audit.components.keys().sorted_by(id => sort_key(@audit.components[id].name))

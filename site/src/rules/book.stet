@@ -102,3 +102,10 @@ pub fn Book.withdraw_finding(edit self, id: FindingId) {
   @audit.withdraw_finding(id)
   @drop_claim(id)
 }
+
+// Reads a book that was saved as JSON. It's none if that's damaged, or refers to what isn't in it.
+pub fn read_book(text: Str) -> Book? {
+  book = try json.try_decode<Book>(text)
+  is_sound = book.claims.all((id, _) => book.audit.findings.get(id)?.is_open() == true)
+  if is_sound { book } else { none }
+}

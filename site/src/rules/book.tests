@@ -59,3 +59,15 @@ test "a fault is retested on a page that has it, or by itself if none does" {
   book.retest(finding, none, day, true)
   expect book.status(finding) == :fixed
 }
+
+test "a saved book reads back, and a damaged one doesn't" {
+  var (_, book, finding) = faulty_shop()
+  book.claim_fix(finding, Claim { day })
+  text = json.encode(book)
+  expect read_book(text) == book
+  expect read_book(text.first_bytes(200)) is none
+  expect read_book("\{}") is none
+  expect read_book(text.replace(`"claims":[[1,`, `"claims":[[2,`)) is none
+  expect read_book(text.replace(`"parts":[2]`, `"parts":[99]`)) is none
+  expect read_book(text.replace(`"passed"`, `"failed"`)) is none
+}

@@ -1,0 +1,61 @@
+// Saving the book as a file, and putting another in its place.
+import browser
+import json
+import router
+import widgets/dialog
+import widgets/toasts
+import ./example { example_book }
+import ./rules/book { Book, read_book }
+import ./store
+
+pub fn save_to_file() {
+  Files.download(File([json.encode(store.book)], "{store.book.cover.title} {store.today()}.json"))
+}
+
+// What's in storage but can't be read may still be worth mending by hand.
+pub fn save_unreadable() {
+  Files.download(File([Storage.get(:local, "book") else ""], "unreadable book.json"))
+}
+
+pub action open_file(file: File) {
+  skip if running
+
+  text = await Files.read_text(file) else ""
+  opened = read_book(text) else {
+    toasts.show(
+      "That file isn't a findings book, or it's damaged. Nothing was changed.",
+      kind: :error,
+      duration: 10s,
+    )
+    return
+  }
+
+  await offer(opened)
+}
+
+pub action open_example() {
+  skip if running
+
+  await offer(example_book())
+}
+
+fn offer(other: Book) {
+  question = "Open “{other.cover.title}”?"
+  if await dialog.confirm(
+    question,
+    replacement_warning(),
+    accept: "Replace it",
+    is_destructive: true,
+  ) {
+    replace_book("open another book", other)
+  }
+}
+
+pub fn replacement_warning() -> Text {
+  "This replaces “{store.book.cover.title}”, since the browser keeps one book at a time. To keep it, save it to a file first."
+}
+
+pub fn replace_book(label: Str, other: Book) {
+  store.attempt(label, book => book = other)
+  router.replace("/")
+}

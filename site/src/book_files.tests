@@ -1,0 +1,67 @@
+import test_tabs { BrowserTab, css, open_blank_tab, open_tab }
+import ./steps { go_to, grid_row, problem, start_audit }
+
+with test_tabs
+
+fn open(tab: BrowserTab, text: Str) {
+  tab.add_file("book.json", "application/json", text.bytes)
+  tab.type(css("input[type=file]"), "book.json")
+}
+
+test "a book that's saved to a file opens in another browser, after a question" {
+  tab = open_tab("/")
+  tab.click("Details")
+  tab.type("Title", "Winter audit")
+  tab.click("Save")
+  tab.click("Save to a file")
+
+  other = open_tab("/", browser: "laptop")
+  start_audit(other, "Scratch")
+  open(other, tab.downloads()[0].text())
+  other.click("Cancel")
+  expect other.texts(css("h1")) == ["Scratch"]
+  open(other, tab.downloads()[0].text())
+  other.click("Replace it")
+  expect other.texts(css("h1")) == ["Winter audit"]
+  expect grid_row(other, 6) == "F FPFFPPPUFPFP"
+}
+
+test "a file that isn't a book changes nothing" {
+  tab = open_tab("/")
+  open(tab, `{"name": "package"}`)
+  expect tab.is_visible("That file isn't a findings book, or it's damaged. Nothing was changed.")
+  expect tab.is_disabled("Undo")
+}
+
+test "a new audit needs a title, can keep the checklist, and can be undone" {
+  tab = open_tab("/")
+  tab.click("Start a new audit")
+  tab.click("Start it")
+  expect problem(tab) == "Give the audit a title."
+  tab.type("Title", "Library")
+  tab.click("Keep the checklist, without its results")
+  tab.click("Start it")
+  expect tab.texts(css(".first-steps .badge")) == ["12 so far", "None yet", "None yet", "None yet"]
+  tab.click("Undo")
+  expect grid_row(tab, 6) == "F FPFFPPPUFPFP"
+}
+
+test "when storage is full, she's warned, and her changes build on each other" {
+  tab = open_tab("/findings/1")
+  tab.set_storage_full(true)
+  tab.click("Drop the claim")
+  go_to(tab, "Retest")
+  tab.click("Retest F4")
+  tab.click("It still fails")
+  tab.click("Record the retest")
+  expect tab.is_visible("Save them to a file")
+  expect tab.texts(css(".visit li a")) == ["F3 Fares aren't tied to their headers"]
+}
+
+test "a saved book that can't be read is offered as a download" {
+  tab = open_blank_tab()
+  tab.store(:local, "book", "\{\"cover\":")
+  tab.visit("/")
+  tab.click("download what was saved")
+  expect tab.downloads()[0].text() == "\{\"cover\":"
+}

@@ -2,67 +2,94 @@
 import icons { Icon }
 import router
 import widgets/dialog
+import widgets/shortcuts
 import widgets/toasts
 import widgets/tooltips
 import ./book_files { save_to_file, save_unreadable }
+import ./commands
 import ./store
 
 pub view Frame(children: view()) {
-  <div class="shell side">
+  var listener = shortcuts.Listener()
+  var is_searching = false
+
+  fn run(action: commands.Action) {
+    match action {
+      :search => @is_searching = true
+      :undo => store.undo()
+      :redo => store.redo()
+      :open(target) => router.push(target.address())
+    }
+  }
+
+  <div
+    class="shell side"
+    on.keydown={if @listener.press(event, commands.with_keys) is some(action) { run(action) }}
+  >
     <header>
       <button class="skip" on.click={Window.focus("main")}>"Skip to the content"</button>
       <a class="brand" href="/"><Icon name={icons.book_open_check}/>"Findings Book"</a>
-      <nav aria-label="Sections">
-        <a href="/" aria-current={current("")}><Icon name={icons.layout_grid}/>"Overview"</a>
-        <a href="/findings" aria-current={current("findings")}>
-          <Icon name={icons.flag}/>"Findings"
-        </a>
-        <a href="/pages" aria-current={current("pages")}><Icon name={icons.files}/>"Pages"</a>
-        <a href="/components" aria-current={current("components")}>
-          <Icon name={icons.blocks}/>"Components"
-        </a>
-        <a href="/journeys" aria-current={current("journeys")}>
-          <Icon name={icons.route}/>"Journeys"
-        </a>
-        <a href="/checklist" aria-current={current("checklist")}>
-          <Icon name={icons.list_checks}/>"Checklist"
-        </a>
-        <a href="/retest" aria-current={current("retest")}>
-          <Icon name={icons.rotate_cw}/>"Retest"
-        </a>
-        <a href="/report" aria-current={current("report")}>
-          <Icon name={icons.file_text}/>"Report"
-        </a>
-      </nav>
+      <Sections/>
       <div class="row tools">
-        <button
-          class="ghost icon"
-          aria-label="Undo"
-          data-tip="Undo"
+        <Tool label="Search the book" keys="Ctrl+K" icon={icons.search} on.click={run(:search)}/>
+        <Tool
+          label="Undo"
+          keys="Ctrl+Z"
+          icon={icons.undo_2}
           disabled={not store.can_undo}
-          on.click={store.undo()}
-        >
-          <Icon name={icons.undo_2}/>
-        </button>
-        <button
-          class="ghost icon"
-          aria-label="Redo"
-          data-tip="Redo"
+          on.click={run(:undo)}
+        />
+        <Tool
+          label="Redo"
+          keys="Ctrl+Shift+Z"
+          icon={icons.redo_2}
           disabled={not store.can_redo}
-          on.click={store.redo()}
-        >
-          <Icon name={icons.redo_2}/>
-        </button>
+          on.click={run(:redo)}
+        />
       </div>
     </header>
     <main id="main" class="flow" tabindex="-1">
       <StorageWarnings/>
       children()
     </main>
+    if @is_searching {
+      <shortcuts.Palette
+        commands={commands.everything_in(store.audit)}
+        on.run={run(value)}
+        on.close={@is_searching = false}
+      />
+    }
     <dialog.ConfirmDialog/>
     <toasts.ToastList/>
     <tooltips.Tooltips/>
   </div>
+}
+
+view Sections() {
+  <nav aria-label="Sections">
+    <Section href="/" icon={icons.layout_grid}>"Overview"</Section>
+    <Section href="/checklist" icon={icons.list_checks}>"Checklist"</Section>
+    <Section href="/pages" icon={icons.files}>"Pages"</Section>
+    <Section href="/components" icon={icons.blocks}>"Components"</Section>
+    <Section href="/journeys" icon={icons.route}>"Journeys"</Section>
+    <Section href="/findings" icon={icons.flag}>"Findings"</Section>
+    <Section href="/retest" icon={icons.rotate_cw}>"Retest"</Section>
+    <Section href="/report" icon={icons.file_text}>"Report"</Section>
+  </nav>
+}
+
+view Section(href: Href, icon: icons.Drawing, children: view()) {
+  is_current = "{href}" == "/{router.segments().first() else ""}"
+
+  <a href={href} aria-current={if is_current { "page" }}>
+    <Icon name={icon}/>children()
+  </a>
+}
+
+view Tool(label: Str, keys: Str, icon: icons.Drawing, ...button) {
+  <button class="ghost icon" aria-label={label} data-tip={label} data-tip-keys={keys} ...>
+    <Icon name={icon}/>
+  </button>
 }
 
 view StorageWarnings() {
@@ -81,10 +108,6 @@ view StorageWarnings() {
       </div>
     </div>
   }
-}
-
-fn current(section: Str) -> Literal? {
-  if (router.segments().first() else "") == section { "page" } else { none }
 }
 
 pub view Missing(what: Str) {

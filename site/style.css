@@ -73,3 +73,17 @@ dialog.form-dialog { width: min(36rem, 100vw - 1.5rem); max-width: none; }
 .reasons { display: grid; justify-items: start; color: var(--muted-foreground); font-size: 0.8125rem; }
 .sheet { margin-top: 0.5rem; padding: 0; list-style: none; }
 .sheet-head { min-height: 2rem; }
+
+/* Eight sections don't fit across a phone, so its bar scrolls. */
+@media (width < 34rem) {
+  .shell > header > nav { justify-content: start; overflow-x: auto; }
+  .shell > header > nav > a { flex: 1 0 auto; padding-inline: 0.45rem; }
+}
+
+@media (width >= 40rem) {
+  .stats { grid-template-columns: repeat(4, minmax(0, 1fr)); }
+}
+
+@media print {
+  .shell > header { display: none; }
+}

@@ -46,7 +46,7 @@ view Overview() at "/" in Frame {
     none => {}
   }
   if cover.is_example {
-    <p class="alert">
+    <p class="alert primary example">
       "This is an example to play with. Record a fault once, and the book works out every page and journey that it fails."
     </p>
   }

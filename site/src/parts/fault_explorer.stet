@@ -34,7 +34,7 @@ pub view FaultExplorer() {
           <h3><a href="/findings/{id}">{finding.fault.title}</a></h3>
           <p>"Fails {check_name(audit, finding.check)}"</p>
         </hgroup>
-        <SpreadDiagram id={id}/>
+        <SpreadDiagram id={id} key={id}/>
       </div>
     }
   </div>

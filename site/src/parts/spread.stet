@@ -105,3 +105,42 @@ fn journey_nodes(audit: Audit, id: FindingId, stops: [Stop]) -> List<Node> {
     Node { label: journey.name, href: "/journeys", note, fed_by }
   })
 }
+
+// Cuts each column down to `most` nodes, of which the last stands for all the rest and has their
+// wires.
+pub fn folded(columns: [Column], most: Int) -> List<Column> {
+  require most >= 1
+
+  columns.map(column => {
+    var nodes = copy column.nodes
+    if nodes.size > most {
+      rest = column.nodes[most - 1..]
+      nodes.truncate(most - 1)
+      spared = rest.count(node => node.is_spared)
+      nodes.push(Node {
+        label: "{rest.size} more",
+        href: none,
+        note: if spared == 0 { "" } else { "with {spared.with_noun("exception", "exceptions")}" },
+        fed_by: rest.flat_map(node => node.fed_by),
+      })
+    }
+
+    for edit node in nodes {
+      node.fed_by = Set.of(node.fed_by.map(at => min(at, most - 1))).keys()
+    }
+
+    Column { title: column.title, nodes }
+  })
+}
+
+test "a folded column keeps the wires on both its sides" {
+  pages = [0, 0, 1, 1].map(route => Node { label: "Page", href: none, fed_by: [route] })
+  journey = Node { label: "Journey", href: none, fed_by: [0, 2, 3] }
+  short = folded(
+    [Column { title: "Pages", nodes: pages }, Column { title: "Journeys", nodes: [journey] }],
+    2,
+  )
+  expect short[0].nodes.map(node => (node.label, node.fed_by))
+    == [("Page", [0]), ("3 more", [0, 1])]
+  expect short[1].nodes[0].fed_by == [0, 1]
+}

@@ -1,10 +1,15 @@
 // The nodes are ordinary lists of links, and only the wires between them are drawn in SVG.
 import ../rules/finding { FindingId }
 import ../store
-import ./spread { Column, Node, spread_of }
+import ./spread { Column, Node, folded, spread_of }
+
+// With more than this in a column, the diagram's two ends wouldn't fit on one screen.
+const most_rows = 10
 
 pub view SpreadDiagram(id: FindingId) {
-  live columns = spread_of(store.audit, id)
+  var shows_all = false
+  live whole = spread_of(store.audit, id)
+  live columns = if @shows_all { @whole } else { folded(@whole, most_rows) }
 
   <div class="spread" class.fixed={not store.audit.findings[id].is_open()}>
     for at, column in @columns key column.title {
@@ -26,6 +31,13 @@ pub view SpreadDiagram(id: FindingId) {
       </div>
     }
   </div>
+  if @whole.any(column => column.nodes.size > most_rows) {
+    <p>
+      <button class="link" on.click={@shows_all = not @shows_all}>
+        if @shows_all { "Show fewer" } else { "Show them all" }
+      </button>
+    </p>
+  }
   if @columns.size == 1 { <p class="muted">"No page in the sample has this fault."</p> }
 }
 

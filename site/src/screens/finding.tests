@@ -103,3 +103,10 @@ test "a withdrawn finding leaves its check untested, and takes its claim with it
   expect grid_row(tab, 3) == "U PUUPPPPPPPPP"
   expect tab.is_visible("2 claimed fixed, not yet retested")
 }
+
+test "a fault on many pages folds the last of them away, until they're asked for" {
+  tab = open_tab("/findings/8")
+  expect tab.texts(css("[aria-label=Pages] a"))[8..] == ["Change booking", "3 more"]
+  tab.click("Show them all")
+  expect tab.count(css("[aria-label=Pages] a")) == 12
+}

@@ -5,7 +5,7 @@ import ../forms/finding_form { NewFindingForm }
 import ../rules/audit { PageId, Spot }
 import ../rules/nesting { ComponentId }
 import ../store
-import ./check_row { CheckRow, FaultLinks }
+import ./check_row { CheckRow, FaultLinks, Sheet }
 import ./marks { VerdictBadge }
 
 pub view CarriedSheet(page: PageId, component: ComponentId) {
@@ -17,9 +17,9 @@ pub view CarriedSheet(page: PageId, component: ComponentId) {
     <a href="/components/{component}">"the results for {name}"</a>
     ". If it behaves differently here, make an exception."
   </p>
-  <ul class="sheet" aria-label="Carried results">
+  <Sheet label="Carried results">
     for check in store.checklist { <CarriedRow spot={Spot { page, component, check }}/> }
-  </ul>
+  </Sheet>
 }
 
 type Form = excepting | logging

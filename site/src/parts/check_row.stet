@@ -24,3 +24,15 @@ pub view FaultLinks(faults: [FindingId]) {
     <a class="fault-link" href="/findings/{id}">"{finding_code(id)} {finding.fault.title}"</a>
   }
 }
+
+// The list that a sheet's rows go in.
+pub view Sheet(label: Str, children: view()) {
+  if store.checklist.is_empty() {
+    <div class="empty">
+      <p>"There's nothing to test against yet."</p>
+      <a class="button" href="/checklist">"Enter your checklist"</a>
+    </div>
+  } else {
+    <ul class="sheet" aria-label={label}>children()</ul>
+  }
+}

@@ -5,7 +5,7 @@ import ../forms/finding_form { NewFindingForm }
 import ../rules/audit { CheckId, Outcome, Subject }
 import ../store
 import ../wording { check_name }
-import ./check_row { CheckRow, FaultLinks }
+import ./check_row { CheckRow, FaultLinks, Sheet }
 import ./marks { VerdictBadge, VerdictIcon, tally }
 
 pub view Worksheet(subject: Subject) {
@@ -19,7 +19,7 @@ pub view Worksheet(subject: Subject) {
     })
   }
 
-  <div class="row sheet-head">
+  <div class="row sheet-head" tabindex="-1">
     <p class="muted" role="status">{tally(@verdicts)}</p>
     if not @untested.is_empty() {
       <menus.Menu class="small end">
@@ -31,9 +31,9 @@ pub view Worksheet(subject: Subject) {
       </menus.Menu>
     }
   </div>
-  <ul class="sheet" aria-label="Results">
+  <Sheet label="Results">
     for check in store.checklist { <ResultRow subject={subject} check={check}/> }
-  </ul>
+  </Sheet>
 }
 
 const choices: List<(Outcome, Text)> = [

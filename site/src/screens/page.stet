@@ -2,7 +2,7 @@ import ../forms/page_form { PageForm }
 import ../frame { Frame, Missing }
 import ../parts/edit_buttons { EditButtons }
 import ../parts/carried_sheet { CarriedSheet }
-import ../parts/check_row { CheckRow }
+import ../parts/check_row { CheckRow, Sheet }
 import ../parts/marks { VerdictBadge, tally }
 import ../parts/page_tree { PageTree, read_part }
 import ../parts/reasons { Reasons }
@@ -78,12 +78,12 @@ view WholePage(id: PageId) {
   <p class="muted sheet-head">
     {tally(store.checklist.map(check => store.audit.verdict(id, check)))}
   </p>
-  <ul class="sheet" aria-label="Verdicts">
+  <Sheet label="Verdicts">
     for check in store.checklist {
       <CheckRow check={check}>
         view reasons() { <Reasons page={id} check={check}/> }
         <VerdictBadge verdict={store.audit.verdict(id, check)}/>
       </CheckRow>
     }
-  </ul>
+  </Sheet>
 }

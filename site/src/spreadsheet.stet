@@ -23,5 +23,6 @@ pub fn findings_csv(book: Book) -> Text {
     ])
   }
 
-  writer.take_text()
+  // Without the byte-order mark, Excel garbles accents and curly quotes.
+  "\u{feff}{writer.take_text()}"
 }

@@ -7,7 +7,7 @@ pub table Refusal | message: Str {
   in_journey      | "This page is a step in a journey. Take it out of the journey first."
   has_findings    | "Findings are recorded against this, so it stays until they're withdrawn."
   needs_retest    | "A finding is open here, and only a retest can close it."
-  already_logged  | "That fault is already in the book, for the same check and the same place."
+  already_logged  | "That fault is already in the book. If it has come back, record a retest of it."
   already_fixed   | "A retest has already shown that this is fixed."
   not_a_location  | "A fault has to be retested on one of the pages that have it."
 }

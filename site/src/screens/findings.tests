@@ -65,5 +65,6 @@ test "the form asks for what's missing, and won't take a fault twice" {
   tab.type("Page", "Home")
   tab.type("Component", "Route map")
   tab.click("Log it")
-  expect problem(tab) == "That fault is already in the book, for the same check and the same place."
+  expect problem(tab)
+    == "That fault is already in the book. If it has come back, record a retest of it."
 }

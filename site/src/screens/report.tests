@@ -57,7 +57,7 @@ test "the spreadsheet has one row for each finding" {
   tab = open_tab("/report")
   tab.click("Findings as CSV")
   rows = csv.rows(tab.downloads()[0].text(), ',')
-  expect rows.size == 9
+  expect rows.size == 9 and tab.downloads()[0].body.starts_with("\u{feff}")
   expect rows[3][..8] == [
     "F3",
     "Fares aren't tied to their headers",

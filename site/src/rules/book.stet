@@ -83,6 +83,8 @@ pub fn Book.retest(
     @audit.findings[id].is_open() == not is_fixed and not @claims.has(id)
   }
 
+  claim if page is some(tried) and (old @audit).occurs_on(id, tried) { succeeds }
+
   // A page that never had the fault can't show that it's been fixed.
   claim if succeeds and page is some(tried) { (old @audit).occurs_on(id, tried) }
 

@@ -3,6 +3,7 @@
 // reason, since fixing that fault wouldn't make the page pass.
 import ./audit { Audit, CheckId, PageId, Spot }
 import ./finding { Place }
+import ./nesting
 
 pub data Gap { key place: Place, checks: List<CheckId> }
 
@@ -34,17 +35,32 @@ pub fn gaps(audit: Audit) -> List<Gap> {
     }
   }
 
-  var places = audit.components.keys().map(component => Place.shared(component))
-  for page, _ in audit.pages { places.push(:page(page)) }
-  for spot, _ in audit.exceptions { places.push(:local(spot.page, spot.component)) }
+  claim every place: Place {
+    every check, _ in audit.checks {
+      if all_places(audit).has(place) and is_untested(audit, place, check) {
+        any gap in result { gap.place == place and gap.checks.has(check) }
+      }
+    }
+  }
 
   checklist = audit.checklist()
-  Set.of(places)
+  all_places(audit)
     .map(place => Gap {
       place,
       checks: checklist.filter(check => is_untested(audit, place, check)),
     })
     .filter(gap => not gap.checks.is_empty())
+}
+
+fn all_places(audit: Audit) -> List<Place> {
+  claim every component, _ in audit.components { result.has(:shared(component)) }
+  claim every page, _ in audit.pages { result.has(:page(page)) }
+  claim every spot, _ in audit.exceptions { result.has(:local(spot.page, spot.component)) }
+
+  components = audit.components.keys().map(component => Place.shared(component))
+  pages = audit.pages.keys().map(page => Place.page(page))
+  excepted = audit.exceptions.keys().map(spot => Place.local(spot.page, spot.component))
+  Set.of(components + pages + excepted).keys()
 }
 
 // The pages that can't pass until this gap is closed.
@@ -54,5 +70,29 @@ pub fn Gap.pages(self, audit: Audit) -> List<PageId> {
     :shared(component) => audit.pages_with(component).filter(page => {
       @checks.any(check => not audit.exceptions.has(Spot { page, component, check }))
     })
+  }
+}
+
+// Wherever a page is untested for a check, the list says so.
+pub proof fn no_gap_goes_unlisted(audit: Audit, page: PageId, check: CheckId) {
+  require audit.pages.has(page) and audit.checks.has(check)
+  require audit.components_on(page) returns _
+  require all_places(audit) returns _
+  require every place: Place { is_untested(audit, place, check) returns _ }
+  require audit.verdict(page, check) == :untested
+  claim any gap in gaps(audit) { gap.checks.has(check) }
+
+  if audit.result_of(:page(page), check) == :untested {
+    prove is_untested(audit, :page(page), check)
+  } else if audit.components_on(page)
+        .first_where(component => audit.result_at(Spot { page, component, check }) == :untested)
+      is some(component) {
+    if audit.exceptions.has(Spot { page, component, check }) {
+      prove is_untested(audit, :local(page, component), check)
+    } else {
+      prove nesting.encloses(audit.components.keys(), audit.components, audit.pages[page].parts)
+      prove audit.components.has(component)
+      prove is_untested(audit, :shared(component), check)
+    }
   }
 }

@@ -33,10 +33,16 @@ pub fn plan_retest(book: Book) -> RetestPlan {
   }
 
   needs = needs_of(book)
-  RetestPlan {
-    visits: share_out(needs, choose_pages(needs, book.retesting_on)),
-    unplaced: needs.filter(need => need.pages.is_empty()).map(need => need.id),
+  visits = share_out(needs, choose_pages(needs, book.retesting_on))
+
+  // This is the last claim in terms of the needs, which makes its proof short.
+  prove every visit in visits {
+    any need in needs {
+      every other in visits { need.pages.has(other.page) == (other.page == visit.page) }
+    }
   }
+
+  RetestPlan { visits, unplaced: needs.filter(need => need.pages.is_empty()).map(need => need.id) }
 }
 
 // A claimed fix, and the pages on which it could be retested.

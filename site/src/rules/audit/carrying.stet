@@ -21,6 +21,17 @@ pub fn Audit.is_waived(self, id: FindingId, spot: Spot) -> Bool {
 
 // Whether a page is one of a finding's locations. That doesn't depend on whether it's still open.
 pub fn Audit.occurs_on(self, id: FindingId, page: PageId) -> Bool {
+  // A fault is never put on a page that has nothing to do with it.
+  claim if result {
+    @findings.get(id) is some(finding) and match finding.place {
+      :page(only) | :local(only, _) => page == only
+      :shared(component) =>
+        @pages.get(page) is some(found) and all_within(@components, found.parts).has(component)
+    }
+  }
+
+  claim if @findings.get(id)?.place.page_id() == page { result }
+
   finding = @findings.get(id) else return false
   match finding.place {
     :page(only) | :local(only, _) => page == only

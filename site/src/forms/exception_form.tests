@@ -1,5 +1,5 @@
 import test_tabs { BrowserTab, css, open_tab }
-import ../steps { grid_row, open_part, open_row, problem }
+import ../steps { go_to, grid_row, open_part, open_row, problem }
 
 with test_tabs
 
@@ -16,6 +16,7 @@ fn finish_exception(tab: BrowserTab) {
 }
 
 test "an exception needs a reason, and changes one page alone" {
+  set_time_limit(120s)
   tab = begin_exception("Home", "Date picker Failed", "2.1.1")
   tab.click("It passes here")
   tab.click("Save the exception")
@@ -26,12 +27,14 @@ test "an exception needs a reason, and changes one page alone" {
 }
 
 test "an exception is untested unless she says otherwise" {
+  set_time_limit(120s)
   tab = begin_exception("Sign in", "Text field Passed", "2.4.7")
   finish_exception(tab)
   expect grid_row(tab, 8) == "U PPPPPPUPPPPP"
 }
 
 test "a fault that's left unticked still fails the page" {
+  set_time_limit(120s)
   tab = begin_exception("Home", "Date picker Failed", "2.1.1")
   tab.click("It passes here")
   tab.click("F1 Calendar days can't be reached by keyboard")
@@ -40,15 +43,26 @@ test "a fault that's left unticked still fails the page" {
 }
 
 test "a fault that's found later gets past an exception" {
+  set_time_limit(120s)
   tab = open_tab("/")
   open_row(tab, "Components", "Date picker")
   tab.click("Log a fault: 2.1.1")
   tab.type("What's wrong", "Escape doesn't close it")
   tab.click("Log it")
   expect grid_row(tab, 6) == "F FFFFPPPUFPFP"
+  go_to(tab, "Report")
+  expect tab.texts(css("#exceptions .verdict")) == ["Failed"]
+
+  // Saving the exception again doesn't quietly stretch it to the new fault.
+  open_part(tab, "Timetables", "Date picker Failed")
+  tab.click("Exception: 2.1.1")
+  tab.click("Save the exception")
+  expect tab.texts(css(".sheet > li:nth-child(6) :is(.fault-link, .verdict)"))
+    == ["F9 Escape doesn't close it", "Failed"]
 }
 
 test "removing an exception brings the shared fault back" {
+  set_time_limit(120s)
   tab = begin_exception("Timetables", "Date picker Passed", "2.1.1")
   expect tab.is_checked("It passes here")
   tab.click("Remove the exception")

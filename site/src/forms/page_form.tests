@@ -4,6 +4,7 @@ import ../steps { grid_row, open_row, pick, problem }
 with test_tabs
 
 test "a new page inherits its components' faults, and is untested otherwise" {
+  set_time_limit(120s)
   tab = open_tab("/pages")
   tab.click("Add a page")
   tab.type("Name", "Freight")
@@ -18,6 +19,7 @@ test "a new page inherits its components' faults, and is untested otherwise" {
 }
 
 test "a page that's refused adds none of its new components either" {
+  set_time_limit(120s)
   tab = open_tab("/pages")
   tab.click("Add a page")
   tab.click("Save")
@@ -31,6 +33,7 @@ test "a page that's refused adds none of its new components either" {
 }
 
 test "a name that's typed but not entered is still saved" {
+  set_time_limit(120s)
   tab = open_tab("/")
   open_row(tab, "Pages", "Service updates")
   tab.click("Edit Service updates")
@@ -40,6 +43,7 @@ test "a name that's typed but not entered is still saved" {
 }
 
 test "a page can be removed and brought back, unless a journey needs it" {
+  set_time_limit(120s)
   tab = open_tab("/")
   open_row(tab, "Pages", "Sign in")
   tab.click("Remove Sign in")

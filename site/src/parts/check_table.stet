@@ -1,4 +1,4 @@
-// The verdict on each check, for the checklist and the report.
+// The verdict on each check, with the counts behind it.
 import fields
 import extra/data_table { DataTable, column }
 import ../rules/audit { Audit, CheckId }

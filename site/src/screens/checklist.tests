@@ -7,6 +7,8 @@ test "each check counts its faults, and its failed and untested pages apart" {
   tab = open_tab("/checklist")
   expect tab.texts(css("tbody tr:nth-child(6) td"))[..5]
     == ["2.1.1 Keyboard", "Failed", "1", "5", "1"]
+  expect tab.texts(css("tbody tr:nth-child(8) td"))[..5]
+    == ["2.4.7 Focus visible", "Passed", "0", "0", "0"]
   tab.click("2.1.1 Keyboard")
   expect tab.texts(css(".list li"))[6..9] == [
     "Sign in Passed",

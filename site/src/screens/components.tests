@@ -13,6 +13,11 @@ test "the table counts each component's pages, faults and untested checks" {
     == ["1", "6", "2", "6", "12", "2", "1", "4", "12", "12", "8"]
 }
 
+test "a fault that's been fixed isn't counted against its component" {
+  expect open_tab("/components").texts(css("tbody td:nth-child(3)"))
+    == ["1", "1", "1", "1", "1", "0", "1", "0", "0", "0", "0"]
+}
+
 test "a component lists its pages, how it gets to each, and its exceptions" {
   tab = open_tab("/")
   open_row(tab, "Components", "Date picker")

@@ -74,3 +74,21 @@ test "the diagram wires a fault through its holders to pages and journeys" {
   tab.click(css(".explorer li:last-child button"))
   expect wires(tab, 1) == ["Own content → Confirmation"]
 }
+
+test "a page that has an exception isn't wired on to its journeys" {
+  tab = open_tab("/journeys")
+  tab.click("Edit Change a booking")
+  tab.type("Page for the next step", "Timetables")
+  tab.click("Save")
+  tab.visit("/")
+  expect wires(tab, 3)[3..] == ["Change booking → Change a booking 1 of 4 steps"]
+}
+
+test "each part of a bar is as long as its share" {
+  tab = open_tab("/")
+  shares = ["failed", "untested", "passed"].map(verdict => {
+    tab.attribute(css(".stats > :nth-child(3) [data-verdict={verdict}]"), "style") else ""
+  })
+
+  expect shares == ["flex-grow: 8;", "flex-grow: 1;", "flex-grow: 3;"]
+}

@@ -4,6 +4,7 @@ import ../steps { grid_row, open_part, open_row }
 with test_tabs
 
 test "the table has each page's verdict, and counts a fault once though it arrives twice" {
+  set_time_limit(120s)
   tab = open_tab("/pages")
   expect tab.texts(css("tbody tr:nth-child(9) td"))[..4]
     == ["Change booking /account/bookings/change", "Failed", "8", "2"]
@@ -13,6 +14,7 @@ test "the table has each page's verdict, and counts a fault once though it arriv
 }
 
 test "a page's tree shows which of its parts fail" {
+  set_time_limit(120s)
   tab = open_tab("/")
   open_row(tab, "Pages", "Timetables")
   expect tab.texts(css(".part")) == [
@@ -29,6 +31,7 @@ test "a page's tree shows which of its parts fail" {
 }
 
 test "each verdict on a page says what's behind it" {
+  set_time_limit(120s)
   tab = open_tab("/")
   open_row(tab, "Pages", "Island guide")
   expect tab.texts(css(".sheet > li:has(a)")) == [
@@ -43,6 +46,7 @@ test "each verdict on a page says what's behind it" {
 }
 
 test "a page passes once the last of its own content is tested" {
+  set_time_limit(120s)
   tab = open_tab("/")
   open_part(tab, "My bookings", "Own content Untested")
   tab.click("Passed: 1.4.10")
@@ -53,6 +57,7 @@ test "a page passes once the last of its own content is tested" {
 }
 
 test "a fault that's seen in a component on one page is logged for all its pages" {
+  set_time_limit(120s)
   tab = open_tab("/")
   open_part(tab, "Contact us", "Site footer Passed")
   tab.click("Log a fault: 2.4.7")

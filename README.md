@@ -48,18 +48,19 @@ The rules are in site/src/rules, which has no vars or views. These are proved th
 for calls that return:
 
 - **Untested never counts as passed.** A page is cleared for a check only if its own content and
-  every component on it, at any depth, have a result, and no fault is open there. A check is cleared
-  only if every page is. Nothing passes for having no pages, checks or steps.
+  every component on it, at any depth, have a result, its own or an exception's, and no fault
+  is open there. A check is cleared only if every page is. Nothing passes for having no pages,
+  checks or steps.
 - **A journey passes only if every step does,** and fails if a fault is open on any step.
 - **A shared fault is counted once, with all its locations.** It fails every page that has its
-  component, at any depth, unless an exception there names that very fault. It's put on no other
-  page, and no earlier exception covers a new fault.
+  component, at any depth, unless an exception there names that very fault. It's never put on a
+  page that lacks the component, and no earlier exception covers a new fault.
 - **A claim of a fix changes no verdict.** Recording one leaves everything that verdicts are worked
   out from as it was. No change to an audit closes or loses a finding, apart from a retest or a
   withdrawal, and a retest on a page that doesn't have the fault is refused. Undo, and opening
   another book, replace the whole audit and are outside this rule.
-- **Failures and untested areas are kept apart.** Nothing that's listed as untested has a result or
-  a fault of its own, and a check that's untested on some page is always in that list.
+- **Failures and untested areas are kept apart.** What's listed as untested has no result, and is
+  never a page's or a component's own failure. A check that's untested on some page is always listed.
 - **The retest plan** leaves out no claimed fix, sends you only to pages that have the fault, and
   has no page that could be dropped. It isn't always the shortest possible.
 - No result, exception, finding or step refers to a page, component or check that isn't in the book.
@@ -69,8 +70,8 @@ for calls that return:
 - Everything that's drawn, and the forms, Undo, saving, files and working in two tabs. Page tests read
   back the figures, the lists and the diagram's wires, and compare them with answers worked out by hand.
 - Whether a cleared page or check is called passed or not applicable, the pass that a retest records,
-  and dropping an exception with its component. Random histories compare these with a plain model,
-  apart from the word for a whole check, which has examples.
+  taking a fault off a page by an exception, and dropping that with its component. Random histories
+  compare these with a plain model, apart from the word for a whole check, which has examples.
 - The verdict that's shown for a single component, the pages listed under an untested area, the routes
   in the diagram, and listing each fix only once in the plan.
 - Refusing a component that would hold itself, a repeated name or a repeated fault, and reading a

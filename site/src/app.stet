@@ -1,5 +1,11 @@
 // An auditor's register, which records each fault once and works out what it affects.
+import ./example { example_book }
+import ./forms/exception_form { ExceptionForm }
+import ./forms/retest_form { RetestForm }
 import ./frame { Frame, Missing }
+import ./parts/worksheet { Worksheet }
+import ./rules/audit { Audit }
+import ./rules/book { Book }
 import ./screens/check
 import ./screens/checklist
 import ./screens/component
@@ -12,5 +18,13 @@ import ./screens/page
 import ./screens/pages
 import ./screens/report
 import ./screens/retest
+
+// Each kind of evidence has one form, so no other, such as the one for a claimed fix, can give a
+// pass.
+claim never uses Audit.record except [Worksheet, example_book]
+claim never uses Audit.make_exception except [ExceptionForm, example_book]
+claim never uses Audit.remove_exception except [ExceptionForm]
+claim never uses Book.retest except [RetestForm, example_book]
+claim never uses Book.withdraw_finding except [finding.withdraw]
 
 view NotFound() at else in Frame { <Missing what="screen"/> }

@@ -54,6 +54,33 @@ pub type Audit {
       @findings.get(id) is some(now) and now == Finding { ..was, fault: now.fault }
     }
   }
+  // A result comes only from being recorded or from a retest, and an exception only from being
+  // made.
+  claim every method except [record, add_retest] {
+    every key, outcome in @results { (old @results).get(key) == outcome }
+  }
+  claim every method except [make_exception] {
+    every spot, exception in @exceptions { (old @exceptions).get(spot) == exception }
+  }
+  // Losing an exception could turn an untested page into a pass, so one stays while it has a spot.
+  claim every method except [make_exception, remove_exception] {
+    every spot, _ in old @exceptions {
+      if @checks.has(spot.check)
+          and @components.has(spot.component)
+          and @components_on(spot.page).has(spot.component) {
+        @exceptions.has(spot)
+      }
+    }
+  }
+  // Nor does anything pass because a check, a part or a step went with some other change.
+  claim every method except [save_check, remove_check] { identical(@checks, old @checks) }
+  claim every method except [save_journey, remove_journey] { identical(@journeys, old @journeys) }
+  claim every method except [save_page, remove_page, remove_component] {
+    identical(@pages, old @pages)
+  }
+  claim every method except [save_component, remove_component] {
+    identical(@components, old @components)
+  }
   // An id is never given out twice.
   claim every id, _ in @checks { Int(id) < @next_id }
   claim every id, _ in @findings { Int(id) < @next_finding }

@@ -2,7 +2,7 @@
 // alone, and the claims are kept outside it, where no verdict can read them.
 import json { Json }
 import time
-import ./audit { Audit, PageId }
+import ./audit { Audit, PageId, follows_retest }
 import ./finding { Claim, FindingId, Retest }
 import ./refusal { Refusal }
 
@@ -83,10 +83,17 @@ pub fn Book.retest(
     @audit.findings[id].is_open() == not is_fixed and not @claims.has(id)
   }
 
+  claim if succeeds { follows_retest(old @audit, @audit, id, is_fixed) }
+  claim identical(@audit.exceptions, old @audit.exceptions)
+  claim every other, finding in old @audit.findings {
+    other == id or @audit.findings.get(other) == finding
+  }
+
   claim if page is some(tried) and (old @audit).occurs_on(id, tried) { succeeds }
 
   // A page that never had the fault can't show that it's been fixed.
   claim if succeeds and page is some(tried) { (old @audit).occurs_on(id, tried) }
+  claim if succeeds and page is none { (old @audit).locations(id).is_empty() }
 
   if not @audit.findings.has(id) { fail Refusal.gone }
   page_name: Text? = match page {
@@ -101,6 +108,13 @@ pub fn Book.retest(
 }
 
 pub fn Book.withdraw_finding(edit self, id: FindingId) {
+  claim identical(@audit.results, old @audit.results)
+  claim identical(@audit.exceptions, old @audit.exceptions)
+  claim not @audit.findings.has(id) and not @claims.has(id)
+  claim every other, finding in old @audit.findings {
+    other == id or @audit.findings.get(other) == finding
+  }
+
   @audit.withdraw_finding(id)
   @drop_claim(id)
 }

@@ -5,12 +5,19 @@ import ./name { is_same_name, read_name }
 import ./nesting { Component, ComponentId }
 import ./refusal { Refusal }
 
+spec fn records_nothing(was: Audit, now: Audit) -> Bool {
+  (every key, outcome in now.results { was.results.get(key) == outcome })
+    and every spot, exception in now.exceptions { was.exceptions.get(spot) == exception }
+}
+
 pub fn find_component(audit: Audit, name: Str) -> ComponentId? {
   audit.components.keys().first_where(id => is_same_name(audit.components[id].name, name))
 }
 
 // The components with these names, each once. A name that isn't known becomes a new component.
 pub fn find_or_add_components(edit audit: Audit, names: [Text]) -> List<ComponentId> {
+  claim records_nothing(old audit, audit)
+
   var ids = Set<ComponentId>()
   for typed in names {
     name = read_name(typed) else continue
@@ -22,6 +29,8 @@ pub fn find_or_add_components(edit audit: Audit, names: [Text]) -> List<Componen
 
 // Puts a component directly on the pages that have these names, and takes it off the others.
 pub fn place_on_pages(edit audit: Audit, component: ComponentId, names: [Text]) {
+  claim records_nothing(old audit, audit)
+
   if not names.all(name => audit.pages.any((_, page) => page.name == name)) { fail Refusal.gone }
   for id in audit.pages.keys() {
     var page = copy audit.pages[id]

@@ -18,7 +18,7 @@ view FindingScreen(number: Int) at "/findings/{number}" in Frame {
   if store.audit.findings.has(id) { <Details id={id}/> } else { <Missing what="finding"/> }
 }
 
-action withdraw(id: FindingId) {
+pub action withdraw(id: FindingId) {
   skip if running
 
   detail = "This is for a finding that was logged by mistake, and erases its history. If the fault has been fixed, record a retest instead."

@@ -74,6 +74,9 @@ pub fn Audit.make_exception(edit self, spot: Spot, exception: Exception) {
 }
 
 pub fn Audit.remove_exception(edit self, spot: Spot) {
+  claim not @exceptions.has(spot)
+  claim every other, _ in old @exceptions { other == spot or @exceptions.has(other) }
+
   @exceptions.retain((other, _) => other != spot)
 }
 
@@ -87,6 +90,12 @@ fn drop_strays(
     (old exceptions).get(spot) == exception
       and pages.has(spot.page)
       and components.has(spot.component)
+  }
+
+  claim every spot, _ in old exceptions {
+    if pages.get(spot.page) is some(page) and components.has(spot.component) {
+      exceptions.has(spot) == all_within(components, page.parts).has(spot.component)
+    }
   }
 
   exceptions.retain((spot, _) => {

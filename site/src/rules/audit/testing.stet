@@ -13,6 +13,10 @@ pub fn Audit.has_open_finding(self, subject: Subject, check: CheckId) -> Bool {
 }
 
 pub fn Audit.record(edit self, subject: Subject, check: CheckId, outcome: Outcome) {
+  claim succeeds
+    == (@checks.has(check)
+      and is_among(subject, @pages, @components)
+      and not @has_open_finding(subject, check))
   claim if succeeds { @result_of(subject, check) == outcome }
   claim every other: (Subject, CheckId) {
     other == (subject, check) or @results.get(other) == (old @results).get(other)
@@ -62,9 +66,11 @@ internal fn Audit.add_retest(edit self, id: FindingId, retest: Retest) {
   claim succeeds == (old @findings).has(id)
   claim if succeeds {
     @findings[id].retests == (old @findings)[id].retests + [retest]
+      and @findings[id] == Finding { ..(old @findings)[id], retests: @findings[id].retests }
   }
 
   claim every other, finding in old @findings { other == id or @findings.get(other) == finding }
+  claim if succeeds { follows_retest(old self, self, id, retest.is_fixed) }
 
   edit finding = @findings.get(id) else fail Refusal.gone
   finding.retests.push(retest)
@@ -77,9 +83,31 @@ internal fn Audit.add_retest(edit self, id: FindingId, retest: Retest) {
   }
 }
 
+// What a retest does to the results. It leaves a pass only if it found the fault fixed and no other
+// is open in the same place, and it touches no result for anything else.
+pub spec fn follows_retest(was: Audit, now: Audit, id: FindingId, is_fixed: Bool) -> Bool {
+  retested = was.findings.get(id) else return false
+  is_last = every other, finding in was.findings {
+    other == id
+      or finding.check != retested.check
+      or finding.place != retested.place
+      or not finding.is_open()
+  }
+
+  every key: (Subject, CheckId) {
+    if key.0.place() != retested.place or key.1 != retested.check {
+      now.results.get(key) == was.results.get(key)
+    } else if is_fixed and is_last {
+      now.results.get(key) == :passed
+    } else {
+      not now.results.has(key)
+    }
+  }
+}
+
 // This is for a finding that was logged by mistake. It records no pass.
 internal fn Audit.withdraw_finding(edit self, id: FindingId) {
-  claim identical(@results, old @results)
+  claim identical(@results, old @results) and not @findings.has(id)
   claim every other, finding in old @findings { other == id or @findings.get(other) == finding }
 
   @findings.retain((other, _) => other != id)

@@ -106,6 +106,12 @@ pub type Audit {
   claim every spot, _ in @exceptions {
     @checks.has(spot.check) and @pages.has(spot.page) and @components.has(spot.component)
   }
+  // No result lies under an open fault, so none can come back if that's withdrawn.
+  claim every _, finding in @findings {
+    if finding.is_open() and finding.place.subject() is some(subject) {
+      not @results.has((subject, finding.check))
+    }
+  }
   // No exception covers a fault that's yet to be found.
   claim every _, exception in @exceptions {
     every id in exception.waives { Int(id) < @next_finding }

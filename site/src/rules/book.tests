@@ -71,3 +71,22 @@ test "a saved book reads back, and a damaged one doesn't" {
   expect read_book(text.replace(`"parts":[2]`, `"parts":[99]`)) is none
   expect read_book(text.replace(`"passed"`, `"failed"`)) is none
 }
+
+// Whether the faulty shop still opens, once a piece of its file has been changed by hand. The tests
+// make a harmless change of the same shape too, so that a typing slip can't pass for a refusal.
+fn opens_with(from: Str, to: Str) -> Bool {
+  text = json.encode(faulty_shop().1)
+  expect text.split_text(from).list().size == 2
+  read_book(text.replace(from, to)) is not none
+}
+
+test "a file can't have a result under an open fault" {
+  expect not opens_with(`[{"component":3},1],"passed"`, `[{"component":2},1],"passed"`)
+  expect not opens_with(`[{"component":3},1],"passed"`, `[{"component":2},1],"not_applicable"`)
+  expect opens_with(`[{"component":3},1],"passed"`, `[{"component":3},1],"not_applicable"`)
+  expect not opens_with(`{"shared":2}`, `{"shared":3}`)
+  expect not opens_with(`{"shared":2}`, `{"page":4}`)
+
+  // A fault on one page alone says nothing about its component elsewhere.
+  expect opens_with(`{"shared":2}`, `{"local":[4,3]}`)
+}

@@ -1,6 +1,7 @@
 // What must never happen to someone who relies on a report. These are worded from the stored
 // records, and without the helpers that the verdicts are worked out by.
-import ./audit { Audit, CheckId, Journey, PageId, Spot }
+import ./audit { Audit, CheckId, Journey, PageId, Spot, Subject }
+import ./book { Book }
 import ./finding { FindingId }
 import ./nesting { ComponentId }
 
@@ -60,4 +61,15 @@ pub proof fn no_journey_passes_over_a_fault(audit: Audit, journey: Journey, id: 
   claim every step in journey.steps {
     if audit.occurs_on(id, step.page) { audit.journey_verdict(journey) == :failed }
   }
+}
+
+// Withdrawing an open fault leaves its page's own content, or its component, still to be tested.
+pub fn withdrawing_is_no_pass(take book: Book, id: FindingId, subject: Subject) -> Bool {
+  require book.audit.findings.has(id) and book.audit.findings[id].is_open()
+  require book.audit.findings[id].place == subject.place()
+  claim result
+
+  check = copy book.audit.findings[id].check
+  book.withdraw_finding(id)
+  not book.audit.own_verdict(subject, check).is_clear()
 }

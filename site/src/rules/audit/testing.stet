@@ -76,11 +76,8 @@ internal fn Audit.add_retest(edit self, id: FindingId, retest: Retest) {
   finding.retests.push(retest)
   check = copy finding.check
   subject = finding.place.subject() else return
-  if @has_open_finding(subject, check) {
-    @results.swap_remove((subject, check))
-  } else {
-    @results[(subject, check)] = :passed
-  }
+  @results.swap_remove((subject, check))
+  if not @has_open_finding(subject, check) { @results[(subject, check)] = :passed }
 }
 
 // What a retest does to the results. It leaves a pass only if it found the fault fixed and no other

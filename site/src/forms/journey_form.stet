@@ -37,7 +37,6 @@ pub view JourneyForm(id: JourneyId? = none, saved: Journey? = none, on.close) {
     // A page that's been chosen but not added was surely meant to be the last step.
     add_step()
     given = read_name(@name) else return "Give the journey a name."
-    if @rows.is_empty() { return "Add at least one step." }
     journey = Journey { name: given, steps: @rows.map(row => row.step) }
     _ = store.change("save a journey", book => book.audit.save_journey(id, journey)) catch refusal {
       return refusal.message

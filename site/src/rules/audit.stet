@@ -4,7 +4,7 @@ import json { Json }
 import extra/text_order
 import ./finding { Fault, Finding, FindingId, Place, Retest }
 import ./name { Name, is_same_name }
-import ./nesting { Component, ComponentId, Components, all_within }
+import ./nesting { Component, ComponentId, Components, all_within, has_each_once }
 import ./refusal { Refusal }
 import ./verdict { Verdict, combine }
 
@@ -106,6 +106,28 @@ pub type Audit {
   claim every spot, _ in @exceptions {
     @checks.has(spot.check) and @pages.has(spot.page) and @components.has(spot.component)
   }
+  // What the forms refuse can't come in from a file either.
+  // allow(slow-guard): an audit has some dozens of these.
+  claim every id, check in @checks {
+    every other, rival in @checks { id == other or not is_same_name(check.code, rival.code) }
+  }
+  // allow(slow-guard): an audit has some dozens of these.
+  claim every id, component in @components {
+    every other, rival in @components {
+      id == other or not is_same_name(component.name, rival.name)
+    }
+  }
+  // allow(slow-guard): an audit has some dozens of these.
+  claim every id, page in @pages {
+    every other, rival in @pages { id == other or not is_same_name(page.name, rival.name) }
+  }
+  // allow(slow-guard): an audit has some dozens of these.
+  claim every id, journey in @journeys {
+    every other, rival in @journeys { id == other or not is_same_name(journey.name, rival.name) }
+  }
+  claim every _, holder in @components { has_each_once(holder.parts) }
+  claim every _, page in @pages { has_each_once(page.parts) }
+  claim every _, journey in @journeys { not journey.steps.is_empty() }
   // No result lies under an open fault, so none can come back if that's withdrawn.
   claim every _, finding in @findings {
     if finding.is_open() and finding.place.subject() is some(subject) {

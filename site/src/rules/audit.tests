@@ -22,6 +22,14 @@ test "a name can't be used twice, though its owner can respell it" {
   expect shop.audit.save_page(shop.home, Page { name: "HOME" }) == shop.home
 }
 
+test "a part is listed once, and a journey has a step" {
+  var shop = new_shop()
+  parts: List<ComponentId> = [shop.picker, shop.form, shop.picker]
+  expect shop.audit.save_page(shop.home, Page { name: "Home", parts }) fails :listed_twice
+  expect shop.audit.save_component(none, Component { name: "Panel", parts }) fails :listed_twice
+  expect shop.audit.save_journey(shop.buying, Journey { name: "Buying" }) fails :no_steps
+}
+
 test "a component that's removed leaves its holders, and takes its parts off their pages" {
   var shop = new_shop()
   shop.audit.remove_component(shop.form)

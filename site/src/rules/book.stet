@@ -4,6 +4,7 @@ import json { Json }
 import time
 import ./audit { Audit, PageId, follows_retest }
 import ./finding { Claim, FindingId, Retest }
+import ./name { Name, read_name }
 import ./refusal { Refusal }
 
 pub data Cover is Json {
@@ -119,9 +120,23 @@ pub fn Book.withdraw_finding(edit self, id: FindingId) {
   @drop_claim(id)
 }
 
-// Reads a book that was saved as JSON. It's none if that's damaged, or refers to what isn't in it.
+// Reads a book that was saved as JSON. It's none if that's damaged, or breaks a claim of Audit's.
 pub fn read_book(text: Str) -> Book? {
   book = try json.try_decode<Book>(text)
   is_sound = book.claims.all((id, _) => book.audit.findings.get(id)?.is_open() == true)
-  if is_sound { book } else { none }
+  if is_sound and names_in(book.audit).all(name => read_name(name) is not none) {
+    book
+  } else {
+    none
+  }
+}
+
+// A Name can be all white space, which no form would let through.
+fn names_in(audit: Audit) -> List<Name> {
+  audit.checks.values().flat_map(check => [check.code, check.title])
+    + audit.components.map((_, component) => component.name)
+    + audit.pages.map((_, page) => page.name)
+    + audit.journeys.map((_, journey) => journey.name)
+    + audit.exceptions.map((_, exception) => exception.reason)
+    + audit.findings.map((_, finding) => finding.fault.title)
 }

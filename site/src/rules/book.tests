@@ -90,3 +90,35 @@ test "a file can't have a result under an open fault" {
   // A fault on one page alone says nothing about its component elsewhere.
   expect opens_with(`{"shared":2}`, `{"local":[4,3]}`)
 }
+
+test "a file can't give two things one name" {
+  expect not opens_with(`"name":"About"`, `"name":"HOME "`)
+  expect opens_with(`"name":"About"`, `"name":"Homes"`)
+  expect not opens_with(`"name":"Form"`, `"name":"picker"`)
+  expect opens_with(`"name":"Form"`, `"name":"Home"`)
+  for (name, is_free) in [("buying", false), ("Selling", true)] {
+    journey = `[1,{"name":"NAME","steps":[{"page":4}]}],`.replace("NAME", name)
+    expect opens_with(`"journeys":[`, `"journeys":[` + journey) == is_free
+  }
+
+  expect not opens_with(`"checks":[`, `"checks":[[2,{"code":"2.1.1","title":"Again"}],`)
+  expect opens_with(`"checks":[`, `"checks":[[2,{"code":"2.1.2","title":"Keyboard"}],`)
+}
+
+test "a file can't list a part twice, or have a journey with no steps" {
+  expect not opens_with(`"About","address":"","parts":[]`, `"About","parts":[3,2,3]`)
+  expect opens_with(`"About","address":"","parts":[]`, `"About","parts":[3,2]`)
+  expect not opens_with(`"parts":[2]`, `"parts":[2,2]`)
+  expect not opens_with(`[{"page":6,"action":""},{"page":5,"action":""}]`, `[]`)
+  expect opens_with(`[{"page":6,"action":""},{"page":5,"action":""}]`, `[{"page":6},{"page":6}]`)
+}
+
+test "a file can't have a blank name, or two records of one id" {
+  for name in ["2.1.1", "Keyboard", "Picker", "About", "Buying", "It traps the focus"] {
+    expect not opens_with("\"{name}\"", `" "`) and opens_with("\"{name}\"", `"?"`)
+  }
+
+  expect not opens_with(`"results":[`, `"results":[[[{"page":4},1],"untested"],`)
+  expect not opens_with(`"pages":[`, `"pages":[[4,{"name":"Other"}],`)
+  expect opens_with(`"pages":[`, `"pages":[[1,{"name":"Other"}],`)
+}

@@ -14,6 +14,16 @@ pub fn parts_of(components: Components, id: ComponentId) -> [ComponentId] {
   component.parts
 }
 
+pub fn has_each_once(parts: [ComponentId]) -> Bool {
+  claim result == parts.all_distinct(part => part)
+
+  for at, part in parts {
+    if parts[..at].has(part) { return false }
+  }
+
+  true
+}
+
 // Whether `group` has all of `roots`, and the parts of everything that it has.
 pub spec fn encloses(group: [ComponentId], components: Components, roots: [ComponentId]) -> Bool {
   (every root in roots { group.has(root) }) and every holder in group {

@@ -4,6 +4,8 @@ pub table Refusal | message: Str {
   name_taken      | "That name is already in use."
   code_taken      | "Another check already has that reference."
   holds_itself    | "A component can't hold itself, or anything that it's inside."
+  listed_twice    | "A component is listed twice."
+  no_steps        | "Add at least one step."
   in_journey      | "This page is a step in a journey. Take it out of the journey first."
   has_findings    | "Findings are recorded against this, so it stays until they're withdrawn."
   needs_retest    | "A finding is open here, and only a retest can close it."

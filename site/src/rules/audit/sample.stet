@@ -18,6 +18,7 @@ pub fn Audit.can_hold(self, holder: ComponentId, part: ComponentId) -> Bool {
 
 pub fn Audit.save_component(edit self, id: ComponentId?, component: Component) -> ComponentId {
   if not component.parts.all(part => @components.has(part)) { fail Refusal.gone }
+  if not has_each_once(component.parts) { fail Refusal.listed_twice }
   if id is some(holder) {
     if not @components.has(holder) { fail Refusal.gone }
     if not component.parts.all(part => @can_hold(holder, part)) { fail Refusal.holds_itself }
@@ -46,6 +47,7 @@ pub fn Audit.remove_component(edit self, id: ComponentId) {
 
 fn take_out(edit parts: List<ComponentId>, id: ComponentId) {
   claim every part in parts { part != id and (old parts).has(part) }
+  claim if has_each_once(old parts) { has_each_once(parts) }
 
   parts.retain(part => part != id)
 }
@@ -53,6 +55,7 @@ fn take_out(edit parts: List<ComponentId>, id: ComponentId) {
 pub fn Audit.save_page(edit self, id: PageId?, page: Page) -> PageId {
   if id is some(given) and not @pages.has(given) { fail Refusal.gone }
   if not page.parts.all(part => @components.has(part)) { fail Refusal.gone }
+  if not has_each_once(page.parts) { fail Refusal.listed_twice }
   if @pages.any((other, saved) => other != id and is_same_name(saved.name, page.name)) {
     fail Refusal.name_taken
   }
@@ -81,6 +84,7 @@ pub fn Audit.save_journey(edit self, id: JourneyId?, journey: Journey) -> Journe
     fail Refusal.name_taken
   }
 
+  if journey.steps.is_empty() { fail Refusal.no_steps }
   saved_as = id else JourneyId(take_id(edit @next_id))
   @journeys[saved_as] = journey
   saved_as

@@ -4,7 +4,7 @@ import json { Json }
 import extra/text_order
 import ./finding { Fault, Finding, FindingId, Place, Retest }
 import ./name { Name, is_same_name }
-import ./nesting { Component, ComponentId, Components, all_within, has_each_once }
+import ./nesting { Component, ComponentId, Components, all_within, has_each_once, has_no_loop }
 import ./refusal { Refusal }
 import ./verdict { Verdict, combine }
 
@@ -65,9 +65,7 @@ pub type Audit {
   // Losing an exception could turn an untested page into a pass, so one stays while it has a spot.
   claim every method except [make_exception, remove_exception] {
     every spot, _ in old @exceptions {
-      if @checks.has(spot.check)
-          and @components.has(spot.component)
-          and @components_on(spot.page).has(spot.component) {
+      if @checks.has(spot.check) and @components_on(spot.page).has(spot.component) {
         @exceptions.has(spot)
       }
     }
@@ -128,6 +126,10 @@ pub type Audit {
   claim every _, holder in @components { has_each_once(holder.parts) }
   claim every _, page in @pages { has_each_once(page.parts) }
   claim every _, journey in @journeys { not journey.steps.is_empty() }
+  claim has_no_loop(@components)
+  claim every spot, _ in @exceptions {
+    @pages.get(spot.page) is some(page) and all_within(@components, page.parts).has(spot.component)
+  }
   // No result lies under an open fault, so none can come back if that's withdrawn.
   claim every _, finding in @findings {
     if finding.is_open() and finding.place.subject() is some(subject) {

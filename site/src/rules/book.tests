@@ -122,3 +122,20 @@ test "a file can't have a blank name, or two records of one id" {
   expect not opens_with(`"pages":[`, `"pages":[[4,{"name":"Other"}],`)
   expect opens_with(`"pages":[`, `"pages":[[1,{"name":"Other"}],`)
 }
+
+test "a file can't have a component inside itself, at any depth" {
+  expect not opens_with(`"Picker","parts":[]`, `"Picker","parts":[2]`)
+  expect not opens_with(`"Picker","parts":[]`, `"Picker","parts":[3]`)
+  for (parts, is_loop) in [("[3]", true), ("[]", false)] {
+    inner = `"Picker","parts":[1]}],[1,{"name":"Icon","parts":` + parts
+    expect opens_with(`"Picker","parts":[]`, inner) == not is_loop
+  }
+}
+
+// Such an exception would give a pass to the component if it were put on that page later.
+test "a file can't have an exception for a component that isn't on its page" {
+  for (page, has_picker) in [("4", true), ("6", false)] {
+    made = `[{"page":` + page + `,"component":2,"check":1},{"outcome":"passed","reason":"Plain"}]`
+    expect opens_with(`"exceptions":[]`, `"exceptions":[` + made + "]") == has_picker
+  }
+}

@@ -3,7 +3,6 @@
 // reason, since fixing that fault wouldn't make the page pass.
 import ./audit { Audit, CheckId, PageId, Spot }
 import ./finding { Place }
-import ./nesting
 
 pub data Gap { key place: Place, checks: List<CheckId> }
 
@@ -90,7 +89,6 @@ pub proof fn no_gap_goes_unlisted(audit: Audit, page: PageId, check: CheckId) {
     if audit.exceptions.has(Spot { page, component, check }) {
       prove is_untested(audit, :local(page, component), check)
     } else {
-      prove nesting.encloses(audit.components.keys(), audit.components, audit.pages[page].parts)
       prove audit.components.has(component)
       prove is_untested(audit, :shared(component), check)
     }

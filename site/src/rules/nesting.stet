@@ -2,6 +2,8 @@
 import json { Json }
 import ./name { Name }
 
+part nesting/no_loop
+
 pub type ComponentId = distinct Int
 
 // `parts` has only the components that it holds directly.
@@ -24,11 +26,15 @@ pub fn has_each_once(parts: [ComponentId]) -> Bool {
   true
 }
 
+// An id that isn't a component's is passed over, though an Audit has none.
+spec fn has_all(group: [ComponentId], components: Components, ids: [ComponentId]) -> Bool {
+  every id in ids { group.has(id) or not components.has(id) }
+}
+
 // Whether `group` has all of `roots`, and the parts of everything that it has.
 pub spec fn encloses(group: [ComponentId], components: Components, roots: [ComponentId]) -> Bool {
-  (every root in roots { group.has(root) }) and every holder in group {
-    every part in parts_of(components, holder) { group.has(part) }
-  }
+  has_all(group, components, roots)
+    and every holder in group { has_all(group, components, parts_of(components, holder)) }
 }
 
 // Returns `roots` and everything inside them, each once, however many ways lead to it.
@@ -43,19 +49,50 @@ pub fn all_within(components: Components, roots: [ComponentId]) -> List<Componen
     }
   }
 
+  claim are_among(result, components)
+
+  // It's run on a file before that's known to have no loop.
+  claim never panics
+  claim terminates
+
   var found = List<ComponentId>(), opened = 0
-  add_new(edit found, roots)
+  add_new(edit found, components, roots)
   while opened < found.size {
-    add_new(edit found, parts_of(components, found[opened]))
+    invariant are_among(found, components) and opened <= found.size
+    invariant has_all(found, components, roots)
+    invariant every at in 0..opened { has_all(found, components, parts_of(components, found[at])) }
+    decreases components.size - opened
+
+    proof pigeonhole(found, id => id, components.keys())
+    add_new(edit found, components, parts_of(components, found[opened]))
     opened += 1
   }
 
   found
 }
 
-fn add_new(edit found: List<ComponentId>, more: [ComponentId]) {
+spec fn are_among(ids: [ComponentId], components: Components) -> Bool {
+  ids.all_distinct(id => id) and every id in ids { components.has(id) }
+}
+
+// Whether no component is inside itself, at any depth.
+pub spec fn has_no_loop(components: Components) -> Bool {
+  every id, holder in components { not all_within(components, holder.parts).has(id) }
+}
+
+fn add_new(edit found: List<ComponentId>, components: Components, more: [ComponentId]) {
+  proved require are_among(found, components)
+  claim are_among(found, components) and has_all(found, components, more)
+  claim found.size >= old found.size
+    and every at in 0..old found.size { found[at] == (old found)[at] }
+  claim every id in old found { found.has(id) }
+  claim every id in found { (old found).has(id) or more.has(id) }
+
   for id in more {
-    if not found.has(id) { found.push(id) }
+    invariant are_among(found, components)
+
+    proof pigeonhole(found, other => other, components.keys())
+    if not found.has(id) and components.has(id) { found.push(id) }
   }
 }
 

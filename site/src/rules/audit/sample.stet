@@ -21,7 +21,7 @@ pub fn Audit.save_component(edit self, id: ComponentId?, component: Component) -
   if not has_each_once(component.parts) { fail Refusal.listed_twice }
   if id is some(holder) {
     if not @components.has(holder) { fail Refusal.gone }
-    if not component.parts.all(part => @can_hold(holder, part)) { fail Refusal.holds_itself }
+    if all_within(@components, component.parts).has(holder) { fail Refusal.holds_itself }
   }
 
   if @components.any((other, saved) => other != id and is_same_name(saved.name, component.name)) {
@@ -30,6 +30,7 @@ pub fn Audit.save_component(edit self, id: ComponentId?, component: Component) -
 
   saved_as = id else ComponentId(take_id(edit @next_id))
   @components[saved_as] = component
+  proof nesting.new_parts_make_no_loop(old @components, @components, saved_as)
   drop_strays(edit @exceptions, @pages, @components)
   saved_as
 }
@@ -39,15 +40,43 @@ pub fn Audit.remove_component(edit self, id: ComponentId) {
   if @findings.any((_, finding) => finding.place.component_id() == id) { fail Refusal.has_findings }
 
   @results.retain(((subject, _), _) => subject != :component(id))
-  for _, edit holder in @components { take_out(edit holder.parts, id) }
-  for _, edit page in @pages { take_out(edit page.parts, id) }
-  @components.retain((other, _) => other != id)
+  take_off_pages(edit @pages, id)
+  take_from_components(edit @components, id)
+  proof nesting.less_makes_no_loop(old @components, @components)
   drop_strays(edit @exceptions, @pages, @components)
 }
 
+fn take_off_pages(edit pages: Map<PageId, Page>, id: ComponentId) {
+  claim every other: PageId { pages.has(other) == (old pages).has(other) }
+  claim every other, page in pages {
+    page.name == (old pages)[other].name and lacks_only(page.parts, (old pages)[other].parts, id)
+  }
+
+  for _, edit page in pages { take_out(edit page.parts, id) }
+}
+
+fn take_from_components(edit components: Components, id: ComponentId) {
+  claim every other: ComponentId {
+    components.has(other) == (other != id and (old components).has(other))
+  }
+
+  claim every other, holder in components {
+    holder.name == (old components)[other].name
+      and lacks_only(holder.parts, (old components)[other].parts, id)
+  }
+
+  for _, edit holder in components { take_out(edit holder.parts, id) }
+  components.retain((other, _) => other != id)
+}
+
+spec fn lacks_only(now: [ComponentId], was: [ComponentId], id: ComponentId) -> Bool {
+  (every part in now { part != id and was.has(part) })
+    and (every part in was { part == id or now.has(part) })
+    and (now.all_distinct(part => part) or not was.all_distinct(part => part))
+}
+
 fn take_out(edit parts: List<ComponentId>, id: ComponentId) {
-  claim every part in parts { part != id and (old parts).has(part) }
-  claim if has_each_once(old parts) { has_each_once(parts) }
+  claim lacks_only(parts, old parts, id)
 
   parts.retain(part => part != id)
 }

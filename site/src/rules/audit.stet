@@ -54,6 +54,22 @@ pub type Audit {
       @findings.get(id) is some(now) and now == Finding { ..was, fault: now.fault }
     }
   }
+  // A fault is counted once. This isn't asked of a file, since rewording could once make a repeat,
+  // and a book that has one must still open.
+  claim every method except [log_finding] {
+    every id, _ in @findings { (old @findings).has(id) }
+  }
+  claim every method {
+    every id, finding in @findings {
+      every other, rival in @findings {
+        if id != other and finding.repeats(rival) {
+          (old @findings).has(id)
+            and (old @findings).has(other)
+            and (old @findings)[id].repeats((old @findings)[other])
+        }
+      }
+    }
+  }
   // A result comes only from being recorded or from a retest, and an exception only from being
   // made.
   claim every method except [record, add_retest] {

@@ -73,6 +73,18 @@ test "a fault isn't logged twice, and a withdrawn finding's number isn't reused"
   expect shop.log(:shared(shop.picker), "No label") == FindingId(2)
 }
 
+test "a fault can't be reworded into a repeat of another in its place" {
+  var shop = new_shop()
+  _ = shop.log(:shared(shop.picker), "No label")
+  other = shop.log(:shared(shop.picker), "No arrows")
+  elsewhere = shop.log(:shared(shop.form), "No legend")
+  expect shop.audit.reword_finding(other, Fault { title: "no label" }) fails :already_logged
+  shop.audit.reword_finding(other, Fault { title: "NO ARROWS", severity: :minor })
+  shop.audit.reword_finding(elsewhere, Fault { title: "No label" })
+  expect shop.audit.findings.map((_, finding) => "{finding.fault.title}")
+    == ["No label", "NO ARROWS", "No label"]
+}
+
 test "nothing that a finding is recorded against can be removed" {
   var shop = new_shop()
   _ = shop.log(:local(shop.home, shop.picker))

@@ -139,3 +139,13 @@ test "a file can't have an exception for a component that isn't on its page" {
     expect opens_with(`"exceptions":[]`, `"exceptions":[` + made + "]") == has_picker
   }
 }
+
+test "a book that has a fault twice, as an earlier version allowed, still opens" {
+  var (shop, book, _) = faulty_shop()
+  other = book.audit.log_finding(shop.keyboard, :shared(shop.picker), Fault { title: "No arrows" })
+  text = json.encode(book).replace("No arrows", "It traps the focus")
+  var opened = read_book(text) else panic("it opens")
+  expect opened.audit.open_findings().size == 2
+  opened.audit.reword_finding(other, Fault { title: "No arrows" })
+  expect opened == book
+}

@@ -2,7 +2,7 @@
 import json { Json }
 import time
 import ./audit { CheckId, PageId, Subject }
-import ./name { Name }
+import ./name { Name, is_same_name }
 import ./nesting { ComponentId }
 
 pub type FindingId = distinct Int
@@ -40,6 +40,10 @@ pub fn Finding.is_open(self) -> Bool {
 
   latest = @retests.last() else return true
   not latest.is_fixed
+}
+
+pub fn Finding.repeats(self, other: Finding) -> Bool {
+  @check == other.check and @place == other.place and is_same_name(@fault.title, other.fault.title)
 }
 
 // The page or component whose own result the fault stands in for. A local fault has none, since it

@@ -38,27 +38,34 @@ pub fn Audit.log_finding(edit self, check: CheckId, place: Place, fault: Fault) 
     not (old @findings).has(result) and @findings.get(result) == Finding { check, place, fault }
   }
 
+  claim if succeeds { @findings.size == old @findings.size + 1 }
+
   // No earlier exception can hide a new fault.
   claim if succeeds {
     every spot: Spot { not @is_waived(result, spot) }
   }
 
   if not @checks.has(check) or not is_in_sample(place, @pages, @components) { fail Refusal.gone }
-  is_repeat = @findings.any((_, other) => {
-    other.check == check and other.place == place and is_same_name(other.fault.title, fault.title)
-  })
-
-  if is_repeat { fail Refusal.already_logged }
+  finding = Finding { check, place, fault }
+  if @findings.any((_, other) => finding.repeats(other)) { fail Refusal.already_logged }
 
   if place.subject() is some(subject) { @results.swap_remove((subject, check)) }
   id = FindingId(take_id(edit @next_finding))
-  @findings[id] = Finding { check, place, fault }
+  @findings[id] = finding
   id
 }
 
 pub fn Audit.reword_finding(edit self, id: FindingId, fault: Fault) {
-  edit finding = @findings.get(id) else fail Refusal.gone
-  finding.fault = fault
+  claim if succeeds { @findings[id].fault == fault }
+  claim every other, finding in old @findings { other == id or @findings.get(other) == finding }
+
+  saved = @findings.get(id) else fail Refusal.gone
+  reworded = Finding { ..copy saved, fault }
+  if @findings.any((other, finding) => other != id and reworded.repeats(finding)) {
+    fail Refusal.already_logged
+  }
+
+  @findings[id] = reworded
 }
 
 // The retest that closes a subject's last open fault for a check is also a pass for that check.

@@ -39,16 +39,39 @@ pub proof fn no_fault_is_buried(audit: Audit, page: PageId, chain: [ComponentId]
   reaches_the_end(audit, page, chain)
 }
 
-// A page isn't cleared while anything on it, at any depth, has nothing recorded.
+// A shared fault's list has every page that has its component, however deep, less those whose
+// exception names it. That doesn't depend on any verdict, or on whether the fault is still open.
+pub proof fn no_location_is_left_out(
+  audit: Audit,
+  page: PageId,
+  chain: [ComponentId],
+  id: FindingId,
+) {
+  require leads_down(audit, page, chain) and audit.findings.has(id)
+
+  spec component = chain[chain.size - 1]
+  spec finding = audit.findings[id]
+  spec exception = audit.exceptions.get(Spot { page, component, check: finding.check })
+  claim if finding.place == :shared(component) {
+    audit.locations(id).has(page) == not (exception is some(made) and made.waives.has(id))
+  }
+
+  reaches_the_end(audit, page, chain)
+}
+
+// A page isn't cleared while anything on it, at any depth, has nothing recorded, or is recorded as
+// untested.
 pub proof fn no_gap_is_buried(audit: Audit, page: PageId, chain: [ComponentId], check: CheckId) {
   require leads_down(audit, page, chain)
   require audit.components_on(page) returns _
 
   spec component = chain[chain.size - 1]
   claim if audit.verdict(page, check).is_clear() {
-    audit.results.has((:page(page), check))
-      and (audit.results.has((:component(component), check))
-        or audit.exceptions.has(Spot { page, component, check }))
+    audit.results.get((:page(page), check)) is some(:passed | :not_applicable)
+      and match audit.exceptions.get(Spot { page, component, check }) {
+        some(exception) => exception.outcome is :passed | :not_applicable
+        none => audit.results.get((:component(component), check)) is some(:passed | :not_applicable)
+      }
   }
 
   reaches_the_end(audit, page, chain)

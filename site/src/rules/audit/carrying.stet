@@ -45,6 +45,18 @@ pub fn Audit.occurs_on(self, id: FindingId, page: PageId) -> Bool {
 pub fn Audit.locations(self, id: FindingId) -> List<PageId> {
   claim every page: PageId { result.has(page) == @occurs_on(id, page) }
   claim result.all_distinct(page => page)
+  claim if @findings.get(id) is some(finding) {
+    every page: PageId {
+      result.has(page) == match finding.place {
+        :page(only) | :local(only, _) => page == only
+        :shared(component) => @pages.get(page) is some(found)
+          and all_within(@components, found.parts).has(component)
+          and not (@exceptions.get(Spot { page, component, check: finding.check })
+              is some(exception)
+            and exception.waives.has(id))
+      }
+    }
+  }
 
   @pages.keys().filter(page => @occurs_on(id, page))
 }

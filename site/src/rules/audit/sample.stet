@@ -9,6 +9,9 @@ pub fn Audit.components_on(self, id: PageId) -> List<ComponentId> {
 }
 
 pub fn Audit.pages_with(self, component: ComponentId) -> List<PageId> {
+  claim every page: PageId { result.has(page) == @components_on(page).has(component) }
+  claim result.all_distinct(page => page)
+
   @pages.keys().filter(page => @components_on(page).has(component))
 }
 

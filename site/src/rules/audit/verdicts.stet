@@ -14,6 +14,16 @@ pub fn Audit.open_findings(self) -> List<FindingId> {
 
 // The open faults that fail one check on one page.
 pub fn Audit.faults_on(self, page: PageId, check: CheckId) -> List<FindingId> {
+  claim every id: FindingId {
+    result.has(id)
+      == (@findings.get(id) is some(finding)
+        and finding.check == check
+        and finding.is_open()
+        and @occurs_on(id, page))
+  }
+
+  claim result.all_distinct(id => id)
+
   @findings.keys().filter(id => @is_failing(id, page, check))
 }
 
@@ -30,11 +40,27 @@ fn Audit.is_failing(self, id: FindingId, page: PageId, check: CheckId) -> Bool {
 
 // The verdict on a page's own content, or on a component by itself.
 pub fn Audit.own_verdict(self, subject: Subject, check: CheckId) -> Verdict {
+  claim (result == :failed) == any _, finding in @findings {
+    finding.check == check and finding.place == subject.place() and finding.is_open()
+  }
+
+  claim if result != :failed { result == (@results.get((subject, check)) else :untested) }
+
   if @has_open_finding(subject, check) { :failed } else { @result_of(subject, check) }
 }
 
 // The verdict on a component as one page has it.
 pub fn Audit.spot_verdict(self, spot: Spot) -> Verdict {
+  claim (result == :failed) == any id, finding in @findings {
+    finding.check == spot.check
+      and finding.is_open()
+      and @occurs_on(id, spot.page)
+      and (finding.place == :shared(spot.component)
+        or finding.place == :local(spot.page, spot.component))
+  }
+
+  claim if result != :failed { result == @result_at(spot) }
+
   if @faults_at(spot).is_empty() { @result_at(spot) } else { :failed }
 }
 
@@ -51,6 +77,14 @@ pub fn Audit.verdict(self, page: PageId, check: CheckId) -> Verdict {
       and every component in @components_on(page) {
         @result_at(Spot { page, component, check }) != :untested
       })
+
+  // Nor does "not applicable": something on the page has to have passed.
+  claim if result.is_clear() {
+    (result == :passed)
+      == (@result_of(:page(page), check) == :passed or any component in @components_on(page) {
+        @result_at(Spot { page, component, check }) == :passed
+      })
+  }
 
   if @findings.any((id, _) => @is_failing(id, page, check)) { return :failed }
   var results: List<Verdict> = [@result_of(:page(page), check)]
@@ -81,6 +115,9 @@ pub fn Audit.check_verdict(self, check: CheckId) -> Verdict {
     == (result != :failed
       and @pages.size > 0
       and every page, _ in @pages { @verdict(page, check).is_clear() })
+  claim if result.is_clear() {
+    (result == :passed) == any page, _ in @pages { @verdict(page, check) == :passed }
+  }
 
   if @findings.any((_, finding) => finding.check == check and finding.is_open()) { return :failed }
   combine(@pages.keys().map(page => @verdict(page, check)))

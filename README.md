@@ -34,6 +34,9 @@ file** for backups and for other clients' audits.
 - **What does an exception cover?** One check of one component on one page, and only the faults that
   it names. It goes when the component leaves that page. A failure on one page alone is logged as a
   fault for only that page.
+- **Is an exception that "needs a test of its own" untested, or failed?** It's failed while an open
+  fault reaches its component on that page, such as a shared one that it doesn't name, and then it
+  isn't under Untested areas. It goes there once it names the fault, or the fault is closed.
 - **Is one retest enough for a shared fault?** Yes, on any page that has it. Closing the last fault
   in a component, or in a page's own content, records a pass there for that check.
 - **What of an open fault that's on no page any more?** It fails no page, but its check stays failed

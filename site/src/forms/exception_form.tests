@@ -69,3 +69,23 @@ test "removing an exception brings the shared fault back" {
   expect tab.texts(css(".fault-link")) == ["F1 Calendar days can't be reached by keyboard"]
   expect grid_row(tab, 6) == "F FFFFPPPUFPFP"
 }
+
+test "the report has an untested exception as failed or as untested, and never as both" {
+  set_time_limit(120s)
+  fault = "F1 Calendar days can't be reached by keyboard"
+  others: List<Text> = ["Fare table", "Route map", "My bookings (own content)"]
+  tab = begin_exception("Home", "Date picker Failed", "2.1.1")
+  tab.click(fault)
+  finish_exception(tab)
+  go_to(tab, "Report")
+  expect tab.texts(css("#exceptions .verdict")) == ["Passed", "Failed"]
+  expect tab.texts(css("#untested h3")) == others
+
+  open_part(tab, "Home", "Date picker Failed")
+  tab.click("Exception: 2.1.1")
+  tab.click(css("dialog label", text: fault))
+  tab.click("Save the exception")
+  go_to(tab, "Report")
+  expect tab.texts(css("#exceptions .verdict")) == ["Passed", "Untested"]
+  expect tab.texts(css("#untested h3")) == others + ["Date picker (only on Home)"]
+}

@@ -1,6 +1,7 @@
 // The untested areas. Each is listed at the place where the testing has to be done, so a component
 // is here once, and not once for each page. One is listed even if its page has failed for another
-// reason, since fixing that fault wouldn't make the page pass.
+// reason, since fixing that fault wouldn't make the page pass. But a place that has failed a check
+// itself isn't listed for it until that fault is gone.
 import ./audit { Audit, CheckId, PageId, Spot }
 import ./finding { Place }
 
@@ -17,7 +18,8 @@ fn is_untested(audit: Audit, place: Place, check: CheckId) -> Bool {
         })
     }
     :local(page, component) => {
-      audit.exceptions.get(Spot { page, component, check })?.outcome == :untested
+      spot = Spot { page, component, check }
+      audit.exceptions.get(spot)?.outcome == :untested and audit.faults_at(spot).is_empty()
     }
   }
 }
@@ -29,7 +31,7 @@ pub fn gaps(audit: Audit) -> List<Gap> {
       match gap.place {
         :page(page) => audit.own_verdict(:page(page), check) == :untested
         :shared(component) => audit.own_verdict(:component(component), check) == :untested
-        :local(page, component) => audit.result_at(Spot { page, component, check }) == :untested
+        :local(page, component) => audit.spot_verdict(Spot { page, component, check }) == :untested
       }
     }
   }

@@ -1,5 +1,7 @@
+import time
 import ./audit { Exception }
-import ./shop { new_shop }
+import ./book { Book }
+import ./shop { Shop, new_shop }
 
 test "an untested component is one gap, which a fault beside it doesn't hide" {
   var shop = new_shop()
@@ -19,4 +21,39 @@ test "a component that no page relies on isn't a gap, but an untested exception 
   spot = Spot { page: shop.checkout, component: shop.picker, check: shop.keyboard }
   shop.audit.make_exception(spot, Exception { outcome: :untested, reason: "It's another version" })
   expect gaps(shop.audit).map(gap => gap.place) == [:local(shop.checkout, shop.picker)]
+}
+
+// The picker needs a test of its own on Home, and everything else passes.
+fn shop_with_doubt() -> (Shop, Spot) {
+  var shop = new_shop()
+  shop.record_all(:passed)
+  spot = Spot { page: shop.home, component: shop.picker, check: shop.keyboard }
+  shop.audit.make_exception(spot, Exception { outcome: :untested, reason: "It's another version" })
+  (shop, spot)
+}
+
+test "an untested exception is a failure, and not a gap, until it names the shared fault" {
+  var (shop, spot) = shop_with_doubt()
+  fault = shop.log(:shared(shop.picker))
+  expect shop.audit.spot_verdict(spot) == :failed and gaps(shop.audit) == []
+  shop.audit.make_exception(spot, Exception { ..shop.audit.exceptions[spot], waives: [fault] })
+  expect shop.audit.spot_verdict(spot) == :untested
+  expect gaps(shop.audit).map(gap => gap.place) == [:local(shop.home, shop.picker)]
+}
+
+test "an untested exception is a gap again once the fault over it is fixed" {
+  var (shop, spot) = shop_with_doubt()
+  here = Place.local(shop.home, shop.picker)
+  fault = shop.log(if each(true, false) { here } else { :shared(shop.picker) })
+  expect gaps(shop.audit) == []
+  var book = Book(audit: shop.audit)
+  book.retest(fault, shop.home, time.Date.of(2027, 1, 4) else panic("that's a date"), true)
+  expect book.audit.spot_verdict(spot) == :untested
+  expect gaps(book.audit) == [Gap { place: here, checks: [shop.keyboard] }]
+}
+
+test "a fault in another component doesn't hide an untested exception" {
+  var (shop, _) = shop_with_doubt()
+  _ = shop.log(:shared(shop.form))
+  expect gaps(shop.audit).map(gap => gap.place) == [:local(shop.home, shop.picker)]
 }

@@ -36,6 +36,7 @@ pub fn gaps(audit: Audit) -> List<Gap> {
     }
   }
 
+  claim result.all_distinct(gap => gap.place)
   claim every place: Place {
     every check, _ in audit.checks {
       if all_places(audit).has(place) and is_untested(audit, place, check) {
@@ -54,6 +55,7 @@ pub fn gaps(audit: Audit) -> List<Gap> {
 }
 
 fn all_places(audit: Audit) -> List<Place> {
+  claim result.all_distinct(place => place)
   claim every component, _ in audit.components { result.has(:shared(component)) }
   claim every page, _ in audit.pages { result.has(:page(page)) }
   claim every spot, _ in audit.exceptions { result.has(:local(spot.page, spot.component)) }
@@ -66,6 +68,14 @@ fn all_places(audit: Audit) -> List<Place> {
 
 // The pages that can't pass until this gap is closed.
 pub fn Gap.pages(self, audit: Audit) -> List<PageId> {
+  claim every page: PageId {
+    result.has(page) == match @place {
+      :page(only) | :local(only, _) => page == only
+      :shared(component) => audit.components_on(page).has(component)
+        and any check in @checks { not audit.exceptions.has(Spot { page, component, check }) }
+    }
+  }
+
   match @place {
     :page(page) | :local(page, _) => [page]
     :shared(component) => audit.pages_with(component).filter(page => {
@@ -74,25 +84,49 @@ pub fn Gap.pages(self, audit: Audit) -> List<PageId> {
   }
 }
 
-// Wherever a page is untested for a check, the list says so.
+// A page's own content that's untested for a check is listed, under that page and that check.
+pub proof fn no_page_goes_unlisted(audit: Audit, page: PageId, check: CheckId) {
+  require audit.pages.has(page) and audit.checks.has(check)
+  require gaps(audit) returns _ and all_places(audit) returns _
+  require audit.own_verdict(:page(page), check) == :untested
+  claim any gap in gaps(audit) { gap.place == :page(page) and gap.checks.has(check) }
+
+  prove is_untested(audit, :page(page), check)
+}
+
+// So is a component that's untested on a page, whatever the page's verdict. It's under its
+// exception there if it has one, and otherwise under its own name, with that page among those that
+// it holds up.
+pub proof fn no_component_goes_unlisted(audit: Audit, spot: Spot) {
+  require audit.checks.has(spot.check) and audit.components_on(spot.page).has(spot.component)
+  require gaps(audit) returns _ and all_places(audit) returns _
+  require audit.spot_verdict(spot) == :untested
+
+  spec place = if audit.exceptions.has(spot) {
+    Place.local(spot.page, spot.component)
+  } else {
+    Place.shared(spot.component)
+  }
+
+  claim any gap in gaps(audit) {
+    gap.place == place and gap.checks.has(spot.check) and gap.pages(audit).has(spot.page)
+  }
+
+  prove is_untested(audit, place, spot.check)
+}
+
+// Wherever a page is untested for a check, the list says so, and names that page.
 pub proof fn no_gap_goes_unlisted(audit: Audit, page: PageId, check: CheckId) {
   require audit.pages.has(page) and audit.checks.has(check)
-  require audit.components_on(page) returns _
-  require all_places(audit) returns _
-  require every place: Place { is_untested(audit, place, check) returns _ }
+  require gaps(audit) returns _ and all_places(audit) returns _
   require audit.verdict(page, check) == :untested
-  claim any gap in gaps(audit) { gap.checks.has(check) }
+  claim any gap in gaps(audit) { gap.checks.has(check) and gap.pages(audit).has(page) }
 
   if audit.result_of(:page(page), check) == :untested {
-    prove is_untested(audit, :page(page), check)
+    no_page_goes_unlisted(audit, page, check)
   } else if audit.components_on(page)
         .first_where(component => audit.result_at(Spot { page, component, check }) == :untested)
       is some(component) {
-    if audit.exceptions.has(Spot { page, component, check }) {
-      prove is_untested(audit, :local(page, component), check)
-    } else {
-      prove audit.components.has(component)
-      prove is_untested(audit, :shared(component), check)
-    }
+    no_component_goes_unlisted(audit, Spot { page, component, check })
   }
 }

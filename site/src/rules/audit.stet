@@ -78,6 +78,14 @@ pub type Audit {
   claim every method except [make_exception] {
     every spot, exception in @exceptions { (old @exceptions).get(spot) == exception }
   }
+  // A result stays while it has a subject and a check, unless testing replaces it.
+  claim every method except [record, log_finding, add_retest] {
+    every (subject, check), _ in old @results {
+      if @checks.has(check) and is_among(subject, @pages, @components) {
+        @results.has((subject, check))
+      }
+    }
+  }
   // Losing an exception could turn an untested page into a pass, so one stays while it has a spot.
   claim every method except [make_exception, remove_exception] {
     every spot, _ in old @exceptions {
@@ -164,6 +172,23 @@ pub fn Audit.new() -> Audit { Audit {} }
 fn take_id(edit next_id: Int) -> Int {
   next_id += 1
   next_id - 1
+}
+
+// A save changes just the thing that it names. With no id it adds one, which has no results yet.
+spec fn saves_only<K: Key, V: Equal>(
+  was: Map<K, V>,
+  now: Map<K, V>,
+  id: K?,
+  saved_as: K,
+  saved: V,
+) -> Bool {
+  (if id is some(given) { saved_as == given } else { not was.has(saved_as) })
+    and now.get(saved_as) == saved
+    and every other: K { other == saved_as or now.get(other) == was.get(other) }
+}
+
+spec fn removes_only<K: Key, V: Equal>(was: Map<K, V>, now: Map<K, V>, id: K) -> Bool {
+  not now.has(id) and every other: K { other == id or now.get(other) == was.get(other) }
 }
 
 fn is_among(subject: Subject, pages: Map<PageId, Page>, components: Components) -> Bool {

@@ -52,11 +52,23 @@ pub fn Book.status(self, id: FindingId) -> Status {
   if @claims.has(id) { :claimed } else { :open }
 }
 
+// Only an open fault has a claim waiting. A book that broke this couldn't be read back.
+fn Book.claims_are_open(self) -> Bool {
+  @claims.all((id, _) => @audit.findings.get(id)?.is_open() == true)
+}
+
+spec fn keeps_other_claims(was: Book, now: Book, id: FindingId) -> Bool {
+  (every other: FindingId {
+    other == id or now.claims.get(other) == was.claims.get(other)
+  }) and (now.claims_are_open() or not was.claims_are_open())
+}
+
 pub fn Book.claim_fix(edit self, id: FindingId, statement: Claim) {
   // A claim of a fix changes no verdict.
   claim identical(@audit, old @audit)
   claim succeeds == (@audit.findings.get(id) is some(finding) and finding.is_open())
   claim if succeeds { @claims.get(id) == statement }
+  claim keeps_other_claims(old self, self, id)
 
   finding = @audit.findings.get(id) else fail Refusal.gone
   if not finding.is_open() { fail Refusal.already_fixed }
@@ -65,6 +77,7 @@ pub fn Book.claim_fix(edit self, id: FindingId, statement: Claim) {
 
 pub fn Book.drop_claim(edit self, id: FindingId) {
   claim identical(@audit, old @audit)
+  claim not @claims.has(id) and keeps_other_claims(old self, self, id)
 
   @claims.retain((other, _) => other != id)
 }
@@ -84,6 +97,7 @@ pub fn Book.retest(
     @audit.findings[id].is_open() == not is_fixed and not @claims.has(id)
   }
 
+  claim keeps_other_claims(old self, self, id)
   claim if succeeds { follows_retest(old @audit, @audit, id, is_fixed) }
   claim identical(@audit.exceptions, old @audit.exceptions)
   claim every other, finding in old @audit.findings {
@@ -112,6 +126,7 @@ pub fn Book.withdraw_finding(edit self, id: FindingId) {
   claim identical(@audit.results, old @audit.results)
   claim identical(@audit.exceptions, old @audit.exceptions)
   claim not @audit.findings.has(id) and not @claims.has(id)
+  claim keeps_other_claims(old self, self, id)
   claim every other, finding in old @audit.findings {
     other == id or @audit.findings.get(other) == finding
   }
@@ -122,13 +137,11 @@ pub fn Book.withdraw_finding(edit self, id: FindingId) {
 
 // Reads a book that was saved as JSON. It's none if that's damaged, or breaks a claim of Audit's.
 pub fn read_book(text: Str) -> Book? {
+  claim if result is some(opened) { opened.claims_are_open() }
+
   book = try json.try_decode<Book>(text)
-  is_sound = book.claims.all((id, _) => book.audit.findings.get(id)?.is_open() == true)
-  if is_sound and names_in(book.audit).all(name => read_name(name) is not none) {
-    book
-  } else {
-    none
-  }
+  has_blank_name = names_in(book.audit).any(name => read_name(name) is none)
+  if book.claims_are_open() and not has_blank_name { book } else { none }
 }
 
 // A Name can be all white space, which no form would let through.

@@ -9,6 +9,8 @@ pub fn Audit.checklist(self) -> List<CheckId> {
 }
 
 pub fn Audit.save_check(edit self, id: CheckId?, check: Check) -> CheckId {
+  claim if succeeds { saves_only(old @checks, @checks, id, result, check) }
+
   if id is some(given) and not @checks.has(given) { fail Refusal.gone }
   if @checks.any((other, saved) => other != id and is_same_name(saved.code, check.code)) {
     fail Refusal.code_taken
@@ -20,6 +22,8 @@ pub fn Audit.save_check(edit self, id: CheckId?, check: Check) -> CheckId {
 }
 
 pub fn Audit.remove_check(edit self, id: CheckId) {
+  claim if succeeds { removes_only(old @checks, @checks, id) }
+
   if @findings.any((_, finding) => finding.check == id) { fail Refusal.has_findings }
   @results.retain(((_, check), _) => check != id)
   @exceptions.retain((spot, _) => spot.check != id)

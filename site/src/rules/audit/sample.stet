@@ -20,6 +20,10 @@ pub fn Audit.can_hold(self, holder: ComponentId, part: ComponentId) -> Bool {
 }
 
 pub fn Audit.save_component(edit self, id: ComponentId?, component: Component) -> ComponentId {
+  claim if succeeds {
+    saves_only(old @components, @components, id, result, component)
+  }
+
   if not component.parts.all(part => @components.has(part)) { fail Refusal.gone }
   if not has_each_once(component.parts) { fail Refusal.listed_twice }
   if id is some(holder) {
@@ -40,6 +44,19 @@ pub fn Audit.save_component(edit self, id: ComponentId?, component: Component) -
 
 // What was inside the component stays in the audit, but is no longer on its pages by way of it.
 pub fn Audit.remove_component(edit self, id: ComponentId) {
+  claim if succeeds {
+    not @components.has(id) and every other, was in old @components {
+      other == id
+        or (@components.has(other) and lacks_only(@components[other].parts, was.parts, id))
+    }
+  }
+
+  claim if succeeds {
+    every page, was in old @pages {
+      @pages.has(page) and lacks_only(@pages[page].parts, was.parts, id)
+    }
+  }
+
   if @findings.any((_, finding) => finding.place.component_id() == id) { fail Refusal.has_findings }
 
   @results.retain(((subject, _), _) => subject != :component(id))
@@ -85,6 +102,8 @@ fn take_out(edit parts: List<ComponentId>, id: ComponentId) {
 }
 
 pub fn Audit.save_page(edit self, id: PageId?, page: Page) -> PageId {
+  claim if succeeds { saves_only(old @pages, @pages, id, result, page) }
+
   if id is some(given) and not @pages.has(given) { fail Refusal.gone }
   if not page.parts.all(part => @components.has(part)) { fail Refusal.gone }
   if not has_each_once(page.parts) { fail Refusal.listed_twice }
@@ -100,6 +119,8 @@ pub fn Audit.save_page(edit self, id: PageId?, page: Page) -> PageId {
 
 // A journey that quietly lost a step could begin to pass, so a page that's a step has to stay.
 pub fn Audit.remove_page(edit self, id: PageId) {
+  claim if succeeds { removes_only(old @pages, @pages, id) }
+
   if @journeys.any((_, journey) => journey.visits(id)) { fail Refusal.in_journey }
   if @findings.any((_, finding) => finding.place.page_id() == id) { fail Refusal.has_findings }
   @results.retain(((subject, _), _) => subject != :page(id))
@@ -110,6 +131,8 @@ pub fn Audit.remove_page(edit self, id: PageId) {
 pub fn Journey.visits(self, page: PageId) -> Bool { @steps.any(step => step.page == page) }
 
 pub fn Audit.save_journey(edit self, id: JourneyId?, journey: Journey) -> JourneyId {
+  claim if succeeds { saves_only(old @journeys, @journeys, id, result, journey) }
+
   if id is some(given) and not @journeys.has(given) { fail Refusal.gone }
   if not journey.steps.all(step => @pages.has(step.page)) { fail Refusal.gone }
   if @journeys.any((other, saved) => other != id and is_same_name(saved.name, journey.name)) {
@@ -123,5 +146,7 @@ pub fn Audit.save_journey(edit self, id: JourneyId?, journey: Journey) -> Journe
 }
 
 pub fn Audit.remove_journey(edit self, id: JourneyId) {
+  claim removes_only(old @journeys, @journeys, id)
+
   @journeys.retain((other, _) => other != id)
 }

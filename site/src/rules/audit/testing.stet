@@ -38,6 +38,10 @@ pub fn Audit.log_finding(edit self, check: CheckId, place: Place, fault: Fault) 
     not (old @findings).has(result) and @findings.get(result) == Finding { check, place, fault }
   }
 
+  claim every key, _ in old @results {
+    @results.has(key) or (key.0.place() == place and key.1 == check)
+  }
+
   claim if succeeds { @findings.size == old @findings.size + 1 }
 
   // No earlier exception can hide a new fault.

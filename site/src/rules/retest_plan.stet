@@ -23,6 +23,10 @@ pub fn plan_retest(book: Book) -> RetestPlan {
     every page: PageId { not book.audit.occurs_on(id, page) }
   }
 
+  // Nothing is planned twice.
+  claim lists_each_once(result.visits) and result.unplaced.all_distinct(id => id)
+  claim every id in result.unplaced { book.claims.has(id) }
+
   // The plan is short: each of its pages has a claimed fix that none of the others has.
   claim every visit in result.visits {
     any id, _ in book.claims {
@@ -45,10 +49,19 @@ pub fn plan_retest(book: Book) -> RetestPlan {
   RetestPlan { visits, unplaced: needs.filter(need => need.pages.is_empty()).map(need => need.id) }
 }
 
+spec fn lists_each_once(visits: [Visit]) -> Bool {
+  every at, visit in visits {
+    visit.findings.all_distinct(id => id) and every other_at, other in visits {
+      at == other_at or every id in visit.findings { not other.findings.has(id) }
+    }
+  }
+}
+
 // A claimed fix, and the pages on which it could be retested.
 data Need { id: FindingId, pages: List<PageId> }
 
 fn needs_of(book: Book) -> List<Need> {
+  claim result.all_distinct(need => need.id)
   claim every id, _ in book.claims {
     any need in result { need.id == id }
   }
@@ -64,6 +77,8 @@ fn needs_of(book: Book) -> List<Need> {
 // A fix that could be retested on several of the chosen pages is listed under the first.
 fn share_out(needs: [Need], chosen: [PageId]) -> List<Visit> {
   require every need in needs { need.is_met_by(chosen) }
+  proved require needs.all_distinct(need => need.id)
+  claim lists_each_once(result)
   claim result.map(visit => visit.page) == chosen
   claim every need in needs {
     need.pages.is_empty() or any visit in result { visit.findings.has(need.id) }
@@ -76,7 +91,12 @@ fn share_out(needs: [Need], chosen: [PageId]) -> List<Visit> {
   }
 
   var visits = chosen.map(page => Visit { page, findings: [] })
-  for need in needs {
+  for done, need in needs {
+    invariant lists_each_once(visits)
+    invariant every visit in visits {
+      every later in done..needs.size { not visit.findings.has(needs[later].id) }
+    }
+
     at = chosen.find_where(page => need.pages.has(page)) else continue
     visits[at].findings.push(need.id)
   }

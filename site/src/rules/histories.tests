@@ -1,0 +1,404 @@
+// Runs random histories on a Book and on a plain model of it, and compares what they say.
+import json
+import time
+import ./audit { Check, CheckId, Exception, Journey, Outcome, Page, PageId, Spot, Step, Subject }
+import ./book { Book, Status, read_book }
+import ./finding { Claim, Fault, FindingId, Place }
+import ./gaps { gaps }
+import ./model { Bug, Model, is_page }
+import ./nesting { Component, ComponentId }
+import ./retest_plan { plan_retest }
+
+type Node = Int where 0 <= it <= 5
+type PartNode = Int where 0 <= it <= 2
+type PageNode = Int where 3 <= it <= 5
+type Item = Int where 0 <= it <= 1
+type Title = Int where 0 <= it <= 3
+type Stops = List<PageNode> where it.size <= 3
+
+// A u8 picks one of the findings or exceptions that there are. `names` has a bit for each finding.
+type Move =
+  | toggle(holder: Node, held: PartNode)
+  | remove_node(Node)
+  | remove_item(Item)
+  | route(Stops)
+  | record(Node, Item, Outcome)
+  | log(Node, Item, Title, only_on: PageNode?)
+  | reword(u8, Title)
+  | withdraw(u8)
+  | excuse(PageNode, PartNode, Item, Outcome, names: u8)
+  | excuse_fault(u8, PageNode, Outcome, names: u8)
+  | remove_exception(u8)
+  | claim_fix(u8)
+  | drop_claim(u8)
+  | retest(u8, PageNode?, is_fixed: Bool)
+
+// The two maps have the id that the book gave to each node and item.
+data Trial {
+  model: Model = Model {},
+  book: Book = Book(),
+  node_ids: Map<Int, Int> = Map(),
+  item_ids: Map<Int, CheckId> = Map(),
+}
+
+const day = time.Date.of(2027, 1, 4) else panic("that's a date")
+
+fn Trial.page(self, node: Int) -> PageId { PageId(@node_ids[node]) }
+fn Trial.part(self, node: Int) -> ComponentId { ComponentId(@node_ids[node]) }
+
+fn Trial.subject(self, node: Int) -> Subject {
+  if is_page(node) { :page(@page(node)) } else { :component(@part(node)) }
+}
+
+fn Trial.place(self, node: Int, only_on: Int?) -> Place {
+  if only_on is some(page) { return :local(@page(page), @part(node)) }
+  if is_page(node) { :page(@page(node)) } else { :shared(@part(node)) }
+}
+
+fn Trial.spot(self, page: Int, node: Int, item: Int) -> Spot {
+  Spot { page: @page(page), component: @part(node), check: @item_ids[item] }
+}
+
+fn Trial.pick_bug(self, n: u8) -> Int? { @model.bugs.keys().get(Int(n) % max(@model.bugs.size, 1)) }
+
+// A move that names something that has been removed adds it afresh.
+fn Trial.add(edit self, nodes: [Int], item: Int? = none) {
+  for node in nodes {
+    if not @model.nodes.add(node) { continue }
+    @node_ids[node] = if is_page(node) {
+      Int(@book.audit.save_page(none, Page { name: "Page {node}" }))
+    } else {
+      Int(@book.audit.save_component(none, Component { name: "Part {node}" }))
+    }
+  }
+
+  if item is some(n) and @model.items.add(n) {
+    @item_ids[n] = @book.audit.save_check(none, Check { code: "Check {n}", title: "It works" })
+  }
+}
+
+fn Trial.save_parts(edit self, holder: Int, held: [Int]) {
+  parts = held.map(node => @part(node))
+  if is_page(holder) {
+    _ = @book.audit.save_page(@page(holder), Page { name: "Page {holder}", parts })
+  } else {
+    _ = @book.audit.save_component(@part(holder), Component { name: "Part {holder}", parts })
+  }
+}
+
+fn Trial.toggle(edit self, holder: Int, held: Int) {
+  @add([holder, held])
+  var links = copy @model.links
+  if not links.add((holder, held)) { links.swap_remove((holder, held)) }
+  parts = links.keys().filter(link => link.0 == holder).map(link => link.1)
+  if @model.holds(held, holder) {
+    expect @save_parts(holder, parts) fails :holds_itself
+    return
+  }
+
+  @save_parts(holder, parts)
+  @model.links = links
+  @model.drop_strays()
+}
+
+fn Trial.remove_from_book(edit self, node: Int) {
+  if is_page(node) {
+    @book.audit.remove_page(@page(node))
+  } else {
+    @book.audit.remove_component(@part(node))
+  }
+}
+
+fn Trial.remove_node(edit self, node: Int) {
+  if @model.steps.has(node) {
+    expect @remove_from_book(node) fails :in_journey
+  } else if @model.bugs.any((_, bug) => bug.node == node or bug.only_on == node) {
+    expect @remove_from_book(node) fails :has_findings
+  } else {
+    @remove_from_book(node)
+    @model.nodes.swap_remove(node)
+    @model.links.retain(link => link.0 != node and link.1 != node)
+    @model.results.retain((key, _) => key.0 != node)
+    @model.drop_strays()
+    if @model.last_retested_on == node { @model.last_retested_on = none }
+  }
+}
+
+fn Trial.remove_item(edit self, item: Int) {
+  if @model.bugs.any((_, bug) => bug.item == item) {
+    expect @book.audit.remove_check(@item_ids[item]) fails :has_findings
+    return
+  }
+
+  @book.audit.remove_check(@item_ids[item])
+  @model.items.swap_remove(item)
+  @model.results.retain((key, _) => key.1 != item)
+  @model.exceptions.retain((spot, _) => spot.2 != item)
+}
+
+fn Trial.route(edit self, pages: [Int]) {
+  @add(pages)
+  @model.steps = pages
+  id = @book.audit.journeys.keys().first()
+  if not pages.is_empty() {
+    steps = pages.map(page => Step { page: @page(page) })
+    _ = @book.audit.save_journey(id, Journey { name: "Journey", steps })
+  } else if id is some(saved) {
+    @book.audit.remove_journey(saved)
+  }
+}
+
+fn Trial.record(edit self, node: Int, item: Int, outcome: Outcome) {
+  @add([node], item)
+  if @model.is_blocked(node, item) {
+    expect @book.audit.record(@subject(node), @item_ids[item], outcome) fails :needs_retest
+    return
+  }
+
+  @book.audit.record(@subject(node), @item_ids[item], outcome)
+  @model.results[(node, item)] = outcome
+}
+
+fn Trial.has_twin(self, id: Int, bug: Bug) -> Bool {
+  @model.bugs.any((other, it) => {
+    other != id
+      and (it.node, it.item, it.only_on, it.title) == (bug.node, bug.item, bug.only_on, bug.title)
+  })
+}
+
+fn Trial.log(edit self, bug: Bug) {
+  @add([bug.node, bug.only_on else bug.node], bug.item)
+  id = @model.bugs_logged + 1
+  (check, place) = (copy @item_ids[bug.item], @place(bug.node, bug.only_on))
+  fault = Fault { title: "Fault {bug.title}" }
+  if @has_twin(id, bug) {
+    expect @book.audit.log_finding(check, place, fault) fails :already_logged
+    return
+  }
+
+  expect @book.audit.log_finding(check, place, fault) == FindingId(id)
+  @model.bugs_logged = id
+  @model.bugs[id] = bug
+  if bug.only_on is none { @model.results.swap_remove((bug.node, bug.item)) }
+}
+
+fn Trial.reword(edit self, id: Int, title: Int) {
+  fault = Fault { title: "FAULT {title}" }
+  if @has_twin(id, Bug { ..@model.bugs[id], title }) {
+    expect @book.audit.reword_finding(FindingId(id), fault) fails :already_logged
+    return
+  }
+
+  @book.audit.reword_finding(FindingId(id), fault)
+  @model.bugs[id].title = title
+}
+
+// This replaces any exception that's there, along with the faults that it named.
+fn Trial.excuse(edit self, page: Int, node: Int, item: Int, outcome: Outcome, names: u8) {
+  @add([page, node], item)
+  waives = @model.bugs.keys().filter(id => (names >> (id % 8)) & 1 == 1)
+  made = Exception { outcome, reason: "It differs", waives: waives.map(id => FindingId(id)) }
+  if not @model.holds(page, node) {
+    expect @book.audit.make_exception(@spot(page, node, item), made) fails :gone
+    return
+  }
+
+  @book.audit.make_exception(@spot(page, node, item), made)
+  @model.exceptions[(page, node, item)] = outcome
+  @waive(page, node, item, waives)
+}
+
+fn Trial.waive(edit self, page: Int, node: Int, item: Int, waives: [Int]) {
+  for id, edit bug in @model.bugs {
+    if bug.node != node or bug.item != item { continue }
+    if waives.has(id) { bug.waived_on.add(page) } else { bug.waived_on.swap_remove(page) }
+  }
+}
+
+fn Trial.remove_exception(edit self, n: u8) {
+  spots = @model.exceptions.keys()
+  (page, node, item) = spots.get(Int(n) % max(spots.size, 1)) else return
+  @book.audit.remove_exception(@spot(page, node, item))
+  @model.exceptions.swap_remove((page, node, item))
+  @waive(page, node, item, [])
+}
+
+fn Trial.claim_fix(edit self, id: Int) {
+  if not @model.bugs[id].is_open {
+    expect @book.claim_fix(FindingId(id), Claim { day }) fails :already_fixed
+    return
+  }
+
+  @book.claim_fix(FindingId(id), Claim { day })
+  @model.bugs[id].is_claimed = true
+}
+
+fn Trial.retest(edit self, id: Int, page: Int?, is_fixed: Bool) {
+  if page is some(node) { @add([node]) }
+  bug = copy @model.bugs[id]
+  tried = page.map(node => @page(node))
+  pages = @model.pages_of(bug)
+  if not (if page is some(node) { pages.has(node) } else { pages.is_empty() }) {
+    expect @book.retest(FindingId(id), tried, day, is_fixed) fails :not_a_location
+    return
+  }
+
+  @book.retest(FindingId(id), tried, day, is_fixed)
+  @model.bugs[id] = Bug { ..bug, is_open: not is_fixed, is_claimed: false }
+  @model.last_retested_on = page
+  if bug.only_on is none {
+    is_blocked = @model.is_blocked(bug.node, bug.item)
+    @model.results[(bug.node, bug.item)] = if is_blocked { :untested } else { :passed }
+  }
+}
+
+fn Trial.play(edit self, move: Move) {
+  match move {
+    :toggle(holder, held) => @toggle(holder, held)
+    :remove_node(node) => @remove_node(node)
+    :remove_item(item) => @remove_item(item)
+    :route(pages) => @route(pages.map(page => Int(page)))
+    :record(node, item, outcome) => @record(node, item, outcome)
+    :log(node, item, title, only_on) =>
+      @log(Bug { node, item, title, only_on: if is_page(node) { none } else { only_on } })
+    :reword(n, title) => @reword(@pick_bug(n) else return, title)
+    :withdraw(n) => {
+      id = @pick_bug(n) else return
+      @book.withdraw_finding(FindingId(id))
+      @model.bugs.retain((other, _) => other != id)
+    }
+    :excuse(page, node, item, outcome, names) => @excuse(page, node, item, outcome, names)
+    :excuse_fault(n, page, outcome, names) => {
+      bug = copy @model.bugs[@pick_bug(n) else return]
+      if not is_page(bug.node) { @excuse(page, bug.node, bug.item, outcome, names) }
+    }
+    :remove_exception(n) => @remove_exception(n)
+    :claim_fix(n) => @claim_fix(@pick_bug(n) else return)
+    :drop_claim(n) => {
+      id = @pick_bug(n) else return
+      @book.drop_claim(FindingId(id))
+      @model.bugs[id].is_claimed = false
+    }
+    :retest(n, page, is_fixed) => @retest(@pick_bug(n) else return, page, is_fixed)
+  }
+}
+
+fn Trial.compare_verdicts(self) {
+  (model, audit) = (@model, @book.audit)
+  expect audit.pages.size + audit.components.size == model.nodes.size
+  expect audit.checks.size == model.items.size and audit.exceptions.size == model.exceptions.size
+  for item in model.items {
+    check = @item_ids[item]
+    expect audit.check_verdict(check) == model.item_verdict(item)
+    for node in model.nodes {
+      expect audit.own_verdict(@subject(node), check) == model.own_verdict(node, item)
+      if is_page(node) {
+        expect audit.verdict(@page(node), check) == model.verdict(node, item)
+        continue
+      }
+
+      for page in model.pages().filter(page => model.holds(page, node)) {
+        expect audit.spot_verdict(@spot(page, node, item)) == model.part_verdict(page, node, item)
+      }
+    }
+  }
+
+  for page in model.pages() {
+    expect audit.page_verdict(@page(page)) == model.page_verdict(page)
+  }
+
+  for _, journey in audit.journeys {
+    expect audit.journey_verdict(journey) == model.journey_verdict()
+  }
+}
+
+fn Trial.page_set(self, pages: [Int]) -> Set<PageId> { Set.of(pages.map(page => @page(page))) }
+
+fn Trial.compare_findings(self) {
+  open = @model.bugs.keys().filter(id => @model.bugs[id].is_open)
+  expect @book.audit.findings.keys().map(id => Int(id)) == @model.bugs.keys()
+  expect @book.audit.open_findings().map(id => Int(id)) == open
+  for number, bug in @model.bugs {
+    id = FindingId(number)
+    pages = @model.pages_of(bug)
+    expect @book.audit.locations(id) == pages.map(page => @page(page)).sorted_by(page => Int(page))
+    expect @book.audit.journeys_hit(id).is_empty() == not @model.steps.any(page => pages.has(page))
+    status: Status = if bug.is_claimed { :claimed } else if bug.is_open { :open } else { :fixed }
+    expect @book.status(id) == status
+  }
+}
+
+fn Trial.compare_gaps(self) {
+  (listed, holes) = (gaps(@book.audit), @model.holes())
+  expect listed.sum(gap => gap.checks.size) == holes.size
+  for gap in listed {
+    here = holes.filter(hole => @place(hole.node, hole.only_on) == gap.place)
+    expect not here.is_empty()
+    expect Set.of(gap.checks) == Set.of(here.map(hole => @item_ids[hole.item]))
+    expect Set.of(gap.pages(@book.audit)) == @page_set(here.flat_map(hole => hole.holds_up))
+  }
+}
+
+// The plan isn't always the shortest, but with three pages it can't miss.
+fn Trial.compare_plan(self) {
+  plan = plan_retest(@book)
+  var shortest = @model.shortest_plans()
+  if @model.last_retested_on is some(page) and shortest.any(pages => pages.has(page)) {
+    shortest.retain(pages => pages.has(page))
+  }
+
+  visited = Set.of(plan.visits.map(visit => visit.page))
+  expect shortest.any(pages => pages.size == plan.visits.size and @page_set(pages) == visited)
+  for number, bug in @model.bugs {
+    id = FindingId(number)
+    pages = @page_set(@model.pages_of(bug))
+    first = plan.visits
+      .map(visit => visit.page)
+      .filter(page => bug.is_claimed and pages.has(page))
+      .first()
+    under =
+      plan.visits.flat_map(visit => visit.findings.filter(it => it == id).map(_ => visit.page))
+    expect under.size <= 1 and under.first() == first
+    expect plan.unplaced.has(id) == (bug.is_claimed and pages.size == 0)
+  }
+
+  expect plan.visits.sum(visit => visit.findings.size) + plan.unplaced.size
+    == @model.bugs.count((_, bug) => bug.is_claimed)
+}
+
+test "a book agrees with the model after every move, and reads back from JSON" (
+  starts_tested: Bool,
+  starts_faulty: Bool,
+  moves: List<Move>,
+) {
+  set_time_limit(120s)
+  var trial = Trial {}
+
+  // Random moves alone would seldom nest anything, leave a page with nothing untested, or have
+  // several claimed fixes waiting.
+  trial.add([], 0)
+  trial.add([], 1)
+  for (holder, held) in [(3, 0), (0, 1), (1, 2), (4, 1), (5, 2)] { trial.toggle(holder, held) }
+  trial.route([3, 4])
+  if starts_tested {
+    for node in 0..6 {
+      for item in 0..2 { trial.record(node, item, :passed) }
+    }
+  }
+
+  if starts_faulty {
+    for at, node in [2, 2, 1] {
+      trial.log(Bug { node, item: 0, only_on: none, title: at })
+      trial.claim_fix(at + 1)
+    }
+  }
+
+  for move in moves {
+    trial.play(move)
+    trial.compare_verdicts()
+    trial.compare_findings()
+    trial.compare_gaps()
+    trial.compare_plan()
+    expect read_book(json.encode(trial.book)) == trial.book
+  }
+}

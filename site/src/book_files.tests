@@ -33,6 +33,22 @@ test "a file that isn't a book changes nothing" {
   expect tab.is_disabled("Undo")
 }
 
+test "a file that's been edited to hide a pass under an open fault changes nothing" {
+  tab = open_tab("/")
+  tab.click("Save to a file")
+  saved = tab.downloads()[0].text()
+
+  // Component 18 is the date picker, which has F1 open for check 6. The route map is untested
+  // for 5.
+  open(tab, saved.replace(`"results":[`, `"results":[[[{"component":18},6],"passed"],`))
+  expect tab.is_visible("That file isn't a findings book, or it's damaged. Nothing was changed.")
+  expect tab.count(css("dialog")) == 0 and tab.is_disabled("Undo")
+  open(tab, saved.replace(`"results":[`, `"results":[[[{"component":23},5],"passed"],`))
+  tab.click("Replace it")
+  go_to(tab, "Report")
+  expect tab.texts(css("#untested dd"))[2] == "2.5.8 Target size"
+}
+
 test "a new audit needs a title, can keep the checklist, and can be undone" {
   tab = open_tab("/")
   tab.click("Start a new audit")

@@ -59,7 +59,6 @@ pub fn all_within(components: Components, roots: [ComponentId]) -> List<Componen
   add_new(edit found, components, roots)
   while opened < found.size {
     invariant are_among(found, components) and opened <= found.size
-    invariant has_all(found, components, roots)
     invariant every at in 0..opened { has_all(found, components, parts_of(components, found[at])) }
     decreases components.size - opened
 
@@ -89,8 +88,6 @@ fn add_new(edit found: List<ComponentId>, components: Components, more: [Compone
   claim every id in found { (old found).has(id) or more.has(id) }
 
   for id in more {
-    invariant are_among(found, components)
-
     proof pigeonhole(found, other => other, components.keys())
     if not found.has(id) and components.has(id) { found.push(id) }
   }

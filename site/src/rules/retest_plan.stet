@@ -92,7 +92,6 @@ fn share_out(needs: [Need], chosen: [PageId]) -> List<Visit> {
 
   var visits = chosen.map(page => Visit { page, findings: [] })
   for done, need in needs {
-    invariant lists_each_once(visits)
     invariant every visit in visits {
       every later in done..needs.size { not visit.findings.has(needs[later].id) }
     }

@@ -33,52 +33,80 @@ file** for backups and for other clients' audits.
   needs its own result for each check. "Not applicable" is a result, and doesn't hold a page back.
 - **What does an exception cover?** One check of one component on one page, and only the faults that
   it names. It goes when the component leaves that page. A failure on one page alone is logged as a
-  fault for only that page.
+  fault for only that page, and stays there until it's retested or withdrawn, even if the
+  component leaves.
 - **Is an exception that "needs a test of its own" untested, or failed?** It's failed while an open
   fault reaches its component on that page, such as a shared one that it doesn't name, and then it
-  isn't under Untested areas. It goes there once it names the fault, or the fault is closed.
+  isn't under Untested areas. It goes there once it names the fault, or the fault is gone.
 - **Is one retest enough for a shared fault?** Yes, on any page that has it. Closing the last fault
   in a component, or in a page's own content, records a pass there for that check.
 - **What of an open fault that's on no page any more?** It fails no page, but its check stays failed
   until it's retested or withdrawn. Withdrawing is for mistakes, and records no pass.
+- **What happens to a result when a fault is logged?** A fault in a component, or in a page's own
+  content, erases that result, so withdrawing it leaves the check untested. An exception's result
+  stays, and so does a component's under a fault for one page alone. Those count again afterwards.
 - **What can be removed?** Nothing that has a finding against it, and no page that's in a journey.
 - **When are two reports one fault?** Only the auditor can tell, so the form shows what's open for
-  the check. It refuses a repeat of the same title, check and place.
+  the check. A repeat of the same title, check and place is refused, when logging or rewording.
+- **Which files are refused?** One that's damaged, refers to what isn't in it, or has a result under
+  an open fault. So is one with a blank or repeated name, a part listed twice, a component inside
+  itself, a journey with no steps, an exception for a component that's not on its page, or a claim
+  waiting on a fixed fault. A repeated fault is let in, since rewording could once make one.
 
 ## The rules, and what's proved
 
 The rules are in site/src/rules, which has no vars or views. These are proved there for every book,
 for calls that return:
 
-- **Untested never counts as passed.** A page is cleared for a check only if its own content and
+- **Untested never counts as passed.** A page is cleared for a check exactly when its own content and
   every component on it, at any depth, have a result, its own or an exception's, and no fault
-  is open there. A check is cleared only if every page is. Nothing passes for having no pages,
-  checks or steps.
+  is open there. A check is cleared only if every page is. Either is called passed only if something
+  in it passed. Nothing passes for having no pages, checks or steps.
+- **A result comes only from recording it, or from a retest.** A retest leaves a pass exactly when it
+  finds the last open fault of a component, or of a page's own content, fixed for that check, and it
+  touches no other result. No other change adds or alters a result. None lies under such a fault
+  while it's open, so withdrawing the fault leaves no pass there.
+- **An exception comes only from making it,** and stays until it's replaced or removed, or its check
+  goes, or its component leaves the page. Saving or removing a page, a component, a check or a journey
+  changes no other, except that a removed component leaves whatever held it.
 - **A journey passes only if every step does,** and fails if a fault is open on any step.
-- **A shared fault is counted once, with all its locations.** It fails every page that has its
-  component, at any depth, unless an exception there names that very fault. It's never put on a
-  page that lacks the component, and no earlier exception covers a new fault.
-- **A claim of a fix changes no verdict.** Recording one leaves everything that verdicts are worked
-  out from as it was. No change to an audit closes or loses a finding, apart from a retest or a
-  withdrawal, and a retest on a page that doesn't have the fault is refused. Undo, and opening
-  another book, replace the whole audit and are outside this rule.
-- **Failures and untested areas are kept apart.** What's listed as untested has no result, and is
-  never a page's or a component's own failure. A check that's untested on some page is always listed.
-- **The retest plan** leaves out no claimed fix, sends you only to pages that have the fault, and
-  has no page that could be dropped. It isn't always the shortest possible.
-- No result, exception, finding or step refers to a page, component or check that isn't in the book.
+- **A shared fault is counted once, with all its locations.** Its list has exactly the pages that
+  have its component, at any depth, less those whose exception names that very fault. Each is there
+  once, and fails while the fault is open. No earlier exception covers a new fault, and no change
+  makes one fault a repeat of another.
+- **A claim of a fix changes no verdict.** Recording or dropping one leaves everything that verdicts
+  are worked out from as it was. No change closes or loses a finding, apart from a retest or a
+  withdrawal of that one, and a retest on a page that doesn't have the fault is refused.
+- **Failures and untested areas are kept apart.** A page's own content, a component or an exception
+  is listed for a check only if its own verdict is Untested. Whatever is untested on a page is listed
+  at that place, for that check, and with that page, even if something else has failed the page.
+- **The retest plan** has each claimed fix exactly once, sends you only to pages that have the fault,
+  and has no page that could be dropped. It isn't always the shortest possible.
+- **A book stays well formed.** Nothing in the audit refers to a page, component or check that isn't
+  there. No two checks share a reference, and no two pages, components or journeys a name. No part is
+  listed twice, no component is inside itself, every journey has a step, and every exception's
+  component is on its page.
+
+The compiler also checks that only the worksheet records a result, only the exception form makes or
+removes an exception, only the retest form records a retest, and only Withdraw withdraws a finding.
+The example is let off, since it has to be filled in.
+
+**Where the proofs stop.** Undo, opening a file, starting a new audit and a save in another tab replace
+the whole book, so the rules about changes don't cover them. A file, or what the browser has saved, is
+checked at run time as it's read, and every rule above holds of what's let in, but nothing shows that
+its results were really recorded. No proof covers what a form passes to the rules, or what's drawn.
 
 ## What's only tested
 
 - Everything that's drawn, and the forms, Undo, saving, files and working in two tabs. Page tests read
   back the figures, the lists and the diagram's wires, and compare them with answers worked out by hand.
-- Whether a cleared page or check is called passed or not applicable, the pass that a retest records,
-  taking a fault off a page by an exception, and dropping that with its component. Random histories
-  compare these with a plain model, apart from the word for a whole check, which has examples.
-- The verdict that's shown for a single component, the pages listed under an untested area, the routes
-  in the diagram, and listing each fix only once in the plan.
-- Refusing a component that would hold itself, a repeated name or a repeated fault, and reading a
-  pasted checklist.
+- That a fair change to the sample, a new fault or an exception is accepted, which refusal a bad one
+  gets, and that a saved book reads back the same. Random histories of every kind of change, on three
+  pages, three components and two checks, compare these with a plain model after each move. They also
+  compare the verdicts, the locations, the untested areas and the retest plan.
+- That the plan is the shortest there is on three pages, and stays on the page that's being retested.
+- Which names count as the same, and which faults as repeats. The proofs take both as given.
+- Refusing a blank name in a file, the routes in the diagram, and reading a pasted checklist.
 
 It's been tried only in Chromium, and not with a screen reader. With 60 pages, 40 components, 55
 checks and 150 findings, recording a result took under 0.2 seconds, and the overview about a second.

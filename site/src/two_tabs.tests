@@ -1,5 +1,11 @@
 // What happens when another tab changes the book while this one is in the middle of something.
-import test_tabs { open_tab }
+import json
+import test_tabs { BrowserTab, css, open_tab }
+import ./example { example_book }
+import ./rules/audit { Check, CheckId, Exception, Journey, JourneyId, Page, PageId, Spot }
+import ./rules/book { Book, read_book }
+import ./rules/finding { Fault, FindingId }
+import ./rules/nesting { Component, ComponentId }
 import ./steps { grid_row, pick, problem }
 
 with test_tabs
@@ -17,4 +23,81 @@ test "a form that was open doesn't take off a component that another tab has put
   tab.click("Save")
   expect grid_row(other, 6) == "F FPFFPPPUFPFF"
   expect problem(tab) == out_of_date and tab.value("Address (optional)") == "/help"
+}
+
+// Each form that starts from a copy of something in the example.
+table Editor | address: Str        | opener: Str            | accept: Str {
+  cover      | "/"                 | "Details"              | "Save"
+  check      | "/checklist/6"      | "Edit 2.1.1"           | "Save"
+  component  | "/components/18"    | "Edit Date picker"     | "Save"
+  page       | "/pages/25"         | "Edit Timetables"      | "Save"
+  journey    | "/journeys"         | "Edit Show my tickets" | "Save"
+  exception  | "/pages/25?part=18" | "Exception: 2.1.1"     | "Save the exception"
+  finding    | "/findings/1"       | "Edit"                 | "Save"
+}
+
+// The other tab edits what one of those forms shows.
+type Edit = cover | check | held | placed | renamed | page | journey | exception | finding
+
+// A form that's saved clears `is_example`, so these tests begin without it.
+fn first_book() -> Book {
+  var book = example_book()
+  book.cover.is_example = false
+  book
+}
+
+fn edited(change: Edit) -> Book {
+  (picker, button, timetables) = (ComponentId(18), ComponentId(13), PageId(25))
+  var book = first_book()
+  was = copy book.audit
+  match change {
+    :cover => book.cover.client = "Skerray Lines"
+    :check =>
+      _ = book.audit.save_check(CheckId(6), Check { ..was.checks[CheckId(6)], title: "Keys" })
+    :held =>
+      _ = book.audit.save_component(picker, Component { ..was.components[picker], parts: [] })
+    :placed =>
+      _ = book.audit.save_page(PageId(35), Page { ..was.pages[PageId(35)], parts: [picker] })
+    :renamed =>
+      _ = book.audit.save_component(button, Component { ..was.components[button], name: "Icon" })
+    :page =>
+      _ = book.audit.save_page(timetables, Page { ..was.pages[timetables], address: "/times" })
+    :journey => {
+      steps = copy was.journeys[JourneyId(36)].steps
+      _ = book.audit.save_journey(JourneyId(38), Journey { ..was.journeys[JourneyId(38)], steps })
+    }
+    :exception => {
+      spot = Spot { page: timetables, component: picker, check: CheckId(6) }
+      book.audit.make_exception(spot, Exception { ..was.exceptions[spot], outcome: :untested })
+    }
+    :finding => {
+      fault = copy was.findings[FindingId(1)].fault
+      book.audit.reword_finding(FindingId(1), Fault { ..fault, detail: "See the video." })
+    }
+  }
+
+  book
+}
+
+fn save_elsewhere(tab: BrowserTab, book: Book) { tab.store(:local, "book", json.encode(book)) }
+
+fn has_saved(tab: BrowserTab, book: Book) -> Bool {
+  read_book(tab.stored(:local, "book") else "") == book
+}
+
+test "a form that's saved untouched changes nothing, whatever another tab has edited meanwhile" {
+  set_time_limit(120s)
+  editor = each(Editor.all)
+  tab = open_tab(editor.address)
+  for change in Edit.all {
+    save_elsewhere(tab, first_book())
+    tab.click(editor.opener)
+    save_elsewhere(tab, edited(change))
+    tab.click(editor.accept)
+    expect has_saved(tab, edited(change))
+    if tab.count(css("dialog")) > 0 {
+      expect problem(tab) == out_of_date
+      tab.click("Cancel")
+    }
+  }
 }

@@ -9,6 +9,7 @@ import widgets/toasts
 import ./example { example_book }
 import ./rules/book { Book, read_book }
 import ./rules/refusal { Refusal }
+import ./rules/topic { Topic }
 
 // Undo would erase another tab's work, so a change from outside empties the history.
 live slot = storage.slot(
@@ -40,11 +41,21 @@ var last_change = ""
 pub live can_undo = @history.can_undo()
 pub live can_redo = @history.can_redo()
 
+// Another tab may have saved a moment ago. After a failed save, though, this copy is the newer.
+fn catch_up() {
+  if not @slot.has_failed { @slot.read_again() }
+}
+
+// Whether something that was begun when the book was `seen` can still go ahead.
+pub fn still_stands(about: Topic, seen: Book) -> Bool {
+  catch_up()
+  about.still_stands(seen, @book)
+}
+
 // Makes one change that can be undone, or none of it if it's refused. `label` says what it is, as
 // in "record a retest".
 pub fn change<R: Owned>(label: Str, make: fn(edit Book) -> R fails Refusal) -> R fails Refusal {
-  // Another tab may have saved a moment ago. After a failed save, though, this copy is the newer.
-  if not @slot.has_failed { @slot.read_again() }
+  catch_up()
   var changed = copy @book
   made = make(edit changed)
   if changed != @book {

@@ -101,3 +101,26 @@ test "a form that's saved untouched changes nothing, whatever another tab has ed
     }
   }
 }
+
+test "a form is still saved after another tab has recorded a result or a claim" {
+  set_time_limit(120s)
+  editor = each(Editor.all)
+  tab = open_tab(editor.address)
+  tab.click(editor.opener)
+  var book = example_book()
+  book.audit.record(:component(ComponentId(18)), CheckId(1), :untested)
+  book.drop_claim(FindingId(3))
+  save_elsewhere(tab, book)
+  tab.click(editor.accept)
+  expect tab.count(css("dialog")) == 0
+}
+
+test "an exception isn't removed once another tab has changed it" {
+  set_time_limit(120s)
+  tab = open_tab(Editor.exception.address)
+  save_elsewhere(tab, first_book())
+  tab.click(Editor.exception.opener)
+  save_elsewhere(tab, edited(:exception))
+  tab.click("Remove the exception")
+  expect has_saved(tab, edited(:exception)) and problem(tab) == out_of_date
+}

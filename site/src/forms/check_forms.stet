@@ -31,6 +31,7 @@ pub view AddChecksForm(on.close) {
 
   <FormDialog
     title="Add checks"
+    about={:addition}
     accept="Add them"
     problem={@problem}
     on.save={@problem = save()}
@@ -76,6 +77,7 @@ pub view CheckForm(id: CheckId, saved: Check, on.close) {
 
   <FormDialog
     title="Edit the check"
+    about={:check(id)}
     accept="Save"
     problem={@problem}
     on.save={@problem = save()}

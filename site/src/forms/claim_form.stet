@@ -19,6 +19,7 @@ pub view ClaimForm(id: FindingId, on.close) {
 
   <FormDialog
     title="The client says {finding_code(id)} is fixed"
+    about={:finding(id)}
     accept="Record the claim"
     problem={@problem}
     on.save={save()}

@@ -10,7 +10,7 @@ import ./name_picker { NamePicker }
 
 fn direct_pages(audit: Audit, id: ComponentId?) -> List<Text> {
   component = id else return []
-  page_names(audit, audit.pages.keys().filter(page => audit.pages[page].parts.has(component)))
+  page_names(audit, audit.pages_holding(component))
 }
 
 // Edits the component with this id, or adds one.
@@ -40,6 +40,7 @@ pub view ComponentForm(id: ComponentId? = none, saved: Component? = none, on.clo
 
   <FormDialog
     title={if id is none { "Add a component" } else { "Edit the component" }}
+    about={if id is some(edited) { :component(edited) } else { :addition }}
     accept="Save"
     problem={@problem}
     on.save={@problem = save()}

@@ -38,6 +38,7 @@ pub view NewAuditForm(on.close) {
 
   <FormDialog
     title="Start a new audit"
+    about={:cover}
     accept="Start it"
     problem={@problem}
     on.save={@problem = save()}
@@ -72,6 +73,7 @@ pub view CoverForm(on.close) {
 
   <FormDialog
     title="The audit's details"
+    about={:cover}
     accept="Save"
     problem={@problem}
     on.save={@problem = save()}

@@ -50,9 +50,12 @@ pub view ExceptionForm(spot: Spot, saved: Exception?, on.close) {
 
   <FormDialog
     title="Exception for {title}"
+    about={:exception(spot)}
     accept="Save the exception"
+    remove={if saved is not none { "Remove the exception" } else { none }}
     problem={@problem}
     on.save={@problem = save()}
+    on.remove={remove()}
     on.close={on.close()}
   >
     <fieldset>
@@ -87,8 +90,5 @@ pub view ExceptionForm(spot: Spot, saved: Exception?, on.close) {
       </fieldset>
     }
     <label>"Why it's different" <input value={edit @reason}/></label>
-    if saved is not none {
-      <p><button type="button" class="link" on.click={remove()}>"Remove the exception"</button></p>
-    }
   </FormDialog>
 }

@@ -51,6 +51,7 @@ pub view NewFindingForm(for_check: CheckId? = none, found_at: Place? = none, on.
 
   <FormDialog
     title="Log a fault"
+    about={:addition}
     accept="Log it"
     problem={@problem}
     on.save={@problem = save()}
@@ -136,6 +137,7 @@ pub view RewordForm(id: FindingId, saved: Fault, on.close) {
 
   <FormDialog
     title="Edit {finding_code(id)}"
+    about={:finding(id)}
     accept="Save"
     problem={@problem}
     on.save={@problem = save()}

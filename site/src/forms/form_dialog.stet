@@ -1,12 +1,44 @@
 import widgets/dialog
+import ../rules/refusal { Refusal }
+import ../rules/topic { Topic }
+import ../store
 
-// A form in a dialog. A click outside does nothing, so a slip of the mouse loses no typing.
-pub view FormDialog(title: Str, accept: Str, problem: Str?, on.save, on.close, children: view()) {
+// A form in a dialog. A click outside does nothing, so a slip of the mouse loses no typing. It
+// isn't saved once another tab has changed what it's `about`. `remove` labels a button for
+// `on.remove`.
+pub view FormDialog(
+  title: Str,
+  about: Topic,
+  accept: Str,
+  remove: Str? = none,
+  problem: Str?,
+  on.save,
+  on.remove,
+  on.close,
+  children: view(),
+) {
+  var seen = store.book
+  var is_out_of_date = false
+
+  fn may_go_on() -> Bool {
+    @is_out_of_date = not store.still_stands(about, @seen)
+    not @is_out_of_date
+  }
+
+  shown: Str? = if @is_out_of_date { Refusal.out_of_date.message } else { problem }
+
   <dialog.AlertDialog class="form-dialog" role="dialog" aria-label={title} on.close={on.close()}>
-    <form novalidate on.submit={on.save()}>
+    <form novalidate on.submit={if may_go_on() { on.save() }}>
       <h2>{title}</h2>
       children()
-      if problem is some(message) { <p class="alert danger" role="alert">{message}</p> }
+      if remove is some(label) {
+        <p>
+          <button type="button" class="link" on.click={if may_go_on() { on.remove() }}>
+            {label}
+          </button>
+        </p>
+      }
+      if shown is some(message) { <p class="alert danger" role="alert">{message}</p> }
       <footer>
         <button type="button" on.click={on.close()}>"Cancel"</button>
         <button class="primary">{accept}</button>

@@ -48,6 +48,7 @@ pub view JourneyForm(id: JourneyId? = none, saved: Journey? = none, on.close) {
 
   <FormDialog
     title={if id is none { "Add a journey" } else { "Edit the journey" }}
+    about={if id is some(edited) { :journey(edited) } else { :addition }}
     accept="Save"
     problem={@problem}
     on.save={@problem = save()}

@@ -37,6 +37,7 @@ pub view PageForm(id: PageId? = none, saved: Page? = none, on.close) {
 
   <FormDialog
     title={if id is none { "Add a page" } else { "Edit the page" }}
+    about={if id is some(edited) { :page(edited) } else { :addition }}
     accept="Save"
     problem={@problem}
     on.save={@problem = save()}

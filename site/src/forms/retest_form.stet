@@ -42,6 +42,7 @@ pub view RetestForm(id: FindingId, suggested: PageId? = none, on.close) {
 
   <FormDialog
     title="Retest {finding_code(id)}"
+    about={:finding(id)}
     accept="Record the retest"
     problem={@problem}
     on.save={save()}

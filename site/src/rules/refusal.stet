@@ -1,6 +1,7 @@
 // Why a change wasn't made, in words for the auditor.
 pub table Refusal | message: Str {
   gone            | "Something that this refers to has been removed, perhaps in another tab."
+  out_of_date     | "Another tab has changed the book since you began this, so it wasn't saved. Copy anything that you want to keep, and begin again."
   name_taken      | "That name is already in use."
   code_taken      | "Another check already has that reference."
   holds_itself    | "A component can't hold itself, or anything that it's inside."

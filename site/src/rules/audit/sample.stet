@@ -15,6 +15,11 @@ pub fn Audit.pages_with(self, component: ComponentId) -> List<PageId> {
   @pages.keys().filter(page => @components_on(page).has(component))
 }
 
+// The pages that have a component directly, and not only inside another.
+pub fn Audit.pages_holding(self, component: ComponentId) -> List<PageId> {
+  @pages.keys().filter(page => @pages[page].parts.has(component))
+}
+
 pub fn Audit.can_hold(self, holder: ComponentId, part: ComponentId) -> Bool {
   not all_within(@components, [part]).has(holder)
 }

@@ -124,3 +124,12 @@ test "an exception isn't removed once another tab has changed it" {
   tab.click("Remove the exception")
   expect has_saved(tab, edited(:exception)) and problem(tab) == out_of_date
 }
+
+test "a retest isn't recorded in another client's book, which another tab has opened" {
+  tab = open_tab("/findings/1")
+  tab.click("Record a retest")
+  tab.click("It's fixed")
+  save_elsewhere(tab, edited(:cover))
+  tab.click("Record the retest")
+  expect tab.texts(css(".facts .badge")) == ["Fix claimed"] and problem(tab) == out_of_date
+}

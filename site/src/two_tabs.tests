@@ -133,3 +133,70 @@ test "a retest isn't recorded in another client's book, which another tab has op
   tab.click("Record the retest")
   expect tab.texts(css(".facts .badge")) == ["Fix claimed"] and problem(tab) == out_of_date
 }
+
+// A form or a question that's open, and the buttons that go ahead with it.
+data Pending { address: Text, opener: Text, typed: List<(Text, Text)> = [], presses: List<Text> }
+
+const pending: List<Pending> = [
+  Pending {
+    address: "/findings/2",
+    opener: "Record a retest",
+    presses: ["It's fixed", "Record the retest"],
+  },
+  Pending { address: "/findings/2", opener: "Record a claimed fix", presses: ["Record the claim"] },
+  Pending {
+    address: "/findings/2",
+    opener: "Edit",
+    typed: [("Severity", "Minor")],
+    presses: ["Save"],
+  },
+  Pending { address: "/findings/2", opener: "Withdraw", presses: ["Withdraw it"] },
+  Pending { address: "/checklist/2", opener: "Remove 1.2.2", presses: ["Remove it"] },
+  Pending { address: "/pages/35", opener: "Remove Contact us", presses: ["Remove it"] },
+  Pending { address: "/components/19", opener: "Remove Sailing search", presses: ["Remove it"] },
+  Pending { address: "/journeys", opener: "Remove Show my tickets", presses: ["Remove it"] },
+  Pending {
+    address: "/pages/25?part=18",
+    opener: "Exception: 2.1.1",
+    presses: ["Remove the exception"],
+  },
+  Pending {
+    address: "/components/18",
+    opener: "Log a fault: 1.2.2",
+    typed: [("What's wrong", "No captions")],
+    presses: ["Log it"],
+  },
+  Pending {
+    address: "/pages",
+    opener: "Add a page",
+    typed: [("Name", "Freight")],
+    presses: ["Save"],
+  },
+  Pending {
+    address: "/",
+    opener: "Start a new audit",
+    typed: [("Title", "Library")],
+    presses: ["Start it"],
+  },
+]
+
+test "whatever was begun in one book is finished in that book, and in no other" {
+  set_time_limit(120s)
+  begun = each(pending)
+  tab = open_tab(begun.address)
+
+  // In the first three books, a number may stand for something else.
+  for book in [edited(:cover), edited(:check), edited(:renamed), first_book()] {
+    save_elsewhere(tab, first_book())
+    tab.reload()
+    tab.click(begun.opener)
+    for (field, text) in begun.typed { tab.type(field, text) }
+    save_elsewhere(tab, book)
+    for button in begun.presses { tab.click(button) }
+    if book == first_book() {
+      expect not has_saved(tab, book)
+    } else {
+      expect has_saved(tab, book) and tab.is_visible(out_of_date)
+    }
+  }
+}

@@ -1,4 +1,5 @@
 // An auditor's register, which records each fault once and works out what it affects.
+import widgets/dialog
 import ./example { example_book }
 import ./forms/exception_form { ExceptionForm }
 import ./forms/retest_form { RetestForm }
@@ -18,6 +19,7 @@ import ./screens/page
 import ./screens/pages
 import ./screens/report
 import ./screens/retest
+import ./store
 
 // Each kind of evidence has one form, so no other, such as the one for a claimed fix, can give a
 // pass.
@@ -26,5 +28,8 @@ claim never uses Audit.make_exception except [ExceptionForm, example_book]
 claim never uses Audit.remove_exception except [ExceptionForm]
 claim never uses Book.retest except [RetestForm, example_book]
 claim never uses Book.withdraw_finding except [finding.withdraw]
+
+// No question is asked without looking at whether another tab changed the book meanwhile.
+claim never uses dialog.confirm except [store.confirm]
 
 view NotFound() at else in Frame { <Missing what="screen"/> }

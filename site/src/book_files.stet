@@ -2,7 +2,6 @@
 import browser
 import json
 import router
-import widgets/dialog
 import widgets/toasts
 import ./example { example_book }
 import ./rules/book { Book, read_book }
@@ -41,12 +40,7 @@ pub action open_example() {
 
 fn offer(other: Book) {
   question = "Open “{other.cover.title}”?"
-  if await dialog.confirm(
-    question,
-    replacement_warning(),
-    accept: "Replace it",
-    is_destructive: true,
-  ) {
+  if await store.confirm(:cover, question, replacement_warning(), "Replace it") {
     replace_book("open another book", other)
   }
 }

@@ -5,6 +5,7 @@ import storage
 import time
 import extra/text_order { sort_key }
 import extra/undo { History }
+import widgets/dialog
 import widgets/toasts
 import ./example { example_book }
 import ./rules/book { Book, read_book }
@@ -50,6 +51,18 @@ fn catch_up() {
 pub fn still_stands(about: Topic, seen: Book) -> Bool {
   catch_up()
   about.still_stands(seen, @book)
+}
+
+// Asks before something is erased. A yes counts only for the book that she was asked about.
+pub fn confirm(about: Topic, question: Str, detail: Str, accept: Str) -> Bool {
+  seen = copy @book
+  if not await dialog.confirm(question, detail, accept: accept, is_destructive: true) {
+    return false
+  }
+
+  if still_stands(about, seen) { return true }
+  toasts.show(Refusal.out_of_date.message, kind: :error, duration: 10s)
+  false
 }
 
 // Makes one change that can be undone, or none of it if it's refused. `label` says what it is, as

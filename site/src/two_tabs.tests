@@ -152,7 +152,7 @@ const pending: List<Pending> = [
   },
   Pending { address: "/findings/2", opener: "Withdraw", presses: ["Withdraw it"] },
   Pending { address: "/checklist/2", opener: "Remove 1.2.2", presses: ["Remove it"] },
-  Pending { address: "/pages/35", opener: "Remove Contact us", presses: ["Remove it"] },
+  Pending { address: "/pages/25", opener: "Remove Timetables", presses: ["Remove it"] },
   Pending { address: "/components/19", opener: "Remove Sailing search", presses: ["Remove it"] },
   Pending { address: "/journeys", opener: "Remove Show my tickets", presses: ["Remove it"] },
   Pending {

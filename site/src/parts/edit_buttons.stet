@@ -1,11 +1,11 @@
 import icons { Icon }
 import router
-import widgets/dialog
 import widgets/toasts
 import ../rules/audit { CheckId, JourneyId, PageId }
 import ../rules/book { Book }
 import ../rules/nesting { ComponentId }
 import ../rules/refusal { Refusal }
+import ../rules/topic { Topic }
 import ../store
 
 pub type Removal = page(PageId) | component(ComponentId) | journey(JourneyId) | check(CheckId)
@@ -16,6 +16,15 @@ fn Removal.apply(self, edit book: Book) fails Refusal {
     :component(id) => book.audit.remove_component(id)
     :journey(id) => book.audit.remove_journey(id)
     :check(id) => book.audit.remove_check(id)
+  }
+}
+
+fn Removal.topic(self) -> Topic {
+  match self {
+    :page(id) => :page(id)
+    :component(id) => :component(id)
+    :journey(id) => :journey(id)
+    :check(id) => :check(id)
   }
 }
 
@@ -48,12 +57,7 @@ action remove(name: Text, removal: Removal, list: Href) {
     return
   }
 
-  if not await dialog.confirm(
-    "Remove {name}?",
-    consequence(removal),
-    accept: "Remove it",
-    is_destructive: true,
-  ) {
+  if not await store.confirm(removal.topic(), "Remove {name}?", consequence(removal), "Remove it") {
     return
   }
 

@@ -2,10 +2,10 @@
 // book before it's saved. This file says whether what she saw still stands.
 import ./audit { Audit, CheckId, JourneyId, PageId, Spot }
 import ./book { Book }
-import ./finding { FindingId }
+import ./finding { Finding, FindingId }
 import ./nesting { ComponentId }
 
-// What a form is about.
+// What a form or a question is about.
 pub type Topic =
   | addition  // Something that isn't in the book yet.
   | cover
@@ -21,22 +21,29 @@ pub fn Topic.still_stands(self, seen: Book, now: Book) -> Bool {
   claim if identical(seen, now) { result }
 
   (before, after) = (seen.audit, now.audit)
-  keeps_names(before, after) and match self {
-    :addition => true
-    :cover => seen.cover == now.cover
-    :check(id) => before.checks.get(id) == after.checks.get(id)
+  means_the_same(seen, now) and match self {
+    :addition | :cover | :check(_) => true
     :page(id) => before.pages.get(id) == after.pages.get(id)
     :component(id) => before.components.get(id) == after.components.get(id)
       and before.pages_holding(id) == after.pages_holding(id)
     :journey(id) => before.journeys.get(id) == after.journeys.get(id)
     :exception(spot) => before.exceptions.get(spot) == after.exceptions.get(spot)
-    :finding(id) => before.findings.get(id)?.fault == after.findings.get(id)?.fault
-      and seen.claims.get(id) == now.claims.get(id)
+    :finding(id) =>
+      as_logged(before, id) == as_logged(after, id) and seen.claims.get(id) == now.claims.get(id)
   }
 }
 
-// The forms pick pages and components by name. One that has gone is for the rules to refuse.
-fn keeps_names(before: Audit, after: Audit) -> Bool {
-  before.pages.all((id, page) => (after.pages.get(id) else page).name == page.name)
+// Every book numbers its records from 1, so another book is known by its cover, or by a number that
+// now has another name. A record that has gone is for the rules to refuse.
+fn means_the_same(seen: Book, now: Book) -> Bool {
+  (before, after) = (seen.audit, now.audit)
+  seen.cover == now.cover
+    and before.checks.all((id, check) => (after.checks.get(id) else check) == check)
+    and before.pages.all((id, page) => (after.pages.get(id) else page).name == page.name)
     and before.components.all((id, part) => (after.components.get(id) else part).name == part.name)
+}
+
+// A retest is added to a finding's history, and so overwrites nothing.
+fn as_logged(audit: Audit, id: FindingId) -> Finding? {
+  Finding { ..copy try audit.findings.get(id), retests: [] }
 }

@@ -1,7 +1,6 @@
 import icons { Icon }
 import locale
 import router
-import widgets/dialog
 import ../forms/claim_form { ClaimForm }
 import ../forms/finding_form { RewordForm }
 import ../forms/retest_form { RetestForm }
@@ -23,9 +22,7 @@ pub action withdraw(id: FindingId) {
 
   detail = "This is for a finding that was logged by mistake, and erases its history. If the fault has been fixed, record a retest instead."
   question = "Withdraw {finding_code(id)}?"
-  if not await dialog.confirm(question, detail, accept: "Withdraw it", is_destructive: true) {
-    return
-  }
+  if not await store.confirm(:finding(id), question, detail, "Withdraw it") { return }
 
   if store.attempt("withdraw a finding", book => book.withdraw_finding(id)) {
     router.replace("/findings")

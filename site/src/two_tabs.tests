@@ -200,3 +200,14 @@ test "whatever was begun in one book is finished in that book, and in no other" 
     }
   }
 }
+
+// A tab that has been in the background can be pressed before it hears of the other's save.
+test "Undo and Redo don't erase a save that this tab hasn't heard of yet" {
+  button = each("Undo", "Redo")
+  tab = open_tab("/findings/1")
+  tab.click("Drop the claim")
+  if button == "Redo" { tab.click("Undo") }
+  tab.store(:local, "book", json.encode(edited(:finding)), is_heard: false)
+  tab.click(button)
+  expect has_saved(tab, edited(:finding)) and tab.is_visible("See the video.")
+}

@@ -211,3 +211,12 @@ test "Undo and Redo don't erase a save that this tab hasn't heard of yet" {
   tab.click(button)
   expect has_saved(tab, edited(:finding)) and tab.is_visible("See the video.")
 }
+
+test "a change is made on top of a save that this tab hasn't heard of yet" {
+  tab = open_tab("/findings/3")
+  var book = edited(:finding)
+  tab.store(:local, "book", json.encode(book), is_heard: false)
+  tab.click("Drop the claim")
+  book.drop_claim(FindingId(3))
+  expect has_saved(tab, book)
+}

@@ -90,6 +90,7 @@ pub fn attempt(label: Str, make: fn(edit Book) fails Refusal) -> ignorable Bool 
 }
 
 pub fn undo() {
+  catch_up()
   var version = Version { book: @book, made_by: @last_change }
   if not @history.undo(edit version) { return }
   toasts.show("Undone: {@last_change}")
@@ -97,6 +98,7 @@ pub fn undo() {
 }
 
 pub fn redo() {
+  catch_up()
   var version = Version { book: @book, made_by: @last_change }
   if not @history.redo(edit version) { return }
   toasts.show("Redone: {version.made_by}")

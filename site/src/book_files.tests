@@ -74,6 +74,17 @@ test "when storage is full, she's warned, and her changes build on each other" {
   expect tab.texts(css(".visit li a")) == ["F3 Fares aren't tied to their headers"]
 }
 
+test "a save that fails is seen from the foot of a worksheet, and the tab asks before it's left" {
+  set_time_limit(120s)
+  tab = open_tab("/components/18")
+  tab.resize(1280, 400)
+  tab.set_storage_full(true)
+  tab.click("N/A: 4.1.2")
+  expect 0.0 <= tab.bounding_box("Save them to a file").y < 400.0
+  tab.reload()
+  expect tab.browser_messages() == ["Leave site?"]
+}
+
 test "a saved book that can't be read is offered as a download" {
   tab = open_blank_tab()
   tab.store(:local, "book", "\{\"cover\":")

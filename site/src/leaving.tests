@@ -1,0 +1,46 @@
+// Whatever hasn't been saved isn't left behind without a question.
+import test_tabs { BrowserTab, css, open_tab, wait }
+import ./steps { go_to }
+
+with test_tabs
+
+fn asks_at_reload(tab: BrowserTab) -> Bool {
+  before = tab.browser_messages().size
+  tab.reload()
+  tab.browser_messages()[before..] == ["Leave site?"]
+}
+
+test "the tab asks before it's left exactly when the latest save failed" {
+  (first_fails, last_fails) = (each(false, true), each(false, true))
+  tab = open_tab("/findings/1")
+  tab.set_storage_full(first_fails)
+  tab.click("Drop the claim")
+  tab.set_storage_full(last_fails)
+  tab.click(each("Undo", "Withdraw"))
+  if tab.count(css("dialog")) > 0 { tab.click("Withdraw it") }
+
+  // Moving between screens loses nothing, so that's never held up.
+  go_to(tab, "Retest")
+  go_to(tab, "Report")
+  tab.back()
+  expect tab.address() == "/retest" and tab.browser_messages() == []
+  expect asks_at_reload(tab) == last_fails
+}
+
+test "the warning of a failed save is in sight at the foot of every long screen" {
+  set_time_limit(120s)
+  (width, height) = each((1280, 400), (320, 600))
+  tab = open_tab("/findings/1")
+  tab.resize(width, height)
+  tab.set_storage_full(true)
+  tab.click("Drop the claim")
+  for section in [
+    "Overview", "Checklist", "Pages", "Components", "Journeys", "Findings", "Report",
+  ] {
+    go_to(tab, section)
+    tab.press("end")
+    wait(1s)
+    box = tab.bounding_box("Save them to a file")
+    expect tab.bounding_box(css("h1")).y < 0.0 and 0.0 <= box.y <= F64(height) - box.height
+  }
+}

@@ -48,6 +48,10 @@ main:focus { outline: none; }
 .skip { position: absolute; z-index: 10; }
 .skip:not(:focus) { clip-path: inset(50%); }
 
+/* This stays in sight however far she has scrolled, and the focus stays out from under it. */
+.unsaved { position: sticky; top: calc(var(--look-bars) + 0.5rem); z-index: 5; }
+:root:has(.unsaved) { scroll-padding-top: 14rem; }
+
 .stats .tally { margin-block: 0.25rem 0.4rem; }
 
 .crumb { margin: 0 0 0.35rem; font-size: 0.875rem; }
@@ -85,5 +89,5 @@ dialog.form-dialog { width: min(36rem, 100vw - 1.5rem); max-width: none; }
 }
 
 @media print {
-  .shell > header { display: none; }
+  .shell > header, .unsaved { display: none; }
 }

@@ -93,8 +93,17 @@ view Tool(label: Str, keys: Str, icon: icons.Drawing, ...button) {
 }
 
 view StorageWarnings() {
+  live leaving = router.hold_before_leaving(store.is_unsaved, "Leave without saving?")
+
+  // Only leaving the site loses anything, so a move to another screen goes ahead.
+  task let_move {
+    run while @leaving.is_held
+
+    @leaving.go_on()
+  }
+
   if store.is_unsaved {
-    <div class="alert danger" role="alert">
+    <div class="alert danger unsaved" role="alert">
       <div>
         "This browser couldn't save your latest changes, so they'll be lost when the tab closes. "
         <button class="link" on.click={save_to_file()}>"Save them to a file"</button>

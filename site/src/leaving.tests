@@ -1,5 +1,5 @@
 // Whatever hasn't been saved isn't left behind without a question.
-import test_tabs { BrowserTab, css, open_tab, wait }
+import test_tabs { BrowserTab, css, open_tab, role, wait }
 import ./steps { go_to }
 
 with test_tabs
@@ -29,7 +29,7 @@ test "the tab asks before it's left exactly when the latest save failed" {
 
 test "the warning of a failed save is in sight at the foot of every long screen" {
   set_time_limit(120s)
-  (width, height) = each((1280, 400), (320, 600))
+  (width, height) = each((1280, 400), (700, 400), (320, 600))
   tab = open_tab("/findings/1")
   tab.resize(width, height)
   tab.set_storage_full(true)
@@ -40,7 +40,8 @@ test "the warning of a failed save is in sight at the foot of every long screen"
     go_to(tab, section)
     tab.press("end")
     wait(1s)
-    box = tab.bounding_box("Save them to a file")
+    box = tab.bounding_box(role(:alert))
+    expect not box.overlaps(tab.bounding_box(css(".shell > header")))
     expect tab.bounding_box(css("h1")).y < 0.0 and 0.0 <= box.y <= F64(height) - box.height
   }
 }

@@ -45,3 +45,13 @@ test "the warning of a failed save is in sight at the foot of every long screen"
     expect tab.bounding_box(css("h1")).y < 0.0 and 0.0 <= box.y <= F64(height) - box.height
   }
 }
+
+test "Back doesn't throw away a fault that's half written" {
+  tab = open_tab("/")
+  go_to(tab, "Findings")
+  tab.click("Log a fault")
+  tab.type("Details and advice (optional)", "Tab skips the calendar.")
+  tab.back()
+  expect tab.address() == "/findings"
+  expect tab.value("Details and advice (optional)") == "Tab skips the calendar."
+}

@@ -55,3 +55,30 @@ test "Back doesn't throw away a fault that's half written" {
   expect tab.address() == "/findings"
   expect tab.value("Details and advice (optional)") == "Tab skips the calendar."
 }
+
+const forms: List<(Text, Text, Text)> = [
+  ("/", "Details", "Title"),
+  ("/", "Start a new audit", "Title"),
+  ("/checklist", "Add checks", css("textarea")),
+  ("/checklist/6", "Edit 2.1.1", "What's checked"),
+  ("/pages", "Add a page", "Name"),
+  ("/components", "Add a component", "Name"),
+  ("/journeys", "Add a journey", "Name"),
+  ("/pages/25?part=18", "Exception: 2.1.1", "Why it's different"),
+  ("/findings", "Log a fault", "What's wrong"),
+  ("/findings/2", "Edit", "What's wrong"),
+  ("/findings/2", "Record a claimed fix", "What they changed (optional)"),
+  ("/retest", "Retest F1", "Note (optional)"),
+]
+
+test "the tab asks before it's left exactly while a form has typing in it" {
+  set_time_limit(120s)
+  (address, opener, field) = each(forms)
+  tab = open_tab(address)
+  for (is_typed, is_canceled) in [(false, false), (true, false), (true, true)] {
+    tab.click(opener)
+    if is_typed { tab.type(field, "Something") }
+    if is_canceled { tab.click("Cancel") }
+    expect asks_at_reload(tab) == (is_typed and not is_canceled)
+  }
+}

@@ -1,3 +1,4 @@
+import router
 import widgets/dialog
 import ../rules/refusal { Refusal }
 import ../rules/topic { Topic }
@@ -19,6 +20,13 @@ pub view FormDialog(
 ) {
   var seen = store.book
   var is_out_of_date = false
+  var is_edited = false
+
+  task guard_typing {
+    run while @is_edited
+
+    await router.ask_before_leaving("Leave without saving this form?")
+  }
 
   fn may_go_on() -> Bool {
     @is_out_of_date = not store.still_stands(about, @seen)
@@ -28,7 +36,7 @@ pub view FormDialog(
   shown: Str? = if @is_out_of_date { Refusal.out_of_date.message } else { problem }
 
   <dialog.AlertDialog class="form-dialog" role="dialog" aria-label={title} on.close={on.close()}>
-    <form novalidate on.submit={if may_go_on() { on.save() }}>
+    <form novalidate on.input={@is_edited = true} on.submit={if may_go_on() { on.save() }}>
       <h2>{title}</h2>
       children()
       if remove is some(label) {

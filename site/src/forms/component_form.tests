@@ -40,3 +40,12 @@ test "removing a holder takes its parts' faults off its pages" {
   tab.click("Remove it")
   expect grid_row(tab, 6) == "F PPPFPPPUFPPP"
 }
+
+test "a page whose name is typed but not entered still gets the component" {
+  tab = open_tab("/components")
+  tab.click("Add a component")
+  tab.type("Name", "Cookie banner")
+  tab.type("Directly on these pages", "Contact us")
+  tab.click("Save")
+  expect grid_row(tab, 8) == "U PPPPPPPPPPPU"
+}

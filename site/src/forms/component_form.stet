@@ -1,6 +1,6 @@
 import widgets/toasts
 import ../rules/audit { Audit }
-import ../rules/by_name { find_or_add_components, place_on_pages }
+import ../rules/by_name { find_or_add_components, find_page, place_on_pages }
 import ../rules/name { read_name }
 import ../rules/nesting { Component, ComponentId }
 import ../store
@@ -25,6 +25,10 @@ pub view ComponentForm(id: ComponentId? = none, saved: Component? = none, on.clo
 
   fn save() -> Text? {
     given = read_name(@name) else return "Give the component a name."
+    if @pages.first_where(page => find_page(store.audit, page) is none) is some(unknown) {
+      return "There's no page called “{unknown}”."
+    }
+
     store.change("save a component", book => {
       held = find_or_add_components(edit book.audit, @parts)
       component = book.audit.save_component(id, Component { name: given, parts: held })
@@ -53,7 +57,6 @@ pub view ComponentForm(id: ComponentId? = none, saved: Component? = none, on.clo
       hint="Pick some, or type a new name and then a comma."
       chosen={edit @parts}
       offered={component_names(store.audit, @holdable)}
-      allows_new
     />
     if not @all_pages.is_empty() {
       <NamePicker
@@ -62,6 +65,7 @@ pub view ComponentForm(id: ComponentId? = none, saved: Component? = none, on.clo
         hint="Leave out the pages that have it only inside another component."
         chosen={edit @pages}
         offered={@all_pages}
+        if_unknown="no such page"
       />
       <p>
         <button type="button" class="link" on.click={@pages = @all_pages}>

@@ -2,14 +2,15 @@ import text_search
 import widgets/combobox { MultiSelect, Option }
 import ../rules/name { is_same_name }
 
-// Picks several of the `offered` names. With `allows_new`, other names can be typed in too.
+// Picks several of the `offered` names. Whatever is typed is kept, so that none is lost for want of
+// an Enter, and one that isn't offered is marked with `if_unknown`.
 pub view NamePicker(
   id: HtmlName,
   label: Str,
   hint: Str,
   edit chosen: List<Text>,
   offered: [Text],
-  allows_new: Bool = false,
+  if_unknown: Str = "new",
 ) {
   var search = ""
 
@@ -19,13 +20,13 @@ pub view NamePicker(
       id={id}
       chosen={@chosen.map(option_for)}
       options={offered.filter(name => text_search.contains(name, @search)).map(option_for)}
-      allows_custom={allows_new}
+      allows_custom
       on.search={@search = value}
       on.change={@chosen = value.map(option => option.value)}
     >
       view chip(option) {
         {option.label}
-        if not offered.any(name => is_same_name(name, option.label)) { " (new)" }
+        if not offered.any(name => is_same_name(name, option.label)) { " ({if_unknown})" }
       }
     </MultiSelect>
     <small class="muted">{hint}</small>

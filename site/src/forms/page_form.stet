@@ -53,7 +53,6 @@ pub view PageForm(id: PageId? = none, saved: Page? = none, on.close) {
       hint="Pick the outermost ones, or type a new name and then a comma. What they hold comes with them."
       chosen={edit @parts}
       offered={component_names(store.audit, store.components)}
-      allows_new
     />
   </FormDialog>
 }

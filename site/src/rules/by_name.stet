@@ -1,6 +1,6 @@
 // Changes to the sample that start from names, as the forms have them. Each takes several steps, so
 // after a refusal the caller has to discard the audit.
-import ./audit { Audit, Page }
+import ./audit { Audit, Page, PageId }
 import ./name { is_same_name, read_name }
 import ./nesting { Component, ComponentId }
 import ./refusal { Refusal }
@@ -12,6 +12,10 @@ spec fn records_nothing(was: Audit, now: Audit) -> Bool {
 
 pub fn find_component(audit: Audit, name: Str) -> ComponentId? {
   audit.components.keys().first_where(id => is_same_name(audit.components[id].name, name))
+}
+
+pub fn find_page(audit: Audit, name: Str) -> PageId? {
+  audit.pages.keys().first_where(id => is_same_name(audit.pages[id].name, name))
 }
 
 // The components with these names, each once. A name that isn't known becomes a new component.
@@ -31,10 +35,10 @@ pub fn find_or_add_components(edit audit: Audit, names: [Text]) -> List<Componen
 pub fn place_on_pages(edit audit: Audit, component: ComponentId, names: [Text]) {
   claim records_nothing(old audit, audit)
 
-  if not names.all(name => audit.pages.any((_, page) => page.name == name)) { fail Refusal.gone }
+  wanted = names.map(name => find_page(audit, name) else fail Refusal.gone)
   for id in audit.pages.keys() {
     var page = copy audit.pages[id]
-    is_wanted = names.has(page.name)
+    is_wanted = wanted.has(id)
     if page.parts.has(component) == is_wanted { continue }
     if is_wanted {
       page.parts.push(component)

@@ -31,3 +31,16 @@ test "working through the plan empties it, and only the real fixes change verdic
   tab.visit("/findings/3")
   expect tab.texts(css(".history strong")).last() == "Retested on Search results: still failing."
 }
+
+test "a retest that's being written outlasts a change to the plan from another tab" {
+  (tab, other) = (open_tab("/retest"), open_tab("/findings/3"))
+  tab.click("Retest F1")
+  tab.type("Note (optional)", "The arrows work")
+  other.click("Drop the claim")
+  expect tab.texts(css(".visit h3 a")) == ["Home", "Payment"] and tab.count(css("dialog")) == 1
+  tab.click("It's fixed")
+  tab.click("Record the retest")
+  tab.visit("/findings/1")
+  expect tab.texts(css(".history li > div")).last()
+    == "Retested on Search results: fixed. The arrows work"
+}

@@ -1,5 +1,8 @@
 // Whatever hasn't been saved isn't left behind without a question.
+import json
 import test_tabs { BrowserTab, css, open_tab, role, wait }
+import ./example { example_book }
+import ./rules/finding { Fault }
 import ./steps { go_to }
 
 with test_tabs
@@ -81,4 +84,22 @@ test "the tab asks before it's left exactly while a form has typing in it" {
     if is_canceled { tab.click("Cancel") }
     expect asks_at_reload(tab) == (is_typed and not is_canceled)
   }
+}
+
+test "every form keeps its typing while another tab changes what's drawn behind it" {
+  set_time_limit(120s)
+  (address, opener, field) = each(forms)
+  tab = open_tab(address)
+  tab.click(opener)
+  tab.type(field, "Something")
+  var book = example_book()
+  for id in book.claims.keys() { book.drop_claim(id) }
+  for component in book.audit.components.keys() {
+    for check in book.audit.checks.keys()[4..7] {
+      _ = book.audit.log_finding(check, :shared(component), Fault { title: "It's broken" })
+    }
+  }
+
+  tab.store(:local, "book", json.encode(book))
+  expect tab.count(css("dialog")) == 1 and tab.value(field) == "Something"
 }

@@ -8,6 +8,8 @@ import ../store
 import ../wording { finding_code, place_name }
 
 pub view RetestVisits(has_buttons: Bool = false) {
+  // The form is kept here, so that it stays open if the plan changes behind it.
+  var retesting: (FindingId, PageId?)? = none
   live plan = plan_retest(store.book)
   live placed = @plan.visits.sum(visit => visit.findings.size)
   live affected = Set.of(store.book.claims.keys().flat_map(id => store.audit.locations(id))).size
@@ -31,21 +33,22 @@ pub view RetestVisits(has_buttons: Bool = false) {
           " "
           <small>{page.address}</small>
         </h3>
-        <ClaimList findings={visit.findings} page={visit.page} has_buttons={has_buttons}/>
+        <ClaimList findings={visit.findings} has_buttons={has_buttons} on.retest={@retesting = (value, visit.page)}/>
       </article>
     }
     if not @plan.unplaced.is_empty() {
       <article class="card visit">
         <h3>"On no page of the sample"</h3>
-        <ClaimList findings={@plan.unplaced} page={none} has_buttons={has_buttons}/>
+        <ClaimList findings={@plan.unplaced} has_buttons={has_buttons} on.retest={@retesting = (value, none)}/>
       </article>
+    }
+    if @retesting is some((id, page)) {
+      <RetestForm id={id} suggested={page} on.close={@retesting = none}/>
     }
   </div>
 }
 
-view ClaimList(findings: [FindingId], page: PageId?, has_buttons: Bool) {
-  var retesting: FindingId? = none
-
+view ClaimList(findings: [FindingId], has_buttons: Bool, on.retest: FindingId) {
   <ul class="list">
     for id in findings {
       finding = store.audit.findings.get(id) else continue
@@ -60,12 +63,9 @@ view ClaimList(findings: [FindingId], page: PageId?, has_buttons: Bool) {
           </small>
         </div>
         if has_buttons {
-          <button on.click={@retesting = id}>"Retest {finding_code(id)}"</button>
+          <button on.click={on.retest(id)}>"Retest {finding_code(id)}"</button>
         }
       </li>
     }
   </ul>
-  if @retesting is some(id) {
-    <RetestForm id={id} suggested={page} on.close={@retesting = none}/>
-  }
 }

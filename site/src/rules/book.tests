@@ -42,6 +42,15 @@ test "a fault that comes back takes its pass away" {
   expect verdicts(shop, book) == "untested untested passed, untested, untested"
 }
 
+test "seeing that an old fault is still fixed doesn't pass what's since become untested" {
+  var (shop, book, finding) = faulty_shop()
+  book.retest(finding, shop.home, day, true)
+  book.audit.record(:component(shop.picker), shop.keyboard, :untested)
+  book.retest(finding, shop.home, day, true)
+  expect verdicts(shop, book) == "untested untested passed, untested, untested"
+  expect book.audit.findings[finding].retests.size == 2
+}
+
 test "fixing one of two faults isn't a pass" {
   var (shop, book, finding) = faulty_shop()
   other = book.audit.log_finding(shop.keyboard, :shared(shop.picker), Fault { title: "No arrows" })

@@ -104,6 +104,12 @@ pub fn Book.retest(
     other == id or @audit.findings.get(other) == finding
   }
 
+  // A result can only take the place of a failure, and never of what was untested.
+  claim every (subject, check), outcome in @audit.results {
+    (old @audit).results.get((subject, check)) == outcome
+      or (old @audit).has_open_finding(subject, check)
+  }
+
   claim if page is some(tried) and (old @audit).occurs_on(id, tried) { succeeds }
 
   // A page that never had the fault can't show that it's been fixed.

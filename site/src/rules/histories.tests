@@ -246,7 +246,7 @@ fn Trial.retest(edit self, id: Int, page: Int?, is_fixed: Bool) {
   @book.retest(FindingId(id), tried, day, is_fixed)
   @model.bugs[id] = Bug { ..bug, is_open: not is_fixed, is_claimed: false }
   @model.last_retested_on = page
-  if bug.only_on is none {
+  if bug.only_on is none and bug.is_open == is_fixed {
     is_blocked = @model.is_blocked(bug.node, bug.item)
     @model.results[(bug.node, bug.item)] = if is_blocked { :untested } else { :passed }
   }

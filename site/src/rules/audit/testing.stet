@@ -84,17 +84,20 @@ internal fn Audit.add_retest(edit self, id: FindingId, retest: Retest) {
   claim if succeeds { follows_retest(old self, self, id, retest.is_fixed) }
 
   edit finding = @findings.get(id) else fail Refusal.gone
+  stays_closed = retest.is_fixed and not finding.is_open()
   finding.retests.push(retest)
+  if stays_closed { return }
   check = copy finding.check
   subject = finding.place.subject() else return
   @results.swap_remove((subject, check))
   if not @has_open_finding(subject, check) { @results[(subject, check)] = :passed }
 }
 
-// What a retest does to the results. It leaves a pass only if it found the fault fixed and no other
-// is open in the same place, and it touches no result for anything else.
+// What a retest does to the results. It leaves a pass only if it closed the fault and no other is
+// open in the same place. It touches no result for anything else, or for a fault that stays closed.
 pub spec fn follows_retest(was: Audit, now: Audit, id: FindingId, is_fixed: Bool) -> Bool {
   retested = was.findings.get(id) else return false
+  stays_closed = is_fixed and not retested.is_open()
   is_last = every other, finding in was.findings {
     other == id
       or finding.check != retested.check
@@ -103,7 +106,7 @@ pub spec fn follows_retest(was: Audit, now: Audit, id: FindingId, is_fixed: Bool
   }
 
   every key: (Subject, CheckId) {
-    if key.0.place() != retested.place or key.1 != retested.check {
+    if key.0.place() != retested.place or key.1 != retested.check or stays_closed {
       now.results.get(key) == was.results.get(key)
     } else if is_fixed and is_last {
       now.results.get(key) == :passed

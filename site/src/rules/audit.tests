@@ -85,6 +85,17 @@ test "a fault can't be reworded into a repeat of another in its place" {
     == ["No label", "NO ARROWS", "No label"]
 }
 
+test "a fault isn't open both for one page and for every page" {
+  var shop = new_shop()
+  var places: List<Place> = [:shared(shop.picker), :local(shop.home, shop.picker)]
+  if each(false, true) { places.reverse() }
+  _ = shop.log(places[0], "No label")
+  expect shop.log(places[1], "no label") fails _
+  other = shop.log(places[1], "No arrows")
+  expect shop.audit.reword_finding(other, Fault { title: "No label" }) fails _
+  expect shop.audit.faults_on(shop.home, shop.keyboard).size == 2
+}
+
 test "nothing that a finding is recorded against can be removed" {
   var shop = new_shop()
   _ = shop.log(:local(shop.home, shop.picker))

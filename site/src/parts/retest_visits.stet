@@ -33,13 +33,21 @@ pub view RetestVisits(has_buttons: Bool = false) {
           " "
           <small>{page.address}</small>
         </h3>
-        <ClaimList findings={visit.findings} has_buttons={has_buttons} on.retest={@retesting = (value, visit.page)}/>
+        <ClaimList
+          findings={visit.findings}
+          has_buttons={has_buttons}
+          on.retest={@retesting = (value, visit.page)}
+        />
       </article>
     }
     if not @plan.unplaced.is_empty() {
       <article class="card visit">
         <h3>"On no page of the sample"</h3>
-        <ClaimList findings={@plan.unplaced} has_buttons={has_buttons} on.retest={@retesting = (value, none)}/>
+        <ClaimList
+          findings={@plan.unplaced}
+          has_buttons={has_buttons}
+          on.retest={@retesting = (value, none)}
+        />
       </article>
     }
     if @retesting is some((id, page)) {

@@ -44,6 +44,8 @@ pub fn Audit.log_finding(edit self, check: CheckId, place: Place, fault: Fault) 
 
   claim if succeeds { @findings.size == old @findings.size + 1 }
 
+  claim if succeeds { is_counted_once(self, result) }
+
   // No earlier exception can hide a new fault.
   claim if succeeds {
     every spot: Spot { not @is_waived(result, spot) }
@@ -59,8 +61,30 @@ pub fn Audit.log_finding(edit self, check: CheckId, place: Place, fault: Fault) 
   id
 }
 
+// Whether no page is failed twice, by this finding and by another that says the same of the same
+// part.
+spec fn is_counted_once(audit: Audit, id: FindingId) -> Bool {
+  finding = audit.findings.get(id) else return false
+  every other, rival in audit.findings {
+    if other != id
+        and finding.is_open()
+        and rival.is_open()
+        and rival.check == finding.check
+        and rival.place.component_id() == finding.place.component_id()
+        and is_same_name(finding.fault.title, rival.fault.title) {
+      every page: PageId {
+        not (audit.occurs_on(id, page) and audit.occurs_on(other, page))
+      }
+    }
+  }
+}
+
 pub fn Audit.reword_finding(edit self, id: FindingId, fault: Fault) {
   claim if succeeds { @findings[id].fault == fault }
+  claim if succeeds and not is_same_name(fault.title, (old @findings)[id].fault.title) {
+    is_counted_once(self, id)
+  }
+
   claim every other, finding in old @findings { other == id or @findings.get(other) == finding }
 
   saved = @findings.get(id) else fail Refusal.gone

@@ -90,9 +90,9 @@ test "a fault isn't open both for one page and for every page" {
   var places: List<Place> = [:shared(shop.picker), :local(shop.home, shop.picker)]
   if each(false, true) { places.reverse() }
   _ = shop.log(places[0], "No label")
-  expect shop.log(places[1], "no label") fails _
+  expect shop.log(places[1], "no label") fails :already_open
   other = shop.log(places[1], "No arrows")
-  expect shop.audit.reword_finding(other, Fault { title: "No label" }) fails _
+  expect shop.audit.reword_finding(other, Fault { title: "No label" }) fails :already_open
   expect shop.audit.faults_on(shop.home, shop.keyboard).size == 2
 }
 
@@ -107,7 +107,7 @@ test "nothing that a finding is recorded against can be removed" {
 test "a shared fault is on each page that has its component, and a local one on one page" {
   var shop = new_shop()
   shared = shop.log(:shared(shop.picker))
-  local = shop.log(:local(shop.home, shop.picker))
+  local = shop.log(:local(shop.home, shop.picker), "It fades into the photo")
   expect shop.audit.locations(shared) == [shop.home, shop.checkout]
   expect shop.audit.journeys_hit(shared) == [shop.buying]
   expect shop.audit.locations(local) == [shop.home]

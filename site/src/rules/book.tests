@@ -51,6 +51,19 @@ test "seeing that an old fault is still fixed doesn't pass what's since become u
   expect book.audit.findings[finding].retests.size == 2
 }
 
+test "a shared fault that's been fixed can come back on one page alone" {
+  var (shop, book, finding) = faulty_shop()
+  book.retest(finding, shop.home, day, true)
+  fault = copy book.audit.findings[finding].fault
+  local = book.audit.log_finding(shop.keyboard, :local(shop.home, shop.picker), fault)
+  expect verdicts(shop, book) == "failed passed passed, passed, failed"
+
+  // What a retest saw is never refused, though the fault is then open twice.
+  book.retest(finding, shop.checkout, day, false)
+  book.audit.reword_finding(local, Fault { ..fault, severity: :minor })
+  expect book.audit.open_findings() == [finding, local]
+}
+
 test "fixing one of two faults isn't a pass" {
   var (shop, book, finding) = faulty_shop()
   other = book.audit.log_finding(shop.keyboard, :shared(shop.picker), Fault { title: "No arrows" })

@@ -46,6 +46,22 @@ pub fn Finding.repeats(self, other: Finding) -> Bool {
   @check == other.check and @place == other.place and is_same_name(@fault.title, other.fault.title)
 }
 
+// Whether one fault is open both for every page and for one alone. Once either is fixed the other
+// may be logged, since a fault can come back on fewer pages, or on more.
+pub fn Finding.overlaps(self, other: Finding) -> Bool {
+  is_within = match (@place, other.place) {
+    (:shared(everywhere), :local(_, here)) | (:local(_, here), :shared(everywhere)) =>
+      here == everywhere
+    else => false
+  }
+
+  is_within
+    and @check == other.check
+    and @is_open()
+    and other.is_open()
+    and is_same_name(@fault.title, other.fault.title)
+}
+
 // The page or component whose own result the fault stands in for. A local fault has none, since it
 // says nothing about its component elsewhere.
 pub fn Place.subject(self) -> Subject? {

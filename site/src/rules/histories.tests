@@ -166,6 +166,15 @@ fn Trial.has_twin(self, id: Int, bug: Bug) -> Bool {
   })
 }
 
+// Whether the bug would be open for one page and for every page.
+fn Trial.has_overlap(self, bug: Bug) -> Bool {
+  bug.is_open and @model.bugs.any((_, it) => {
+    it.is_open
+      and (it.node, it.item, it.title) == (bug.node, bug.item, bug.title)
+      and (it.only_on is none) != (bug.only_on is none)
+  })
+}
+
 fn Trial.log(edit self, bug: Bug) {
   @add([bug.node, bug.only_on else bug.node], bug.item)
   id = @model.bugs_logged + 1
@@ -173,6 +182,11 @@ fn Trial.log(edit self, bug: Bug) {
   fault = Fault { title: "Fault {bug.title}" }
   if @has_twin(id, bug) {
     expect @book.audit.log_finding(check, place, fault) fails :already_logged
+    return
+  }
+
+  if @has_overlap(bug) {
+    expect @book.audit.log_finding(check, place, fault) fails :already_open
     return
   }
 
@@ -186,6 +200,11 @@ fn Trial.reword(edit self, id: Int, title: Int) {
   fault = Fault { title: "FAULT {title}" }
   if @has_twin(id, Bug { ..@model.bugs[id], title }) {
     expect @book.audit.reword_finding(FindingId(id), fault) fails :already_logged
+    return
+  }
+
+  if title != @model.bugs[id].title and @has_overlap(Bug { ..@model.bugs[id], title }) {
+    expect @book.audit.reword_finding(FindingId(id), fault) fails :already_open
     return
   }
 

@@ -11,6 +11,7 @@ pub table Refusal | message: Str {
   has_findings    | "Findings are recorded against this, so it stays until they're withdrawn."
   needs_retest    | "A finding is open here, and only a retest can close it."
   already_logged  | "That fault is already in the book. If it has come back, record a retest of it."
+  already_open    | "That fault is already open for this component, on one page or on all of them. If this should take its place, withdraw that one first."
   already_fixed   | "A retest has already shown that this is fixed."
   not_a_location  | "A fault has to be retested on one of the pages that have it."
 }

@@ -54,6 +54,7 @@ pub fn Audit.log_finding(edit self, check: CheckId, place: Place, fault: Fault) 
   if not @checks.has(check) or not is_in_sample(place, @pages, @components) { fail Refusal.gone }
   finding = Finding { check, place, fault }
   if @findings.any((_, other) => finding.repeats(other)) { fail Refusal.already_logged }
+  if @findings.any((_, other) => finding.overlaps(other)) { fail Refusal.already_open }
 
   if place.subject() is some(subject) { @results.swap_remove((subject, check)) }
   id = FindingId(take_id(edit @next_finding))
@@ -91,6 +92,11 @@ pub fn Audit.reword_finding(edit self, id: FindingId, fault: Fault) {
   reworded = Finding { ..copy saved, fault }
   if @findings.any((other, finding) => other != id and reworded.repeats(finding)) {
     fail Refusal.already_logged
+  }
+
+  // Two that overlap already, as when a retest has reopened one, can still be edited.
+  if @findings.any((_, other) => reworded.overlaps(other) and not saved.overlaps(other)) {
+    fail Refusal.already_open
   }
 
   @findings[id] = reworded

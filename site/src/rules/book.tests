@@ -1,3 +1,4 @@
+import ./audit { Page }
 import ./finding { Fault }
 import ./shop { Shop, new_shop }
 
@@ -170,4 +171,19 @@ test "a book that has a fault twice, as an earlier version allowed, still opens"
   expect opened.audit.open_findings().size == 2
   opened.audit.reword_finding(other, Fault { title: "No arrows" })
   expect opened == book
+}
+
+test "a file whose numbers have run out opens, and refuses anything new" {
+  (shop, book, _) = faulty_shop()
+  last = "{Int.max_value()}"
+  text = json.encode(book)
+    .replace(`"next_id":8`, `"next_id":` + last)
+    .replace(`"next_finding":2`, `"next_finding":` + last)
+  var opened = read_book(text) else panic("it opens")
+  expect opened.audit.log_finding(shop.keyboard, :page(shop.home), Fault {
+    title: "No title",
+  }) fails _
+
+  expect opened.audit.save_page(none, Page { name: "Help" }) fails _
+  expect read_book(text) == opened
 }

@@ -170,6 +170,9 @@ pub Audit is Json
 pub fn Audit.new() -> Audit { Audit {} }
 
 fn take_id(edit next_id: Int) -> Int {
+  // A file can give it any number.
+  claim never panics
+
   next_id += 1
   next_id - 1
 }

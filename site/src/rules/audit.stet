@@ -173,6 +173,7 @@ fn take_id(edit next_id: Int) -> Int {
   // A file can give it any number.
   claim never panics
 
+  if next_id == Int.max_value() { fail Refusal.no_numbers }
   next_id += 1
   next_id - 1
 }

@@ -182,8 +182,8 @@ test "a file whose numbers have run out opens, and refuses anything new" {
   var opened = read_book(text) else panic("it opens")
   expect opened.audit.log_finding(shop.keyboard, :page(shop.home), Fault {
     title: "No title",
-  }) fails _
+  }) fails :no_numbers
 
-  expect opened.audit.save_page(none, Page { name: "Help" }) fails _
+  expect opened.audit.save_page(none, Page { name: "Help" }) fails :no_numbers
   expect read_book(text) == opened
 }

@@ -6,6 +6,7 @@ pub table Refusal | message: Str {
   code_taken      | "Another check already has that reference."
   holds_itself    | "A component can't hold itself, or anything that it's inside."
   listed_twice    | "A component is listed twice."
+  no_numbers      | "This book has run out of numbers, so nothing can be added. Its file may be damaged."
   no_steps        | "Add at least one step."
   in_journey      | "This page is a step in a journey. Take it out of the journey first."
   has_findings    | "Findings are recorded against this, so it stays until they're withdrawn."

@@ -56,8 +56,8 @@ pub fn Audit.log_finding(edit self, check: CheckId, place: Place, fault: Fault) 
   if @findings.any((_, other) => finding.repeats(other)) { fail Refusal.already_logged }
   if @findings.any((_, other) => finding.overlaps(other)) { fail Refusal.already_open }
 
-  if place.subject() is some(subject) { @results.swap_remove((subject, check)) }
   id = FindingId(take_id(edit @next_finding))
+  if place.subject() is some(subject) { @results.swap_remove((subject, check)) }
   @findings[id] = finding
   id
 }

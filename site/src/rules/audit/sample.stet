@@ -52,13 +52,17 @@ pub fn Audit.remove_component(edit self, id: ComponentId) {
   claim if succeeds {
     not @components.has(id) and every other, was in old @components {
       other == id
-        or (@components.has(other) and lacks_only(@components[other].parts, was.parts, id))
+        or (@components.get(other) is some(now)
+          and now.name == was.name
+          and lacks_only(now.parts, was.parts, id))
     }
   }
 
   claim if succeeds {
     every page, was in old @pages {
-      @pages.has(page) and lacks_only(@pages[page].parts, was.parts, id)
+      @pages.get(page) is some(now)
+        and now == Page { ..was, parts: now.parts }
+        and lacks_only(now.parts, was.parts, id)
     }
   }
 
@@ -74,7 +78,8 @@ pub fn Audit.remove_component(edit self, id: ComponentId) {
 fn take_off_pages(edit pages: Map<PageId, Page>, id: ComponentId) {
   claim every other: PageId { pages.has(other) == (old pages).has(other) }
   claim every other, page in pages {
-    page.name == (old pages)[other].name and lacks_only(page.parts, (old pages)[other].parts, id)
+    page == Page { ..(old pages)[other], parts: page.parts }
+      and lacks_only(page.parts, (old pages)[other].parts, id)
   }
 
   for _, edit page in pages { take_out(edit page.parts, id) }

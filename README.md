@@ -25,12 +25,14 @@ The first visit shows an example. **Start a new audit** to make your own.
 5. Print the **Report**, or export the findings as CSV.
 
 Ctrl+K searches the book, and Ctrl+Z undoes a change. The browser keeps one book, so use **Save to a
-file** for backups and for other clients' audits.
+file** for backups and for other clients' audits. The tab asks before it leaves a form that has typing
+in it, or a change that the browser couldn't save.
 
 ## Questions that the brief left open
 
 - **Does a result cover what a component holds?** No. Each component, and each page's own content,
-  needs its own result for each check. "Not applicable" is a result, and doesn't hold a page back.
+  needs its own result for each check. "Not applicable" is a result, and doesn't hold a page back,
+  so a page or a journey to which no check applies is called passed.
 - **What does an exception cover?** One check of one component on one page, and only the faults that
   it names. It goes when the component leaves that page. A failure on one page alone is logged as a
   fault for only that page, and stays there until it's retested or withdrawn, even if the
@@ -39,7 +41,8 @@ file** for backups and for other clients' audits.
   fault reaches its component on that page, such as a shared one that it doesn't name, and then it
   isn't under Untested areas. It goes there once it names the fault, or the fault is gone.
 - **Is one retest enough for a shared fault?** Yes, on any page that has it. Closing the last fault
-  in a component, or in a page's own content, records a pass there for that check.
+  in a component, or in a page's own content, records a pass there for that check, even if it had no
+  result before the fault. Seeing that a closed fault is still fixed changes no result.
 - **What of an open fault that's on no page any more?** It fails no page, but its check stays failed
   until it's retested or withdrawn. Withdrawing is for mistakes, and records no pass.
 - **What happens to a result when a fault is logged?** A fault in a component, or in a page's own
@@ -47,7 +50,12 @@ file** for backups and for other clients' audits.
   stays, and so does a component's under a fault for one page alone. Those count again afterwards.
 - **What can be removed?** Nothing that has a finding against it, and no page that's in a journey.
 - **When are two reports one fault?** Only the auditor can tell, so the form shows what's open for
-  the check. A repeat of the same title, check and place is refused, when logging or rewording.
+  the check. A repeat of the same title, check and place is refused, when logging or rewording. So
+  is a fault for one page while the same is open for its component everywhere, and the other way round.
+- **What if two tabs are open?** Each follows the other. A form or a question doesn't go ahead once
+  another tab has changed what it's about, changed the audit's details or a check, or renamed a page
+  or a component. The form stays open, so that its text can be copied. That's also how it knows of
+  another book, so a copy with the same details and names is taken for the same one.
 - **Which files are refused?** One that's damaged, refers to what isn't in it, or has a result under
   an open fault. So is one with a blank or repeated name, a part listed twice, a component inside
   itself, a journey with no steps, an exception for a component that's not on its page, or a claim
@@ -60,8 +68,8 @@ for calls that return:
 
 - **Untested never counts as passed.** A page is cleared for a check exactly when its own content and
   every component on it, at any depth, have a result, its own or an exception's, and no fault
-  is open there. A check is cleared only if every page is. Either is called passed only if something
-  in it passed. Nothing passes for having no pages, checks or steps.
+  is open there. A check is cleared only if every page is. Either verdict is Passed only if
+  something in it passed. Nothing passes for having no pages, checks or steps.
 - **A result comes only from recording it, or from a retest.** A retest leaves a pass exactly when it
   finds the last open fault of a component, or of a page's own content, fixed for that check, and it
   touches no other result. No other change adds or alters a result. None lies under such a fault
@@ -73,7 +81,8 @@ for calls that return:
 - **A shared fault is counted once, with all its locations.** Its list has exactly the pages that
   have its component, at any depth, less those whose exception names that very fault. Each is there
   once, and fails while the fault is open. No earlier exception covers a new fault, and no change
-  makes one fault a repeat of another.
+  makes one fault a repeat of another. A fault that's logged or retitled shares no page with another
+  open one that has the same title, check and component. A retest can still reopen such a twin.
 - **A claim of a fix changes no verdict.** Recording or dropping one leaves everything that verdicts
   are worked out from as it was. No change closes or loses a finding, apart from a retest or a
   withdrawal of that one, and a retest on a page that doesn't have the fault is refused.
@@ -89,17 +98,24 @@ for calls that return:
 
 The compiler also checks that only the worksheet records a result, only the exception form makes or
 removes an exception, only the retest form records a retest, and only Withdraw withdraws a finding.
-The example is let off, since it has to be filled in.
+The example is let off, since it has to be filled in. It's proved that every save first calls the
+function that looks for another tab's, though what that function does is only tested.
 
 **Where the proofs stop.** Undo, opening a file, starting a new audit and a save in another tab replace
 the whole book, so the rules about changes don't cover them. A file, or what the browser has saved, is
-checked at run time as it's read, and every rule above holds of what's let in, but nothing shows that
-its results were really recorded. No proof covers what a form passes to the rules, or what's drawn.
+checked at run time as it's read, and the rules above hold of what's let in, except that it may have a
+fault twice. Nothing shows that its results were really recorded. No proof covers what a form passes to
+the rules, or what's drawn.
+
+**Where work can still be lost.** A browser that's killed can lose a minute of saves. A tab whose save
+failed stops following other tabs, and its next good save replaces what they've saved meanwhile. A saved
+book that can't be read is offered as a download only until the next change.
 
 ## What's only tested
 
-- Everything that's drawn, and the forms, Undo, saving, files and working in two tabs. Page tests read
-  back the figures, the lists and the diagram's wires, and compare them with answers worked out by hand.
+- Everything that's drawn, and the forms, Undo, saving, files, working in two tabs and the questions
+  before leaving. Page tests read back the figures, the lists and the diagram's wires, and compare them
+  with answers worked out by hand.
 - That a fair change to the sample, a new fault or an exception is accepted, which refusal a bad one
   gets, and that a saved book reads back the same. Random histories of every kind of change, on three
   pages, three components and two checks, compare these with a plain model after each move. They also

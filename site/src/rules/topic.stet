@@ -22,7 +22,8 @@ pub fn Topic.still_stands(self, seen: Book, now: Book) -> Bool {
 
   (before, after) = (seen.audit, now.audit)
   means_the_same(seen, now) and match self {
-    :addition | :cover | :check(_) => true
+    :addition => true
+    :cover | :check(_) => true  // `means_the_same` has compared these whole.
     :page(id) => before.pages.get(id) == after.pages.get(id)
     :component(id) => before.components.get(id) == after.components.get(id)
       and before.pages_holding(id) == after.pages_holding(id)

@@ -38,3 +38,17 @@ pub fn start_audit(tab: BrowserTab, title: Str) {
   tab.type("Title", title)
   tab.click("Start it")
 }
+
+// Logs a fault from a component's worksheet, for every page that has it or for one alone.
+pub fn log_fault(tab: BrowserTab, component: Str, code: Str, title: Str, only_on: Str? = none) {
+  open_row(tab, "Components", component)
+  tab.click("Log a fault: {code}")
+  tab.type("What's wrong", title)
+  if only_on is some(page) { tab.type("Page", "Only {page}") }
+  tab.click("Log it")
+}
+
+pub fn open_fault_count(tab: BrowserTab) -> Text {
+  go_to(tab, "Overview")
+  tab.texts(css(".stats dd"))[0]
+}

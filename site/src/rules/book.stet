@@ -83,13 +83,15 @@ pub fn Book.drop_claim(edit self, id: FindingId) {
 }
 
 // Records what the auditor saw when she tried a finding again. Whatever that was, it answers the
-// claim that was waiting.
+// claim that was waiting. `passes_check` is her word that she's tested the whole check there, and
+// that it passes.
 pub fn Book.retest(
   edit self,
   id: FindingId,
   page: PageId?,
   day: time.Date,
   is_fixed: Bool,
+  passes_check: Bool = false,
   note: Str = "",
 ) {
   claim if fails { identical(self, old self) }
@@ -102,6 +104,11 @@ pub fn Book.retest(
   claim identical(@audit.exceptions, old @audit.exceptions)
   claim every other, finding in old @audit.findings {
     other == id or @audit.findings.get(other) == finding
+  }
+
+  // Nothing gains a result unless she says that the whole check passes.
+  claim every key, outcome in @audit.results {
+    (old @audit).results.get(key) == outcome or (is_fixed and passes_check)
   }
 
   // A result can only take the place of a failure, and never of what was untested.

@@ -40,9 +40,11 @@ in it, or a change that the browser couldn't save.
 - **Is an exception that "needs a test of its own" untested, or failed?** It's failed while an open
   fault reaches its component on that page, such as a shared one that it doesn't name, and then it
   isn't under Untested areas. It goes there once it names the fault, or the fault is gone.
-- **Is one retest enough for a shared fault?** Yes, on any page that has it. Closing the last fault
-  in a component, or in a page's own content, records a pass there for that check, even if it had no
-  result before the fault. Seeing that a closed fault is still fixed changes no result.
+- **Is one retest enough for a shared fault?** Yes, on any page that has it. Seeing that a closed fault
+  is still fixed changes no result.
+- **Does a fix pass the check?** Only if you say so. When a retest closes the last open fault of a
+  component, or of a page's own content, for a check, it asks whether you've tested the whole check
+  there and it passes. Left unticked, the fault closes and the check is untested there.
 - **What of an open fault that's on no page any more?** It fails no page, but its check stays failed
   until it's retested or withdrawn. Withdrawing is for mistakes, and records no pass.
 - **What happens to a result when a fault is logged?** A fault in a component, or in a page's own
@@ -71,9 +73,9 @@ for calls that return:
   is open there. A check is cleared only if every page is. Either verdict is Passed only if
   something in it passed. Nothing passes for having no pages, checks or steps.
 - **A result comes only from recording it, or from a retest.** A retest leaves a pass exactly when it
-  finds the last open fault of a component, or of a page's own content, fixed for that check, and it
-  touches no other result. No other change adds or alters a result. None lies under such a fault
-  while it's open, so withdrawing the fault leaves no pass there.
+  finds the last open fault of a component, or of a page's own content, fixed for that check, and you
+  say that the whole check passes. It touches no other result. No other change adds or alters a
+  result. None lies under such a fault while it's open, so withdrawing the fault leaves no pass there.
 - **An exception comes only from making it,** and stays until it's replaced or removed, or its check
   goes, or its component leaves the page. Saving or removing a page, a component, a check or a journey
   changes no other, except that a removed component leaves whatever held it.

@@ -1,5 +1,5 @@
 import test_tabs { BrowserTab, css, open_tab }
-import ./steps { go_to, grid_row, open_part, open_row, pick, start_audit }
+import ./steps { go_to, grid_row, open_part, open_row, pick, start_audit, whole_check }
 
 with test_tabs
 
@@ -57,6 +57,7 @@ test "an audit goes from an empty book to a pass" {
     == ["Visit 1 page to retest 1 claimed fix, for faults on 2 pages in all."]
   tab.click("Retest F1")
   tab.click("It's fixed")
+  tab.click(whole_check)
   tab.click("Record the retest")
   expect grid_row(tab, 1) == "P PP"
   go_to(tab, "Report")

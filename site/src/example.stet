@@ -215,7 +215,7 @@ fn add_other_faults(edit book: Book) {
   })
 
   book.claim_fix(outline, Claim { day: december(2), note: "Removed outline: none" })
-  book.retest(outline, home, december(7), true)
+  book.retest(outline, home, december(7), true, passes_check: true)
 }
 
 fn log(edit book: Book, code: Str, place: Place, fault: Fault) -> FindingId {

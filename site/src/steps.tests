@@ -1,6 +1,9 @@
 // Steps and questions that the page tests share.
 import test_tabs { BrowserTab, css }
 
+// The retest form's question about the whole check.
+pub const whole_check = css("dialog [type=checkbox]")
+
 pub fn go_to(tab: BrowserTab, section: Str) { tab.click(css("nav a", text: section)) }
 
 // The overview's row for a check, with a letter for each verdict: the check's own, and then each

@@ -2,7 +2,7 @@ import widgets/toasts
 import ../rules/audit { PageId }
 import ../rules/finding { FindingId }
 import ../store
-import ../wording { finding_code }
+import ../wording { check_name, finding_code, place_name }
 import ./form_dialog { FormDialog }
 
 // `suggested` is the page that's chosen at first.
@@ -16,6 +16,7 @@ pub view RetestForm(id: FindingId, suggested: PageId? = none, on.close) {
 
   // Neither answer is chosen at first, so that a hasty Enter can't close a fault.
   var is_fixed: Bool? = none
+  var passes_check = false
   var note = ""
   var problem: Text? = none
 
@@ -28,7 +29,7 @@ pub view RetestForm(id: FindingId, suggested: PageId? = none, on.close) {
     day = store.today()
     store.change(
       "record a retest",
-      book => book.retest(id, @page, day, answer, note: @note.trim()),
+      book => book.retest(id, @page, day, answer, passes_check: @passes_check, note: @note.trim()),
     ) catch refusal {
       @problem = refusal.message
       return
@@ -79,6 +80,13 @@ pub view RetestForm(id: FindingId, suggested: PageId? = none, on.close) {
     </fieldset>
     if @is_fixed == true and @locations.size > 1 {
       <p class="alert">"It's a shared fault, so this closes it on all {@locations.size} pages."</p>
+    }
+    if @is_fixed == true and store.audit.is_last_open(id) {
+      <label>
+        <input type="checkbox" checked={edit @passes_check}/>
+        "I've tested the whole of {check_name(store.audit, finding.check)} on {place_name(store.audit, finding.place)}, and it passes"
+        <small>"Otherwise the fault closes, and the check is untested there."</small>
+      </label>
     }
     <label>"Note (optional)" <textarea value={edit @note}></textarea></label>
   </FormDialog>

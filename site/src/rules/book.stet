@@ -100,7 +100,10 @@ pub fn Book.retest(
   }
 
   claim keeps_other_claims(old self, self, id)
-  claim if succeeds { follows_retest(old @audit, @audit, id, is_fixed) }
+  claim if succeeds {
+    follows_retest(old @audit, @audit, id, is_fixed, passes_check)
+  }
+
   claim identical(@audit.exceptions, old @audit.exceptions)
   claim every other, finding in old @audit.findings {
     other == id or @audit.findings.get(other) == finding
@@ -130,7 +133,8 @@ pub fn Book.retest(
     else => fail Refusal.not_a_location
   }
 
-  @audit.add_retest(id, Retest { day, page: page_name, is_fixed, note, answers: @claims.get(id) })
+  seen = Retest { day, page: page_name, is_fixed, note, answers: @claims.get(id) }
+  @audit.add_retest(id, seen, passes_check)
   @retesting_on = page
   @claims.retain((other, _) => other != id)
 }

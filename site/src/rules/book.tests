@@ -21,7 +21,7 @@ test "a claim changes no verdict, and one retest closes a shared fault everywher
   var (shop, book, finding) = faulty_shop()
   book.claim_fix(finding, Claim { day, note: "In 2.4" })
   expect book.status(finding) == :claimed and verdicts(shop, book) == failing
-  book.retest(finding, shop.home, day, true)
+  book.retest(finding, shop.home, day, true, passes_check: true)
   expect book.status(finding) == :fixed and verdicts(shop, book) == passing
   expect book.audit.findings[finding].retests[0].answers?.note == "In 2.4"
   expect book.claim_fix(finding, Claim { day }) fails :already_fixed
@@ -36,7 +36,7 @@ test "a retest that fails answers the claim, and leaves the fault open" {
 
 test "a fault that comes back takes its pass away" {
   var (shop, book, finding) = faulty_shop()
-  book.retest(finding, shop.home, day, true)
+  book.retest(finding, shop.home, day, true, passes_check: true)
   book.retest(finding, shop.checkout, day, false)
   expect verdicts(shop, book) == failing
   book.withdraw_finding(finding)
@@ -45,16 +45,16 @@ test "a fault that comes back takes its pass away" {
 
 test "seeing that an old fault is still fixed doesn't pass what's since become untested" {
   var (shop, book, finding) = faulty_shop()
-  book.retest(finding, shop.home, day, true)
+  book.retest(finding, shop.home, day, true, passes_check: true)
   book.audit.record(:component(shop.picker), shop.keyboard, :untested)
-  book.retest(finding, shop.home, day, true)
+  book.retest(finding, shop.home, day, true, passes_check: true)
   expect verdicts(shop, book) == "untested untested passed, untested, untested"
   expect book.audit.findings[finding].retests.size == 2
 }
 
 test "a shared fault that's been fixed can come back on one page alone" {
   var (shop, book, finding) = faulty_shop()
-  book.retest(finding, shop.home, day, true)
+  book.retest(finding, shop.home, day, true, passes_check: true)
   fault = copy book.audit.findings[finding].fault
   local = book.audit.log_finding(shop.keyboard, :local(shop.home, shop.picker), fault)
   expect verdicts(shop, book) == "failed passed passed, passed, failed"
@@ -68,9 +68,9 @@ test "a shared fault that's been fixed can come back on one page alone" {
 test "fixing one of two faults isn't a pass" {
   var (shop, book, finding) = faulty_shop()
   other = book.audit.log_finding(shop.keyboard, :shared(shop.picker), Fault { title: "No arrows" })
-  book.retest(finding, shop.home, day, true)
+  book.retest(finding, shop.home, day, true, passes_check: true)
   expect verdicts(shop, book) == failing
-  book.retest(other, shop.home, day, true)
+  book.retest(other, shop.home, day, true, passes_check: true)
   expect verdicts(shop, book) == passing
 }
 

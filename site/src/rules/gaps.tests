@@ -47,7 +47,13 @@ test "an untested exception is a gap again once the fault over it is fixed" {
   fault = shop.log(if each(true, false) { here } else { :shared(shop.picker) })
   expect gaps(shop.audit) == []
   var book = Book(audit: shop.audit)
-  book.retest(fault, shop.home, time.Date.of(2027, 1, 4) else panic("that's a date"), true)
+  book.retest(
+    fault,
+    shop.home,
+    time.Date.of(2027, 1, 4) else panic("that's a date"),
+    true,
+    passes_check: true,
+  )
   expect book.audit.spot_verdict(spot) == :untested
   expect gaps(book.audit) == [Gap { place: here, checks: [shop.keyboard] }]
 }

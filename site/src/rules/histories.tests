@@ -31,7 +31,7 @@ type Move =
   | remove_exception(u8)
   | claim_fix(u8)
   | drop_claim(u8)
-  | retest(u8, PageNode?, is_fixed: Bool)
+  | retest(u8, PageNode?, is_fixed: Bool, passes_check: Bool)
 
 // The two maps have the id that the book gave to each node and item.
 data Trial {
@@ -252,7 +252,7 @@ fn Trial.claim_fix(edit self, id: Int) {
   @model.bugs[id].is_claimed = true
 }
 
-fn Trial.retest(edit self, id: Int, page: Int?, is_fixed: Bool) {
+fn Trial.retest(edit self, id: Int, page: Int?, is_fixed: Bool, passes_check: Bool) {
   if page is some(node) { @add([node]) }
   bug = copy @model.bugs[id]
   tried = page.map(node => @page(node))
@@ -262,12 +262,12 @@ fn Trial.retest(edit self, id: Int, page: Int?, is_fixed: Bool) {
     return
   }
 
-  @book.retest(FindingId(id), tried, day, is_fixed)
+  @book.retest(FindingId(id), tried, day, is_fixed, passes_check: passes_check)
   @model.bugs[id] = Bug { ..bug, is_open: not is_fixed, is_claimed: false }
   @model.last_retested_on = page
   if bug.only_on is none and bug.is_open == is_fixed {
-    is_blocked = @model.is_blocked(bug.node, bug.item)
-    @model.results[(bug.node, bug.item)] = if is_blocked { :untested } else { :passed }
+    is_pass = passes_check and not @model.is_blocked(bug.node, bug.item)
+    @model.results[(bug.node, bug.item)] = if is_pass { :passed } else { :untested }
   }
 }
 
@@ -298,7 +298,8 @@ fn Trial.play(edit self, move: Move) {
       @book.drop_claim(FindingId(id))
       @model.bugs[id].is_claimed = false
     }
-    :retest(n, page, is_fixed) => @retest(@pick_bug(n) else return, page, is_fixed)
+    :retest(n, page, is_fixed, passes_check) =>
+      @retest(@pick_bug(n) else return, page, is_fixed, passes_check)
   }
 }
 

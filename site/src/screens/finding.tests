@@ -1,6 +1,6 @@
 import test_tabs { css, open_tab }
 
-import ../steps { go_to, grid_row, problem }
+import ../steps { go_to, grid_row, problem, whole_check }
 
 with test_tabs
 
@@ -34,6 +34,7 @@ test "a claim leaves the verdicts alone, and a retest changes them on every page
   tab.type("Retested on", "Timetables")
   tab.click("It's fixed")
   expect tab.is_visible("It's a shared fault, so this closes it on all 6 pages.")
+  tab.click(whole_check)
   tab.click("Record the retest")
   expect tab.texts(css(".history li > div"))[2..]
     == ["The client claimed a fix. Labels added", "Retested on Timetables: fixed."]

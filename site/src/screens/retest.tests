@@ -1,11 +1,12 @@
 import test_tabs { BrowserTab, css, open_tab }
-import ../steps { grid_row }
+import ../steps { grid_row, whole_check }
 
 with test_tabs
 
 fn retest(tab: BrowserTab, code: Str, answer: Str) {
   tab.click("Retest {code}")
   tab.click(answer)
+  if answer == "It's fixed" { tab.click(whole_check) }
   tab.click("Record the retest")
 }
 

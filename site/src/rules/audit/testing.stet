@@ -102,8 +102,20 @@ pub fn Audit.reword_finding(edit self, id: FindingId, fault: Fault) {
   @findings[id] = reworded
 }
 
-// The retest that closes a subject's last open fault for a check is also a pass for that check.
-internal fn Audit.add_retest(edit self, id: FindingId, retest: Retest) {
+// Whether this is the only fault that's open for its check in a component, or in a page's own
+// content. A fault for one page alone never is.
+pub fn Audit.is_last_open(self, id: FindingId) -> Bool {
+  finding = @findings.get(id) else return false
+  finding.is_open() and finding.place.subject() is not none and @findings.all((other, rival) => {
+    other == id
+      or rival.check != finding.check
+      or rival.place != finding.place
+      or not rival.is_open()
+  })
+}
+
+// Closing the last open fault leaves its check untested there, unless she says that it passes.
+internal fn Audit.add_retest(edit self, id: FindingId, retest: Retest, passes_check: Bool) {
   claim succeeds == (old @findings).has(id)
   claim if succeeds {
     @findings[id].retests == (old @findings)[id].retests + [retest]
@@ -111,8 +123,11 @@ internal fn Audit.add_retest(edit self, id: FindingId, retest: Retest) {
   }
 
   claim every other, finding in old @findings { other == id or @findings.get(other) == finding }
-  claim if succeeds { follows_retest(old self, self, id, retest.is_fixed) }
+  claim if succeeds {
+    follows_retest(old self, self, id, retest.is_fixed, passes_check)
+  }
 
+  is_pass = retest.is_fixed and passes_check and @is_last_open(id)
   edit finding = @findings.get(id) else fail Refusal.gone
   stays_closed = retest.is_fixed and not finding.is_open()
   finding.retests.push(retest)
@@ -120,12 +135,19 @@ internal fn Audit.add_retest(edit self, id: FindingId, retest: Retest) {
   check = copy finding.check
   subject = finding.place.subject() else return
   @results.swap_remove((subject, check))
-  if not @has_open_finding(subject, check) { @results[(subject, check)] = :passed }
+  if is_pass { @results[(subject, check)] = :passed }
 }
 
-// What a retest does to the results. It leaves a pass only if it closed the fault and no other is
-// open in the same place. It touches no result for anything else, or for a fault that stays closed.
-pub spec fn follows_retest(was: Audit, now: Audit, id: FindingId, is_fixed: Bool) -> Bool {
+// What a retest does to the results. It leaves a pass only if it closed the fault, no other is open
+// in the same place, and she said that the check passes. It touches no result for anything else, or
+// for a fault that stays closed.
+pub spec fn follows_retest(
+  was: Audit,
+  now: Audit,
+  id: FindingId,
+  is_fixed: Bool,
+  passes_check: Bool,
+) -> Bool {
   retested = was.findings.get(id) else return false
   stays_closed = is_fixed and not retested.is_open()
   is_last = every other, finding in was.findings {
@@ -138,7 +160,7 @@ pub spec fn follows_retest(was: Audit, now: Audit, id: FindingId, is_fixed: Bool
   every key: (Subject, CheckId) {
     if key.0.place() != retested.place or key.1 != retested.check or stays_closed {
       now.results.get(key) == was.results.get(key)
-    } else if is_fixed and is_last {
+    } else if is_fixed and is_last and passes_check {
       now.results.get(key) == :passed
     } else {
       not now.results.has(key)

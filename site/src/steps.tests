@@ -55,3 +55,12 @@ pub fn open_fault_count(tab: BrowserTab) -> Text {
   go_to(tab, "Overview")
   tab.texts(css(".stats dd"))[0]
 }
+
+pub fn make_exception(tab: BrowserTab, page: Str, component: Str, code: Str, outcome: Str) {
+  open_row(tab, "Pages", page)
+  tab.click(css(".part", showing: component))
+  tab.click("Exception: {code}")
+  tab.click(outcome)
+  tab.type("Why it's different", "It's built another way here")
+  tab.click("Save the exception")
+}

@@ -1,5 +1,7 @@
 import test_tabs { BrowserTab, css, open_tab }
-import ../steps { go_to, grid_row, log_fault, open_fault_count, whole_check }
+import ../steps {
+  go_to, grid_row, log_fault, make_exception, open_fault_count, problem, whole_check,
+}
 
 with test_tabs
 
@@ -58,4 +60,69 @@ test "a tick gives no pass once she has changed her answer to a failure" {
   tab.click("Withdraw")
   tab.click("Withdraw it")
   expect grid_row(tab, 7) == "U PPPPPUPPPPPP"
+}
+
+fn claim_fix(tab: BrowserTab, number: Int) {
+  tab.visit("/findings/{number}")
+  tab.click("Record a claimed fix")
+  tab.click("Record the claim")
+}
+
+// The example has an exception for the date picker on Timetables, which doesn't name this fault.
+fn with_new_picker_fault() -> BrowserTab {
+  tab = open_tab("/findings/1")
+  tab.click("Drop the claim")
+  log_fault(tab, "Date picker", "2.1.1", "Escape does nothing")
+  claim_fix(tab, 9)
+  tab
+}
+
+test "the plan doesn't send her to a page where the component is different" {
+  tab = with_new_picker_fault()
+  go_to(tab, "Retest")
+  expect tab.texts(css(".visit :is(h3 a, button)"))
+    == ["Search results", "Retest F3", "Retest F9", "Payment", "Retest F4"]
+}
+
+test "a page where the component is different can show a failure, but not a fix" {
+  tab = with_new_picker_fault()
+  begin_retest(tab, 9, "It's fixed")
+  tab.type("Retested on", "Timetables")
+  tab.click("Record the retest")
+  expect problem(tab)
+    == "The component has an exception for this check on that page, so a fix there says nothing about its other pages. Retest it on a page that has no exception."
+  expect status(tab) == "Fix claimed" and not tab.has_text(css("dialog"), "this closes it")
+  tab.click("It still fails")
+  tab.click("Record the retest")
+  expect status(tab) == "Open"
+
+  begin_retest(tab, 9, "It's fixed")
+  expect tab.has_text(css("dialog"), "this closes it") and tab.count(whole_check) == 0
+  tab.click("Record the retest")
+  expect status(tab) == "Fixed"
+  expect tab.texts(css(".history strong"))[1..]
+    == ["Retested on Timetables: still failing.", "Retested on Home: fixed."]
+}
+
+test "the form doesn't start on a page where the component is different" {
+  tab = open_tab("/")
+  make_exception(tab, "Timetables", "Fare table", "1.4.10", "The check doesn't apply here")
+  log_fault(tab, "Fare table", "1.4.10", "Prices are cut off")
+  begin_retest(tab, 9, "It's fixed")
+  tab.click("Record the retest")
+  expect tab.texts(css(".history strong")) == ["Retested on Search results: fixed."]
+}
+
+test "if every page that has the fault has an exception, any of them will do" {
+  tab = open_tab("/")
+  make_exception(tab, "Island guide", "Route map", "2.1.1", "It passes here")
+  log_fault(tab, "Route map", "2.1.1", "The map can't be panned")
+  claim_fix(tab, 9)
+  go_to(tab, "Retest")
+  expect tab.texts(css(".visit:has([href='/findings/9']) h3 a")) == ["Island guide"]
+  tab.click("Retest F9")
+  tab.click("It's fixed")
+  tab.click("Record the retest")
+  tab.visit("/findings/9")
+  expect status(tab) == "Fixed"
 }

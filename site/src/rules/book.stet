@@ -2,7 +2,7 @@
 // alone, and the claims are kept outside it, where no verdict can read them.
 import json { Json }
 import time
-import ./audit { Audit, PageId, follows_retest }
+import ./audit { Audit, PageId, follows_retest, is_odd_one_out }
 import ./finding { Claim, FindingId, Retest }
 import ./name { Name, read_name }
 import ./refusal { Refusal }
@@ -125,6 +125,11 @@ pub fn Book.retest(
   // A page that never had the fault can't show that it's been fixed.
   claim if succeeds and page is some(tried) { (old @audit).occurs_on(id, tried) }
   claim if succeeds and page is none { (old @audit).locations(id).is_empty() }
+
+  // Nor can one where the component is different.
+  claim if succeeds and page is some(tried) and is_odd_one_out(old @audit, id, tried) {
+    @audit.findings[id].is_open() or not (old @audit).findings[id].is_open()
+  }
 
   if not @audit.findings.has(id) { fail Refusal.gone }
   page_name: Text? = match page {

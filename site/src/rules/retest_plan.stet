@@ -1,5 +1,5 @@
 // Proposes a few pages on which all the claimed fixes can be retested.
-import ./audit { PageId }
+import ./audit { PageId, is_odd_one_out }
 import ./book { Book }
 import ./finding { FindingId }
 
@@ -17,6 +17,11 @@ pub fn plan_retest(book: Book) -> RetestPlan {
   // She's only sent to look for a claimed fix, and only where its fault was.
   claim every visit in result.visits {
     every id in visit.findings { book.claims.has(id) and book.audit.occurs_on(id, visit.page) }
+  }
+
+  // She isn't sent where the component is different, if there's a page where it isn't.
+  claim every visit in result.visits {
+    every id in visit.findings { not is_odd_one_out(book.audit, id, visit.page) }
   }
 
   claim every id in result.unplaced {

@@ -61,6 +61,18 @@ pub fn Audit.locations(self, id: FindingId) -> List<PageId> {
   @pages.keys().filter(page => @occurs_on(id, page))
 }
 
+// Whether a shared fault's component has an exception for its check on this page, while a page
+// without one has the fault. A fix that's seen here then says nothing about that other page.
+pub spec fn is_odd_one_out(audit: Audit, id: FindingId, page: PageId) -> Bool {
+  finding = audit.findings.get(id) else return false
+  :shared(component) = finding.place else return false
+  audit.exceptions.has(Spot { page, component, check: finding.check })
+    and any other, _ in audit.pages {
+      audit.occurs_on(id, other)
+        and not audit.exceptions.has(Spot { page: other, component, check: finding.check })
+    }
+}
+
 // The journeys that have a step on one of a finding's locations.
 pub fn Audit.journeys_hit(self, id: FindingId) -> List<JourneyId> {
   claim every journey_id, journey in @journeys {

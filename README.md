@@ -40,8 +40,10 @@ in it, or a change that the browser couldn't save.
 - **Is an exception that "needs a test of its own" untested, or failed?** It's failed while an open
   fault reaches its component on that page, such as a shared one that it doesn't name, and then it
   isn't under Untested areas. It goes there once it names the fault, or the fault is gone.
-- **Is one retest enough for a shared fault?** Yes, on any page that has it. Seeing that a closed fault
-  is still fixed changes no result.
+- **Is one retest enough for a shared fault?** Yes, on a page that has it. But a page where the
+  component has any exception for that check can't close it, and isn't proposed, unless every page
+  with the fault has one. Any of its pages can show that it still fails. Seeing that a closed fault is
+  still fixed closes nothing, so that's taken on any of them too, and changes no result.
 - **Does a fix pass the check?** Only if you say so. When a retest closes the last open fault of a
   component, or of a page's own content, for a check, it asks whether you've tested the whole check
   there and it passes. Left unticked, the fault closes and the check is untested there.
@@ -88,10 +90,12 @@ for calls that return:
 - **A claim of a fix changes no verdict.** Recording or dropping one leaves everything that verdicts
   are worked out from as it was. No change closes or loses a finding, apart from a retest or a
   withdrawal of that one, and a retest on a page that doesn't have the fault is refused.
+- **A shared fault is never closed on a page with an exception** for its component and check, while a
+  page without one has it.
 - **Failures and untested areas are kept apart.** A page's own content, a component or an exception
   is listed for a check only if its own verdict is Untested. Whatever is untested on a page is listed
   at that place, for that check, and with that page, even if something else has failed the page.
-- **The retest plan** has each claimed fix exactly once, sends you only to pages that have the fault,
+- **The retest plan** has each claimed fix exactly once, sends you only to pages that can close it,
   and has no page that could be dropped. It isn't always the shortest possible.
 - **A book stays well formed.** Nothing in the audit refers to a page, component or check that isn't
   there. No two checks share a reference, and no two pages, components or journeys a name. No part is

@@ -11,8 +11,10 @@ pub view RetestForm(id: FindingId, suggested: PageId? = none, on.close) {
   var page: PageId? = if suggested is some(planned) {
     planned
   } else {
-    store.audit.locations(id).first()
+    store.audit.closing_pages(id).first()
   }
+
+  live can_close = @page is not some(tried) or store.audit.closing_pages(id).has(tried)
 
   // Neither answer is chosen at first, so that a hasty Enter can't close a fault.
   var is_fixed: Bool? = none
@@ -78,10 +80,10 @@ pub view RetestForm(id: FindingId, suggested: PageId? = none, on.close) {
         "It still fails"
       </label>
     </fieldset>
-    if @is_fixed == true and @locations.size > 1 {
+    if @is_fixed == true and @can_close and @locations.size > 1 {
       <p class="alert">"It's a shared fault, so this closes it on all {@locations.size} pages."</p>
     }
-    if @is_fixed == true and store.audit.is_last_open(id) {
+    if @is_fixed == true and @can_close and store.audit.is_last_open(id) {
       <label>
         <input type="checkbox" checked={edit @passes_check}/>
         "I've tested the whole of {check_name(store.audit, finding.check)} on {place_name(store.audit, finding.place)}, and it passes"

@@ -120,7 +120,12 @@ pub fn Book.retest(
       or (old @audit).has_open_finding(subject, check)
   }
 
-  claim if page is some(tried) and (old @audit).occurs_on(id, tried) { succeeds }
+  claim if page is some(tried) and (old @audit).occurs_on(id, tried) {
+    fails
+      == (is_fixed
+        and (old @audit).findings[id].is_open()
+        and is_odd_one_out(old @audit, id, tried))
+  }
 
   // A page that never had the fault can't show that it's been fixed.
   claim if succeeds and page is some(tried) { (old @audit).occurs_on(id, tried) }
@@ -136,6 +141,11 @@ pub fn Book.retest(
     some(tried) if @audit.occurs_on(id, tried) => @audit.pages[tried].name
     none if @audit.locations(id).is_empty() => none
     else => fail Refusal.not_a_location
+  }
+
+  closes = is_fixed and @audit.findings[id].is_open()
+  if closes and page is some(tried) and not @audit.closing_pages(id).has(tried) {
+    fail Refusal.differs_here
   }
 
   seen = Retest { day, page: page_name, is_fixed, note, answers: @claims.get(id) }

@@ -44,12 +44,13 @@ test "an untested exception is a failure, and not a gap, until it names the shar
 test "an untested exception is a gap again once the fault over it is fixed" {
   var (shop, spot) = shop_with_doubt()
   here = Place.local(shop.home, shop.picker)
-  fault = shop.log(if each(true, false) { here } else { :shared(shop.picker) })
+  (place, tried) = each((here, shop.home), (Place.shared(shop.picker), shop.checkout))
+  fault = shop.log(place)
   expect gaps(shop.audit) == []
   var book = Book(audit: shop.audit)
   book.retest(
     fault,
-    shop.home,
+    tried,
     time.Date.of(2027, 1, 4) else panic("that's a date"),
     true,
     passes_check: true,

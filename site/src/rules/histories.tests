@@ -262,6 +262,11 @@ fn Trial.retest(edit self, id: Int, page: Int?, is_fixed: Bool, passes_check: Bo
     return
   }
 
+  if is_fixed and bug.is_open and page is some(node) and not @model.closers_of(bug).has(node) {
+    expect @book.retest(FindingId(id), tried, day, is_fixed) fails :differs_here
+    return
+  }
+
   @book.retest(FindingId(id), tried, day, is_fixed, passes_check: passes_check)
   @model.bugs[id] = Bug { ..bug, is_open: not is_fixed, is_claimed: false }
   @model.last_retested_on = page
@@ -371,7 +376,7 @@ fn Trial.compare_plan(self) {
   expect shortest.any(pages => pages.size == plan.visits.size and @page_set(pages) == visited)
   for number, bug in @model.bugs {
     id = FindingId(number)
-    pages = @page_set(@model.pages_of(bug))
+    pages = @page_set(@model.closers_of(bug))
     first = plan.visits
       .map(visit => visit.page)
       .filter(page => bug.is_claimed and pages.has(page))

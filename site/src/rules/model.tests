@@ -41,6 +41,13 @@ pub fn Model.has_bug(self, page: Int, bug: Bug) -> Bool {
 
 pub fn Model.pages_of(self, bug: Bug) -> List<Int> { @pages().filter(page => @has_bug(page, bug)) }
 
+// The pages that have the bug, less any with an exception for it, unless that leaves none.
+pub fn Model.closers_of(self, bug: Bug) -> List<Int> {
+  pages = @pages_of(bug)
+  if pages.all(page => @exceptions.has((page, bug.node, bug.item))) { return pages }
+  pages.filter(page => not @exceptions.has((page, bug.node, bug.item)))
+}
+
 pub fn Model.is_blocked(self, node: Int, item: Int) -> Bool {
   @bugs.any(
     (_, bug) => bug.is_open and bug.node == node and bug.item == item and bug.only_on is none
@@ -124,7 +131,9 @@ pub fn Model.shortest_plans(self) -> List<List<Int>> {
   var choices: List<List<Int>> = [[]]
   for page in @pages() { choices = choices + choices.map(chosen => chosen + [page]) }
   plans = choices.filter(chosen => @bugs.all((_, bug) => {
-    not bug.is_claimed or @pages_of(bug).is_empty() or chosen.any(page => @has_bug(page, bug))
+    not bug.is_claimed
+      or @pages_of(bug).is_empty()
+      or chosen.any(page => @closers_of(bug).has(page))
   }))
 
   plans.filter(plan => plans.all(other => plan.size <= other.size))

@@ -15,4 +15,5 @@ pub table Refusal | message: Str {
   already_open    | "That fault is already open for this component, on one page or on all of them. If this should take its place, withdraw that one first."
   already_fixed   | "A retest has already shown that this is fixed."
   not_a_location  | "A fault has to be retested on one of the pages that have it."
+  differs_here    | "The component has an exception for this check on that page, so a fix there says nothing about its other pages. Retest it on a page that has no exception."
 }

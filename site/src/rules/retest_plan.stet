@@ -32,11 +32,11 @@ pub fn plan_retest(book: Book) -> RetestPlan {
   claim lists_each_once(result.visits) and result.unplaced.all_distinct(id => id)
   claim every id in result.unplaced { book.claims.has(id) }
 
-  // The plan is short: each of its pages has a claimed fix that none of the others has.
+  // The plan is short: each of its pages can close a claimed fix that none of the others can.
   claim every visit in result.visits {
     any id, _ in book.claims {
       every other in result.visits {
-        book.audit.occurs_on(id, other.page) == (other.page == visit.page)
+        book.audit.closing_pages(id).has(other.page) == (other.page == visit.page)
       }
     }
   }
@@ -62,7 +62,7 @@ spec fn lists_each_once(visits: [Visit]) -> Bool {
   }
 }
 
-// A claimed fix, and the pages on which it could be retested.
+// A claimed fix, and the pages on which a retest could close it.
 data Need { id: FindingId, pages: List<PageId> }
 
 fn needs_of(book: Book) -> List<Need> {
@@ -72,11 +72,10 @@ fn needs_of(book: Book) -> List<Need> {
   }
 
   claim every need in result {
-    book.claims.has(need.id)
-      and every page: PageId { need.pages.has(page) == book.audit.occurs_on(need.id, page) }
+    book.claims.has(need.id) and need.pages == book.audit.closing_pages(need.id)
   }
 
-  book.claims.keys().map(id => Need { id, pages: book.audit.locations(id) })
+  book.claims.keys().map(id => Need { id, pages: book.audit.closing_pages(id) })
 }
 
 // A fix that could be retested on several of the chosen pages is listed under the first.

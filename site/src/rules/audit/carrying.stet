@@ -73,6 +73,21 @@ pub spec fn is_odd_one_out(audit: Audit, id: FindingId, page: PageId) -> Bool {
     }
 }
 
+// The locations on which a retest can close a fault.
+pub fn Audit.closing_pages(self, id: FindingId) -> List<PageId> {
+  claim every page: PageId {
+    result.has(page) == (@occurs_on(id, page) and not is_odd_one_out(self, id, page))
+  }
+
+  claim result.is_empty() == @locations(id).is_empty()
+
+  pages = @locations(id)
+  finding = @findings.get(id) else return pages
+  :shared(component) = finding.place else return pages
+  plain = pages.filter(page => not @exceptions.has(Spot { page, component, check: finding.check }))
+  if plain.is_empty() { pages } else { plain }
+}
+
 // The journeys that have a step on one of a finding's locations.
 pub fn Audit.journeys_hit(self, id: FindingId) -> List<JourneyId> {
   claim every journey_id, journey in @journeys {

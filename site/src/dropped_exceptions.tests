@@ -1,5 +1,9 @@
 // A change to the sample drops no exception without a question.
+import json
 import test_tabs { BrowserTab, css, open_tab }
+import ./example { example_book }
+import ./rules/audit { CheckId, Exception, Spot }
+import ./rules/book { Book, read_book }
 import ./steps { go_to, make_exception, open_row }
 
 with test_tabs
@@ -61,4 +65,77 @@ test "emptying or removing a holder asks about the exceptions inside it" {
   tab.click("Cancel")
   tab.click("Remove Site header")
   expect listed(tab) == ["Main menu on Home, for 2.1.1 Keyboard"]
+}
+
+// The example, with an exception for each of these checks on every component of every page.
+fn with_exceptions(checks: [Int]) -> Book {
+  var book = example_book()
+  for page in book.audit.pages.keys() {
+    for component in book.audit.components_on(page) {
+      for check in checks {
+        spot = Spot { page, component, check: CheckId(check) }
+        book.audit.make_exception(spot, Exception { outcome: :untested, reason: "It differs" })
+      }
+    }
+  }
+
+  book
+}
+
+fn saved_book(tab: BrowserTab) -> Book {
+  read_book(tab.stored(:local, "book") else "") else panic("a book is saved")
+}
+
+// The buttons that lead up to a change, the one that asks for it, and the one that agrees to it.
+data Way { address: Text, before: List<Text>, asks: Text = "Save", agrees: Text = "Save anyway" }
+
+// Each way for a component to leave a page. Change booking has the date picker by two routes.
+const ways: List<Way> = [
+  Way { address: "/pages/24", before: ["Edit Home", "Remove: Sailing search"] },
+  Way { address: "/pages/32", before: ["Edit Change booking", "Remove: Passenger form"] },
+  Way { address: "/components/19", before: ["Edit Sailing search", "Remove: Date picker"] },
+  Way { address: "/components/21", before: ["Edit Fare table", "Remove: Timetables"] },
+  Way {
+    address: "/components/20",
+    before: ["Edit Passenger form", "Remove: Text field", "Remove: Change booking"],
+  },
+  Way { address: "/components/19", before: [], asks: "Remove Sailing search", agrees: "Remove it" },
+]
+
+fn begin(way: Way, book: Book) -> BrowserTab {
+  tab = open_tab(way.address)
+  tab.store(:local, "book", json.encode(book))
+  for button in way.before { tab.click(button) }
+  tab
+}
+
+test "the question lists exactly the exceptions that a yes drops, and a no drops none" {
+  set_time_limit(120s)
+  (way, book) = (each(ways), with_exceptions([2, 4]))
+  tab = begin(way, book)
+  tab.click(way.asks)
+  expect saved_book(tab) == book
+  decline(tab)
+  expect saved_book(tab) == book
+  tab.click(way.asks)
+  shown = listed(tab)
+  tab.click(way.agrees)
+
+  (was, now) = (book.audit, saved_book(tab).audit)
+  lost = was.exceptions.keys().filter(spot => not now.exceptions.has(spot)).map(spot => {
+    check = was.checks[spot.check]
+    "{was.components[spot.component].name} on {was.pages[spot.page].name}, for {check.code} {check.title}"
+  })
+
+  expect not lost.is_empty() and shown == lost
+}
+
+test "a yes doesn't cover an exception that another tab has made since the question" {
+  set_time_limit(120s)
+  (way, later) = (each(ways), with_exceptions([2, 4]))
+  tab = begin(way, with_exceptions([2]))
+  tab.click(way.asks)
+  tab.store(:local, "book", json.encode(later), is_heard: each(true, false))
+  tab.click(way.agrees)
+  expect saved_book(tab) == later and tab.screen().contains("Another tab has changed the book")
 }

@@ -34,8 +34,9 @@ in it, or a change that the browser couldn't save.
   needs its own result for each check. "Not applicable" is a result, and doesn't hold a page back,
   so a page or a journey to which no check applies is called passed.
 - **What does an exception cover?** One check of one component on one page, and only the faults that
-  it names. It goes when the component leaves that page. A failure on one page alone is logged as a
-  fault for only that page, and stays there until it's retested or withdrawn, even if the
+  it names. It goes when the component leaves that page, so saving a page or a component, or removing
+  a component, first lists the exceptions that it would drop, and asks. A failure on one page alone is
+  logged as a fault for only that page, and stays there until it's retested or withdrawn, even if the
   component leaves.
 - **Is an exception that "needs a test of its own" untested, or failed?** It's failed while an open
   fault reaches its component on that page, such as a shared one that it doesn't name, and then it

@@ -61,7 +61,8 @@ test "emptying or removing a holder asks about the exceptions inside it" {
   tab.click("Remove: Main menu")
   tab.click("Save")
   expect listed(tab) == ["Main menu on Home, for 2.1.1 Keyboard"]
-  decline(tab)
+  tab.press("escape")
+  expect tab.count(css("dialog")) == 1 and not tab.is_visible("Remove: Main menu")
   tab.click("Cancel")
   tab.click("Remove Site header")
   expect listed(tab) == ["Main menu on Home, for 2.1.1 Keyboard"]

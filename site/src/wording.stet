@@ -1,5 +1,5 @@
 // What things are called, on the screen and in exported files.
-import ./rules/audit { Audit, CheckId, JourneyId, PageId }
+import ./rules/audit { Audit, CheckId, JourneyId, PageId, Spot }
 import ./rules/finding { FindingId, Place, Retest }
 import ./rules/nesting { ComponentId, Route }
 
@@ -16,6 +16,11 @@ pub fn place_name(audit: Audit, place: Place) -> Text {
     :local(page, component) =>
       "{audit.components[component].name} (only on {audit.pages[page].name})"
   }
+}
+
+// Such as "Date picker on Timetables, for 2.1.1 Keyboard".
+pub fn spot_name(audit: Audit, spot: Spot) -> Text {
+  "{audit.components[spot.component].name} on {audit.pages[spot.page].name}, for {check_name(audit, spot.check)}"
 }
 
 pub fn retest_place(retest: Retest) -> Text {

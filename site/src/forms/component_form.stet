@@ -1,8 +1,10 @@
 import widgets/toasts
+import ../dropped_exceptions { ask_and_save }
 import ../rules/audit { Audit }
 import ../rules/by_name { find_or_add_components, find_page, place_on_pages }
 import ../rules/name { read_name }
 import ../rules/nesting { Component, ComponentId }
+import ../rules/topic { Topic }
 import ../store
 import ../wording { component_names, page_names }
 import ./form_dialog { FormDialog }
@@ -19,6 +21,7 @@ pub view ComponentForm(id: ComponentId? = none, saved: Component? = none, on.clo
   var parts = component_names(store.audit, saved?.parts else [])
   var pages = direct_pages(store.audit, id)
   var problem: Text? = none
+  live about: Topic = if id is some(edited) { :component(edited) } else { :addition }
   live all_pages = page_names(store.audit, store.audit.pages.keys())
   live holdable =
     store.components.filter(part => id is not some(holder) or store.audit.can_hold(holder, part))
@@ -29,7 +32,7 @@ pub view ComponentForm(id: ComponentId? = none, saved: Component? = none, on.clo
       return "There's no page called “{unknown}”."
     }
 
-    store.change("save a component", book => {
+    is_saved = await ask_and_save(@about, "save a component", book => {
       held = find_or_add_components(edit book.audit, @parts)
       component = book.audit.save_component(id, Component { name: given, parts: held })
       place_on_pages(edit book.audit, component, @pages)
@@ -37,6 +40,7 @@ pub view ComponentForm(id: ComponentId? = none, saved: Component? = none, on.clo
       return refusal.message
     }
 
+    if not is_saved { return none }
     if id is none { toasts.show("Added {given}.") }
     on.close()
     none
@@ -44,10 +48,10 @@ pub view ComponentForm(id: ComponentId? = none, saved: Component? = none, on.clo
 
   <FormDialog
     title={if id is none { "Add a component" } else { "Edit the component" }}
-    about={if id is some(edited) { :component(edited) } else { :addition }}
+    about={@about}
     accept="Save"
     problem={@problem}
-    on.save={@problem = save()}
+    on.save={@problem = await save()}
     on.close={on.close()}
   >
     <label>"Name" <input value={edit @name}/></label>

@@ -1,8 +1,10 @@
 import widgets/toasts
+import ../dropped_exceptions { ask_and_save }
 import ../rules/audit { Audit, Page, PageId }
 import ../rules/by_name { find_or_add_components }
 import ../rules/name { read_name }
 import ../rules/nesting { ComponentId }
+import ../rules/topic { Topic }
 import ../store
 import ../wording { component_names }
 import ./form_dialog { FormDialog }
@@ -20,16 +22,18 @@ pub view PageForm(id: PageId? = none, saved: Page? = none, on.close) {
   var address = saved?.address else ""
   var parts = component_names(store.audit, saved?.parts else usual_parts(store.audit))
   var problem: Text? = none
+  live about: Topic = if id is some(edited) { :page(edited) } else { :addition }
 
   fn save() -> Text? {
     given = read_name(@name) else return "Give the page a name."
-    _ = store.change("save a page", book => {
+    is_saved = await ask_and_save(@about, "save a page", book => {
       held = find_or_add_components(edit book.audit, @parts)
-      book.audit.save_page(id, Page { name: given, address: @address.trim(), parts: held })
+      _ = book.audit.save_page(id, Page { name: given, address: @address.trim(), parts: held })
     }) catch refusal {
       return refusal.message
     }
 
+    if not is_saved { return none }
     if id is none { toasts.show("Added {given}.") }
     on.close()
     none
@@ -37,10 +41,10 @@ pub view PageForm(id: PageId? = none, saved: Page? = none, on.close) {
 
   <FormDialog
     title={if id is none { "Add a page" } else { "Edit the page" }}
-    about={if id is some(edited) { :page(edited) } else { :addition }}
+    about={@about}
     accept="Save"
     problem={@problem}
-    on.save={@problem = save()}
+    on.save={@problem = await save()}
     on.close={on.close()}
   >
     <div class="pair">

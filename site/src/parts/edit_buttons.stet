@@ -1,7 +1,8 @@
 import icons { Icon }
 import router
 import widgets/toasts
-import ../rules/audit { CheckId, JourneyId, PageId }
+import ../dropped_exceptions { dropped_by, list_dropped }
+import ../rules/audit { CheckId, JourneyId, PageId, Spot }
 import ../rules/book { Book }
 import ../rules/nesting { ComponentId }
 import ../rules/refusal { Refusal }
@@ -17,6 +18,13 @@ fn Removal.apply(self, edit book: Book) fails Refusal {
     :journey(id) => book.audit.remove_journey(id)
     :check(id) => book.audit.remove_check(id)
   }
+}
+
+// Tries the removal on a copy. A component can take the exceptions of what it holds with it, so
+// those are listed. A page or a check takes only its own.
+fn Removal.exceptions_to_list(self, book: Book) -> List<Spot> fails Refusal {
+  dropped = dropped_by(book, trial => @apply(edit trial))
+  if self is :component(_) { dropped } else { [] }
 }
 
 fn Removal.topic(self) -> Topic {
@@ -50,16 +58,20 @@ pub view EditButtons(name: Str, removal: Removal, list: Href, on.open_form) {
 action remove(name: Text, removal: Removal, list: Href) {
   skip if running
 
-  // It's tried on a copy first, so that she isn't asked to confirm what would then be refused.
-  var trial = copy store.book
-  removal.apply(edit trial) catch refusal {
+  // It's tried first, so that she isn't asked to confirm what would then be refused.
+  told = removal.exceptions_to_list(store.book) catch refusal {
     toasts.show(refusal.message, kind: :error, duration: 10s)
     return
   }
 
-  if not await store.confirm(removal.topic(), "Remove {name}?", consequence(removal), "Remove it") {
-    return
-  }
+  var detail: Text = consequence(removal)
+  if not told.is_empty() { detail += " {list_dropped(told)}" }
+  if not await store.confirm(removal.topic(), "Remove {name}?", detail, "Remove it") { return }
 
-  if store.attempt("remove {name}", book => removal.apply(edit book)) { router.replace(list) }
+  is_removed = store.attempt("remove {name}", book => {
+    if removal.exceptions_to_list(book) != told { fail Refusal.out_of_date }
+    removal.apply(edit book)
+  })
+
+  if is_removed { router.replace(list) }
 }

@@ -11,7 +11,9 @@ import ../rules/finding { FindingId, Place }
 import ../rules/gaps { Gap, gaps }
 import ../spreadsheet { findings_csv }
 import ../store
-import ../wording { check_name, finding_code, journey_names, page_names, place_name, retest_place }
+import ../wording {
+  check_name, finding_code, journey_names, page_names, place_name, retest_place, spot_name,
+}
 
 view Report() at "/report" in Frame {
   var day = store.today()
@@ -177,7 +179,7 @@ view Exceptions() {
       for spot, exception in audit.exceptions key spot {
         <li>
           <div>
-            "{audit.components[spot.component].name} on {audit.pages[spot.page].name}, for {check_name(audit, spot.check)} "
+            "{spot_name(audit, spot)} "
             <small>{exception.reason}</small>
           </div>
           " "

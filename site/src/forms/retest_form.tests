@@ -126,3 +126,22 @@ test "if every page that has the fault has an exception, any of them will do" {
   tab.visit("/findings/9")
   expect status(tab) == "Fixed"
 }
+
+test "a fault isn't reopened while its twin is open" {
+  tab = open_tab("/")
+  log_fault(tab, "Site footer", "2.4.7", "Footer links hide the focus outline", only_on: "Home")
+  begin_retest(tab, 8, "It still fails")
+  tab.click("Record the retest")
+  expect problem(tab)
+    == "This fault is already open under another number, so reopening it would count it twice. You can withdraw its twin first: F9, in Site footer (only on Home)."
+  tab.click("Cancel")
+  expect status(tab) == "Fixed" and open_fault_count(tab) == "8"
+
+  tab.visit("/findings/9")
+  tab.click("Withdraw")
+  tab.click("Withdraw it")
+  begin_retest(tab, 8, "It still fails")
+  tab.click("Record the retest")
+  expect status(tab) == "Open" and tab.texts(css(".facts dd")).last() == "12 pages, 4 journeys"
+  expect open_fault_count(tab) == "8"
+}

@@ -70,6 +70,14 @@ pub type Audit {
       }
     }
   }
+  // Whatever opens a fault, it isn't then open twice on any page.
+  claim every method {
+    every id, finding in @findings {
+      if finding.is_open() and (old @findings).get(id)?.is_open() != true {
+        is_counted_once(self, id)
+      }
+    }
+  }
   // A result comes only from being recorded or from a retest, and an exception only from being
   // made.
   claim every method except [record, add_retest] {

@@ -57,6 +57,8 @@ in it, or a change that the browser couldn't save.
 - **When are two reports one fault?** Only the auditor can tell, so the form shows what's open for
   the check. A repeat of the same title, check and place is refused, when logging or rewording. So
   is a fault for one page while the same is open for its component everywhere, and the other way round.
+  A retest that would reopen a fault beside such an open twin is refused too, and names the twin, which
+  can be withdrawn.
 - **What if two tabs are open?** Each follows the other. A form or a question doesn't go ahead once
   another tab has changed what it's about, changed the audit's details or a check, or renamed a page
   or a component. The form stays open, so that its text can be copied. That's also how it knows of
@@ -86,8 +88,8 @@ for calls that return:
 - **A shared fault is counted once, with all its locations.** Its list has exactly the pages that
   have its component, at any depth, less those whose exception names that very fault. Each is there
   once, and fails while the fault is open. No earlier exception covers a new fault, and no change
-  makes one fault a repeat of another. A fault that's logged or retitled shares no page with another
-  open one that has the same title, check and component. A retest can still reopen such a twin.
+  makes one fault a repeat of another. A fault that's logged, retitled or reopened by a retest shares
+  no page with another open one that has the same title, check and component.
 - **A claim of a fix changes no verdict.** Recording or dropping one leaves everything that verdicts
   are worked out from as it was. No change closes or loses a finding, apart from a retest or a
   withdrawal of that one, and a retest on a page that doesn't have the fault is refused.

@@ -1,9 +1,15 @@
 import widgets/toasts
-import ../rules/audit { PageId }
+import ../rules/audit { Audit, PageId }
 import ../rules/finding { FindingId }
 import ../store
 import ../wording { check_name, finding_code, place_name }
 import ./form_dialog { FormDialog }
+
+fn twins_to_withdraw(audit: Audit, id: FindingId) -> Text {
+  twins = audit.open_twins(id)
+    .map(twin => "{finding_code(twin)}, in {place_name(audit, audit.findings[twin].place)}")
+  "You can withdraw its {if twins.size == 1 { "twin" } else { "twins" }} first: {twins.join("; ")}."
+}
 
 // `suggested` is the page that's chosen at first.
 pub view RetestForm(id: FindingId, suggested: PageId? = none, on.close) {
@@ -33,7 +39,12 @@ pub view RetestForm(id: FindingId, suggested: PageId? = none, on.close) {
       "record a retest",
       book => book.retest(id, @page, day, answer, passes_check: @passes_check, note: @note.trim()),
     ) catch refusal {
-      @problem = refusal.message
+      @problem = if refusal == :twin_is_open {
+        "{refusal.message} {twins_to_withdraw(store.audit, id)}"
+      } else {
+        refusal.message
+      }
+
       return
     }
 

@@ -122,9 +122,11 @@ pub fn Book.retest(
 
   claim if page is some(tried) and (old @audit).occurs_on(id, tried) {
     fails
-      == (is_fixed
-        and (old @audit).findings[id].is_open()
-        and is_odd_one_out(old @audit, id, tried))
+      == if is_fixed {
+        (old @audit).findings[id].is_open() and is_odd_one_out(old @audit, id, tried)
+      } else {
+        not (old @audit).open_twins(id).is_empty()
+      }
   }
 
   // A page that never had the fault can't show that it's been fixed.

@@ -1,5 +1,5 @@
 import ./audit { Page }
-import ./finding { Fault }
+import ./finding { Fault, Place }
 import ./shop { Shop, new_shop }
 
 const day = time.Date.of(2027, 1, 4) else panic("that's a date")
@@ -59,10 +59,29 @@ test "a shared fault that's been fixed can come back on one page alone" {
   local = book.audit.log_finding(shop.keyboard, :local(shop.home, shop.picker), fault)
   expect verdicts(shop, book) == "failed passed passed, passed, failed"
 
-  // What a retest saw is never refused, though the fault is then open twice.
+  // Then neither is reopened while the other is open.
+  expect book.retest(finding, shop.checkout, day, false) fails :twin_is_open
+  book.retest(local, shop.home, day, true)
   book.retest(finding, shop.checkout, day, false)
-  book.audit.reword_finding(local, Fault { ..fault, severity: :minor })
-  expect book.audit.open_findings() == [finding, local]
+  expect book.retest(local, shop.home, day, false) fails :twin_is_open
+  expect book.audit.open_findings() == [finding]
+}
+
+test "twins that are both open in a saved book can be edited and retested, but not reopened" {
+  var (shop, book, finding) = faulty_shop()
+  place = each(Place.local(shop.home, shop.picker), Place.shared(shop.picker))
+  twin = book.audit.log_finding(shop.keyboard, place, Fault { title: "No arrows" })
+  text = json.encode(book).replace("No arrows", "It traps the focus")
+  var opened = read_book(text) else panic("it opens")
+  if place is :local(_, _) {
+    opened.audit.reword_finding(twin, Fault { title: "It traps the focus", severity: :minor })
+  }
+
+  opened.retest(finding, shop.home, day, false)
+  expect opened.audit.open_findings() == [finding, twin]
+  opened.retest(finding, shop.home, day, true)
+  expect opened.retest(finding, shop.home, day, false) fails :twin_is_open
+  expect opened.audit.open_twins(finding) == [twin]
 }
 
 test "fixing one of two faults isn't a pass" {

@@ -267,6 +267,11 @@ fn Trial.retest(edit self, id: Int, page: Int?, is_fixed: Bool, passes_check: Bo
     return
   }
 
+  if not is_fixed and not bug.is_open and @has_overlap(Bug { ..bug, is_open: true }) {
+    expect @book.retest(FindingId(id), tried, day, is_fixed) fails :twin_is_open
+    return
+  }
+
   @book.retest(FindingId(id), tried, day, is_fixed, passes_check: passes_check)
   @model.bugs[id] = Bug { ..bug, is_open: not is_fixed, is_claimed: false }
   @model.last_retested_on = page

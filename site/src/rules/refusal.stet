@@ -13,6 +13,7 @@ pub table Refusal | message: Str {
   needs_retest    | "A finding is open here, and only a retest can close it."
   already_logged  | "That fault is already in the book. If it has come back, record a retest of it."
   already_open    | "That fault is already open for this component, on one page or on all of them. If this should take its place, withdraw that one first."
+  twin_is_open    | "This fault is already open under another number, so reopening it would count it twice."
   already_fixed   | "A retest has already shown that this is fixed."
   not_a_location  | "A fault has to be retested on one of the pages that have it."
   differs_here    | "The component has an exception for this check on that page, so a fix there says nothing about its other pages. Retest it on a page that has no exception."

@@ -94,7 +94,7 @@ pub fn Audit.reword_finding(edit self, id: FindingId, fault: Fault) {
     fail Refusal.already_logged
   }
 
-  // Two that overlap already, as when a retest has reopened one, can still be edited.
+  // Two that overlap already, as they may in a file, can still be edited.
   if @findings.any((_, other) => reworded.overlaps(other) and not saved.overlaps(other)) {
     fail Refusal.already_open
   }
@@ -114,9 +114,30 @@ pub fn Audit.is_last_open(self, id: FindingId) -> Bool {
   })
 }
 
+// The open findings that keep a closed one from being reopened, since it couldn't be logged beside
+// them.
+pub fn Audit.open_twins(self, id: FindingId) -> List<FindingId> {
+  claim every twin in result {
+    @findings.get(id) is some(closed)
+      and not closed.is_open()
+      and @findings.get(twin) is some(rival)
+      and rival.is_open()
+      and rival.check == closed.check
+      and rival.place.component_id() == closed.place.component_id()
+      and is_same_name(closed.fault.title, rival.fault.title)
+  }
+
+  finding = @findings.get(id) else return []
+  if finding.is_open() { return [] }
+  reopened = Finding { ..copy finding, retests: [] }
+  @open_findings()
+    .filter(other => reopened.repeats(@findings[other]) or reopened.overlaps(@findings[other]))
+}
+
 // Closing the last open fault leaves its check untested there, unless she says that it passes.
 internal fn Audit.add_retest(edit self, id: FindingId, retest: Retest, passes_check: Bool) {
-  claim succeeds == (old @findings).has(id)
+  claim succeeds
+    == ((old @findings).has(id) and (retest.is_fixed or (old self).open_twins(id).is_empty()))
   claim if succeeds {
     @findings[id].retests == (old @findings)[id].retests + [retest]
       and @findings[id] == Finding { ..(old @findings)[id], retests: @findings[id].retests }
@@ -127,6 +148,7 @@ internal fn Audit.add_retest(edit self, id: FindingId, retest: Retest, passes_ch
     follows_retest(old self, self, id, retest.is_fixed, passes_check)
   }
 
+  if not retest.is_fixed and not @open_twins(id).is_empty() { fail Refusal.twin_is_open }
   is_pass = retest.is_fixed and passes_check and @is_last_open(id)
   edit finding = @findings.get(id) else fail Refusal.gone
   stays_closed = retest.is_fixed and not finding.is_open()

@@ -34,5 +34,6 @@ claim never uses dialog.confirm except [store.confirm]
 
 // Nothing is saved without first looking for another tab's save.
 claim before store.save(_) { store.catch_up called }
+claim before store.write(_) { store.is_overtaken returned false }
 
 view NotFound() at else in Frame { <Missing what="screen"/> }

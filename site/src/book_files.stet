@@ -13,7 +13,7 @@ pub fn save_to_file() {
 
 // What's in storage but can't be read may still be worth mending by hand.
 pub fn save_unreadable() {
-  Files.download(File([Storage.get(:local, "book") else ""], "unreadable book.json"))
+  Files.download(File([Storage.get(:local, store.storage_key) else ""], "unreadable book.json"))
 }
 
 pub action open_file(file: File) {

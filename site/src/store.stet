@@ -12,16 +12,24 @@ import ./rules/book { Book, read_book }
 import ./rules/refusal { Refusal }
 import ./rules/topic { Topic }
 
+pub const storage_key = "book"
+
 // Undo would erase another tab's work, so a change from outside empties the history.
 live slot = storage.slot(
-  "book",
+  storage_key,
   example_book(),
   from_text: read_book,
   shows_notice: false,
   on.outside_change: @history.clear(),
 )
 
-pub live book = @slot.value
+// After a failed save, this tab stops following the others. `replaceable` is then what was stored
+// at that moment, or what she has since agreed to replace. If anything else is stored, her changes
+// wait in `held_back`.
+var replaceable: Text? = none
+var held_back: Book? = none
+
+pub live book = @held_back else @slot.value
 pub live is_unreadable = @slot.is_unreadable
 pub live is_unsaved = @slot.has_failed
 pub live audit = @book.audit
@@ -106,8 +114,40 @@ pub fn redo() {
 }
 
 fn save(version: Version) {
-  @slot.set(version.book)
   @last_change = version.made_by
+  if is_overtaken() {
+    @held_back = version.book
+    ask_to_replace()
+  } else {
+    write(version.book)
+  }
+}
+
+// Whether another tab has saved something that this one hasn't taken in, and won't.
+fn is_overtaken() -> Bool {
+  @slot.has_failed and Storage.get(:local, storage_key) is some(stored) and stored != @replaceable
+}
+
+action ask_to_replace() {
+  skip if running
+
+  detail = "Another tab has saved since this one couldn't, and the browser keeps one book. If you cancel, this tab's book stays on the screen, unsaved, and you can save it to a file."
+  while is_overtaken() {
+    asked_about = Storage.get(:local, storage_key)
+    if not await confirm(:cover, "Replace what another tab has saved?", detail, "Replace it") {
+      return
+    }
+
+    @replaceable = asked_about
+  }
+
+  write(@book)
+}
+
+fn write(latest: Book) {
+  @slot.set(latest)
+  @held_back = none
+  if @slot.has_failed { @replaceable = Storage.get(:local, storage_key) }
 }
 
 pub fn today() -> time.Date { locale.local_date(Clock.now()) else time.date(Clock.now()) }

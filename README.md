@@ -66,6 +66,8 @@ in it, or a change that the browser couldn't save.
 - **What if a save fails?** The tab warns, keeps its book on the screen, and stops following other tabs.
   If one of them has saved since, each change here asks before replacing that. Declining leaves what's
   stored alone, and keeps the change on the screen, so that the book can be saved to a file.
+- **What if the saved book can't be read?** The example takes its place. Its text is offered as a
+  download on every screen, though not on paper, until you discard it. If there are several, each is.
 - **Which files are refused?** One that's damaged, refers to what isn't in it, or has a result under
   an open fault. So is one with a blank or repeated name, a part listed twice, a component inside
   itself, a journey with no steps, an exception for a component that's not on its page, or a claim
@@ -119,8 +121,7 @@ checked at run time as it's read, and the rules above hold of what's let in, exc
 fault twice. Nothing shows that its results were really recorded. No proof covers what a form passes to
 the rules, or what's drawn.
 
-**Where work can still be lost.** A browser that's killed can lose a minute of saves. A saved
-book that can't be read is offered as a download only until the next change.
+**Where work can still be lost.** A browser that's killed can lose a minute of saves.
 
 ## What's only tested
 

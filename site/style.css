@@ -92,5 +92,5 @@ dialog:not(.form-dialog) p { white-space: pre-line; }
 }
 
 @media print {
-  .shell > header, .unsaved { display: none; }
+  .shell > header, .unsaved, .unreadable { display: none; }
 }

@@ -11,11 +11,6 @@ pub fn save_to_file() {
   Files.download(File([json.encode(store.book)], "{store.book.cover.title} {store.today()}.json"))
 }
 
-// What's in storage but can't be read may still be worth mending by hand.
-pub fn save_unreadable() {
-  Files.download(File([Storage.get(:local, store.storage_key) else ""], "unreadable book.json"))
-}
-
 pub action open_file(file: File) {
   skip if running
 

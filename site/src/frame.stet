@@ -5,9 +5,10 @@ import widgets/dialog
 import widgets/shortcuts
 import widgets/toasts
 import widgets/tooltips
-import ./book_files { save_to_file, save_unreadable }
+import ./book_files { save_to_file }
 import ./commands
 import ./store
+import ./unreadable_books { UnreadableBooks }
 
 pub view Frame(children: view()) {
   var listener = shortcuts.Listener()
@@ -49,7 +50,8 @@ pub view Frame(children: view()) {
       </div>
     </header>
     <main id="main" class="flow" tabindex="-1">
-      <StorageWarnings/>
+      <UnreadableBooks/>
+      <UnsavedWarning/>
       children()
     </main>
     if @is_searching {
@@ -92,7 +94,7 @@ view Tool(label: Str, keys: Str, icon: icons.Drawing, ...button) {
   </button>
 }
 
-view StorageWarnings() {
+view UnsavedWarning() {
   live leaving = router.hold_before_leaving(store.is_unsaved, "Leave without saving?")
 
   // Only leaving the site loses anything, so a move to another screen goes ahead.
@@ -107,13 +109,6 @@ view StorageWarnings() {
       <div>
         "This browser couldn't save your latest changes, so they'll be lost when the tab closes. "
         <button class="link" on.click={save_to_file()}>"Save them to a file"</button>
-      </div>
-    </div>
-  } else if store.is_unreadable {
-    <div class="alert danger" role="alert">
-      <div>
-        "The book that was saved here can't be read, so this is the example. Before you change anything, "
-        <button class="link" on.click={save_unreadable()}>"download what was saved"</button>"."
       </div>
     </div>
   }

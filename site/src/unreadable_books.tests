@@ -1,4 +1,4 @@
-import test_tabs { BrowserTab, css, open_blank_tab, open_tab }
+import test_tabs { BrowserTab, css, open_blank_tab, open_tab, wait }
 
 with test_tabs
 
@@ -30,6 +30,7 @@ fn in_offer(at: Int, button: Str) -> Text {
 
 // What each of the downloads on offer gives.
 fn offered(tab: BrowserTab) -> List<Text> {
+  wait(1s)  // The browser drops downloads after the tenth in a second.
   before = tab.downloads().size
   for at in 0..tab.count(css("button", text: download)) { tab.click(in_offer(at, download)) }
   tab.downloads()[before..].map(file => file.text())

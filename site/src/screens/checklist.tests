@@ -30,6 +30,24 @@ test "a new check takes its place in the order, and no journey passes until it's
   expect tab.is_visible("0 of 4")
 }
 
+test "a paste that gives one new reference to two checks is refused, and a true repeat isn't" {
+  tab = open_tab("/checklist")
+  tab.click("Add checks")
+  tab.type(css("textarea"), "H1 is present\nH1 is unique")
+  tab.click("Add them")
+  expect problem(tab)
+    == "Nothing was added. Give each of these lines a reference of its own: H1 is present; H1 is unique."
+  expect tab.texts(css("dialog [role=status]"))
+    == ["Some lines have the same new reference, but different words."]
+  expect tab.count(css("tbody tr")) == 12
+
+  tab.type(css("textarea"), "2.1.1 Keys\n5.1 Zoom\n5.1 Zoom")
+  expect tab.texts(css("dialog [role=status]"))
+    == ["1 new check. Left out, as repeats: 2.1.1 Keys; 5.1 Zoom."]
+  tab.click("Add them")
+  expect tab.texts(css("tbody tr td:first-child"))[11..] == ["4.1.2 Name, role, value", "5.1 Zoom"]
+}
+
 test "WCAG can be filled in around the checks that are there" {
   tab = open_tab("/checklist")
   tab.click("Add checks")

@@ -21,3 +21,24 @@ test "an audit accepts whatever is read" (lines: List<Text>) {
   var audit = Audit()
   for check in read_checks(lines.join("\n"), []).checks { _ = audit.save_check(none, check) }
 }
+
+type Choice = Int where 0 <= it <= 3
+
+// In each list, the middle two are the same to a person. The book has the last.
+const codes: List<Text> = ["1", "H1", "h1", "2.1.1"]
+const titles: List<Text> = ["Captions", "Zoom", "ZOOM", "Keyboard"]
+
+test "a paste is taken only if none of its checks is lost" (chosen: List<(Choice?, Choice)>) {
+  existing = Check { code: "2.1.1", title: "Keyboard" }
+  lines = chosen.map(((code, title)) => (code.map(at => copy codes[at]), copy titles[title]))
+  text = lines.map(((code, title)) => "{code else ""} {title}").join("\n")
+  pasted = read_checks(text, [existing])
+  if pasted.checks.is_empty() { return }
+
+  expect pasted.checks.size + pasted.repeats.size == lines.size
+  for (code, title) in lines {
+    expect code == existing.code or (pasted.checks + [existing]).any(check => {
+      is_same_name(check.title, title) and is_same_name(check.code, code else check.code)
+    })
+  }
+}

@@ -59,6 +59,10 @@ in it, or a change that the browser couldn't save.
   is a fault for one page while the same is open for its component everywhere, and the other way round.
   A retest that would reopen a fault beside such an open twin is refused too, and names the twin, which
   can be withdrawn.
+- **Which pasted checks are left out?** A line whose reference is already in the book is left out and
+  listed, even if its words differ, so give it another reference to add it. So is a line that's there
+  twice, or that has no reference and the words of another check. If two lines have the same new
+  reference but different words, the whole paste is refused, and those lines are named.
 - **What if two tabs are open?** Each follows the other. A form or a question doesn't go ahead once
   another tab has changed what it's about, changed the audit's details or a check, or renamed a page
   or a component. The form stays open, so that its text can be copied. That's also how it knows of

@@ -14,6 +14,10 @@ pub view AddChecksForm(on.close) {
   live pasted = read_checks(@text, store.audit.checks.values())
 
   fn save() -> Text? {
+    if not @pasted.clashes.is_empty() {
+      return "Nothing was added. Give each of these lines a reference of its own: {@pasted.clashes.join("; ")}."
+    }
+
     checks = copy @pasted.checks
     if checks.is_empty() { return "There's no new check to add." }
     count = checks.size.with_noun("check", "checks")
@@ -50,7 +54,11 @@ pub view AddChecksForm(on.close) {
       </button>
     </p>
     <p class="muted" role="status">
-      "{@pasted.checks.size.with_noun("new check", "new checks")}."
+      if @pasted.clashes.is_empty() {
+        "{@pasted.checks.size.with_noun("new check", "new checks")}."
+      } else {
+        "Some lines have the same new reference, but different words."
+      }
       if not @pasted.repeats.is_empty() { " Left out, as repeats: {@pasted.repeats.join("; ")}." }
     </p>
   </FormDialog>

@@ -4,19 +4,23 @@ import unicode
 import ./audit { Check }
 import ./name { Name, is_same_name, read_name }
 
-// `repeats` has the lines that are left out, since the checklist has them already.
-pub data Pasted { checks: List<Check> = [], repeats: List<Text> = [] }
+// `repeats` has the lines that are left out, since the checklist has them already. `clashes` has
+// those that give one new reference to different words, and if there are any, nothing else is read.
+pub data Pasted { checks: List<Check> = [], repeats: List<Text> = [], clashes: List<Text> = [] }
 
 data Line { code: Name?, title: Name }
 
 pub fn read_checks(text: Str, existing: [Check]) -> Pasted {
   lines = text.lines().filter_map(line => read_line(line))
+  clashes = lines.filter(line => {
+    lines.any(other => line.clashes_with(other)) and not existing.any(check => line.repeats(check))
+  })
+
+  if not clashes.is_empty() { return Pasted { clashes: clashes.map(line => line.words()) } }
   var pasted = Pasted {}, known: List<Check> = copy existing
   for line in lines {
     if known.any(check => line.repeats(check)) {
-      pasted.repeats.push(
-        if line.code is some(code) { "{code} {line.title}" } else { "{line.title}" }
-      )
+      pasted.repeats.push(line.words())
       continue
     }
 
@@ -26,6 +30,15 @@ pub fn read_checks(text: Str, existing: [Check]) -> Pasted {
   }
 
   pasted
+}
+
+fn Line.words(self) -> Text {
+  if @code is some(code) { "{code} {@title}" } else { "{@title}" }
+}
+
+fn Line.clashes_with(self, other: Line) -> Bool {
+  (some(code), some(rival)) = (@code, other.code) else return false
+  is_same_name(code, rival) and not is_same_name(@title, other.title)
 }
 
 fn Line.repeats(self, check: Check) -> Bool {

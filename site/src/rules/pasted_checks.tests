@@ -28,12 +28,24 @@ type Choice = Int where 0 <= it <= 3
 const codes: List<Text> = ["1", "H1", "h1", "2.1.1"]
 const titles: List<Text> = ["Captions", "Zoom", "ZOOM", "Keyboard"]
 
-test "a paste is taken only if none of its checks is lost" (chosen: List<(Choice?, Choice)>) {
+test "a paste is taken exactly when none of its checks would be lost" (
+  chosen: List<(Choice?, Choice)>,
+) {
   existing = Check { code: "2.1.1", title: "Keyboard" }
   lines = chosen.map(((code, title)) => (code.map(at => copy codes[at]), copy titles[title]))
   text = lines.map(((code, title)) => "{code else ""} {title}").join("\n")
   pasted = read_checks(text, [existing])
-  if pasted.checks.is_empty() { return }
+  clashing = lines.filter(
+    ((code, title)) => code is some(given) and given != existing.code and lines.any(other => {
+      other.0?.lower_ascii() == given.lower_ascii() and other.1.lower_ascii() != title.lower_ascii()
+    })
+  )
+
+  expect pasted.clashes == clashing.map(((code, title)) => "{code else ""} {title}")
+  if not clashing.is_empty() {
+    expect pasted.checks == []
+    return
+  }
 
   expect pasted.checks.size + pasted.repeats.size == lines.size
   for (code, title) in lines {

@@ -140,3 +140,16 @@ test "a yes doesn't cover an exception that another tab has made since the quest
   tab.click(way.agrees)
   expect saved_book(tab) == later and tab.screen().contains("Another tab has changed the book")
 }
+
+test "a long list leaves the question and its buttons in sight on a phone" {
+  set_time_limit(120s)
+  tab = open_tab("/components/16")
+  tab.resize(390, 700)
+  tab.store(:local, "book", json.encode(with_exceptions([2, 4])))
+  tab.click("Remove Site header")
+  expect listed(tab).size == 48
+  for target in [css("dialog h2"), css("dialog button", text: "Remove it")] {
+    box = tab.bounding_box(target)
+    expect 0.0 <= box.y <= 700.0 - box.height
+  }
+}

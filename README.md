@@ -117,7 +117,7 @@ for calls that return:
 The compiler also checks that only the worksheet records a result, only the exception form makes or
 removes an exception, only the retest form records a retest, and only Withdraw withdraws a finding.
 The example is let off, since it has to be filled in. It's proved that every save first calls the
-function that looks for another tab's, though what that function does is only tested.
+functions that look for another tab's, though what those functions do is only tested.
 
 **Where the proofs stop.** Undo, opening a file, starting a new audit and a save in another tab replace
 the whole book, so the rules about changes don't cover them. A file, or what the browser has saved, is
@@ -132,6 +132,9 @@ the rules, or what's drawn.
 - Everything that's drawn, and the forms, Undo, saving, files, working in two tabs and the questions
   before leaving. Page tests read back the figures, the lists and the diagram's wires, and compare them
   with answers worked out by hand.
+- That the question about dropped exceptions lists just those that go, by each way off a page.
+- That another tab's book is replaced only after a yes, once a save has failed, and that an unreadable
+  book is offered until it's discarded. Random histories try these with full storage too.
 - That a fair change to the sample, a new fault or an exception is accepted, which refusal a bad one
   gets, and that a saved book reads back the same. Random histories of every kind of change, on three
   pages, three components and two checks, compare these with a plain model after each move. They also

@@ -32,7 +32,7 @@ claim never uses Book.withdraw_finding except [finding.withdraw]
 // No question is asked without looking at whether another tab changed the book meanwhile.
 claim never uses dialog.confirm except [store.confirm]
 
-// Nothing is saved without first looking for another tab's save.
+// Nothing is saved without first looking for another tab's save, even once a save has failed.
 claim before store.save(_) { store.catch_up called }
 claim before store.write(_) { store.is_overtaken returned false }
 

@@ -19,14 +19,47 @@ The first visit shows an example. **Start a new audit** to make your own.
 2. List the sampled **Pages**, the **Components** on them and inside each other, and the **Journeys**
    through them.
 3. Record results, or log faults, on each component and on each page's own content. Where a component
-   behaves differently on one page, open it in that page's tree and make an exception.
-4. When the client reports a fix, record the claim under **Findings**. **Retest** proposes the pages
-   to visit.
-5. Print the **Report**, or export the findings as CSV.
+   behaves differently on one page, open it in that page's tree and make an exception. A fault can
+   fail several checks.
+4. If several findings turn out to be one fault, merge them under **Findings**.
+5. When the client reports a fix, record the claim there too. **Retest** proposes the pages to visit.
+6. Print the **Report**, or export the findings as CSV.
 
 Ctrl+K searches the book, and Ctrl+Z undoes a change. The browser keeps one book, so use **Save to a
 file** for backups and for other clients' audits. The tab asks before it leaves a form that has typing
 in it, or a change that the browser couldn't save.
+
+## A fault with several checks
+
+- It has one number, claim and status, and fails each of its checks. They're shown in checklist order.
+- An exception that names it lifts only that exception's check. A page is a location while any check
+  reaches it, and if only some do, the finding, the report and the CSV say which.
+- A retest closes or reopens the whole fault.
+- Editing an open fault can change its checks, leaving at least one. Adding one is like logging the
+  fault for it, and taking one off is like withdrawing it for that check. Either way, no exception for
+  that check names the fault afterwards. A fixed fault's checks can't change.
+- A change of checks that makes a repeat or a twin of another finding is refused, and names it.
+
+## Merging
+
+Two or more open findings become one open fault, at a place that you choose, with all their checks.
+You're first shown the pages that will newly fail, by check. One Undo takes it back.
+
+- It has the lowest number, that finding's title, the worst severity, and all their details.
+- Its history has all their claims and retests, by date, marked with their original numbers. A claim is
+  waiting only if each of them had one waiting. It's then the latest, and of two on one day the one
+  with the higher number.
+- The other numbers are never reused. Opening or searching for one leads to the merged fault, and the
+  finding, the report and the CSV's last column list them as "also reported as". Withdrawing the fault
+  withdraws them too.
+- Results at the new place are erased as by logging. A place that's left gains no result, so a
+  component or a page's own content is untested there. What lay under a fault for one page alone, or
+  an exception's own result, counts again for that part, as it does after a withdrawal.
+- An exception names the merged fault only if it named one of them, is for the chosen component, and
+  none of them failed that page for that check. As with any fault for one page alone, no exception
+  lifts one that's merged into a single page.
+- A place that leaves out a page that one of them is on is refused, and so is a merge that makes a
+  repeat or a twin of another finding. The refusal names the pages, or the finding.
 
 ## Questions that the brief left open
 
@@ -42,21 +75,24 @@ in it, or a change that the browser couldn't save.
   fault reaches its component on that page, such as a shared one that it doesn't name, and then it
   isn't under Untested areas. It goes there once it names the fault, or the fault is gone.
 - **Is one retest enough for a shared fault?** Yes, on a page that has it. But a page where the
-  component has any exception for that check can't close it, and isn't proposed, unless every page
-  with the fault has one. Any of its pages can show that it still fails. Seeing that a closed fault is
+  component has an exception for any of its checks can't close it, and isn't proposed, unless every
+  page with the fault has one. Any of its pages can show that it still fails. Seeing that a closed fault is
   still fixed closes nothing, so that's taken on any of them too, and changes no result.
 - **Does a fix pass the check?** Only if you say so. When a retest closes the last open fault of a
   component, or of a page's own content, for a check, it asks whether you've tested the whole check
-  there and it passes. Left unticked, the fault closes and the check is untested there.
+  there and it passes. It asks separately for each such check. Left unticked, the fault closes and the
+  check is untested there.
 - **What of an open fault that's on no page any more?** It fails no page, but its check stays failed
   until it's retested or withdrawn. Withdrawing is for mistakes, and records no pass.
 - **What happens to a result when a fault is logged?** A fault in a component, or in a page's own
-  content, erases that result, so withdrawing it leaves the check untested. An exception's result
-  stays, and so does a component's under a fault for one page alone. Those count again afterwards.
+  content, erases that result for each of its checks, so withdrawing it leaves them untested. An
+  exception's result stays, and so does a component's under a fault for one page alone. Those count
+  again afterwards.
 - **What can be removed?** Nothing that has a finding against it, and no page that's in a journey.
 - **When are two reports one fault?** Only the auditor can tell, so the form shows what's open for
-  the check. A repeat of the same title, check and place is refused, when logging or rewording. So
-  is a fault for one page while the same is open for its component everywhere, and the other way round.
+  its checks. A repeat, which has the same title and place and shares any check, is refused, when
+  logging or editing. So is a twin: a fault for one page while the same is open for its component
+  everywhere, or the other way round.
   A retest that would reopen a fault beside such an open twin is refused too, and names the twin, which
   can be withdrawn.
 - **Which pasted checks are left out?** A line whose reference is already in the book is left out and

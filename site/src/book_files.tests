@@ -1,5 +1,5 @@
 import test_tabs { BrowserTab, css, open_blank_tab, open_tab }
-import ./steps { go_to, grid_row, problem, start_audit }
+import ./steps { go_to, grid_row, log_fault, problem, start_audit }
 
 with test_tabs
 
@@ -91,4 +91,29 @@ test "a saved book that can't be read is offered as a download" {
   tab.visit("/")
   tab.click("download what was saved")
   expect tab.downloads()[0].text() == "\{\"cover\":"
+}
+
+// This is the example, as it was saved when a fault had just one check.
+const earlier_book: Str = embed "golden/one_check_each.json"
+
+test "a book that an earlier version saved keeps its verdicts, numbers and history" {
+  expect read_book(earlier_book) == example_book()
+  tab = open_blank_tab()
+  if each(true, false) {
+    tab.store(:local, "book", earlier_book)
+    tab.visit("/")
+  } else {
+    tab.visit("/")
+    start_audit(tab, "Scratch")
+    open(tab, earlier_book)
+    tab.click("Replace it")
+  }
+
+  log_fault(tab, "Text field", "3.3.2", "No label")
+  tab.reload()
+  expect tab.is_visible("F9 No label") and tab.count(css(".unreadable")) == 0
+  expect grid_row(tab, 6) == "F FPFFPPPUFPFP"
+
+  // The footer's pass for this check came from a retest.
+  expect grid_row(tab, 8) == "P PPPPPPPPPPPP"
 }

@@ -215,11 +215,11 @@ fn add_other_faults(edit book: Book) {
   })
 
   book.claim_fix(outline, Claim { day: december(2), note: "Removed outline: none" })
-  book.retest(outline, home, december(7), true, passes_check: true)
+  book.retest(outline, home, december(7), true, passing: [check(book.audit, "2.4.7")])
 }
 
 fn log(edit book: Book, code: Str, place: Place, fault: Fault) -> FindingId {
-  book.audit.log_finding(check(book.audit, code), place, fault)
+  book.audit.log_finding([check(book.audit, code)], place, fault)
 }
 
 fn december(day: Int) -> time.Date { time.Date.of(2026, 12, day) else panic("that's no date") }

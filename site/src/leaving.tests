@@ -96,7 +96,7 @@ test "every form keeps its typing while another tab changes what's drawn behind 
   for id in book.claims.keys() { book.drop_claim(id) }
   for component in book.audit.components.keys() {
     for check in book.audit.checks.keys()[4..7] {
-      _ = book.audit.log_finding(check, :shared(component), Fault { title: "It's broken" })
+      _ = book.audit.log_finding([check], :shared(component), Fault { title: "It's broken" })
     }
   }
 

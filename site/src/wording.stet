@@ -9,6 +9,15 @@ pub fn check_name(audit: Audit, id: CheckId) -> Text {
   "{audit.checks[id].code} {audit.checks[id].title}"
 }
 
+// In checklist order.
+pub fn check_names(audit: Audit, checks: Set<CheckId>) -> Text {
+  audit.in_order(checks).map(id => check_name(audit, id)).join("; ")
+}
+
+pub fn check_heading(checks: Set<CheckId>) -> Str {
+  if checks.size == 1 { "Check" } else { "Checks" }
+}
+
 pub fn place_name(audit: Audit, place: Place) -> Text {
   match place {
     :page(page) => "{audit.pages[page].name} (own content)"

@@ -14,7 +14,8 @@ const outcomes: List<(Outcome, Text)> = [
 // The open faults that the component brings to every page.
 fn shared_faults(audit: Audit, spot: Spot) -> List<FindingId> {
   audit.open_findings().filter(id => {
-    audit.findings[id].check == spot.check and audit.findings[id].place == :shared(spot.component)
+    audit.findings[id].checks.has(spot.check)
+      and audit.findings[id].place == :shared(spot.component)
   })
 }
 

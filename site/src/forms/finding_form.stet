@@ -37,7 +37,7 @@ pub view NewFindingForm(for_check: CheckId? = none, found_at: Place? = none, on.
     chosen_place = @place else return "Choose the component or the page that has the fault."
     id = store.change(
       "log a fault",
-      book => book.audit.log_finding(failed_check, chosen_place, fault),
+      book => book.audit.log_finding([failed_check], chosen_place, fault),
     ) catch refusal {
       return refusal.message
     }
@@ -107,7 +107,7 @@ fn place_of(component: ComponentId?, page: PageId?) -> Place? {
 // Only the auditor can tell that two descriptions are one fault, so she's shown what's there.
 view AlreadyLogged(check: CheckId) {
   audit = store.audit
-  open = store.open_faults.filter(id => audit.findings[id].check == check)
+  open = store.open_faults.filter(id => audit.findings[id].checks.has(check))
 
   if open.is_empty() { return }
   <div class="already">

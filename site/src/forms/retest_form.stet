@@ -1,5 +1,5 @@
 import widgets/toasts
-import ../rules/audit { Audit, PageId }
+import ../rules/audit { Audit, CheckId, PageId }
 import ../rules/finding { FindingId }
 import ../store
 import ../wording { check_name, finding_code, place_name }
@@ -24,7 +24,7 @@ pub view RetestForm(id: FindingId, suggested: PageId? = none, on.close) {
 
   // Neither answer is chosen at first, so that a hasty Enter can't close a fault.
   var is_fixed: Bool? = none
-  var passes_check = false
+  var passing = Set<CheckId>()
   var note = ""
   var problem: Text? = none
 
@@ -37,7 +37,7 @@ pub view RetestForm(id: FindingId, suggested: PageId? = none, on.close) {
     day = store.today()
     store.change(
       "record a retest",
-      book => book.retest(id, @page, day, answer, passes_check: @passes_check, note: @note.trim()),
+      book => book.retest(id, @page, day, answer, passing: @passing.keys(), note: @note.trim()),
     ) catch refusal {
       @problem = if refusal == :twin_is_open {
         "{refusal.message} {twins_to_withdraw(store.audit, id)}"
@@ -94,12 +94,18 @@ pub view RetestForm(id: FindingId, suggested: PageId? = none, on.close) {
     if @is_fixed == true and @can_close and @locations.size > 1 {
       <p class="alert">"It's a shared fault, so this closes it on all {@locations.size} pages."</p>
     }
-    if @is_fixed == true and @can_close and store.audit.is_last_open(id) {
-      <label>
-        <input type="checkbox" checked={edit @passes_check}/>
-        "I've tested the whole of {check_name(store.audit, finding.check)} on {place_name(store.audit, finding.place)}, and it passes"
-        <small>"Otherwise the fault closes, and the check is untested there."</small>
-      </label>
+    if @is_fixed == true and @can_close {
+      for check in store.audit.in_order(store.audit.last_open_for(id)) {
+        <label>
+          <input
+            type="checkbox"
+            checked={@passing.has(check)}
+            on.change={if checked { @passing.add(check) } else { @passing.swap_remove(check) }}
+          />
+          "I've tested the whole of {check_name(store.audit, check)} on {place_name(store.audit, finding.place)}, and it passes"
+          <small>"Otherwise the fault closes, and the check is untested there."</small>
+        </label>
+      }
     }
     <label>"Note (optional)" <textarea value={edit @note}></textarea></label>
   </FormDialog>

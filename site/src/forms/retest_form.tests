@@ -90,7 +90,7 @@ test "a page where the component is different can show a failure, but not a fix"
   tab.type("Retested on", "Timetables")
   tab.click("Record the retest")
   expect problem(tab)
-    == "The component has an exception for this check on that page, so a fix there says nothing about its other pages. Retest it on a page that has no exception."
+    == "The component has an exception on that page for a check that this fails, so a fix there says nothing about its other pages. Retest it on a page that has no exception."
   expect status(tab) == "Fix claimed" and not tab.has_text(css("dialog"), "this closes it")
   tab.click("It still fails")
   tab.click("Record the retest")

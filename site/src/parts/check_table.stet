@@ -20,7 +20,7 @@ fn row_for(audit: Audit, id: CheckId) -> Row {
     id,
     name: check_name(audit, id),
     verdict: audit.check_verdict(id),
-    faults: audit.open_findings().count(finding => audit.findings[finding].check == id),
+    faults: audit.open_findings().count(finding => audit.findings[finding].checks.has(id)),
     failing: verdicts.count(it => it == :failed),
     untested: verdicts.count(it => it == :untested),
   }

@@ -1,7 +1,7 @@
 // The open faults, and beside them the spread of the one that's chosen.
 import ../rules/finding { FindingId }
 import ../store
-import ../wording { check_name, finding_code, reach }
+import ../wording { check_names, finding_code, reach }
 import ./spread_diagram { SpreadDiagram }
 
 pub view FaultExplorer() {
@@ -32,7 +32,7 @@ pub view FaultExplorer() {
       <div class="chosen stack">
         <hgroup>
           <h3><a href="/findings/{id}">{finding.fault.title}</a></h3>
-          <p>"Fails {check_name(audit, finding.check)}"</p>
+          <p>"Fails {check_names(audit, finding.checks)}"</p>
         </hgroup>
         <SpreadDiagram id={id} key={id}/>
       </div>

@@ -1,11 +1,12 @@
 // Lays out the way that a fault spreads: from its place, through the components that hold it, to
 // pages, and on to journeys.
-import ../rules/audit { Audit, PageId, Spot }
+import ../rules/audit { Audit, PageId }
 import ../rules/finding { FindingId, Place }
 import ../rules/nesting { Route, routes_to }
 import ../wording { route_name }
 
-// `fed_by` has positions in the column before. A page is spared if an exception waives the fault.
+// `fed_by` has positions in the column before. A page is spared if exceptions waive the fault for
+// all its checks.
 pub data Node {
   label: Text,
   href: Href?,
@@ -16,9 +17,8 @@ pub data Node {
 
 pub data Column { key title: Text, nodes: List<Node> }
 
-// A page that the fault gets to, and how. `excuse` is the reason of an exception that stops it
-// there.
-data Stop { page: PageId, routes: List<Route>, excuse: Text? }
+// A page that the fault gets to, and how.
+data Stop { page: PageId, routes: List<Route>, is_spared: Bool }
 
 pub fn spread_of(audit: Audit, id: FindingId) -> List<Column> {
   var stops = stops_of(audit, id)
@@ -52,16 +52,13 @@ fn stops_of(audit: Audit, id: FindingId) -> List<Stop> {
   finding = audit.findings[id]
   var stops = List<Stop>()
   for page, record in audit.pages {
-    var stop = Stop { page, routes: [], excuse: none }
+    var stop = Stop { page, routes: [], is_spared: not audit.occurs_on(id, page) }
     if finding.place.component_id() is some(component) {
       stop.routes = routes_to(audit.components, record.parts, component)
-      spot = Spot { page, component, check: finding.check }
-      if finding.place is :shared(_) and audit.is_waived(id, spot) {
-        stop.excuse = audit.exceptions[spot].reason
-      }
     }
 
-    if audit.occurs_on(id, page) or stop.excuse is not none { stops.push(stop) }
+    is_carried = finding.place is :shared(_) and not stop.routes.is_empty()
+    if is_carried or not stop.is_spared { stops.push(stop) }
   }
 
   stops
@@ -86,9 +83,9 @@ fn page_node(audit: Audit, stop: Stop, fed_by: [Int]) -> Node {
   Node {
     label: audit.pages[stop.page].name,
     href: "/pages/{stop.page}",
-    note: if stop.excuse is none { "" } else { "exception" },
+    note: if stop.is_spared { "exception" } else { "" },
     fed_by,
-    is_spared: stop.excuse is not none,
+    is_spared: stop.is_spared,
   }
 }
 
@@ -98,7 +95,7 @@ fn journey_nodes(audit: Audit, id: FindingId, stops: [Stop]) -> List<Node> {
     hit = journey.steps.count(step => audit.occurs_on(id, step.page))
     var fed_by = List<Int>()
     for at, stop in stops {
-      if stop.excuse is none and journey.visits(stop.page) { fed_by.push(at) }
+      if not stop.is_spared and journey.visits(stop.page) { fed_by.push(at) }
     }
 
     note = "{hit} of {journey.steps.size.with_noun("step", "steps")}"

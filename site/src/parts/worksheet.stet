@@ -50,7 +50,7 @@ view ResultRow(subject: Subject, check: CheckId) {
   name = check_name(audit, check)
   verdict = audit.own_verdict(subject, check)
   faults = store.open_faults.filter(id => {
-    audit.findings[id].check == check and audit.findings[id].place.subject() == subject
+    audit.findings[id].checks.has(check) and audit.findings[id].place.subject() == subject
   })
 
   <CheckRow check={check}>

@@ -131,7 +131,8 @@ pub type Audit {
     @checks.has(check) and is_among(subject, @pages, @components)
   }
   claim every _, finding in @findings {
-    @checks.has(finding.check) and is_in_sample(finding.place, @pages, @components)
+    is_in_sample(finding.place, @pages, @components)
+      and every check in finding.checks { @checks.has(check) }
   }
   claim every spot, _ in @exceptions {
     @checks.has(spot.check) and @pages.has(spot.page) and @components.has(spot.component)
@@ -158,6 +159,7 @@ pub type Audit {
   claim every _, holder in @components { has_each_once(holder.parts) }
   claim every _, page in @pages { has_each_once(page.parts) }
   claim every _, journey in @journeys { not journey.steps.is_empty() }
+  claim every _, finding in @findings { not finding.checks.is_empty() }
   claim has_no_loop(@components)
   claim every spot, _ in @exceptions {
     @pages.get(spot.page) is some(page) and all_within(@components, page.parts).has(spot.component)
@@ -165,7 +167,7 @@ pub type Audit {
   // No result lies under an open fault, so none can come back if that's withdrawn.
   claim every _, finding in @findings {
     if finding.is_open() and finding.place.subject() is some(subject) {
-      not @results.has((subject, finding.check))
+      every check in finding.checks { not @results.has((subject, check)) }
     }
   }
   // No exception covers a fault that's yet to be found.

@@ -173,3 +173,15 @@ test "nothing passes for being empty" {
   expect no_pages.check_verdict(check) == :untested
   expect no_pages.journey_verdict(Journey { name: "Nowhere" }) == :untested
 }
+
+test "faults are repeats or twins if they share any check" {
+  var shop = new_shop()
+  (labels, names) = (shop.add_check("3.3.2"), shop.add_check("4.1.2"))
+  (everywhere, here) = (Place.shared(shop.picker), Place.local(shop.home, shop.picker))
+  fault = Fault { title: "No label" }
+  _ = shop.audit.log_finding([shop.keyboard, labels], everywhere, fault)
+  expect shop.audit.log_finding([names, labels], everywhere, fault) fails :already_logged
+  expect shop.audit.log_finding([names, labels], here, fault) fails :already_open
+  expect shop.audit.log_finding([], here, fault) fails :no_checks
+  expect shop.audit.log_finding([names], here, fault) == FindingId(2)
+}

@@ -2,7 +2,7 @@
 // alone, and the claims are kept outside it, where no verdict can read them.
 import json { Json }
 import time
-import ./audit { Audit, PageId, follows_retest, is_odd_one_out }
+import ./audit { Audit, CheckId, PageId, follows_retest, is_odd_one_out }
 import ./finding { Claim, FindingId, Retest }
 import ./name { Name, read_name }
 import ./refusal { Refusal }
@@ -38,7 +38,7 @@ pub type Book {
   pub readonly retesting_on: PageId? = none,
 }
 
-pub Book is Json
+pub Book is Json { is_saved = true }
 
 pub fn Book.new(cover: Cover = Cover {}, audit: Audit = Audit()) -> Book {
   Book { cover, audit, claims: Map() }
@@ -83,15 +83,15 @@ pub fn Book.drop_claim(edit self, id: FindingId) {
 }
 
 // Records what the auditor saw when she tried a finding again. Whatever that was, it answers the
-// claim that was waiting. `passes_check` is her word that she's tested the whole check there, and
-// that it passes.
+// claim that was waiting. `passing` has the checks that she says she's tested the whole of there,
+// and that pass.
 pub fn Book.retest(
   edit self,
   id: FindingId,
   page: PageId?,
   day: time.Date,
   is_fixed: Bool,
-  passes_check: Bool = false,
+  passing: [CheckId] = [],
   note: Str = "",
 ) {
   claim if fails { identical(self, old self) }
@@ -100,18 +100,16 @@ pub fn Book.retest(
   }
 
   claim keeps_other_claims(old self, self, id)
-  claim if succeeds {
-    follows_retest(old @audit, @audit, id, is_fixed, passes_check)
-  }
+  claim if succeeds { follows_retest(old @audit, @audit, id, is_fixed, passing) }
 
   claim identical(@audit.exceptions, old @audit.exceptions)
   claim every other, finding in old @audit.findings {
     other == id or @audit.findings.get(other) == finding
   }
 
-  // Nothing gains a result unless she says that the whole check passes.
-  claim every key, outcome in @audit.results {
-    (old @audit).results.get(key) == outcome or (is_fixed and passes_check)
+  // Nothing gains a result unless she says that the whole of that very check passes.
+  claim every (subject, check), outcome in @audit.results {
+    (old @audit).results.get((subject, check)) == outcome or (is_fixed and passing.has(check))
   }
 
   // A result can only take the place of a failure, and never of what was untested.
@@ -151,7 +149,7 @@ pub fn Book.retest(
   }
 
   seen = Retest { day, page: page_name, is_fixed, note, answers: @claims.get(id) }
-  @audit.add_retest(id, seen, passes_check)
+  @audit.add_retest(id, seen, passing)
   @retesting_on = page
   @claims.retain((other, _) => other != id)
 }

@@ -21,7 +21,7 @@ test "a claim changes no verdict, and one retest closes a shared fault everywher
   var (shop, book, finding) = faulty_shop()
   book.claim_fix(finding, Claim { day, note: "In 2.4" })
   expect book.status(finding) == :claimed and verdicts(shop, book) == failing
-  book.retest(finding, shop.home, day, true, passes_check: true)
+  book.retest(finding, shop.home, day, true, passing: [shop.keyboard])
   expect book.status(finding) == :fixed and verdicts(shop, book) == passing
   expect book.audit.findings[finding].retests[0].answers?.note == "In 2.4"
   expect book.claim_fix(finding, Claim { day }) fails :already_fixed
@@ -36,7 +36,7 @@ test "a retest that fails answers the claim, and leaves the fault open" {
 
 test "a fault that comes back takes its pass away" {
   var (shop, book, finding) = faulty_shop()
-  book.retest(finding, shop.home, day, true, passes_check: true)
+  book.retest(finding, shop.home, day, true, passing: [shop.keyboard])
   book.retest(finding, shop.checkout, day, false)
   expect verdicts(shop, book) == failing
   book.withdraw_finding(finding)
@@ -45,18 +45,18 @@ test "a fault that comes back takes its pass away" {
 
 test "seeing that an old fault is still fixed doesn't pass what's since become untested" {
   var (shop, book, finding) = faulty_shop()
-  book.retest(finding, shop.home, day, true, passes_check: true)
+  book.retest(finding, shop.home, day, true, passing: [shop.keyboard])
   book.audit.record(:component(shop.picker), shop.keyboard, :untested)
-  book.retest(finding, shop.home, day, true, passes_check: true)
+  book.retest(finding, shop.home, day, true, passing: [shop.keyboard])
   expect verdicts(shop, book) == "untested untested passed, untested, untested"
   expect book.audit.findings[finding].retests.size == 2
 }
 
 test "a shared fault that's been fixed can come back on one page alone" {
   var (shop, book, finding) = faulty_shop()
-  book.retest(finding, shop.home, day, true, passes_check: true)
+  book.retest(finding, shop.home, day, true, passing: [shop.keyboard])
   fault = copy book.audit.findings[finding].fault
-  local = book.audit.log_finding(shop.keyboard, :local(shop.home, shop.picker), fault)
+  local = book.audit.log_finding([shop.keyboard], :local(shop.home, shop.picker), fault)
   expect verdicts(shop, book) == "failed passed passed, passed, failed"
 
   // Then neither is reopened while the other is open.
@@ -70,7 +70,7 @@ test "a shared fault that's been fixed can come back on one page alone" {
 test "twins that are both open in a saved book can be edited and retested, but not reopened" {
   var (shop, book, finding) = faulty_shop()
   place = each(Place.local(shop.home, shop.picker), Place.shared(shop.picker))
-  twin = book.audit.log_finding(shop.keyboard, place, Fault { title: "No arrows" })
+  twin = book.audit.log_finding([shop.keyboard], place, Fault { title: "No arrows" })
   text = json.encode(book).replace("No arrows", "It traps the focus")
   var opened = read_book(text) else panic("it opens")
   if place is :local(_, _) {
@@ -86,10 +86,11 @@ test "twins that are both open in a saved book can be edited and retested, but n
 
 test "fixing one of two faults isn't a pass" {
   var (shop, book, finding) = faulty_shop()
-  other = book.audit.log_finding(shop.keyboard, :shared(shop.picker), Fault { title: "No arrows" })
-  book.retest(finding, shop.home, day, true, passes_check: true)
+  other =
+    book.audit.log_finding([shop.keyboard], :shared(shop.picker), Fault { title: "No arrows" })
+  book.retest(finding, shop.home, day, true, passing: [shop.keyboard])
   expect verdicts(shop, book) == failing
-  book.retest(other, shop.home, day, true, passes_check: true)
+  book.retest(other, shop.home, day, true, passing: [shop.keyboard])
   expect verdicts(shop, book) == passing
 }
 
@@ -133,6 +134,19 @@ test "a file can't have a result under an open fault" {
   expect opens_with(`{"shared":2}`, `{"local":[4,3]}`)
 }
 
+test "a file can't have a fault with no check, or with a result under any of its checks" {
+  expect not opens_with(`"checks":[1]`, `"checks":[]`)
+  expect not opens_with(`"checks":[1]`, `"checks":[1,99]`)
+
+  var shop = new_shop()
+  labels = shop.add_check("3.3.2")
+  _ = shop.log(:shared(shop.picker))
+  has_result = each(true, false)
+  if has_result { shop.audit.record(:component(shop.picker), labels, :passed) }
+  text = json.encode(Book(audit: shop.audit)).replace(`"checks":[1]`, "\"checks\":[1,{labels}]")
+  expect (read_book(text) is none) == has_result
+}
+
 test "a file can't give two things one name" {
   expect not opens_with(`"name":"About"`, `"name":"HOME "`)
   expect opens_with(`"name":"About"`, `"name":"Homes"`)
@@ -143,8 +157,8 @@ test "a file can't give two things one name" {
     expect opens_with(`"journeys":[`, `"journeys":[` + journey) == is_free
   }
 
-  expect not opens_with(`"checks":[`, `"checks":[[2,{"code":"2.1.1","title":"Again"}],`)
-  expect opens_with(`"checks":[`, `"checks":[[2,{"code":"2.1.2","title":"Keyboard"}],`)
+  expect not opens_with(`{"checks":[`, `{"checks":[[2,{"code":"2.1.1","title":"Again"}],`)
+  expect opens_with(`{"checks":[`, `{"checks":[[2,{"code":"2.1.2","title":"Keyboard"}],`)
 }
 
 test "a file can't list a part twice, or have a journey with no steps" {
@@ -184,7 +198,8 @@ test "a file can't have an exception for a component that isn't on its page" {
 
 test "a book that has a fault twice, as an earlier version allowed, still opens" {
   var (shop, book, _) = faulty_shop()
-  other = book.audit.log_finding(shop.keyboard, :shared(shop.picker), Fault { title: "No arrows" })
+  other =
+    book.audit.log_finding([shop.keyboard], :shared(shop.picker), Fault { title: "No arrows" })
   text = json.encode(book).replace("No arrows", "It traps the focus")
   var opened = read_book(text) else panic("it opens")
   expect opened.audit.open_findings().size == 2
@@ -199,7 +214,7 @@ test "a file whose numbers have run out opens, and refuses anything new" {
     .replace(`"next_id":8`, `"next_id":` + last)
     .replace(`"next_finding":2`, `"next_finding":` + last)
   var opened = read_book(text) else panic("it opens")
-  expect opened.audit.log_finding(shop.keyboard, :page(shop.home), Fault {
+  expect opened.audit.log_finding([shop.keyboard], :page(shop.home), Fault {
     title: "No title",
   }) fails :no_numbers
 

@@ -21,7 +21,23 @@ pub type Place =
 
 pub data Fault is Json { title: Name, severity: Severity = :serious, detail: Text = "" }
 
-pub data Finding is Json { check: CheckId, place: Place, fault: Fault, retests: List<Retest> = [] }
+pub data Finding { checks: Set<CheckId>, place: Place, fault: Fault, retests: List<Retest> = [] }
+
+pub Finding is Json {
+  version = 2
+  fn upgrade(take old: FindingV1) -> Finding {
+    Finding {
+      checks: Set.of([old.check]),
+      place: old.place,
+      fault: old.fault,
+      retests: old.retests,
+    }
+  }
+}
+
+// A finding as it was saved when it had just one check.
+data FindingV1 { check: CheckId, place: Place, fault: Fault, retests: List<Retest> = [] }
+pub FindingV1 is Json
 
 // The client's word that a fault has been fixed.
 pub data Claim is Json { day: time.Date, note: Text = "" }
@@ -43,7 +59,9 @@ pub fn Finding.is_open(self) -> Bool {
 }
 
 pub fn Finding.repeats(self, other: Finding) -> Bool {
-  @check == other.check and @place == other.place and is_same_name(@fault.title, other.fault.title)
+  @place == other.place
+    and @checks.has_any(other.checks)
+    and is_same_name(@fault.title, other.fault.title)
 }
 
 // Whether one fault is open both for every page and for one alone. Once either is fixed the other
@@ -56,7 +74,7 @@ pub fn Finding.overlaps(self, other: Finding) -> Bool {
   }
 
   is_within
-    and @check == other.check
+    and @checks.has_any(other.checks)
     and @is_open()
     and other.is_open()
     and is_same_name(@fault.title, other.fault.title)

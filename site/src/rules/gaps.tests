@@ -48,13 +48,9 @@ test "an untested exception is a gap again once the fault over it is fixed" {
   fault = shop.log(place)
   expect gaps(shop.audit) == []
   var book = Book(audit: shop.audit)
-  book.retest(
-    fault,
-    tried,
-    time.Date.of(2027, 1, 4) else panic("that's a date"),
-    true,
-    passes_check: true,
-  )
+  book.retest(fault, tried, time.Date.of(2027, 1, 4) else panic("that's a date"), true, passing: [
+    shop.keyboard,
+  ])
   expect book.audit.spot_verdict(spot) == :untested
   expect gaps(book.audit) == [Gap { place: here, checks: [shop.keyboard] }]
 }

@@ -22,25 +22,28 @@ proof fn reaches_the_end(audit: Audit, page: PageId, chain: [ComponentId]) {
   if chain.size > 1 { reaches_the_end(audit, page, chain[..chain.size - 1]) }
 }
 
-// However deep a component is buried, its open fault fails the page, unless an exception there
-// names that very fault.
+// However deep a component is buried, its open fault fails the page for each of its checks, unless
+// an exception there for that very check names that very fault.
 pub proof fn no_fault_is_buried(audit: Audit, page: PageId, chain: [ComponentId], id: FindingId) {
   require leads_down(audit, page, chain) and audit.findings.has(id)
   require audit.occurs_on(id, page) returns _
 
   spec component = chain[chain.size - 1]
   spec finding = audit.findings[id]
-  spec exception = audit.exceptions.get(Spot { page, component, check: finding.check })
   claim if finding.place == :shared(component) and finding.is_open() {
-    audit.verdict(page, finding.check) == :failed
-      or (exception is some(made) and made.waives.has(id))
+    every check in finding.checks {
+      audit.verdict(page, check) == :failed
+        or (audit.exceptions.get(Spot { page, component, check }) is some(made)
+          and made.waives.has(id))
+    }
   }
 
   reaches_the_end(audit, page, chain)
 }
 
 // A shared fault's list has every page that has its component, however deep, less those whose
-// exception names it. That doesn't depend on any verdict, or on whether the fault is still open.
+// exceptions name it for all its checks. That doesn't depend on any verdict, or on whether the
+// fault is still open.
 pub proof fn no_location_is_left_out(
   audit: Audit,
   page: PageId,
@@ -51,9 +54,10 @@ pub proof fn no_location_is_left_out(
 
   spec component = chain[chain.size - 1]
   spec finding = audit.findings[id]
-  spec exception = audit.exceptions.get(Spot { page, component, check: finding.check })
   claim if finding.place == :shared(component) {
-    audit.locations(id).has(page) == not (exception is some(made) and made.waives.has(id))
+    audit.locations(id).has(page) == not every check in finding.checks {
+      audit.exceptions.get(Spot { page, component, check }) is some(made) and made.waives.has(id)
+    }
   }
 
   reaches_the_end(audit, page, chain)
@@ -92,7 +96,7 @@ pub fn withdrawing_is_no_pass(take book: Book, id: FindingId, subject: Subject) 
   require book.audit.findings[id].place == subject.place()
   claim result
 
-  check = copy book.audit.findings[id].check
+  checks = copy book.audit.findings[id].checks
   book.withdraw_finding(id)
-  not book.audit.own_verdict(subject, check).is_clear()
+  checks.all(check => not book.audit.own_verdict(subject, check).is_clear())
 }

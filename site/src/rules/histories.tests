@@ -12,7 +12,8 @@ import ./retest_plan { plan_retest }
 type Node = Int where 0 <= it <= 5
 type PartNode = Int where 0 <= it <= 2
 type PageNode = Int where 3 <= it <= 5
-type Item = Int where 0 <= it <= 1
+type Item = Int where 0 <= it <= 2
+type Items = List<Item> where it.size <= 3
 type Title = Int where 0 <= it <= 3
 type Stops = List<PageNode> where it.size <= 3
 
@@ -23,15 +24,15 @@ type Move =
   | remove_item(Item)
   | route(Stops)
   | record(Node, Item, Outcome)
-  | log(Node, Item, Title, only_on: PageNode?)
+  | log(Node, Items, Title, only_on: PageNode?)
   | reword(u8, Title)
   | withdraw(u8)
   | excuse(PageNode, PartNode, Item, Outcome, names: u8)
-  | excuse_fault(u8, PageNode, Outcome, names: u8)
+  | excuse_fault(u8, PageNode, item: u8, Outcome, names: u8)
   | remove_exception(u8)
   | claim_fix(u8)
   | drop_claim(u8)
-  | retest(u8, PageNode?, is_fixed: Bool, passes_check: Bool)
+  | retest(u8, PageNode?, is_fixed: Bool, passing: Items)
 
 // The two maps have the id that the book gave to each node and item.
 data Trial {
@@ -59,10 +60,14 @@ fn Trial.spot(self, page: Int, node: Int, item: Int) -> Spot {
   Spot { page: @page(page), component: @part(node), check: @item_ids[item] }
 }
 
+fn Trial.checks(self, items: Set<Int>) -> List<CheckId> { items.map(item => @item_ids[item]) }
+
+fn item_set(items: Items) -> Set<Int> { Set.of(items.map(item => Int(item))) }
+
 fn Trial.pick_bug(self, n: u8) -> Int? { @model.bugs.keys().get(Int(n) % max(@model.bugs.size, 1)) }
 
 // A move that names something that has been removed adds it afresh.
-fn Trial.add(edit self, nodes: [Int], item: Int? = none) {
+fn Trial.add(edit self, nodes: [Int], items: [Int] = []) {
   for node in nodes {
     if not @model.nodes.add(node) { continue }
     @node_ids[node] = if is_page(node) {
@@ -72,7 +77,8 @@ fn Trial.add(edit self, nodes: [Int], item: Int? = none) {
     }
   }
 
-  if item is some(n) and @model.items.add(n) {
+  for n in items {
+    if not @model.items.add(n) { continue }
     @item_ids[n] = @book.audit.save_check(none, Check { code: "Check {n}", title: "It works" })
   }
 }
@@ -125,7 +131,7 @@ fn Trial.remove_node(edit self, node: Int) {
 }
 
 fn Trial.remove_item(edit self, item: Int) {
-  if @model.bugs.any((_, bug) => bug.item == item) {
+  if @model.bugs.any((_, bug) => bug.items.has(item)) {
     expect @book.audit.remove_check(@item_ids[item]) fails :has_findings
     return
   }
@@ -133,7 +139,7 @@ fn Trial.remove_item(edit self, item: Int) {
   @book.audit.remove_check(@item_ids[item])
   @model.items.swap_remove(item)
   @model.results.retain((key, _) => key.1 != item)
-  @model.exceptions.retain((spot, _) => spot.2 != item)
+  @model.drop_strays()
 }
 
 fn Trial.route(edit self, pages: [Int]) {
@@ -149,7 +155,7 @@ fn Trial.route(edit self, pages: [Int]) {
 }
 
 fn Trial.record(edit self, node: Int, item: Int, outcome: Outcome) {
-  @add([node], item)
+  @add([node], [item])
   if @model.is_blocked(node, item) {
     expect @book.audit.record(@subject(node), @item_ids[item], outcome) fails :needs_retest
     return
@@ -162,7 +168,8 @@ fn Trial.record(edit self, node: Int, item: Int, outcome: Outcome) {
 fn Trial.has_twin(self, id: Int, bug: Bug) -> Bool {
   @model.bugs.any((other, it) => {
     other != id
-      and (it.node, it.item, it.only_on, it.title) == (bug.node, bug.item, bug.only_on, bug.title)
+      and (it.node, it.only_on, it.title) == (bug.node, bug.only_on, bug.title)
+      and it.items.any(item => bug.items.has(item))
   })
 }
 
@@ -170,30 +177,41 @@ fn Trial.has_twin(self, id: Int, bug: Bug) -> Bool {
 fn Trial.has_overlap(self, bug: Bug) -> Bool {
   bug.is_open and @model.bugs.any((_, it) => {
     it.is_open
-      and (it.node, it.item, it.title) == (bug.node, bug.item, bug.title)
+      and (it.node, it.title) == (bug.node, bug.title)
+      and it.items.any(item => bug.items.has(item))
       and (it.only_on is none) != (bug.only_on is none)
   })
 }
 
 fn Trial.log(edit self, bug: Bug) {
-  @add([bug.node, bug.only_on else bug.node], bug.item)
+  @add([bug.node, bug.only_on else bug.node], bug.items.keys())
   id = @model.bugs_logged + 1
-  (check, place) = (copy @item_ids[bug.item], @place(bug.node, bug.only_on))
+  (checks, place) = (@checks(bug.items), @place(bug.node, bug.only_on))
   fault = Fault { title: "Fault {bug.title}" }
+  if bug.items.is_empty() {
+    expect @book.audit.log_finding(checks, place, fault) fails :no_checks
+    return
+  }
+
   if @has_twin(id, bug) {
-    expect @book.audit.log_finding(check, place, fault) fails :already_logged
+    expect @book.audit.log_finding(checks, place, fault) fails :already_logged
     return
   }
 
   if @has_overlap(bug) {
-    expect @book.audit.log_finding(check, place, fault) fails :already_open
+    expect @book.audit.log_finding(checks, place, fault) fails :already_open
     return
   }
 
-  expect @book.audit.log_finding(check, place, fault) == FindingId(id)
+  expect @book.audit.log_finding(checks, place, fault) == FindingId(id)
   @model.bugs_logged = id
   @model.bugs[id] = bug
-  if bug.only_on is none { @model.results.swap_remove((bug.node, bug.item)) }
+  @erase_under(bug)
+}
+
+fn Trial.erase_under(edit self, bug: Bug) {
+  if bug.only_on is not none { return }
+  for item in bug.items { @model.results.swap_remove((bug.node, item)) }
 }
 
 fn Trial.reword(edit self, id: Int, title: Int) {
@@ -214,7 +232,7 @@ fn Trial.reword(edit self, id: Int, title: Int) {
 
 // This replaces any exception that's there, along with the faults that it named.
 fn Trial.excuse(edit self, page: Int, node: Int, item: Int, outcome: Outcome, names: u8) {
-  @add([page, node], item)
+  @add([page, node], [item])
   waives = @model.bugs.keys().filter(id => (names >> (id % 8)) & 1 == 1)
   made = Exception { outcome, reason: "It differs", waives: waives.map(id => FindingId(id)) }
   if not @model.holds(page, node) {
@@ -228,10 +246,8 @@ fn Trial.excuse(edit self, page: Int, node: Int, item: Int, outcome: Outcome, na
 }
 
 fn Trial.waive(edit self, page: Int, node: Int, item: Int, waives: [Int]) {
-  for id, edit bug in @model.bugs {
-    if bug.node != node or bug.item != item { continue }
-    if waives.has(id) { bug.waived_on.add(page) } else { bug.waived_on.swap_remove(page) }
-  }
+  @model.named.retain(((spot, _)) => spot != (page, node, item))
+  for id in waives { @model.named.add(((page, node, item), id)) }
 }
 
 fn Trial.remove_exception(edit self, n: u8) {
@@ -252,17 +268,18 @@ fn Trial.claim_fix(edit self, id: Int) {
   @model.bugs[id].is_claimed = true
 }
 
-fn Trial.retest(edit self, id: Int, page: Int?, is_fixed: Bool, passes_check: Bool) {
+fn Trial.retest(edit self, id: Int, page: Int?, is_fixed: Bool, passing: Set<Int>) {
+  @add([], passing.keys())
   if page is some(node) { @add([node]) }
   bug = copy @model.bugs[id]
   tried = page.map(node => @page(node))
-  pages = @model.pages_of(bug)
+  pages = @model.pages_of(id)
   if not (if page is some(node) { pages.has(node) } else { pages.is_empty() }) {
     expect @book.retest(FindingId(id), tried, day, is_fixed) fails :not_a_location
     return
   }
 
-  if is_fixed and bug.is_open and page is some(node) and not @model.closers_of(bug).has(node) {
+  if is_fixed and bug.is_open and page is some(node) and not @model.closers_of(id).has(node) {
     expect @book.retest(FindingId(id), tried, day, is_fixed) fails :differs_here
     return
   }
@@ -272,12 +289,14 @@ fn Trial.retest(edit self, id: Int, page: Int?, is_fixed: Bool, passes_check: Bo
     return
   }
 
-  @book.retest(FindingId(id), tried, day, is_fixed, passes_check: passes_check)
+  @book.retest(FindingId(id), tried, day, is_fixed, passing: @checks(passing))
   @model.bugs[id] = Bug { ..bug, is_open: not is_fixed, is_claimed: false }
   @model.last_retested_on = page
   if bug.only_on is none and bug.is_open == is_fixed {
-    is_pass = passes_check and not @model.is_blocked(bug.node, bug.item)
-    @model.results[(bug.node, bug.item)] = if is_pass { :passed } else { :untested }
+    for item in bug.items {
+      is_pass = passing.has(item) and not @model.is_blocked(bug.node, item)
+      @model.results[(bug.node, item)] = if is_pass { :passed } else { :untested }
+    }
   }
 }
 
@@ -288,8 +307,12 @@ fn Trial.play(edit self, move: Move) {
     :remove_item(item) => @remove_item(item)
     :route(pages) => @route(pages.map(page => Int(page)))
     :record(node, item, outcome) => @record(node, item, outcome)
-    :log(node, item, title, only_on) =>
-      @log(Bug { node, item, title, only_on: if is_page(node) { none } else { only_on } })
+    :log(node, items, title, only_on) => @log(Bug {
+      node,
+      items: item_set(items),
+      title,
+      only_on: if is_page(node) { none } else { only_on },
+    })
     :reword(n, title) => @reword(@pick_bug(n) else return, title)
     :withdraw(n) => {
       id = @pick_bug(n) else return
@@ -297,9 +320,10 @@ fn Trial.play(edit self, move: Move) {
       @model.bugs.retain((other, _) => other != id)
     }
     :excuse(page, node, item, outcome, names) => @excuse(page, node, item, outcome, names)
-    :excuse_fault(n, page, outcome, names) => {
+    :excuse_fault(n, page, at, outcome, names) => {
       bug = copy @model.bugs[@pick_bug(n) else return]
-      if not is_page(bug.node) { @excuse(page, bug.node, bug.item, outcome, names) }
+      item = bug.items.keys()[Int(at) % bug.items.size]
+      if not is_page(bug.node) { @excuse(page, bug.node, item, outcome, names) }
     }
     :remove_exception(n) => @remove_exception(n)
     :claim_fix(n) => @claim_fix(@pick_bug(n) else return)
@@ -308,8 +332,8 @@ fn Trial.play(edit self, move: Move) {
       @book.drop_claim(FindingId(id))
       @model.bugs[id].is_claimed = false
     }
-    :retest(n, page, is_fixed, passes_check) =>
-      @retest(@pick_bug(n) else return, page, is_fixed, passes_check)
+    :retest(n, page, is_fixed, passing) =>
+      @retest(@pick_bug(n) else return, page, is_fixed, item_set(passing))
   }
 }
 
@@ -350,7 +374,8 @@ fn Trial.compare_findings(self) {
   expect @book.audit.open_findings().map(id => Int(id)) == open
   for number, bug in @model.bugs {
     id = FindingId(number)
-    pages = @model.pages_of(bug)
+    pages = @model.pages_of(number)
+    expect @book.audit.findings[id].checks == Set.of(@checks(bug.items))
     expect @book.audit.locations(id) == pages.map(page => @page(page)).sorted_by(page => Int(page))
     expect @book.audit.journeys_hit(id).is_empty() == not @model.steps.any(page => pages.has(page))
     status: Status = if bug.is_claimed { :claimed } else if bug.is_open { :open } else { :fixed }
@@ -381,7 +406,7 @@ fn Trial.compare_plan(self) {
   expect shortest.any(pages => pages.size == plan.visits.size and @page_set(pages) == visited)
   for number, bug in @model.bugs {
     id = FindingId(number)
-    pages = @page_set(@model.closers_of(bug))
+    pages = @page_set(@model.closers_of(number))
     first = plan.visits
       .map(visit => visit.page)
       .filter(page => bug.is_claimed and pages.has(page))
@@ -406,19 +431,18 @@ test "a book agrees with the model after every move, and reads back from JSON" (
 
   // Random moves alone would seldom nest anything, leave a page with nothing untested, or have
   // several claimed fixes waiting.
-  trial.add([], 0)
-  trial.add([], 1)
+  trial.add([], [0, 1, 2])
   for (holder, held) in [(3, 0), (0, 1), (1, 2), (4, 1), (5, 2)] { trial.toggle(holder, held) }
   trial.route([3, 4])
   if starts_tested {
     for node in 0..6 {
-      for item in 0..2 { trial.record(node, item, :passed) }
+      for item in 0..3 { trial.record(node, item, :passed) }
     }
   }
 
   if starts_faulty {
     for at, node in [2, 2, 1] {
-      trial.log(Bug { node, item: 0, only_on: none, title: at })
+      trial.log(Bug { node, items: Set.of([0, at]), only_on: none, title: at })
       trial.claim_fix(at + 1)
     }
   }

@@ -8,10 +8,9 @@ pub fn is_page(node: Int) -> Bool { node >= 3 }
 
 pub data Bug {
   node: Int,
-  item: Int,
+  items: Set<Int>,
   only_on: Int?,
   title: Int,
-  waived_on: Set<Int> = Set(),
   is_open: Bool = true,
   is_claimed: Bool = false,
 }
@@ -23,6 +22,7 @@ pub data Model {
   steps: List<Int> = [],  // There's one journey, or none if this is empty.
   results: Map<(Int, Int), Verdict> = Map(),
   exceptions: Map<(Int, Int, Int), Verdict> = Map(),
+  named: Set<((Int, Int, Int), Int)> = Set(),  // An exception, and a bug that it names.
   bugs: Map<Int, Bug> = Map(),
   bugs_logged: Int = 0,
   last_retested_on: Int? = none,
@@ -34,31 +34,36 @@ pub fn Model.holds(self, holder: Int, node: Int) -> Bool {
   holder == node or @links.any(link => link.0 == holder and @holds(link.1, node))
 }
 
-pub fn Model.has_bug(self, page: Int, bug: Bug) -> Bool {
+pub fn Model.has_bug(self, page: Int, item: Int, id: Int) -> Bool {
+  bug = @bugs[id]
+  if not bug.items.has(item) { return false }
   if bug.only_on is some(only) { return page == only }
-  @holds(page, bug.node) and not bug.waived_on.has(page)
+  @holds(page, bug.node) and not @named.has(((page, bug.node, item), id))
 }
 
-pub fn Model.pages_of(self, bug: Bug) -> List<Int> { @pages().filter(page => @has_bug(page, bug)) }
+pub fn Model.pages_of(self, id: Int) -> List<Int> {
+  @pages().filter(page => @items.any(item => @has_bug(page, item, id)))
+}
 
-// The pages that have the bug, less any with an exception for it, unless that leaves none.
-pub fn Model.closers_of(self, bug: Bug) -> List<Int> {
-  pages = @pages_of(bug)
-  if pages.all(page => @exceptions.has((page, bug.node, bug.item))) { return pages }
-  pages.filter(page => not @exceptions.has((page, bug.node, bug.item)))
+// The pages that have the bug, less any with an exception for one of its items, unless that leaves
+// none.
+pub fn Model.closers_of(self, id: Int) -> List<Int> {
+  (bug, pages) = (@bugs[id], @pages_of(id))
+  odd = pages.filter(page => bug.items.any(item => @exceptions.has((page, bug.node, item))))
+  if odd == pages { pages } else { pages.filter(page => not odd.has(page)) }
 }
 
 pub fn Model.is_blocked(self, node: Int, item: Int) -> Bool {
   @bugs.any(
-    (_, bug) => bug.is_open and bug.node == node and bug.item == item and bug.only_on is none
+    (_, bug) => bug.is_open and bug.node == node and bug.items.has(item) and bug.only_on is none
   )
 }
 
-// An exception goes when its component leaves its page.
+// An exception goes when its component leaves its page, or its item goes.
 pub fn Model.drop_strays(edit self) {
   was = copy self
-  @exceptions.retain((spot, _) => was.holds(spot.0, spot.1))
-  for _, edit bug in @bugs { bug.waived_on.retain(page => was.holds(page, bug.node)) }
+  @exceptions.retain((spot, _) => was.holds(spot.0, spot.1) and was.items.has(spot.2))
+  @named.retain(((spot, _)) => @exceptions.has(spot))
 }
 
 pub fn Model.own_verdict(self, node: Int, item: Int) -> Verdict {
@@ -66,9 +71,7 @@ pub fn Model.own_verdict(self, node: Int, item: Int) -> Verdict {
 }
 
 pub fn Model.part_verdict(self, page: Int, node: Int, item: Int) -> Verdict {
-  if @bugs.any(
-    (_, bug) => bug.is_open and bug.node == node and bug.item == item and @has_bug(page, bug)
-  ) {
+  if @bugs.any((id, bug) => bug.is_open and bug.node == node and @has_bug(page, item, id)) {
     return :failed
   }
 
@@ -81,9 +84,7 @@ fn worst(verdicts: [Verdict]) -> Verdict {
 }
 
 pub fn Model.verdict(self, page: Int, item: Int) -> Verdict {
-  if @bugs.any((_, bug) => bug.is_open and bug.item == item and @has_bug(page, bug)) {
-    return :failed
-  }
+  if @bugs.any((id, bug) => bug.is_open and @has_bug(page, item, id)) { return :failed }
 
   worst(
     @nodes.keys().filter(node => @holds(page, node)).map(node => @part_verdict(page, node, item))
@@ -96,7 +97,7 @@ pub fn Model.page_verdict(self, page: Int) -> Verdict {
 }
 
 pub fn Model.item_verdict(self, item: Int) -> Verdict {
-  if @bugs.any((_, bug) => bug.is_open and bug.item == item) { return :failed }
+  if @bugs.any((_, bug) => bug.is_open and bug.items.has(item)) { return :failed }
   worst(@pages().map(page => @verdict(page, item)))
 }
 
@@ -130,10 +131,8 @@ pub fn Model.holes(self) -> List<Hole> {
 pub fn Model.shortest_plans(self) -> List<List<Int>> {
   var choices: List<List<Int>> = [[]]
   for page in @pages() { choices = choices + choices.map(chosen => chosen + [page]) }
-  plans = choices.filter(chosen => @bugs.all((_, bug) => {
-    not bug.is_claimed
-      or @pages_of(bug).is_empty()
-      or chosen.any(page => @closers_of(bug).has(page))
+  plans = choices.filter(chosen => @bugs.all((id, bug) => {
+    not bug.is_claimed or @pages_of(id).is_empty() or chosen.any(page => @closers_of(id).has(page))
   }))
 
   plans.filter(plan => plans.all(other => plan.size <= other.size))

@@ -8,6 +8,7 @@ pub table Refusal | message: Str {
   listed_twice    | "A component is listed twice."
   no_numbers      | "This book has run out of numbers, so nothing can be added. Its file may be damaged."
   no_steps        | "Add at least one step."
+  no_checks       | "Choose at least one check that it fails."
   in_journey      | "This page is a step in a journey. Take it out of the journey first."
   has_findings    | "Findings are recorded against this, so it stays until they're withdrawn."
   needs_retest    | "A finding is open here, and only a retest can close it."
@@ -16,5 +17,5 @@ pub table Refusal | message: Str {
   twin_is_open    | "This fault is already open under another number, so reopening it would count it twice."
   already_fixed   | "A retest has already shown that this is fixed."
   not_a_location  | "A fault has to be retested on one of the pages that have it."
-  differs_here    | "The component has an exception for this check on that page, so a fix there says nothing about its other pages. Retest it on a page that has no exception."
+  differs_here    | "The component has an exception on that page for a check that this fails, so a fix there says nothing about its other pages. Retest it on a page that has no exception."
 }

@@ -32,8 +32,12 @@ pub fn new_shop() -> Shop {
   Shop { audit, keyboard, picker, form, home, checkout, about, buying }
 }
 
+pub fn Shop.add_check(edit self, code: Name) -> CheckId {
+  @audit.save_check(none, Check { code, title: "It works" })
+}
+
 pub fn Shop.log(edit self, place: Place, title: Name = "It traps the focus") -> FindingId {
-  @audit.log_finding(@keyboard, place, Fault { title })
+  @audit.log_finding([@keyboard], place, Fault { title })
 }
 
 // Records that the picker passes on one page, where these faults of its own don't occur.

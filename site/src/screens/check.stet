@@ -19,9 +19,10 @@ view Details(id: CheckId) {
 
   audit = store.audit
   check = audit.checks.get(id) else return
-  unplaced = store.open_faults.filter(
-    it => audit.findings[it].check == id and audit.locations(it).is_empty()
-  )
+  unplaced = store.open_faults.filter(it => {
+    audit.findings[it].checks.has(id)
+      and not audit.pages.any((page, _) => audit.reaches(it, page, id))
+  })
 
   <title>"{check_name(audit, id)} · Findings Book"</title>
   <header>
@@ -42,7 +43,9 @@ view Details(id: CheckId) {
   if not unplaced.is_empty() {
     <div class="alert warning">
       <div class="reasons">
-        <span>"On no page of the sample, but failing this check until retested or withdrawn:"</span>
+        <span>
+          "On no page of the sample for this check, but failing it until retested or withdrawn:"
+        </span>
         <FaultLinks faults={unplaced}/>
       </div>
     </div>

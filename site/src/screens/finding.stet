@@ -9,7 +9,7 @@ import ../parts/marks { SeverityMark, StatusBadge }
 import ../parts/spread_diagram { SpreadDiagram }
 import ../rules/finding { Claim, FindingId, Retest }
 import ../store
-import ../wording { check_name, finding_code, place_name, reach, retest_place }
+import ../wording { check_heading, check_name, finding_code, place_name, reach, retest_place }
 
 view FindingScreen(number: Int) at "/findings/{number}" in Frame {
   id = FindingId(number)
@@ -66,8 +66,10 @@ view Details(id: FindingId) {
     <div><dt>"Status"</dt><dd><StatusBadge status={store.book.status(id)}/></dd></div>
     <div><dt>"Severity"</dt><dd><SeverityMark severity={finding.fault.severity}/></dd></div>
     <div>
-      <dt>"Check"</dt>
-      <dd><a href="/checklist/{finding.check}">{check_name(audit, finding.check)}</a></dd>
+      <dt>{check_heading(finding.checks)}</dt>
+      for check in audit.in_order(finding.checks) {
+        <dd><a href="/checklist/{check}">{check_name(audit, check)}</a></dd>
+      }
     </div>
     <div><dt>"Found in"</dt><dd>{place_name(audit, finding.place)}</dd></div>
     <div><dt>"Reach"</dt><dd>{reach(audit, id)}</dd></div>

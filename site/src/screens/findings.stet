@@ -7,7 +7,7 @@ import ../parts/marks { SeverityMark, StatusBadge }
 import ../rules/book { Book, Status }
 import ../rules/finding { FindingId, Severity }
 import ../store
-import ../wording { check_name, finding_code, place_name }
+import ../wording { check_names, finding_code, place_name }
 
 data Row {
   code: Text,
@@ -29,7 +29,7 @@ fn row_for(book: Book, id: FindingId) -> Row {
     id,
     title: finding.fault.title,
     place: place_name(book.audit, finding.place),
-    check: check_name(book.audit, finding.check),
+    check: check_names(book.audit, finding.checks),
     severity: finding.fault.severity,
     pages: book.audit.locations(id).size,
     status: book.status(id),

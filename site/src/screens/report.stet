@@ -12,7 +12,8 @@ import ../rules/gaps { Gap, gaps }
 import ../spreadsheet { findings_csv }
 import ../store
 import ../wording {
-  check_name, finding_code, journey_names, page_names, place_name, retest_place, spot_name,
+  check_heading, check_name, check_names, finding_code, journey_names, page_names, place_name,
+  retest_place, spot_name,
 }
 
 view Report() at "/report" in Frame {
@@ -84,7 +85,7 @@ view Failure(id: FindingId) {
     </div>
     if not finding.fault.detail.is_empty() { <p class="prose">{finding.fault.detail}</p> }
     <dl>
-      <dt>"Check"</dt><dd>{check_name(audit, finding.check)}</dd>
+      <dt>{check_heading(finding.checks)}</dt><dd>{check_names(audit, finding.checks)}</dd>
       <dt>"Found in"</dt><dd>{place_name(audit, finding.place)}</dd>
       <dt>{pages.size.with_noun("page", "pages")}</dt>
       <dd>

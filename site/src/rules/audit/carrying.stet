@@ -19,8 +19,22 @@ pub fn Audit.is_waived(self, id: FindingId, spot: Spot) -> Bool {
   exception.waives.has(id)
 }
 
-// Whether a page is one of a finding's locations. That doesn't depend on whether it's still open.
+// Whether a fault gets to a page for one check. That doesn't depend on whether it's still open.
+pub fn Audit.reaches(self, id: FindingId, page: PageId, check: CheckId) -> Bool {
+  finding = @findings.get(id) else return false
+  finding.checks.has(check) and match finding.place {
+    :page(only) | :local(only, _) => page == only
+    :shared(component) =>
+      @components_on(page).has(component) and not @is_waived(id, Spot { page, component, check })
+  }
+}
+
+// Whether a page is one of a finding's locations, which it is while any check reaches it.
 pub fn Audit.occurs_on(self, id: FindingId, page: PageId) -> Bool {
+  claim result
+    == (@findings.get(id) is some(finding)
+      and any check in finding.checks { @reaches(id, page, check) })
+
   // A fault is never put on a page that has nothing to do with it.
   claim if result {
     @findings.get(id) is some(finding) and match finding.place {
@@ -37,7 +51,7 @@ pub fn Audit.occurs_on(self, id: FindingId, page: PageId) -> Bool {
     :page(only) | :local(only, _) => page == only
     :shared(component) => {
       @components_on(page).has(component)
-        and not @is_waived(id, Spot { page, component, check: finding.check })
+        and finding.checks.any(check => not @is_waived(id, Spot { page, component, check }))
     }
   }
 }
@@ -51,9 +65,10 @@ pub fn Audit.locations(self, id: FindingId) -> List<PageId> {
         :page(only) | :local(only, _) => page == only
         :shared(component) => @pages.get(page) is some(found)
           and all_within(@components, found.parts).has(component)
-          and not (@exceptions.get(Spot { page, component, check: finding.check })
-              is some(exception)
-            and exception.waives.has(id))
+          and any check in finding.checks {
+            not (@exceptions.get(Spot { page, component, check }) is some(exception)
+              and exception.waives.has(id))
+          }
       }
     }
   }
@@ -61,15 +76,16 @@ pub fn Audit.locations(self, id: FindingId) -> List<PageId> {
   @pages.keys().filter(page => @occurs_on(id, page))
 }
 
-// Whether a shared fault's component has an exception for its check on this page, while a page
-// without one has the fault. A fix that's seen here then says nothing about that other page.
+// Whether a shared fault's component has an exception for any of its checks on this page, while a
+// page without one has the fault. A fix that's seen here then says nothing about that other page.
 pub spec fn is_odd_one_out(audit: Audit, id: FindingId, page: PageId) -> Bool {
   finding = audit.findings.get(id) else return false
   :shared(component) = finding.place else return false
-  audit.exceptions.has(Spot { page, component, check: finding.check })
+  (any check in finding.checks { audit.exceptions.has(Spot { page, component, check }) })
     and any other, _ in audit.pages {
-      audit.occurs_on(id, other)
-        and not audit.exceptions.has(Spot { page: other, component, check: finding.check })
+      audit.occurs_on(id, other) and every check in finding.checks {
+        not audit.exceptions.has(Spot { page: other, component, check })
+      }
     }
 }
 
@@ -84,7 +100,10 @@ pub fn Audit.closing_pages(self, id: FindingId) -> List<PageId> {
   pages = @locations(id)
   finding = @findings.get(id) else return pages
   :shared(component) = finding.place else return pages
-  plain = pages.filter(page => not @exceptions.has(Spot { page, component, check: finding.check }))
+  plain = pages.filter(page => {
+    finding.checks.all(check => not @exceptions.has(Spot { page, component, check }))
+  })
+
   if plain.is_empty() { pages } else { plain }
 }
 

@@ -8,6 +8,13 @@ pub fn Audit.checklist(self) -> List<CheckId> {
   @checks.keys().sorted_by(id => text_order.sort_key(@checks[id].code))
 }
 
+// Some of the checks, in the checklist's order.
+pub fn Audit.in_order(self, checks: Set<CheckId>) -> List<CheckId> {
+  claim is_permutation(result, checks.keys())
+
+  checks.keys().sorted_by(id => text_order.sort_key(@checks[id].code))
+}
+
 pub fn Audit.save_check(edit self, id: CheckId?, check: Check) -> CheckId {
   claim if succeeds { saves_only(old @checks, @checks, id, result, check) }
 
@@ -24,7 +31,7 @@ pub fn Audit.save_check(edit self, id: CheckId?, check: Check) -> CheckId {
 pub fn Audit.remove_check(edit self, id: CheckId) {
   claim if succeeds { removes_only(old @checks, @checks, id) }
 
-  if @findings.any((_, finding) => finding.check == id) { fail Refusal.has_findings }
+  if @findings.any((_, finding) => finding.checks.has(id)) { fail Refusal.has_findings }
   @results.retain(((_, check), _) => check != id)
   @exceptions.retain((spot, _) => spot.check != id)
   @checks.retain((other, _) => other != id)

@@ -8,7 +8,7 @@ pub fn Audit.result_of(self, subject: Subject, check: CheckId) -> Outcome {
 
 pub fn Audit.has_open_finding(self, subject: Subject, check: CheckId) -> Bool {
   @findings.any((_, finding) => {
-    finding.check == check and finding.place.subject() == subject and finding.is_open()
+    finding.checks.has(check) and finding.place.subject() == subject and finding.is_open()
   })
 }
 
@@ -33,13 +33,14 @@ pub fn Audit.record(edit self, subject: Subject, check: CheckId, outcome: Outcom
 
 // A finding takes the place of any earlier result, so an old pass can't come back if it's
 // withdrawn.
-pub fn Audit.log_finding(edit self, check: CheckId, place: Place, fault: Fault) -> FindingId {
+pub fn Audit.log_finding(edit self, checks: [CheckId], place: Place, fault: Fault) -> FindingId {
   claim if succeeds {
-    not (old @findings).has(result) and @findings.get(result) == Finding { check, place, fault }
+    not (old @findings).has(result)
+      and @findings.get(result) == Finding { checks: Set.of(checks), place, fault }
   }
 
   claim every key, _ in old @results {
-    @results.has(key) or (key.0.place() == place and key.1 == check)
+    @results.has(key) or (key.0.place() == place and checks.has(key.1))
   }
 
   claim if succeeds { @findings.size == old @findings.size + 1 }
@@ -51,15 +52,31 @@ pub fn Audit.log_finding(edit self, check: CheckId, place: Place, fault: Fault) 
     every spot: Spot { not @is_waived(result, spot) }
   }
 
-  if not @checks.has(check) or not is_in_sample(place, @pages, @components) { fail Refusal.gone }
-  finding = Finding { check, place, fault }
+  if checks.is_empty() { fail Refusal.no_checks }
+  if not checks.all(check => @checks.has(check)) { fail Refusal.gone }
+  if not is_in_sample(place, @pages, @components) { fail Refusal.gone }
+  finding = Finding { checks: Set.of(checks), place, fault }
   if @findings.any((_, other) => finding.repeats(other)) { fail Refusal.already_logged }
   if @findings.any((_, other) => finding.overlaps(other)) { fail Refusal.already_open }
 
   id = FindingId(take_id(edit @next_finding))
-  if place.subject() is some(subject) { @results.swap_remove((subject, check)) }
+  erase_under(edit @results, finding)
   @findings[id] = finding
   id
+}
+
+// Erases the results that a fault stands in for.
+fn erase_under(edit results: Map<(Subject, CheckId), Outcome>, finding: Finding) {
+  claim every key: (Subject, CheckId) {
+    if key.0.place() == finding.place and finding.checks.has(key.1) {
+      not results.has(key)
+    } else {
+      results.get(key) == (old results).get(key)
+    }
+  }
+
+  subject = finding.place.subject() else return
+  for check in finding.checks { results.swap_remove((subject, check)) }
 }
 
 // Whether no page is failed twice, by this finding and by another that says the same of the same
@@ -70,7 +87,7 @@ spec fn is_counted_once(audit: Audit, id: FindingId) -> Bool {
     if other != id
         and finding.is_open()
         and rival.is_open()
-        and rival.check == finding.check
+        and rival.checks.has_any(finding.checks)
         and rival.place.component_id() == finding.place.component_id()
         and is_same_name(finding.fault.title, rival.fault.title) {
       every page: PageId {
@@ -102,16 +119,17 @@ pub fn Audit.reword_finding(edit self, id: FindingId, fault: Fault) {
   @findings[id] = reworded
 }
 
-// Whether this is the only fault that's open for its check in a component, or in a page's own
-// content. A fault for one page alone never is.
-pub fn Audit.is_last_open(self, id: FindingId) -> Bool {
-  finding = @findings.get(id) else return false
-  finding.is_open() and finding.place.subject() is not none and @findings.all((other, rival) => {
+// The checks for which this is the only fault that's open in a component, or in a page's own
+// content. A fault for one page alone has none.
+pub fn Audit.last_open_for(self, id: FindingId) -> Set<CheckId> {
+  finding = @findings.get(id) else return Set()
+  if not finding.is_open() or finding.place.subject() is none { return Set() }
+  finding.checks.filter(check => @findings.all((other, rival) => {
     other == id
-      or rival.check != finding.check
+      or not rival.checks.has(check)
       or rival.place != finding.place
       or not rival.is_open()
-  })
+  }))
 }
 
 // The open findings that keep a closed one from being reopened, since it couldn't be logged beside
@@ -122,7 +140,7 @@ pub fn Audit.open_twins(self, id: FindingId) -> List<FindingId> {
       and not closed.is_open()
       and @findings.get(twin) is some(rival)
       and rival.is_open()
-      and rival.check == closed.check
+      and rival.checks.has_any(closed.checks)
       and rival.place.component_id() == closed.place.component_id()
       and is_same_name(closed.fault.title, rival.fault.title)
   }
@@ -134,8 +152,8 @@ pub fn Audit.open_twins(self, id: FindingId) -> List<FindingId> {
     .filter(other => reopened.repeats(@findings[other]) or reopened.overlaps(@findings[other]))
 }
 
-// Closing the last open fault leaves its check untested there, unless she says that it passes.
-internal fn Audit.add_retest(edit self, id: FindingId, retest: Retest, passes_check: Bool) {
+// Closing a check's last open fault leaves it untested there, unless it's one of `passing`.
+internal fn Audit.add_retest(edit self, id: FindingId, retest: Retest, passing: [CheckId]) {
   claim succeeds
     == ((old @findings).has(id) and (retest.is_fixed or (old self).open_twins(id).is_empty()))
   claim if succeeds {
@@ -144,45 +162,42 @@ internal fn Audit.add_retest(edit self, id: FindingId, retest: Retest, passes_ch
   }
 
   claim every other, finding in old @findings { other == id or @findings.get(other) == finding }
-  claim if succeeds {
-    follows_retest(old self, self, id, retest.is_fixed, passes_check)
-  }
+  claim if succeeds { follows_retest(old self, self, id, retest.is_fixed, passing) }
 
   if not retest.is_fixed and not @open_twins(id).is_empty() { fail Refusal.twin_is_open }
-  is_pass = retest.is_fixed and passes_check and @is_last_open(id)
+  passed = @last_open_for(id).filter(check => retest.is_fixed and passing.has(check))
   edit finding = @findings.get(id) else fail Refusal.gone
   stays_closed = retest.is_fixed and not finding.is_open()
   finding.retests.push(retest)
   if stays_closed { return }
-  check = copy finding.check
+  erase_under(edit @results, finding)
   subject = finding.place.subject() else return
-  @results.swap_remove((subject, check))
-  if is_pass { @results[(subject, check)] = :passed }
+  for check in passed { @results[(subject, check)] = :passed }
 }
 
-// What a retest does to the results. It leaves a pass only if it closed the fault, no other is open
-// in the same place, and she said that the check passes. It touches no result for anything else, or
-// for a fault that stays closed.
+// What a retest does to the results. It leaves a pass for a check only if it closed the fault, no
+// other is open for that check in the same place, and she said that the check passes. It touches no
+// result for anything else, or for a fault that stays closed.
 pub spec fn follows_retest(
   was: Audit,
   now: Audit,
   id: FindingId,
   is_fixed: Bool,
-  passes_check: Bool,
+  passing: [CheckId],
 ) -> Bool {
   retested = was.findings.get(id) else return false
   stays_closed = is_fixed and not retested.is_open()
-  is_last = every other, finding in was.findings {
-    other == id
-      or finding.check != retested.check
-      or finding.place != retested.place
-      or not finding.is_open()
-  }
-
   every key: (Subject, CheckId) {
-    if key.0.place() != retested.place or key.1 != retested.check or stays_closed {
+    is_last = every other, finding in was.findings {
+      other == id
+        or not finding.checks.has(key.1)
+        or finding.place != retested.place
+        or not finding.is_open()
+    }
+
+    if key.0.place() != retested.place or not retested.checks.has(key.1) or stays_closed {
       now.results.get(key) == was.results.get(key)
-    } else if is_fixed and is_last and passes_check {
+    } else if is_fixed and is_last and passing.has(key.1) {
       now.results.get(key) == :passed
     } else {
       not now.results.has(key)

@@ -16,10 +16,7 @@ pub fn Audit.open_findings(self) -> List<FindingId> {
 pub fn Audit.faults_on(self, page: PageId, check: CheckId) -> List<FindingId> {
   claim every id: FindingId {
     result.has(id)
-      == (@findings.get(id) is some(finding)
-        and finding.check == check
-        and finding.is_open()
-        and @occurs_on(id, page))
+      == (@findings.get(id) is some(finding) and finding.is_open() and @reaches(id, page, check))
   }
 
   claim result.all_distinct(id => id)
@@ -35,13 +32,13 @@ pub fn Audit.faults_at(self, spot: Spot) -> List<FindingId> {
 
 fn Audit.is_failing(self, id: FindingId, page: PageId, check: CheckId) -> Bool {
   finding = @findings.get(id) else return false
-  finding.check == check and finding.is_open() and @occurs_on(id, page)
+  finding.checks.has(check) and finding.is_open() and @reaches(id, page, check)
 }
 
 // The verdict on a page's own content, or on a component by itself.
 pub fn Audit.own_verdict(self, subject: Subject, check: CheckId) -> Verdict {
   claim (result == :failed) == any _, finding in @findings {
-    finding.check == check and finding.place == subject.place() and finding.is_open()
+    finding.checks.has(check) and finding.place == subject.place() and finding.is_open()
   }
 
   claim if result != :failed { result == (@results.get((subject, check)) else :untested) }
@@ -52,9 +49,8 @@ pub fn Audit.own_verdict(self, subject: Subject, check: CheckId) -> Verdict {
 // The verdict on a component as one page has it.
 pub fn Audit.spot_verdict(self, spot: Spot) -> Verdict {
   claim (result == :failed) == any id, finding in @findings {
-    finding.check == spot.check
-      and finding.is_open()
-      and @occurs_on(id, spot.page)
+    finding.is_open()
+      and @reaches(id, spot.page, spot.check)
       and (finding.place == :shared(spot.component)
         or finding.place == :local(spot.page, spot.component))
   }
@@ -66,9 +62,8 @@ pub fn Audit.spot_verdict(self, spot: Spot) -> Verdict {
 
 // The verdict on one check for a whole page, with all its components.
 pub fn Audit.verdict(self, page: PageId, check: CheckId) -> Verdict {
-  claim (result == :failed) == any id, finding in @findings {
-    finding.check == check and finding.is_open() and @occurs_on(id, page)
-  }
+  claim (result == :failed)
+    == any id, finding in @findings { finding.is_open() and @reaches(id, page, check) }
 
   // Untested never counts as passed.
   claim result.is_clear()
@@ -110,7 +105,7 @@ pub fn Audit.page_verdict(self, page: PageId) -> Verdict {
 // nor a run of exceptions can take the place of a retest.
 pub fn Audit.check_verdict(self, check: CheckId) -> Verdict {
   claim (result == :failed)
-    == any _, finding in @findings { finding.check == check and finding.is_open() }
+    == any _, finding in @findings { finding.checks.has(check) and finding.is_open() }
   claim result.is_clear()
     == (result != :failed
       and @pages.size > 0
@@ -119,7 +114,10 @@ pub fn Audit.check_verdict(self, check: CheckId) -> Verdict {
     (result == :passed) == any page, _ in @pages { @verdict(page, check) == :passed }
   }
 
-  if @findings.any((_, finding) => finding.check == check and finding.is_open()) { return :failed }
+  if @findings.any((_, finding) => finding.checks.has(check) and finding.is_open()) {
+    return :failed
+  }
+
   combine(@pages.keys().map(page => @verdict(page, check)))
 }
 

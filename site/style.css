@@ -65,6 +65,9 @@ dialog.form-dialog { width: min(36rem, 100vw - 1.5rem); max-width: none; }
 /* A question can list things, one on each line. A long list scrolls under its heading. */
 dialog:not(.form-dialog) p { max-height: 50dvh; overflow-y: auto; white-space: pre-line; }
 
+/* A field for several things, with its label and its hint. */
+.picker { display: grid; gap: 0.35rem; }
+
 /* Two fields side by side, while there's room. */
 .pair { display: grid; grid-template-columns: repeat(auto-fit, minmax(13rem, 1fr)); gap: 1rem; }
 

@@ -51,6 +51,27 @@ pub fn log_fault(tab: BrowserTab, component: Str, code: Str, title: Str, only_on
   tab.click("Log it")
 }
 
+// Picks the one option that has each of these in its name, in a field for several.
+pub fn pick_each(tab: BrowserTab, field: Str, parts: [Text]) {
+  for part in parts {
+    tab.type(field, part)
+    tab.click(css("[role=option]"))
+  }
+
+  tab.press("tab")
+}
+
+// Logs a fault from the list of findings. `page` is the option as it's shown.
+pub fn log_for(tab: BrowserTab, codes: [Text], title: Str, component: Str?, page: Str? = none) {
+  go_to(tab, "Findings")
+  tab.click("Log a fault")
+  tab.type("What's wrong", title)
+  pick_each(tab, "Checks that it fails", codes)
+  if component is some(name) { tab.type("Component", name) }
+  if page is some(name) { tab.type("Page", name) }
+  tab.click("Log it")
+}
+
 pub fn open_fault_count(tab: BrowserTab) -> Text {
   go_to(tab, "Overview")
   tab.texts(css(".stats dd"))[0]

@@ -3,9 +3,11 @@ import ../rules/audit { CheckId, PageId }
 import ../rules/finding { Fault, FindingId, Place, Severity }
 import ../rules/name { read_name }
 import ../rules/nesting { ComponentId }
+import ../rules/refusal { Refusal }
 import ../store
 import ../wording { check_name, finding_code, place_name, reach }
 import ./form_dialog { FormDialog }
+import ./set_picker { Picks, SetPicker }
 
 // A fault as it's being typed, when its title may still be blank.
 data Wording { title: Text = "", severity: Severity = :serious, detail: Text = "" }
@@ -18,7 +20,7 @@ const needs_title = "Say what's wrong."
 
 // `for_check` and `found_at` are what the form starts with.
 pub view NewFindingForm(for_check: CheckId? = none, found_at: Place? = none, on.close) {
-  var check = for_check
+  var checks = Picks<CheckId> { chosen: if for_check is some(id) { Set.of([id]) } else { Set() } }
   var component: ComponentId? = found_at?.component_id()
   var page: PageId? = found_at?.page_id()
   var wording = Wording {}
@@ -33,11 +35,12 @@ pub view NewFindingForm(for_check: CheckId? = none, found_at: Place? = none, on.
   // Returns what's wrong with the form, if anything is.
   fn save() -> Text? {
     fault = @wording.fault() else return needs_title
-    failed_check = @check else return "Choose the check that it fails."
+    if @checks.problem() is some(unpicked) { return unpicked }
+    if @checks.chosen.is_empty() { return Refusal.no_checks.message }
     chosen_place = @place else return "Choose the component or the page that has the fault."
     id = store.change(
       "log a fault",
-      book => book.audit.log_finding([failed_check], chosen_place, fault),
+      book => book.audit.log_finding(@checks.chosen.keys(), chosen_place, fault),
     ) catch refusal {
       return refusal.message
     }
@@ -58,13 +61,7 @@ pub view NewFindingForm(for_check: CheckId? = none, found_at: Place? = none, on.
     on.close={on.close()}
   >
     <WordingFields wording={edit @wording}>
-      <label>
-        "Check that it fails"
-        <select value={edit @check}>
-          <option value="">"Choose a check"</option>
-          for id in store.checklist { <option value="{id}">{check_name(audit, id)}</option> }
-        </select>
-      </label>
+      <CheckPicker checks={edit @checks}/>
       <div class="pair">
         <label>
           "Component"
@@ -90,7 +87,7 @@ pub view NewFindingForm(for_check: CheckId? = none, found_at: Place? = none, on.
           </select>
         </label>
       </div>
-      if @check is some(id) { <AlreadyLogged check={id}/> }
+      <AlreadyLogged checks={@checks.chosen}/>
     </WordingFields>
   </FormDialog>
 }
@@ -104,14 +101,26 @@ fn place_of(component: ComponentId?, page: PageId?) -> Place? {
   }
 }
 
+view CheckPicker(edit checks: Picks<CheckId>) {
+  <SetPicker
+    id="fault-checks"
+    label="Checks that it fails"
+    hint="Pick one or more. It's one fault, however many it fails."
+    picks={edit @checks}
+    offered={store.checklist.map(id => (id, check_name(store.audit, id)))}
+  />
+}
+
 // Only the auditor can tell that two descriptions are one fault, so she's shown what's there.
-view AlreadyLogged(check: CheckId) {
+view AlreadyLogged(checks: Set<CheckId>) {
   audit = store.audit
-  open = store.open_faults.filter(id => audit.findings[id].checks.has(check))
+  open = store.open_faults.filter(id => audit.findings[id].checks.has_any(checks))
 
   if open.is_empty() { return }
   <div class="already">
-    <p>"Already open for this check, and not to be logged again:"</p>
+    <p>
+      "Already open for {if checks.size == 1 { "this check" } else { "these checks" }}, and not to be logged again:"
+    </p>
     <ul>
       for id in open {
         finding = audit.findings[id]

@@ -1,6 +1,6 @@
 import test_tabs { css, open_tab }
 
-import ../steps { grid_row, problem }
+import ../steps { grid_row, pick_each, problem }
 
 with test_tabs
 
@@ -29,7 +29,7 @@ test "a fault that's logged on a nested component fails every page that has it" 
   tab = open_tab("/findings")
   tab.click("Log a fault")
   tab.type("What's wrong", "The placeholder is the only label")
-  tab.type("Check that it fails", "3.3.2 Labels or instructions")
+  pick_each(tab, "Checks that it fails", ["3.3.2"])
   tab.type("Component", "Text field")
   tab.click("Log it")
   expect tab.is_visible("Logged F9, which reaches 8 pages, 4 journeys.")
@@ -41,7 +41,7 @@ test "a fault can be kept to one of a component's pages" {
   tab = open_tab("/findings")
   tab.click("Log a fault")
   tab.type("What's wrong", "The label is covered")
-  tab.type("Check that it fails", "3.3.2 Labels or instructions")
+  pick_each(tab, "Checks that it fails", ["3.3.2"])
   tab.type("Component", "Text field")
   tab.type("Page", "Only Sign in")
   tab.click("Log it")
@@ -55,8 +55,8 @@ test "the form asks for what's missing, and won't take a fault twice" {
   expect problem(tab) == "Say what's wrong."
   tab.type("What's wrong", "The route map has no text alternative")
   tab.click("Log it")
-  expect problem(tab) == "Choose the check that it fails."
-  tab.type("Check that it fails", "1.1.1 Non-text content")
+  expect problem(tab) == "Choose at least one check that it fails."
+  pick_each(tab, "Checks that it fails", ["1.1.1"])
   expect tab.texts(css(".already li")) == ["F6 The route map has no text alternative, in Route map"]
   tab.click("Log it")
   expect problem(tab) == "Choose the component or the page that has the fault."

@@ -1,0 +1,127 @@
+// One fault that fails several checks, from the form that logs it to the report.
+import csv
+import test_tabs { BrowserTab, css, open_tab }
+import ./steps { go_to, grid_row, log_fault, log_for, open_fault_count, problem, whole_check }
+
+with test_tabs
+
+const title = "Fields have no label"
+
+const all_three =
+  "1.3.1 Info and relationships; 3.3.2 Labels or instructions; 4.1.2 Name, role, value"
+
+fn with_f9() -> BrowserTab {
+  tab = open_tab("/")
+  log_for(tab, ["4.1.2", "1.3.1", "3.3.2"], title, "Text field")
+  tab
+}
+
+// A page's verdicts for 1.3.1, 3.3.2 and 4.1.2, as letters. `column` counts the pages from 0.
+fn three_verdicts(tab: BrowserTab, column: Int) -> Text {
+  [3, 11, 12].map(row => "{Char(grid_row(tab, row)[column + 2])}").join("")
+}
+
+const sign_in = 6
+
+fn f9_in_report(tab: BrowserTab) -> List<Text> {
+  go_to(tab, "Report")
+  tab.texts(css("#failures article:has([href='/findings/9']) :is(dt, dd)"))
+}
+
+fn f9_in_spreadsheet(tab: BrowserTab) -> List<Text> {
+  go_to(tab, "Report")
+  tab.click("Findings as CSV")
+  rows = csv.rows(tab.downloads()[tab.downloads().size - 1].text(), ',')
+  expect rows.size == 10
+  rows[9]
+}
+
+test "a fault with three checks is counted once, and shown with them all in checklist order" {
+  set_time_limit(120s)
+  tab = with_f9()
+  expect tab.is_visible("Logged F9, which reaches 8 pages, 4 journeys.")
+  expect tab.texts(css("tbody tr:last-child td"))[2] == all_three
+  expect open_fault_count(tab) == "8" and three_verdicts(tab, sign_in) == "FFF"
+  tab.click(css(".explorer button", showing: title))
+  expect tab.is_visible("Fails {all_three}")
+
+  expect f9_in_report(tab)[..5] == ["Checks", all_three, "Found in", "Text field", "8 pages"]
+  expect f9_in_report(tab)[6] == "4 journeys"
+  expect f9_in_spreadsheet(tab)[..5] == ["F9", title, "Open", "Serious", all_three]
+  tab.visit("/findings/9")
+  expect tab.texts(css(".facts a")).join("; ") == all_three
+}
+
+test "it's listed under each of its checks, none of which can be removed" {
+  set_time_limit(120s)
+  tab = with_f9()
+  for (number, code) in [(3, "1.3.1"), (11, "3.3.2"), (12, "4.1.2")] {
+    tab.visit("/checklist/{number}")
+    expect tab.count(css(".fault-link", text: "F9 {title}")) == 8
+    tab.click("Remove {code}")
+    expect tab.has_text(css(".toasts"), "Findings are recorded against this")
+  }
+
+  go_to(tab, "Checklist")
+  open_faults = tab.texts(css("tbody td:nth-child(3)"))
+  expect [open_faults[2], open_faults[10], open_faults[11]] == ["2", "1", "2"]
+}
+
+test "it isn't logged again for any of them" {
+  set_time_limit(120s)
+  tab = with_f9()
+  log_for(tab, ["1.4.3", "3.3.2"], title, "Text field")
+  expect problem(tab)
+    == "That fault is already in the book. If it has come back, record a retest of it."
+  expect tab.texts(css(".already li")).map(it => "{it.first_bytes(2)}") == ["F9", "F5"]
+}
+
+test "a check that's typed but not picked isn't quietly left out" {
+  set_time_limit(120s)
+  tab = open_tab("/components/14")
+  tab.click("Log a fault: 3.3.2")
+  tab.type("What's wrong", title)
+  tab.type("Checks that it fails", "4.1.2")
+  tab.press("tab")
+  tab.click("Log it")
+  expect problem(tab) == "Pick “4.1.2” from its list, or clear it."
+  tab.type("Checks that it fails", "role")
+  tab.press("enter")
+  tab.press("tab")
+  tab.click("Log it")
+  expect three_verdicts(tab, sign_in) == "PFF"
+}
+
+test "a retest asks about each check whose last fault it closes, and passes only those ticked" {
+  set_time_limit(120s)
+  tab = with_f9()
+  log_fault(tab, "Text field", "1.3.1", "Hints aren't tied to fields")
+  tab.visit("/findings/9")
+  tab.click("Record a claimed fix")
+  tab.click("Record the claim")
+  go_to(tab, "Retest")
+  expect tab.count(css(".visit [href='/findings/9']")) == 1
+
+  tab.click("Retest F9")
+  tab.type("Retested on", "Sign in")
+  tab.click("It's fixed")
+  questions = tab.texts(css("dialog label:has([type=checkbox])"))
+  expect questions.size == 2 and tab.count(css("dialog [type=checkbox]:checked")) == 0
+  expect questions[0].starts_with("I've tested the whole of 3.3.2 Labels or instructions on Text")
+  expect questions[1].starts_with("I've tested the whole of 4.1.2 Name, role, value on Text field")
+  tab.click(css("dialog label", text: questions[0]))
+  tab.click("Record the retest")
+  expect three_verdicts(tab, sign_in) == "FPU"
+
+  tab.visit("/findings/9")
+  tab.click("Record a retest")
+  tab.click("It still fails")
+  expect tab.count(whole_check) == 0
+  tab.click("Record the retest")
+  expect three_verdicts(tab, sign_in) == "FFF"
+
+  tab.visit("/findings/9")
+  tab.click("Withdraw")
+  tab.click("Withdraw it")
+  expect three_verdicts(tab, sign_in) == "FUU"
+}

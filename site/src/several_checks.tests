@@ -1,7 +1,9 @@
 // One fault that fails several checks, from the form that logs it to the report.
 import csv
 import test_tabs { BrowserTab, css, open_tab }
-import ./steps { go_to, grid_row, log_fault, log_for, open_fault_count, problem, whole_check }
+import ./steps {
+  go_to, grid_row, log_fault, log_for, make_exception, open_fault_count, problem, whole_check,
+}
 
 with test_tabs
 
@@ -22,6 +24,7 @@ fn three_verdicts(tab: BrowserTab, column: Int) -> Text {
 }
 
 const sign_in = 6
+const contact_us = 11
 
 fn f9_in_report(tab: BrowserTab) -> List<Text> {
   go_to(tab, "Report")
@@ -124,4 +127,51 @@ test "a retest asks about each check whose last fault it closes, and passes only
   tab.click("Withdraw")
   tab.click("Withdraw it")
   expect three_verdicts(tab, sign_in) == "FUU"
+}
+
+fn location(tab: BrowserTab, number: Int, page: Str) -> Text {
+  tab.visit("/findings/{number}")
+  tab.texts(css("[aria-label=Pages] a", showing: page)).join("")
+}
+
+test "an exception lifts only its own check, and its page can't close the fault" {
+  set_time_limit(120s)
+  tab = with_f9()
+  make_exception(tab, "Contact us", "Text field", "3.3.2", "It passes here")
+  expect three_verdicts(tab, contact_us) == "FPF"
+  marked = "Contact us (1.3.1 and 4.1.2 only)"
+  expect f9_in_report(tab)[4] == "8 pages"
+  expect f9_in_report(tab)[5].ends_with("Island guide, {marked}")
+  expect f9_in_spreadsheet(tab)[6].ends_with("Island guide; {marked}")
+  expect location(tab, 9, "Contact us") == "Contact us 1.3.1 and 4.1.2 only"
+  expect location(tab, 9, "Sign in") == "Sign in"
+
+  tab.click("Record a retest")
+  tab.type("Retested on", "Contact us")
+  tab.click("It's fixed")
+  tab.click("Record the retest")
+  expect problem(tab).starts_with("The component has an exception on that page")
+}
+
+test "a page is no location once its exceptions lift every check" {
+  set_time_limit(120s)
+  tab = with_f9()
+  for code in ["3.3.2", "1.3.1", "4.1.2"] {
+    make_exception(tab, "Contact us", "Text field", code, "It passes here")
+  }
+
+  expect location(tab, 9, "Contact us") == "Contact us exception"
+  expect tab.texts(css(".facts dd")).last() == "7 pages, 3 journeys"
+  go_to(tab, "Journeys")
+  expect tab.texts(css("main h2")).last() == "Ask about a cancellation Passed"
+}
+
+test "a check says which fault fails it, when that's on a page only for its other checks" {
+  set_time_limit(120s)
+  tab = open_tab("/")
+  log_for(tab, ["1.2.2", "2.1.1"], "The tour can't be followed", "Route map")
+  make_exception(tab, "Island guide", "Route map", "1.2.2", "It passes here")
+  tab.visit("/checklist/2")
+  expect tab.texts(css("h1, .alert a"))
+    == ["1.2.2 Captions Failed", "F9 The tour can't be followed"]
 }

@@ -1,7 +1,7 @@
 // The findings as a CSV file, for the client's issue tracker.
 import csv
 import ./rules/book { Book }
-import ./wording { check_names, finding_code, journey_names, page_names, place_name }
+import ./wording { check_names, finding_code, journey_names, location_names, place_name }
 
 pub fn findings_csv(book: Book) -> Text {
   audit = book.audit
@@ -17,7 +17,7 @@ pub fn findings_csv(book: Book) -> Text {
       finding.fault.severity.label,
       check_names(audit, finding.checks),
       place_name(audit, finding.place),
-      page_names(audit, audit.locations(id)).join("; "),
+      location_names(audit, id).join("; "),
       journey_names(audit, audit.journeys_hit(id)).join("; "),
       finding.fault.detail,
     ])

@@ -49,6 +49,23 @@ pub fn page_names(audit: Audit, pages: [PageId]) -> List<Text> {
   pages.map(id => "{audit.pages[id].name}")
 }
 
+// Such as "1.3.1 and 4.1.2 only". It's none unless some of a fault's checks reach the page and some
+// don't.
+pub fn only_some_checks(audit: Audit, id: FindingId, page: PageId) -> Text? {
+  checks = audit.findings[id].checks
+  reaching = checks.filter(check => audit.reaches(id, page, check))
+  if reaching.is_empty() or reaching == checks { return none }
+  "{listed(audit.in_order(reaching).map(check => "{audit.checks[check].code}"))} only"
+}
+
+// Such as "Home", and "Contact us (1.3.1 and 4.1.2 only)".
+pub fn location_names(audit: Audit, id: FindingId) -> List<Text> {
+  audit.locations(id).map(page => {
+    name = audit.pages[page].name
+    if only_some_checks(audit, id, page) is some(which) { "{name} ({which})" } else { "{name}" }
+  })
+}
+
 pub fn journey_names(audit: Audit, journeys: [JourneyId]) -> List<Text> {
   journeys.map(id => "{audit.journeys[id].name}")
 }
@@ -59,3 +76,12 @@ pub fn reach(audit: Audit, id: FindingId) -> Text {
   journeys = audit.journeys_hit(id).size
   if journeys == 0 { pages } else { "{pages}, {journeys.with_noun("journey", "journeys")}" }
 }
+
+pub fn listed(names: [Text]) -> Text {
+  if names.size < 2 { return names.join("") }
+  "{names[..names.size - 1].join(", ")} and {names[names.size - 1]}"
+}
+
+expect listed(["A"]) == "A"
+expect listed(["A", "B"]) == "A and B"
+expect listed(["A", "B", "C"]) == "A, B and C"

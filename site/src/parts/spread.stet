@@ -3,7 +3,7 @@
 import ../rules/audit { Audit, PageId }
 import ../rules/finding { FindingId, Place }
 import ../rules/nesting { Route, routes_to }
-import ../wording { route_name }
+import ../wording { only_some_checks, route_name }
 
 // `fed_by` has positions in the column before. A page is spared if exceptions waive the fault for
 // all its checks.
@@ -41,8 +41,9 @@ pub fn spread_of(audit: Audit, id: FindingId) -> List<Column> {
     columns.push(Column { title: "Carried by", nodes })
   }
 
-  pages =
-    stops.map(stop => page_node(audit, stop, if is_nested { feeders(stop, routes) } else { [0] }))
+  pages = stops.map(
+    stop => page_node(audit, id, stop, if is_nested { feeders(stop, routes) } else { [0] })
+  )
   columns.push(Column { title: "Pages", nodes: pages })
   columns.push(Column { title: "Journeys", nodes: journey_nodes(audit, id, stops) })
   columns.filter(column => not column.nodes.is_empty())
@@ -79,11 +80,11 @@ fn origin(audit: Audit, place: Place) -> Node {
   }
 }
 
-fn page_node(audit: Audit, stop: Stop, fed_by: [Int]) -> Node {
+fn page_node(audit: Audit, id: FindingId, stop: Stop, fed_by: [Int]) -> Node {
   Node {
     label: audit.pages[stop.page].name,
     href: "/pages/{stop.page}",
-    note: if stop.is_spared { "exception" } else { "" },
+    note: if stop.is_spared { "exception" } else { only_some_checks(audit, id, stop.page) else "" },
     fed_by,
     is_spared: stop.is_spared,
   }

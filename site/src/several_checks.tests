@@ -2,7 +2,8 @@
 import csv
 import test_tabs { BrowserTab, css, open_tab }
 import ./steps {
-  go_to, grid_row, log_fault, log_for, make_exception, open_fault_count, problem, whole_check,
+  go_to, grid_row, log_fault, log_for, make_exception, open_fault_count, pick_each, problem,
+  whole_check,
 }
 
 with test_tabs
@@ -174,4 +175,61 @@ test "a check says which fault fails it, when that's on a page only for its othe
   tab.visit("/checklist/2")
   expect tab.texts(css("h1, .alert a"))
     == ["1.2.2 Captions Failed", "F9 The tour can't be followed"]
+}
+
+fn change_checks(tab: BrowserTab, number: Int, add: [Text] = [], take_off: [Text] = []) {
+  tab.visit("/findings/{number}")
+  tab.click("Edit")
+  for name in take_off {
+    at = tab.texts(css(".chip")).find("{name} ×") else panic("it has that check")
+    tab.click(css(".chip:nth-child({at + 1}) .chip-remove"))
+  }
+
+  if not add.is_empty() { pick_each(tab, "Checks that it fails", add) }
+  tab.click("Save")
+}
+
+test "adding a check is like logging the fault for it, and taking one off like withdrawing it" {
+  set_time_limit(120s)
+  tab = open_tab("/")
+  change_checks(tab, 1, add: ["4.1.2"])
+  expect tab.texts(css(".facts dd")) == [
+    "Fix claimed",
+    "Critical",
+    "2.1.1 Keyboard",
+    "4.1.2 Name, role, value",
+    "Date picker",
+    "6 pages, 2 journeys",
+  ]
+  expect location(tab, 1, "Timetables") == "Timetables 4.1.2 only"
+  expect open_fault_count(tab) == "7" and grid_row(tab, 6) == "F FPFFPPPUFPFP"
+
+  change_checks(tab, 1, take_off: ["2.1.1 Keyboard"])
+  expect grid_row(tab, 6) == "U UPUUPPPUUPUP"
+  change_checks(tab, 1, add: ["2.1.1"])
+  expect tab.texts(css(".history li")).size == 1
+  expect grid_row(tab, 6) == "F FFFFPPPUFPFP"
+
+  change_checks(tab, 1, take_off: ["2.1.1 Keyboard", "4.1.2 Name, role, value"])
+  expect problem(tab) == "Choose at least one check that it fails."
+}
+
+test "a fixed fault's wording can be changed, and its checks can't" {
+  tab = open_tab("/findings/8")
+  tab.click("Edit")
+  expect tab.is_visible("A fixed fault's checks can't change.") and tab.count(css(".picker")) == 0
+  tab.type("What's wrong", "No outline")
+  tab.click("Save")
+  expect tab.texts(css("h1, .facts a")) == ["No outline", "2.4.7 Focus visible"]
+}
+
+test "a change of checks that makes a repeat or a twin is refused, and names it" {
+  set_time_limit(120s)
+  (page, place) =
+    each(("Every page that has it", "Text field"), ("Only Home", "Text field (only on Home)"))
+  tab = with_f9()
+  log_for(tab, ["1.4.3"], title, "Text field", page: page)
+  change_checks(tab, 9, add: ["1.4.3"])
+  expect problem(tab).starts_with("That fault is already")
+  expect problem(tab).ends_with("See F10, in {place}.")
 }

@@ -72,7 +72,10 @@ fn edited(change: Edit) -> Book {
     }
     :finding => {
       fault = copy was.findings[FindingId(1)].fault
-      book.audit.reword_finding(FindingId(1), Fault { ..fault, detail: "See the video." })
+      book.audit.edit_finding(FindingId(1), [CheckId(6)], Fault {
+        ..fault,
+        detail: "See the video.",
+      })
     }
   }
 

@@ -27,6 +27,11 @@ pub fn place_name(audit: Audit, place: Place) -> Text {
   }
 }
 
+// Such as "F9, in Site footer (only on Home); F10, in Site footer".
+pub fn finding_places(audit: Audit, ids: [FindingId]) -> Text {
+  ids.map(id => "{finding_code(id)}, in {place_name(audit, audit.findings[id].place)}").join("; ")
+}
+
 // Such as "Date picker on Timetables, for 2.1.1 Keyboard".
 pub fn spot_name(audit: Audit, spot: Spot) -> Text {
   "{audit.components[spot.component].name} on {audit.pages[spot.page].name}, for {check_name(audit, spot.check)}"

@@ -1,11 +1,11 @@
 import widgets/toasts
 import ../rules/audit { CheckId, PageId }
-import ../rules/finding { Fault, FindingId, Place, Severity }
+import ../rules/finding { Fault, Finding, FindingId, Place, Severity }
 import ../rules/name { read_name }
 import ../rules/nesting { ComponentId }
 import ../rules/refusal { Refusal }
 import ../store
-import ../wording { check_name, finding_code, place_name, reach }
+import ../wording { check_name, finding_code, finding_places, place_name, reach }
 import ./form_dialog { FormDialog }
 import ./set_picker { Picks, SetPicker }
 
@@ -130,14 +130,28 @@ view AlreadyLogged(checks: Set<CheckId>) {
   </div>
 }
 
-pub view RewordForm(id: FindingId, saved: Fault, on.close) {
-  var wording = Wording { title: saved.title, severity: saved.severity, detail: saved.detail }
+pub view EditFindingForm(id: FindingId, saved: Finding, on.close) {
+  var wording = Wording {
+    title: saved.fault.title,
+    severity: saved.fault.severity,
+    detail: saved.fault.detail,
+  }
+
+  var checks = Picks<CheckId> { chosen: saved.checks }
+  var was_open = saved.is_open()
   var problem: Text? = none
 
   fn save() -> Text? {
     fault = @wording.fault() else return needs_title
-    store.change("edit a finding", book => book.audit.reword_finding(id, fault)) catch refusal {
-      return refusal.message
+    if @checks.problem() is some(unpicked) { return unpicked }
+    chosen = @checks.chosen.keys()
+    store.change(
+      "edit a finding",
+      book => book.audit.edit_finding(id, chosen, fault),
+    ) catch refusal {
+      if refusal is not (:already_logged | :already_open) { return refusal.message }
+      rivals = store.audit.rivals_of_edit(id, chosen, fault)
+      return "{refusal.message} See {finding_places(store.audit, rivals)}."
     }
 
     on.close()
@@ -152,7 +166,13 @@ pub view RewordForm(id: FindingId, saved: Fault, on.close) {
     on.save={@problem = save()}
     on.close={on.close()}
   >
-    <WordingFields wording={edit @wording}/>
+    <WordingFields wording={edit @wording}>
+      if @was_open {
+        <CheckPicker checks={edit @checks}/>
+      } else {
+        <p class="muted">{Refusal.checks_settled.message}</p>
+      }
+    </WordingFields>
   </FormDialog>
 }
 

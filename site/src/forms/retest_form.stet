@@ -2,13 +2,12 @@ import widgets/toasts
 import ../rules/audit { Audit, CheckId, PageId }
 import ../rules/finding { FindingId }
 import ../store
-import ../wording { check_name, finding_code, place_name }
+import ../wording { check_name, finding_code, finding_places, place_name }
 import ./form_dialog { FormDialog }
 
 fn twins_to_withdraw(audit: Audit, id: FindingId) -> Text {
   twins = audit.open_twins(id)
-    .map(twin => "{finding_code(twin)}, in {place_name(audit, audit.findings[twin].place)}")
-  "You can withdraw its {if twins.size == 1 { "twin" } else { "twins" }} first: {twins.join("; ")}."
+  "You can withdraw its {if twins.size == 1 { "twin" } else { "twins" }} first: {finding_places(audit, twins)}."
 }
 
 // `suggested` is the page that's chosen at first.

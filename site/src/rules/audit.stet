@@ -48,11 +48,9 @@ pub type Audit {
   claim every method {
     if fails { identical(self, old self) }
   }
-  // No finding is closed, moved or lost, except by a retest or by being withdrawn.
-  claim every method except [add_retest, withdraw_finding] {
-    every id, was in old @findings {
-      @findings.get(id) is some(now) and now == Finding { ..was, fault: now.fault }
-    }
+  // No finding is changed or lost, except by these, each of which claims what it does.
+  claim every method except [add_retest, withdraw_finding, edit_finding] {
+    every id, was in old @findings { @findings.get(id) == was }
   }
   // A fault is counted once. This isn't asked of a file, since rewording could once make a repeat,
   // and a book that has one must still open.
@@ -84,10 +82,16 @@ pub type Audit {
     every key, outcome in @results { (old @results).get(key) == outcome }
   }
   claim every method except [make_exception] {
+    every spot, exception in @exceptions {
+      (old @exceptions).get(spot) is some(was)
+        and exception == Exception { ..was, waives: exception.waives }
+    }
+  }
+  claim every method except [make_exception, edit_finding] {
     every spot, exception in @exceptions { (old @exceptions).get(spot) == exception }
   }
   // A result stays while it has a subject and a check, unless testing replaces it.
-  claim every method except [record, log_finding, add_retest] {
+  claim every method except [record, log_finding, edit_finding, add_retest] {
     every (subject, check), _ in old @results {
       if @checks.has(check) and is_among(subject, @pages, @components) {
         @results.has((subject, check))

@@ -78,9 +78,12 @@ test "a fault can't be reworded into a repeat of another in its place" {
   _ = shop.log(:shared(shop.picker), "No label")
   other = shop.log(:shared(shop.picker), "No arrows")
   elsewhere = shop.log(:shared(shop.form), "No legend")
-  expect shop.audit.reword_finding(other, Fault { title: "no label" }) fails :already_logged
-  shop.audit.reword_finding(other, Fault { title: "NO ARROWS", severity: :minor })
-  shop.audit.reword_finding(elsewhere, Fault { title: "No label" })
+  expect shop.audit.edit_finding(other, [shop.keyboard], Fault {
+    title: "no label",
+  }) fails :already_logged
+
+  shop.audit.edit_finding(other, [shop.keyboard], Fault { title: "NO ARROWS", severity: :minor })
+  shop.audit.edit_finding(elsewhere, [shop.keyboard], Fault { title: "No label" })
   expect shop.audit.findings.map((_, finding) => "{finding.fault.title}")
     == ["No label", "NO ARROWS", "No label"]
 }
@@ -92,7 +95,10 @@ test "a fault isn't open both for one page and for every page" {
   _ = shop.log(places[0], "No label")
   expect shop.log(places[1], "no label") fails :already_open
   other = shop.log(places[1], "No arrows")
-  expect shop.audit.reword_finding(other, Fault { title: "No label" }) fails :already_open
+  expect shop.audit.edit_finding(other, [shop.keyboard], Fault {
+    title: "No label",
+  }) fails :already_open
+
   expect shop.audit.faults_on(shop.home, shop.keyboard).size == 2
 }
 

@@ -1,4 +1,4 @@
-import ./audit { Page }
+import ./audit { Check, Page }
 import ./finding { Fault, Place }
 import ./shop { Shop, new_shop }
 
@@ -74,7 +74,10 @@ test "twins that are both open in a saved book can be edited and retested, but n
   text = json.encode(book).replace("No arrows", "It traps the focus")
   var opened = read_book(text) else panic("it opens")
   if place is :local(_, _) {
-    opened.audit.reword_finding(twin, Fault { title: "It traps the focus", severity: :minor })
+    opened.audit.edit_finding(twin, [shop.keyboard], Fault {
+      title: "It traps the focus",
+      severity: :minor,
+    })
   }
 
   opened.retest(finding, shop.home, day, false)
@@ -82,6 +85,29 @@ test "twins that are both open in a saved book can be edited and retested, but n
   opened.retest(finding, shop.home, day, true)
   expect opened.retest(finding, shop.home, day, false) fails :twin_is_open
   expect opened.audit.open_twins(finding) == [twin]
+}
+
+test "twins that are both open in a saved book can't come to share another check" {
+  var shop = new_shop()
+  (labels, names) = (shop.add_check("3.3.2"), shop.add_check("4.1.2"))
+  fault = Fault { title: "No label" }
+  finding = shop.audit.log_finding([shop.keyboard, labels], :shared(shop.picker), fault)
+  twin = shop.log(:local(shop.home, shop.picker), "No arrows")
+  text = json.encode(Book(audit: shop.audit)).replace("No arrows", "No label")
+  var opened = read_book(text) else panic("it opens")
+  expect opened.audit.edit_finding(twin, [shop.keyboard, labels], fault) fails :already_open
+  expect opened.audit.rivals_of_edit(twin, [shop.keyboard, labels], fault) == [finding]
+  expect opened.audit.edit_finding(twin, [shop.keyboard, names], fault) succeeds
+}
+
+test "rewording a fixed fault leaves the pass from its retest, and its checks can't change" {
+  var (shop, book, finding) = faulty_shop()
+  book.retest(finding, shop.home, day, true, passing: [shop.keyboard])
+  book.audit.edit_finding(finding, [shop.keyboard], Fault { title: "No way out" })
+  expect verdicts(shop, book) == passing
+  labels = book.audit.save_check(none, Check { code: "3.3.2", title: "Labels" })
+  checks: List<CheckId> = each([labels], [labels, shop.keyboard])
+  expect book.audit.edit_finding(finding, checks, Fault { title: "No" }) fails :checks_settled
 }
 
 test "fixing one of two faults isn't a pass" {
@@ -203,7 +229,7 @@ test "a book that has a fault twice, as an earlier version allowed, still opens"
   text = json.encode(book).replace("No arrows", "It traps the focus")
   var opened = read_book(text) else panic("it opens")
   expect opened.audit.open_findings().size == 2
-  opened.audit.reword_finding(other, Fault { title: "No arrows" })
+  opened.audit.edit_finding(other, [shop.keyboard], Fault { title: "No arrows" })
   expect opened == book
 }
 

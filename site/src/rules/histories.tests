@@ -7,6 +7,7 @@ import ./finding { Claim, Fault, FindingId, Place }
 import ./gaps { gaps }
 import ./model { Bug, Model, is_page }
 import ./nesting { Component, ComponentId }
+import ./refusal { Refusal }
 import ./retest_plan { plan_retest }
 
 type Node = Int where 0 <= it <= 5
@@ -26,6 +27,7 @@ type Move =
   | record(Node, Item, Outcome)
   | log(Node, Items, Title, only_on: PageNode?)
   | reword(u8, Title)
+  | change_checks(u8, Items, retitle: Title?)
   | withdraw(u8)
   | excuse(PageNode, PartNode, Item, Outcome, names: u8)
   | excuse_fault(u8, PageNode, item: u8, Outcome, names: u8)
@@ -214,20 +216,32 @@ fn Trial.erase_under(edit self, bug: Bug) {
   for item in bug.items { @model.results.swap_remove((bug.node, item)) }
 }
 
-fn Trial.reword(edit self, id: Int, title: Int) {
-  fault = Fault { title: "FAULT {title}" }
-  if @has_twin(id, Bug { ..@model.bugs[id], title }) {
-    expect @book.audit.reword_finding(FindingId(id), fault) fails :already_logged
+fn Trial.edit_bug(edit self, id: Int, items: Set<Int>, title: Int) {
+  @add([], items.keys())
+  was = copy @model.bugs[id]
+  bug = Bug { ..copy was, items, title }
+  refusal: Refusal? = if items.is_empty() {
+    :no_checks
+  } else if not was.is_open and items != was.items {
+    :checks_settled
+  } else if @has_twin(id, bug) {
+    :already_logged
+  } else if @has_overlap(bug) {
+    :already_open
+  } else {
+    none
+  }
+
+  checks = @checks(items)
+  @book.audit.edit_finding(FindingId(id), checks, Fault { title: "FAULT {title}" }) catch given {
+    expect given == refusal
     return
   }
 
-  if title != @model.bugs[id].title and @has_overlap(Bug { ..@model.bugs[id], title }) {
-    expect @book.audit.reword_finding(FindingId(id), fault) fails :already_open
-    return
-  }
-
-  @book.audit.reword_finding(FindingId(id), fault)
-  @model.bugs[id].title = title
+  expect refusal is none
+  @model.bugs[id] = bug
+  @erase_under(Bug { ..bug, items: items.difference(was.items) })
+  @model.named.retain(((spot, named)) => named != id or items.has(spot.2) == was.items.has(spot.2))
 }
 
 // This replaces any exception that's there, along with the faults that it named.
@@ -313,7 +327,14 @@ fn Trial.play(edit self, move: Move) {
       title,
       only_on: if is_page(node) { none } else { only_on },
     })
-    :reword(n, title) => @reword(@pick_bug(n) else return, title)
+    :reword(n, title) => {
+      id = @pick_bug(n) else return
+      @edit_bug(id, copy @model.bugs[id].items, title)
+    }
+    :change_checks(n, items, retitle) => {
+      id = @pick_bug(n) else return
+      @edit_bug(id, item_set(items), retitle.map(it => Int(it)) else @model.bugs[id].title)
+    }
     :withdraw(n) => {
       id = @pick_bug(n) else return
       @book.withdraw_finding(FindingId(id))

@@ -16,6 +16,7 @@ pub table Refusal | message: Str {
   already_open    | "That fault is already open for this component, on one page or on all of them. If this should take its place, withdraw that one first."
   twin_is_open    | "This fault is already open under another number, so reopening it would count it twice."
   already_fixed   | "A retest has already shown that this is fixed."
+  checks_settled  | "A fixed fault's checks can't change."
   not_a_location  | "A fault has to be retested on one of the pages that have it."
   differs_here    | "The component has an exception on that page for a check that this fails, so a fix there says nothing about its other pages. Retest it on a page that has no exception."
 }

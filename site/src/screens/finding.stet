@@ -2,7 +2,7 @@ import icons { Icon }
 import locale
 import router
 import ../forms/claim_form { ClaimForm }
-import ../forms/finding_form { RewordForm }
+import ../forms/finding_form { EditFindingForm }
 import ../forms/retest_form { RetestForm }
 import ../frame { Frame, Missing }
 import ../parts/marks { SeverityMark, StatusBadge }
@@ -59,7 +59,7 @@ view Details(id: FindingId) {
   match @form {
     some(:claiming) => <ClaimForm id={id} on.close={@form = none}/>
     some(:retesting) => <RetestForm id={id} on.close={@form = none}/>
-    some(:editing) => <RewordForm id={id} saved={finding.fault} on.close={@form = none}/>
+    some(:editing) => <EditFindingForm id={id} saved={finding} on.close={@form = none}/>
     none => {}
   }
   <dl class="facts">

@@ -82,12 +82,17 @@ fn erase_under(edit results: Map<(Subject, CheckId), Outcome>, finding: Finding)
 // Whether no page is failed twice, by this finding and by another that says the same of the same
 // part.
 spec fn is_counted_once(audit: Audit, id: FindingId) -> Bool {
+  audit.findings.get(id) is some(finding)
+    and every check in finding.checks { is_counted_once_for(audit, id, check) }
+}
+
+spec fn is_counted_once_for(audit: Audit, id: FindingId, check: CheckId) -> Bool {
   finding = audit.findings.get(id) else return false
   every other, rival in audit.findings {
     if other != id
         and finding.is_open()
         and rival.is_open()
-        and rival.checks.has_any(finding.checks)
+        and rival.checks.has(check)
         and rival.place.component_id() == finding.place.component_id()
         and is_same_name(finding.fault.title, rival.fault.title) {
       every page: PageId {
@@ -97,26 +102,76 @@ spec fn is_counted_once(audit: Audit, id: FindingId) -> Bool {
   }
 }
 
-pub fn Audit.reword_finding(edit self, id: FindingId, fault: Fault) {
-  claim if succeeds { @findings[id].fault == fault }
-  claim if succeeds and not is_same_name(fault.title, (old @findings)[id].fault.title) {
-    is_counted_once(self, id)
+// The findings that one would repeat, or be a twin of, if it were edited in this way.
+pub fn Audit.rivals_of_edit(
+  self,
+  id: FindingId,
+  checks: [CheckId],
+  fault: Fault,
+) -> List<FindingId> {
+  saved = @findings.get(id) else return []
+  edited = Finding { ..copy saved, checks: Set.of(checks), fault }
+  @findings.keys().filter(other => {
+    rival = @findings[other]
+
+    // Two that overlap already, as they may in a file, can be edited until they share more checks.
+    is_no_worse = saved.overlaps(rival)
+      and checks.all(check => saved.checks.has(check) or not rival.checks.has(check))
+    other != id and (edited.repeats(rival) or (edited.overlaps(rival) and not is_no_worse))
+  })
+}
+
+// Adding a check is like logging the fault for it, and taking one off is like withdrawing it.
+pub fn Audit.edit_finding(edit self, id: FindingId, checks: [CheckId], fault: Fault) {
+  spec was = (old @findings)[id]
+  claim if succeeds {
+    @findings[id] == Finding { ..was, checks: Set.of(checks), fault }
   }
 
+  claim if succeeds and not was.is_open() { @findings[id].checks == was.checks }
+  claim if succeeds and not is_same_name(fault.title, was.fault.title) { is_counted_once(self, id) }
   claim every other, finding in old @findings { other == id or @findings.get(other) == finding }
 
-  saved = @findings.get(id) else fail Refusal.gone
-  reworded = Finding { ..copy saved, fault }
-  if @findings.any((other, finding) => other != id and reworded.repeats(finding)) {
-    fail Refusal.already_logged
+  // An added check has no twin, no earlier exception covers it, and only its result is erased.
+  claim if succeeds {
+    every check in checks {
+      was.checks.has(check) or is_counted_once_for(self, id, check)
+    }
   }
 
-  // Two that overlap already, as they may in a file, can still be edited.
-  if @findings.any((_, other) => reworded.overlaps(other) and not saved.overlaps(other)) {
-    fail Refusal.already_open
+  claim if succeeds {
+    every spot: Spot {
+      @is_waived(id, spot)
+        == ((old self).is_waived(id, spot) and was.checks.has(spot.check) == checks.has(spot.check))
+    }
   }
 
-  @findings[id] = reworded
+  claim every other: FindingId {
+    other == id or every spot: Spot { @is_waived(other, spot) == (old self).is_waived(other, spot) }
+  }
+
+  claim every key, _ in old @results {
+    @results.has(key)
+      or (key.0.place() == was.place and checks.has(key.1) and not was.checks.has(key.1))
+  }
+
+  saved = copy (@findings.get(id) else fail Refusal.gone)
+  if checks.is_empty() { fail Refusal.no_checks }
+  if not checks.all(check => @checks.has(check)) { fail Refusal.gone }
+  edited = Finding { ..copy saved, checks: Set.of(checks), fault }
+  if not saved.is_open() and edited.checks != saved.checks { fail Refusal.checks_settled }
+  rivals = @rivals_of_edit(id, checks, fault)
+  if rivals.any(other => edited.repeats(@findings[other])) { fail Refusal.already_logged }
+  if not rivals.is_empty() { fail Refusal.already_open }
+
+  if saved.is_open() { erase_under(edit @results, edited) }
+  for spot, edit exception in @exceptions {
+    if saved.checks.has(spot.check) != checks.has(spot.check) {
+      exception.waives.retain(named => named != id)
+    }
+  }
+
+  @findings[id] = edited
 }
 
 // The checks for which this is the only fault that's open in a component, or in a page's own

@@ -8,7 +8,7 @@ import ./nesting { Component, ComponentId, Components, all_within, has_each_once
 import ./refusal { Refusal }
 import ./verdict { Verdict, combine }
 
-part audit/carrying, audit/checklist, audit/sample, audit/testing, audit/verdicts
+part audit/carrying, audit/checklist, audit/merging, audit/sample, audit/testing, audit/verdicts
 
 pub type CheckId = distinct Int
 pub type PageId = distinct Int
@@ -49,7 +49,7 @@ pub type Audit {
     if fails { identical(self, old self) }
   }
   // No finding is changed or lost, except by these, each of which claims what it does.
-  claim every method except [add_retest, withdraw_finding, edit_finding] {
+  claim every method except [add_retest, withdraw_finding, edit_finding, merge_findings] {
     every id, was in old @findings { @findings.get(id) == was }
   }
   // A fault is counted once. This isn't asked of a file, since rewording could once make a repeat,
@@ -87,11 +87,11 @@ pub type Audit {
         and exception == Exception { ..was, waives: exception.waives }
     }
   }
-  claim every method except [make_exception, edit_finding] {
+  claim every method except [make_exception, edit_finding, merge_findings] {
     every spot, exception in @exceptions { (old @exceptions).get(spot) == exception }
   }
   // A result stays while it has a subject and a check, unless testing replaces it.
-  claim every method except [record, log_finding, edit_finding, add_retest] {
+  claim every method except [record, log_finding, edit_finding, merge_findings, add_retest] {
     every (subject, check), _ in old @results {
       if @checks.has(check) and is_among(subject, @pages, @components) {
         @results.has((subject, check))
@@ -121,6 +121,17 @@ pub type Audit {
   claim every id, _ in @components { Int(id) < @next_id }
   claim every id, _ in @pages { Int(id) < @next_id }
   claim every id, _ in @journeys { Int(id) < @next_id }
+  // A number that was merged away leads to just one finding.
+  // allow(slow-guard): an audit has some dozens of these.
+  claim every id, finding in @findings {
+    every number in finding.also_reported_as {
+      Int(number) < @next_finding
+        and not @findings.has(number)
+        and every other, rival in @findings {
+          other == id or not rival.also_reported_as.has(number)
+        }
+    }
+  }
   // Nothing refers to what isn't there.
   claim every _, holder in @components {
     every id in holder.parts { @components.has(id) }

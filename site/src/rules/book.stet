@@ -2,8 +2,8 @@
 // alone, and the claims are kept outside it, where no verdict can read them.
 import json { Json }
 import time
-import ./audit { Audit, CheckId, PageId, follows_retest, is_odd_one_out }
-import ./finding { Claim, FindingId, Retest }
+import ./audit { Audit, CheckId, PageId, by_number, follows_retest, is_odd_one_out }
+import ./finding { Claim, FindingId, Place, Retest }
 import ./name { Name, read_name }
 import ./refusal { Refusal }
 
@@ -165,6 +165,15 @@ pub fn Book.withdraw_finding(edit self, id: FindingId) {
 
   @audit.withdraw_finding(id)
   @drop_claim(id)
+}
+
+// Makes one open fault of several, and returns its number.
+pub fn Book.merge(edit self, ids: Set<FindingId>, place: Place) -> FindingId {
+  waiting = by_number(ids).filter_map(id => @claims.get(id)).sorted_by(statement => statement.day)
+  kept = @audit.merge_findings(ids, place)
+  @claims.retain((id, _) => not ids.has(id))
+  if waiting.size == ids.size { @claims[kept] = waiting[waiting.size - 1] }
+  kept
 }
 
 // Reads a book that was saved as JSON. It's none if that's damaged, or breaks a claim of Audit's.

@@ -21,7 +21,13 @@ pub type Place =
 
 pub data Fault is Json { title: Name, severity: Severity = :serious, detail: Text = "" }
 
-pub data Finding { checks: Set<CheckId>, place: Place, fault: Fault, retests: List<Retest> = [] }
+pub data Finding {
+  checks: Set<CheckId>,
+  place: Place,
+  fault: Fault,
+  retests: List<Retest> = [],
+  also_reported_as: Set<FindingId> = Set(),  // The numbers of those that were merged into it.
+}
 
 pub Finding is Json {
   version = 2

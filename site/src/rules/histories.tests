@@ -16,6 +16,7 @@ type PageNode = Int where 3 <= it <= 5
 type Item = Int where 0 <= it <= 2
 type Items = List<Item> where it.size <= 3
 type Title = Int where 0 <= it <= 3
+type Picks = List<u8> where it.size <= 3
 type Stops = List<PageNode> where it.size <= 3
 
 // A u8 picks one of the findings or exceptions that there are. `names` has a bit for each finding.
@@ -28,6 +29,8 @@ type Move =
   | log(Node, Items, Title, only_on: PageNode?)
   | reword(u8, Title)
   | change_checks(u8, Items, retitle: Title?)
+  | merge(Picks, Node, only_on: PageNode?)
+  | merge_into_first(Picks)
   | withdraw(u8)
   | excuse(PageNode, PartNode, Item, Outcome, names: u8)
   | excuse_fault(u8, PageNode, item: u8, Outcome, names: u8)
@@ -244,6 +247,67 @@ fn Trial.edit_bug(edit self, id: Int, items: Set<Int>, title: Int) {
   @model.named.retain(((spot, named)) => named != id or items.has(spot.2) == was.items.has(spot.2))
 }
 
+fn Trial.merge(edit self, picks: [u8], node: Int, only_on: Int?) {
+  @add([node, only_on else node])
+  numbers = Set.of(picks.filter_map(n => @pick_bug(n))).keys().sorted()
+  (ids, place) = (Set.of(numbers.map(n => FindingId(n))), @place(node, only_on))
+  if numbers.size < 2 {
+    expect @book.merge(ids, place) fails :too_few
+    return
+  }
+
+  was = copy @model
+  (kept, parts) = (numbers[0], numbers.map(n => was.bugs[n]))
+  bug = Bug {
+    node,
+    only_on,
+    items: Set.of(parts.flat_map(part => part.items.keys())),
+    title: parts[0].title,
+    is_claimed: parts.all(part => part.is_claimed),
+    other_numbers: Set.of(numbers[1..] + parts.flat_map(part => part.other_numbers.keys())),
+  }
+
+  left_out = numbers
+    .flat_map(n => was.pages_of(n))
+    .filter(page => if only_on is some(only) { page != only } else { not was.holds(page, node) })
+  @model.bugs.retain((n, _) => not numbers.has(n))
+  refusal: Refusal? = if parts.any(part => not part.is_open) {
+    :merges_fixed
+  } else if not left_out.is_empty() {
+    :leaves_out
+  } else if @has_twin(kept, bug) or @has_overlap(bug) {
+    :merges_to_twin
+  } else {
+    none
+  }
+
+  @model.bugs = was.bugs
+  expect Set.of(@book.audit.left_out(ids, place)) == @page_set(left_out)
+  merged = @book.merge(ids, place) catch given {
+    expect given == refusal
+    return
+  }
+
+  expect refusal is none and merged == FindingId(kept)
+  @model.bugs.retain((n, _) => not numbers[1..].has(n))
+  @model.bugs[kept] = bug
+  @erase_under(bug)
+  @model.named.retain(((_, named)) => not numbers.has(named))
+  for ((page, part, item), named) in was.named {
+    if numbers.has(named) and part == node and not numbers.any(n => was.has_bug(page, item, n)) {
+      @model.named.add(((page, part, item), kept))
+    }
+  }
+
+  for page in was.pages() {
+    for item in was.items {
+      expect [was.verdict(page, item), :failed].has(
+        @book.audit.verdict(@page(page), @item_ids[item])
+      )
+    }
+  }
+}
+
 // This replaces any exception that's there, along with the faults that it named.
 fn Trial.excuse(edit self, page: Int, node: Int, item: Int, outcome: Outcome, names: u8) {
   @add([page, node], [item])
@@ -335,6 +399,11 @@ fn Trial.play(edit self, move: Move) {
       id = @pick_bug(n) else return
       @edit_bug(id, item_set(items), retitle.map(it => Int(it)) else @model.bugs[id].title)
     }
+    :merge(picks, node, only_on) => @merge(picks, node, if is_page(node) { none } else { only_on })
+    :merge_into_first(picks) => {
+      bug = copy @model.bugs[@pick_bug(picks.first() else return) else return]
+      @merge(picks, bug.node, bug.only_on)
+    }
     :withdraw(n) => {
       id = @pick_bug(n) else return
       @book.withdraw_finding(FindingId(id))
@@ -361,6 +430,10 @@ fn Trial.play(edit self, move: Move) {
 fn Trial.compare_verdicts(self) {
   (model, audit) = (@model, @book.audit)
   expect audit.pages.size + audit.components.size == model.nodes.size
+  expect audit.exceptions.values().sum(exception => exception.waives.size) == model.named.size
+  expect model.named.all(
+    ((spot, id)) => audit.is_waived(FindingId(id), @spot(spot.0, spot.1, spot.2))
+  )
   expect audit.checks.size == model.items.size and audit.exceptions.size == model.exceptions.size
   for item in model.items {
     check = @item_ids[item]
@@ -393,6 +466,12 @@ fn Trial.compare_findings(self) {
   open = @model.bugs.keys().filter(id => @model.bugs[id].is_open)
   expect @book.audit.findings.keys().map(id => Int(id)) == @model.bugs.keys()
   expect @book.audit.open_findings().map(id => Int(id)) == open
+  for number in 1..=@model.bugs_logged {
+    now = @model.bugs.keys()
+      .first_where(n => n == number or @model.bugs[n].other_numbers.has(number))
+    expect @book.audit.finding_numbered(FindingId(number)) == now.map(n => FindingId(n))
+  }
+
   for number, bug in @model.bugs {
     id = FindingId(number)
     pages = @model.pages_of(number)

@@ -13,6 +13,7 @@ pub data Bug {
   title: Int,
   is_open: Bool = true,
   is_claimed: Bool = false,
+  other_numbers: Set<Int> = Set(),
 }
 
 pub data Model {

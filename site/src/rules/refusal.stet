@@ -17,6 +17,10 @@ pub table Refusal | message: Str {
   twin_is_open    | "This fault is already open under another number, so reopening it would count it twice."
   already_fixed   | "A retest has already shown that this is fixed."
   checks_settled  | "A fixed fault's checks can't change."
+  too_few         | "Pick two or more findings to merge."
+  merges_fixed    | "A fault that's been fixed can't be merged."
+  leaves_out      | "That place leaves out pages that these findings are on."
+  merges_to_twin  | "The merged fault would repeat another finding, and so be counted twice."
   not_a_location  | "A fault has to be retested on one of the pages that have it."
   differs_here    | "The component has an exception on that page for a check that this fails, so a fix there says nothing about its other pages. Retest it on a page that has no exception."
 }

@@ -2,7 +2,7 @@
 // methods in this module's parts, which leave it as it was when they refuse.
 import json { Json }
 import extra/text_order
-import ./finding { Fault, Finding, FindingId, Place, Retest }
+import ./finding { Entry, Fault, Finding, FindingId, Place, Retest }
 import ./name { Name, is_same_name }
 import ./nesting { Component, ComponentId, Components, all_within, has_each_once, has_no_loop }
 import ./refusal { Refusal }

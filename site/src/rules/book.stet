@@ -3,7 +3,7 @@
 import json { Json }
 import time
 import ./audit { Audit, CheckId, PageId, by_number, follows_retest, is_odd_one_out }
-import ./finding { Claim, FindingId, Place, Retest }
+import ./finding { Claim, Entry, FindingId, Place, Retest }
 import ./name { Name, read_name }
 import ./refusal { Refusal }
 
@@ -167,12 +167,33 @@ pub fn Book.withdraw_finding(edit self, id: FindingId) {
   @drop_claim(id)
 }
 
+// A finding's claims and retests, as they were recorded, or by date if it's a merged one.
+pub fn Book.history(self, id: FindingId) -> List<Entry> {
+  finding = @audit.findings.get(id) else return []
+  var entries = finding.past(id)
+  if @claims.get(id) is some(statement) { entries.push(statement.entry(id)) }
+  if not finding.also_reported_as.is_empty() { entries.sort_by(entry => entry.day()) }
+  entries
+}
+
+// Which of these findings has the claim that would stay waiting if they were merged.
+fn Book.latest_claimed(self, ids: Set<FindingId>) -> FindingId? {
+  if not ids.all(id => @claims.has(id)) { return none }
+  ids.keys().max_by(id => (@claims[id].day, Int(id)))
+}
+
 // Makes one open fault of several, and returns its number.
 pub fn Book.merge(edit self, ids: Set<FindingId>, place: Place) -> FindingId {
-  waiting = by_number(ids).filter_map(id => @claims.get(id)).sorted_by(statement => statement.day)
-  kept = @audit.merge_findings(ids, place)
+  latest = @latest_claimed(ids)
+  waiting = latest.map(id => Claim { ..copy @claims[id], made_for: @claims[id].made_for else id })
+  history = by_number(ids).flat_map(id => {
+    finding = @audit.findings.get(id) else fail Refusal.gone
+    if id == latest { finding.past(id) } else { @history(id) }
+  })
+
+  kept = @audit.merge_findings(ids, place, history)
   @claims.retain((id, _) => not ids.has(id))
-  if waiting.size == ids.size { @claims[kept] = waiting[waiting.size - 1] }
+  if waiting is some(statement) { @claims[kept] = statement }
   kept
 }
 

@@ -27,6 +27,9 @@ pub data Finding {
   fault: Fault,
   retests: List<Retest> = [],
   also_reported_as: Set<FindingId> = Set(),  // The numbers of those that were merged into it.
+  // Their history and its own, up to the merge. It's kept apart from `retests`, so that whatever
+  // its dates are, it can't close the fault.
+  before_merge: List<Entry> = [],
 }
 
 pub Finding is Json {
@@ -45,8 +48,9 @@ pub Finding is Json {
 data FindingV1 { check: CheckId, place: Place, fault: Fault, retests: List<Retest> = [] }
 pub FindingV1 is Json
 
-// The client's word that a fault has been fixed.
-pub data Claim is Json { day: time.Date, note: Text = "" }
+// The client's word that a fault has been fixed. If it stayed waiting through a merge, `made_for`
+// is the number that it was about.
+pub data Claim is Json { day: time.Date, note: Text = "", made_for: FindingId? = none }
 
 // `page` is the name that the page had that day, or none if the component was tested by itself.
 pub data Retest is Json {
@@ -55,6 +59,33 @@ pub data Retest is Json {
   is_fixed: Bool,
   note: Text = "",
   answers: Claim? = none,
+}
+
+pub type Event = claimed(Claim) | retested(Retest)
+
+// One line of a history, with the number that the fault had then.
+pub data Entry is Json { number: FindingId, event: Event }
+
+pub fn Claim.entry(self, id: FindingId) -> Entry {
+  Entry { number: @made_for else id, event: :claimed(self) }
+}
+
+pub fn Entry.day(self) -> time.Date {
+  match @event {
+    :claimed(statement) => statement.day
+    :retested(retest) => retest.day
+  }
+}
+
+// Its claims and retests, apart from any claim that's waiting.
+pub fn Finding.past(self, id: FindingId) -> List<Entry> {
+  var entries = copy @before_merge
+  for retest in @retests {
+    if retest.answers is some(statement) { entries.push(statement.entry(id)) }
+    entries.push(Entry { number: id, event: :retested(Retest { ..copy retest, answers: none }) })
+  }
+
+  entries
 }
 
 pub fn Finding.is_open(self) -> Bool {

@@ -5,7 +5,7 @@ import ./audit { Check, CheckId, Exception, Journey, Outcome, Page, PageId, Spot
 import ./book { Book, Status, read_book }
 import ./finding { Claim, Fault, FindingId, Place }
 import ./gaps { gaps }
-import ./model { Bug, Model, is_page }
+import ./model { Bug, Model, Note, is_page }
 import ./nesting { Component, ComponentId }
 import ./refusal { Refusal }
 import ./retest_plan { plan_retest }
@@ -17,6 +17,7 @@ type Item = Int where 0 <= it <= 2
 type Items = List<Item> where it.size <= 3
 type Title = Int where 0 <= it <= 3
 type Picks = List<u8> where it.size <= 3
+type Day = Int where 1 <= it <= 3
 type Stops = List<PageNode> where it.size <= 3
 
 // A u8 picks one of the findings or exceptions that there are. `names` has a bit for each finding.
@@ -35,6 +36,7 @@ type Move =
   | excuse(PageNode, PartNode, Item, Outcome, names: u8)
   | excuse_fault(u8, PageNode, item: u8, Outcome, names: u8)
   | remove_exception(u8)
+  | set_clock(Day)
   | claim_fix(u8)
   | drop_claim(u8)
   | retest(u8, PageNode?, is_fixed: Bool, passing: Items)
@@ -47,7 +49,12 @@ data Trial {
   item_ids: Map<Int, CheckId> = Map(),
 }
 
-const day = time.Date.of(2027, 1, 4) else panic("that's a date")
+fn january(day: Int) -> time.Date { time.Date.of(2027, 1, day) else panic("that's a date") }
+
+fn Trial.new_note(edit self, number: Int) -> Note {
+  @model.notes_made += 1
+  Note { serial: @model.notes_made, number, day: @model.today }
+}
 
 fn Trial.page(self, node: Int) -> PageId { PageId(@node_ids[node]) }
 fn Trial.part(self, node: Int) -> ComponentId { ComponentId(@node_ids[node]) }
@@ -258,12 +265,15 @@ fn Trial.merge(edit self, picks: [u8], node: Int, only_on: Int?) {
 
   was = copy @model
   (kept, parts) = (numbers[0], numbers.map(n => was.bugs[n]))
+  claims = parts.filter_map(part => part.waiting).sorted_by(note => note.day)
+  waiting: Note? = if claims.size == parts.size { claims.last() } else { none }
   bug = Bug {
     node,
     only_on,
     items: Set.of(parts.flat_map(part => part.items.keys())),
     title: parts[0].title,
-    is_claimed: parts.all(part => part.is_claimed),
+    waiting,
+    notes: parts.flat_map(part => part.history()).filter(note => note != waiting),
     other_numbers: Set.of(numbers[1..] + parts.flat_map(part => part.other_numbers.keys())),
   }
 
@@ -337,19 +347,22 @@ fn Trial.remove_exception(edit self, n: u8) {
 }
 
 fn Trial.claim_fix(edit self, id: Int) {
+  note = @new_note(id)
+  statement = Claim { day: january(note.day), note: "{note.serial}" }
   if not @model.bugs[id].is_open {
-    expect @book.claim_fix(FindingId(id), Claim { day }) fails :already_fixed
+    expect @book.claim_fix(FindingId(id), statement) fails :already_fixed
     return
   }
 
-  @book.claim_fix(FindingId(id), Claim { day })
-  @model.bugs[id].is_claimed = true
+  @book.claim_fix(FindingId(id), statement)
+  @model.bugs[id].waiting = note
 }
 
 fn Trial.retest(edit self, id: Int, page: Int?, is_fixed: Bool, passing: Set<Int>) {
   @add([], passing.keys())
   if page is some(node) { @add([node]) }
   bug = copy @model.bugs[id]
+  (note, day) = (@new_note(id), january(@model.today))
   tried = page.map(node => @page(node))
   pages = @model.pages_of(id)
   if not (if page is some(node) { pages.has(node) } else { pages.is_empty() }) {
@@ -367,8 +380,21 @@ fn Trial.retest(edit self, id: Int, page: Int?, is_fixed: Bool, passing: Set<Int
     return
   }
 
-  @book.retest(FindingId(id), tried, day, is_fixed, passing: @checks(passing))
-  @model.bugs[id] = Bug { ..bug, is_open: not is_fixed, is_claimed: false }
+  @book.retest(
+    FindingId(id),
+    tried,
+    day,
+    is_fixed,
+    passing: @checks(passing),
+    note: "{note.serial}",
+  )
+  @model.bugs[id] = Bug {
+    ..bug,
+    is_open: not is_fixed,
+    waiting: none,
+    notes: bug.history() + [note],
+  }
+
   @model.last_retested_on = page
   if bug.only_on is none and bug.is_open == is_fixed {
     for item in bug.items {
@@ -416,11 +442,12 @@ fn Trial.play(edit self, move: Move) {
       if not is_page(bug.node) { @excuse(page, bug.node, item, outcome, names) }
     }
     :remove_exception(n) => @remove_exception(n)
+    :set_clock(day) => @model.today = day
     :claim_fix(n) => @claim_fix(@pick_bug(n) else return)
     :drop_claim(n) => {
       id = @pick_bug(n) else return
       @book.drop_claim(FindingId(id))
-      @model.bugs[id].is_claimed = false
+      @model.bugs[id].waiting = none
     }
     :retest(n, page, is_fixed, passing) =>
       @retest(@pick_bug(n) else return, page, is_fixed, item_set(passing))
@@ -478,9 +505,33 @@ fn Trial.compare_findings(self) {
     expect @book.audit.findings[id].checks == Set.of(@checks(bug.items))
     expect @book.audit.locations(id) == pages.map(page => @page(page)).sorted_by(page => Int(page))
     expect @book.audit.journeys_hit(id).is_empty() == not @model.steps.any(page => pages.has(page))
-    status: Status = if bug.is_claimed { :claimed } else if bug.is_open { :open } else { :fixed }
+    status: Status = if bug.is_claimed() { :claimed } else if bug.is_open { :open } else { :fixed }
     expect @book.status(id) == status
+    expect @book.claims.get(id)?.note == bug.waiting.map(note => "{note.serial}")
+    @compare_history(id, bug)
   }
+}
+
+fn Trial.compare_history(self, id: FindingId, bug: Bug) {
+  shown = @book.history(id).map(entry => {
+    words = match entry.event {
+      :claimed(statement) => statement.note
+      :retested(retest) => retest.note
+    }
+
+    serial = words.to_int() else panic("each has its serial")
+    Note { serial, number: Int(entry.number), day: Int(entry.day().day) }
+  })
+
+  if bug.other_numbers.is_empty() {
+    expect shown == bug.history()
+    return
+  }
+
+  // Those of one day and one number stay in the order in which they were recorded.
+  expect shown.map(note => note.day) == shown.map(note => note.day).sorted()
+  expect shown.sorted_by(note => (note.day, note.number))
+    == bug.history().sorted_by(note => (note.day, note.number, note.serial))
 }
 
 fn Trial.compare_gaps(self) {
@@ -509,16 +560,16 @@ fn Trial.compare_plan(self) {
     pages = @page_set(@model.closers_of(number))
     first = plan.visits
       .map(visit => visit.page)
-      .filter(page => bug.is_claimed and pages.has(page))
+      .filter(page => bug.is_claimed() and pages.has(page))
       .first()
     under =
       plan.visits.flat_map(visit => visit.findings.filter(it => it == id).map(_ => visit.page))
     expect under.size <= 1 and under.first() == first
-    expect plan.unplaced.has(id) == (bug.is_claimed and pages.size == 0)
+    expect plan.unplaced.has(id) == (bug.is_claimed() and pages.size == 0)
   }
 
   expect plan.visits.sum(visit => visit.findings.size) + plan.unplaced.size
-    == @model.bugs.count((_, bug) => bug.is_claimed)
+    == @model.bugs.count((_, bug) => bug.is_claimed())
 }
 
 test "a book agrees with the model after every move, and reads back from JSON" (

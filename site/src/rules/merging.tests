@@ -1,7 +1,8 @@
 import json
-import ./audit { Exception, Spot }
+import time
+import ./audit { Exception }
 import ./book { Book, read_book }
-import ./finding { Fault, FindingId, Place }
+import ./finding { Claim, Fault, FindingId, Place }
 import ./shop { Shop, new_shop }
 
 fn Shop.merge(edit self, ids: [FindingId], place: Place) -> FindingId {
@@ -60,6 +61,34 @@ test "a fault that has stayed on a page that its component left can't be merged 
   var shop = new_shop()
   ids = [shop.log(:local(shop.about, shop.picker), "A"), shop.log(:shared(shop.picker), "B")]
   expect shop.merge(ids, :shared(shop.picker)) fails :leaves_out
+}
+
+fn january(day: Int) -> time.Date { time.Date.of(2027, 1, day) else panic("that's a date") }
+
+test "the merged fault is open, even if a wrong clock has dated an old fix last" {
+  var shop = new_shop()
+  place = Place.page(shop.home)
+  (a, b) = (shop.log(place, "A"), shop.log(place, "B"))
+  var book = Book(audit: shop.audit)
+  book.retest(b, shop.home, january(30), true)
+  book.retest(b, shop.home, january(2), false)
+  _ = book.merge(Set.of([a, b]), place)
+  expect book.status(a) == :open
+  expect book.history(a).map(entry => entry.day()) == [january(2), january(30)]
+}
+
+test "the latest claim stays waiting, under its own number, through merges and a retest" {
+  var shop = new_shop()
+  place = Place.page(shop.home)
+  (a, b, c) = (shop.log(place, "A"), shop.log(place, "B"), shop.log(place, "C"))
+  var book = Book(audit: shop.audit)
+  for (id, day) in [(a, 5), (b, 3), (c, 9)] { book.claim_fix(id, Claim { day: january(day) }) }
+  _ = book.merge(Set.of([b, c]), place)
+  _ = book.merge(Set.of([a, b]), place)
+  expect book.claims.keys() == [a] and book.claims[a].day == january(9)
+  expect book.history(a).map(entry => entry.number) == [b, a, c]
+  book.retest(a, shop.home, january(10), false)
+  expect book.history(a).map(entry => entry.number) == [b, a, c, a]
 }
 
 test "a file can't give one number to two faults" {

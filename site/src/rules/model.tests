@@ -6,14 +6,24 @@ import ./verdict { Verdict }
 // item.
 pub fn is_page(node: Int) -> Bool { node >= 3 }
 
+// A claim or a retest. `serial` counts those that came before it in the whole book.
+pub data Note { serial: Int, number: Int, day: Int }
+
 pub data Bug {
   node: Int,
   items: Set<Int>,
   only_on: Int?,
   title: Int,
   is_open: Bool = true,
-  is_claimed: Bool = false,
+  waiting: Note? = none,
+  notes: List<Note> = [],  // The rest of its history.
   other_numbers: Set<Int> = Set(),
+}
+
+pub fn Bug.is_claimed(self) -> Bool { @waiting is not none }
+
+pub fn Bug.history(self) -> List<Note> {
+  if @waiting is some(note) { @notes + [note] } else { @notes }
 }
 
 pub data Model {
@@ -26,6 +36,8 @@ pub data Model {
   named: Set<((Int, Int, Int), Int)> = Set(),  // An exception, and a bug that it names.
   bugs: Map<Int, Bug> = Map(),
   bugs_logged: Int = 0,
+  notes_made: Int = 0,
+  today: Int = 1,
   last_retested_on: Int? = none,
 }
 
@@ -133,7 +145,9 @@ pub fn Model.shortest_plans(self) -> List<List<Int>> {
   var choices: List<List<Int>> = [[]]
   for page in @pages() { choices = choices + choices.map(chosen => chosen + [page]) }
   plans = choices.filter(chosen => @bugs.all((id, bug) => {
-    not bug.is_claimed or @pages_of(id).is_empty() or chosen.any(page => @closers_of(id).has(page))
+    not bug.is_claimed()
+      or @pages_of(id).is_empty()
+      or chosen.any(page => @closers_of(id).has(page))
   }))
 
   plans.filter(plan => plans.all(other => plan.size <= other.size))

@@ -7,7 +7,7 @@ import ../forms/retest_form { RetestForm }
 import ../frame { Frame, Missing }
 import ../parts/marks { SeverityMark, StatusBadge }
 import ../parts/spread_diagram { SpreadDiagram }
-import ../rules/finding { Claim, FindingId, Retest }
+import ../rules/finding { Entry, FindingId }
 import ../store
 import ../wording { check_heading, check_name, finding_code, place_name, reach, retest_place }
 
@@ -84,11 +84,9 @@ view Details(id: FindingId) {
   <section>
     <h2>"Claims and retests"</h2>
     <ol class="history">
-      for at, retest in finding.retests key at {
-        if retest.answers is some(statement) { <ClaimEntry statement={statement}/> }
-        <RetestEntry retest={retest}/>
+      for at, entry in store.book.history(id) key at {
+        <HistoryEntry entry={entry} shows_number={not finding.also_reported_as.is_empty()}/>
       }
-      if store.book.claims.get(id) is some(statement) { <ClaimEntry statement={statement}/> }
     </ol>
     <p class="muted">
       match store.book.status(id) {
@@ -100,23 +98,27 @@ view Details(id: FindingId) {
   </section>
 }
 
-view ClaimEntry(statement: Claim) {
-  <li>
-    <span class="day">{locale.date(statement.day)}</span>
-    " "
-    <div><strong>"The client claimed a fix."</strong>" {statement.note}"</div>
-  </li>
-}
+view HistoryEntry(entry: Entry, shows_number: Bool) {
+  is_fixed: Bool? = if entry.event is :retested(retest) { retest.is_fixed } else { none }
 
-view RetestEntry(retest: Retest) {
-  <li class.fixed={retest.is_fixed} class.failing={not retest.is_fixed}>
-    <span class="day">{locale.date(retest.day)}</span>
+  <li class.fixed={is_fixed == true} class.failing={is_fixed == false}>
+    <span class="day">
+      {locale.date(entry.day())}
+      if shows_number { " · {finding_code(entry.number)}" }
+    </span>
     " "
     <div>
-      <strong>
-        "Retested {retest_place(retest)}: {if retest.is_fixed { "fixed" } else { "still failing" }}."
-      </strong>
-      " {retest.note}"
+      match entry.event {
+        :claimed(statement) => {
+          <strong>"The client claimed a fix."</strong>" {statement.note}"
+        }
+        :retested(retest) => {
+          <strong>
+            "Retested {retest_place(retest)}: {if retest.is_fixed { "fixed" } else { "still failing" }}."
+          </strong>
+          " {retest.note}"
+        }
+      }
     </div>
   </li>
 }

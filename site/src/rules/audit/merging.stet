@@ -27,8 +27,8 @@ pub fn Audit.left_out(self, ids: Set<FindingId>, place: Place) -> List<PageId> {
   })
 }
 
-// The one fault that these findings would become, before it's given their history.
-fn Audit.merged(self, ids: Set<FindingId>, place: Place) -> Finding {
+// The one fault that these findings would become.
+fn Audit.merged(self, ids: Set<FindingId>, place: Place, history: [Entry] = []) -> Finding {
   require not ids.is_empty() and ids.all(id => @findings.has(id))
 
   numbers = by_number(ids)
@@ -44,6 +44,7 @@ fn Audit.merged(self, ids: Set<FindingId>, place: Place) -> Finding {
       detail: details.join("\n\n"),
     },
     also_reported_as: Set.of(numbers[1..] + parts.flat_map(part => part.also_reported_as.keys())),
+    before_merge: history,
   }
 }
 
@@ -63,7 +64,12 @@ fn Audit.spares_merged(self, spot: Spot, ids: Set<FindingId>, place: Place) -> B
 }
 
 // Returns the number that's kept.
-internal fn Audit.merge_findings(edit self, ids: Set<FindingId>, place: Place) -> FindingId {
+internal fn Audit.merge_findings(
+  edit self,
+  ids: Set<FindingId>,
+  place: Place,
+  history: [Entry],
+) -> FindingId {
   if not ids.all(id => @findings.has(id)) { fail Refusal.gone }
   if not is_in_sample(place, @pages, @components) { fail Refusal.gone }
   if ids.size < 2 { fail Refusal.too_few }
@@ -72,7 +78,7 @@ internal fn Audit.merge_findings(edit self, ids: Set<FindingId>, place: Place) -
   if not @rivals_of_merge(ids, place).is_empty() { fail Refusal.merges_to_twin }
 
   kept = by_number(ids)[0]
-  merged = @merged(ids, place)
+  merged = @merged(ids, place, history: history)
   spared = @exceptions.keys().filter(spot => @spares_merged(spot, ids, place))
   for spot, edit exception in @exceptions {
     exception.waives.retain(named => not ids.has(named))

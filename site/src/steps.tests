@@ -62,13 +62,21 @@ pub fn pick_each(tab: BrowserTab, field: Str, parts: [Text]) {
 }
 
 // Logs a fault from the list of findings. `page` is the option as it's shown.
-pub fn log_for(tab: BrowserTab, codes: [Text], title: Str, component: Str?, page: Str? = none) {
+pub fn log_for(
+  tab: BrowserTab,
+  codes: [Text],
+  title: Str,
+  component: Str?,
+  page: Str? = none,
+  severity: Str = "Serious",
+) {
   go_to(tab, "Findings")
   tab.click("Log a fault")
   tab.type("What's wrong", title)
   pick_each(tab, "Checks that it fails", codes)
   if component is some(name) { tab.type("Component", name) }
   if page is some(name) { tab.type("Page", name) }
+  tab.type("Severity", severity)
   tab.click("Log it")
 }
 

@@ -27,6 +27,12 @@ pub fn place_name(audit: Audit, place: Place) -> Text {
   }
 }
 
+// Such as "F6 The map has no text alternative, in Route map".
+pub fn finding_and_place(audit: Audit, id: FindingId) -> Text {
+  finding = audit.findings[id]
+  "{finding_code(id)} {finding.fault.title}, in {place_name(audit, finding.place)}"
+}
+
 // Such as "F9, in Site footer (only on Home); F10, in Site footer".
 pub fn finding_places(audit: Audit, ids: [FindingId]) -> Text {
   ids.map(id => "{finding_code(id)}, in {place_name(audit, audit.findings[id].place)}").join("; ")

@@ -1,12 +1,12 @@
 import widgets/toasts
-import ../rules/audit { CheckId, PageId }
+import ../rules/audit { CheckId }
 import ../rules/finding { Fault, Finding, FindingId, Place, Severity }
 import ../rules/name { read_name }
-import ../rules/nesting { ComponentId }
 import ../rules/refusal { Refusal }
 import ../store
-import ../wording { check_name, finding_code, finding_places, place_name, reach }
+import ../wording { check_name, finding_and_place, finding_code, finding_places, reach }
 import ./form_dialog { FormDialog }
+import ./place_fields { PlaceFields, Whereabouts, needs_place }
 import ./set_picker { Picks, SetPicker }
 
 // A fault as it's being typed, when its title may still be blank.
@@ -21,23 +21,16 @@ const needs_title = "Say what's wrong."
 // `for_check` and `found_at` are what the form starts with.
 pub view NewFindingForm(for_check: CheckId? = none, found_at: Place? = none, on.close) {
   var checks = Picks<CheckId> { chosen: if for_check is some(id) { Set.of([id]) } else { Set() } }
-  var component: ComponentId? = found_at?.component_id()
-  var page: PageId? = found_at?.page_id()
+  var whereabouts = Whereabouts { component: found_at?.component_id(), page: found_at?.page_id() }
   var wording = Wording {}
   var problem: Text? = none
-  live place = place_of(@component, @page)
-  live pages = if @component is some(id) {
-    store.audit.pages_with(id)
-  } else {
-    store.audit.pages.keys()
-  }
 
   // Returns what's wrong with the form, if anything is.
   fn save() -> Text? {
     fault = @wording.fault() else return needs_title
     if @checks.problem() is some(unpicked) { return unpicked }
     if @checks.chosen.is_empty() { return Refusal.no_checks.message }
-    chosen_place = @place else return "Choose the component or the page that has the fault."
+    chosen_place = @whereabouts.place() else return needs_place
     id = store.change(
       "log a fault",
       book => book.audit.log_finding(@checks.chosen.keys(), chosen_place, fault),
@@ -50,8 +43,6 @@ pub view NewFindingForm(for_check: CheckId? = none, found_at: Place? = none, on.
     none
   }
 
-  audit = store.audit
-
   <FormDialog
     title="Log a fault"
     about={:addition}
@@ -62,43 +53,10 @@ pub view NewFindingForm(for_check: CheckId? = none, found_at: Place? = none, on.
   >
     <WordingFields wording={edit @wording}>
       <CheckPicker checks={edit @checks}/>
-      <div class="pair">
-        <label>
-          "Component"
-          <select
-            value={edit @component}
-            on.change={if @page is some(id) and not @pages.has(id) { @page = none }}
-          >
-            <option value="">"None: a page's own content"</option>
-            for id in store.components { <option value="{id}">{audit.components[id].name}</option> }
-          </select>
-        </label>
-        <label>
-          "Page"
-          <select value={edit @page}>
-            <option value="">
-              if @component is none { "Choose a page" } else { "Every page that has it" }
-            </option>
-            for id in @pages {
-              <option value="{id}">
-                "{if @component is none { "" } else { "Only " }}{audit.pages[id].name}"
-              </option>
-            }
-          </select>
-        </label>
-      </div>
+      <PlaceFields chosen={edit @whereabouts}/>
       <AlreadyLogged checks={@checks.chosen}/>
     </WordingFields>
   </FormDialog>
-}
-
-fn place_of(component: ComponentId?, page: PageId?) -> Place? {
-  match (component, page) {
-    (some(used), some(only)) => Place.local(only, used)
-    (some(used), none) => Place.shared(used)
-    (none, some(only)) => Place.page(only)
-    (none, none) => none
-  }
 }
 
 view CheckPicker(edit checks: Picks<CheckId>) {
@@ -122,10 +80,7 @@ view AlreadyLogged(checks: Set<CheckId>) {
       "Already open for {if checks.size == 1 { "this check" } else { "these checks" }}, and not to be logged again:"
     </p>
     <ul>
-      for id in open {
-        finding = audit.findings[id]
-        <li>"{finding_code(id)} {finding.fault.title}, in {place_name(audit, finding.place)}"</li>
-      }
+      for id in open { <li>{finding_and_place(audit, id)}</li> }
     </ul>
   </div>
 }

@@ -15,6 +15,7 @@ pub type Topic =
   | journey(JourneyId)
   | exception(Spot)
   | finding(FindingId)
+  | findings(Set<FindingId>)
 
 pub fn Topic.still_stands(self, seen: Book, now: Book) -> Bool {
   // With one tab, nothing is ever turned away.
@@ -29,8 +30,8 @@ pub fn Topic.still_stands(self, seen: Book, now: Book) -> Bool {
       and before.pages_holding(id) == after.pages_holding(id)
     :journey(id) => before.journeys.get(id) == after.journeys.get(id)
     :exception(spot) => before.exceptions.get(spot) == after.exceptions.get(spot)
-    :finding(id) =>
-      as_logged(before, id) == as_logged(after, id) and seen.claims.get(id) == now.claims.get(id)
+    :finding(id) => is_same_finding(seen, now, id)
+    :findings(ids) => ids.all(id => is_same_finding(seen, now, id))
   }
 }
 
@@ -42,6 +43,11 @@ fn means_the_same(seen: Book, now: Book) -> Bool {
     and before.checks.all((id, check) => (after.checks.get(id) else check) == check)
     and before.pages.all((id, page) => (after.pages.get(id) else page).name == page.name)
     and before.components.all((id, part) => (after.components.get(id) else part).name == part.name)
+}
+
+fn is_same_finding(seen: Book, now: Book, id: FindingId) -> Bool {
+  as_logged(seen.audit, id) == as_logged(now.audit, id)
+    and seen.claims.get(id) == now.claims.get(id)
 }
 
 // A retest is added to a finding's history, and so overwrites nothing.

@@ -2,6 +2,7 @@ import fields
 import icons { Icon }
 import extra/data_table { DataTable, FilterOption, column }
 import ../forms/finding_form { NewFindingForm }
+import ../forms/merge_form { MergeForm }
 import ../frame { Frame }
 import ../parts/marks { SeverityMark, StatusBadge }
 import ../rules/book { Book, Status }
@@ -36,8 +37,10 @@ fn row_for(book: Book, id: FindingId) -> Row {
   }
 }
 
+type Form = logging | merging
+
 view Findings() at "/findings" in Frame {
-  var is_logging = false
+  var form: Form? = none
   live rows = store.audit.findings.keys().map(id => row_for(store.book, id))
   live columns = [
     column("code", "No.", cell_class: "card-top"),
@@ -60,11 +63,20 @@ view Findings() at "/findings" in Frame {
     <hgroup>
       <h1>"Findings"</h1><p>"Each fault is here once, however many pages have it."</p>
     </hgroup>
-    <button class="primary" on.click={@is_logging = true}>
-      <Icon name={icons.plus}/>"Log a fault"
-    </button>
+    <div class="row">
+      <button disabled={store.open_faults.size < 2} on.click={@form = :merging}>
+        <Icon name={icons.merge}/>"Merge findings"
+      </button>
+      <button class="primary" on.click={@form = :logging}>
+        <Icon name={icons.plus}/>"Log a fault"
+      </button>
+    </div>
   </header>
-  if @is_logging { <NewFindingForm on.close={@is_logging = false}/> }
+  match @form {
+    some(:logging) => <NewFindingForm on.close={@form = none}/>
+    some(:merging) => <MergeForm on.close={@form = none}/>
+    none => {}
+  }
   <DataTable table={@table} label="Findings" empty="No faults have been logged.">
     view cell(row, field) {
       match field {

@@ -19,11 +19,19 @@ pub fn everything_in(audit: Audit) -> List<Command<Action>> {
   audit.findings.map(
     (id, finding) => opening(:finding(id), "{finding_code(id)} {finding.fault.title}")
   )
+    + merged_numbers(audit)
     + audit.pages.map((id, page) => opening(:page(id), "Page: {page.name}"))
     + audit.components.map(
       (id, component) => opening(:component(id), "Component: {component.name}")
     )
     + audit.checklist().map(id => opening(:check(id), "Check: {check_name(audit, id)}"))
+}
+
+// These have no title, so that a search for one finds the fault once.
+fn merged_numbers(audit: Audit) -> List<Command<Action>> {
+  audit.findings.keys().flat_map(id => audit.findings[id].also_reported_as.map(number => {
+    opening(:finding(number), "{finding_code(number)} is now part of {finding_code(id)}")
+  }))
 }
 
 fn opening(target: Target, label: Str) -> Command<Action> { Command { id: :open(target), label } }

@@ -1,13 +1,16 @@
 // The findings as a CSV file, for the client's issue tracker.
 import csv
 import ./rules/book { Book }
-import ./wording { check_names, finding_code, journey_names, location_names, place_name }
+import ./wording {
+  check_names, finding_code, journey_names, location_names, other_codes, place_name,
+}
 
 pub fn findings_csv(book: Book) -> Text {
   audit = book.audit
   var writer = csv.Writer.for_people(',')
   writer.write_row([
     "Finding", "Fault", "Status", "Severity", "Check", "Found in", "Pages", "Journeys", "Details",
+    "Also reported as",
   ])
   for id, finding in audit.findings {
     writer.write_row([
@@ -20,6 +23,7 @@ pub fn findings_csv(book: Book) -> Text {
       location_names(audit, id).join("; "),
       journey_names(audit, audit.journeys_hit(id)).join("; "),
       finding.fault.detail,
+      other_codes(finding).join("; "),
     ])
   }
 

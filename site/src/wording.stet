@@ -1,9 +1,20 @@
 // What things are called, on the screen and in exported files.
-import ./rules/audit { Audit, CheckId, JourneyId, PageId, Spot }
-import ./rules/finding { FindingId, Place, Retest }
+import ./rules/audit { Audit, CheckId, JourneyId, PageId, Spot, by_number }
+import ./rules/finding { Finding, FindingId, Place, Retest }
 import ./rules/nesting { ComponentId, Route }
 
 pub fn finding_code(id: FindingId) -> Text { "F{id}" }
+
+// The numbers that have been merged into a finding.
+pub fn other_codes(finding: Finding) -> List<Text> {
+  by_number(finding.also_reported_as).map(finding_code)
+}
+
+// Such as "Also reported as F10 and F11". It's blank unless the finding is a merged one.
+pub fn also_reported(finding: Finding) -> Text {
+  if not finding.is_merged() { return "" }
+  "Also reported as {listed(other_codes(finding))}"
+}
 
 pub fn check_name(audit: Audit, id: CheckId) -> Text {
   "{audit.checks[id].code} {audit.checks[id].title}"

@@ -1,3 +1,4 @@
+import csv
 import test_tabs { BrowserTab, css, open_tab }
 import ../steps {
   go_to, grid_row, log_fault, log_for, open_fault_count, pick_each, problem, start_audit,
@@ -175,6 +176,51 @@ test "a merged fault has all their details and history, in a file too, and is re
   for code in ["1.3.1", "4.1.2"] { tab.click(css("dialog label", showing: code)) }
   tab.click("Record the retest")
   expect grid_row(tab, 3) == "U PUUPPPPPPPPP" and grid_row(tab, 12) == "P PPPPPPPPPPPP"
+}
+
+test "the other numbers lead to the merged fault, even after a further merge" {
+  set_time_limit(120s)
+  tab = with_repeats()
+  merge(tab, [10, 11], "Text field")
+  merge(tab, [9, 10], "Text field")
+  tab.type(css("input[type=search]"), "F11")
+  expect tab.texts(css("tbody :is(.row-link, .under)"))
+    == ["No label", "Text field", "Also reported as F10 and F11"]
+
+  tab.press("control+k")
+  tab.type(css("dialog input"), "F10")
+  tab.press("enter")
+  expect tab.address() == "/findings/9"
+  tab.visit("/findings/11")
+  expect tab.address() == "/findings/9"
+  expect tab.texts(css("main hgroup > *"))
+    == ["Findings / F9", "No label", "Also reported as F10 and F11"]
+
+  tab.click("Withdraw")
+  tab.click("Withdraw it")
+  tab.visit("/findings/11")
+  expect tab.is_visible("There's no such finding")
+}
+
+test "the report and the spreadsheet have the merged fault once, with its other numbers" {
+  set_time_limit(120s)
+  tab = open_tab("/")
+  merge(tab, [6, 3, 2], "Site header")
+  go_to(tab, "Report")
+  expect tab.texts(css("#failures .code")) == ["F1", "F4", "F2", "F5", "F7"]
+  expect tab.texts(css("#failures article .muted")) == ["Also reported as F3 and F6"]
+  tab.click("Findings as CSV")
+  rows = csv.rows(tab.downloads()[0].text(), ',')
+  expect rows[0][9] == "Also reported as"
+  expect rows[1..].map(row => "{row[0]}:{row[9]}")
+    == ["F1:", "F2:F3; F6", "F4:", "F5:", "F7:", "F8:"]
+
+  tab.visit("/findings/2")
+  tab.click("Record a retest")
+  tab.click("It's fixed")
+  tab.click("Record the retest")
+  go_to(tab, "Report")
+  expect tab.texts(css("#fixed li"))[0].ends_with("Also reported as F3 and F6")
 }
 
 test "a yes doesn't cover what another tab has changed since the question" {

@@ -172,7 +172,7 @@ pub fn Book.history(self, id: FindingId) -> List<Entry> {
   finding = @audit.findings.get(id) else return []
   var entries = finding.past(id)
   if @claims.get(id) is some(statement) { entries.push(statement.entry(id)) }
-  if not finding.also_reported_as.is_empty() { entries.sort_by(entry => entry.day()) }
+  if finding.is_merged() { entries.sort_by(entry => entry.day()) }
   entries
 }
 

@@ -95,6 +95,8 @@ pub fn Finding.is_open(self) -> Bool {
   not latest.is_fixed
 }
 
+pub fn Finding.is_merged(self) -> Bool { not @also_reported_as.is_empty() }
+
 pub fn Finding.repeats(self, other: Finding) -> Bool {
   @place == other.place
     and @checks.has_any(other.checks)

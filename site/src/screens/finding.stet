@@ -9,12 +9,20 @@ import ../parts/marks { SeverityMark, StatusBadge }
 import ../parts/spread_diagram { SpreadDiagram }
 import ../rules/finding { Entry, FindingId }
 import ../store
-import ../wording { check_heading, check_name, finding_code, place_name, reach, retest_place }
+import ../wording {
+  also_reported, check_heading, check_name, finding_code, place_name, reach, retest_place,
+}
 
 view FindingScreen(number: Int) at "/findings/{number}" in Frame {
-  id = FindingId(number)
+  live found = store.audit.finding_numbered(FindingId(number))
 
-  if store.audit.findings.has(id) { <Details id={id}/> } else { <Missing what="finding"/> }
+  task follow_merge {
+    restart on @found, number
+
+    if @found is some(id) and id != FindingId(number) { router.replace("/findings/{id}") }
+  }
+
+  if @found is some(id) { <Details id={id} key={id}/> } else { <Missing what="finding"/> }
 }
 
 pub action withdraw(id: FindingId) {
@@ -42,6 +50,7 @@ view Details(id: FindingId) {
     <hgroup>
       <p class="crumb"><a href="/findings">"Findings"</a>" / {finding_code(id)}"</p>
       <h1>{finding.fault.title}</h1>
+      if finding.is_merged() { <p>{also_reported(finding)}</p> }
     </hgroup>
     <div class="row">
       <button class="ghost" on.click={@form = :editing}><Icon name={icons.pencil}/>"Edit"</button>
@@ -85,7 +94,7 @@ view Details(id: FindingId) {
     <h2>"Claims and retests"</h2>
     <ol class="history">
       for at, entry in store.book.history(id) key at {
-        <HistoryEntry entry={entry} shows_number={not finding.also_reported_as.is_empty()}/>
+        <HistoryEntry entry={entry} shows_number={finding.is_merged()}/>
       }
     </ol>
     <p class="muted">

@@ -8,13 +8,14 @@ import ../parts/marks { SeverityMark, StatusBadge }
 import ../rules/book { Book, Status }
 import ../rules/finding { FindingId, Severity }
 import ../store
-import ../wording { check_names, finding_code, place_name }
+import ../wording { also_reported, check_names, finding_code, place_name }
 
 data Row {
   code: Text,
   id: FindingId,
   title: Text,
   place: Text,
+  also: Text,
   check: Text,
   severity: Severity,
   pages: Int,
@@ -30,6 +31,7 @@ fn row_for(book: Book, id: FindingId) -> Row {
     id,
     title: finding.fault.title,
     place: place_name(book.audit, finding.place),
+    also: also_reported(finding),
     check: check_names(book.audit, finding.checks),
     severity: finding.fault.severity,
     pages: book.audit.locations(id).size,
@@ -44,7 +46,7 @@ view Findings() at "/findings" in Frame {
   live rows = store.audit.findings.keys().map(id => row_for(store.book, id))
   live columns = [
     column("code", "No.", cell_class: "card-top"),
-    column("title", "Fault", cell_class: "wrap", also_shows: ["place"]),
+    column("title", "Fault", cell_class: "wrap", also_shows: ["place", "also"]),
     column("check", "Check", cell_class: "wrap"),
     column("severity", "Severity", options: Severity.all.map(it => FilterOption {
       value: it.name,
@@ -84,6 +86,7 @@ view Findings() at "/findings" in Frame {
           <a class="row-link" href="/findings/{row.id}">{row.title}</a>
           " "
           <small class="under">{row.place}</small>
+          if not row.also.is_empty() { " " <small class="under">{row.also}</small> }
         }
         "severity" => <SeverityMark severity={row.severity}/>
         "status" => <StatusBadge status={row.status}/>

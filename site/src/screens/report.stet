@@ -12,8 +12,8 @@ import ../rules/gaps { Gap, gaps }
 import ../spreadsheet { findings_csv }
 import ../store
 import ../wording {
-  check_heading, check_name, check_names, finding_code, journey_names, location_names, page_names,
-  place_name, retest_place, spot_name,
+  also_reported, check_heading, check_name, check_names, finding_code, journey_names,
+  location_names, page_names, place_name, retest_place, spot_name,
 }
 
 view Report() at "/report" in Frame {
@@ -83,6 +83,7 @@ view Failure(id: FindingId) {
         <StatusBadge status={store.book.status(id)}/>
       </div>
     </div>
+    if finding.is_merged() { <p class="muted">{also_reported(finding)}</p> }
     if not finding.fault.detail.is_empty() { <p class="prose">{finding.fault.detail}</p> }
     <dl>
       <dt>{check_heading(finding.checks)}</dt><dd>{check_names(audit, finding.checks)}</dd>
@@ -204,6 +205,7 @@ view Fixed() {
           <div>
             "{finding_code(id)} {finding.fault.title} "
             <small>"Retested {retest_place(retest)}, {locale.date(retest.day)}"</small>
+            if finding.is_merged() { " " <small>{also_reported(finding)}</small> }
           </div>
         </li>
       }

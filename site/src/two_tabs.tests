@@ -128,6 +128,28 @@ test "an exception isn't removed once another tab has changed it" {
   expect has_saved(tab, edited(:exception)) and problem(tab) == out_of_date
 }
 
+test "a new exception doesn't name a fault that another tab has merged, or taken its check off" {
+  set_time_limit(120s)
+  (picker, keyboard, first) = (ComponentId(18), CheckId(6), FindingId(1))
+  tab = open_tab("/pages/24?part=18")
+  tab.click("Exception: 2.1.1")
+  tab.click("It passes here")
+  tab.type("Why it's different", "It's a plain field here")
+
+  var book = example_book()
+  fault = Fault { title: "Escape does nothing" }
+  if each(true, false) {
+    second = book.audit.log_finding([keyboard], :shared(picker), fault)
+    _ = book.merge(Set.of([first, second]), :shared(picker))
+  } else {
+    book.audit.edit_finding(first, [CheckId(12)], fault)
+  }
+
+  save_elsewhere(tab, book)
+  tab.click("Save the exception")
+  expect has_saved(tab, book) and problem(tab) == out_of_date
+}
+
 test "a retest isn't recorded in another client's book, which another tab has opened" {
   tab = open_tab("/findings/1")
   tab.click("Record a retest")

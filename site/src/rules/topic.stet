@@ -30,6 +30,7 @@ pub fn Topic.still_stands(self, seen: Book, now: Book) -> Bool {
       and before.pages_holding(id) == after.pages_holding(id)
     :journey(id) => before.journeys.get(id) == after.journeys.get(id)
     :exception(spot) => before.exceptions.get(spot) == after.exceptions.get(spot)
+      and keeps_faults_at(spot, before, after)
     :finding(id) => is_same_finding(seen, now, id)
     :findings(ids) => ids.all(id => is_same_finding(seen, now, id))
   }
@@ -43,6 +44,15 @@ fn means_the_same(seen: Book, now: Book) -> Bool {
     and before.checks.all((id, check) => (after.checks.get(id) else check) == check)
     and before.pages.all((id, page) => (after.pages.get(id) else page).name == page.name)
     and before.components.all((id, part) => (after.components.get(id) else part).name == part.name)
+}
+
+// An exception names a fault by its number, which after a merge stands for more than she saw.
+fn keeps_faults_at(spot: Spot, before: Audit, after: Audit) -> Bool {
+  before.findings.all((id, was) => {
+    now = after.findings.get(id) else was
+    is_offered = was.place == :shared(spot.component) and was.checks.has(spot.check)
+    not is_offered or (now.checks.has(spot.check) and now.also_reported_as == was.also_reported_as)
+  })
 }
 
 fn is_same_finding(seen: Book, now: Book, id: FindingId) -> Bool {

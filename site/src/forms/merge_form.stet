@@ -59,6 +59,7 @@ pub view MergeForm(on.close) {
     ids = copy @picks.chosen
     if ids.size < 2 { return Refusal.too_few.message }
     place = @whereabouts.place() else return needs_place
+    @problem = none  // An earlier refusal shouldn't show behind the question.
     is_merged = await ask_and_merge(ids, place) catch refusal {
       return explain(store.audit, refusal, ids, place)
     }

@@ -21,7 +21,7 @@ pub fn Audit.faults_on(self, page: PageId, check: CheckId) -> List<FindingId> {
 
   claim result.all_distinct(id => id)
 
-  @findings.keys().filter(id => @is_failing(id, page, check))
+  @findings.keys().filter(id => @is_failing(id, @findings[id], page, check))
 }
 
 // Those of them that are in one component.
@@ -30,8 +30,9 @@ pub fn Audit.faults_at(self, spot: Spot) -> List<FindingId> {
     .filter(id => @findings[id].place.component_id() == spot.component)
 }
 
-fn Audit.is_failing(self, id: FindingId, page: PageId, check: CheckId) -> Bool {
-  finding = @findings.get(id) else return false
+// The overview asks this of every finding for every cell, so it's given the finding, and looks
+// nothing up for most of them.
+fn Audit.is_failing(self, id: FindingId, finding: Finding, page: PageId, check: CheckId) -> Bool {
   finding.checks.has(check) and finding.is_open() and @reaches(id, page, check)
 }
 
@@ -81,7 +82,7 @@ pub fn Audit.verdict(self, page: PageId, check: CheckId) -> Verdict {
       })
   }
 
-  if @findings.any((id, _) => @is_failing(id, page, check)) { return :failed }
+  if @findings.any((id, finding) => @is_failing(id, finding, page, check)) { return :failed }
   var results: List<Verdict> = [@result_of(:page(page), check)]
   for component in @components_on(page) {
     results.push(@result_at(Spot { page, component, check }))

@@ -2,7 +2,7 @@
 // alone, and the claims are kept outside it, where no verdict can read them.
 import json { Json }
 import time
-import ./audit { Audit, CheckId, PageId, by_number, follows_retest, is_odd_one_out }
+import ./audit { Audit, CheckId, PageId, by_number, follows_merge, follows_retest, is_odd_one_out }
 import ./finding { Claim, Entry, FindingId, Place, Retest }
 import ./name { Name, read_name }
 import ./refusal { Refusal }
@@ -178,12 +178,40 @@ pub fn Book.history(self, id: FindingId) -> List<Entry> {
 
 // Which of these findings has the claim that would stay waiting if they were merged.
 fn Book.latest_claimed(self, ids: Set<FindingId>) -> FindingId? {
+  claim match result {
+    some(latest) => ids.has(latest)
+      and every id in ids { @claims.has(id) and @claims[id].day <= @claims[latest].day }
+    none => ids.is_empty() or any id in ids { not @claims.has(id) }
+  }
+
   if not ids.all(id => @claims.has(id)) { return none }
   ids.keys().max_by(id => (@claims[id].day, Int(id)))
 }
 
 // Makes one open fault of several, and returns its number.
 pub fn Book.merge(edit self, ids: Set<FindingId>, place: Place) -> FindingId {
+  claim if fails { identical(self, old self) }
+  claim if succeeds { follows_merge(old @audit, @audit, ids, place, result) }
+
+  // One claim is left waiting, and only if each had one. It's the latest of those.
+  claim if succeeds {
+    every id in ids {
+      @claims.has(id) == (id == result and every part in ids { (old @claims).has(part) })
+    }
+  }
+
+  claim if succeeds and @claims.get(result) is some(left) {
+    (every id in ids { (old @claims)[id].day <= left.day }) and any id in ids {
+      left == Claim { ..(old @claims)[id], made_for: left.made_for }
+    }
+  }
+
+  claim every other: FindingId {
+    ids.has(other) or @claims.get(other) == (old @claims).get(other)
+  }
+
+  claim @claims_are_open() or not (old self).claims_are_open()
+
   latest = @latest_claimed(ids)
   waiting = latest.map(id => Claim { ..copy @claims[id], made_for: @claims[id].made_for else id })
   history = by_number(ids).flat_map(id => {

@@ -1,9 +1,10 @@
 // What must never happen to someone who relies on a report. These are worded from the stored
 // records, and without the helpers that the verdicts are worked out by.
-import ./audit { Audit, CheckId, Journey, PageId, Spot, Subject }
+import ./audit { Audit, CheckId, Journey, PageId, Spot, Subject, follows_merge }
 import ./book { Book }
-import ./finding { FindingId }
+import ./finding { FindingId, Place }
 import ./nesting { ComponentId }
+import ./verdict { Verdict }
 
 // Whether the page holds the first component in `chain`, that holds the second, and so on.
 spec fn leads_down(audit: Audit, page: PageId, chain: [ComponentId]) -> Bool {
@@ -99,4 +100,45 @@ pub fn withdrawing_is_no_pass(take book: Book, id: FindingId, subject: Subject) 
   checks = copy book.audit.findings[id].checks
   book.withdraw_finding(id)
   checks.all(check => not book.audit.own_verdict(subject, check).is_clear())
+}
+
+spec fn stays_or_fails(was: Verdict, now: Verdict) -> Bool { now == was or now == :failed }
+
+// A merge changes a page's verdict for a check only to Failed, and only for the merged fault's
+// checks.
+pub proof fn merging_only_fails(
+  was: Audit,
+  now: Audit,
+  ids: Set<FindingId>,
+  place: Place,
+  kept: FindingId,
+  page: PageId,
+  check: CheckId,
+) {
+  require follows_merge(was, now, ids, place, kept)
+  require was.verdict(page, check) returns _ and now.verdict(page, check) returns _
+  claim stays_or_fails(was.verdict(page, check), now.verdict(page, check))
+  claim now.findings[kept].checks.has(check) or now.verdict(page, check) == was.verdict(page, check)
+
+  prove identical(now.components_on(page), was.components_on(page))
+  prove every id: FindingId {
+    ids.has(id) or now.reaches(id, page, check) == was.reaches(id, page, check)
+  }
+
+  prove every id in ids {
+    if was.reaches(id, page, check) { now.reaches(kept, page, check) }
+  }
+
+  prove if was.verdict(page, check) == :failed { now.verdict(page, check) == :failed }
+  prove if not now.reaches(kept, page, check) {
+    now.result_of(:page(page), check) == was.result_of(:page(page), check)
+      and every component in was.components_on(page) {
+        now.result_at(Spot { page, component, check })
+          == was.result_at(Spot { page, component, check })
+      }
+  }
+
+  prove if now.verdict(page, check) == :failed {
+    was.verdict(page, check) == :failed or now.reaches(kept, page, check)
+  }
 }

@@ -104,7 +104,9 @@ pub fn Audit.closing_pages(self, id: FindingId) -> List<PageId> {
     finding.checks.all(check => not @exceptions.has(Spot { page, component, check }))
   })
 
-  if plain.is_empty() { pages } else { plain }
+  if plain.is_empty() { return pages }
+  prove pages.has(plain[0]) and @pages.has(plain[0]) and @occurs_on(id, plain[0])
+  plain
 }
 
 // The journeys that have a step on one of a finding's locations.
@@ -136,6 +138,13 @@ pub fn Audit.remove_exception(edit self, spot: Spot) {
   claim every other, _ in old @exceptions { other == spot or @exceptions.has(other) }
 
   @exceptions.retain((other, _) => other != spot)
+}
+
+// Whether these are the same exceptions, apart from which faults they name.
+spec fn differ_only_in_names(was: Map<Spot, Exception>, now: Map<Spot, Exception>) -> Bool {
+  (every spot: Spot { now.has(spot) == was.has(spot) }) and every spot, exception in now {
+    exception == Exception { ..was[spot], waives: exception.waives }
+  }
 }
 
 // An exception goes when its component leaves the page, so it can't hide a fault if that returns.

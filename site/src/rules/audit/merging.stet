@@ -1,7 +1,42 @@
 // Several findings that turn out to be one fault.
 part of audit
 
-pub fn by_number(ids: Set<FindingId>) -> List<FindingId> { ids.keys().sorted_by(id => Int(id)) }
+pub fn by_number(ids: Set<FindingId>) -> List<FindingId> {
+  claim result.size == ids.size and result.all_distinct(id => id)
+  claim every id: FindingId { result.has(id) == ids.has(id) }
+  claim ids.is_empty() or is_lowest(result[0], ids)
+
+  ids.keys().sorted_by(id => Int(id))
+}
+
+spec fn is_lowest(kept: FindingId, ids: Set<FindingId>) -> Bool {
+  ids.has(kept) and every id in ids { Int(kept) <= Int(id) }
+}
+
+// Whether the place is on this page, whatever exceptions there are.
+spec fn lies_on(audit: Audit, place: Place, page: PageId) -> Bool {
+  place.page_id() == page
+    or (place is :shared(component) and audit.components_on(page).has(component))
+}
+
+// Whether `merged` has all the checks and numbers of these findings, and no others, along with the
+// title of the one that's kept and the worst severity.
+spec fn sums_up(audit: Audit, ids: Set<FindingId>, kept: FindingId, merged: Finding) -> Bool {
+  merged.is_open()
+    and merged.fault.title == audit.findings[kept].fault.title
+    and (any id in ids { merged.fault.severity == audit.findings[id].fault.severity })
+    and (every id in ids {
+      Int(merged.fault.severity) <= Int(audit.findings[id].fault.severity)
+    })
+    and (every check: CheckId {
+      merged.checks.has(check) == any id in ids { audit.findings[id].checks.has(check) }
+    })
+    and every number: FindingId {
+      merged.also_reported_as.has(number)
+        == ((number != kept and ids.has(number))
+          or any id in ids { audit.findings[id].also_reported_as.has(number) })
+    }
+}
 
 // The finding that has this number, or that it has been merged into.
 pub fn Audit.finding_numbered(self, number: FindingId) -> FindingId? {
@@ -17,6 +52,10 @@ pub fn Audit.finding_numbered(self, number: FindingId) -> FindingId? {
 
 // The pages that one of these findings is on, and that the place isn't.
 pub fn Audit.left_out(self, ids: Set<FindingId>, place: Place) -> List<PageId> {
+  claim every page: PageId {
+    result.has(page) == (not lies_on(self, place, page) and any id in ids { @occurs_on(id, page) })
+  }
+
   @pages.keys().filter(page => {
     is_covered = match place {
       :page(only) | :local(only, _) => page == only
@@ -30,37 +69,197 @@ pub fn Audit.left_out(self, ids: Set<FindingId>, place: Place) -> List<PageId> {
 // The one fault that these findings would become.
 fn Audit.merged(self, ids: Set<FindingId>, place: Place, history: [Entry] = []) -> Finding {
   require not ids.is_empty() and ids.all(id => @findings.has(id))
+  claim sums_up(self, ids, by_number(ids)[0], result)
+  claim result.place == place and result.retests.is_empty() and result.before_merge == history
 
   numbers = by_number(ids)
-  parts = numbers.map(id => @findings[id])
-  worst = parts.min_by(part => Int(part.fault.severity)) else panic("there's a part")
-  details = parts.map(part => part.fault.detail).filter(detail => not detail.is_empty())
+  worst = numbers.min_by(id => Int(@findings[id].fault.severity)) else panic("there's one")
+  prove ids.has(worst)
+  details = numbers.map(id => @findings[id].fault.detail).filter(detail => not detail.is_empty())
+  var checks = Set<CheckId>(), also_reported_as = Set<FindingId>()
+  for id in ids {
+    invariant every check: CheckId {
+      checks.has(check)
+        == any done in ids { not _rest.has(done) and @findings[done].checks.has(check) }
+    }
+
+    invariant every number: FindingId {
+      also_reported_as.has(number)
+        == ((number != numbers[0] and ids.has(number) and not _rest.has(number))
+          or any done in ids {
+            not _rest.has(done) and @findings[done].also_reported_as.has(number)
+          })
+    }
+
+    checks.add_all(@findings[id].checks)
+    also_reported_as.add_all(@findings[id].also_reported_as)
+    if id != numbers[0] { also_reported_as.add(id) }
+  }
+
   Finding {
-    checks: Set.of(parts.flat_map(part => part.checks.keys())),
+    checks,
     place,
     fault: Fault {
-      title: parts[0].fault.title,
-      severity: worst.fault.severity,
+      title: @findings[numbers[0]].fault.title,
+      severity: @findings[worst].fault.severity,
       detail: details.join("\n\n"),
     },
-    also_reported_as: Set.of(numbers[1..] + parts.flat_map(part => part.also_reported_as.keys())),
+    also_reported_as,
     before_merge: history,
   }
 }
 
 // The other findings that the merged fault would repeat, or be a twin of.
 pub fn Audit.rivals_of_merge(self, ids: Set<FindingId>, place: Place) -> List<FindingId> {
-  merged = @merged(ids, place)
+  @rivals_of(@merged(ids, place), ids)
+}
+
+fn Audit.rivals_of(self, merged: Finding, ids: Set<FindingId>) -> List<FindingId> {
+  claim result.is_empty() == every other, rival in @findings {
+    ids.has(other) or not (merged.repeats(rival) or merged.overlaps(rival))
+  }
+
   @findings.keys().filter(other => {
     not ids.has(other) and (merged.repeats(@findings[other]) or merged.overlaps(@findings[other]))
   })
 }
 
-// Whether the exception at this spot is to name the merged fault.
-fn Audit.spares_merged(self, spot: Spot, ids: Set<FindingId>, place: Place) -> Bool {
+// The exceptions that are to name the merged fault.
+fn Audit.spared_by_merge(self, ids: Set<FindingId>, place: Place) -> List<Spot> {
+  claim every spot: Spot { result.has(spot) == spares(self, spot, ids, place) }
+
+  @exceptions.keys().filter(spot => {
+    place.component_id() == spot.component
+      and ids.any(id => @is_waived(id, spot))
+      and not ids.any(id => @reaches(id, spot.page, spot.check))
+  })
+}
+
+spec fn spares(audit: Audit, spot: Spot, ids: Set<FindingId>, place: Place) -> Bool {
+  opaque
   place.component_id() == spot.component
-    and ids.any(id => @is_waived(id, spot))
-    and not ids.any(id => @reaches(id, spot.page, spot.check))
+    and (any id in ids { audit.is_waived(id, spot) })
+    and every id in ids { not audit.reaches(id, spot.page, spot.check) }
+}
+
+// Afterwards the `spared` exceptions name `kept`, and none names any other of `ids`.
+fn rename_merged(
+  edit exceptions: Map<Spot, Exception>,
+  ids: Set<FindingId>,
+  kept: FindingId,
+  spared: [Spot],
+) {
+  claim differ_only_in_names(old exceptions, exceptions)
+  claim every spot, exception in exceptions {
+    every named: FindingId {
+      exception.waives.has(named)
+        == ((named == kept and spared.has(spot))
+          or (not ids.has(named) and (old exceptions)[spot].waives.has(named)))
+    }
+  }
+
+  for spot, edit exception in exceptions {
+    exception.waives.retain(named => not ids.has(named))
+    if spared.has(spot) { exception.waives.push(kept) }
+  }
+}
+
+fn replace_all(
+  edit findings: Map<FindingId, Finding>,
+  ids: Set<FindingId>,
+  kept: FindingId,
+  merged: Finding,
+) {
+  claim findings.has(kept) and identical(findings[kept], merged)
+  claim every id: FindingId {
+    id == kept
+      or if ids.has(id) {
+        not findings.has(id)
+      } else {
+        identical(findings.get(id), (old findings).get(id))
+      }
+  }
+
+  findings.retain((id, _) => id == kept or not ids.has(id))
+  findings[kept] = merged
+}
+
+// What a merge does to the findings, the results and the exceptions. It changes nothing else.
+pub spec fn follows_merge(
+  was: Audit,
+  now: Audit,
+  ids: Set<FindingId>,
+  place: Place,
+  kept: FindingId,
+) -> Bool {
+  merged = now.findings.get(kept) else return false
+  is_lowest(kept, ids)
+    and (every id in ids { was.findings.has(id) and was.findings[id].is_open() })
+    and merged.place == place
+    and sums_up(was, ids, kept, merged)
+    and (every id in ids {
+      every page: PageId { lies_on(was, place, page) or not was.occurs_on(id, page) }
+    })
+    and (every id: FindingId {
+      id == kept
+        or if ids.has(id) {
+          not now.findings.has(id)
+        } else {
+          identical(now.findings.get(id), was.findings.get(id))
+        }
+    })
+    and (every key: (Subject, CheckId) {
+      if key.0.place() == place and merged.checks.has(key.1) {
+        not now.results.has(key)
+      } else {
+        now.results.get(key) == was.results.get(key)
+      }
+    })
+    and differ_only_in_names(was.exceptions, now.exceptions)
+    and (every spot: Spot { now.is_waived(kept, spot) == spares(was, spot, ids, place) })
+    and (every id: FindingId {
+      ids.has(id) or every spot: Spot { now.is_waived(id, spot) == was.is_waived(id, spot) }
+    })
+    and identical(now.checks, was.checks)
+    and identical(now.components, was.components)
+    and identical(now.pages, was.pages)
+    and identical(now.journeys, was.journeys)
+}
+
+// The merged fault's checks are in the book, and its numbers are no other finding's.
+proof fn sum_fits_in(audit: Audit, ids: Set<FindingId>, kept: FindingId, merged: Finding) {
+  require ids.has(kept) and every id in ids { audit.findings.has(id) }
+  require sums_up(audit, ids, kept, merged)
+  claim not merged.checks.is_empty() and every check in merged.checks { audit.checks.has(check) }
+  claim every number in merged.also_reported_as {
+    Int(number) < audit.next_finding and number != kept
+  }
+
+  claim every number in merged.also_reported_as {
+    ids.has(number) or not audit.findings.has(number)
+  }
+
+  claim every other, rival in audit.findings {
+    ids.has(other)
+      or every number in merged.also_reported_as { not rival.also_reported_as.has(number) }
+  }
+
+  prove every id in ids { not audit.findings[id].checks.is_empty() }
+  prove merged.checks.has(audit.findings[kept].checks.keys()[0])
+  prove every id in ids {
+    Int(id) < audit.next_finding and every number in audit.findings[id].also_reported_as {
+      Int(number) < audit.next_finding and not audit.findings.has(number)
+    }
+  }
+
+  prove every id in ids {
+    every other, rival in audit.findings {
+      not rival.also_reported_as.has(id)
+        and (other == id or every number in audit.findings[id].also_reported_as {
+          not rival.also_reported_as.has(number)
+        })
+    }
+  }
 }
 
 // Returns the number that's kept.
@@ -70,23 +269,29 @@ internal fn Audit.merge_findings(
   place: Place,
   history: [Entry],
 ) -> FindingId {
+  claim if succeeds { follows_merge(old self, self, ids, place, result) }
+  claim if succeeds { is_counted_once(self, result) }
+  claim if succeeds { @findings[result].before_merge == history }
+
   if not ids.all(id => @findings.has(id)) { fail Refusal.gone }
   if not is_in_sample(place, @pages, @components) { fail Refusal.gone }
   if ids.size < 2 { fail Refusal.too_few }
   if not ids.all(id => @findings[id].is_open()) { fail Refusal.merges_fixed }
   if not @left_out(ids, place).is_empty() { fail Refusal.leaves_out }
-  if not @rivals_of_merge(ids, place).is_empty() { fail Refusal.merges_to_twin }
+  merged = @merged(ids, place, history: history)
+  if not @rivals_of(merged, ids).is_empty() { fail Refusal.merges_to_twin }
 
   kept = by_number(ids)[0]
-  merged = @merged(ids, place, history: history)
-  spared = @exceptions.keys().filter(spot => @spares_merged(spot, ids, place))
-  for spot, edit exception in @exceptions {
-    exception.waives.retain(named => not ids.has(named))
-    if spared.has(spot) { exception.waives.push(kept) }
+  proof sum_fits_in(self, ids, kept, merged)
+  spared = @spared_by_merge(ids, place)
+  rename_merged(edit @exceptions, ids, kept, spared)
+  reset_under(edit @results, merged)
+  replace_all(edit @findings, ids, kept, merged)
+  prove every other, rival in @findings {
+    other == kept or not (merged.repeats(rival) or merged.overlaps(rival))
   }
 
-  erase_under(edit @results, merged)
-  @findings.retain((id, _) => id == kept or not ids.has(id))
-  @findings[kept] = merged
+  prove every check in merged.checks { stands_alone(@findings, kept, @findings[kept], check) }
+  proof alone_is_counted_once(self, kept)
   kept
 }

@@ -60,23 +60,38 @@ pub fn Audit.log_finding(edit self, checks: [CheckId], place: Place, fault: Faul
   if @findings.any((_, other) => finding.overlaps(other)) { fail Refusal.already_open }
 
   id = FindingId(take_id(edit @next_finding))
-  erase_under(edit @results, finding)
+  reset_under(edit @results, finding)
   @findings[id] = finding
   id
 }
 
-// Erases the results that a fault stands in for.
-fn erase_under(edit results: Map<(Subject, CheckId), Outcome>, finding: Finding) {
+// Erases the results that a fault stands in for, and leaves a pass for those checks in `passed`.
+fn reset_under(
+  edit results: Map<(Subject, CheckId), Outcome>,
+  finding: Finding,
+  passed: [CheckId] = [],
+) {
   claim every key: (Subject, CheckId) {
     if key.0.place() == finding.place and finding.checks.has(key.1) {
-      not results.has(key)
+      if passed.has(key.1) { results.get(key) == :passed } else { not results.has(key) }
     } else {
       results.get(key) == (old results).get(key)
     }
   }
 
   subject = finding.place.subject() else return
-  for check in finding.checks { results.swap_remove((subject, check)) }
+  for check in finding.checks {
+    invariant every key: (Subject, CheckId) {
+      if key.0 == subject and finding.checks.has(key.1) and not _rest.has(key.1) {
+        if passed.has(key.1) { results.get(key) == :passed } else { not results.has(key) }
+      } else {
+        results.get(key) == (old results).get(key)
+      }
+    }
+
+    results.swap_remove((subject, check))
+    if passed.has(check) { results[(subject, check)] = :passed }
+  }
 }
 
 // Whether no page is failed twice, by this finding and by another that says the same of the same
@@ -102,6 +117,29 @@ spec fn is_counted_once_for(audit: Audit, id: FindingId, check: CheckId) -> Bool
   }
 }
 
+// Whether no other open finding for this check is a repeat or a twin of this one.
+spec fn stands_alone(
+  findings: Map<FindingId, Finding>,
+  id: FindingId,
+  finding: Finding,
+  check: CheckId,
+) -> Bool {
+  every other, rival in findings {
+    other == id
+      or not rival.checks.has(check)
+      or not (finding.repeats(rival) or finding.overlaps(rival))
+  }
+}
+
+proof fn alone_is_counted_once(audit: Audit, id: FindingId) {
+  require audit.findings.has(id)
+  claim every check in audit.findings[id].checks {
+    if stands_alone(audit.findings, id, audit.findings[id], check) {
+      is_counted_once_for(audit, id, check)
+    }
+  }
+}
+
 // The findings that one would repeat, or be a twin of, if it were edited in this way.
 pub fn Audit.rivals_of_edit(
   self,
@@ -109,6 +147,19 @@ pub fn Audit.rivals_of_edit(
   checks: [CheckId],
   fault: Fault,
 ) -> List<FindingId> {
+  claim if @findings.get(id) is some(saved) {
+    edited = Finding { ..saved, checks: Set.of(checks), fault }
+    every other, rival in @findings {
+      if other != id and not result.has(other) {
+        not edited.repeats(rival)
+          and if edited.overlaps(rival) {
+            saved.overlaps(rival)
+              and every check in checks { saved.checks.has(check) or not rival.checks.has(check) }
+          }
+      }
+    }
+  }
+
   saved = @findings.get(id) else return []
   edited = Finding { ..copy saved, checks: Set.of(checks), fault }
   @findings.keys().filter(other => {
@@ -163,20 +214,58 @@ pub fn Audit.edit_finding(edit self, id: FindingId, checks: [CheckId], fault: Fa
   rivals = @rivals_of_edit(id, checks, fault)
   if rivals.any(other => edited.repeats(@findings[other])) { fail Refusal.already_logged }
   if not rivals.is_empty() { fail Refusal.already_open }
+  prove every other, rival in @findings { other == id or not edited.repeats(rival) }
+  prove every check in checks {
+    (saved.checks.has(check) and is_same_name(fault.title, saved.fault.title))
+      or stands_alone(@findings, id, edited, check)
+  }
 
-  if saved.is_open() { erase_under(edit @results, edited) }
-  for spot, edit exception in @exceptions {
-    if saved.checks.has(spot.check) != checks.has(spot.check) {
-      exception.waives.retain(named => named != id)
+  if saved.is_open() { reset_under(edit @results, edited) }
+  stop_naming(edit @exceptions, id, saved.checks, edited.checks)
+  @findings[id] = edited
+  proof alone_is_counted_once(self, id)
+}
+
+// Takes a fault's name out of the exceptions for the checks that it has gained or lost.
+fn stop_naming(
+  edit exceptions: Map<Spot, Exception>,
+  id: FindingId,
+  before: Set<CheckId>,
+  after: Set<CheckId>,
+) {
+  claim differ_only_in_names(old exceptions, exceptions)
+  claim every spot, exception in exceptions {
+    every named: FindingId {
+      exception.waives.has(named)
+        == ((old exceptions)[spot].waives.has(named)
+          and (named != id or before.has(spot.check) == after.has(spot.check)))
     }
   }
 
-  @findings[id] = edited
+  for spot, edit exception in exceptions {
+    if before.has(spot.check) != after.has(spot.check) {
+      exception.waives.retain(named => named != id)
+    }
+  }
 }
 
 // The checks for which this is the only fault that's open in a component, or in a page's own
 // content. A fault for one page alone has none.
 pub fn Audit.last_open_for(self, id: FindingId) -> Set<CheckId> {
+  claim every check: CheckId {
+    result.has(check)
+      == (@findings.get(id) is some(finding)
+        and finding.is_open()
+        and finding.place.subject() is not none
+        and finding.checks.has(check)
+        and every other, rival in @findings {
+          other == id
+            or not rival.checks.has(check)
+            or rival.place != finding.place
+            or not rival.is_open()
+        })
+  }
+
   finding = @findings.get(id) else return Set()
   if not finding.is_open() or finding.place.subject() is none { return Set() }
   finding.checks.filter(check => @findings.all((other, rival) => {
@@ -200,6 +289,17 @@ pub fn Audit.open_twins(self, id: FindingId) -> List<FindingId> {
       and is_same_name(closed.fault.title, rival.fault.title)
   }
 
+  claim if result.is_empty() and @findings.get(id) is some(closed) and not closed.is_open() {
+    every _, rival in @findings {
+      not rival.is_open()
+        or not rival.checks.has_any(closed.checks)
+        or not is_same_name(closed.fault.title, rival.fault.title)
+        or (rival.place != closed.place
+          and not (rival.place.component_id() == closed.place.component_id()
+            and (rival.place is :shared(_) or closed.place is :shared(_))))
+    }
+  }
+
   finding = @findings.get(id) else return []
   if finding.is_open() { return [] }
   reopened = Finding { ..copy finding, retests: [] }
@@ -220,14 +320,19 @@ internal fn Audit.add_retest(edit self, id: FindingId, retest: Retest, passing: 
   claim if succeeds { follows_retest(old self, self, id, retest.is_fixed, passing) }
 
   if not retest.is_fixed and not @open_twins(id).is_empty() { fail Refusal.twin_is_open }
-  passed = @last_open_for(id).filter(check => retest.is_fixed and passing.has(check))
-  edit finding = @findings.get(id) else fail Refusal.gone
+  last_for = @last_open_for(id)
+  passed = passing.filter(check => retest.is_fixed and last_for.has(check))
+  prove every check: CheckId {
+    passed.has(check) == (retest.is_fixed and passing.has(check) and last_for.has(check))
+  }
+
+  finding = @findings.get(id) else fail Refusal.gone
   stays_closed = retest.is_fixed and not finding.is_open()
-  finding.retests.push(retest)
-  if stays_closed { return }
-  erase_under(edit @results, finding)
-  subject = finding.place.subject() else return
-  for check in passed { @results[(subject, check)] = :passed }
+  if not stays_closed { reset_under(edit @results, finding, passed: passed) }
+  @findings[id].retests.push(retest)
+  prove if @findings[id].is_open() and not (old @findings)[id].is_open() {
+    is_counted_once(self, id)
+  }
 }
 
 // What a retest does to the results. It leaves a pass for a check only if it closed the fault, no

@@ -64,6 +64,21 @@ pub proof fn no_location_is_left_out(
   reaches_the_end(audit, page, chain)
 }
 
+// A page isn't failed for a check by a fault that doesn't have that check, or that its exception
+// for that check names.
+pub proof fn no_check_fails_unfairly(audit: Audit, page: PageId, check: CheckId) {
+  claim if audit.verdict(page, check) == :failed {
+    any id, finding in audit.findings {
+      finding.is_open() and finding.checks.has(check) and match finding.place {
+        :page(only) | :local(only, _) => page == only
+        :shared(component) => audit.components_on(page).has(component)
+          and not (audit.exceptions.get(Spot { page, component, check }) is some(made)
+            and made.waives.has(id))
+      }
+    }
+  }
+}
+
 // A page isn't cleared while anything on it, at any depth, has nothing recorded, or is recorded as
 // untested.
 pub proof fn no_gap_is_buried(audit: Audit, page: PageId, chain: [ComponentId], check: CheckId) {
@@ -140,5 +155,86 @@ pub proof fn merging_only_fails(
 
   prove if now.verdict(page, check) == :failed {
     was.verdict(page, check) == :failed or now.reaches(kept, page, check)
+  }
+}
+
+// So it is with the verdict on each whole page, and on a journey.
+pub proof fn merging_passes_nothing(
+  was: Audit,
+  now: Audit,
+  ids: Set<FindingId>,
+  place: Place,
+  kept: FindingId,
+  journey: Journey,
+) {
+  require follows_merge(was, now, ids, place, kept)
+  require every page: PageId {
+    every check: CheckId {
+      was.verdict(page, check) returns _ and now.verdict(page, check) returns _
+    }
+  }
+
+  claim every page: PageId {
+    stays_or_fails(was.page_verdict(page), now.page_verdict(page))
+  }
+
+  claim stays_or_fails(was.journey_verdict(journey), now.journey_verdict(journey))
+
+  prove every page: PageId {
+    every check: CheckId {
+      stays_or_fails(was.verdict(page, check), now.verdict(page, check))
+        and (now.findings[kept].checks.has(check)
+          or now.verdict(page, check) == was.verdict(page, check))
+    }
+  } by {
+    merging_only_fails(was, now, ids, place, kept, page, check)
+  }
+
+  prove every page: PageId {
+    stays_or_fails(was.page_verdict(page), now.page_verdict(page))
+  }
+}
+
+// The verdict on a check doesn't change at all, since each of the merged fault's had failed
+// already.
+pub proof fn merging_keeps_each_check(
+  was: Audit,
+  now: Audit,
+  ids: Set<FindingId>,
+  place: Place,
+  kept: FindingId,
+  check: CheckId,
+) {
+  require follows_merge(was, now, ids, place, kept)
+  require was.check_verdict(check) returns _ and now.check_verdict(check) returns _
+  require every page, _ in was.pages {
+    was.verdict(page, check) returns _ and now.verdict(page, check) returns _
+  }
+
+  claim now.check_verdict(check) == was.check_verdict(check)
+
+  if now.findings[kept].checks.has(check) {
+    prove any id in ids {
+      was.findings[id].checks.has(check) and was.findings[id].is_open()
+    }
+
+    prove was.check_verdict(check) == :failed and now.check_verdict(check) == :failed
+  } else {
+    prove every id, finding in was.findings {
+      if finding.checks.has(check) {
+        now.findings.has(id) and identical(now.findings[id], finding)
+      }
+    }
+
+    prove every id, finding in now.findings {
+      if finding.checks.has(check) {
+        was.findings.has(id) and identical(was.findings[id], finding)
+      }
+    }
+
+    prove (now.check_verdict(check) == :failed) == (was.check_verdict(check) == :failed)
+    prove every page, _ in was.pages { now.verdict(page, check) == was.verdict(page, check) } by {
+      merging_only_fails(was, now, ids, place, kept, page, check)
+    }
   }
 }

@@ -5,6 +5,7 @@ import ./audit { Check, CheckId, Exception, Journey, Outcome, Page, PageId, Spot
 import ./book { Book, Status, read_book }
 import ./finding { Claim, Fault, FindingId, Place }
 import ./gaps { gaps }
+import ./merge_preview { newly_failing }
 import ./model { Bug, Model, Note, is_page }
 import ./nesting { Component, ComponentId }
 import ./refusal { Refusal }
@@ -293,6 +294,7 @@ fn Trial.merge(edit self, picks: [u8], node: Int, only_on: Int?) {
 
   @model.bugs = was.bugs
   expect Set.of(@book.audit.left_out(ids, place)) == @page_set(left_out)
+  told = newly_failing(@book, ids, place) catch _ { [] }
   merged = @book.merge(ids, place) catch given {
     expect given == refusal
     return
@@ -309,11 +311,13 @@ fn Trial.merge(edit self, picks: [u8], node: Int, only_on: Int?) {
     }
   }
 
+  expect told.all(failures => not failures.pages.is_empty())
   for page in was.pages() {
     for item in was.items {
-      expect [was.verdict(page, item), :failed].has(
-        @book.audit.verdict(@page(page), @item_ids[item])
-      )
+      check = @item_ids[item]
+      (before, after) = (was.verdict(page, item), @book.audit.verdict(@page(page), check))
+      expect after == before or after == :failed
+      expect told.any(it => it.check == check and it.pages.has(@page(page))) == (after != before)
     }
   }
 }

@@ -101,8 +101,9 @@ You're first shown the pages that will newly fail, by check. One Undo takes it b
   reference but different words, the whole paste is refused, and those lines are named.
 - **What if two tabs are open?** Each follows the other. A form or a question doesn't go ahead once
   another tab has changed what it's about, changed the audit's details or a check, or renamed a page
-  or a component. The form stays open, so that its text can be copied. That's also how it knows of
-  another book, so a copy with the same details and names is taken for the same one.
+  or a component. An exception is also about the faults that it can name. The form stays open, so that
+  its text can be copied. That's also how it knows of another book, so a copy with the same details and
+  names is taken for the same one.
 - **What if a save fails?** The tab warns, keeps its book on the screen, and stops following other tabs.
   If one of them has saved since, each change here asks before replacing that. Declining leaves what's
   stored alone, and keeps the change on the screen, so that the book can be saved to a file.
@@ -110,8 +111,11 @@ You're first shown the pages that will newly fail, by check. One Undo takes it b
   download on every screen, though not on paper, until you discard it. If there are several, each is.
 - **Which files are refused?** One that's damaged, refers to what isn't in it, or has a result under
   an open fault. So is one with a blank or repeated name, a part listed twice, a component inside
-  itself, a journey with no steps, an exception for a component that's not on its page, or a claim
-  waiting on a fixed fault. A repeated fault is let in, since rewording could once make one.
+  itself, a journey with no steps, an exception for a component that's not on its page, a claim
+  waiting on a fixed fault, a fault with no check, or a number that two faults have. A repeated fault
+  is let in, since rewording could once make one.
+- **Do earlier books open?** Yes, with the same verdicts and numbers. But once this version has saved a
+  book that has findings, one from before faults had several checks can't read it.
 
 ## The rules, and what's proved
 
@@ -122,24 +126,36 @@ for calls that return:
   every component on it, at any depth, have a result, its own or an exception's, and no fault
   is open there. A check is cleared only if every page is. Either verdict is Passed only if
   something in it passed. Nothing passes for having no pages, checks or steps.
-- **A result comes only from recording it, or from a retest.** A retest leaves a pass exactly when it
-  finds the last open fault of a component, or of a page's own content, fixed for that check, and you
-  say that the whole check passes. It touches no other result. No other change adds or alters a
-  result. None lies under such a fault while it's open, so withdrawing the fault leaves no pass there.
+- **A result comes only from recording it, or from a retest.** A retest leaves a pass for a check
+  exactly when it finds the last open fault of a component, or of a page's own content, fixed for that
+  check, and you say that the whole of that very check passes. It touches no result for another check
+  or place. No other change adds or alters a result. None lies under any check of such a fault while
+  it's open, so withdrawing the fault, or taking a check off it, leaves no pass there.
 - **An exception comes only from making it,** and stays until it's replaced or removed, or its check
-  goes, or its component leaves the page. Saving or removing a page, a component, a check or a journey
-  changes no other, except that a removed component leaves whatever held it.
+  goes, or its component leaves the page. A merge or a change of checks can alter only whether it names
+  the faults concerned. Saving or removing a page, a component, a check or a journey changes no other,
+  except that a removed component leaves whatever held it.
 - **A journey passes only if every step does,** and fails if a fault is open on any step.
-- **A shared fault is counted once, with all its locations.** Its list has exactly the pages that
-  have its component, at any depth, less those whose exception names that very fault. Each is there
-  once, and fails while the fault is open. No earlier exception covers a new fault, and no change
-  makes one fault a repeat of another. A fault that's logged, retitled or reopened by a retest shares
-  no page with another open one that has the same title, check and component.
+- **A fault is counted once, however many checks or numbers it has.** It's in the list of open faults
+  once, and a number that was merged into it leads to it alone and is never given out again. No change
+  makes one fault a repeat of another. A fault that's logged, retitled, merged or reopened by a retest
+  shares no page with another open one that has the same title and component, and any of its checks.
+  The same goes for a check that's added to a fault.
+- **A shared fault has all its locations.** Its list has exactly the pages that have its component, at
+  any depth, less those whose exceptions name that very fault for all its checks. Each is there once.
+  While the fault is open it fails each of its checks there, apart from one whose exception names it,
+  and no other check. No earlier exception covers a new fault, or a check that's added to one.
+- **A merge changes the verdict on a page or a journey only to Failed,** for each check and as a whole,
+  and changes no check's verdict. The part that a fault leaves stops failing by itself, as under
+  Merging, while its page still fails. The merged fault's number, title, severity, checks and other
+  numbers, the claim that's left waiting, the results that are erased and the exceptions that name it
+  are as that section says. Its details and its history are only tested.
 - **A claim of a fix changes no verdict.** Recording or dropping one leaves everything that verdicts
-  are worked out from as it was. No change closes or loses a finding, apart from a retest or a
-  withdrawal of that one, and a retest on a page that doesn't have the fault is refused.
-- **A shared fault is never closed on a page with an exception** for its component and check, while a
-  page without one has it.
+  are worked out from as it was. Only a retest of a finding closes it, and only withdrawing or merging
+  it takes it out of the book. A retest on a page that doesn't have the fault is refused, and so is a
+  change to a fixed fault's checks.
+- **A shared fault is never closed on a page with an exception** for its component and any of its
+  checks, while a page without one has it.
 - **Failures and untested areas are kept apart.** A page's own content, a component or an exception
   is listed for a check only if its own verdict is Untested. Whatever is untested on a page is listed
   at that place, for that check, and with that page, even if something else has failed the page.
@@ -147,8 +163,8 @@ for calls that return:
   and has no page that could be dropped. It isn't always the shortest possible.
 - **A book stays well formed.** Nothing in the audit refers to a page, component or check that isn't
   there. No two checks share a reference, and no two pages, components or journeys a name. No part is
-  listed twice, no component is inside itself, every journey has a step, and every exception's
-  component is on its page.
+  listed twice, no component is inside itself, every journey has a step, every fault has a check, and
+  every exception's component is on its page.
 
 The compiler also checks that only the worksheet records a result, only the exception form makes or
 removes an exception, only the retest form records a retest, and only Withdraw withdraws a finding.
@@ -171,16 +187,19 @@ the rules, or what's drawn.
 - That the question about dropped exceptions lists just those that go, by each way off a page.
 - That another tab's book is replaced only after a yes, once a save has failed, and that an unreadable
   book is offered until it's discarded. Random histories try these with full storage too.
-- That a fair change to the sample, a new fault or an exception is accepted, which refusal a bad one
-  gets, and that a saved book reads back the same. Random histories of every kind of change, on three
-  pages, three components and two checks, compare these with a plain model after each move. They also
-  compare the verdicts, the locations, the untested areas and the retest plan.
+- That a fair change to the sample, a new fault, an edit, a merge or an exception is accepted, which
+  refusal a bad one gets, and that a saved book reads back the same. Random histories of every kind of
+  change, on three pages, three components and three checks, compare these with a plain model after
+  each move. They also compare the verdicts, the locations, the untested areas, the retest plan, each
+  fault's history, and the pages that a merge says will newly fail.
+- That the example, as it was saved when a fault had one check, opens as the same book.
 - That the plan is the shortest there is on three pages, and stays on the page that's being retested.
 - Which names count as the same, and which faults as repeats. The proofs take both as given.
 - Refusing a blank name in a file, the routes in the diagram, and reading a pasted checklist.
 
 It's been tried only in Chromium, and not with a screen reader. With 60 pages, 40 components, 55
-checks and 150 findings, recording a result took under 0.2 seconds, and the overview about a second.
+checks and 150 findings, recording a result took under 0.2 seconds, the overview about a second,
+and merging three findings about 0.3 seconds.
 
 ## Stet's parts
 
@@ -190,5 +209,7 @@ tooltips, shortcuts and MultiSelect. These might have fitted, and were left:
 - **data_table, for the overview's grid.** That's a matrix, with a header on each row and upright
   names over its columns, and there's nothing to sort or page. The worksheets are forms, and the
   report's lists have to print whole.
+- **data_table's checkboxes, for picking the findings to merge.** They'd be on fixed faults too, and a
+  search would hide those already picked, so the form has a MultiSelect.
 - **tabs and panes, for choosing a fault on the overview.** The list can be long and scrolls, and its
   width needs no adjusting.

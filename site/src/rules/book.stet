@@ -220,6 +220,11 @@ pub fn Book.merge(edit self, ids: Set<FindingId>, place: Place) -> FindingId {
   })
 
   kept = @audit.merge_findings(ids, place, history)
+  prove @audit.findings.has(kept) and @audit.findings[kept].is_open()
+  prove every id, _ in @claims {
+    ids.has(id) or @audit.findings.get(id)?.is_open() == (old @audit).findings.get(id)?.is_open()
+  }
+
   @claims.retain((id, _) => not ids.has(id))
   if waiting is some(statement) { @claims[kept] = statement }
   kept

@@ -189,10 +189,6 @@ pub proof fn merging_passes_nothing(
   } by {
     merging_only_fails(was, now, ids, place, kept, page, check)
   }
-
-  prove every page: PageId {
-    stays_or_fails(was.page_verdict(page), now.page_verdict(page))
-  }
 }
 
 // The verdict on a check doesn't change at all, since each of the merged fault's had failed

@@ -149,7 +149,7 @@ for calls that return:
   and changes no check's verdict. The part that a fault leaves stops failing by itself, as under
   Merging, while its page still fails. The merged fault's number, title, severity, checks and other
   numbers, the claim that's left waiting, the results that are erased and the exceptions that name it
-  are as that section says. Its details and its history are only tested.
+  are as that section says. Its details, its history and a tie between claims are only tested.
 - **A claim of a fix changes no verdict.** Recording or dropping one leaves everything that verdicts
   are worked out from as it was. Only a retest of a finding closes it, and only withdrawing or merging
   it takes it out of the book. A retest on a page that doesn't have the fault is refused, and so is a

@@ -116,6 +116,7 @@ pub type Audit {
     identical(@components, old @components)
   }
   // An id is never given out twice.
+  claim every method { @next_finding >= old @next_finding }
   claim every id, _ in @checks { Int(id) < @next_id }
   claim every id, _ in @findings { Int(id) < @next_finding }
   claim every id, _ in @components { Int(id) < @next_id }

@@ -44,6 +44,7 @@ pub fn Audit.log_finding(edit self, checks: [CheckId], place: Place, fault: Faul
   }
 
   claim if succeeds { @findings.size == old @findings.size + 1 }
+  claim if succeeds { Int(result) >= old @next_finding }
 
   claim if succeeds { is_counted_once(self, result) }
 

@@ -22,7 +22,8 @@ The first visit shows an example. **Start a new audit** to make your own.
    behaves differently on one page, open it in that page's tree and make an exception. A fault can
    fail several checks.
 4. If several findings turn out to be one fault, merge them under **Findings**.
-5. When the client reports a fix, record the claim there too. **Retest** proposes the pages to visit.
+5. When the client reports a fix, record the claim there too, or read the CSV that they return.
+   **Retest** proposes the pages to visit.
 6. Print the **Report**, or export the findings as CSV.
 
 Ctrl+K searches the book, and Ctrl+Z undoes a change. The browser keeps one book, so use **Save to a
@@ -60,6 +61,31 @@ You're first shown the pages that will newly fail, by check. One Undo takes it b
   lifts one that's merged into a single page.
 - A place that leaves out a page that one of them is on is refused, and so is a merge that makes a
   repeat or a twin of another finding. The refusal names the pages, or the finding.
+
+## Reading the client's CSV
+
+**Read the client's CSV**, under Findings, gives each finding in a file the status in its row, in the
+export's words. You're first shown each finding that will change, and the rows that are left out, with
+the reasons. One Undo takes it all back.
+
+- **A file never closes or reopens a fault,** since only a retest can. The ticket doesn't say what
+  becomes of such rows, so this is for the owner to check. "Fixed" for an open fault is the client's
+  word that it's fixed, so it becomes Fix claimed, and the question says so. If a claim is waiting
+  already, the row is left out. So is "Open" or "Fix claimed" for a fault that's Fixed.
+- The first row that isn't empty has the headings. Finding and Status are needed, in any order, and
+  Note is optional. Other columns are ignored, and so is a row that has nothing in those three. So are
+  a byte-order mark, and the case and outer spaces of headings, numbers and statuses.
+- A blank status, or one that the finding already has, changes nothing, and a waiting claim keeps its
+  date and note. A new claim has today's date and the row's note. "Open" drops a waiting claim.
+- A merged number stands for the fault that it's now in. If the rows for one fault give different
+  statuses, they're all left out, and otherwise the first is used. A blank gives no status, but an
+  unknown one such as "In progress" does differ, and "Fixed" differs from "Fix claimed".
+- A row with an unknown number or status is left out, and the rest go ahead. Rows are numbered as a
+  spreadsheet shows them.
+- A file is refused if it's empty, isn't CSV in UTF-8, or lacks a needed heading. So is one that has
+  any of the three headings twice, since either column might be the client's.
+- Accepting doesn't go ahead if another tab has changed a finding that's listed as changing, or has
+  made the file mean something other than what you were shown.
 
 ## Questions that the brief left open
 

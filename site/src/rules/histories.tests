@@ -1,8 +1,11 @@
 // Runs random histories on a Book and on a plain model of it, and compares what they say.
 import json
 import time
+import ../spreadsheet { findings_csv }
 import ./audit { Check, CheckId, Exception, Journey, Outcome, Page, PageId, Spot, Step, Subject }
 import ./book { Book, Status, read_book }
+import ./client_csv { read_rows }
+import ./client_statuses { preview, take_statuses }
 import ./finding { Claim, Fault, FindingId, Place }
 import ./gaps { gaps }
 import ./merge_preview { newly_failing }
@@ -20,6 +23,17 @@ type Title = Int where 0 <= it <= 3
 type Picks = List<u8> where it.size <= 3
 type Day = Int where 1 <= it <= 3
 type Stops = List<PageNode> where it.size <= 3
+
+table Cell | words: Str {
+  blank    | ""
+  open     | "Open"
+  claimed  | "Fix claimed"
+  fixed    | "Fixed"
+  other    | "In progress"
+}
+
+// The rows of a client's file. A u8 picks any number that has been given out, or the next.
+type Sheet = List<(u8, Cell)> where it.size <= 6
 
 // A u8 picks one of the findings or exceptions that there are. `names` has a bit for each finding.
 type Move =
@@ -40,6 +54,7 @@ type Move =
   | set_clock(Day)
   | claim_fix(u8)
   | drop_claim(u8)
+  | read_csv(Sheet)
   | retest(u8, PageNode?, is_fixed: Bool, passing: Items)
 
 // The two maps have the id that the book gave to each node and item.
@@ -362,6 +377,39 @@ fn Trial.claim_fix(edit self, id: Int) {
   @model.bugs[id].waiting = note
 }
 
+fn Trial.read_csv(edit self, sheet: [(u8, Cell)]) {
+  numbers = sheet.map(((n, _)) => Int(n) % (@model.bugs_logged + 1) + 1)
+  ids = numbers.map(number => @model.bug_numbered(number))
+  said = List.filled_by(sheet.size, at => (ids[at], sheet[at].1))
+  was = copy @model
+  var text = "Finding,Status,Note", changed = Set<FindingId>(), left_out = List<Int>()
+  for at, (_, cell) in sheet {
+    note = @new_note(ids[at] else numbers[at])
+    text.add("\nF{numbers[at]},{cell.words},{note.serial}")
+    id = ids[at] else {
+      left_out.push(at + 2)
+      continue
+    }
+
+    if cell == :blank { continue }
+    bug = was.bugs[id]
+    is_disputed = said.any(other => other.0 == id and other.1 != :blank and other.1 != cell)
+    needs_retest = if cell == :fixed { bug.is_claimed() } else { not bug.is_open }
+    if cell == :other or is_disputed or needs_retest {
+      left_out.push(at + 2)
+    } else if bug.is_open and bug.is_claimed() == (cell == :open) and changed.add(FindingId(id)) {
+      @model.bugs[id].waiting = if cell == :open { none } else { note }
+    }
+  }
+
+  rows = read_rows(text)
+  shown = preview(@book, rows)
+  expect Set.of(shown.changes.keys()) == changed
+  expect shown.left_out.map(it => it.row.line) == left_out
+  take_statuses(edit @book, rows, shown, january(@model.today))
+  expect preview(@book, rows).changes.is_empty()
+}
+
 fn Trial.retest(edit self, id: Int, page: Int?, is_fixed: Bool, passing: Set<Int>) {
   @add([], passing.keys())
   if page is some(node) { @add([node]) }
@@ -453,6 +501,7 @@ fn Trial.play(edit self, move: Move) {
       @book.drop_claim(FindingId(id))
       @model.bugs[id].waiting = none
     }
+    :read_csv(sheet) => @read_csv(sheet)
     :retest(n, page, is_fixed, passing) =>
       @retest(@pick_bug(n) else return, page, is_fixed, item_set(passing))
   }
@@ -498,8 +547,7 @@ fn Trial.compare_findings(self) {
   expect @book.audit.findings.keys().map(id => Int(id)) == @model.bugs.keys()
   expect @book.audit.open_findings().map(id => Int(id)) == open
   for number in 1..=@model.bugs_logged {
-    now = @model.bugs.keys()
-      .first_where(n => n == number or @model.bugs[n].other_numbers.has(number))
+    now = @model.bug_numbered(number)
     expect @book.audit.finding_numbered(FindingId(number)) == now.map(n => FindingId(n))
   }
 
@@ -609,5 +657,27 @@ test "a book agrees with the model after every move, and reads back from JSON" (
     trial.compare_gaps()
     trial.compare_plan()
     expect read_book(json.encode(trial.book)) == trial.book
+  }
+
+  fresh = preview(trial.book, read_rows(findings_csv(trial.book)))
+  expect fresh.changes.is_empty() and fresh.left_out.is_empty()
+}
+
+// Random moves alone would seldom read a file into a book that has every kind of finding.
+test "files of statuses agree with the model, for merged, claimed and fixed faults" (
+  sheets: List<Sheet>,
+) {
+  var trial = Trial {}
+  for title in 1..=4 {
+    trial.log(Bug { node: 3, items: Set.of([0]), only_on: none, title })
+  }
+
+  trial.merge([0, 1], 3, none)
+  trial.claim_fix(3)
+  trial.retest(4, 3, true, Set())
+  for sheet in sheets {
+    trial.read_csv(sheet)
+    trial.compare_findings()
+    trial.compare_verdicts()
   }
 }

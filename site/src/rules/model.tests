@@ -43,6 +43,10 @@ pub data Model {
 
 pub fn Model.pages(self) -> List<Int> { @nodes.keys().filter(is_page) }
 
+pub fn Model.bug_numbered(self, number: Int) -> Int? {
+  @bugs.keys().first_where(id => id == number or @bugs[id].other_numbers.has(number))
+}
+
 pub fn Model.holds(self, holder: Int, node: Int) -> Bool {
   holder == node or @links.any(link => link.0 == holder and @holds(link.1, node))
 }

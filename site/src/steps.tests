@@ -93,3 +93,21 @@ pub fn make_exception(tab: BrowserTab, page: Str, component: Str, code: Str, out
   tab.type("Why it's different", "It's built another way here")
   tab.click("Save the exception")
 }
+
+pub fn begin_merge(tab: BrowserTab, numbers: [Int], component: Str) {
+  go_to(tab, "Findings")
+  tab.click("Merge findings")
+  for number in numbers {
+    tab.type("Findings that are one fault", "F{number}")
+    tab.press("enter")
+  }
+
+  tab.press("tab")
+  tab.type("Component", component)
+  tab.click("Merge")
+}
+
+pub fn merge(tab: BrowserTab, numbers: [Int], component: Str) {
+  begin_merge(tab, numbers, component)
+  tab.click("Merge them")
+}

@@ -1,7 +1,8 @@
 import csv
 import test_tabs { BrowserTab, css, open_tab }
 import ../steps {
-  go_to, grid_row, log_fault, log_for, open_fault_count, pick_each, problem, start_audit,
+  begin_merge, go_to, grid_row, log_fault, log_for, merge, open_fault_count, pick_each, problem,
+  start_audit,
 }
 
 with test_tabs
@@ -13,24 +14,6 @@ fn with_repeats() -> BrowserTab {
   log_for(tab, ["3.3.2"], "Label missing", none, page: "Contact us", severity: "Critical")
   log_for(tab, ["4.1.2"], "Unnamed field", "Text field", page: "Only Payment")
   tab
-}
-
-fn begin_merge(tab: BrowserTab, numbers: [Int], component: Str) {
-  go_to(tab, "Findings")
-  tab.click("Merge findings")
-  for number in numbers {
-    tab.type("Findings that are one fault", "F{number}")
-    tab.press("enter")
-  }
-
-  tab.press("tab")
-  tab.type("Component", component)
-  tab.click("Merge")
-}
-
-fn merge(tab: BrowserTab, numbers: [Int], component: Str) {
-  begin_merge(tab, numbers, component)
-  tab.click("Merge them")
 }
 
 fn question(tab: BrowserTab) -> Text { tab.texts(css("dialog.confirm :is(h2, p)")).join(" ") }

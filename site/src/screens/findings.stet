@@ -1,11 +1,14 @@
 import fields
 import icons { Icon }
+import uploads
 import extra/data_table { DataTable, FilterOption, column }
 import ../forms/finding_form { NewFindingForm }
 import ../forms/merge_form { MergeForm }
+import ../forms/statuses_form { StatusesForm, read_client_file }
 import ../frame { Frame }
 import ../parts/marks { SeverityMark, StatusBadge }
 import ../rules/book { Book, Status }
+import ../rules/client_csv
 import ../rules/finding { FindingId, Severity }
 import ../store
 import ../wording { also_reported, check_names, finding_code, place_name }
@@ -39,7 +42,7 @@ fn row_for(book: Book, id: FindingId) -> Row {
   }
 }
 
-type Form = logging | merging
+type Form = logging | merging | reading(List<client_csv.Row>)
 
 view Findings() at "/findings" in Frame {
   var form: Form? = none
@@ -60,12 +63,25 @@ view Findings() at "/findings" in Frame {
   ]
   live table = data_table.table(@rows, row => row.code, @columns, default_sort: "code")
 
+  action read_csv(file: File) {
+    skip if running
+
+    if await read_client_file(file) is some(file_rows) { @form = :reading(file_rows) }
+  }
+
   <title>"Findings · Findings Book"</title>
   <header>
     <hgroup>
       <h1>"Findings"</h1><p>"Each fault is here once, however many pages have it."</p>
     </hgroup>
     <div class="row">
+      <uploads.FileButton
+        accept=".csv,text/csv"
+        multiple={false}
+        on.files={for file in value { read_csv(file) }}
+      >
+        <Icon name={icons.sheet}/>"Read the client's CSV"
+      </uploads.FileButton>
       <button disabled={store.open_faults.size < 2} on.click={@form = :merging}>
         <Icon name={icons.merge}/>"Merge findings"
       </button>
@@ -77,6 +93,7 @@ view Findings() at "/findings" in Frame {
   match @form {
     some(:logging) => <NewFindingForm on.close={@form = none}/>
     some(:merging) => <MergeForm on.close={@form = none}/>
+    some(:reading(file_rows)) => <StatusesForm rows={file_rows} on.close={@form = none}/>
     none => {}
   }
   <DataTable table={@table} label="Findings" empty="No faults have been logged.">

@@ -3,10 +3,12 @@ import widgets/dialog
 import ./example { example_book }
 import ./forms/exception_form { ExceptionForm }
 import ./forms/retest_form { RetestForm }
+import ./forms/statuses_form { StatusesForm }
 import ./frame { Frame, Missing }
 import ./parts/worksheet { Worksheet }
 import ./rules/audit { Audit }
 import ./rules/book { Book }
+import ./rules/client_statuses { take_statuses }
 import ./screens/check
 import ./screens/checklist
 import ./screens/component
@@ -28,6 +30,9 @@ claim never uses Audit.make_exception except [ExceptionForm, example_book]
 claim never uses Audit.remove_exception except [ExceptionForm]
 claim never uses Book.retest except [RetestForm, example_book]
 claim never uses Book.withdraw_finding except [finding.withdraw]
+
+// A client's file changes the book only from the form that shows what it will do.
+claim never uses take_statuses except [StatusesForm]
 
 // No question is asked without looking at whether another tab changed the book meanwhile.
 claim never uses dialog.confirm except [store.confirm]

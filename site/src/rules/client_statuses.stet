@@ -32,9 +32,51 @@ table effect(now: Status, given: Status) -> Effect {
   :fixed   | :fixed             => :stays
 }
 
+// Whether the row gives the fault a status, under any of its numbers.
+spec fn speaks_of(row: Row, id: FindingId, finding: Finding) -> Bool {
+  row.status != :blank
+    and row.number is some(number)
+    and (number == id or finding.also_reported_as.has(number))
+}
+
+// Whether some row gives the fault this status, and none gives it another.
+spec fn all_say(rows: [Row], id: FindingId, finding: Finding, status: Status) -> Bool {
+  (any row in rows { speaks_of(row, id, finding) }) and every row in rows {
+    not speaks_of(row, id, finding) or row.status == :known(status)
+  }
+}
+
+spec fn is_to_change(book: Book, rows: [Row], id: FindingId) -> Bool {
+  finding = book.audit.findings.get(id) else return false
+  finding.is_open()
+    and if book.claims.has(id) {
+      all_say(rows, id, finding, :open)
+    } else {
+      all_say(rows, id, finding, :claimed) or all_say(rows, id, finding, :fixed)
+    }
+}
+
+// Whether the change makes or drops an open fault's claim, by the first row that speaks of it.
+spec fn is_true_of(book: Book, rows: [Row], id: FindingId, change: Change) -> Bool {
+  finding = book.audit.findings.get(id) else return false
+  finding.is_open()
+    and change.from == (if book.claims.has(id) { Status.claimed } else { Status.open })
+    and change.to == (if book.claims.has(id) { Status.open } else { Status.claimed })
+    and change.row == rows.first_where(row => speaks_of(row, id, finding))
+}
+
 pub fn preview(book: Book, rows: [Row]) -> Preview {
+  claim every id: FindingId { result.changes.has(id) == is_to_change(book, rows, id) }
+  claim every id, change in result.changes { is_true_of(book, rows, id, change) }
+
   var changes = Map<FindingId, Change>(), agreed = Set<FindingId>()
   for id, finding in book.audit.findings {
+    invariant every done: FindingId {
+      changes.has(done) == (is_to_change(book, rows, done) and not _rest.has(done))
+    }
+
+    invariant every done, change in changes { is_true_of(book, rows, done, change) }
+
     row = deciding_row(rows, id, finding) else continue
     agreed.add(id)
     from = book.status(id)
@@ -49,6 +91,11 @@ pub fn preview(book: Book, rows: [Row]) -> Preview {
 
 // The first row that gives a fault a status, under any of its numbers, unless another differs.
 fn deciding_row(rows: [Row], id: FindingId, finding: Finding) -> Row? {
+  claim result is none or result == rows.first_where(row => speaks_of(row, id, finding))
+  claim every status: Status {
+    all_say(rows, id, finding, status) == (result is some(row) and row.status == :known(status))
+  }
+
   giving = rows.filter(row => {
     row.status != :blank
       and row.number is some(number)
@@ -73,6 +120,33 @@ fn objection(book: Book, row: Row, agreed: Set<FindingId>) -> Reason? {
 
 // Makes the changes that she was `shown`, unless the rows have since come to mean anything else.
 pub fn take_statuses(edit book: Book, rows: [Row], shown: Preview, today: time.Date) {
+  claim succeeds == (preview(old book, rows) == shown)
+  claim if fails { identical(book, old book) }
+
+  // No file changes a verdict, or closes or reopens a fault.
+  claim identical(book.audit, old book.audit)
+
+  // Only what she was shown changes, and all of that does.
+  claim book.cover == old book.cover and book.retesting_on == old book.retesting_on
+  claim every id: FindingId {
+    shown.changes.has(id) or book.claims.get(id) == (old book).claims.get(id)
+  }
+
+  claim if succeeds {
+    every id, change in shown.changes {
+      (old book).status(id) == change.from
+        and book.status(id) == change.to
+        and if change.to == :claimed {
+          book.claims.get(id) == Claim { day: today, note: change.row.note }
+        }
+    }
+  }
+
+  // The same rows again would change nothing more.
+  claim if succeeds {
+    every id: FindingId { not is_to_change(book, rows, id) }
+  }
+
   if preview(book, rows) != shown { fail Refusal.out_of_date }
   for id, change in shown.changes {
     if change.to == :claimed {
@@ -81,4 +155,13 @@ pub fn take_statuses(edit book: Book, rows: [Row], shown: Preview, today: time.D
       book.drop_claim(id)
     }
   }
+}
+
+// Rows that only say what the book does, as those of a fresh export do, change nothing.
+pub proof fn agreeing_rows_change_nothing(book: Book, rows: [Row]) {
+  require every row in rows {
+    row.number is some(id) and book.audit.findings.has(id) and row.status == :known(book.status(id))
+  }
+
+  claim preview(book, rows).changes.is_empty()
 }

@@ -65,9 +65,31 @@ spec fn is_true_of(book: Book, rows: [Row], id: FindingId, change: Change) -> Bo
     and change.row == rows.first_where(row => speaks_of(row, id, finding))
 }
 
+spec fn are_agreed(book: Book, rows: [Row], id: FindingId) -> Bool {
+  finding = book.audit.findings.get(id) else return false
+  first = rows.first_where(row => speaks_of(row, id, finding)) else return false
+  every row in rows {
+    not speaks_of(row, id, finding) or row.status == first.status
+  }
+}
+
+// Whether the row's fault is about to change, or has the row's status already.
+spec fn is_heeded(book: Book, rows: [Row], row: Row) -> Bool {
+  row.number is some(number)
+    and book.audit.finding_numbered(number) is some(id)
+    and (is_to_change(book, rows, id) or row.status == :known(book.status(id)))
+}
+
 pub fn preview(book: Book, rows: [Row]) -> Preview {
   claim every id: FindingId { result.changes.has(id) == is_to_change(book, rows, id) }
   claim every id, change in result.changes { is_true_of(book, rows, id, change) }
+
+  // Nothing that the client says is passed over without her being told.
+  claim every row in rows {
+    row.status == :blank
+      or is_heeded(book, rows, row)
+      or any left in result.left_out { left.row == row }
+  }
 
   var changes = Map<FindingId, Change>(), agreed = Set<FindingId>()
   for id, finding in book.audit.findings {
@@ -76,6 +98,7 @@ pub fn preview(book: Book, rows: [Row]) -> Preview {
     }
 
     invariant every done, change in changes { is_true_of(book, rows, done, change) }
+    invariant every done in agreed { are_agreed(book, rows, done) }
 
     row = deciding_row(rows, id, finding) else continue
     agreed.add(id)

@@ -180,6 +180,14 @@ for calls that return:
   are worked out from as it was. Only a retest of a finding closes it, and only withdrawing or merging
   it takes it out of the book. A retest on a page that doesn't have the fault is refused, and so is a
   change to a fixed fault's checks.
+- **A client's file changes only what you were shown.** It changes no verdict, and closes or reopens
+  no fault. It makes or drops the claims of just the findings that are listed, and does nothing if the
+  list would now be different. Those are exactly the open faults whose rows agree on a status that
+  makes or drops a claim, and a new claim has the first such row's note. A row that gives a status
+  is listed as left out, unless its fault is one of those, or has that status already.
+- **The same rows twice running change nothing more,** and neither do rows that give each finding the
+  status that it has. Turning a file into rows is only tested, and so it's only tested that a fresh
+  export gives such rows.
 - **A shared fault is never closed on a page with an exception** for its component and any of its
   checks, while a page without one has it.
 - **Failures and untested areas are kept apart.** A page's own content, a component or an exception
@@ -193,9 +201,10 @@ for calls that return:
   every exception's component is on its page.
 
 The compiler also checks that only the worksheet records a result, only the exception form makes or
-removes an exception, only the retest form records a retest, and only Withdraw withdraws a finding.
-The example is let off, since it has to be filled in. It's proved that every save first calls the
-functions that look for another tab's, though what those functions do is only tested.
+removes an exception, only the retest form records a retest, only Withdraw withdraws a finding, and
+only the question about a client's CSV takes its statuses. The example is let off, since it has to be
+filled in. It's proved that every save first calls the functions that look for another tab's, though
+what those functions do is only tested.
 
 **Where the proofs stop.** Undo, opening a file, starting a new audit and a save in another tab replace
 the whole book, so the rules about changes don't cover them. A file, or what the browser has saved, is
@@ -218,6 +227,9 @@ the rules, or what's drawn.
   change, on three pages, three components and three checks, compare these with a plain model after
   each move. They also compare the verdicts, the locations, the untested areas, the retest plan, each
   fault's history, and the pages that a merge says will newly fail.
+- That a client's CSV changes nothing until you accept, which files are refused, why a row is left out,
+  and that a usable one isn't. The random histories read such files too, and end by reading their own
+  export.
 - That the example, as it was saved when a fault had one check, opens as the same book.
 - That the plan is the shortest there is on three pages, and stays on the page that's being retested.
 - Which names count as the same, and which faults as repeats. The proofs take both as given.
@@ -225,7 +237,8 @@ the rules, or what's drawn.
 
 It's been tried only in Chromium, and not with a screen reader. With 60 pages, 40 components, 55
 checks and 150 findings, recording a result took under 0.2 seconds, the overview about a second,
-and merging three findings about 0.3 seconds.
+and merging three findings about 0.3 seconds. Reading a client's CSV, accepting it and undoing that
+took about 0.4 seconds in all for 150 findings, and about 2 seconds with 10,000 rows to leave out.
 
 ## Stet's parts
 
@@ -237,5 +250,7 @@ tooltips, shortcuts and MultiSelect. These might have fitted, and were left:
   report's lists have to print whole.
 - **data_table's checkboxes, for picking the findings to merge.** They'd be on fixed faults too, and a
   search would hide those already picked, so the form has a MultiSelect.
+- **data_table, for the question about a client's CSV.** It's a list to read through before saying yes,
+  and a search, a filter or a second page could hide a change.
 - **tabs and panes, for choosing a fault on the overview.** The list can be long and scrolls, and its
   width needs no adjusting.

@@ -171,6 +171,8 @@ pub fn take_statuses(edit book: Book, rows: [Row], shown: Preview, today: time.D
   }
 
   if preview(book, rows) != shown { fail Refusal.out_of_date }
+  prove every id, change in shown.changes { is_true_of(book, rows, id, change) }
+  prove every id, change in shown.changes { book.status(id) == change.from }
   for id, change in shown.changes {
     if change.to == :claimed {
       book.claim_fix(id, Claim { day: today, note: change.row.note })

@@ -145,74 +145,84 @@ the reasons. One Undo takes it all back.
 
 ## The rules, and what's proved
 
-The rules are in site/src/rules, which has no vars or views. These are proved there for every book,
-for calls that return:
+These rules are proved for every book, in site/src/rules. "Where the proofs stop", below, applies to
+them all. A *part* is a component, or a page's own content. A component's *own* faults are those
+logged for every page that has it, and not for one page alone.
 
-- **Untested never counts as passed.** A page is cleared for a check exactly when its own content and
-  every component on it, at any depth, have a result, its own or an exception's, and no fault
-  is open there. A check is cleared only if every page is. Either verdict is Passed only if
-  something in it passed. Nothing passes for having no pages, checks or steps.
-- **A result comes only from recording it, or from a retest.** A retest leaves a pass for a check
-  exactly when it finds the last open fault of a component, or of a page's own content, fixed for that
-  check, and you say that the whole of that very check passes. It touches no result for another check
-  or place. No other change adds or alters a result. None lies under any check of such a fault while
-  it's open, so withdrawing the fault, or taking a check off it, leaves no pass there.
-- **An exception comes only from making it,** and stays until it's replaced or removed, or its check
-  goes, or its component leaves the page. A merge or a change of checks can alter only whether it names
-  the faults concerned. Saving or removing a page, a component, a check or a journey changes no other,
-  except that a removed component leaves whatever held it.
+- **Untested never counts as passed.** A page is Passed or Not applicable for a check exactly when
+  every part on it, at any depth, has a result and no open fault fails the page for that check. An
+  exception's result takes the place of its component's. A check is Passed or Not applicable only if
+  it's one of those on every page. Either is Passed only if something in it passed. Nothing passes for
+  having no pages, checks or steps.
+- **A result comes only from recording it, or from a retest.** A retest records a pass exactly when it
+  closes the last of a part's own faults for a check, and you say that the whole check passes. It
+  touches no result for another check or part. While such a fault is open the part has no result for
+  that check, so withdrawing the fault, or taking the check off it, leaves no pass. But a page can pass
+  again without your saying so: a component's result outlasts a fault for one page alone, and an
+  exception's result outlasts any fault.
+- **An exception comes only from making it.** It stays until it's replaced or removed, its check is
+  removed, or its component leaves the page. A merge or a change of checks can alter only whether it
+  names the faults concerned.
+- **Saving or removing a page, component, check or journey changes no other one,** except that a removed
+  component leaves whatever held it. The page and component forms can make several such saves at
+  once, to add new components or to put one on pages. That they make the right ones is only tested.
 - **A journey passes only if every step does,** and fails if a fault is open on any step.
 - **A fault is counted once, however many checks or numbers it has.** It's in the list of open faults
-  once, and a number that was merged into it leads to it alone and is never given out again. No change
-  makes one fault a repeat of another. A fault that's logged, retitled, merged or reopened by a retest
-  shares no page with another open one that has the same title and component, and any of its checks.
-  The same goes for a check that's added to a fault.
-- **A shared fault has all its locations.** Its list has exactly the pages that have its component, at
-  any depth, less those whose exceptions name that very fault for all its checks. Each is there once.
-  While the fault is open it fails each of its checks there, apart from one whose exception names it,
-  and no other check. No earlier exception covers a new fault, or a check that's added to one.
-- **A merge changes the verdict on a page or a journey only to Failed,** for each check and as a whole,
-  and changes no check's verdict. The part that a fault leaves stops failing by itself, as under
-  Merging, while its page still fails. The merged fault's number, title, severity, checks and other
-  numbers, the claim that's left waiting, the results that are erased and the exceptions that name it
-  are as that section says. Its details, its history and a tie between claims are only tested.
-- **A claim of a fix changes no verdict.** Recording or dropping one leaves everything that verdicts
-  are worked out from as it was. Only a retest of a finding closes it, and only withdrawing or merging
-  it takes it out of the book. A retest on a page that doesn't have the fault is refused, and so is a
-  change to a fixed fault's checks.
-- **A client's file changes only what you were shown.** It changes no verdict, and closes or reopens
-  no fault. It makes or drops the claims of just the findings that are listed, and does nothing if the
-  list would now be different. Those are exactly the open faults whose rows agree on a status that
-  makes or drops a claim, and a new claim has the first such row's note. A row that gives a status
-  is listed as left out, unless its fault is one of those, or has that status already.
-- **The same rows twice running change nothing more,** and neither do rows that give each finding the
-  status that it has. Turning a file into rows is only tested, and so it's only tested that a fresh
-  export gives such rows.
+  once. A number that was merged into it leads to it alone, and is never given out again. No change makes
+  one fault a repeat of another. Nor does logging, editing, merging or reopening make two faults with
+  the same title and part fail one page for one check. The same fault in other words, or on another
+  part, isn't caught.
+- **A shared fault has all its locations.** Its list has each page that has its component, at any
+  depth, once. It leaves out only a page whose exceptions name that fault for all its checks. While
+  it's open, it fails those pages for each of its checks, unless that check's exception names it. It
+  fails no other check. No earlier exception covers a new fault, or a check that's added to one.
+- **A merge changes the verdict on a page or a journey only to Failed,** for each check and as a whole.
+  It changes no check's verdict. A part that the fault has left can stop failing, but its page still
+  fails. The merged fault's number, title, severity, checks, other numbers and waiting claim are as
+  Merging says, and so are the results and the exceptions. Its details, its history and a tie between
+  claims are only tested.
+- **A claim of a fix changes no verdict,** and nor does dropping one. Only a retest closes a fault, and
+  only withdrawing or merging takes it out of the book. A retest on a page that doesn't have the fault
+  is refused, and so is a change to a fixed fault's checks.
 - **A shared fault is never closed on a page with an exception** for its component and any of its
   checks, while a page without one has it.
-- **Failures and untested areas are kept apart.** A page's own content, a component or an exception
-  is listed for a check only if its own verdict is Untested. Whatever is untested on a page is listed
-  at that place, for that check, and with that page, even if something else has failed the page.
+- **A client's rows change only the findings that are listed for you,** and nothing if that list would
+  now be different. They make and drop claims, so they change no verdict, and close or reopen no fault.
+  The list has exactly the open faults whose rows agree on a status that makes or drops a claim. A new
+  claim has the first such row's note. Every row that gives a status is listed as left out, unless its
+  fault is changing or has that status already.
+- **The same rows twice running change nothing more,** and neither do rows that give each finding the
+  status that it has.
+- **Failures and untested areas are kept apart.** Untested areas has only what's Untested. Every part
+  that's Untested on a page is there, with that check and that page, even if another part has failed
+  the page. A part isn't listed for a check while one of its own faults fails it, even if you never
+  finished that check.
 - **The retest plan** has each claimed fix exactly once, sends you only to pages that can close it,
   and has no page that could be dropped. It isn't always the shortest possible.
 - **A book stays well formed.** Nothing in the audit refers to a page, component or check that isn't
-  there. No two checks share a reference, and no two pages, components or journeys a name. No part is
-  listed twice, no component is inside itself, every journey has a step, every fault has a check, and
-  every exception's component is on its page.
+  there. No two checks share a reference, and no two pages, components or journeys a name. No component
+  is listed twice in one place or is inside itself. Every journey has a step, every fault has a check,
+  and every exception's component is on its page.
 
 The compiler also checks that only the worksheet records a result, only the exception form makes or
 removes an exception, only the retest form records a retest, only Withdraw withdraws a finding, and
 only the question about a client's CSV takes its statuses. The example is let off, since it has to be
-filled in. It's proved that every save first calls the functions that look for another tab's, though
-what those functions do is only tested.
+filled in. It's proved that a tab looks for another tab's save before it saves, but only tested that it
+finds one.
 
-**Where the proofs stop.** Undo, opening a file, starting a new audit and a save in another tab replace
-the whole book, so the rules about changes don't cover them. A file, or what the browser has saved, is
-checked at run time as it's read, and the rules above hold of what's let in, except that it may have a
-fault twice. Nothing shows that its results were really recorded. No proof covers what a form passes to
-the rules, or what's drawn.
+**Where the proofs stop.**
 
-**Where work can still be lost.** A browser that's killed can lose a minute of saves.
+- They don't cover what a form passes to the rules, or what's drawn, printed or exported.
+- They begin once a client's CSV has been turned into rows. That no row is missed or misread is only
+  tested, and so is that a fresh export changes nothing.
+- Undo, opening a file, starting a new audit and a save in another tab replace the whole book, so the
+  rules about changes don't cover them. If you undo logging a fault, the next fault gets its number.
+- A saved book is checked as it's opened, and the rules hold of one that's let in, except that it may
+  have a fault twice. Nothing shows that its results were really recorded.
+- They say nothing of a step that crashes or never ends.
+
+**Where work can still be lost.** A browser that's killed can lose a minute of saves. Escape closes a
+form without asking. REVIEWS.md has two bugs that can lose work when two tabs are open.
 
 ## What's only tested
 

@@ -111,3 +111,20 @@ pub fn merge(tab: BrowserTab, numbers: [Int], component: Str) {
   begin_merge(tab, numbers, component)
   tab.click("Merge them")
 }
+
+// Records a retest from the finding's screen, on the page that the form starts with.
+pub fn retest(tab: BrowserTab, number: Int, answer: Str, note: Str = "") {
+  tab.visit("/findings/{number}")
+  tab.click("Record a retest")
+  tab.click(answer)
+  tab.type("Note (optional)", note)
+  tab.click("Record the retest")
+}
+
+// Gives a file to the screen's one button for files.
+pub fn choose_file(tab: BrowserTab, name: Str, text: Str) {
+  tab.add_file(name, if name.ends_with(".csv") { "text/csv" } else { "application/json" }, text)
+  tab.type(css("input[type=file]"), name)
+}
+
+pub const out_of_date = "Another tab has changed the book since you began this, so it wasn't saved. Copy anything that you want to keep, and begin again."

@@ -6,11 +6,9 @@ import ./rules/audit { Check, CheckId, Exception, Journey, JourneyId, Page, Page
 import ./rules/book { Book, read_book }
 import ./rules/finding { Fault, FindingId }
 import ./rules/nesting { Component, ComponentId }
-import ./steps { grid_row, pick, problem }
+import ./steps { grid_row, out_of_date, pick, problem }
 
 with test_tabs
-
-const out_of_date = "Another tab has changed the book since you began this, so it wasn't saved. Copy anything that you want to keep, and begin again."
 
 test "a form that was open doesn't take off a component that another tab has put on the page" {
   set_time_limit(120s)

@@ -1,8 +1,13 @@
 // No answer in one tab erases or overrules what another has recorded since the question.
 import json
 import test_tabs { BrowserTab, css, open_tab }
-import ./rules/book { Book, Cover }
-import ./steps { choose_file, out_of_date, problem, retest }
+import time
+import ./example { example_book }
+import ./rules/audit { CheckId, JourneyId, PageId }
+import ./rules/book { Book, Cover, read_book }
+import ./rules/finding { Claim, FindingId }
+import ./rules/nesting { ComponentId }
+import ./steps { begin_merge, choose_file, out_of_date, problem, retest }
 
 with test_tabs
 
@@ -71,4 +76,102 @@ test "the book isn't replaced once another tab has changed it, until she begins 
   expect tab.texts(css("h1")) == ["Booking site audit"] and status(other) == "Fixed"
   tab.click(begin_replacing(tab, is_from_file))
   expect tab.texts(css("h1")) == ["Library"]
+}
+
+// Each form and question whose answer reaches F2.
+type Begun = withdraw | edit_it | claim_it | retest_it | merge | read_csv | new_audit | open_file
+
+// Fills it in, and gives the button that goes ahead.
+fn Begun.begin(self, tab: BrowserTab) -> Str {
+  tab.visit("/findings/2")
+  match self {
+    :withdraw => {
+      tab.click("Withdraw")
+      "Withdraw it"
+    }
+    :edit_it => {
+      tab.click("Edit")
+      tab.type("Severity", "Minor")
+      "Save"
+    }
+    :claim_it => {
+      tab.click("Record a claimed fix")
+      "Record the claim"
+    }
+    :retest_it => {
+      tab.click("Record a retest")
+      tab.click("It still fails")
+      "Record the retest"
+    }
+    :merge => {
+      begin_merge(tab, [2, 3], "Icon button")
+      "Merge them"
+    }
+    :read_csv => {
+      tab.visit("/findings")
+      choose_file(tab, "findings.csv", "Finding,Status\nF2,Fix claimed")
+      "Accept the changes"
+    }
+    :new_audit | :open_file => {
+      tab.visit("/")
+      begin_replacing(tab, self == :open_file)
+    }
+  }
+}
+
+// What the other tab records meanwhile. The first three are about F2.
+type Work = fixed | still_failing | claimed | other_retest | result | removal
+
+fn Work.book(self) -> Book {
+  (day, home) = (time.Date.of(2027, 1, 8) else panic("that's a date"), PageId(24))
+  var book = example_book()
+  match self {
+    :fixed | :still_failing => book.retest(FindingId(2), home, day, self == :fixed, note: "Theirs")
+    :claimed => book.claim_fix(FindingId(2), Claim { day, note: "Theirs" })
+    :other_retest => book.retest(FindingId(5), home, day, true, note: "Theirs")
+    :result => book.audit.record(:component(ComponentId(21)), CheckId(5), :passed)
+    :removal => book.audit.remove_journey(JourneyId(38))
+  }
+
+  book
+}
+
+// Whether `now` still has this work, and hasn't put a claim that was made earlier after it.
+fn Work.stands_in(self, now: Book) -> Bool {
+  theirs = @book()
+  match self {
+    :result => now.audit.results.get((:component(ComponentId(21)), CheckId(5))) == :passed
+    :removal => now.audit.journeys == theirs.audit.journeys
+    else => {
+      id = FindingId(if self == :other_retest { 5 } else { 2 })
+      theirs.history(id).all(entry => now.history(id).has(entry))
+        and (not now.claims.has(id) or now.claims.get(id) == theirs.claims.get(id))
+    }
+  }
+}
+
+test "whatever she's answering, the work that another tab has saved since still stands" {
+  set_time_limit(120s)
+  (begun, is_heard) = (each(Begun.all), each(true, false))
+  for work in Work.all {
+    tab = open_tab("/checklist", browser: work.name)
+    accept = begun.begin(tab)
+    tab.store(:local, "book", json.encode(work.book()), is_heard: is_heard)
+    tab.click(accept)
+    now = read_book(tab.stored(:local, "book") else "") else panic("it's a book")
+    expect work.stands_in(now)
+
+    // It's refused only where the two could clash, and then she's told why.
+    is_about_f2 = work is :fixed | :still_failing | :claimed
+    is_refused = match begun {
+      :new_audit | :open_file => true
+      :withdraw | :claim_it | :read_csv => is_about_f2
+      :merge => work is :fixed | :claimed
+      :edit_it | :retest_it => work == :claimed
+    }
+
+    expect (now == work.book()) == is_refused
+    expect (tab.is_visible(out_of_date) or problem(tab) != "") == is_refused
+    tab.close()
+  }
 }

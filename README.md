@@ -68,10 +68,9 @@ You're first shown the pages that will newly fail, by check. One Undo takes it b
 export's words. You're first shown each finding that will change, and the rows that are left out, with
 the reasons. One Undo takes it all back.
 
-- **A file never closes or reopens a fault,** since only a retest can. The ticket doesn't say what
-  becomes of such rows, so this is for the owner to check. "Fixed" for an open fault is the client's
-  word that it's fixed, so it becomes Fix claimed, and the question says so. If a claim is waiting
-  already, the row is left out. So is "Open" or "Fix claimed" for a fault that's Fixed.
+- **A client's "Fixed" is only a claim, and a file never closes or reopens a fault,** since only a
+  retest can. "Fixed" for an open fault becomes Fix claimed, and the question says so. If a claim is
+  waiting already, the row is left out. So is "Open" or "Fix claimed" for a fault that's Fixed.
 - The first row that isn't empty has the headings. Finding and Status are needed, in any order, and
   Note is optional. Other columns are ignored, and so is a row that has nothing in those three. So are
   a byte-order mark, and the case and outer spaces of headings, numbers and statuses.
@@ -84,8 +83,24 @@ the reasons. One Undo takes it all back.
   spreadsheet shows them.
 - A file is refused if it's empty, isn't CSV in UTF-8, or lacks a needed heading. So is one that has
   any of the three headings twice, since either column might be the client's.
-- Accepting doesn't go ahead if another tab has changed a finding that's listed as changing, or has
-  made the file mean something other than what you were shown.
+- Accepting doesn't go ahead if another tab has changed a finding that's listed as changing, recorded
+  a retest or a claim for one, or made the file mean something other than what you were shown.
+
+## Two tabs
+
+Each tab follows the other.
+
+- A form or a question doesn't go ahead once another tab has changed what it's about, changed the
+  audit's details or a check, or renamed a page or a component. An exception is also about the faults
+  that it can name. That's also how it knows of another book, so a copy with the same details and names
+  is taken for the same one.
+- **No answer erases a retest that you haven't been shown.** Withdrawing, recording a claim and
+  accepting a client's CSV are refused once another tab has recorded a retest or a claim for a finding
+  that they would change. An edit, a merge or a further retest keeps the other tab's retest, so that
+  alone doesn't stop it. After a failed save, though, you can agree to replace what another tab saved.
+- Starting a new audit, or opening a file or the example, is refused after any change in another tab,
+  until you begin again. A change that's been undone there counts as none.
+- A form that's refused stays open, so that its text can be copied.
 
 ## Questions that the brief left open
 
@@ -125,11 +140,6 @@ the reasons. One Undo takes it all back.
   listed, even if its words differ, so give it another reference to add it. So is a line that's there
   twice, or that has no reference and the words of another check. If two lines have the same new
   reference but different words, the whole paste is refused, and those lines are named.
-- **What if two tabs are open?** Each follows the other. A form or a question doesn't go ahead once
-  another tab has changed what it's about, changed the audit's details or a check, or renamed a page
-  or a component. An exception is also about the faults that it can name. The form stays open, so that
-  its text can be copied. That's also how it knows of another book, so a copy with the same details and
-  names is taken for the same one.
 - **What if a save fails?** The tab warns, keeps its book on the screen, and stops following other tabs.
   If one of them has saved since, each change here asks before replacing that. Declining leaves what's
   stored alone, and keeps the change on the screen, so that the book can be saved to a file.
@@ -229,6 +239,8 @@ form without asking. REVIEWS.md has two bugs that can lose work when two tabs ar
 - Everything that's drawn, and the forms, Undo, saving, files, working in two tabs and the questions
   before leaving. Page tests read back the figures, the lists and the diagram's wires, and compare them
   with answers worked out by hand.
+- That another tab's retest, claim or other change outlasts each form and question that reaches its
+  finding, whether or not this tab has heard of it.
 - That the question about dropped exceptions lists just those that go, by each way off a page.
 - That another tab's book is replaced only after a yes, once a save has failed, and that an unreadable
   book is offered until it's discarded. Random histories try these with full storage too.

@@ -35,7 +35,7 @@ pub action open_example() {
 
 fn offer(other: Book) {
   question = "Open “{other.cover.title}”?"
-  if await store.confirm(:cover, question, replacement_warning(), "Replace it") {
+  if await store.confirm(:book, question, replacement_warning(), "Replace it") {
     replace_book("open another book", other)
   }
 }

@@ -121,8 +121,8 @@ pub fn retest(tab: BrowserTab, number: Int, answer: Str, note: Str = "") {
   tab.click("Record the retest")
 }
 
-// Gives a file to the screen's one button for files.
-pub fn choose_file(tab: BrowserTab, name: Str, text: Str) {
+pub fn choose_file(tab: BrowserTab, button: Str, name: Str, text: Str) {
+  tab.click(button)
   tab.add_file(name, if name.ends_with(".csv") { "text/csv" } else { "application/json" }, text)
   tab.type(css("input[type=file]"), name)
 }

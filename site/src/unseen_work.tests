@@ -34,16 +34,20 @@ test "a finding is still withdrawn after another tab has recorded a claim for an
   expect tab.texts(css("tbody td:first-child")) == ["F1", "F3", "F4", "F5", "F6", "F7", "F8"]
 }
 
+fn read_claim_for_f2(tab: BrowserTab) {
+  choose_file(tab, "Read the client's CSV", "findings.csv", "Finding,Status\nF2,Fix claimed")
+}
+
 test "a client's file makes no claim over another tab's retest, until it's read again" {
   (tab, other) = (open_tab("/findings"), open_tab("/"))
-  choose_file(tab, "findings.csv", "Finding,Status\nF2,Fix claimed")
+  read_claim_for_f2(tab)
   retest(other, 2, "It still fails")
   tab.click("Accept the changes")
   expect problem(tab) == out_of_date
   expect status(other) == "Open" and last_event(other) == "Retested on Home: still failing."
 
   tab.click("Cancel")
-  choose_file(tab, "findings.csv", "Finding,Status\nF2,Fix claimed")
+  read_claim_for_f2(tab)
   tab.click("Accept the changes")
   expect status(other) == "Fix claimed"
 }
@@ -51,7 +55,7 @@ test "a client's file makes no claim over another tab's retest, until it's read 
 // Gives the button that goes ahead.
 fn begin_replacing(tab: BrowserTab, is_from_file: Bool) -> Str {
   if is_from_file {
-    choose_file(tab, "book.json", json.encode(Book(Cover { title: "Library" })))
+    choose_file(tab, "Open a file", "book.json", json.encode(Book(Cover { title: "Library" })))
     return "Replace it"
   }
 
@@ -79,11 +83,19 @@ test "the book isn't replaced once another tab has changed it, until she begins 
 }
 
 // Each form and question whose answer reaches F2.
-type Begun = withdraw | edit_it | claim_it | retest_it | merge | read_csv | new_audit | open_file
+table Begun | address: Str {
+  withdraw  | "/findings/2"
+  edit_it   | "/findings/2"
+  claim_it  | "/findings/2"
+  retest_it | "/findings/2"
+  merge     | "/findings"
+  read_csv  | "/findings"
+  new_audit | "/"
+  open_file | "/"
+}
 
 // Fills it in, and gives the button that goes ahead.
 fn Begun.begin(self, tab: BrowserTab) -> Str {
-  tab.visit("/findings/2")
   match self {
     :withdraw => {
       tab.click("Withdraw")
@@ -108,14 +120,10 @@ fn Begun.begin(self, tab: BrowserTab) -> Str {
       "Merge them"
     }
     :read_csv => {
-      tab.visit("/findings")
-      choose_file(tab, "findings.csv", "Finding,Status\nF2,Fix claimed")
+      read_claim_for_f2(tab)
       "Accept the changes"
     }
-    :new_audit | :open_file => {
-      tab.visit("/")
-      begin_replacing(tab, self == :open_file)
-    }
+    :new_audit | :open_file => begin_replacing(tab, self == :open_file)
   }
 }
 
@@ -154,7 +162,7 @@ test "whatever she's answering, the work that another tab has saved since still 
   set_time_limit(120s)
   (begun, is_heard) = (each(Begun.all), each(true, false))
   for work in Work.all {
-    tab = open_tab("/checklist", browser: work.name)
+    tab = open_tab(begun.address, browser: work.name)
     accept = begun.begin(tab)
     tab.store(:local, "book", json.encode(work.book()), is_heard: is_heard)
     tab.click(accept)

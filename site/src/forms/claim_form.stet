@@ -19,7 +19,7 @@ pub view ClaimForm(id: FindingId, on.close) {
 
   <FormDialog
     title="The client says {finding_code(id)} is fixed"
-    about={:finding(id)}
+    about={:new_claim(id)}
     accept="Record the claim"
     problem={@problem}
     on.save={save()}

@@ -38,7 +38,7 @@ pub view NewAuditForm(on.close) {
 
   <FormDialog
     title="Start a new audit"
-    about={:cover}
+    about={:book}
     accept="Start it"
     problem={@problem}
     on.save={@problem = save()}

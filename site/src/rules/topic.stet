@@ -8,6 +8,7 @@ import ./nesting { ComponentId }
 // What a form or a question is about.
 pub type Topic =
   | addition  // Something that isn't in the book yet.
+  | book      // All of it, which is about to be replaced.
   | cover
   | check(CheckId)
   | page(PageId)
@@ -16,6 +17,8 @@ pub type Topic =
   | exception(Spot)
   | finding(FindingId)
   | findings(Set<FindingId>)
+  | histories(Set<FindingId>)  // Findings with their retests, which it would erase or overrule.
+  | new_claim(FindingId)
 
 pub fn Topic.still_stands(self, seen: Book, now: Book) -> Bool {
   // With one tab, nothing is ever turned away.
@@ -24,6 +27,7 @@ pub fn Topic.still_stands(self, seen: Book, now: Book) -> Bool {
   (before, after) = (seen.audit, now.audit)
   means_the_same(seen, now) and match self {
     :addition => true
+    :book => seen == now
     :cover | :check(_) => true  // `means_the_same` has compared these whole.
     :page(id) => before.pages.get(id) == after.pages.get(id)
     :component(id) => before.components.get(id) == after.components.get(id)
@@ -33,6 +37,11 @@ pub fn Topic.still_stands(self, seen: Book, now: Book) -> Bool {
       and keeps_faults_at(spot, before, after)
     :finding(id) => is_same_finding(seen, now, id)
     :findings(ids) => ids.all(id => is_same_finding(seen, now, id))
+    :histories(ids) => ids.all(id => has_same_history(seen, now, id))
+
+    // A claim for a fault that's now fixed is for the rules to refuse.
+    :new_claim(id) => has_same_history(seen, now, id)
+      or (is_same_finding(seen, now, id) and after.findings.get(id)?.is_open() == false)
   }
 }
 
@@ -55,12 +64,17 @@ fn keeps_faults_at(spot: Spot, before: Audit, after: Audit) -> Bool {
   })
 }
 
+fn has_same_history(seen: Book, now: Book, id: FindingId) -> Bool {
+  seen.audit.findings.get(id) == now.audit.findings.get(id)
+    and seen.claims.get(id) == now.claims.get(id)
+}
+
 fn is_same_finding(seen: Book, now: Book, id: FindingId) -> Bool {
   as_logged(seen.audit, id) == as_logged(now.audit, id)
     and seen.claims.get(id) == now.claims.get(id)
 }
 
-// A retest is added to a finding's history, and so overwrites nothing.
+// An edit, a merge or a further retest keeps the retests that there are, so they don't stop it.
 fn as_logged(audit: Audit, id: FindingId) -> Finding? {
   Finding { ..copy try audit.findings.get(id), retests: [] }
 }

@@ -30,7 +30,7 @@ pub action withdraw(id: FindingId) {
 
   detail = "This is for a finding that was logged by mistake, and erases its history. If the fault has been fixed, record a retest instead."
   question = "Withdraw {finding_code(id)}?"
-  if not await store.confirm(:finding(id), question, detail, "Withdraw it") { return }
+  if not await store.confirm(:histories(Set.of([id])), question, detail, "Withdraw it") { return }
 
   if store.attempt("withdraw a finding", book => book.withdraw_finding(id)) {
     router.replace("/findings")

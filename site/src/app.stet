@@ -2,6 +2,7 @@
 import widgets/dialog
 import ./example { example_book }
 import ./forms/exception_form { ExceptionForm }
+import ./forms/form_dialog { FormDialog }
 import ./forms/retest_form { RetestForm }
 import ./forms/statuses_form { StatusesForm }
 import ./frame { Frame, Missing }
@@ -33,6 +34,9 @@ claim never uses Book.withdraw_finding except [finding.withdraw]
 
 // A client's file changes the book only from the form that shows what it will do.
 claim never uses take_statuses except [StatusesForm]
+
+// A screen's rows and details come and go with another tab's changes, so only the frame draws a form.
+claim never uses FormDialog except [Frame]
 
 // No question is asked without looking at whether another tab changed the book meanwhile.
 claim never uses dialog.confirm except [store.confirm]

@@ -1,5 +1,11 @@
 // Whatever another tab does, a form stays open with its text until she closes it.
+import json
 import test_tabs { BrowserTab, css, open_tab }
+import ./example { example_book }
+import ./rules/audit { Check, CheckId, Page }
+import ./rules/book { Book, Cover }
+import ./rules/finding { Fault, FindingId }
+import ./rules/nesting { ComponentId }
 import ./steps { merge, out_of_date, problem, start_audit }
 
 with test_tabs
@@ -55,4 +61,117 @@ test "a fault that's being logged outlasts another tab's new audit, with what sh
   expect tab.has_text(css("dialog .picker"), "1.2.2 Captions")
   expect tab.texts(css("dialog option:checked"))[0] == "Date picker"
   expect_kept(tab, "What's wrong", "No captions", "Log it")
+}
+
+// Each form that has a field, from each place that opens it. `accept` is its button, if it's about
+// something that can go.
+data Typing { address: Text, opener: Text, field: Text, accept: Text? = none }
+
+const typings: List<Typing> = [
+  Typing { address: "/", opener: "Details", field: "Title" },
+  Typing { address: "/", opener: "Start a new audit", field: "Title", accept: "Start it" },
+  Typing { address: "/checklist", opener: "Add checks", field: css("textarea") },
+  Typing { address: "/checklist/2", opener: "Edit 1.2.2", field: "What's checked", accept: "Save" },
+  Typing { address: "/pages", opener: "Add a page", field: "Name" },
+  Typing { address: "/pages/25", opener: "Edit Timetables", field: "Name", accept: "Save" },
+  Typing { address: "/components", opener: "Add a component", field: "Directly on these pages" },
+  Typing { address: "/components/18", opener: "Edit Date picker", field: "Name", accept: "Save" },
+  Typing { address: "/journeys", opener: "Add a journey", field: "Name" },
+  Typing {
+    address: "/journeys",
+    opener: "Edit Show my tickets",
+    field: "What's done at step 2",
+    accept: "Save",
+  },
+  Typing {
+    address: "/pages/25?part=18",
+    opener: "Exception: 1.2.2",
+    field: "Why it's different",
+    accept: "Save the exception",
+  },
+  Typing {
+    address: "/pages/25?part=18",
+    opener: "Log a fault: 1.2.2",
+    field: "What's wrong",
+    accept: "Log it",
+  },
+  Typing {
+    address: "/pages/25?part=own",
+    opener: "Log a fault: 1.2.2",
+    field: "What's wrong",
+    accept: "Log it",
+  },
+  Typing {
+    address: "/components/18",
+    opener: "Log a fault: 1.2.2",
+    field: "What's wrong",
+    accept: "Log it",
+  },
+  Typing { address: "/findings", opener: "Log a fault", field: details },
+  Typing { address: "/findings", opener: "Merge findings", field: "Findings that are one fault" },
+  Typing { address: "/findings/6", opener: "Edit", field: details, accept: "Save" },
+  Typing {
+    address: "/findings/6",
+    opener: "Record a claimed fix",
+    field: "What they changed (optional)",
+    accept: "Record the claim",
+  },
+  Typing {
+    address: "/findings/6",
+    opener: "Record a retest",
+    field: "Note (optional)",
+    accept: "Record the retest",
+  },
+  Typing {
+    address: "/retest",
+    opener: "Retest F3",
+    field: "Note (optional)",
+    accept: "Record the retest",
+  },
+]
+
+// What another tab saves, in turn: a book of its own in which the numbers mean other things, and
+// then the example, with more taken away each time until only its cover is left.
+fn other_books() -> List<Book> {
+  var other = Book(Cover { title: "Library" })
+  for number in 1..=6 {
+    page = other.audit.save_page(none, Page { name: "Page {number}" })
+    check = other.audit.save_check(none, Check { code: "{number}", title: "It works" })
+    _ = other.audit.log_finding([check], :page(page), Fault { title: "It's broken" })
+  }
+
+  var book = example_book(), books: List<Book> = [other]
+  _ = book.merge(Set.of([2, 3, 6].map(it => FindingId(it))), :shared(ComponentId(17)))
+  books.push(book)
+  book.audit.remove_check(CheckId(2))
+  for id, page in copy book.audit.pages {
+    _ = book.audit.save_page(id, Page { ..copy page, parts: [] })
+  }
+
+  books.push(book)
+  for id in book.audit.findings.keys() { book.withdraw_finding(id) }
+  for id in book.audit.components.keys() { book.audit.remove_component(id) }
+  books + [book, Book(book.cover)]
+}
+
+test "every form keeps its text whatever another tab takes away, and isn't saved without it" {
+  set_time_limit(120s)
+  typing = each(typings)
+  tab = open_tab(typing.address)
+  tab.click(typing.opener)
+  tab.type(typing.field, "Something")
+  heading = tab.texts(css("dialog h2"))
+  for book in other_books() {
+    tab.store(:local, "book", json.encode(book))
+    expect tab.texts(css("dialog h2")) == heading and tab.value(typing.field) == "Something"
+  }
+
+  accept = typing.accept else return
+  saved = tab.stored(:local, "book")
+  tab.click(accept)
+  expect [
+    out_of_date,
+    "Something that this refers to has been removed, perhaps in another tab.",
+  ].has(problem(tab))
+  expect tab.stored(:local, "book") == saved and tab.value(typing.field) == "Something"
 }

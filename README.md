@@ -100,7 +100,9 @@ Each tab follows the other.
   alone doesn't stop it. After a failed save, though, you can agree to replace what another tab saved.
 - Starting a new audit, or opening a file or the example, is refused after any change in another tab,
   until you begin again. A change that's been undone there counts as none.
-- A form that's refused stays open, so that its text can be copied.
+- **Another tab's change never costs you your typing.** Whatever that tab does, a form stays open with
+  its text until you close it or leave its screen. Saving is refused, with the reason, if what it's
+  about has changed or gone, and the text can still be copied.
 
 ## Questions that the brief left open
 
@@ -217,7 +219,7 @@ logged for every page that has it, and not for one page alone.
 The compiler also checks that only the worksheet records a result, only the exception form makes or
 removes an exception, only the retest form records a retest, only Withdraw withdraws a finding, and
 only the question about a client's CSV takes its statuses. The example is let off, since it has to be
-filled in. It's proved that a tab looks for another tab's save before it saves, but only tested that it
+filled in. It checks too that no screen draws a form, so that none goes with a row or a record. It's proved that a tab looks for another tab's save before it saves, but only tested that it
 finds one.
 
 **Where the proofs stop.**
@@ -232,7 +234,7 @@ finds one.
 - They say nothing of a step that crashes or never ends.
 
 **Where work can still be lost.** A browser that's killed can lose a minute of saves. Escape closes a
-form without asking. REVIEWS.md has two bugs that can lose work when two tabs are open.
+form without asking.
 
 ## What's only tested
 
@@ -241,6 +243,7 @@ form without asking. REVIEWS.md has two bugs that can lose work when two tabs ar
   with answers worked out by hand.
 - That another tab's retest, claim or other change outlasts each form and question that reaches its
   finding, whether or not this tab has heard of it.
+- That every form keeps its text and its focus while another tab empties or replaces the book.
 - That the question about dropped exceptions lists just those that go, by each way off a page.
 - That another tab's book is replaced only after a yes, once a save has failed, and that an unreadable
   book is offered until it's discarded. Random histories try these with full storage too.

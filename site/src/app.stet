@@ -35,7 +35,8 @@ claim never uses Book.withdraw_finding except [finding.withdraw]
 // A client's file changes the book only from the form that shows what it will do.
 claim never uses take_statuses except [StatusesForm]
 
-// A screen's rows and details come and go with another tab's changes, so only the frame draws a form.
+// A screen's rows and details come and go with another tab's changes, so only the frame draws a
+// form.
 claim never uses FormDialog except [Frame]
 
 // No question is asked without looking at whether another tab changed the book meanwhile.

@@ -94,14 +94,14 @@ test "a worksheet with no checks points to the checklist" {
   }
 }
 
-test "a form doesn't outlive what another tab removes from under it" {
+test "a form outlives what another tab removes from under it, and the screen says that it's gone" {
   set_time_limit(120s)
   (tab, other) = (open_tab("/"), open_tab("/"))
   open_part(tab, "Timetables", "Date picker Passed")
   tab.click("Exception: 1.2.2")
   expect tab.count(css("dialog")) == 1
   start_audit(other, "Another")
-  expect tab.is_visible("There's no such page") and tab.count(css("dialog")) == 0
+  expect tab.is_visible("There's no such page") and tab.count(css("dialog")) == 1
 }
 
 test "no screen is too wide for a small phone" {

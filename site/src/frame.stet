@@ -7,6 +7,7 @@ import widgets/toasts
 import widgets/tooltips
 import ./book_files { save_to_file }
 import ./commands
+import ./forms/open_form { OpenForm }
 import ./store
 import ./unreadable_books { UnreadableBooks }
 
@@ -54,6 +55,7 @@ pub view Frame(children: view()) {
       <UnsavedWarning/>
       children()
     </main>
+    <OpenForm/>
     if @is_searching {
       <shortcuts.Palette
         commands={commands.everything_in(store.audit)}

@@ -164,6 +164,7 @@ test "every form keeps its text whatever another tab takes away, and isn't saved
   for book in other_books() {
     tab.store(:local, "book", json.encode(book))
     expect tab.texts(css("dialog h2")) == heading and tab.value(typing.field) == "Something"
+    expect tab.is_focused(typing.field)
   }
 
   accept = typing.accept else return

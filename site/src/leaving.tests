@@ -103,3 +103,17 @@ test "every form keeps its typing while another tab changes what's drawn behind 
   tab.store(:local, "book", json.encode(book))
   expect tab.count(css("dialog")) == 1 and tab.value(field) == "Something"
 }
+
+test "a form with no typing in it closes when she goes back, even within one page" {
+  tab = open_tab("/pages/25")
+  tab.click("the results for its own content")
+  tab.click("Log a fault: 1.2.2")
+  tab.back()
+  expect tab.address() == "/pages/25" and tab.count(css("dialog")) == 0
+  go_to(tab, "Findings")
+  tab.click("Log a fault")
+  tab.back()
+  expect tab.address() == "/pages/25" and tab.count(css("dialog")) == 0
+  tab.forward()
+  expect tab.address() == "/findings" and tab.count(css("dialog")) == 0
+}

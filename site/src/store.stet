@@ -8,7 +8,9 @@ import extra/undo { History }
 import widgets/dialog
 import widgets/toasts
 import ./example { example_book }
+import ./rules/audit { Audit }
 import ./rules/book { Book, read_book }
+import ./rules/nesting { ComponentId }
 import ./rules/refusal { Refusal }
 import ./rules/topic { Topic }
 
@@ -34,12 +36,16 @@ pub live is_unreadable = @slot.is_unreadable
 pub live is_unsaved = @slot.has_failed
 pub live audit = @book.audit
 pub live checklist = @audit.checklist()
-pub live components = @audit.components.keys().sorted_by(id => sort_key(@audit.components[id].name))
+pub live components = components_by_name(@audit)
 
 // The worst come first, and of those the ones on the most pages.
 pub live open_faults = @audit.open_findings().sorted_by(id => {
   (Int(@audit.findings[id].fault.severity), -@audit.locations(id).size)
 })
+
+pub fn components_by_name(of: Audit) -> List<ComponentId> {
+  of.components.keys().sorted_by(id => sort_key(of.components[id].name))
+}
 
 // `made_by` names the change that led to this version, so that Undo can say what it took back.
 data Version { book: Book, made_by: Text }

@@ -20,11 +20,19 @@ pub view ComponentForm(id: ComponentId? = none, saved: Component? = none, on.clo
   var name: Text = saved?.name else ""
   var parts = component_names(store.audit, saved?.parts else [])
   var pages = direct_pages(store.audit, id)
+  var has_had_pages = false
   var problem: Text? = none
   live about: Topic = if id is some(edited) { :component(edited) } else { :addition }
   live all_pages = page_names(store.audit, store.audit.pages.keys())
   live holdable =
     store.components.filter(part => id is not some(holder) or store.audit.can_hold(holder, part))
+
+  // The field for pages stays, with its text, if another tab removes them all.
+  task notice_pages {
+    run while not @all_pages.is_empty()
+
+    @has_had_pages = true
+  }
 
   fn save() -> Text? {
     given = read_name(@name) else return "Give the component a name."
@@ -62,7 +70,7 @@ pub view ComponentForm(id: ComponentId? = none, saved: Component? = none, on.clo
       chosen={edit @parts}
       offered={component_names(store.audit, @holdable)}
     />
-    if not @all_pages.is_empty() {
+    if @has_had_pages or not @all_pages.is_empty() {
       <NamePicker
         id="component-pages"
         label="Directly on these pages"

@@ -25,6 +25,10 @@ pub view ExceptionForm(spot: Spot, saved: Exception?, on.close) {
   var waives = Set.of(saved?.waives else shared_faults(store.audit, spot))
   var problem: Text? = none
 
+  // These are read once, since another tab may remove the page, the component or the check.
+  var title = "{store.audit.components[spot.component].name} on {store.audit.pages[spot.page].name}"
+  var check = check_name(store.audit, spot.check)
+
   fn save() -> Text? {
     given = read_name(@reason) else return "Say why this page is different."
     still_logged = @waives.keys().filter(id => store.audit.findings.has(id))
@@ -46,11 +50,10 @@ pub view ExceptionForm(spot: Spot, saved: Exception?, on.close) {
   }
 
   audit = store.audit
-  title = "{audit.components[spot.component].name} on {audit.pages[spot.page].name}"
   faults = shared_faults(audit, spot)
 
   <FormDialog
-    title="Exception for {title}"
+    title="Exception for {@title}"
     about={:exception(spot)}
     accept="Save the exception"
     remove={if saved is not none { "Remove the exception" } else { none }}
@@ -60,7 +63,7 @@ pub view ExceptionForm(spot: Spot, saved: Exception?, on.close) {
     on.close={on.close()}
   >
     <fieldset>
-      <legend>{check_name(audit, spot.check)}</legend>
+      <legend>{@check}</legend>
       for (choice, words) in outcomes key choice {
         <label>
           <input

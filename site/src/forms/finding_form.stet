@@ -5,7 +5,7 @@ import ../rules/name { read_name }
 import ../rules/refusal { Refusal }
 import ../store
 import ../wording { check_name, finding_and_place, finding_code, finding_places, reach }
-import ./form_dialog { FormDialog }
+import ./form_dialog { FormDialog, audit_for }
 import ./place_fields { PlaceFields, Whereabouts, needs_place }
 import ./set_picker { Picks, SetPicker }
 
@@ -60,12 +60,14 @@ pub view NewFindingForm(for_check: CheckId? = none, found_at: Place? = none, on.
 }
 
 view CheckPicker(edit checks: Picks<CheckId>) {
+  live drawn = audit_for(:addition)
+
   <SetPicker
     id="fault-checks"
     label="Checks that it fails"
     hint="Pick one or more. It's one fault, however many it fails."
     picks={edit @checks}
-    offered={store.checklist.map(id => (id, check_name(store.audit, id)))}
+    offered={@drawn.audit.checklist().map(id => (id, check_name(@drawn.audit, id)))}
   />
 }
 

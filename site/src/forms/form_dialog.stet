@@ -4,6 +4,13 @@ import ../rules/refusal { Refusal }
 import ../rules/topic { Topic }
 import ../store
 
+// The audit for a form to draw from. It follows other tabs until they put the form out of date, and
+// is then as it was at first, so that she can still see what she had chosen.
+pub helper audit_for(about: Topic) {
+  var seen = store.book
+  pub live audit = if about.still_stands(@seen, store.book) { store.audit } else { @seen.audit }
+}
+
 // A form in a dialog. A click outside does nothing, so a slip of the mouse loses no typing. It
 // isn't saved once another tab has changed what it's `about`. `remove` labels a button for
 // `on.remove`.

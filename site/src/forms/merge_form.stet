@@ -8,7 +8,7 @@ import ../wording {
   check_name, finding_and_place, finding_code, finding_places, listed, page_names, place_name,
   reach,
 }
-import ./form_dialog { FormDialog }
+import ./form_dialog { FormDialog, audit_for }
 import ./place_fields { PlaceFields, Whereabouts, needs_place }
 import ./set_picker { Picks, SetPicker }
 
@@ -53,6 +53,7 @@ pub view MergeForm(on.close) {
   var picks = Picks<FindingId> {}
   var whereabouts = Whereabouts {}
   var problem: Text? = none
+  live drawn = audit_for(:addition)
 
   fn save() -> Text? {
     if @picks.problem() is some(unpicked) { return unpicked }
@@ -81,7 +82,7 @@ pub view MergeForm(on.close) {
       label="Findings that are one fault"
       hint="Pick two or more. A fault that's been fixed can't be merged."
       picks={edit @picks}
-      offered={store.audit.open_findings().map(id => (id, finding_and_place(store.audit, id)))}
+      offered={@drawn.audit.open_findings().map(id => (id, finding_and_place(@drawn.audit, id)))}
     />
     <PlaceFields chosen={edit @whereabouts}/>
     <p class="muted">

@@ -2,6 +2,7 @@ import ../rules/audit { PageId }
 import ../rules/finding { Place }
 import ../rules/nesting { ComponentId }
 import ../store
+import ./form_dialog { audit_for }
 
 // A place as it's being chosen.
 pub data Whereabouts { component: ComponentId? = none, page: PageId? = none }
@@ -18,13 +19,14 @@ pub fn Whereabouts.place(self) -> Place? {
 }
 
 pub view PlaceFields(edit chosen: Whereabouts) {
+  live drawn = audit_for(:addition)
   live pages = if @chosen.component is some(id) {
-    store.audit.pages_with(id)
+    @drawn.audit.pages_with(id)
   } else {
-    store.audit.pages.keys()
+    @drawn.audit.pages.keys()
   }
 
-  audit = store.audit
+  audit = @drawn.audit
 
   <div class="pair">
     <label>
@@ -34,7 +36,9 @@ pub view PlaceFields(edit chosen: Whereabouts) {
         on.change={if @chosen.page is some(id) and not @pages.has(id) { @chosen.page = none }}
       >
         <option value="">"None: a page's own content"</option>
-        for id in store.components { <option value="{id}">{audit.components[id].name}</option> }
+        for id in store.components_by_name(audit) {
+          <option value="{id}">{audit.components[id].name}</option>
+        }
       </select>
     </label>
     <label>

@@ -3,7 +3,7 @@ import ../rules/audit { Audit, CheckId, PageId }
 import ../rules/finding { FindingId }
 import ../store
 import ../wording { check_name, finding_code, finding_places, place_name }
-import ./form_dialog { FormDialog }
+import ./form_dialog { FormDialog, audit_for }
 
 fn twins_to_withdraw(audit: Audit, id: FindingId) -> Text {
   twins = audit.open_twins(id)
@@ -12,14 +12,15 @@ fn twins_to_withdraw(audit: Audit, id: FindingId) -> Text {
 
 // `suggested` is the page that's chosen at first.
 pub view RetestForm(id: FindingId, suggested: PageId? = none, on.close) {
-  live locations = store.audit.locations(id)
+  live drawn = audit_for(:finding(id))
+  live locations = @drawn.audit.locations(id)
   var page: PageId? = if suggested is some(planned) {
     planned
   } else {
     store.audit.closing_pages(id).first()
   }
 
-  live can_close = @page is not some(tried) or store.audit.closing_pages(id).has(tried)
+  live can_close = @page is not some(tried) or @drawn.audit.closing_pages(id).has(tried)
 
   // Neither answer is chosen at first, so that a hasty Enter can't close a fault.
   var is_fixed: Bool? = none
@@ -51,7 +52,8 @@ pub view RetestForm(id: FindingId, suggested: PageId? = none, on.close) {
     on.close()
   }
 
-  finding = store.audit.findings.get(id) else return
+  audit = @drawn.audit
+  finding = audit.findings[id]
 
   <FormDialog
     title="Retest {finding_code(id)}"
@@ -69,7 +71,7 @@ pub view RetestForm(id: FindingId, suggested: PageId? = none, on.close) {
         "Retested on"
         <select value={edit @page}>
           for location in @locations {
-            <option value="{location}">{store.audit.pages[location].name}</option>
+            <option value="{location}">{audit.pages[location].name}</option>
           }
         </select>
       </label>
@@ -94,14 +96,14 @@ pub view RetestForm(id: FindingId, suggested: PageId? = none, on.close) {
       <p class="alert">"It's a shared fault, so this closes it on all {@locations.size} pages."</p>
     }
     if @is_fixed == true and @can_close {
-      for check in store.audit.in_order(store.audit.last_open_for(id)) {
+      for check in audit.in_order(audit.last_open_for(id)) {
         <label>
           <input
             type="checkbox"
             checked={@passing.has(check)}
             on.change={if checked { @passing.add(check) } else { @passing.swap_remove(check) }}
           />
-          "I've tested the whole of {check_name(store.audit, check)} on {place_name(store.audit, finding.place)}, and it passes"
+          "I've tested the whole of {check_name(audit, check)} on {place_name(audit, finding.place)}, and it passes"
           <small>"Otherwise the fault closes, and the check is untested there."</small>
         </label>
       }

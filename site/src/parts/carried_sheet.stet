@@ -1,8 +1,8 @@
 // A component's results as one page has them.
 import icons { Icon }
-import ../forms/exception_form { ExceptionForm }
-import ../forms/finding_form { NewFindingForm }
+import ../forms/open_form { open_form }
 import ../rules/audit { PageId, Spot }
+import ../rules/finding { Place }
 import ../rules/nesting { ComponentId }
 import ../store
 import ./check_row { CheckRow, FaultLinks, Sheet }
@@ -22,11 +22,7 @@ pub view CarriedSheet(page: PageId, component: ComponentId) {
   </Sheet>
 }
 
-type Form = excepting | logging
-
 view CarriedRow(spot: Spot) {
-  var form: Form? = none
-
   audit = store.audit
   code = audit.checks.get(spot.check)?.code else return
 
@@ -38,24 +34,19 @@ view CarriedRow(spot: Spot) {
       }
     }
     <VerdictBadge verdict={audit.spot_verdict(spot)}/>
-    <button class="ghost small" aria-label="Exception: {code}" on.click={@form = :excepting}>
+    <button
+      class="ghost small"
+      aria-label="Exception: {code}"
+      on.click={open_form(:exception(spot, audit.exceptions.get(spot)))}
+    >
       <Icon name={icons.split}/>"Exception"
     </button>
-    <button class="ghost small" aria-label="Log a fault: {code}" on.click={@form = :logging}>
+    <button
+      class="ghost small"
+      aria-label="Log a fault: {code}"
+      on.click={open_form(:new_finding(spot.check, Place.shared(spot.component)))}
+    >
       <Icon name={icons.flag}/>"Log a fault"
     </button>
-    match @form {
-      some(:excepting) => <ExceptionForm
-        spot={spot}
-        saved={audit.exceptions.get(spot)}
-        on.close={@form = none}
-      />
-      some(:logging) => <NewFindingForm
-        for_check={spot.check}
-        found_at={:shared(spot.component)}
-        on.close={@form = none}
-      />
-      none => {}
-    }
   </CheckRow>
 }

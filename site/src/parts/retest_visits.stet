@@ -1,15 +1,12 @@
 // The retest plan, for its own screen and for the report.
 import locale
-import ../forms/retest_form { RetestForm }
-import ../rules/audit { PageId }
+import ../forms/open_form { open_form }
 import ../rules/finding { FindingId }
 import ../rules/retest_plan { plan_retest }
 import ../store
 import ../wording { finding_code, place_name }
 
 pub view RetestVisits(has_buttons: Bool = false) {
-  // The form is kept here, so that it stays open if the plan changes behind it.
-  var retesting: (FindingId, PageId?)? = none
   live plan = plan_retest(store.book)
   live placed = @plan.visits.sum(visit => visit.findings.size)
   live affected = Set.of(store.book.claims.keys().flat_map(id => store.audit.locations(id))).size
@@ -36,7 +33,7 @@ pub view RetestVisits(has_buttons: Bool = false) {
         <ClaimList
           findings={visit.findings}
           has_buttons={has_buttons}
-          on.retest={@retesting = (value, visit.page)}
+          on.retest={open_form(:retest(value, visit.page))}
         />
       </article>
     }
@@ -46,12 +43,9 @@ pub view RetestVisits(has_buttons: Bool = false) {
         <ClaimList
           findings={@plan.unplaced}
           has_buttons={has_buttons}
-          on.retest={@retesting = (value, none)}
+          on.retest={open_form(:retest(value, none))}
         />
       </article>
-    }
-    if @retesting is some((id, page)) {
-      <RetestForm id={id} suggested={page} on.close={@retesting = none}/>
     }
   </div>
 }

@@ -1,7 +1,7 @@
 // The checklist, to be filled in for one page's own content or for one component.
 import icons { Icon }
 import widgets/menus
-import ../forms/finding_form { NewFindingForm }
+import ../forms/open_form { open_form }
 import ../rules/audit { CheckId, Outcome, Subject }
 import ../store
 import ../wording { check_name }
@@ -41,8 +41,6 @@ const choices: List<(Outcome, Text)> = [
 ]
 
 view ResultRow(subject: Subject, check: CheckId) {
-  var is_logging = false
-
   audit = store.audit
 
   if not audit.checks.has(check) { return }
@@ -80,12 +78,9 @@ view ResultRow(subject: Subject, check: CheckId) {
     <button
       class="ghost small"
       aria-label="Log a fault: {audit.checks[check].code}"
-      on.click={@is_logging = true}
+      on.click={open_form(:new_finding(check, subject.place()))}
     >
       <Icon name={icons.flag}/>"Log a fault"
     </button>
-    if @is_logging {
-      <NewFindingForm for_check={check} found_at={subject.place()} on.close={@is_logging = false}/>
-    }
   </CheckRow>
 }

@@ -1,4 +1,4 @@
-import ../forms/check_forms { CheckForm }
+import ../forms/open_form { open_form }
 import ../frame { Frame, Missing }
 import ../parts/check_row { FaultLinks }
 import ../parts/edit_buttons { EditButtons }
@@ -15,8 +15,6 @@ view CheckScreen(number: Int) at "/checklist/{number}" in Frame {
 }
 
 view Details(id: CheckId) {
-  var is_editing = false
-
   audit = store.audit
   check = audit.checks.get(id) else return
   unplaced = store.open_faults.filter(it => {
@@ -34,12 +32,9 @@ view Details(id: CheckId) {
       name={check.code}
       removal={:check(id)}
       list="/checklist"
-      on.open_form={@is_editing = true}
+      on.open_form={open_form(:check(id, check))}
     />
   </header>
-  if @is_editing {
-    <CheckForm id={id} saved={check} on.close={@is_editing = false}/>
-  }
   if not unplaced.is_empty() {
     <div class="alert warning">
       <div class="reasons">

@@ -1,4 +1,4 @@
-import ../forms/component_form { ComponentForm }
+import ../forms/open_form { open_form }
 import ../frame { Frame, Missing }
 import ../parts/edit_buttons { EditButtons }
 import ../parts/worksheet { Worksheet }
@@ -13,8 +13,6 @@ view ComponentScreen(number: Int) at "/components/{number}" in Frame {
 }
 
 view Details(id: ComponentId) {
-  var is_editing = false
-
   component = store.audit.components.get(id) else return
 
   <title>"{component.name} · Findings Book"</title>
@@ -27,12 +25,9 @@ view Details(id: ComponentId) {
       name={component.name}
       removal={:component(id)}
       list="/components"
-      on.open_form={@is_editing = true}
+      on.open_form={open_form(:component(id, component))}
     />
   </header>
-  if @is_editing {
-    <ComponentForm id={id} saved={component} on.close={@is_editing = false}/>
-  }
   <div class="with-aside">
     <section>
       <h2>"Results"</h2>

@@ -1,7 +1,7 @@
 import fields
 import icons { Icon }
 import extra/data_table { DataTable, column }
-import ../forms/component_form { ComponentForm }
+import ../forms/open_form { open_form }
 import ../frame { Frame }
 import ../parts/marks { TallyBar }
 import ../rules/audit { Audit }
@@ -37,7 +37,6 @@ const columns = [
 ]
 
 view Components() at "/components" in Frame {
-  var is_adding = false
   live rows = store.components.map(id => row_for(store.audit, id))
   live table = data_table.table(@rows, row => "{row.id}", columns, default_sort: "name")
 
@@ -46,11 +45,10 @@ view Components() at "/components" in Frame {
     <hgroup>
       <h1>"Components"</h1><p>"Test one once, and its results carry to every page that has it."</p>
     </hgroup>
-    <button class="primary" on.click={@is_adding = true}>
+    <button class="primary" on.click={open_form(:new_component)}>
       <Icon name={icons.plus}/>"Add a component"
     </button>
   </header>
-  if @is_adding { <ComponentForm on.close={@is_adding = false}/> }
   <DataTable
     table={@table}
     label="Components"

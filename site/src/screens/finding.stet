@@ -1,9 +1,7 @@
 import icons { Icon }
 import locale
 import router
-import ../forms/claim_form { ClaimForm }
-import ../forms/finding_form { EditFindingForm }
-import ../forms/retest_form { RetestForm }
+import ../forms/open_form { open_form }
 import ../frame { Frame, Missing }
 import ../parts/marks { SeverityMark, StatusBadge }
 import ../parts/spread_diagram { SpreadDiagram }
@@ -37,11 +35,7 @@ pub action withdraw(id: FindingId) {
   }
 }
 
-type Form = claiming | retesting | editing
-
 view Details(id: FindingId) {
-  var form: Form? = none
-
   audit = store.audit
   finding = audit.findings.get(id) else return
 
@@ -53,24 +47,20 @@ view Details(id: FindingId) {
       if finding.is_merged() { <p>{also_reported(finding)}</p> }
     </hgroup>
     <div class="row">
-      <button class="ghost" on.click={@form = :editing}><Icon name={icons.pencil}/>"Edit"</button>
+      <button class="ghost" on.click={open_form(:finding(id, finding))}>
+        <Icon name={icons.pencil}/>"Edit"
+      </button>
       <button class="ghost" on.click={withdraw(id)}><Icon name={icons.trash_2}/>"Withdraw"</button>
       match store.book.status(id) {
-        :open => <button on.click={@form = :claiming}>"Record a claimed fix"</button>
+        :open => <button on.click={open_form(:new_claim(id))}>"Record a claimed fix"</button>
         :claimed => <button on.click={store.attempt("drop a claim", book => book.drop_claim(id))}>
           "Drop the claim"
         </button>
         :fixed => {}
       }
-      <button class="primary" on.click={@form = :retesting}>"Record a retest"</button>
+      <button class="primary" on.click={open_form(:retest(id, none))}>"Record a retest"</button>
     </div>
   </header>
-  match @form {
-    some(:claiming) => <ClaimForm id={id} on.close={@form = none}/>
-    some(:retesting) => <RetestForm id={id} on.close={@form = none}/>
-    some(:editing) => <EditFindingForm id={id} saved={finding} on.close={@form = none}/>
-    none => {}
-  }
   <dl class="facts">
     <div><dt>"Status"</dt><dd><StatusBadge status={store.book.status(id)}/></dd></div>
     <div><dt>"Severity"</dt><dd><SeverityMark severity={finding.fault.severity}/></dd></div>

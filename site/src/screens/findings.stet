@@ -2,13 +2,11 @@ import fields
 import icons { Icon }
 import uploads
 import extra/data_table { DataTable, FilterOption, column }
-import ../forms/finding_form { NewFindingForm }
-import ../forms/merge_form { MergeForm }
-import ../forms/statuses_form { StatusesForm, read_client_file }
+import ../forms/open_form { open_form }
+import ../forms/statuses_form { read_client_file }
 import ../frame { Frame }
 import ../parts/marks { SeverityMark, StatusBadge }
 import ../rules/book { Book, Status }
-import ../rules/client_csv
 import ../rules/finding { FindingId, Severity }
 import ../store
 import ../wording { also_reported, check_names, finding_code, place_name }
@@ -42,10 +40,7 @@ fn row_for(book: Book, id: FindingId) -> Row {
   }
 }
 
-type Form = logging | merging | reading(List<client_csv.Row>)
-
 view Findings() at "/findings" in Frame {
-  var form: Form? = none
   live rows = store.audit.findings.keys().map(id => row_for(store.book, id))
   live columns = [
     column("code", "No.", cell_class: "card-top"),
@@ -66,7 +61,7 @@ view Findings() at "/findings" in Frame {
   action read_csv(file: File) {
     skip if running
 
-    if await read_client_file(file) is some(file_rows) { @form = :reading(file_rows) }
+    if await read_client_file(file) is some(file_rows) { open_form(:statuses(file_rows)) }
   }
 
   <title>"Findings · Findings Book"</title>
@@ -82,20 +77,14 @@ view Findings() at "/findings" in Frame {
       >
         <Icon name={icons.sheet}/>"Read the client's CSV"
       </uploads.FileButton>
-      <button disabled={store.open_faults.size < 2} on.click={@form = :merging}>
+      <button disabled={store.open_faults.size < 2} on.click={open_form(:merge)}>
         <Icon name={icons.merge}/>"Merge findings"
       </button>
-      <button class="primary" on.click={@form = :logging}>
+      <button class="primary" on.click={open_form(:new_finding(none, none))}>
         <Icon name={icons.plus}/>"Log a fault"
       </button>
     </div>
   </header>
-  match @form {
-    some(:logging) => <NewFindingForm on.close={@form = none}/>
-    some(:merging) => <MergeForm on.close={@form = none}/>
-    some(:reading(file_rows)) => <StatusesForm rows={file_rows} on.close={@form = none}/>
-    none => {}
-  }
   <DataTable table={@table} label="Findings" empty="No faults have been logged.">
     view cell(row, field) {
       match field {

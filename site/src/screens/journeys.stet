@@ -1,5 +1,5 @@
 import icons { Icon }
-import ../forms/journey_form { JourneyForm }
+import ../forms/open_form { open_form }
 import ../frame { Frame }
 import ../parts/edit_buttons { EditButtons }
 import ../parts/journey_steps { JourneySteps }
@@ -8,16 +8,17 @@ import ../rules/audit { Journey, JourneyId }
 import ../store
 
 view Journeys() at "/journeys" in Frame {
-  var is_adding = false
-
   <title>"Journeys · Findings Book"</title>
   <header>
     <hgroup><h1>"Journeys"</h1><p>"A journey passes only if every step does."</p></hgroup>
-    <button class="primary" disabled={store.audit.pages.is_empty()} on.click={@is_adding = true}>
+    <button
+      class="primary"
+      disabled={store.audit.pages.is_empty()}
+      on.click={open_form(:new_journey)}
+    >
       <Icon name={icons.plus}/>"Add a journey"
     </button>
   </header>
-  if @is_adding { <JourneyForm on.close={@is_adding = false}/> }
   if store.audit.pages.is_empty() {
     <div class="empty">
       <p>"A journey goes from page to page, so " <a href="/pages">"add some pages"</a> " first."</p>
@@ -31,8 +32,6 @@ view Journeys() at "/journeys" in Frame {
 }
 
 view JourneyCard(id: JourneyId, journey: Journey) {
-  var is_editing = false
-
   <article class="card stack">
     <div class="row spaced">
       <h2>"{journey.name} " <VerdictBadge verdict={store.audit.journey_verdict(journey)}/></h2>
@@ -40,12 +39,9 @@ view JourneyCard(id: JourneyId, journey: Journey) {
         name={journey.name}
         removal={:journey(id)}
         list="/journeys"
-        on.open_form={@is_editing = true}
+        on.open_form={open_form(:journey(id, journey))}
       />
     </div>
     <JourneySteps journey={journey}/>
-    if @is_editing {
-      <JourneyForm id={id} saved={copy journey} on.close={@is_editing = false}/>
-    }
   </article>
 }

@@ -1,7 +1,7 @@
 import icons { Icon }
 import uploads
 import ../book_files { save_to_file }
-import ../forms/cover_forms { CoverForm, NewAuditForm }
+import ../forms/open_form { open_form }
 import ../frame { Frame }
 import ../parts/fault_explorer { FaultExplorer }
 import ../parts/marks { VerdictBadge }
@@ -10,18 +10,14 @@ import ../parts/verdict_grid { VerdictGrid }
 import ../rules/verdict { Verdict }
 import ../store
 
-type Form = details | new_audit
-
 view Overview() at "/" in Frame {
-  var form: Form? = none
-
   cover = store.book.cover
 
   <title>"Overview · Findings Book"</title>
   <header>
     <hgroup><h1>{cover.title}</h1><p>{cover.byline()}</p></hgroup>
     <div class="row">
-      <button class="ghost" on.click={@form = :details}>
+      <button class="ghost" on.click={open_form(:cover)}>
         <Icon name={icons.pencil}/>"Details"
       </button>
       <button class="ghost" on.click={save_to_file()}>
@@ -35,16 +31,11 @@ view Overview() at "/" in Frame {
       >
         <Icon name={icons.folder_open}/>"Open a file"
       </uploads.FileButton>
-      <button class.primary={cover.is_example} on.click={@form = :new_audit}>
+      <button class.primary={cover.is_example} on.click={open_form(:new_audit)}>
         "Start a new audit"
       </button>
     </div>
   </header>
-  match @form {
-    some(:details) => <CoverForm on.close={@form = none}/>
-    some(:new_audit) => <NewAuditForm on.close={@form = none}/>
-    none => {}
-  }
   if cover.is_example {
     <p class="alert primary example">
       "This is an example to play with. Record a fault once, and the book works out every page and journey that it fails."

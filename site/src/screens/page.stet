@@ -1,4 +1,4 @@
-import ../forms/page_form { PageForm }
+import ../forms/open_form { open_form }
 import ../frame { Frame, Missing }
 import ../parts/edit_buttons { EditButtons }
 import ../parts/carried_sheet { CarriedSheet }
@@ -22,7 +22,6 @@ view PageScreen(number: Int, edit part: Text = "") at "/pages/{number}" in Frame
 }
 
 view Details(id: PageId, edit part: Text) {
-  var is_editing = false
   live subject = read_part(store.audit, id, @part)
 
   page = store.audit.pages.get(id) else return
@@ -39,12 +38,9 @@ view Details(id: PageId, edit part: Text) {
       name={page.name}
       removal={:page(id)}
       list="/pages"
-      on.open_form={@is_editing = true}
+      on.open_form={open_form(:page(id, page))}
     />
   </header>
-  if @is_editing {
-    <PageForm id={id} saved={page} on.close={@is_editing = false}/>
-  }
   <div class="with-aside leading">
     <section>
       <h2>"What's on it"</h2>

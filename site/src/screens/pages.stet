@@ -1,7 +1,7 @@
 import fields
 import icons { Icon }
 import extra/data_table { DataTable, column }
-import ../forms/page_form { PageForm }
+import ../forms/open_form { open_form }
 import ../frame { Frame }
 import ../parts/marks { TallyBar, VerdictBadge, verdict_options }
 import ../rules/audit { Audit, PageId }
@@ -31,7 +31,6 @@ const columns = [
 ]
 
 view Pages() at "/pages" in Frame {
-  var is_adding = false
   live rows = store.audit.pages.keys().map(id => row_for(store.audit, id))
   live table = data_table.table(@rows, row => "{row.id}", columns)
 
@@ -40,11 +39,10 @@ view Pages() at "/pages" in Frame {
     <hgroup>
       <h1>"Pages"</h1><p>"A page passes when its own content and all its components do."</p>
     </hgroup>
-    <button class="primary" on.click={@is_adding = true}>
+    <button class="primary" on.click={open_form(:new_page)}>
       <Icon name={icons.plus}/>"Add a page"
     </button>
   </header>
-  if @is_adding { <PageForm on.close={@is_adding = false}/> }
   <DataTable table={@table} label="Pages" empty="No pages yet. Add the ones that you've sampled.">
     view cell(row, field) {
       match field {

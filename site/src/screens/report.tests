@@ -1,6 +1,6 @@
 import csv
-import test_tabs { css, open_tab }
-import ../steps { go_to }
+import test_tabs { BrowserTab, css, open_tab }
+import ../steps { go_to, grid_row, log_fault, retest }
 
 with test_tabs
 
@@ -36,6 +36,28 @@ test "the untested areas are apart from the failures, even on pages that have fa
   tab.click("Passed: 1.4.10")
   go_to(tab, "Report")
   expect tab.texts(css("#untested h3")) == ["Route map", "My bookings (own content)"]
+}
+
+// The components under Untested areas, each with its checks and its pages.
+fn untested_components(tab: BrowserTab) -> List<Text> {
+  go_to(tab, "Report")
+  tab.texts(css("#untested article:has([href^='/components']) :is(h3, dd)"))
+}
+
+test "what a fault fails on one page isn't untested there, until the fault is gone" {
+  set_time_limit(120s)
+  tab = open_tab("/components")
+  route_map: List<Text> = ["Route map", "2.5.8 Target size", "Island guide"]
+  log_fault(tab, "Route map", "1.4.10", "The map is cut off", only_on: "Island guide")
+  expect untested_components(tab)[3..] == route_map
+  log_fault(tab, "Fare table", "1.4.10", "Prices are cut off", only_on: "Timetables")
+  expect untested_components(tab)[..3] == ["Fare table", "1.4.10 Reflow", "Search results"]
+
+  retest(tab, 10, "It's fixed")
+  expect untested_components(tab)[..3]
+    == ["Fare table", "1.4.10 Reflow", "Timetables, Search results"]
+  expect untested_components(tab)[3..] == route_map
+  expect grid_row(tab, 5) == "F PUUPPPPUPPFP"
 }
 
 test "the report has the plan, every verdict, the exceptions and what's been fixed" {

@@ -4,6 +4,7 @@
 // itself isn't listed for it until that fault is gone.
 import ./audit { Audit, CheckId, PageId, Spot }
 import ./finding { Place }
+import ./nesting { ComponentId }
 
 pub data Gap { key place: Place, checks: List<CheckId> }
 
@@ -81,6 +82,20 @@ pub fn Gap.pages(self, audit: Audit) -> List<PageId> {
     :shared(component) => audit.pages_with(component).filter(page => {
       @checks.any(check => not audit.exceptions.has(Spot { page, component, check }))
     })
+  }
+}
+
+// A component is listed for a check only if it's untested for it on one of the pages that are
+// listed, and a page only if the component is untested there for one of the checks.
+pub proof fn nothing_known_is_listed(audit: Audit, gap: Gap, component: ComponentId) {
+  require gaps(audit) returns _ and gap.pages(audit) returns _
+  require gaps(audit).has(gap) and gap.place.component_id() == component
+  claim every check in gap.checks {
+    any page in gap.pages(audit) { audit.spot_verdict(Spot { page, component, check }) == :untested }
+  }
+
+  claim every page in gap.pages(audit) {
+    any check in gap.checks { audit.spot_verdict(Spot { page, component, check }) == :untested }
   }
 }
 

@@ -128,13 +128,14 @@ pub fn Model.holes(self) -> List<Hole> {
   for node in @nodes {
     for item in @items {
       pages = @pages().filter(page => @holds(page, node))
-      holds_up = pages.filter(page => not @exceptions.has((page, node, item)))
-      if @own_verdict(node, item) == :untested and not holds_up.is_empty() {
+      untested = pages.filter(page => @part_verdict(page, node, item) == :untested)
+      holds_up = untested.filter(page => not @exceptions.has((page, node, item)))
+      if not holds_up.is_empty() {
         holes.push(Hole { node, only_on: none, item, holds_up })
       }
 
-      for page in pages {
-        if not holds_up.has(page) and @part_verdict(page, node, item) == :untested {
+      for page in untested {
+        if not holds_up.has(page) {
           holes.push(Hole { node, only_on: page, item, holds_up: [page] })
         }
       }

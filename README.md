@@ -208,7 +208,9 @@ logged for every page that has it, and not for one page alone.
 - **Failures and untested areas are kept apart.** Untested areas has only what's Untested. Every part
   that's Untested on a page is there, with that check and that page, even if another part has failed
   the page. A part isn't listed for a check while one of its own faults fails it, even if you never
-  finished that check.
+  finished that check. Nor is a component untested on a page where a fault for that page alone fails
+  it. So its check is listed only while it's Untested on one of the listed pages, and a page only while
+  one of the listed checks is Untested there. They come back when the fault is gone.
 - **The retest plan** has each claimed fix exactly once, sends you only to pages that can close it,
   and has no page that could be dropped. It isn't always the shortest possible.
 - **A book stays well formed.** Nothing in the audit refers to a page, component or check that isn't

@@ -1,12 +1,29 @@
 // The untested areas. Each is listed at the place where the testing has to be done, so a component
 // is here once, and not once for each page. One is listed even if its page has failed for another
 // reason, since fixing that fault wouldn't make the page pass. But a place that has failed a check
-// itself isn't listed for it until that fault is gone.
+// itself isn't listed for it until that fault is gone, and nor is a page on which it has.
 import ./audit { Audit, CheckId, PageId, Spot }
 import ./finding { Place }
 import ./nesting { ComponentId }
 
 pub data Gap { key place: Place, checks: List<CheckId> }
+
+// Whether a page goes by the component's own verdict, with no exception or fault for that page
+// alone.
+fn is_carried(audit: Audit, spot: Spot) -> Bool {
+  claim if audit.components_on(spot.page).has(spot.component) {
+    (result and audit.own_verdict(:component(spot.component), spot.check) == :untested)
+      == (not audit.exceptions.has(spot) and audit.spot_verdict(spot) == :untested)
+  }
+
+  not audit.exceptions.has(spot) and not audit.findings.any((_, finding) => {
+    finding.place is :local(page, component)
+      and page == spot.page
+      and component == spot.component
+      and finding.checks.has(spot.check)
+      and finding.is_open()
+  })
+}
 
 fn is_untested(audit: Audit, place: Place, check: CheckId) -> Bool {
   match place {
@@ -14,8 +31,8 @@ fn is_untested(audit: Audit, place: Place, check: CheckId) -> Bool {
     :shared(component) => {
       audit.own_verdict(:component(component), check) == :untested
         and audit.pages.any((page, _) => {
-          not audit.exceptions.has(Spot { page, component, check })
-            and audit.components_on(page).has(component)
+          audit.components_on(page).has(component)
+            and is_carried(audit, Spot { page, component, check })
         })
     }
     :local(page, component) => {
@@ -35,6 +52,10 @@ pub fn gaps(audit: Audit) -> List<Gap> {
         :local(page, component) => audit.spot_verdict(Spot { page, component, check }) == :untested
       }
     }
+  }
+
+  claim every gap in result {
+    every check in gap.checks { is_untested(audit, gap.place, check) }
   }
 
   claim result.all_distinct(gap => gap.place)
@@ -73,14 +94,14 @@ pub fn Gap.pages(self, audit: Audit) -> List<PageId> {
     result.has(page) == match @place {
       :page(only) | :local(only, _) => page == only
       :shared(component) => audit.components_on(page).has(component)
-        and any check in @checks { not audit.exceptions.has(Spot { page, component, check }) }
+        and any check in @checks { is_carried(audit, Spot { page, component, check }) }
     }
   }
 
   match @place {
     :page(page) | :local(page, _) => [page]
     :shared(component) => audit.pages_with(component).filter(page => {
-      @checks.any(check => not audit.exceptions.has(Spot { page, component, check }))
+      @checks.any(check => is_carried(audit, Spot { page, component, check }))
     })
   }
 }
@@ -91,12 +112,18 @@ pub proof fn nothing_known_is_listed(audit: Audit, gap: Gap, component: Componen
   require gaps(audit) returns _ and gap.pages(audit) returns _
   require gaps(audit).has(gap) and gap.place.component_id() == component
   claim every check in gap.checks {
-    any page in gap.pages(audit) { audit.spot_verdict(Spot { page, component, check }) == :untested }
+    any page in gap.pages(audit) {
+      audit.spot_verdict(Spot { page, component, check }) == :untested
+    }
   }
 
   claim every page in gap.pages(audit) {
-    any check in gap.checks { audit.spot_verdict(Spot { page, component, check }) == :untested }
+    any check in gap.checks {
+      audit.spot_verdict(Spot { page, component, check }) == :untested
+    }
   }
+
+  prove every check in gap.checks { is_untested(audit, gap.place, check) }
 }
 
 // A page's own content that's untested for a check is listed, under that page and that check.

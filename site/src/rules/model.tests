@@ -130,9 +130,7 @@ pub fn Model.holes(self) -> List<Hole> {
       pages = @pages().filter(page => @holds(page, node))
       untested = pages.filter(page => @part_verdict(page, node, item) == :untested)
       holds_up = untested.filter(page => not @exceptions.has((page, node, item)))
-      if not holds_up.is_empty() {
-        holes.push(Hole { node, only_on: none, item, holds_up })
-      }
+      if not holds_up.is_empty() { holes.push(Hole { node, only_on: none, item, holds_up }) }
 
       for page in untested {
         if not holds_up.has(page) {

@@ -1,7 +1,9 @@
 // Runs random histories on a Book and on a plain model of it, and compares what they say.
 import json
 import time
+import ../parts/spread { spread_of }
 import ../spreadsheet { findings_csv }
+import ../wording { listed, location_names, reach }
 import ./audit { Check, CheckId, Exception, Journey, Outcome, Page, PageId, Spot, Step, Subject }
 import ./book { Book, Status, read_book }
 import ./client_csv { read_rows }
@@ -154,6 +156,7 @@ fn Trial.remove_node(edit self, node: Int) {
     @model.links.retain(link => link.0 != node and link.1 != node)
     @model.results.retain((key, _) => key.0 != node)
     @model.drop_strays()
+    for _, edit bug in @model.bugs { bug.failed_at_closing.retain(failed => failed.0 != node) }
     if @model.last_retested_on == node { @model.last_retested_on = none }
   }
 }
@@ -445,6 +448,7 @@ fn Trial.retest(edit self, id: Int, page: Int?, is_fixed: Bool, passing: Set<Int
     is_open: not is_fixed,
     waiting: none,
     notes: bug.history() + [note],
+    failed_at_closing: @model.said_to_fail(id),
   }
 
   @model.last_retested_on = page
@@ -556,12 +560,31 @@ fn Trial.compare_findings(self) {
     pages = @model.pages_of(number)
     expect @book.audit.findings[id].checks == Set.of(@checks(bug.items))
     expect @book.audit.locations(id) == pages.map(page => @page(page)).sorted_by(page => Int(page))
-    expect @book.audit.journeys_hit(id).is_empty() == not @model.steps.any(page => pages.has(page))
     status: Status = if bug.is_claimed() { :claimed } else if bug.is_open { :open } else { :fixed }
     expect @book.status(id) == status
     expect @book.claims.get(id)?.note == bug.waiting.map(note => "{note.serial}")
     @compare_history(id, bug)
+    @compare_shown_pages(id, bug)
   }
+}
+
+// What the screens and the CSV say of a fault's pages and journeys.
+fn Trial.compare_shown_pages(self, id: FindingId, bug: Bug) {
+  (audit, failed) = (@book.audit, @model.said_to_fail(Int(id)))
+  pages = Set.of(failed.map(it => it.0)).keys().sorted_by(page => Int(@page(page)))
+  expect location_names(audit, id) == pages.map(page => {
+    codes = failed.filter(it => it.0 == page).map(it => "Check {it.1}").sorted()
+    if codes.size == bug.items.size { "Page {page}" } else { "Page {page} ({listed(codes)} only)" }
+  })
+
+  is_on_journey = @model.steps.any(page => pages.has(page))
+  expect audit.journeys_hit(id).is_empty() == not is_on_journey
+  expect reach(audit, id)
+    == pages.size.with_noun("page", "pages") + if is_on_journey { ", 1 journey" } else { "" }
+
+  drawn = spread_of(audit, id).first_where(column => column.title == "Pages")?.nodes else []
+  expect drawn.filter(node => not node.is_spared).map(node => node.label).sorted()
+    == pages.map(page => "Page {page}").sorted()
 }
 
 fn Trial.compare_history(self, id: FindingId, bug: Bug) {
@@ -587,9 +610,9 @@ fn Trial.compare_history(self, id: FindingId, bug: Bug) {
 }
 
 fn Trial.compare_gaps(self) {
-  (listed, holes) = (gaps(@book.audit), @model.holes())
-  expect listed.sum(gap => gap.checks.size) == holes.size
-  for gap in listed {
+  (found, holes) = (gaps(@book.audit), @model.holes())
+  expect found.sum(gap => gap.checks.size) == holes.size
+  for gap in found {
     here = holes.filter(hole => @place(hole.node, hole.only_on) == gap.place)
     expect not here.is_empty()
     expect Set.of(gap.checks) == Set.of(here.map(hole => @item_ids[hole.item]))
@@ -661,6 +684,26 @@ test "a book agrees with the model after every move, and reads back from JSON" (
 
   fresh = preview(trial.book, read_rows(findings_csv(trial.book)))
   expect fresh.changes.is_empty() and fresh.left_out.is_empty()
+}
+
+// Random moves alone would seldom fix a fault and then change the sample under it.
+test "a fixed fault's pages agree with the model, whatever happens afterwards" (moves: List<Move>) {
+  set_time_limit(120s)
+  var trial = Trial {}
+  for (holder, held) in [(3, 0), (0, 1), (4, 1), (5, 1)] { trial.toggle(holder, held) }
+  trial.route([4])
+  for node in [0, 1] {
+    trial.log(Bug { node, items: Set.of([0, 1]), only_on: none, title: 0 })
+  }
+
+  for (page, item) in [(4, 0), (4, 1), (5, 0)] { trial.excuse(page, 1, item, :passed, 0xff) }
+  for id in [1, 2] { trial.retest(id, 3, true, Set()) }
+  for move in moves {
+    trial.play(move)
+    trial.compare_findings()
+    trial.compare_verdicts()
+    expect read_book(json.encode(trial.book)) == trial.book
+  }
 }
 
 // Random moves alone would seldom read a file into a book that has every kind of finding.

@@ -18,6 +18,7 @@ pub data Bug {
   waiting: Note? = none,
   notes: List<Note> = [],  // The rest of its history.
   other_numbers: Set<Int> = Set(),
+  failed_at_closing: List<(Int, Int)> = [],  // Pages and items, as of its latest closing.
 }
 
 pub fn Bug.is_claimed(self) -> Bool { @waiting is not none }
@@ -60,6 +61,12 @@ pub fn Model.has_bug(self, page: Int, item: Int, id: Int) -> Bool {
 
 pub fn Model.pages_of(self, id: Int) -> List<Int> {
   @pages().filter(page => @items.any(item => @has_bug(page, item, id)))
+}
+
+// The pages and items that the bug is said to fail, or to have failed if it's fixed.
+pub fn Model.said_to_fail(self, id: Int) -> List<(Int, Int)> {
+  if not @bugs[id].is_open { return @bugs[id].failed_at_closing }
+  @pages().flat_map(page => @items.keys().filter(item => @has_bug(page, item, id)).map(item => (page, item)))
 }
 
 // The pages that have the bug, less any with an exception for one of its items, unless that leaves

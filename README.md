@@ -41,6 +41,18 @@ in it, or a change that the browser couldn't save.
   that check names the fault afterwards. A fixed fault's checks can't change.
 - A change of checks that makes a repeat or a twin of another finding is refused, and names it.
 
+## A fixed fault's pages
+
+- Wherever they're shown or counted, they're those that it had when it was closed, under their present
+  names, less any since removed. So are the checks that reached each. Its journeys are those that now
+  pass through them. Seeing that it's still fixed changes none of this.
+- Reopened, it follows today's sample again, and closing it again records its pages afresh.
+- Where you may retest it goes by today's sample, even while it's fixed. So does the diagram's "Carried
+  by", which says if the component is no longer on a page.
+- **A book from an earlier version has no such record,** so its fixed faults get the pages that its sample
+  gives them when it's opened. Those may not be the pages that they really had. An earlier version also
+  drops the record if it saves the book.
+
 ## Merging
 
 Two or more open findings become one open fault, at a place that you choose, with all their checks.
@@ -150,8 +162,8 @@ Each tab follows the other.
 - **Which files are refused?** One that's damaged, refers to what isn't in it, or has a result under
   an open fault. So is one with a blank or repeated name, a part listed twice, a component inside
   itself, a journey with no steps, an exception for a component that's not on its page, a claim
-  waiting on a fixed fault, a fault with no check, or a number that two faults have. A repeated fault
-  is let in, since rewording could once make one.
+  waiting on a fixed fault, a fault with no check, a number that two faults have, or a record of pages
+  for a fault that isn't fixed. A repeated fault is let in, since rewording could once make one.
 - **Do earlier books open?** Yes, with the same verdicts and numbers. But once this version has saved a
   book that has findings, one from before faults had several checks can't read it.
 
@@ -184,18 +196,22 @@ logged for every page that has it, and not for one page alone.
   one fault a repeat of another. Nor does logging, editing, merging or reopening make two faults with
   the same title and part fail one page for one check. The same fault in other words, or on another
   part, isn't caught.
-- **A shared fault has all its locations.** Its list has each page that has its component, at any
-  depth, once. It leaves out only a page whose exceptions name that fault for all its checks. While
-  it's open, it fails those pages for each of its checks, unless that check's exception names it. It
-  fails no other check. No earlier exception covers a new fault, or a check that's added to one.
+- **An open shared fault has all its locations.** Its list has each page that has its component, at any
+  depth, once. It leaves out only a page whose exceptions name that fault for all its checks. It fails
+  those pages for each of its checks, unless that check's exception names it. It fails no other check.
+  No earlier exception covers a new fault, or a check that's added to one.
+- **Changing the sample never gives a fixed fault another page.** Closing a fault records just the pages
+  that it has, and its list is those for as long as it stays fixed, less any that's removed. Every fixed
+  fault in a book that's opened has such a record. That each screen and the CSV use that list is only
+  tested.
 - **A merge changes the verdict on a page or a journey only to Failed,** for each check and as a whole.
   It changes no check's verdict. A part that the fault has left can stop failing, but its page still
   fails. The merged fault's number, title, severity, checks, other numbers and waiting claim are as
   Merging says, and so are the results and the exceptions. Its details, its history and a tie between
   claims are only tested.
 - **A claim of a fix changes no verdict,** and nor does dropping one. Only a retest closes a fault, and
-  only withdrawing or merging takes it out of the book. A retest on a page that doesn't have the fault
-  is refused, and so is a change to a fixed fault's checks.
+  only withdrawing or merging takes it out of the book. A retest on a page where today's sample doesn't
+  put the fault is refused, and so is a change to a fixed fault's checks.
 - **A shared fault is never closed on a page with an exception** for its component and any of its
   checks, while a page without one has it.
 - **A client's rows change only the findings that are listed for you,** and nothing if that list would
@@ -252,12 +268,13 @@ form without asking.
 - That a fair change to the sample, a new fault, an edit, a merge or an exception is accepted, which
   refusal a bad one gets, and that a saved book reads back the same. Random histories of every kind of
   change, on three pages, three components and three checks, compare these with a plain model after
-  each move. They also compare the verdicts, the locations, the untested areas, the retest plan, each
-  fault's history, and the pages that a merge says will newly fail.
+  each move. They also compare the verdicts, the locations, a fixed fault's pages as they're shown, the
+  untested areas, the retest plan, each fault's history, and the pages that a merge says will newly fail.
 - That a client's CSV changes nothing until you accept, which files are refused, why a row is left out,
   and that a usable one isn't. The random histories read such files too, and end by reading their own
   export.
-- That the example, as it was saved when a fault had one check, opens as the same book.
+- That the example, as it was saved when a fault had one check, opens as the same book, and that a new
+  page doesn't join a fixed fault in an earlier book.
 - That the plan is the shortest there is on three pages, and stays on the page that's being retested.
 - Which names count as the same, and which faults as repeats. The proofs take both as given.
 - Refusing a blank name in a file, the routes in the diagram, and reading a pasted checklist.

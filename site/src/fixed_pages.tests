@@ -99,6 +99,19 @@ test "a fixed fault keeps a page that its component has left, and that page's jo
   expect tab.texts(css("[aria-label=Journeys] a")) == ["Book a crossing 1 of 5 steps"]
 }
 
+test "the diagram still leads to a page that a nested component has left" {
+  set_time_limit(120s)
+  tab = open_tab("/")
+  retest(tab, 1, "It's fixed")
+  take_off(tab, "Passenger form", "Passenger details")
+  tab.visit("/findings/1")
+  expect tab.texts(css("[aria-label='Carried by'] a"))
+    == ["Sailing search", "Directly on the page", "No longer on the page", "Passenger form"]
+  expect tab.texts(css("[aria-label=Pages] a"))[4..]
+    == ["Timetables exception", "Passenger details"]
+  expect tab.count(css(".wires:nth-child(4) path")) == 7
+}
+
 test "a fixed fault still says which of its checks a page had" {
   set_time_limit(120s)
   tab = open_tab("/")

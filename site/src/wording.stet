@@ -75,14 +75,14 @@ pub fn page_names(audit: Audit, pages: [PageId]) -> List<Text> {
 // don't.
 pub fn only_some_checks(audit: Audit, id: FindingId, page: PageId) -> Text? {
   checks = audit.findings[id].checks
-  reaching = checks.filter(check => audit.reaches(id, page, check))
+  reaching = audit.shown_checks(id, page)
   if reaching.is_empty() or reaching == checks { return none }
   "{listed(audit.in_order(reaching).map(check => "{audit.checks[check].code}"))} only"
 }
 
 // Such as "Home", and "Contact us (1.3.1 and 4.1.2 only)".
 pub fn location_names(audit: Audit, id: FindingId) -> List<Text> {
-  audit.locations(id).map(page => {
+  audit.shown_pages(id).map(page => {
     name = audit.pages[page].name
     if only_some_checks(audit, id, page) is some(which) { "{name} ({which})" } else { "{name}" }
   })
@@ -94,7 +94,7 @@ pub fn journey_names(audit: Audit, journeys: [JourneyId]) -> List<Text> {
 
 // Such as "5 pages, 2 journeys".
 pub fn reach(audit: Audit, id: FindingId) -> Text {
-  pages = audit.locations(id).size.with_noun("page", "pages")
+  pages = audit.shown_pages(id).size.with_noun("page", "pages")
   journeys = audit.journeys_hit(id).size
   if journeys == 0 { pages } else { "{pages}, {journeys.with_noun("journey", "journeys")}" }
 }

@@ -92,7 +92,7 @@ pub view RetestForm(id: FindingId, suggested: PageId? = none, on.close) {
         "It still fails"
       </label>
     </fieldset>
-    if @is_fixed == true and @can_close and @locations.size > 1 {
+    if @is_fixed == true and @can_close and finding.is_open() and @locations.size > 1 {
       <p class="alert">"It's a shared fault, so this closes it on all {@locations.size} pages."</p>
     }
     if @is_fixed == true and @can_close {

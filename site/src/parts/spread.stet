@@ -17,13 +17,13 @@ pub data Node {
 
 pub data Column { key title: Text, nodes: List<Node> }
 
-// A page that the fault gets to, and how.
-data Stop { page: PageId, routes: List<Route>, is_spared: Bool }
+// A page that the fault gets to, and how. The route is none if its component has left the page.
+data Stop { page: PageId, routes: List<Route?>, is_spared: Bool }
 
 pub fn spread_of(audit: Audit, id: FindingId) -> List<Column> {
   var stops = stops_of(audit, id)
   routes = Set.of(stops.flat_map(stop => stop.routes)).keys()
-  is_nested = routes.any(route => not route.is_empty())
+  is_nested = routes.any(route => route?.is_empty() == false)
 
   // Keeping each route's pages together leaves fewer wires to cross.
   stops.sort_by(stop => feeders(stop, routes).min() else 0)
@@ -32,11 +32,7 @@ pub fn spread_of(audit: Audit, id: FindingId) -> List<Column> {
     Column { title: "Recorded once", nodes: [origin(audit, audit.findings[id].place)] },
   ]
   if is_nested {
-    nodes = routes.map(route => Node {
-      label: route_name(audit, route),
-      href: link_to(route),
-      fed_by: [0],
-    })
+    nodes = routes.map(route => route_node(audit, route))
 
     columns.push(Column { title: "Carried by", nodes })
   }
@@ -53,20 +49,25 @@ fn stops_of(audit: Audit, id: FindingId) -> List<Stop> {
   finding = audit.findings[id]
   var stops = List<Stop>()
   for page, record in audit.pages {
-    var stop = Stop { page, routes: [], is_spared: not audit.occurs_on(id, page) }
-    if finding.place.component_id() is some(component) {
-      stop.routes = routes_to(audit.components, record.parts, component)
-    }
-
-    is_carried = finding.place is :shared(_) and not stop.routes.is_empty()
-    if is_carried or not stop.is_spared { stops.push(stop) }
+    found =
+      finding.place.component_id().map(it => routes_to(audit.components, record.parts, it)) else []
+    routes: List<Route?> = if found.is_empty() { [none] } else { found.map(route => some(route)) }
+    is_waived =
+      finding.place is :shared(_) and not found.is_empty() and not audit.occurs_on(id, page)
+    is_shown = audit.is_shown_on(id, page)
+    if is_shown or is_waived { stops.push(Stop { page, routes, is_spared: not is_shown }) }
   }
 
   stops
 }
 
-fn feeders(stop: Stop, routes: [Route]) -> List<Int> {
+fn feeders(stop: Stop, routes: [Route?]) -> List<Int> {
   stop.routes.filter_map(route => routes.find(route))
+}
+
+fn route_node(audit: Audit, route: Route?) -> Node {
+  holders = route else return Node { label: "No longer on the page", href: none, fed_by: [0] }
+  Node { label: route_name(audit, holders), href: link_to(holders), fed_by: [0] }
 }
 
 fn link_to(route: Route) -> Href? { "/components/{try route.first()}" }
@@ -93,7 +94,7 @@ fn page_node(audit: Audit, id: FindingId, stop: Stop, fed_by: [Int]) -> Node {
 fn journey_nodes(audit: Audit, id: FindingId, stops: [Stop]) -> List<Node> {
   audit.journeys_hit(id).map(journey_id => {
     journey = audit.journeys[journey_id]
-    hit = journey.steps.count(step => audit.occurs_on(id, step.page))
+    hit = journey.steps.count(step => audit.is_shown_on(id, step.page))
     var fed_by = List<Int>()
     for at, stop in stops {
       if not stop.is_spared and journey.visits(stop.page) { fed_by.push(at) }

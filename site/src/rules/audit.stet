@@ -8,7 +8,8 @@ import ./nesting { Component, ComponentId, Components, all_within, has_each_once
 import ./refusal { Refusal }
 import ./verdict { Verdict, combine }
 
-part audit/carrying, audit/checklist, audit/merging, audit/sample, audit/testing, audit/verdicts
+part audit/carrying, audit/checklist, audit/merging, audit/sample, audit/showing
+part audit/testing, audit/verdicts
 
 pub type CheckId = distinct Int
 pub type PageId = distinct Int
@@ -42,6 +43,7 @@ pub type Audit {
   pub readonly results: Map<(Subject, CheckId), Outcome> = Map(),
   pub readonly exceptions: Map<Spot, Exception> = Map(),
   pub readonly findings: Map<FindingId, Finding> = Map(),
+  pub readonly closed_on: Map<FindingId, Reach> = Map(),  // Where each fixed fault was.
   next_id: Int = 1,
   next_finding: Int = 1,
 }
@@ -115,6 +117,16 @@ pub type Audit {
   claim every method except [save_component, remove_component] {
     identical(@components, old @components)
   }
+  // While a fault stays fixed it gains no page, and loses only one that's removed.
+  claim every method {
+    every id, had in old @closed_on {
+      if @findings.get(id)?.is_open() == false {
+        @closed_on.get(id) is some(now) and every page: PageId {
+          now.get(page) == if @pages.has(page) { had.get(page) } else { none }
+        }
+      }
+    }
+  }
   // An id is never given out twice.
   claim every method { @next_finding >= old @next_finding }
   claim every id, _ in @checks { Int(id) < @next_id }
@@ -152,6 +164,11 @@ pub type Audit {
   }
   claim every spot, _ in @exceptions {
     @checks.has(spot.check) and @pages.has(spot.page) and @components.has(spot.component)
+  }
+  claim every id, had in @closed_on {
+    @findings.get(id) is some(finding) and not finding.is_open() and every page, checks in had {
+      @pages.has(page) and every check in checks { finding.checks.has(check) }
+    }
   }
   // What the forms refuse can't come in from a file either.
   // allow(slow-guard): an audit has some dozens of these.

@@ -2,7 +2,9 @@
 // alone, and the claims are kept outside it, where no verdict can read them.
 import json { Json }
 import time
-import ./audit { Audit, CheckId, PageId, by_number, follows_merge, follows_retest, is_odd_one_out }
+import ./audit {
+  Audit, CheckId, PageId, by_number, follows_merge, follows_retest, is_odd_one_out, is_reach_of,
+}
 import ./finding { Claim, Entry, FindingId, Place, Retest }
 import ./name { Name, read_name }
 import ./refusal { Refusal }
@@ -101,6 +103,11 @@ pub fn Book.retest(
 
   claim keeps_other_claims(old self, self, id)
   claim if succeeds { follows_retest(old @audit, @audit, id, is_fixed, passing) }
+
+  // Closing a fault records the pages that it has.
+  claim if succeeds and is_fixed and (old @audit).findings[id].is_open() {
+    @audit.closed_on.get(id) is some(had) and is_reach_of(old @audit, id, had)
+  }
 
   claim identical(@audit.exceptions, old @audit.exceptions)
   claim every other, finding in old @audit.findings {
@@ -233,8 +240,14 @@ pub fn Book.merge(edit self, ids: Set<FindingId>, place: Place) -> FindingId {
 // Reads a book that was saved as JSON. It's none if that's damaged, or breaks a claim of Audit's.
 pub fn read_book(text: Str) -> Book? {
   claim if result is some(opened) { opened.claims_are_open() }
+  claim if result is some(opened) {
+    every id, finding in opened.audit.findings {
+      finding.is_open() or opened.audit.closed_on.has(id)
+    }
+  }
 
-  book = try json.try_decode<Book>(text)
+  var book = try json.try_decode<Book>(text)
+  book.audit.record_missing_pages()
   has_blank_name = names_in(book.audit).any(name => read_name(name) is none)
   if book.claims_are_open() and not has_blank_name { book } else { none }
 }

@@ -173,6 +173,19 @@ test "a file can't have a fault with no check, or with a result under any of its
   expect (read_book(text) is none) == has_result
 }
 
+test "a file can't put a fixed fault on a page or a check that isn't there, or do that to an open one" {
+  var (shop, book, finding) = faulty_shop()
+  book.retest(finding, shop.home, day, true)
+  text = json.encode(book)
+  (from, to, opens) = each(
+    ("[5,[1]]", "[6,[1]]", true),
+    ("[5,[1]]", "[8,[1]]", false),
+    ("[5,[1]]", "[5,[2]]", false),
+    (`"is_fixed":true`, `"is_fixed":false`, false),
+  )
+  expect text.contains(from) and (read_book(text.replace(from, to)) is not none) == opens
+}
+
 test "a file can't give two things one name" {
   expect not opens_with(`"name":"About"`, `"name":"HOME "`)
   expect opens_with(`"name":"About"`, `"name":"Homes"`)

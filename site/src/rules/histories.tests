@@ -690,7 +690,8 @@ test "a book agrees with the model after every move, and reads back from JSON" (
 test "a fixed fault's pages agree with the model, whatever happens afterwards" (moves: List<Move>) {
   set_time_limit(120s)
   var trial = Trial {}
-  for (holder, held) in [(3, 0), (0, 1), (4, 1), (5, 1)] { trial.toggle(holder, held) }
+  trial.add([], [0, 1, 2])
+  for (holder, held) in [(3, 0), (0, 1), (1, 2), (4, 1), (5, 1)] { trial.toggle(holder, held) }
   trial.route([4])
   for node in [0, 1] {
     trial.log(Bug { node, items: Set.of([0, 1]), only_on: none, title: 0 })

@@ -66,7 +66,9 @@ pub fn Model.pages_of(self, id: Int) -> List<Int> {
 // The pages and items that the bug is said to fail, or to have failed if it's fixed.
 pub fn Model.said_to_fail(self, id: Int) -> List<(Int, Int)> {
   if not @bugs[id].is_open { return @bugs[id].failed_at_closing }
-  @pages().flat_map(page => @items.keys().filter(item => @has_bug(page, item, id)).map(item => (page, item)))
+  @pages().flat_map(
+    page => @items.keys().filter(item => @has_bug(page, item, id)).map(item => (page, item))
+  )
 }
 
 // The pages that have the bug, less any with an exception for one of its items, unless that leaves

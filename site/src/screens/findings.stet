@@ -35,7 +35,7 @@ fn row_for(book: Book, id: FindingId) -> Row {
     also: also_reported(finding),
     check: check_names(book.audit, finding.checks),
     severity: finding.fault.severity,
-    pages: book.audit.locations(id).size,
+    pages: book.audit.shown_pages(id).size,
     status: book.status(id),
   }
 }

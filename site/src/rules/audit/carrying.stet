@@ -56,6 +56,7 @@ pub fn Audit.occurs_on(self, id: FindingId, page: PageId) -> Bool {
   }
 }
 
+// Where today's sample puts a fault, even a fixed one, and so where it can be retested.
 pub fn Audit.locations(self, id: FindingId) -> List<PageId> {
   claim every page: PageId { result.has(page) == @occurs_on(id, page) }
   claim result.all_distinct(page => page)
@@ -107,16 +108,6 @@ pub fn Audit.closing_pages(self, id: FindingId) -> List<PageId> {
   if plain.is_empty() { return pages }
   prove pages.has(plain[0]) and @pages.has(plain[0]) and @occurs_on(id, plain[0])
   plain
-}
-
-// The journeys that have a step on one of a finding's locations.
-pub fn Audit.journeys_hit(self, id: FindingId) -> List<JourneyId> {
-  claim every journey_id, journey in @journeys {
-    result.has(journey_id) == any step in journey.steps { @occurs_on(id, step.page) }
-  }
-
-  @journeys.keys()
-    .filter(journey => @journeys[journey].steps.any(step => @occurs_on(id, step.page)))
 }
 
 pub fn Audit.make_exception(edit self, spot: Spot, exception: Exception) {

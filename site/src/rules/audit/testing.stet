@@ -320,6 +320,10 @@ internal fn Audit.add_retest(edit self, id: FindingId, retest: Retest, passing: 
   claim every other, finding in old @findings { other == id or @findings.get(other) == finding }
   claim if succeeds { follows_retest(old self, self, id, retest.is_fixed, passing) }
 
+  claim if succeeds and retest.is_fixed and (old @findings)[id].is_open() {
+    @closed_on.get(id) is some(had) and is_reach_of(old self, id, had)
+  }
+
   if not retest.is_fixed and not @open_twins(id).is_empty() { fail Refusal.twin_is_open }
   last_for = @last_open_for(id)
   passed = passing.filter(check => retest.is_fixed and last_for.has(check))
@@ -329,6 +333,12 @@ internal fn Audit.add_retest(edit self, id: FindingId, retest: Retest, passing: 
 
   finding = @findings.get(id) else fail Refusal.gone
   stays_closed = retest.is_fixed and not finding.is_open()
+  if not retest.is_fixed {
+    @closed_on.swap_remove(id)
+  } else if not stays_closed {
+    @closed_on[id] = @reach_today(id)
+  }
+
   if not stays_closed { reset_under(edit @results, finding, passed: passed) }
   @findings[id].retests.push(retest)
   prove if @findings[id].is_open() and not (old @findings)[id].is_open() {
@@ -372,4 +382,5 @@ internal fn Audit.withdraw_finding(edit self, id: FindingId) {
   claim every other, finding in old @findings { other == id or @findings.get(other) == finding }
 
   @findings.retain((other, _) => other != id)
+  @closed_on.swap_remove(id)
 }

@@ -48,6 +48,30 @@ test "a paste that gives one new reference to two checks is refused, and a true 
   expect tab.texts(css("tbody tr td:first-child"))[11..] == ["4.1.2 Name, role, value", "5.1 Zoom"]
 }
 
+test "a bulleted list is pasted without its bullets, and only its true repeats are left out" {
+  tab = open_tab("/checklist")
+  lines = "•\tImages have alt text\n•\tFocus is visible\n- 1.4.4\u{a0}Resize text"
+  tab.click("Add checks")
+  tab.type(css("textarea"), lines)
+  tab.click("Add them")
+  expect problem(tab) == ""
+  tab.click("Add checks")
+  tab.type(css("textarea"), lines)
+  expect tab.texts(css("dialog [role=status]")) == [
+    "0 new checks. Left out, as repeats: Images have alt text; Focus is visible; 1.4.4 Resize text.",
+  ]
+  tab.type(css("textarea"), "•\tLinks make sense")
+  tab.click("Add them")
+  names = tab.texts(css("tbody .row-link"))
+  expect names.size == 16
+  expect [
+    "1 Images have alt text",
+    "2 Focus is visible",
+    "1.4.4 Resize text",
+    "3 Links make sense",
+  ].all(name => names.has(name))
+}
+
 test "WCAG can be filled in around the checks that are there" {
   tab = open_tab("/checklist")
   tab.click("Add checks")

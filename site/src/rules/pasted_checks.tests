@@ -54,3 +54,40 @@ test "a paste is taken exactly when none of its checks would be lost" (
     })
   }
 }
+
+type Indent = Int where 0 <= it <= 2
+type Bullet = Int where 0 <= it <= 6
+
+const bullets: List<Text> = ["•", "◦", "▪", "·", "–", "-", "*"]
+const blanks: List<Text> = [" ", "\t", "\u{a0}", " \t"]
+
+// A line as a document dresses it. With no title, it's an empty item of a list.
+data Item {
+  indent: Indent,
+  marks: List<(Bullet, Choice)>,
+  code: (Choice, Choice)?,  // A reference, and the blank after it.
+  title: Choice?,
+}
+
+fn Item.plain(self) -> Text {
+  title = @title else return ""
+  if @code is some((code, _)) { "{codes[code]} {titles[title]} too" } else { "{titles[title]} too" }
+}
+
+fn Item.dressed(self) -> Text {
+  start =
+    "\t".repeat(@indent) + @marks.map(((mark, blank)) => bullets[mark] + blanks[blank]).join("")
+  title = @title else return start
+  code = @code.map(((code, blank)) => codes[code] + blanks[blank]) else ""
+  "{start}{code}{titles[title]}\u{a0}too"
+}
+
+test "a list gives the same checks however it's bulleted, indented and spaced" (items: List<Item>) {
+  existing = Check { code: "2.1.1", title: "Keyboard too" }
+  expect read_checks(items.map(item => item.dressed()).join("\n"), [existing])
+    == read_checks(items.map(item => item.plain()).join("\n"), [existing])
+}
+
+// A mark is a bullet only at the start of a line, and with a blank after it.
+expect read("*Required is explained\n-1 Tabindex\nZoom - 200% • 400%")
+  == ["1|*Required is explained", "-1|Tabindex", "2|Zoom - 200% • 400%"]

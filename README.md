@@ -150,6 +150,12 @@ Each tab follows the other.
   everywhere, or the other way round.
   A retest that would reopen a fault beside such an open twin is refused too, and names the twin, which
   can be withdrawn.
+- **How is a pasted line's reference told from its words?** A no-break space counts as a space. A leading
+  •, ◦, ▪, ·, –, - or * is dropped if a space or a tab follows it, and the rest is read as any other line.
+  If that has a tab inside it, as a spreadsheet's row does, what's before the first is the reference.
+  Otherwise the first word is, if more follow, it has a digit, and it has only the letters A to Z,
+  digits, dots, hyphens and colons. A dot or a colon at its end is dropped. So "H1 is present" takes H1
+  as its reference, unless you put another before it. A line with none is given the lowest free number.
 - **Which pasted checks are left out?** A line whose reference is already in the book is left out and
   listed, even if its words differ, so give it another reference to add it. So is a line that's there
   twice, or that has no reference and the words of another check. If two lines have the same new

@@ -50,7 +50,8 @@ fn Line.repeats(self, check: Check) -> Bool {
 }
 
 fn read_line(line: Str) -> Line? {
-  text = unicode.trim(line)
+  spaced = line.replace("\u{a0}", " ")
+  text = unicode.trim(without_bullets(spaced))
   is_from_spreadsheet = text.has('\t')
   (first, rest) = text.cut(if is_from_spreadsheet { '\t' } else { ' ' })
   if rest is some(after) and (is_from_spreadsheet or is_reference(first)) {
@@ -59,6 +60,19 @@ fn read_line(line: Str) -> Line? {
   }
 
   Line { code: none, title: try read_name(text) }
+}
+
+const bullet_marks: List<Text> = ["•", "◦", "▪", "·", "–", "-", "*"]
+
+fn without_bullets(line: Str) -> Str {
+  var rest = line
+  while bullet_marks.first_where(it => unicode.trim(rest).starts_with(it)) is some(mark) {
+    after = rest.cut_text(mark).1 else panic("the line has its mark")
+    if not after.starts_with(" ") and not after.starts_with("\t") { break }
+    rest = after
+  }
+
+  rest
 }
 
 // Such as "1.4.3", "KB-2" or "7.", but not "200%".

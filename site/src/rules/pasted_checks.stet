@@ -43,14 +43,16 @@ fn Line.clashes_with(self, other: Line) -> Bool {
 
 fn Line.repeats(self, check: Check) -> Bool {
   if @code is some(code) {
-    is_same_name(code, check.code)
+    is_same_name(code, with_plain_spaces(check.code))
   } else {
-    is_same_name(@title, check.title)
+    is_same_name(@title, with_plain_spaces(check.title))
   }
 }
 
+fn with_plain_spaces(text: Str) -> Text { text.replace("\u{a0}", " ") }
+
 fn read_line(line: Str) -> Line? {
-  spaced = line.replace("\u{a0}", " ")
+  spaced = with_plain_spaces(line)
   text = unicode.trim(without_bullets(spaced))
   is_from_spreadsheet = text.has('\t')
   (first, rest) = text.cut(if is_from_spreadsheet { '\t' } else { ' ' })

@@ -17,6 +17,12 @@ test "what's in the checklist already is left out, and so is a line that's there
   expect pasted.repeats == ["2.1.1 Keys", "keyboard", "zoom"]
 }
 
+test "a check that's in the book with a no-break space is still known when it's pasted again" {
+  existing = Check { code: "Part\u{a0}A", title: "Resize\u{a0}text" }
+  pasted = read_checks("Resize\u{a0}text\nPart\u{a0}A\tZoom", [existing])
+  expect pasted.checks == [] and pasted.repeats == ["Resize text", "Part A Zoom"]
+}
+
 test "an audit accepts whatever is read" (lines: List<Text>) {
   var audit = Audit()
   for check in read_checks(lines.join("\n"), []).checks { _ = audit.save_check(none, check) }

@@ -103,9 +103,9 @@ the reasons. One Undo takes it all back.
 Each tab follows the other.
 
 - A form or a question doesn't go ahead once another tab has changed what it's about, changed the
-  audit's details or a check, or renamed a page or a component. An exception is also about the faults
-  that it can name. That's also how it knows of another book, so a copy with the same details and names
-  is taken for the same one.
+  audit's details or a check, or renamed a page or a component. That's also how it knows of another
+  book, so a copy with the same details and names is taken for the same one. An exception is also about
+  the faults that it can name.
 - **No answer erases a retest that you haven't been shown.** Withdrawing, recording a claim and
   accepting a client's CSV are refused once another tab has recorded a retest or a claim for a finding
   that they would change. An edit, a merge or a further retest keeps the other tab's retest, so that
@@ -208,8 +208,8 @@ logged for every page that has it, and not for one page alone.
   No earlier exception covers a new fault, or a check that's added to one.
 - **Changing the sample never gives a fixed fault another page.** Closing a fault records just the pages
   that it has, and its list is those for as long as it stays fixed, less any that's removed. Every fixed
-  fault in a book that's opened has such a record. That each screen and the CSV use that list is only
-  tested.
+  fault in a book that's opened has such a record. That an earlier book's is taken from its sample, and
+  that each screen and the CSV use the list and its checks, is only tested.
 - **A merge changes the verdict on a page or a journey only to Failed,** for each check and as a whole.
   It changes no check's verdict. A part that the fault has left can stop failing, but its page still
   fails. The merged fault's number, title, severity, checks, other numbers and waiting claim are as
@@ -243,8 +243,8 @@ logged for every page that has it, and not for one page alone.
 The compiler also checks that only the worksheet records a result, only the exception form makes or
 removes an exception, only the retest form records a retest, only Withdraw withdraws a finding, and
 only the question about a client's CSV takes its statuses. The example is let off, since it has to be
-filled in. It checks too that no screen draws a form, so that none goes with a row or a record. It's proved that a tab looks for another tab's save before it saves, but only tested that it
-finds one.
+filled in. It checks too that no screen draws a form, so that none goes with a row or a record. It's
+proved that a tab looks for another tab's save before it saves, but only tested that it finds one.
 
 **Where the proofs stop.**
 

@@ -42,9 +42,9 @@ pub proof fn no_fault_is_buried(audit: Audit, page: PageId, chain: [ComponentId]
   reaches_the_end(audit, page, chain)
 }
 
-// A shared fault's list has every page that has its component, however deep, less those whose
-// exceptions name it for all its checks. That doesn't depend on any verdict, or on whether the
-// fault is still open.
+// Today's sample puts a shared fault on every page that has its component, however deep, less those
+// whose exceptions name it for all its checks. That doesn't depend on any verdict, or on whether
+// the fault is still open.
 pub proof fn no_location_is_left_out(
   audit: Audit,
   page: PageId,

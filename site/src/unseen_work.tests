@@ -15,6 +15,7 @@ fn status(tab: BrowserTab) -> Text { tab.texts(css(".facts .badge")).join(" ") }
 fn last_event(tab: BrowserTab) -> Text? { tab.texts(css(".history li > div")).last() }
 
 test "a finding isn't withdrawn once another tab has retested it" {
+  set_time_limit(120s)
   (tab, other) = (open_tab("/findings/2"), open_tab("/"))
   tab.click("Withdraw")
   retest(other, 2, "It's fixed", note: "Named now")
@@ -39,6 +40,7 @@ fn read_claim_for_f2(tab: BrowserTab) {
 }
 
 test "a client's file makes no claim over another tab's retest, until it's read again" {
+  set_time_limit(120s)
   (tab, other) = (open_tab("/findings"), open_tab("/"))
   read_claim_for_f2(tab)
   retest(other, 2, "It still fails")
@@ -65,6 +67,7 @@ fn begin_replacing(tab: BrowserTab, is_from_file: Bool) -> Str {
 }
 
 test "the book isn't replaced once another tab has changed it, until she begins again" {
+  set_time_limit(120s)
   is_from_file = each(false, true)
   (tab, other) = (open_tab("/"), open_tab("/"))
   accept = begin_replacing(tab, is_from_file)

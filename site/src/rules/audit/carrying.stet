@@ -107,6 +107,13 @@ pub fn Audit.closing_pages(self, id: FindingId) -> List<PageId> {
 
   if plain.is_empty() { return pages }
   prove pages.has(plain[0]) and @pages.has(plain[0]) and @occurs_on(id, plain[0])
+  prove every page in pages {
+    plain.has(page)
+      == every check in finding.checks { not @exceptions.has(Spot { page, component, check }) }
+  }
+
+  prove every page in plain { not is_odd_one_out(self, id, page) }
+  prove every page in pages { plain.has(page) or is_odd_one_out(self, id, page) }
   plain
 }
 

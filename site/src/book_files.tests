@@ -1,12 +1,10 @@
 import test_tabs { BrowserTab, css, open_blank_tab, open_tab }
-import ./steps { go_to, grid_row, log_fault, problem, start_audit }
+import ./steps {
+  begin_planned_retest, choose_book, finish_retest, go_to, grid_row, log_fault, problem,
+  start_audit,
+}
 
 with test_tabs
-
-fn open(tab: BrowserTab, text: Str) {
-  tab.add_file("book.json", "application/json", text.bytes)
-  tab.type(css("input[type=file]"), "book.json")
-}
 
 test "a book that's saved to a file opens in another browser, after a question" {
   tab = open_tab("/")
@@ -17,10 +15,10 @@ test "a book that's saved to a file opens in another browser, after a question" 
 
   other = open_tab("/", browser: "laptop")
   start_audit(other, "Scratch")
-  open(other, tab.downloads()[0].text())
+  choose_book(other, tab.downloads()[0].text())
   other.click("Cancel")
   expect other.texts(css("h1")) == ["Scratch"]
-  open(other, tab.downloads()[0].text())
+  choose_book(other, tab.downloads()[0].text())
   other.click("Replace it")
   expect other.texts(css("h1")) == ["Winter audit"]
   expect grid_row(other, 6) == "F FPFFPPPUFPFP"
@@ -28,7 +26,7 @@ test "a book that's saved to a file opens in another browser, after a question" 
 
 test "a file that isn't a book changes nothing" {
   tab = open_tab("/")
-  open(tab, `{"name": "package"}`)
+  choose_book(tab, `{"name": "package"}`)
   expect tab.is_visible("That file isn't a findings book, or it's damaged. Nothing was changed.")
   expect tab.is_disabled("Undo")
 }
@@ -40,10 +38,10 @@ test "a file that's been edited to hide a pass under an open fault changes nothi
 
   // Component 18 is the date picker, which has F1 open for check 6. The route map is untested
   // for 5.
-  open(tab, saved.replace(`"results":[`, `"results":[[[{"component":18},6],"passed"],`))
+  choose_book(tab, saved.replace(`"results":[`, `"results":[[[{"component":18},6],"passed"],`))
   expect tab.is_visible("That file isn't a findings book, or it's damaged. Nothing was changed.")
   expect tab.count(css("dialog")) == 0 and tab.is_disabled("Undo")
-  open(tab, saved.replace(`"results":[`, `"results":[[[{"component":23},5],"passed"],`))
+  choose_book(tab, saved.replace(`"results":[`, `"results":[[[{"component":23},5],"passed"],`))
   tab.click("Replace it")
   go_to(tab, "Report")
   expect tab.texts(css("#untested dd"))[2] == "2.5.8 Target size"
@@ -67,9 +65,8 @@ test "when storage is full, she's warned, and her changes build on each other" {
   tab.set_storage_full(true)
   tab.click("Drop the claim")
   go_to(tab, "Retest")
-  tab.click("Retest F4")
-  tab.click("It still fails")
-  tab.click("Record the retest")
+  begin_planned_retest(tab, 4, "It still fails")
+  finish_retest(tab)
   expect tab.is_visible("Save them to a file")
   expect tab.texts(css(".visit li a")) == ["F3 Fares aren't tied to their headers"]
 }
@@ -105,7 +102,7 @@ test "a book that an earlier version saved keeps its verdicts, numbers and histo
   } else {
     tab.visit("/")
     start_audit(tab, "Scratch")
-    open(tab, earlier_book)
+    choose_book(tab, earlier_book)
     tab.click("Replace it")
   }
 

@@ -1,10 +1,9 @@
 // A change to the sample drops no exception without a question.
-import json
 import test_tabs { BrowserTab, css, open_tab }
 import ./example { example_book }
 import ./rules/audit { CheckId, Exception, Spot }
-import ./rules/book { Book, read_book }
-import ./steps { go_to, make_exception, open_row }
+import ./rules/book { Book }
+import ./steps { go_to, make_exception, open_row, save_elsewhere, saved_book }
 
 with test_tabs
 
@@ -83,10 +82,6 @@ fn with_exceptions(checks: [Int]) -> Book {
   book
 }
 
-fn saved_book(tab: BrowserTab) -> Book {
-  read_book(tab.stored(:local, "book") else "") else panic("a book is saved")
-}
-
 // The buttons that lead up to a change, the one that asks for it, and the one that agrees to it.
 data Way { address: Text, before: List<Text>, asks: Text = "Save", agrees: Text = "Save anyway" }
 
@@ -105,7 +100,7 @@ const ways: List<Way> = [
 
 fn begin(way: Way, book: Book) -> BrowserTab {
   tab = open_tab(way.address)
-  tab.store(:local, "book", json.encode(book))
+  save_elsewhere(tab, book)
   for button in way.before { tab.click(button) }
   tab
 }
@@ -122,7 +117,7 @@ test "the question lists exactly the exceptions that a yes drops, and a no drops
   shown = listed(tab)
   tab.click(way.agrees)
 
-  (was, now) = (book.audit, saved_book(tab).audit)
+  (was, now) = (book.audit, saved_book(tab)?.audit else panic("a book is saved"))
   lost = was.exceptions.keys().filter(spot => not now.exceptions.has(spot)).map(spot => {
     check = was.checks[spot.check]
     "{was.components[spot.component].name} on {was.pages[spot.page].name}, for {check.code} {check.title}"
@@ -136,7 +131,7 @@ test "a yes doesn't cover an exception that another tab has made since the quest
   (way, later) = (each(ways), with_exceptions([2, 4]))
   tab = begin(way, with_exceptions([2]))
   tab.click(way.asks)
-  tab.store(:local, "book", json.encode(later), is_heard: each(true, false))
+  save_elsewhere(tab, later, is_heard: each(true, false))
   tab.click(way.agrees)
   expect saved_book(tab) == later and tab.screen().contains("Another tab has changed the book")
 }
@@ -145,7 +140,7 @@ test "a long list leaves the question and its buttons in sight on a phone" {
   set_time_limit(120s)
   tab = open_tab("/components/16")
   tab.resize(390, 700)
-  tab.store(:local, "book", json.encode(with_exceptions([2, 4])))
+  save_elsewhere(tab, with_exceptions([2, 4]))
   tab.click("Remove Site header")
   expect listed(tab).size == 48
   for target in [css("dialog h2"), css("dialog button", text: "Remove it")] {

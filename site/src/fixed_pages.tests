@@ -1,7 +1,7 @@
 // A fixed fault's pages are those that it had when it was closed.
 import csv
 import test_tabs { BrowserTab, css, open_blank_tab, open_tab }
-import ./steps { choose_file, go_to, log_for, make_exception, open_row, retest }
+import ./steps { choose_book, go_to, log_for, make_exception, open_row, retest, status, take_off }
 
 with test_tabs
 
@@ -37,13 +37,6 @@ fn add_freight(tab: BrowserTab) {
   tab.click("Save")
 }
 
-fn take_off(tab: BrowserTab, component: Str, page: Str) {
-  open_row(tab, "Pages", page)
-  tab.click("Edit {page}")
-  tab.click(css(".chip-remove[aria-label*='{component}']"))
-  tab.click("Save")
-}
-
 const picker_pages = "Home; Search results; Passenger details; Change booking; Island guide"
 const all_pages = "Home; Timetables; Search results; Passenger details; Payment; Confirmation; Sign in; My bookings; Change booking; Service updates; Island guide; Contact us"
 
@@ -59,12 +52,12 @@ test "a page whose exception is removed doesn't join a fixed fault, until that's
   go_to(tab, "Overview")
   tab.click("Save to a file")
   other = open_tab("/", browser: "laptop")
-  choose_file(other, "Open a file", "book.json", tab.downloads()[2].text())
+  choose_book(other, tab.downloads()[2].text())
   other.click("Replace it")
   expect exported(other, 1).0 == picker_pages
 
   retest(other, 1, "It still fails")
-  expect other.texts(css(".facts .badge")) == ["Open"]
+  expect status(other) == "Open"
   expect exported(other, 1).0 == picker_pages.replace("Home", "Home; Timetables")
 }
 
@@ -133,7 +126,7 @@ test "a fixed fault in an earlier book keeps the pages that it has when that's o
     tab.visit("/")
   } else {
     tab.visit("/")
-    choose_file(tab, "Open a file", "book.json", earlier_book)
+    choose_book(tab, earlier_book)
     tab.click("Replace it")
   }
 

@@ -1,4 +1,5 @@
 import test_tabs { css, open_tab }
+import ./steps { status }
 
 with test_tabs
 
@@ -18,9 +19,9 @@ test "the keys undo and redo, but not behind an open form" {
   tab.focus("Cancel")
   tab.press("control+z")
   tab.click("Cancel")
-  expect tab.texts(css(".facts .badge")) == ["Open"]
+  expect status(tab) == "Open"
   tab.press("control+z")
-  expect tab.texts(css(".facts .badge")) == ["Fix claimed"]
+  expect status(tab) == "Fix claimed"
   tab.press("control+shift+z")
-  expect tab.texts(css(".facts .badge")) == ["Open"]
+  expect status(tab) == "Open"
 }

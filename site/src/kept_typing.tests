@@ -1,12 +1,11 @@
 // Whatever another tab does, a form stays open with its text until she closes it.
-import json
 import test_tabs { BrowserTab, css, open_tab }
 import ./example { example_book }
 import ./rules/audit { Check, CheckId, Page }
 import ./rules/book { Book, Cover }
 import ./rules/finding { Fault, FindingId }
 import ./rules/nesting { ComponentId }
-import ./steps { merge, out_of_date, problem, start_audit }
+import ./steps { merge, out_of_date, problem, save_elsewhere, start_audit }
 
 with test_tabs
 
@@ -162,7 +161,7 @@ test "every form keeps its text whatever another tab takes away, and isn't saved
   tab.type(typing.field, "Something")
   heading = tab.texts(css("dialog h2"))
   for book in other_books() {
-    tab.store(:local, "book", json.encode(book))
+    save_elsewhere(tab, book)
     expect tab.texts(css("dialog h2")) == heading and tab.value(typing.field) == "Something"
     expect tab.is_focused(typing.field)
   }

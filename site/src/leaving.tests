@@ -1,9 +1,8 @@
 // Whatever hasn't been saved isn't left behind without a question.
-import json
 import test_tabs { BrowserTab, css, open_tab, role, wait }
 import ./example { example_book }
 import ./rules/finding { Fault }
-import ./steps { go_to }
+import ./steps { go_to, save_elsewhere }
 
 with test_tabs
 
@@ -100,7 +99,7 @@ test "every form keeps its typing while another tab changes what's drawn behind 
     }
   }
 
-  tab.store(:local, "book", json.encode(book))
+  save_elsewhere(tab, book)
   expect tab.count(css("dialog")) == 1 and tab.value(field) == "Something"
 }
 

@@ -2,8 +2,8 @@
 import csv
 import test_tabs { BrowserTab, css, open_tab }
 import ./steps {
-  go_to, grid_row, log_fault, log_for, make_exception, open_fault_count, pick_each, problem,
-  whole_check,
+  begin_retest, claim_fix, go_to, grid_row, log_fault, log_for, make_exception, open_fault_count,
+  pick_each, problem, whole_check,
 }
 
 with test_tabs
@@ -100,9 +100,7 @@ test "a retest asks about each check whose last fault it closes, and passes only
   set_time_limit(120s)
   tab = with_f9()
   log_fault(tab, "Text field", "1.3.1", "Hints aren't tied to fields")
-  tab.visit("/findings/9")
-  tab.click("Record a claimed fix")
-  tab.click("Record the claim")
+  claim_fix(tab, 9)
   go_to(tab, "Retest")
   expect tab.count(css(".visit [href='/findings/9']")) == 1
 
@@ -117,9 +115,7 @@ test "a retest asks about each check whose last fault it closes, and passes only
   tab.click("Record the retest")
   expect three_verdicts(tab, sign_in) == "FPU"
 
-  tab.visit("/findings/9")
-  tab.click("Record a retest")
-  tab.click("It still fails")
+  begin_retest(tab, 9, "It still fails")
   expect tab.count(whole_check) == 0
   tab.click("Record the retest")
   expect three_verdicts(tab, sign_in) == "FFF"

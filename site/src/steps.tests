@@ -1,5 +1,7 @@
 // Steps and questions that the page tests share.
+import json
 import test_tabs { BrowserTab, css }
+import ./rules/book { Book, read_book }
 
 // The retest form's question about the whole check.
 pub const whole_check = css("dialog [type=checkbox]")
@@ -15,6 +17,16 @@ pub fn grid_row(tab: BrowserTab, row: Int) -> Text {
 }
 
 pub fn problem(tab: BrowserTab) -> Text { tab.texts(css("dialog .alert.danger")).join(" ") }
+
+// The status on a finding's screen.
+pub fn status(tab: BrowserTab) -> Text { tab.texts(css(".facts .badge")).join(" ") }
+
+pub fn saved_book(tab: BrowserTab) -> Book? { read_book(try tab.stored(:local, "book")) }
+
+// Saves a book as another tab would. A tab that's in the background may not hear of that at once.
+pub fn save_elsewhere(tab: BrowserTab, book: Book, is_heard: Bool = true) {
+  tab.store(:local, "book", json.encode(book), is_heard: is_heard)
+}
 
 // Opens a page or a component from its section's table.
 pub fn open_row(tab: BrowserTab, section: Str, name: Str) {
@@ -112,19 +124,59 @@ pub fn merge(tab: BrowserTab, numbers: [Int], component: Str) {
   tab.click("Merge them")
 }
 
-// Records a retest from the finding's screen, on the page that the form starts with.
-pub fn retest(tab: BrowserTab, number: Int, answer: Str, note: Str = "") {
+pub fn take_off(tab: BrowserTab, component: Str, page: Str) {
+  open_row(tab, "Pages", page)
+  tab.click("Edit {page}")
+  tab.click("Remove: {component}")
+  tab.click("Save")
+}
+
+pub fn claim_fix(tab: BrowserTab, number: Int) {
+  tab.visit("/findings/{number}")
+  tab.click("Record a claimed fix")
+  tab.click("Record the claim")
+}
+
+// Opens the retest form from the finding's screen, and gives an answer.
+pub fn begin_retest(tab: BrowserTab, number: Int, answer: Str) {
   tab.visit("/findings/{number}")
   tab.click("Record a retest")
   tab.click(answer)
-  tab.type("Note (optional)", note)
+}
+
+// The same from the Retest screen, which has to be showing.
+pub fn begin_planned_retest(tab: BrowserTab, number: Int, answer: Str) {
+  tab.click("Retest F{number}")
+  tab.click(answer)
+}
+
+// `passes_check` ticks the question about the whole check.
+pub fn finish_retest(tab: BrowserTab, passes_check: Bool = false, note: Str = "") {
+  if passes_check { tab.click(whole_check) }
+  if not note.is_empty() { tab.type("Note (optional)", note) }
   tab.click("Record the retest")
 }
 
-pub fn choose_file(tab: BrowserTab, button: Str, name: Str, text: Str) {
+// Records a retest on the page that the form starts with.
+pub fn retest(tab: BrowserTab, number: Int, answer: Str, note: Str = "") {
+  begin_retest(tab, number, answer)
+  finish_retest(tab, note: note)
+}
+
+fn choose_file(tab: BrowserTab, button: Str, name: Str, media_type: Str, bytes: [u8]) {
   tab.click(button)
-  tab.add_file(name, if name.ends_with(".csv") { "text/csv" } else { "application/json" }, text)
+  tab.add_file(name, media_type, bytes)
   tab.type(css("input[type=file]"), name)
+}
+
+// Chooses a book on the overview, which has to be showing.
+pub fn choose_book(tab: BrowserTab, text: Str) {
+  choose_file(tab, "Open a file", "book.json", "application/json", text)
+}
+
+pub fn choose_csv(tab: BrowserTab, bytes: [u8]) {
+  go_to(tab, "Findings")
+  choose_file(tab, "Read the client's CSV", "findings.csv", "text/csv", bytes)
 }
 
 pub const out_of_date = "Another tab has changed the book since you began this, so it wasn't saved. Copy anything that you want to keep, and begin again."

@@ -1,13 +1,10 @@
 // What a tab does about another tab's save, once one of its own has failed.
-import json
 import test_tabs { BrowserTab, css, open_tab, role }
-import ./steps { start_audit }
+import ./steps { save_elsewhere, saved_book, start_audit }
 
 with test_tabs
 
 const question = "Replace what another tab has saved?"
-
-fn saved_book(tab: BrowserTab) -> Book? { read_book(try tab.stored(:local, "book")) }
 
 test "a tab whose save failed asks before it replaces another tab's book" {
   tab = open_tab("/components/21")
@@ -33,10 +30,10 @@ test "a tab whose save failed asks before it replaces another tab's book" {
   expect tab.is_checked("Passed: 1.4.10") and other.texts(css("h1")) == ["Booking site audit"]
 }
 
-fn save_elsewhere(tab: BrowserTab, title: Str, is_heard: Bool = true) {
+fn titled(title: Str) -> Book {
   var other = example_book()
   other.cover.title = title
-  tab.store(:local, "book", json.encode(other), is_heard: is_heard)
+  other
 }
 
 // With `yes_too_late`, another tab saves again while the question is open, and she declines that.
@@ -62,7 +59,7 @@ test "another tab's book is replaced only after a yes to that very book" (
         tab.set_storage_full(now)
       }
       :other_saves(is_heard) => {
-        save_elsewhere(tab, "Book {at}", is_heard: is_heard)
+        save_elsewhere(tab, titled("Book {at}"), is_heard: is_heard)
         stored = "Book {at}"
         if is_unsaved_here { is_theirs_unseen = true } else { mine = "Book {at}" }
       }
@@ -72,7 +69,7 @@ test "another tab's book is replaced only after a yes to that very book" (
         expect tab.is_visible(question) == is_theirs_unseen
         if is_theirs_unseen {
           if answer == :yes_too_late {
-            save_elsewhere(tab, "Book {at}")
+            save_elsewhere(tab, titled("Book {at}"))
             stored = "Book {at}"
             tab.click("Replace it")
           }
@@ -106,7 +103,7 @@ test "every kind of change waits for the answer" {
   tab.set_storage_full(true)
   tab.click("Drop the claim")
   tab.set_storage_full(false)
-  save_elsewhere(tab, "Library")
+  save_elsewhere(tab, titled("Library"))
   for button in each(changes) { tab.click(button) }
   expect saved_book(tab)?.cover.title == "Library" and tab.is_visible(question)
   tab.click("Replace it")

@@ -1,12 +1,11 @@
 // What happens when another tab changes the book while this one is in the middle of something.
-import json
 import test_tabs { BrowserTab, css, open_tab }
 import ./example { example_book }
 import ./rules/audit { Check, CheckId, Exception, Journey, JourneyId, Page, PageId, Spot }
-import ./rules/book { Book, read_book }
+import ./rules/book { Book }
 import ./rules/finding { Fault, FindingId }
 import ./rules/nesting { Component, ComponentId }
-import ./steps { grid_row, out_of_date, pick, problem }
+import ./steps { grid_row, out_of_date, pick, problem, save_elsewhere, saved_book, status }
 
 with test_tabs
 
@@ -80,12 +79,6 @@ fn edited(change: Edit) -> Book {
   book
 }
 
-fn save_elsewhere(tab: BrowserTab, book: Book) { tab.store(:local, "book", json.encode(book)) }
-
-fn has_saved(tab: BrowserTab, book: Book) -> Bool {
-  read_book(tab.stored(:local, "book") else "") == book
-}
-
 test "a form that's saved untouched changes nothing, whatever another tab has edited meanwhile" {
   set_time_limit(120s)
   editor = each(Editor.all)
@@ -95,7 +88,7 @@ test "a form that's saved untouched changes nothing, whatever another tab has ed
     tab.click(editor.opener)
     save_elsewhere(tab, edited(change))
     tab.click(editor.accept)
-    expect has_saved(tab, edited(change))
+    expect saved_book(tab) == edited(change)
     if tab.count(css("dialog")) > 0 {
       expect problem(tab) == out_of_date
       tab.click("Cancel")
@@ -123,7 +116,7 @@ test "an exception isn't removed once another tab has changed it" {
   tab.click(Editor.exception.opener)
   save_elsewhere(tab, edited(:exception))
   tab.click("Remove the exception")
-  expect has_saved(tab, edited(:exception)) and problem(tab) == out_of_date
+  expect saved_book(tab) == edited(:exception) and problem(tab) == out_of_date
 }
 
 test "a new exception doesn't name a fault that another tab has merged, or taken its check off" {
@@ -145,7 +138,7 @@ test "a new exception doesn't name a fault that another tab has merged, or taken
 
   save_elsewhere(tab, book)
   tab.click("Save the exception")
-  expect has_saved(tab, book) and problem(tab) == out_of_date
+  expect saved_book(tab) == book and problem(tab) == out_of_date
 }
 
 test "a retest isn't recorded in another client's book, which another tab has opened" {
@@ -154,7 +147,7 @@ test "a retest isn't recorded in another client's book, which another tab has op
   tab.click("It's fixed")
   save_elsewhere(tab, edited(:cover))
   tab.click("Record the retest")
-  expect tab.texts(css(".facts .badge")) == ["Fix claimed"] and problem(tab) == out_of_date
+  expect status(tab) == "Fix claimed" and problem(tab) == out_of_date
 }
 
 // A form or a question that's open, and the buttons that go ahead with it.
@@ -217,9 +210,9 @@ test "whatever was begun in one book is finished in that book, and in no other" 
     save_elsewhere(tab, book)
     for button in begun.presses { tab.click(button) }
     if book == first_book() {
-      expect not has_saved(tab, book)
+      expect saved_book(tab) != book
     } else {
-      expect has_saved(tab, book) and tab.is_visible(out_of_date)
+      expect saved_book(tab) == book and tab.is_visible(out_of_date)
     }
   }
 }
@@ -230,16 +223,16 @@ test "Undo and Redo don't erase a save that this tab hasn't heard of yet" {
   tab = open_tab("/findings/1")
   tab.click("Drop the claim")
   if button == "Redo" { tab.click("Undo") }
-  tab.store(:local, "book", json.encode(edited(:finding)), is_heard: false)
+  save_elsewhere(tab, edited(:finding), is_heard: false)
   tab.click(button)
-  expect has_saved(tab, edited(:finding)) and tab.is_visible("See the video.")
+  expect saved_book(tab) == edited(:finding) and tab.is_visible("See the video.")
 }
 
 test "a change is made on top of a save that this tab hasn't heard of yet" {
   tab = open_tab("/findings/3")
   var book = edited(:finding)
-  tab.store(:local, "book", json.encode(book), is_heard: false)
+  save_elsewhere(tab, book, is_heard: false)
   tab.click("Drop the claim")
   book.drop_claim(FindingId(3))
-  expect has_saved(tab, book)
+  expect saved_book(tab) == book
 }

@@ -4,14 +4,16 @@ import test_tabs { BrowserTab, css, open_tab }
 import time
 import ./example { example_book }
 import ./rules/audit { CheckId, JourneyId, PageId }
-import ./rules/book { Book, Cover, read_book }
+import ./rules/book { Book, Cover }
 import ./rules/finding { Claim, FindingId }
 import ./rules/nesting { ComponentId }
-import ./steps { begin_merge, choose_file, out_of_date, problem, retest }
+import ./steps {
+  begin_merge, choose_book, choose_csv, out_of_date, problem, retest, save_elsewhere, saved_book,
+  status,
+}
 
 with test_tabs
 
-fn status(tab: BrowserTab) -> Text { tab.texts(css(".facts .badge")).join(" ") }
 fn last_event(tab: BrowserTab) -> Text? { tab.texts(css(".history li > div")).last() }
 
 test "a finding isn't withdrawn once another tab has retested it" {
@@ -35,9 +37,7 @@ test "a finding is still withdrawn after another tab has recorded a claim for an
   expect tab.texts(css("tbody td:first-child")) == ["F1", "F3", "F4", "F5", "F6", "F7", "F8"]
 }
 
-fn read_claim_for_f2(tab: BrowserTab) {
-  choose_file(tab, "Read the client's CSV", "findings.csv", "Finding,Status\nF2,Fix claimed")
-}
+fn read_claim_for_f2(tab: BrowserTab) { choose_csv(tab, "Finding,Status\nF2,Fix claimed") }
 
 test "a client's file makes no claim over another tab's retest, until it's read again" {
   set_time_limit(120s)
@@ -57,7 +57,7 @@ test "a client's file makes no claim over another tab's retest, until it's read 
 // Gives the button that goes ahead.
 fn begin_replacing(tab: BrowserTab, is_from_file: Bool) -> Str {
   if is_from_file {
-    choose_file(tab, "Open a file", "book.json", json.encode(Book(Cover { title: "Library" })))
+    choose_book(tab, json.encode(Book(Cover { title: "Library" })))
     return "Replace it"
   }
 
@@ -167,9 +167,9 @@ test "whatever she's answering, the work that another tab has saved since still 
   for work in Work.all {
     tab = open_tab(begun.address, browser: work.name)
     accept = begun.begin(tab)
-    tab.store(:local, "book", json.encode(work.book()), is_heard: is_heard)
+    save_elsewhere(tab, work.book(), is_heard: is_heard)
     tab.click(accept)
-    now = read_book(tab.stored(:local, "book") else "") else panic("it's a book")
+    now = saved_book(tab) else panic("it's a book")
     expect work.stands_in(now)
 
     // It's refused only where the two could clash, and then she's told why.

@@ -1,8 +1,8 @@
 import csv
 import test_tabs { BrowserTab, css, open_tab }
 import ../steps {
-  begin_merge, go_to, grid_row, log_fault, log_for, merge, open_fault_count, pick_each, problem,
-  start_audit,
+  begin_merge, choose_book, go_to, grid_row, log_fault, log_for, merge, open_fault_count, pick_each,
+  problem, retest, start_audit,
 }
 
 with test_tabs
@@ -138,8 +138,7 @@ test "a merged fault has all their details and history, in a file too, and is re
   if each(false, true) {
     tab.click("Save to a file")
     start_audit(tab, "Scratch")
-    tab.add_file("book.json", "application/json", tab.downloads()[0].text().bytes)
-    tab.type(css("input[type=file]"), "book.json")
+    choose_book(tab, tab.downloads()[0].text())
     tab.click("Replace it")
   }
 
@@ -198,10 +197,7 @@ test "the report and the spreadsheet have the merged fault once, with its other 
   expect rows[1..].map(row => "{row[0]}:{row[9]}")
     == ["F1:", "F2:F3; F6", "F4:", "F5:", "F7:", "F8:"]
 
-  tab.visit("/findings/2")
-  tab.click("Record a retest")
-  tab.click("It's fixed")
-  tab.click("Record the retest")
+  retest(tab, 2, "It's fixed")
   go_to(tab, "Report")
   expect tab.texts(css("#fixed li"))[0].ends_with("Also reported as F3 and F6")
 }

@@ -1,23 +1,15 @@
 import test_tabs { BrowserTab, css, open_tab }
 import ../steps {
-  go_to, grid_row, log_fault, make_exception, open_fault_count, problem, whole_check,
+  begin_planned_retest, begin_retest, claim_fix, finish_retest, go_to, grid_row, log_fault,
+  make_exception, open_fault_count, problem, retest, status, whole_check,
 }
 
 with test_tabs
 
-fn begin_retest(tab: BrowserTab, number: Int, answer: Str) {
-  tab.visit("/findings/{number}")
-  tab.click("Record a retest")
-  tab.click(answer)
-}
-
-fn status(tab: BrowserTab) -> Text { tab.texts(css(".facts .badge")).join(" ") }
-
 test "fixing the last fault leaves its check untested" {
   tab = open_tab("/")
   log_fault(tab, "Fare table", "1.4.10", "Prices are cut off")
-  begin_retest(tab, 9, "It's fixed")
-  tab.click("Record the retest")
+  retest(tab, 9, "It's fixed")
   expect status(tab) == "Fixed" and open_fault_count(tab) == "7"
   expect grid_row(tab, 5) == "U PUUPPPPUPPUP"
   go_to(tab, "Report")
@@ -33,8 +25,7 @@ test "fixing the last fault passes its check if she says that the whole of it pa
     css("dialog"),
     "I've tested the whole of 1.4.10 Reflow on Fare table, and it passes",
   )
-  tab.click(whole_check)
-  tab.click("Record the retest")
+  finish_retest(tab, passes_check: true)
   expect grid_row(tab, 5) == "U PPPPPPPUPPUP"
   go_to(tab, "Report")
   expect tab.texts(css("#untested h3")) == ["Route map", "My bookings (own content)"]
@@ -56,16 +47,10 @@ test "a tick gives no pass once she has changed her answer to a failure" {
   begin_retest(tab, 7, "It's fixed")
   tab.click(whole_check)
   tab.click("It still fails")
-  tab.click("Record the retest")
+  finish_retest(tab)
   tab.click("Withdraw")
   tab.click("Withdraw it")
   expect grid_row(tab, 7) == "U PPPPPUPPPPPP"
-}
-
-fn claim_fix(tab: BrowserTab, number: Int) {
-  tab.visit("/findings/{number}")
-  tab.click("Record a claimed fix")
-  tab.click("Record the claim")
 }
 
 // The example has an exception for the date picker on Timetables, which doesn't name this fault.
@@ -88,17 +73,17 @@ test "a page where the component is different can show a failure, but not a fix"
   tab = with_new_picker_fault()
   begin_retest(tab, 9, "It's fixed")
   tab.type("Retested on", "Timetables")
-  tab.click("Record the retest")
+  finish_retest(tab)
   expect problem(tab)
     == "The component has an exception on that page for a check that this fails, so a fix there says nothing about its other pages. Retest it on a page that has no exception."
   expect status(tab) == "Fix claimed" and not tab.has_text(css("dialog"), "this closes it")
   tab.click("It still fails")
-  tab.click("Record the retest")
+  finish_retest(tab)
   expect status(tab) == "Open"
 
   begin_retest(tab, 9, "It's fixed")
   expect tab.has_text(css("dialog"), "this closes it") and tab.count(whole_check) == 0
-  tab.click("Record the retest")
+  finish_retest(tab)
   expect status(tab) == "Fixed"
   expect tab.texts(css(".history strong"))[1..]
     == ["Retested on Timetables: still failing.", "Retested on Home: fixed."]
@@ -108,8 +93,7 @@ test "the form doesn't start on a page where the component is different" {
   tab = open_tab("/")
   make_exception(tab, "Timetables", "Fare table", "1.4.10", "The check doesn't apply here")
   log_fault(tab, "Fare table", "1.4.10", "Prices are cut off")
-  begin_retest(tab, 9, "It's fixed")
-  tab.click("Record the retest")
+  retest(tab, 9, "It's fixed")
   expect tab.texts(css(".history strong")) == ["Retested on Search results: fixed."]
 }
 
@@ -120,9 +104,8 @@ test "if every page that has the fault has an exception, any of them will do" {
   claim_fix(tab, 9)
   go_to(tab, "Retest")
   expect tab.texts(css(".visit:has([href='/findings/9']) h3 a")) == ["Island guide"]
-  tab.click("Retest F9")
-  tab.click("It's fixed")
-  tab.click("Record the retest")
+  begin_planned_retest(tab, 9, "It's fixed")
+  finish_retest(tab)
   tab.visit("/findings/9")
   expect status(tab) == "Fixed"
 }
@@ -130,8 +113,7 @@ test "if every page that has the fault has an exception, any of them will do" {
 test "a fault isn't reopened while its twin is open" {
   tab = open_tab("/")
   log_fault(tab, "Site footer", "2.4.7", "Footer links hide the focus outline", only_on: "Home")
-  begin_retest(tab, 8, "It still fails")
-  tab.click("Record the retest")
+  retest(tab, 8, "It still fails")
   expect problem(tab)
     == "This fault is already open under another number, so reopening it would count it twice. You can withdraw its twin first: F9, in Site footer (only on Home)."
   tab.click("Cancel")
@@ -140,8 +122,7 @@ test "a fault isn't reopened while its twin is open" {
   tab.visit("/findings/9")
   tab.click("Withdraw")
   tab.click("Withdraw it")
-  begin_retest(tab, 8, "It still fails")
-  tab.click("Record the retest")
+  retest(tab, 8, "It still fails")
   expect status(tab) == "Open" and tab.texts(css(".facts dd")).last() == "12 pages, 4 journeys"
   expect open_fault_count(tab) == "8"
 }

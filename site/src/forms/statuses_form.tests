@@ -1,15 +1,9 @@
 import test_tabs { BrowserTab, css, open_tab }
-import ../steps { go_to, grid_row, merge, problem }
+import ../steps { choose_csv, go_to, grid_row, merge, problem }
 
 with test_tabs
 
 const release_file = "Finding,Status,Note\nF2,Fix claimed,\"Named, in release 4.3\"\nF6,Fix claimed,\nF1,Fix claimed,Done again"
-
-fn read(tab: BrowserTab, bytes: [u8]) {
-  go_to(tab, "Findings")
-  tab.add_file("findings.csv", "text/csv", bytes)
-  tab.type(css("input[type=file]"), "findings.csv")
-}
 
 fn heading(tab: BrowserTab) -> Text { tab.texts(css("dialog h2")).join(" ") }
 fn changes(tab: BrowserTab) -> List<Text> { tab.texts(css(".csv-changes li")) }
@@ -49,7 +43,7 @@ test "the book's own export changes nothing, whatever is in a fault's details" {
   tab.click("Findings as CSV")
   exported = tab.downloads()[0].text()
   expect exported.contains("\"\"button\"\", and\nF6") == is_edited
-  read(tab, exported)
+  choose_csv(tab, exported)
   expect heading(tab) == "Nothing would change" and tab.is_visible("No row is left out.")
   tab.click("Close")
   expect tab.count(css("dialog")) == 0 and tab.is_disabled("Undo")
@@ -58,7 +52,7 @@ test "the book's own export changes nothing, whatever is in a fault's details" {
 test "the question lists what will change, and declining changes nothing" {
   tab = open_tab("/")
   before = tab.stored(:local, "book")
-  read(tab, release_file)
+  choose_csv(tab, release_file)
   expect heading(tab) == "Change the status of 2 findings?"
   expect changes(tab) == [
     "F2 Icon buttons have no accessible name From Open to Fix claimed Note: Named, in release 4.3",
@@ -72,7 +66,7 @@ test "the question lists what will change, and declining changes nothing" {
 
 test "accepting records the claims once, and one Undo takes them back" {
   tab = open_tab("/")
-  read(tab, release_file)
+  choose_csv(tab, release_file)
   tab.click("Accept the changes")
   expect tab.is_visible("Changed the status of 2 findings.") and statuses(tab) == "CCCCOCOF"
   expect planned(tab) == ["F1", "F2", "F3", "F4", "F6"]
@@ -81,7 +75,7 @@ test "accepting records the claims once, and one Undo takes them back" {
     == ["Dec 14, 2026 The client claimed a fix. Arrow keys added in release 4.2"]
 
   accepted = tab.stored(:local, "book")
-  read(tab, release_file)
+  choose_csv(tab, release_file)
   expect heading(tab) == "Nothing would change"
   tab.click("Close")
   expect tab.stored(:local, "book") == accepted
@@ -91,7 +85,7 @@ test "accepting records the claims once, and one Undo takes them back" {
 
 test "a file that a spreadsheet has rearranged can drop a claim, make one and leave one" {
   tab = open_tab("/")
-  read(
+  choose_csv(
     tab,
     "\u{feff} status ,Owner,FINDING\r\nopen,Web team,f3\r\n,,\r\n FIX CLAIMED ,, F7 \r\n,Web team,F4\r\n",
   )
@@ -108,7 +102,7 @@ test "a file that a spreadsheet has rearranged can drop a claim, make one and le
 
 test "a row that can't be used is listed with the reason, and the rest go ahead" {
   tab = open_tab("/")
-  read(tab, "Finding,Status\nF99,Fix claimed\nF5,In progress\nF7,Fix claimed")
+  choose_csv(tab, "Finding,Status\nF99,Fix claimed\nF5,In progress\nF7,Fix claimed")
   expect changes(tab) == ["F7 The page's title is “Untitled” From Open to Fix claimed"]
   expect tab.is_visible("2 rows are left out.")
   expect left_out(tab) == [
@@ -122,7 +116,7 @@ test "a row that can't be used is listed with the reason, and the rest go ahead"
 test "the client's Fixed is only a claim, and nothing reopens a fixed fault" {
   tab = open_tab("/")
   verdicts = [1, 6, 8].map(row => grid_row(tab, row))
-  read(tab, "Finding,Status\nF6,Fixed\nF1,Fixed\nF8,Open")
+  choose_csv(tab, "Finding,Status\nF6,Fixed\nF1,Fixed\nF8,Open")
   expect changes(tab) == [
     "F6 The route map has no text alternative From Open to Fix claimed The file says Fixed, but only a retest can close a fault.",
   ]
@@ -138,14 +132,14 @@ test "the rows for a merged fault count once if they agree, and not at all if th
   set_time_limit(120s)
   tab = open_tab("/")
   merge(tab, [2, 3], "Icon button")
-  read(tab, "Finding,Status,Note\nF2,Open,\nF3,Fix claimed,")
+  choose_csv(tab, "Finding,Status,Note\nF2,Open,\nF3,Fix claimed,")
   reason = "The rows for F2, under any of its numbers, give different statuses."
   expect heading(tab) == "Nothing would change"
   expect left_out(tab) == ["Row 2 F2, Open {reason}", "Row 3 F3, Fix claimed {reason}"]
   tab.click("Close")
 
   before = history(tab, 2)
-  read(tab, "Finding,Status,Note\nF3,Fix claimed,First\nF2,Fix claimed,Second")
+  choose_csv(tab, "Finding,Status,Note\nF3,Fix claimed,First\nF2,Fix claimed,Second")
   expect changes(tab)
     == ["F2 Icon buttons have no accessible name From Open to Fix claimed Note: First"]
   expect tab.is_visible("No row is left out.")
@@ -171,7 +165,7 @@ test "a file that's refused says why, and changes nothing" {
     (List<u8>(), "That file is empty, so it isn't CSV."),
     (png, "That file isn't CSV, or isn't in UTF-8. Save the sheet as “CSV UTF-8”."),
   )
-  read(tab, bytes)
+  choose_csv(tab, bytes)
   expect tab.is_visible("{why} Nothing was changed.") and tab.count(css("dialog")) == 0
   expect tab.stored(:local, "book") == before and tab.is_disabled("Undo")
 }
@@ -179,7 +173,7 @@ test "a file that's refused says why, and changes nothing" {
 test "accepting doesn't go ahead once another tab has changed what the file would do" {
   set_time_limit(120s)
   (tab, other) = (open_tab("/"), open_tab("/"))
-  read(tab, release_file)
+  choose_csv(tab, release_file)
   listed_first = changes(tab)
 
   // F1 isn't in the question, but without its claim the file would give it a new one.
@@ -197,7 +191,7 @@ test "accepting doesn't go ahead once another tab has changed what the file woul
 
 test "another tab's change to a finding that's not in the file is kept" {
   (tab, other) = (open_tab("/"), open_tab("/findings/4"))
-  read(tab, release_file)
+  choose_csv(tab, release_file)
   other.click("Drop the claim")
   tab.click("Accept the changes")
   expect statuses(other) == "CCCOOCOF"

@@ -1,6 +1,6 @@
 import test_tabs { css, open_tab }
 
-import ../steps { go_to, grid_row, problem, whole_check }
+import ../steps { grid_row, problem, retest, status, whole_check }
 
 with test_tabs
 
@@ -26,7 +26,7 @@ test "a claim leaves the verdicts alone, and a retest changes them on every page
   tab.click("Record a claimed fix")
   tab.type("What they changed (optional)", "Labels added")
   tab.click("Record the claim")
-  expect tab.texts(css(".facts .badge")) == ["Fix claimed"]
+  expect status(tab) == "Fix claimed"
   expect grid_row(tab, 12) == "F FFFFPPPPFPFP"
 
   tab.back()
@@ -52,7 +52,7 @@ test "a retest needs an answer, and offers only the pages that have the fault" {
   expect problem(tab) == "Say whether it's fixed."
   tab.click("It still fails")
   tab.click("Record the retest")
-  expect tab.texts(css(".facts .badge")) == ["Open"]
+  expect status(tab) == "Open"
 }
 
 test "a retest that's abandoned records nothing, and isn't remembered" {
@@ -60,7 +60,7 @@ test "a retest that's abandoned records nothing, and isn't remembered" {
   tab.click("Record a retest")
   tab.click("It's fixed")
   tab.press("escape")
-  expect tab.texts(css(".facts .badge")) == ["Fix claimed"] and tab.is_disabled("Undo")
+  expect status(tab) == "Fix claimed" and tab.is_disabled("Undo")
   tab.click("Record a retest")
   expect not tab.is_checked("It's fixed")
 }
@@ -69,10 +69,9 @@ test "a change can be undone and redone, until another tab changes the book" {
   tab = open_tab("/findings/1")
   tab.click("Drop the claim")
   tab.click("Undo")
-  expect tab.is_visible("Undone: drop a claim")
-    and tab.texts(css(".facts .badge")) == ["Fix claimed"]
+  expect tab.is_visible("Undone: drop a claim") and status(tab) == "Fix claimed"
   tab.click("Redo")
-  expect tab.texts(css(".facts .badge")) == ["Open"] and not tab.is_disabled("Undo")
+  expect status(tab) == "Open" and not tab.is_disabled("Undo")
   open_tab("/findings/3").click("Drop the claim")
   expect tab.is_disabled("Undo")
 }
@@ -80,9 +79,7 @@ test "a change can be undone and redone, until another tab changes the book" {
 test "a claim is refused if another tab has meanwhile retested the fault as fixed" {
   (tab, other) = (open_tab("/findings/2"), open_tab("/findings/2"))
   tab.click("Record a claimed fix")
-  other.click("Record a retest")
-  other.click("It's fixed")
-  other.click("Record the retest")
+  retest(other, 2, "It's fixed")
   tab.click("Record the claim")
   expect problem(tab) == "A retest has already shown that this is fixed."
 }

@@ -1,14 +1,7 @@
 import test_tabs { BrowserTab, css, open_tab }
-import ../steps { grid_row, whole_check }
+import ../steps { begin_planned_retest, finish_retest, grid_row }
 
 with test_tabs
-
-fn retest(tab: BrowserTab, code: Str, answer: Str) {
-  tab.click("Retest {code}")
-  tab.click(answer)
-  if answer == "It's fixed" { tab.click(whole_check) }
-  tab.click("Record the retest")
-}
 
 test "the plan finds the one page that has both the date picker and the fare table's fault" {
   tab = open_tab("/retest")
@@ -23,9 +16,11 @@ test "the plan finds the one page that has both the date picker and the fare tab
 
 test "working through the plan empties it, and only the real fixes change verdicts" {
   tab = open_tab("/retest")
-  retest(tab, "F1", "It's fixed")
-  retest(tab, "F3", "It still fails")
-  retest(tab, "F4", "It's fixed")
+  for (number, answer) in [(1, "It's fixed"), (3, "It still fails"), (4, "It's fixed")] {
+    begin_planned_retest(tab, number, answer)
+    finish_retest(tab, passes_check: answer == "It's fixed")
+  }
+
   expect tab.is_visible("No claimed fix is waiting for a retest.")
   expect grid_row(tab, 6) == "U PPPPPPPUPPPP"
   expect grid_row(tab, 3) == "F PFFPPPPPPPPP"

@@ -1,4 +1,5 @@
 import test_tabs { BrowserTab, css, open_tab }
+import ./example { check_address, component_address, part_address }
 import ./steps { go_to, grid_row, open_part, open_row, pick, start_audit, whole_check }
 
 with test_tabs
@@ -41,7 +42,7 @@ test "an audit goes from an empty book to a pass" {
     tab.click("Passed: K1")
   }
 
-  expect grid_row(tab, 1) == "U UU"
+  expect grid_row(tab, "K1") == "U UU"
 
   open_row(tab, "Components", "Calendar")
   tab.click("Log a fault: K1")
@@ -50,7 +51,7 @@ test "an audit goes from an empty book to a pass" {
   tab.click("F1 It traps the focus")
   tab.click("Record a claimed fix")
   tab.click("Record the claim")
-  expect grid_row(tab, 1) == "F FF"
+  expect grid_row(tab, "K1") == "F FF"
 
   go_to(tab, "Retest")
   expect tab.texts(css(".lead"))
@@ -59,7 +60,7 @@ test "an audit goes from an empty book to a pass" {
   tab.click("It's fixed")
   tab.click(whole_check)
   tab.click("Record the retest")
-  expect grid_row(tab, 1) == "P PP"
+  expect grid_row(tab, "K1") == "P PP"
   go_to(tab, "Report")
   expect tab.is_visible("None. Every check has been made on every part of every page.")
 }
@@ -108,7 +109,12 @@ test "no screen is too wide for a small phone" {
   set_time_limit(120s)
   tab = open_tab("/")
   tab.resize(320, 700)
-  for screen in screens + ["/findings/2", "/pages/25?part=18", "/components/18", "/checklist/6"] {
+  for screen in screens + [
+    "/findings/2",
+    part_address("Date picker", "Timetables"),
+    component_address("Date picker"),
+    check_address("2.1.1"),
+  ] {
     tab.visit(screen)
     expect not tab.has_text(css("h1"), "no such") and not tab.overflows_horizontally(css("html"))
   }
@@ -116,5 +122,6 @@ test "no screen is too wide for a small phone" {
 
 test "random use breaks nothing" {
   set_time_limit(120s)
-  open_tab(each("/", "/journeys", "/findings/1", "/retest", "/components/18")).run_random_steps(60)
+  open_tab(each("/", "/journeys", "/findings/1", "/retest", component_address("Date picker")))
+    .run_random_steps(60)
 }

@@ -1,4 +1,6 @@
+import json
 import test_tabs { BrowserTab, css, open_blank_tab, open_tab }
+import ./example { check_id, component_address, component_id }
 import ./steps {
   begin_planned_retest, choose_book, finish_retest, go_to, grid_row, log_fault, problem,
   start_audit,
@@ -21,7 +23,7 @@ test "a book that's saved to a file opens in another browser, after a question" 
   choose_book(other, tab.downloads()[0].text())
   other.click("Replace it")
   expect other.texts(css("h1")) == ["Winter audit"]
-  expect grid_row(other, 6) == "F FPFFPPPUFPFP"
+  expect grid_row(other, "2.1.1") == "F FPFFPPPUFPFP"
 }
 
 test "a file that isn't a book changes nothing" {
@@ -31,17 +33,21 @@ test "a file that isn't a book changes nothing" {
   expect tab.is_disabled("Undo")
 }
 
+fn with_pass(saved: Str, component: Str, code: Str) -> Text {
+  pass = json.fill(`[[{"component":?},?],"passed"]`, component_id(component), check_id(code))
+  saved.replace(`"results":[`, "\"results\":[{pass},")
+}
+
 test "a file that's been edited to hide a pass under an open fault changes nothing" {
   tab = open_tab("/")
   tab.click("Save to a file")
   saved = tab.downloads()[0].text()
 
-  // Component 18 is the date picker, which has F1 open for check 6. The route map is untested
-  // for 5.
-  choose_book(tab, saved.replace(`"results":[`, `"results":[[[{"component":18},6],"passed"],`))
+  // The date picker has F1 open for 2.1.1, and the route map is untested for 1.4.10.
+  choose_book(tab, with_pass(saved, "Date picker", "2.1.1"))
   expect tab.is_visible("That file isn't a findings book, or it's damaged. Nothing was changed.")
   expect tab.count(css("dialog")) == 0 and tab.is_disabled("Undo")
-  choose_book(tab, saved.replace(`"results":[`, `"results":[[[{"component":23},5],"passed"],`))
+  choose_book(tab, with_pass(saved, "Route map", "1.4.10"))
   tab.click("Replace it")
   go_to(tab, "Report")
   expect tab.texts(css("#untested dd"))[2] == "2.5.8 Target size"
@@ -57,7 +63,7 @@ test "a new audit needs a title, can keep the checklist, and can be undone" {
   tab.click("Start it")
   expect tab.texts(css(".first-steps .badge")) == ["12 so far", "None yet", "None yet", "None yet"]
   tab.click("Undo")
-  expect grid_row(tab, 6) == "F FPFFPPPUFPFP"
+  expect grid_row(tab, "2.1.1") == "F FPFFPPPUFPFP"
 }
 
 test "when storage is full, she's warned, and her changes build on each other" {
@@ -73,7 +79,7 @@ test "when storage is full, she's warned, and her changes build on each other" {
 
 test "a save that fails is seen from the foot of a worksheet, and the tab asks before it's left" {
   set_time_limit(120s)
-  tab = open_tab("/components/18")
+  tab = open_tab(component_address("Date picker"))
   tab.resize(1280, 400)
   tab.set_storage_full(true)
   tab.click("N/A: 4.1.2")
@@ -109,8 +115,8 @@ test "a book that an earlier version saved keeps its verdicts, numbers and histo
   log_fault(tab, "Text field", "3.3.2", "No label")
   tab.reload()
   expect tab.is_visible("F9 No label") and tab.count(css(".unreadable")) == 0
-  expect grid_row(tab, 6) == "F FPFFPPPUFPFP"
+  expect grid_row(tab, "2.1.1") == "F FPFFPPPUFPFP"
 
   // The footer's pass for this check came from a retest.
-  expect grid_row(tab, 8) == "P PPPPPPPPPPPP"
+  expect grid_row(tab, "2.4.7") == "P PPPPPPPPPPPP"
 }

@@ -1,7 +1,7 @@
 // A change to the sample drops no exception without a question.
 import test_tabs { BrowserTab, css, open_tab }
-import ./example { example_book }
-import ./rules/audit { CheckId, Exception, Spot }
+import ./example { check_id, component_address, example_book, page_address }
+import ./rules/audit { Exception, Spot }
 import ./rules/book { Book }
 import ./steps { go_to, make_exception, open_row, save_elsewhere, saved_book }
 
@@ -68,12 +68,12 @@ test "emptying or removing a holder asks about the exceptions inside it" {
 }
 
 // The example, with an exception for each of these checks on every component of every page.
-fn with_exceptions(checks: [Int]) -> Book {
+fn with_exceptions(codes: [Text]) -> Book {
   var book = example_book()
   for page in book.audit.pages.keys() {
     for component in book.audit.components_on(page) {
-      for check in checks {
-        spot = Spot { page, component, check: CheckId(check) }
+      for code in codes {
+        spot = Spot { page, component, check: check_id(code) }
         book.audit.make_exception(spot, Exception { outcome: :untested, reason: "It differs" })
       }
     }
@@ -87,15 +87,29 @@ data Way { address: Text, before: List<Text>, asks: Text = "Save", agrees: Text 
 
 // Each way for a component to leave a page. Change booking has the date picker by two routes.
 const ways: List<Way> = [
-  Way { address: "/pages/24", before: ["Edit Home", "Remove: Sailing search"] },
-  Way { address: "/pages/32", before: ["Edit Change booking", "Remove: Passenger form"] },
-  Way { address: "/components/19", before: ["Edit Sailing search", "Remove: Date picker"] },
-  Way { address: "/components/21", before: ["Edit Fare table", "Remove: Timetables"] },
+  Way { address: page_address("Home"), before: ["Edit Home", "Remove: Sailing search"] },
   Way {
-    address: "/components/20",
+    address: page_address("Change booking"),
+    before: ["Edit Change booking", "Remove: Passenger form"],
+  },
+  Way {
+    address: component_address("Sailing search"),
+    before: ["Edit Sailing search", "Remove: Date picker"],
+  },
+  Way {
+    address: component_address("Fare table"),
+    before: ["Edit Fare table", "Remove: Timetables"],
+  },
+  Way {
+    address: component_address("Passenger form"),
     before: ["Edit Passenger form", "Remove: Text field", "Remove: Change booking"],
   },
-  Way { address: "/components/19", before: [], asks: "Remove Sailing search", agrees: "Remove it" },
+  Way {
+    address: component_address("Sailing search"),
+    before: [],
+    asks: "Remove Sailing search",
+    agrees: "Remove it",
+  },
 ]
 
 fn begin(way: Way, book: Book) -> BrowserTab {
@@ -107,7 +121,7 @@ fn begin(way: Way, book: Book) -> BrowserTab {
 
 test "the question lists exactly the exceptions that a yes drops, and a no drops none" {
   set_time_limit(120s)
-  (way, book) = (each(ways), with_exceptions([2, 4]))
+  (way, book) = (each(ways), with_exceptions(["1.2.2", "1.4.3"]))
   tab = begin(way, book)
   tab.click(way.asks)
   expect saved_book(tab) == book
@@ -128,8 +142,8 @@ test "the question lists exactly the exceptions that a yes drops, and a no drops
 
 test "a yes doesn't cover an exception that another tab has made since the question" {
   set_time_limit(120s)
-  (way, later) = (each(ways), with_exceptions([2, 4]))
-  tab = begin(way, with_exceptions([2]))
+  (way, later) = (each(ways), with_exceptions(["1.2.2", "1.4.3"]))
+  tab = begin(way, with_exceptions(["1.2.2"]))
   tab.click(way.asks)
   save_elsewhere(tab, later, is_heard: each(true, false))
   tab.click(way.agrees)
@@ -138,9 +152,9 @@ test "a yes doesn't cover an exception that another tab has made since the quest
 
 test "a long list leaves the question and its buttons in sight on a phone" {
   set_time_limit(120s)
-  tab = open_tab("/components/16")
+  tab = open_tab(component_address("Site header"))
   tab.resize(390, 700)
-  save_elsewhere(tab, with_exceptions([2, 4]))
+  save_elsewhere(tab, with_exceptions(["1.2.2", "1.4.3"]))
   tab.click("Remove Site header")
   expect listed(tab).size == 48
   for target in [css("dialog h2"), css("dialog button", text: "Remove it")] {

@@ -1,6 +1,7 @@
 // A fixed fault's pages are those that it had when it was closed.
 import csv
 import test_tabs { BrowserTab, css, open_blank_tab, open_tab }
+import ./example { part_address }
 import ./steps { choose_book, go_to, log_for, make_exception, open_row, retest, status, take_off }
 
 with test_tabs
@@ -44,7 +45,7 @@ test "a page whose exception is removed doesn't join a fixed fault, until that's
   set_time_limit(120s)
   tab = open_tab("/")
   retest(tab, 1, "It's fixed")
-  remove_exception(tab, "/pages/25?part=18", "2.1.1")
+  remove_exception(tab, part_address("Date picker", "Timetables"), "2.1.1")
   expect exported(tab, 1) == (picker_pages, "Book a crossing; Change a booking")
   tab.reload()
   expect exported(tab, 1).0 == picker_pages
@@ -111,7 +112,7 @@ test "a fixed fault still says which of its checks a page had" {
   log_for(tab, ["1.2.2", "2.4.7"], "The video has no controls", "Route map")
   make_exception(tab, "Island guide", "Route map", "1.2.2", "The check doesn't apply here")
   retest(tab, 9, "It's fixed")
-  remove_exception(tab, "/pages/34?part=23", "1.2.2")
+  remove_exception(tab, part_address("Route map", "Island guide"), "1.2.2")
   expect exported(tab, 9).0 == "Island guide (2.4.7 only)"
 }
 

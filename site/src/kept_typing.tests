@@ -1,10 +1,12 @@
 // Whatever another tab does, a form stays open with its text until she closes it.
 import test_tabs { BrowserTab, css, open_tab }
-import ./example { example_book }
-import ./rules/audit { Check, CheckId, Page }
+import ./example {
+  check_address, check_id, component_address, component_id, example_book, own_content_address,
+  page_address, part_address,
+}
+import ./rules/audit { Check, Page }
 import ./rules/book { Book, Cover }
 import ./rules/finding { Fault, FindingId }
-import ./rules/nesting { ComponentId }
 import ./steps { merge, out_of_date, problem, save_elsewhere, start_audit }
 
 with test_tabs
@@ -53,7 +55,7 @@ test "a retest's note outlasts another tab's merge of its finding" {
 
 test "a fault that's being logged outlasts another tab's new audit, with what she had picked" {
   set_time_limit(120s)
-  (tab, other) = (open_tab("/components/18"), open_tab("/"))
+  (tab, other) = (open_tab(component_address("Date picker")), open_tab("/"))
   tab.click("Log a fault: 1.2.2")
   tab.type("What's wrong", "No captions")
   start_audit(other, "Library")
@@ -70,11 +72,26 @@ const typings: List<Typing> = [
   Typing { address: "/", opener: "Details", field: "Title" },
   Typing { address: "/", opener: "Start a new audit", field: "Title", accept: "Start it" },
   Typing { address: "/checklist", opener: "Add checks", field: css("textarea") },
-  Typing { address: "/checklist/2", opener: "Edit 1.2.2", field: "What's checked", accept: "Save" },
+  Typing {
+    address: check_address("1.2.2"),
+    opener: "Edit 1.2.2",
+    field: "What's checked",
+    accept: "Save",
+  },
   Typing { address: "/pages", opener: "Add a page", field: "Name" },
-  Typing { address: "/pages/25", opener: "Edit Timetables", field: "Name", accept: "Save" },
+  Typing {
+    address: page_address("Timetables"),
+    opener: "Edit Timetables",
+    field: "Name",
+    accept: "Save",
+  },
   Typing { address: "/components", opener: "Add a component", field: "Directly on these pages" },
-  Typing { address: "/components/18", opener: "Edit Date picker", field: "Name", accept: "Save" },
+  Typing {
+    address: component_address("Date picker"),
+    opener: "Edit Date picker",
+    field: "Name",
+    accept: "Save",
+  },
   Typing { address: "/journeys", opener: "Add a journey", field: "Name" },
   Typing {
     address: "/journeys",
@@ -83,25 +100,25 @@ const typings: List<Typing> = [
     accept: "Save",
   },
   Typing {
-    address: "/pages/25?part=18",
+    address: part_address("Date picker", "Timetables"),
     opener: "Exception: 1.2.2",
     field: "Why it's different",
     accept: "Save the exception",
   },
   Typing {
-    address: "/pages/25?part=18",
+    address: part_address("Date picker", "Timetables"),
     opener: "Log a fault: 1.2.2",
     field: "What's wrong",
     accept: "Log it",
   },
   Typing {
-    address: "/pages/25?part=own",
+    address: own_content_address("Timetables"),
     opener: "Log a fault: 1.2.2",
     field: "What's wrong",
     accept: "Log it",
   },
   Typing {
-    address: "/components/18",
+    address: component_address("Date picker"),
     opener: "Log a fault: 1.2.2",
     field: "What's wrong",
     accept: "Log it",
@@ -140,9 +157,9 @@ fn other_books() -> List<Book> {
   }
 
   var book = example_book(), books: List<Book> = [other]
-  _ = book.merge(Set.of([2, 3, 6].map(it => FindingId(it))), :shared(ComponentId(17)))
+  _ = book.merge(Set.of([2, 3, 6].map(it => FindingId(it))), :shared(component_id("Site footer")))
   books.push(book)
-  book.audit.remove_check(CheckId(2))
+  book.audit.remove_check(check_id("1.2.2"))
   for id, page in copy book.audit.pages {
     _ = book.audit.save_page(id, Page { ..copy page, parts: [] })
   }

@@ -1,6 +1,6 @@
 // Whatever hasn't been saved isn't left behind without a question.
 import test_tabs { BrowserTab, css, open_tab, role, wait }
-import ./example { example_book }
+import ./example { check_address, check_id, example_book, page_address, part_address }
 import ./rules/finding { Fault }
 import ./steps { go_to, save_elsewhere }
 
@@ -62,11 +62,11 @@ const forms: List<(Text, Text, Text)> = [
   ("/", "Details", "Title"),
   ("/", "Start a new audit", "Title"),
   ("/checklist", "Add checks", css("textarea")),
-  ("/checklist/6", "Edit 2.1.1", "What's checked"),
+  (check_address("2.1.1"), "Edit 2.1.1", "What's checked"),
   ("/pages", "Add a page", "Name"),
   ("/components", "Add a component", "Name"),
   ("/journeys", "Add a journey", "Name"),
-  ("/pages/25?part=18", "Exception: 2.1.1", "Why it's different"),
+  (part_address("Date picker", "Timetables"), "Exception: 2.1.1", "Why it's different"),
   ("/findings", "Log a fault", "What's wrong"),
   ("/findings/2", "Edit", "What's wrong"),
   ("/findings/2", "Record a claimed fix", "What they changed (optional)"),
@@ -94,8 +94,10 @@ test "every form keeps its typing while another tab changes what's drawn behind 
   var book = example_book()
   for id in book.claims.keys() { book.drop_claim(id) }
   for component in book.audit.components.keys() {
-    for check in book.audit.checks.keys()[4..7] {
-      _ = book.audit.log_finding([check], :shared(component), Fault { title: "It's broken" })
+    for code in ["1.4.10", "2.1.1", "2.4.2"] {
+      _ = book.audit.log_finding([check_id(code)], :shared(component), Fault {
+        title: "It's broken",
+      })
     }
   }
 
@@ -104,15 +106,15 @@ test "every form keeps its typing while another tab changes what's drawn behind 
 }
 
 test "a form with no typing in it closes when she goes back, even within one page" {
-  tab = open_tab("/pages/25")
+  tab = open_tab(page_address("Timetables"))
   tab.click("the results for its own content")
   tab.click("Log a fault: 1.2.2")
   tab.back()
-  expect tab.address() == "/pages/25" and tab.count(css("dialog")) == 0
+  expect tab.address() == page_address("Timetables") and tab.count(css("dialog")) == 0
   go_to(tab, "Findings")
   tab.click("Log a fault")
   tab.back()
-  expect tab.address() == "/pages/25" and tab.count(css("dialog")) == 0
+  expect tab.address() == page_address("Timetables") and tab.count(css("dialog")) == 0
   tab.forward()
   expect tab.address() == "/findings" and tab.count(css("dialog")) == 0
 }

@@ -1,6 +1,7 @@
 // One fault that fails several checks, from the form that logs it to the report.
 import csv
 import test_tabs { BrowserTab, css, open_tab }
+import ./example { check_address, component_address }
 import ./steps {
   begin_retest, claim_fix, go_to, grid_row, log_fault, log_for, make_exception, open_fault_count,
   pick_each, problem, whole_check,
@@ -9,6 +10,8 @@ import ./steps {
 with test_tabs
 
 const title = "Fields have no label"
+
+const three_codes: List<Text> = ["1.3.1", "3.3.2", "4.1.2"]
 
 const all_three =
   "1.3.1 Info and relationships; 3.3.2 Labels or instructions; 4.1.2 Name, role, value"
@@ -19,13 +22,12 @@ fn with_f9() -> BrowserTab {
   tab
 }
 
-// A page's verdicts for 1.3.1, 3.3.2 and 4.1.2, as letters. `column` counts the pages from 0.
-fn three_verdicts(tab: BrowserTab, column: Int) -> Text {
-  [3, 11, 12].map(row => "{Char(grid_row(tab, row)[column + 2])}").join("")
+// A page's verdicts for those three checks, as letters.
+fn three_verdicts(tab: BrowserTab, page: Str) -> Text {
+  rows = three_codes.map(code => grid_row(tab, code))
+  column = tab.texts(css(".grid .page")).find(page) else panic("the grid has no such page")
+  rows.map(row => "{Char(row[column + 2])}").join("")
 }
-
-const sign_in = 6
-const contact_us = 11
 
 fn f9_in_report(tab: BrowserTab) -> List<Text> {
   go_to(tab, "Report")
@@ -45,7 +47,7 @@ test "a fault with three checks is counted once, and shown with them all in chec
   tab = with_f9()
   expect tab.is_visible("Logged F9, which reaches 8 pages, 4 journeys.")
   expect tab.texts(css("tbody tr:last-child td"))[2] == all_three
-  expect open_fault_count(tab) == "8" and three_verdicts(tab, sign_in) == "FFF"
+  expect open_fault_count(tab) == "8" and three_verdicts(tab, "Sign in") == "FFF"
   tab.click(css(".explorer button", showing: title))
   expect tab.is_visible("Fails {all_three}")
 
@@ -59,8 +61,8 @@ test "a fault with three checks is counted once, and shown with them all in chec
 test "it's listed under each of its checks, none of which can be removed" {
   set_time_limit(120s)
   tab = with_f9()
-  for (number, code) in [(3, "1.3.1"), (11, "3.3.2"), (12, "4.1.2")] {
-    tab.visit("/checklist/{number}")
+  for code in three_codes {
+    tab.visit(check_address(code))
     expect tab.count(css(".fault-link", text: "F9 {title}")) == 8
     tab.click("Remove {code}")
     expect tab.has_text(css(".toasts"), "Findings are recorded against this")
@@ -82,7 +84,7 @@ test "it isn't logged again for any of them" {
 
 test "a check that's typed but not picked isn't quietly left out" {
   set_time_limit(120s)
-  tab = open_tab("/components/14")
+  tab = open_tab(component_address("Text field"))
   tab.click("Log a fault: 3.3.2")
   tab.type("What's wrong", title)
   tab.type("Checks that it fails", "4.1.2")
@@ -93,7 +95,7 @@ test "a check that's typed but not picked isn't quietly left out" {
   tab.press("enter")
   tab.press("tab")
   tab.click("Log it")
-  expect three_verdicts(tab, sign_in) == "PFF"
+  expect three_verdicts(tab, "Sign in") == "PFF"
 }
 
 test "a retest asks about each check whose last fault it closes, and passes only those ticked" {
@@ -113,17 +115,17 @@ test "a retest asks about each check whose last fault it closes, and passes only
   expect questions[1].starts_with("I've tested the whole of 4.1.2 Name, role, value on Text field")
   tab.click(css("dialog label", text: questions[0]))
   tab.click("Record the retest")
-  expect three_verdicts(tab, sign_in) == "FPU"
+  expect three_verdicts(tab, "Sign in") == "FPU"
 
   begin_retest(tab, 9, "It still fails")
   expect tab.count(whole_check) == 0
   tab.click("Record the retest")
-  expect three_verdicts(tab, sign_in) == "FFF"
+  expect three_verdicts(tab, "Sign in") == "FFF"
 
   tab.visit("/findings/9")
   tab.click("Withdraw")
   tab.click("Withdraw it")
-  expect three_verdicts(tab, sign_in) == "FUU"
+  expect three_verdicts(tab, "Sign in") == "FUU"
 }
 
 fn location(tab: BrowserTab, number: Int, page: Str) -> Text {
@@ -135,7 +137,7 @@ test "an exception lifts only its own check, and its page can't close the fault"
   set_time_limit(120s)
   tab = with_f9()
   make_exception(tab, "Contact us", "Text field", "3.3.2", "It passes here")
-  expect three_verdicts(tab, contact_us) == "FPF"
+  expect three_verdicts(tab, "Contact us") == "FPF"
   marked = "Contact us (1.3.1 and 4.1.2 only)"
   expect f9_in_report(tab)[4] == "8 pages"
   expect f9_in_report(tab)[5].ends_with("Island guide, {marked}")
@@ -168,7 +170,7 @@ test "a check says which fault fails it, when that's on a page only for its othe
   tab = open_tab("/")
   log_for(tab, ["1.2.2", "2.1.1"], "The tour can't be followed", "Route map")
   make_exception(tab, "Island guide", "Route map", "1.2.2", "It passes here")
-  tab.visit("/checklist/2")
+  tab.visit(check_address("1.2.2"))
   expect tab.texts(css("h1, .alert a"))
     == ["1.2.2 Captions Failed", "F9 The tour can't be followed"]
 }
@@ -198,13 +200,13 @@ test "adding a check is like logging the fault for it, and taking one off like w
     "6 pages, 2 journeys",
   ]
   expect location(tab, 1, "Timetables") == "Timetables 4.1.2 only"
-  expect open_fault_count(tab) == "7" and grid_row(tab, 6) == "F FPFFPPPUFPFP"
+  expect open_fault_count(tab) == "7" and grid_row(tab, "2.1.1") == "F FPFFPPPUFPFP"
 
   change_checks(tab, 1, take_off: ["2.1.1 Keyboard"])
-  expect grid_row(tab, 6) == "U UPUUPPPUUPUP"
+  expect grid_row(tab, "2.1.1") == "U UPUUPPPUUPUP"
   change_checks(tab, 1, add: ["2.1.1"])
   expect tab.texts(css(".history li")).size == 1
-  expect grid_row(tab, 6) == "F FFFFPPPUFPFP"
+  expect grid_row(tab, "2.1.1") == "F FFFFPPPUFPFP"
 
   change_checks(tab, 1, take_off: ["2.1.1 Keyboard", "4.1.2 Name, role, value"])
   expect problem(tab) == "Choose at least one check that it fails."

@@ -10,9 +10,10 @@ pub fn go_to(tab: BrowserTab, section: Str) { tab.click(css("nav a", text: secti
 
 // The overview's row for a check, with a letter for each verdict: the check's own, and then each
 // page's. F is failed, U untested, P passed and N not applicable.
-pub fn grid_row(tab: BrowserTab, row: Int) -> Text {
+pub fn grid_row(tab: BrowserTab, code: Str) -> Text {
   go_to(tab, "Overview")
-  letters = tab.texts(css(".grid tbody tr:nth-child({row}) td")).map(it => "{it.first_bytes(1)}")
+  at = tab.texts(css(".grid .code")).find(code) else panic("the grid has no check {code}")
+  letters = tab.texts(css(".grid tbody tr:nth-child({at + 1}) td")).map(it => "{it.first_bytes(1)}")
   "{letters[0]} {letters[1..].join("")}"
 }
 

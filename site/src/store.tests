@@ -1,5 +1,6 @@
 // What a tab does about another tab's save, once one of its own has failed.
 import test_tabs { BrowserTab, css, open_tab, role }
+import ./example { component_address }
 import ./steps { save_elsewhere, saved_book, start_audit }
 
 with test_tabs
@@ -7,7 +8,7 @@ with test_tabs
 const question = "Replace what another tab has saved?"
 
 test "a tab whose save failed asks before it replaces another tab's book" {
-  tab = open_tab("/components/21")
+  tab = open_tab(component_address("Fare table"))
   tab.set_storage_full(true)
   tab.click("Passed: 1.4.10")
   tab.set_storage_full(false)
@@ -46,7 +47,7 @@ test "another tab's book is replaced only after a yes to that very book" (
   moves: Moves,
 ) {
   set_time_limit(120s)
-  tab = open_tab("/components/21")
+  tab = open_tab(component_address("Fare table"))
   start: List<Move> = if starts_unsaved { [:set_full(true), :change_here(:no)] } else { [] }
 
   // Each of the other tab's books has its own title, and `mine` is that of the one that's here.

@@ -1,36 +1,39 @@
 // What happens when another tab changes the book while this one is in the middle of something.
 import test_tabs { BrowserTab, css, open_tab }
-import ./example { example_book }
-import ./rules/audit { Check, CheckId, Exception, Journey, JourneyId, Page, PageId, Spot }
+import ./example {
+  check_address, check_id, component_address, component_id, example_book, journey_id, page_address,
+  page_id, part_address,
+}
+import ./rules/audit { Check, Exception, Journey, Page, Spot }
 import ./rules/book { Book }
 import ./rules/finding { Fault, FindingId }
-import ./rules/nesting { Component, ComponentId }
+import ./rules/nesting { Component }
 import ./steps { grid_row, out_of_date, pick, problem, save_elsewhere, saved_book, status }
 
 with test_tabs
 
 test "a form that was open doesn't take off a component that another tab has put on the page" {
   set_time_limit(120s)
-  (tab, other) = (open_tab("/pages/35"), open_tab("/pages/35"))
+  (tab, other) = (open_tab(page_address("Contact us")), open_tab(page_address("Contact us")))
   tab.click("Edit Contact us")
   other.click("Edit Contact us")
   pick(other, "Components on it", "Date picker")
   other.click("Save")
   tab.type("Address (optional)", "/help")
   tab.click("Save")
-  expect grid_row(other, 6) == "F FPFFPPPUFPFF"
+  expect grid_row(other, "2.1.1") == "F FPFFPPPUFPFF"
   expect problem(tab) == out_of_date and tab.value("Address (optional)") == "/help"
 }
 
 // Each form that starts from a copy of something in the example.
-table Editor | address: Str        | opener: Str            | accept: Str {
-  cover      | "/"                 | "Details"              | "Save"
-  check      | "/checklist/6"      | "Edit 2.1.1"           | "Save"
-  component  | "/components/18"    | "Edit Date picker"     | "Save"
-  page       | "/pages/25"         | "Edit Timetables"      | "Save"
-  journey    | "/journeys"         | "Edit Show my tickets" | "Save"
-  exception  | "/pages/25?part=18" | "Exception: 2.1.1"     | "Save the exception"
-  finding    | "/findings/1"       | "Edit"                 | "Save"
+table Editor | address: Text                             | opener: Str            | accept: Str {
+  cover      | "/"                                       | "Details"              | "Save"
+  check      | check_address("2.1.1")                    | "Edit 2.1.1"           | "Save"
+  component  | component_address("Date picker")          | "Edit Date picker"     | "Save"
+  page       | page_address("Timetables")                | "Edit Timetables"      | "Save"
+  journey    | "/journeys"                               | "Edit Show my tickets" | "Save"
+  exception  | part_address("Date picker", "Timetables") | "Exception: 2.1.1"     | "Save the exception"
+  finding    | "/findings/1"                             | "Edit"                 | "Save"
 }
 
 // The other tab edits what one of those forms shows.
@@ -44,35 +47,32 @@ fn first_book() -> Book {
 }
 
 fn edited(change: Edit) -> Book {
-  (picker, button, timetables) = (ComponentId(18), ComponentId(13), PageId(25))
+  (picker, button) = (component_id("Date picker"), component_id("Icon button"))
+  (timetables, contact) = (page_id("Timetables"), page_id("Contact us"))
+  (keyboard, tickets) = (check_id("2.1.1"), journey_id("Show my tickets"))
   var book = first_book()
   was = copy book.audit
   match change {
     :cover => book.cover.client = "Skerray Lines"
-    :check =>
-      _ = book.audit.save_check(CheckId(6), Check { ..was.checks[CheckId(6)], title: "Keys" })
+    :check => _ = book.audit.save_check(keyboard, Check { ..was.checks[keyboard], title: "Keys" })
     :held =>
       _ = book.audit.save_component(picker, Component { ..was.components[picker], parts: [] })
-    :placed =>
-      _ = book.audit.save_page(PageId(35), Page { ..was.pages[PageId(35)], parts: [picker] })
+    :placed => _ = book.audit.save_page(contact, Page { ..was.pages[contact], parts: [picker] })
     :renamed =>
       _ = book.audit.save_component(button, Component { ..was.components[button], name: "Icon" })
     :page =>
       _ = book.audit.save_page(timetables, Page { ..was.pages[timetables], address: "/times" })
     :journey => {
-      steps = copy was.journeys[JourneyId(36)].steps
-      _ = book.audit.save_journey(JourneyId(38), Journey { ..was.journeys[JourneyId(38)], steps })
+      steps = copy was.journeys[journey_id("Book a crossing")].steps
+      _ = book.audit.save_journey(tickets, Journey { ..was.journeys[tickets], steps })
     }
     :exception => {
-      spot = Spot { page: timetables, component: picker, check: CheckId(6) }
+      spot = Spot { page: timetables, component: picker, check: keyboard }
       book.audit.make_exception(spot, Exception { ..was.exceptions[spot], outcome: :untested })
     }
     :finding => {
       fault = copy was.findings[FindingId(1)].fault
-      book.audit.edit_finding(FindingId(1), [CheckId(6)], Fault {
-        ..fault,
-        detail: "See the video.",
-      })
+      book.audit.edit_finding(FindingId(1), [keyboard], Fault { ..fault, detail: "See the video." })
     }
   }
 
@@ -102,7 +102,7 @@ test "a form is still saved after another tab has recorded a result or a claim" 
   tab = open_tab(editor.address)
   tab.click(editor.opener)
   var book = example_book()
-  book.audit.record(:component(ComponentId(18)), CheckId(1), :untested)
+  book.audit.record(:component(component_id("Date picker")), check_id("1.1.1"), :untested)
   book.drop_claim(FindingId(3))
   save_elsewhere(tab, book)
   tab.click(editor.accept)
@@ -121,8 +121,8 @@ test "an exception isn't removed once another tab has changed it" {
 
 test "a new exception doesn't name a fault that another tab has merged, or taken its check off" {
   set_time_limit(120s)
-  (picker, keyboard, first) = (ComponentId(18), CheckId(6), FindingId(1))
-  tab = open_tab("/pages/24?part=18")
+  (picker, keyboard, first) = (component_id("Date picker"), check_id("2.1.1"), FindingId(1))
+  tab = open_tab(part_address("Date picker", "Home"))
   tab.click("Exception: 2.1.1")
   tab.click("It passes here")
   tab.type("Why it's different", "It's a plain field here")
@@ -133,7 +133,7 @@ test "a new exception doesn't name a fault that another tab has merged, or taken
     second = book.audit.log_finding([keyboard], :shared(picker), fault)
     _ = book.merge(Set.of([first, second]), :shared(picker))
   } else {
-    book.audit.edit_finding(first, [CheckId(12)], fault)
+    book.audit.edit_finding(first, [check_id("4.1.2")], fault)
   }
 
   save_elsewhere(tab, book)
@@ -167,17 +167,25 @@ const pending: List<Pending> = [
     presses: ["Save"],
   },
   Pending { address: "/findings/2", opener: "Withdraw", presses: ["Withdraw it"] },
-  Pending { address: "/checklist/2", opener: "Remove 1.2.2", presses: ["Remove it"] },
-  Pending { address: "/pages/25", opener: "Remove Timetables", presses: ["Remove it"] },
-  Pending { address: "/components/19", opener: "Remove Sailing search", presses: ["Remove it"] },
+  Pending { address: check_address("1.2.2"), opener: "Remove 1.2.2", presses: ["Remove it"] },
+  Pending {
+    address: page_address("Timetables"),
+    opener: "Remove Timetables",
+    presses: ["Remove it"],
+  },
+  Pending {
+    address: component_address("Sailing search"),
+    opener: "Remove Sailing search",
+    presses: ["Remove it"],
+  },
   Pending { address: "/journeys", opener: "Remove Show my tickets", presses: ["Remove it"] },
   Pending {
-    address: "/pages/25?part=18",
+    address: part_address("Date picker", "Timetables"),
     opener: "Exception: 2.1.1",
     presses: ["Remove the exception"],
   },
   Pending {
-    address: "/components/18",
+    address: component_address("Date picker"),
     opener: "Log a fault: 1.2.2",
     typed: [("What's wrong", "No captions")],
     presses: ["Log it"],

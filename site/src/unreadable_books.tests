@@ -1,4 +1,5 @@
 import test_tabs { BrowserTab, css, open_blank_tab, open_tab, wait }
+import ./example { component_address }
 
 with test_tabs
 
@@ -7,7 +8,7 @@ const download = "download what was saved"
 fn open_with(saved: Str) -> BrowserTab {
   tab = open_blank_tab()
   tab.store(:local, "book", saved)
-  tab.visit("/components/21")
+  tab.visit(component_address("Fare table"))
   tab
 }
 
@@ -80,7 +81,7 @@ test "every unreadable book is offered, exactly, until she discards that one" (m
 
 test "discarding an unreadable book keeps what another tab has saved since, and that tab hears" {
   tab = open_with("broken")
-  other = open_tab("/components/21")
+  other = open_tab(component_address("Fare table"))
   if each(true, false) {
     tab.set_storage_full(true)
     tab.click("N/A: 1.4.10")

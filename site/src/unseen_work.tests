@@ -2,11 +2,9 @@
 import json
 import test_tabs { BrowserTab, css, open_tab }
 import time
-import ./example { example_book }
-import ./rules/audit { CheckId, JourneyId, PageId }
+import ./example { check_id, component_id, example_book, journey_id, page_id }
 import ./rules/book { Book, Cover }
 import ./rules/finding { Claim, FindingId }
-import ./rules/nesting { ComponentId }
 import ./steps {
   begin_merge, choose_book, choose_csv, out_of_date, problem, retest, save_elsewhere, saved_book,
   status,
@@ -134,14 +132,15 @@ fn Begun.begin(self, tab: BrowserTab) -> Str {
 type Work = fixed | still_failing | claimed | other_retest | result | removal
 
 fn Work.book(self) -> Book {
-  (day, home) = (time.Date.of(2027, 1, 8) else panic("that's a date"), PageId(24))
+  (day, home) = (time.Date.of(2027, 1, 8) else panic("that's a date"), page_id("Home"))
   var book = example_book()
   match self {
     :fixed | :still_failing => book.retest(FindingId(2), home, day, self == :fixed, note: "Theirs")
     :claimed => book.claim_fix(FindingId(2), Claim { day, note: "Theirs" })
     :other_retest => book.retest(FindingId(5), home, day, true, note: "Theirs")
-    :result => book.audit.record(:component(ComponentId(21)), CheckId(5), :passed)
-    :removal => book.audit.remove_journey(JourneyId(38))
+    :result =>
+      book.audit.record(:component(component_id("Fare table")), check_id("1.4.10"), :passed)
+    :removal => book.audit.remove_journey(journey_id("Show my tickets"))
   }
 
   book
@@ -151,7 +150,8 @@ fn Work.book(self) -> Book {
 fn Work.stands_in(self, now: Book) -> Bool {
   theirs = @book()
   match self {
-    :result => now.audit.results.get((:component(ComponentId(21)), CheckId(5))) == :passed
+    :result =>
+      now.audit.results.get((:component(component_id("Fare table")), check_id("1.4.10"))) == :passed
     :removal => now.audit.journeys == theirs.audit.journeys
     else => {
       id = FindingId(if self == :other_retest { 5 } else { 2 })

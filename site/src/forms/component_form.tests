@@ -10,8 +10,8 @@ test "a new component on every page makes every page untested" {
   pick(tab, "Components inside it", "Icon button")
   tab.click("Put it on every page")
   tab.click("Save")
-  expect grid_row(tab, 8) == "U UUUUUUUUUUUU"
-  expect grid_row(tab, 12) == "F FFFFFFFFFFFF"
+  expect grid_row(tab, "2.4.7") == "U UUUUUUUUUUUU"
+  expect grid_row(tab, "4.1.2") == "F FFFFFFFFFFFF"
 }
 
 test "a component can't be made to hold what holds it" {
@@ -30,7 +30,7 @@ test "renaming a component keeps its pages, its faults and its exceptions" {
   tab.type("Name", "Calendar")
   tab.click("Save")
   expect tab.texts(css("h1")) == ["Calendar"]
-  expect grid_row(tab, 6) == "F FPFFPPPUFPFP"
+  expect grid_row(tab, "2.1.1") == "F FPFFPPPUFPFP"
 }
 
 test "removing a holder takes its parts' faults off its pages" {
@@ -38,7 +38,7 @@ test "removing a holder takes its parts' faults off its pages" {
   open_row(tab, "Components", "Sailing search")
   tab.click("Remove Sailing search")
   tab.click("Remove it")
-  expect grid_row(tab, 6) == "F PPPFPPPUFPPP"
+  expect grid_row(tab, "2.1.1") == "F PPPFPPPUFPPP"
 }
 
 test "a page whose name is typed but not entered still gets the component" {
@@ -47,5 +47,5 @@ test "a page whose name is typed but not entered still gets the component" {
   tab.type("Name", "Cookie banner")
   tab.type("Directly on these pages", "Contact us")
   tab.click("Save")
-  expect grid_row(tab, 8) == "U PPPPPPPPPPPU"
+  expect grid_row(tab, "2.4.7") == "U PPPPPPPPPPPU"
 }

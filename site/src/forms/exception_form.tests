@@ -23,14 +23,14 @@ test "an exception needs a reason, and changes one page alone" {
   expect problem(tab) == "Say why this page is different."
   finish_exception(tab)
   expect tab.is_visible("Exception: It's a plain field here")
-  expect grid_row(tab, 6) == "F PPFFPPPUFPFP"
+  expect grid_row(tab, "2.1.1") == "F PPFFPPPUFPFP"
 }
 
 test "an exception is untested unless she says otherwise" {
   set_time_limit(120s)
   tab = begin_exception("Sign in", "Text field Passed", "2.4.7")
   finish_exception(tab)
-  expect grid_row(tab, 8) == "U PPPPPPUPPPPP"
+  expect grid_row(tab, "2.4.7") == "U PPPPPPUPPPPP"
 }
 
 test "a fault that's left unticked still fails the page" {
@@ -39,7 +39,7 @@ test "a fault that's left unticked still fails the page" {
   tab.click("It passes here")
   tab.click("F1 Calendar days can't be reached by keyboard")
   finish_exception(tab)
-  expect grid_row(tab, 6) == "F FPFFPPPUFPFP"
+  expect grid_row(tab, "2.1.1") == "F FPFFPPPUFPFP"
 }
 
 test "a fault that's found later gets past an exception" {
@@ -49,7 +49,7 @@ test "a fault that's found later gets past an exception" {
   tab.click("Log a fault: 2.1.1")
   tab.type("What's wrong", "Escape doesn't close it")
   tab.click("Log it")
-  expect grid_row(tab, 6) == "F FFFFPPPUFPFP"
+  expect grid_row(tab, "2.1.1") == "F FFFFPPPUFPFP"
   go_to(tab, "Report")
   expect tab.texts(css("#exceptions .verdict")) == ["Failed"]
 
@@ -67,7 +67,7 @@ test "removing an exception brings the shared fault back" {
   expect tab.is_checked("It passes here")
   tab.click("Remove the exception")
   expect tab.texts(css(".fault-link")) == ["F1 Calendar days can't be reached by keyboard"]
-  expect grid_row(tab, 6) == "F FFFFPPPUFPFP"
+  expect grid_row(tab, "2.1.1") == "F FFFFPPPUFPFP"
 }
 
 test "the report has an untested exception as failed or as untested, and never as both" {

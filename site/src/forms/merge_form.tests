@@ -1,5 +1,6 @@
 import csv
 import test_tabs { BrowserTab, css, open_tab }
+import ../example { part_address }
 import ../steps {
   begin_merge, choose_book, go_to, grid_row, log_fault, log_for, merge, open_fault_count, pick_each,
   problem, retest, start_audit,
@@ -107,7 +108,7 @@ test "an exception and a claim for just one of them don't cover the merged fault
   expect [facts(tab, 1)[1], facts(tab, 1)[5]] == ["Open", "6 pages, 2 journeys"]
   expect tab.texts(css(".history li"))
     == ["Dec 14, 2026 · F1 The client claimed a fix. Arrow keys added in release 4.2"]
-  expect grid_row(tab, 6) == "F FFFFPPPUFPFP"
+  expect grid_row(tab, "2.1.1") == "F FFFFPPPUFPFP"
   go_to(tab, "Retest")
   expect tab.texts(css(".visit button")) == ["Retest F3", "Retest F4"]
 }
@@ -119,7 +120,7 @@ test "an exception and a claim for each of them do" {
   tab.click("F9 Escape does nothing")
   tab.click("Record a claimed fix")
   tab.click("Record the claim")
-  tab.visit("/pages/25?part=18")
+  tab.visit(part_address("Date picker", "Timetables"))
   tab.click("Exception: 2.1.1")
   tab.click(css("dialog label", text: "F9 Escape does nothing"))
   tab.click("Save the exception")
@@ -127,7 +128,7 @@ test "an exception and a claim for each of them do" {
   merge(tab, [1, 9], "Date picker")
   expect [facts(tab, 1)[1], facts(tab, 1)[5]] == ["Fix claimed", "5 pages, 2 journeys"]
   expect tab.texts(css(".history .day")) == ["Dec 14, 2026 · F1", "Mar 1, 2027 · F9"]
-  expect grid_row(tab, 6) == "F FPFFPPPUFPFP"
+  expect grid_row(tab, "2.1.1") == "F FPFFPPPUFPFP"
 }
 
 test "a merged fault has all their details and history, in a file too, and is retested as one" {
@@ -157,7 +158,7 @@ test "a merged fault has all their details and history, in a file too, and is re
   tab.click("It's fixed")
   for code in ["1.3.1", "4.1.2"] { tab.click(css("dialog label", showing: code)) }
   tab.click("Record the retest")
-  expect grid_row(tab, 3) == "U PUUPPPPPPPPP" and grid_row(tab, 12) == "P PPPPPPPPPPPP"
+  expect grid_row(tab, "1.3.1") == "U PUUPPPPPPPPP" and grid_row(tab, "4.1.2") == "P PPPPPPPPPPPP"
 }
 
 test "the other numbers lead to the merged fault, even after a further merge" {

@@ -1,12 +1,13 @@
 import test_tabs { css, open_tab }
+import ../example { component_address, page_address }
 
 with test_tabs
 
 // A form's address and opener, one of its pickers, and a name that's offered there.
 const pickers: List<(Text, Text, Text, Text)> = [
-  ("/pages/35", "Edit Contact us", "Components on it", "Route map"),
-  ("/components/21", "Edit Fare table", "Components inside it", "Route map"),
-  ("/components/21", "Edit Fare table", "Directly on these pages", "Contact us"),
+  (page_address("Contact us"), "Edit Contact us", "Components on it", "Route map"),
+  (component_address("Fare table"), "Edit Fare table", "Components inside it", "Route map"),
+  (component_address("Fare table"), "Edit Fare table", "Directly on these pages", "Contact us"),
 ]
 
 test "whatever is left in a picker is saved, or else the form says what's wrong with it" {

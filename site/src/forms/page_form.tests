@@ -13,8 +13,8 @@ test "a new page inherits its components' faults, and is untested otherwise" {
   expect tab.texts(css(".chip"))
     == ["Site header ×", "Site footer ×", "Sailing search ×", "Weight calculator (new) ×"]
   tab.click("Save")
-  expect grid_row(tab, 6) == "F FPFFPPPUFPFPF"
-  expect grid_row(tab, 8) == "U PPPPPPPPPPPPU"
+  expect grid_row(tab, "2.1.1") == "F FPFFPPPUFPFPF"
+  expect grid_row(tab, "2.4.7") == "U PPPPPPPPPPPPU"
   expect tab.texts(css(".stats dd"))[0] == "7"
 }
 
@@ -39,7 +39,7 @@ test "a name that's typed but not entered is still saved" {
   tab.click("Edit Service updates")
   tab.type("Components on it", "date picker")
   tab.click("Save")
-  expect grid_row(tab, 6) == "F FPFFPPPUFFFP"
+  expect grid_row(tab, "2.1.1") == "F FPFFPPPUFFFP"
 }
 
 test "a page can be removed and brought back, unless a journey needs it" {
@@ -51,7 +51,7 @@ test "a page can be removed and brought back, unless a journey needs it" {
   open_row(tab, "Pages", "Timetables")
   tab.click("Remove Timetables")
   tab.click("Remove it")
-  expect grid_row(tab, 6) == "F FFFPPPUFPFP"
+  expect grid_row(tab, "2.1.1") == "F FFFPPPUFPFP"
   tab.click("Undo")
-  expect grid_row(tab, 6) == "F FPFFPPPUFPFP"
+  expect grid_row(tab, "2.1.1") == "F FPFFPPPUFPFP"
 }

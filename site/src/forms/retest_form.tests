@@ -11,7 +11,7 @@ test "fixing the last fault leaves its check untested" {
   log_fault(tab, "Fare table", "1.4.10", "Prices are cut off")
   retest(tab, 9, "It's fixed")
   expect status(tab) == "Fixed" and open_fault_count(tab) == "7"
-  expect grid_row(tab, 5) == "U PUUPPPPUPPUP"
+  expect grid_row(tab, "1.4.10") == "U PUUPPPPUPPUP"
   go_to(tab, "Report")
   expect tab.texts(css("#untested :is(h3, dd)"))[..3]
     == ["Fare table", "1.4.10 Reflow", "Timetables, Search results"]
@@ -26,7 +26,7 @@ test "fixing the last fault passes its check if she says that the whole of it pa
     "I've tested the whole of 1.4.10 Reflow on Fare table, and it passes",
   )
   finish_retest(tab, passes_check: true)
-  expect grid_row(tab, 5) == "U PPPPPPPUPPUP"
+  expect grid_row(tab, "1.4.10") == "U PPPPPPPUPPUP"
   go_to(tab, "Report")
   expect tab.texts(css("#untested h3")) == ["Route map", "My bookings (own content)"]
 }
@@ -50,7 +50,7 @@ test "a tick gives no pass once she has changed her answer to a failure" {
   finish_retest(tab)
   tab.click("Withdraw")
   tab.click("Withdraw it")
-  expect grid_row(tab, 7) == "U PPPPPUPPPPPP"
+  expect grid_row(tab, "2.4.2") == "U PPPPPUPPPPPP"
 }
 
 // The example has an exception for the date picker on Timetables, which doesn't name this fault.

@@ -115,7 +115,8 @@ test "a row that can't be used is listed with the reason, and the rest go ahead"
 
 test "the client's Fixed is only a claim, and nothing reopens a fixed fault" {
   tab = open_tab("/")
-  verdicts = [1, 6, 8].map(row => grid_row(tab, row))
+  codes: List<Text> = ["1.1.1", "2.1.1", "2.4.7"]  // Those that F6, F1 and F8 have.
+  verdicts = codes.map(code => grid_row(tab, code))
   choose_csv(tab, "Finding,Status\nF6,Fixed\nF1,Fixed\nF8,Open")
   expect changes(tab) == [
     "F6 The route map has no text alternative From Open to Fix claimed The file says Fixed, but only a retest can close a fault.",
@@ -125,7 +126,7 @@ test "the client's Fixed is only a claim, and nothing reopens a fixed fault" {
     "Row 4 F8, Open A retest has shown that this is fixed, and only another can reopen it.",
   ]
   tab.click("Accept the changes")
-  expect statuses(tab) == "COCCOCOF" and [1, 6, 8].map(row => grid_row(tab, row)) == verdicts
+  expect statuses(tab) == "COCCOCOF" and codes.map(code => grid_row(tab, code)) == verdicts
 }
 
 test "the rows for a merged fault count once if they agree, and not at all if they don't" {

@@ -26,7 +26,8 @@ test "a new check takes its place in the order, and no journey passes until it's
   expect tab.texts(css("dialog [role=status]"))
     == ["1 new check. Left out, as repeats: 2.1.1 Keys."]
   tab.click("Add them")
-  expect grid_row(tab, 5) == "U UUUUUUUUUUUU"
+  expect grid_row(tab, "1.4.4") == "U UUUUUUUUUUUU"
+  expect tab.texts(css(".grid .code"))[3..6] == ["1.4.3", "1.4.4", "1.4.10"]
   expect tab.is_visible("0 of 4")
 }
 
@@ -89,7 +90,7 @@ test "a check can be renumbered, though not to another's reference" {
   expect problem(tab) == "Another check already has that reference."
   tab.type(css("dialog label:first-of-type input"), "0")
   tab.click("Save")
-  expect grid_row(tab, 1) == "F FPFFPPPUFPFP"
+  expect grid_row(tab, "0") == "F FPFFPPPUFPFP" and tab.texts(css(".grid .code"))[0] == "0"
 }
 
 test "a check can be removed, unless it has a finding" {
@@ -109,7 +110,7 @@ test "a check says why it's failed when its fault is on no page" {
   tab.click("Edit Route map")
   tab.click(css(".chip-remove"))
   tab.click("Save")
-  expect grid_row(tab, 1) == "F PPPPPPPPPPPP"
+  expect grid_row(tab, "1.1.1") == "F PPPPPPPPPPPP"
   tab.click("1.1.1 Non-text content")
   expect tab.texts(css(".alert a")) == ["F6 The route map has no text alternative"]
 }

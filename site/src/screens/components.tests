@@ -35,13 +35,13 @@ test "a component lists its pages, how it gets to each, and its exceptions" {
 
 test "one result carries to every page that has the component, and so does its absence" {
   tab = open_tab("/")
-  expect grid_row(tab, 5) == "U PUUPPPPUPPUP"
+  expect grid_row(tab, "1.4.10") == "U PUUPPPPUPPUP"
   open_row(tab, "Components", "Fare table")
   tab.click("Passed: 1.4.10")
-  expect grid_row(tab, 5) == "U PPPPPPPUPPUP"
+  expect grid_row(tab, "1.4.10") == "U PPPPPPPUPPUP"
   open_row(tab, "Components", "Main menu")
   tab.click("Untested: 2.4.7")
-  expect grid_row(tab, 8) == "U UUUUUUUUUUUU"
+  expect grid_row(tab, "2.4.7") == "U UUUUUUUUUUUU"
 }
 
 test "recording the rest touches only what's untested, and is one step to undo" {
@@ -61,5 +61,5 @@ test "a fault that's logged from a row starts with its check and its component" 
   tab.click("Log a fault: 2.4.7")
   tab.type("What's wrong", "The Pay button has no outline")
   tab.click("Log it")
-  expect grid_row(tab, 8) == "F PPPPFPPPPPPP"
+  expect grid_row(tab, "2.4.7") == "F PPPPFPPPPPPP"
 }

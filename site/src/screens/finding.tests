@@ -27,7 +27,7 @@ test "a claim leaves the verdicts alone, and a retest changes them on every page
   tab.type("What they changed (optional)", "Labels added")
   tab.click("Record the claim")
   expect status(tab) == "Fix claimed"
-  expect grid_row(tab, 12) == "F FFFFPPPPFPFP"
+  expect grid_row(tab, "4.1.2") == "F FFFFPPPPFPFP"
 
   tab.back()
   tab.click("Record a retest")
@@ -38,9 +38,9 @@ test "a claim leaves the verdicts alone, and a retest changes them on every page
   tab.click("Record the retest")
   expect tab.texts(css(".history li > div"))[2..]
     == ["The client claimed a fix. Labels added", "Retested on Timetables: fixed."]
-  expect grid_row(tab, 12) == "P PPPPPPPPPPPP"
+  expect grid_row(tab, "4.1.2") == "P PPPPPPPPPPPP"
   tab.reload()
-  expect grid_row(tab, 12) == "P PPPPPPPPPPPP"
+  expect grid_row(tab, "4.1.2") == "P PPPPPPPPPPPP"
 }
 
 test "a retest needs an answer, and offers only the pages that have the fault" {
@@ -98,7 +98,7 @@ test "a withdrawn finding leaves its check untested, and takes its claim with it
   tab.click("Withdraw")
   tab.click("Withdraw it")
   expect tab.address() == "/findings" and tab.count(css("tbody tr")) == 7
-  expect grid_row(tab, 3) == "U PUUPPPPPPPPP"
+  expect grid_row(tab, "1.3.1") == "U PUUPPPPPPPPP"
   expect tab.is_visible("2 claimed fixed, not yet retested")
 }
 

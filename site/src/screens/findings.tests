@@ -34,7 +34,7 @@ test "a fault that's logged on a nested component fails every page that has it" 
   tab.click("Log it")
   expect tab.is_visible("Logged F9, which reaches 8 pages, 4 journeys.")
   expect tab.count(css("tbody tr")) == 9
-  expect grid_row(tab, 11) == "F FNFFFNFNFNFF"
+  expect grid_row(tab, "3.3.2") == "F FNFFFNFNFNFF"
 }
 
 test "a fault can be kept to one of a component's pages" {
@@ -45,7 +45,7 @@ test "a fault can be kept to one of a component's pages" {
   tab.type("Component", "Text field")
   tab.type("Page", "Only Sign in")
   tab.click("Log it")
-  expect grid_row(tab, 11) == "F PNPPPNFNPNPP"
+  expect grid_row(tab, "3.3.2") == "F PNPPPNFNPNPP"
 }
 
 test "the form asks for what's missing, and won't take a fault twice" {

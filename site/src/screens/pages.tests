@@ -63,5 +63,5 @@ test "a fault that's seen in a component on one page is logged for all its pages
   tab.click("Log a fault: 2.4.7")
   tab.type("What's wrong", "The logo link has no outline")
   tab.click("Log it")
-  expect grid_row(tab, 8) == "F FFFFFFFFFFFF"
+  expect grid_row(tab, "2.4.7") == "F FFFFFFFFFFFF"
 }

@@ -57,7 +57,7 @@ test "what a fault fails on one page isn't untested there, until the fault is go
   expect untested_components(tab)[..3]
     == ["Fare table", "1.4.10 Reflow", "Timetables, Search results"]
   expect untested_components(tab)[3..] == route_map
-  expect grid_row(tab, 5) == "F PUUPPPPUPPFP"
+  expect grid_row(tab, "1.4.10") == "F PUUPPPPUPPFP"
 }
 
 test "the report has the plan, every verdict, the exceptions and what's been fixed" {

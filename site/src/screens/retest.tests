@@ -22,8 +22,8 @@ test "working through the plan empties it, and only the real fixes change verdic
   }
 
   expect tab.is_visible("No claimed fix is waiting for a retest.")
-  expect grid_row(tab, 6) == "U PPPPPPPUPPPP"
-  expect grid_row(tab, 3) == "F PFFPPPPPPPPP"
+  expect grid_row(tab, "2.1.1") == "U PPPPPPPUPPPP"
+  expect grid_row(tab, "1.3.1") == "F PFFPPPPPPPPP"
   tab.visit("/findings/3")
   expect tab.texts(css(".history strong")).last() == "Retested on Search results: still failing."
 }

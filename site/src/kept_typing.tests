@@ -7,7 +7,7 @@ import ./example {
 import ./rules/audit { Check, Page }
 import ./rules/book { Book, Cover }
 import ./rules/finding { Fault, FindingId }
-import ./steps { merge, out_of_date, problem, save_elsewhere, start_audit }
+import ./steps { gone, merge, out_of_date, problem, save_elsewhere, start_audit }
 
 with test_tabs
 
@@ -186,9 +186,6 @@ test "every form keeps its text whatever another tab takes away, and isn't saved
   accept = typing.accept else return
   saved = tab.stored(:local, "book")
   tab.click(accept)
-  expect [
-    out_of_date,
-    "Something that this refers to has been removed, perhaps in another tab.",
-  ].has(problem(tab))
+  expect [out_of_date, gone].has(problem(tab))
   expect tab.stored(:local, "book") == saved and tab.value(typing.field) == "Something"
 }

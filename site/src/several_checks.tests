@@ -4,7 +4,7 @@ import test_tabs { BrowserTab, css, open_tab }
 import ./example { check_address, component_address }
 import ./steps {
   begin_retest, claim_fix, go_to, grid_row, log_fault, log_for, make_exception, open_fault_count,
-  pick_each, problem, whole_check,
+  pick_each, problem, whole_check, withdraw,
 }
 
 with test_tabs
@@ -122,9 +122,7 @@ test "a retest asks about each check whose last fault it closes, and passes only
   tab.click("Record the retest")
   expect three_verdicts(tab, "Sign in") == "FFF"
 
-  tab.visit("/findings/9")
-  tab.click("Withdraw")
-  tab.click("Withdraw it")
+  withdraw(tab, 9)
   expect three_verdicts(tab, "Sign in") == "FUU"
 }
 

@@ -138,6 +138,12 @@ pub fn claim_fix(tab: BrowserTab, number: Int) {
   tab.click("Record the claim")
 }
 
+pub fn withdraw(tab: BrowserTab, number: Int) {
+  tab.visit("/findings/{number}")
+  tab.click("Withdraw")
+  tab.click("Withdraw it")
+}
+
 // Opens the retest form from the finding's screen, and gives an answer.
 pub fn begin_retest(tab: BrowserTab, number: Int, answer: Str) {
   tab.visit("/findings/{number}")
@@ -180,4 +186,5 @@ pub fn choose_csv(tab: BrowserTab, bytes: [u8]) {
   choose_file(tab, "Read the client's CSV", "findings.csv", "text/csv", bytes)
 }
 
+pub const gone = "Something that this refers to has been removed, perhaps in another tab."
 pub const out_of_date = "Another tab has changed the book since you began this, so it wasn't saved. Copy anything that you want to keep, and begin again."

@@ -49,3 +49,10 @@ test "a page whose name is typed but not entered still gets the component" {
   tab.click("Save")
   expect grid_row(tab, "2.4.7") == "U PPPPPPPPPPPU"
 }
+
+test "a component needs a name" {
+  tab = open_tab("/components")
+  tab.click("Add a component")
+  tab.click("Save")
+  expect problem(tab) == "Give the component a name." and tab.is_disabled("Undo")
+}

@@ -1,7 +1,7 @@
 import test_tabs { BrowserTab, css, open_tab }
 import ../steps {
   begin_planned_retest, begin_retest, claim_fix, finish_retest, go_to, grid_row, log_fault,
-  make_exception, open_fault_count, problem, retest, status, whole_check,
+  make_exception, open_fault_count, problem, retest, status, whole_check, withdraw,
 }
 
 with test_tabs
@@ -119,9 +119,7 @@ test "a fault isn't reopened while its twin is open" {
   tab.click("Cancel")
   expect status(tab) == "Fixed" and open_fault_count(tab) == "8"
 
-  tab.visit("/findings/9")
-  tab.click("Withdraw")
-  tab.click("Withdraw it")
+  withdraw(tab, 9)
   retest(tab, 8, "It still fails")
   expect status(tab) == "Open" and tab.texts(css(".facts dd")).last() == "12 pages, 4 journeys"
   expect open_fault_count(tab) == "8"

@@ -113,6 +113,13 @@ test "a row that can't be used is listed with the reason, and the rest go ahead"
   expect statuses(tab) == "COCCOOCF"
 }
 
+test "a row with no number is left out, and says so" {
+  tab = open_tab("/")
+  choose_csv(tab, "Finding,Status\n,Fix claimed")
+  expect heading(tab) == "Nothing would change"
+  expect left_out(tab) == ["Row 2 Fix claimed It has no finding's number."]
+}
+
 test "the client's Fixed is only a claim, and nothing reopens a fixed fault" {
   tab = open_tab("/")
   codes: List<Text> = ["1.1.1", "2.1.1", "2.4.7"]  // Those that F6, F1 and F8 have.

@@ -1,4 +1,5 @@
 import test_tabs { css, open_tab }
+import ../example { check_address }
 import ../steps { grid_row, open_row, problem }
 
 with test_tabs
@@ -113,4 +114,16 @@ test "a check says why it's failed when its fault is on no page" {
   expect grid_row(tab, "1.1.1") == "F PPPPPPPPPPPP"
   tab.click("1.1.1 Non-text content")
   expect tab.texts(css(".alert a")) == ["F6 The route map has no text alternative"]
+}
+
+test "a check needs a reference and some words" {
+  (field, why) = each(
+    (css("dialog label:first-of-type input"), "Give the check a reference."),
+    ("What's checked", "Say what's checked."),
+  )
+  tab = open_tab(check_address("2.1.1"))
+  tab.click("Edit 2.1.1")
+  tab.type(field, "")
+  tab.click("Save")
+  expect problem(tab) == why and tab.is_disabled("Undo")
 }

@@ -1,5 +1,6 @@
 import test_tabs { css, open_tab }
-import ../steps { grid_row, open_row }
+import ../example { part_address }
+import ../steps { grid_row, log_for, open_row }
 
 with test_tabs
 
@@ -62,4 +63,17 @@ test "a fault that's logged from a row starts with its check and its component" 
   tab.type("What's wrong", "The Pay button has no outline")
   tab.click("Log it")
   expect grid_row(tab, "2.4.7") == "F PPPPFPPPPPPP"
+}
+
+test "a row has its component's own faults worst first, and an exception offers them by number" {
+  set_time_limit(120s)
+  tab = open_tab("/")
+  log_for(tab, ["1.3.1"], "No caption", "Fare table", severity: "Critical")
+  log_for(tab, ["1.3.1"], "No headers", "Fare table", page: "Only Timetables")
+  open_row(tab, "Components", "Fare table")
+  expect tab.texts(css(".fault-link")) == ["F9 No caption", "F3 Fares aren't tied to their headers"]
+  tab.visit(part_address("Fare table", "Timetables"))
+  tab.click("Exception: 1.3.1")
+  expect tab.texts(css("dialog label:has([type=checkbox])"))
+    == ["F3 Fares aren't tied to their headers", "F9 No caption"]
 }

@@ -1,5 +1,7 @@
 import test_tabs { BrowserTab, css, open_tab }
-import ../steps { begin_planned_retest, finish_retest, grid_row }
+import ../steps {
+  begin_planned_retest, finish_retest, go_to, grid_row, open_row, pick, status, take_off,
+}
 
 with test_tabs
 
@@ -39,4 +41,30 @@ test "a retest that's being written outlasts a change to the plan from another t
   tab.visit("/findings/1")
   expect tab.texts(css(".history li > div")).last()
     == "Retested on Search results: fixed. The arrows work"
+}
+
+test "a fault that's on no page is retested by itself, and passes no page that it returns to" {
+  set_time_limit(120s)
+  tab = open_tab("/")
+  take_off(tab, "Card payment", "Payment")
+  go_to(tab, "Report")
+  expect tab.texts(css("#failures article:has([href='/findings/4']) :is(dt, dd)"))[4..]
+    == ["0 pages", "It's on no page of the sample."]
+  go_to(tab, "Retest")
+  expect tab.texts(css(".lead"))
+    == ["Visit 1 page to retest 2 claimed fixes, for faults on 6 pages in all."]
+  expect tab.texts(css(".visit:last-of-type :is(h3, button)"))
+    == ["On no page of the sample", "Retest F4"]
+
+  begin_planned_retest(tab, 4, "It's fixed")
+  expect tab.is_visible("No page in the sample has this fault, so test the component by itself.")
+  finish_retest(tab)
+  open_row(tab, "Pages", "Payment")
+  tab.click("Edit Payment")
+  pick(tab, "Components on it", "Card payment")
+  tab.click("Save")
+  expect tab.texts(css("h1")) == ["Payment Untested"]
+  tab.visit("/findings/4")
+  expect status(tab) == "Fixed" and tab.texts(css(".facts dd")).last() == "0 pages"
+  expect tab.texts(css(".history li > div")).last() == "Retested by itself: fixed."
 }

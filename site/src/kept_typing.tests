@@ -1,9 +1,7 @@
 // Whatever another tab does, a form stays open with its text until she closes it.
 import test_tabs { BrowserTab, css, open_tab }
-import ./example {
-  check_address, check_id, component_address, component_id, example_book, own_content_address,
-  page_address, part_address,
-}
+import ./dialogs { every_field }
+import ./example { check_id, component_address, component_id, example_book }
 import ./rules/audit { Check, Page }
 import ./rules/book { Book, Cover }
 import ./rules/finding { Fault, FindingId }
@@ -64,88 +62,6 @@ test "a fault that's being logged outlasts another tab's new audit, with what sh
   expect_kept(tab, "What's wrong", "No captions", "Log it")
 }
 
-// Each form that has a field, from each place that opens it. `accept` is its button, if it's about
-// something that can go.
-data Typing { address: Text, opener: Text, field: Text, accept: Text? = none }
-
-const typings: List<Typing> = [
-  Typing { address: "/", opener: "Details", field: "Title" },
-  Typing { address: "/", opener: "Start a new audit", field: "Title", accept: "Start it" },
-  Typing { address: "/checklist", opener: "Add checks", field: css("textarea") },
-  Typing {
-    address: check_address("1.2.2"),
-    opener: "Edit 1.2.2",
-    field: "What's checked",
-    accept: "Save",
-  },
-  Typing { address: "/pages", opener: "Add a page", field: "Name" },
-  Typing {
-    address: page_address("Timetables"),
-    opener: "Edit Timetables",
-    field: "Name",
-    accept: "Save",
-  },
-  Typing { address: "/components", opener: "Add a component", field: "Directly on these pages" },
-  Typing {
-    address: component_address("Date picker"),
-    opener: "Edit Date picker",
-    field: "Name",
-    accept: "Save",
-  },
-  Typing { address: "/journeys", opener: "Add a journey", field: "Name" },
-  Typing {
-    address: "/journeys",
-    opener: "Edit Show my tickets",
-    field: "What's done at step 2",
-    accept: "Save",
-  },
-  Typing {
-    address: part_address("Date picker", "Timetables"),
-    opener: "Exception: 1.2.2",
-    field: "Why it's different",
-    accept: "Save the exception",
-  },
-  Typing {
-    address: part_address("Date picker", "Timetables"),
-    opener: "Log a fault: 1.2.2",
-    field: "What's wrong",
-    accept: "Log it",
-  },
-  Typing {
-    address: own_content_address("Timetables"),
-    opener: "Log a fault: 1.2.2",
-    field: "What's wrong",
-    accept: "Log it",
-  },
-  Typing {
-    address: component_address("Date picker"),
-    opener: "Log a fault: 1.2.2",
-    field: "What's wrong",
-    accept: "Log it",
-  },
-  Typing { address: "/findings", opener: "Log a fault", field: details },
-  Typing { address: "/findings", opener: "Merge findings", field: "Findings that are one fault" },
-  Typing { address: "/findings/6", opener: "Edit", field: details, accept: "Save" },
-  Typing {
-    address: "/findings/6",
-    opener: "Record a claimed fix",
-    field: "What they changed (optional)",
-    accept: "Record the claim",
-  },
-  Typing {
-    address: "/findings/6",
-    opener: "Record a retest",
-    field: "Note (optional)",
-    accept: "Record the retest",
-  },
-  Typing {
-    address: "/retest",
-    opener: "Retest F3",
-    field: "Note (optional)",
-    accept: "Record the retest",
-  },
-]
-
 // What another tab saves, in turn: a book of its own in which the numbers mean other things, and
 // then the example, with more taken away each time until only its cover is left.
 fn other_books() -> List<Book> {
@@ -172,20 +88,21 @@ fn other_books() -> List<Book> {
 
 test "every form keeps its text whatever another tab takes away, and isn't saved without it" {
   set_time_limit(120s)
-  typing = each(typings)
-  tab = open_tab(typing.address)
-  tab.click(typing.opener)
-  tab.type(typing.field, "Something")
+  (dialog, field) = each(every_field)
+  tab = open_tab(dialog.address)
+  tab.click(dialog.opener)
+  tab.type(field, "Something")
   heading = tab.texts(css("dialog h2"))
   for book in other_books() {
     save_elsewhere(tab, book)
-    expect tab.texts(css("dialog h2")) == heading and tab.value(typing.field) == "Something"
-    expect tab.is_focused(typing.field)
+    expect tab.texts(css("dialog h2")) == heading and tab.value(field) == "Something"
+    expect tab.is_focused(field)
   }
 
-  accept = typing.accept else return
+  // The last book still has the cover, so these are about nothing that has gone.
+  if dialog.kind == :adds or dialog == :edit_cover { return }
   saved = tab.stored(:local, "book")
-  tab.click(accept)
+  tab.click(dialog.accept)
   expect [out_of_date, gone].has(problem(tab))
-  expect tab.stored(:local, "book") == saved and tab.value(typing.field) == "Something"
+  expect tab.stored(:local, "book") == saved and tab.value(field) == "Something"
 }

@@ -1,6 +1,7 @@
 // Whatever hasn't been saved isn't left behind without a question.
 import test_tabs { BrowserTab, css, open_tab, role, wait }
-import ./example { check_address, check_id, example_book, page_address, part_address }
+import ./dialogs { every_field }
+import ./example { check_id, example_book, page_address }
 import ./rules/finding { Fault }
 import ./steps { go_to, save_elsewhere }
 
@@ -58,27 +59,12 @@ test "Back doesn't throw away a fault that's half written" {
   expect tab.value("Details and advice (optional)") == "Tab skips the calendar."
 }
 
-const forms: List<(Text, Text, Text)> = [
-  ("/", "Details", "Title"),
-  ("/", "Start a new audit", "Title"),
-  ("/checklist", "Add checks", css("textarea")),
-  (check_address("2.1.1"), "Edit 2.1.1", "What's checked"),
-  ("/pages", "Add a page", "Name"),
-  ("/components", "Add a component", "Name"),
-  ("/journeys", "Add a journey", "Name"),
-  (part_address("Date picker", "Timetables"), "Exception: 2.1.1", "Why it's different"),
-  ("/findings", "Log a fault", "What's wrong"),
-  ("/findings/2", "Edit", "What's wrong"),
-  ("/findings/2", "Record a claimed fix", "What they changed (optional)"),
-  ("/retest", "Retest F1", "Note (optional)"),
-]
-
 test "the tab asks before it's left exactly while a form has typing in it" {
   set_time_limit(120s)
-  (address, opener, field) = each(forms)
-  tab = open_tab(address)
+  (dialog, field) = each(every_field)
+  tab = open_tab(dialog.address)
   for (is_typed, is_canceled) in [(false, false), (true, false), (true, true)] {
-    tab.click(opener)
+    tab.click(dialog.opener)
     if is_typed { tab.type(field, "Something") }
     if is_canceled { tab.click("Cancel") }
     expect asks_at_reload(tab) == (is_typed and not is_canceled)
@@ -87,9 +73,9 @@ test "the tab asks before it's left exactly while a form has typing in it" {
 
 test "every form keeps its typing while another tab changes what's drawn behind it" {
   set_time_limit(120s)
-  (address, opener, field) = each(forms)
-  tab = open_tab(address)
-  tab.click(opener)
+  (dialog, field) = each(every_field)
+  tab = open_tab(dialog.address)
+  tab.click(dialog.opener)
   tab.type(field, "Something")
   var book = example_book()
   for id in book.claims.keys() { book.drop_claim(id) }

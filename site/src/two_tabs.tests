@@ -1,8 +1,8 @@
 // What happens when another tab changes the book while this one is in the middle of something.
-import test_tabs { BrowserTab, css, open_tab }
+import test_tabs { css, open_tab }
+import ./dialogs { Dialog }
 import ./example {
-  check_address, check_id, component_address, component_id, example_book, journey_id, page_address,
-  page_id, part_address,
+  check_id, component_id, example_book, journey_id, page_address, page_id, part_address,
 }
 import ./rules/audit { Check, Exception, Journey, Page, Spot }
 import ./rules/book { Book }
@@ -25,16 +25,7 @@ test "a form that was open doesn't take off a component that another tab has put
   expect problem(tab) == out_of_date and tab.value("Address (optional)") == "/help"
 }
 
-// Each form that starts from a copy of something in the example.
-table Editor | address: Text                             | opener: Str            | accept: Str {
-  cover      | "/"                                       | "Details"              | "Save"
-  check      | check_address("2.1.1")                    | "Edit 2.1.1"           | "Save"
-  component  | component_address("Date picker")          | "Edit Date picker"     | "Save"
-  page       | page_address("Timetables")                | "Edit Timetables"      | "Save"
-  journey    | "/journeys"                               | "Edit Show my tickets" | "Save"
-  exception  | part_address("Date picker", "Timetables") | "Exception: 2.1.1"     | "Save the exception"
-  finding    | "/findings/1"                             | "Edit"                 | "Save"
-}
+const editors = Dialog.all.filter(dialog => dialog.kind == :edits)
 
 // The other tab edits what one of those forms shows.
 type Edit = cover | check | held | placed | renamed | page | journey | exception | finding
@@ -81,7 +72,7 @@ fn edited(change: Edit) -> Book {
 
 test "a form that's saved untouched changes nothing, whatever another tab has edited meanwhile" {
   set_time_limit(120s)
-  editor = each(Editor.all)
+  editor = each(editors)
   tab = open_tab(editor.address)
   for change in Edit.all {
     save_elsewhere(tab, first_book())
@@ -98,7 +89,7 @@ test "a form that's saved untouched changes nothing, whatever another tab has ed
 
 test "a form is still saved after another tab has recorded a result or a claim" {
   set_time_limit(120s)
-  editor = each(Editor.all)
+  editor = each(editors)
   tab = open_tab(editor.address)
   tab.click(editor.opener)
   var book = example_book()
@@ -111,9 +102,9 @@ test "a form is still saved after another tab has recorded a result or a claim" 
 
 test "an exception isn't removed once another tab has changed it" {
   set_time_limit(120s)
-  tab = open_tab(Editor.exception.address)
+  tab = open_tab(Dialog.remove_exception.address)
   save_elsewhere(tab, first_book())
-  tab.click(Editor.exception.opener)
+  tab.click(Dialog.remove_exception.opener)
   save_elsewhere(tab, edited(:exception))
   tab.click("Remove the exception")
   expect saved_book(tab) == edited(:exception) and problem(tab) == out_of_date
@@ -150,73 +141,18 @@ test "a retest isn't recorded in another client's book, which another tab has op
   expect status(tab) == "Fix claimed" and problem(tab) == out_of_date
 }
 
-// A form or a question that's open, and the buttons that go ahead with it.
-data Pending { address: Text, opener: Text, typed: List<(Text, Text)> = [], presses: List<Text> }
-
-const pending: List<Pending> = [
-  Pending {
-    address: "/findings/2",
-    opener: "Record a retest",
-    presses: ["It's fixed", "Record the retest"],
-  },
-  Pending { address: "/findings/2", opener: "Record a claimed fix", presses: ["Record the claim"] },
-  Pending {
-    address: "/findings/2",
-    opener: "Edit",
-    typed: [("Severity", "Minor")],
-    presses: ["Save"],
-  },
-  Pending { address: "/findings/2", opener: "Withdraw", presses: ["Withdraw it"] },
-  Pending { address: check_address("1.2.2"), opener: "Remove 1.2.2", presses: ["Remove it"] },
-  Pending {
-    address: page_address("Timetables"),
-    opener: "Remove Timetables",
-    presses: ["Remove it"],
-  },
-  Pending {
-    address: component_address("Sailing search"),
-    opener: "Remove Sailing search",
-    presses: ["Remove it"],
-  },
-  Pending { address: "/journeys", opener: "Remove Show my tickets", presses: ["Remove it"] },
-  Pending {
-    address: part_address("Date picker", "Timetables"),
-    opener: "Exception: 2.1.1",
-    presses: ["Remove the exception"],
-  },
-  Pending {
-    address: component_address("Date picker"),
-    opener: "Log a fault: 1.2.2",
-    typed: [("What's wrong", "No captions")],
-    presses: ["Log it"],
-  },
-  Pending {
-    address: "/pages",
-    opener: "Add a page",
-    typed: [("Name", "Freight")],
-    presses: ["Save"],
-  },
-  Pending {
-    address: "/",
-    opener: "Start a new audit",
-    typed: [("Title", "Library")],
-    presses: ["Start it"],
-  },
-]
-
 test "whatever was begun in one book is finished in that book, and in no other" {
   set_time_limit(120s)
-  begun = each(pending)
-  tab = open_tab(begun.address)
+  dialog = each(Dialog.all)
+  tab = open_tab(dialog.address)
 
   // In the first three books, a number may stand for something else.
   for book in [edited(:cover), edited(:check), edited(:renamed), first_book()] {
     save_elsewhere(tab, first_book())
     tab.reload()
-    tab.click(begun.opener)
-    for (field, text) in begun.typed { tab.type(field, text) }
+    dialog.fill_in(tab)
     save_elsewhere(tab, book)
-    for button in begun.presses { tab.click(button) }
+    tab.click(dialog.accept)
     if book == first_book() {
       expect saved_book(tab) != book
     } else {

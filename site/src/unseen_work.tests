@@ -1,14 +1,11 @@
 // No answer in one tab erases or overrules what another has recorded since the question.
-import json
 import test_tabs { BrowserTab, css, open_tab }
 import time
+import ./dialogs { Dialog }
 import ./example { check_id, component_id, example_book, journey_id, page_id }
-import ./rules/book { Book, Cover }
+import ./rules/book { Book }
 import ./rules/finding { Claim, FindingId }
-import ./steps {
-  begin_merge, choose_book, choose_csv, out_of_date, problem, retest, save_elsewhere, saved_book,
-  status,
-}
+import ./steps { out_of_date, problem, retest, save_elsewhere, saved_book, status }
 
 with test_tabs
 
@@ -35,97 +32,39 @@ test "a finding is still withdrawn after another tab has recorded a claim for an
   expect tab.texts(css("tbody td:first-child")) == ["F1", "F3", "F4", "F5", "F6", "F7", "F8"]
 }
 
-fn read_claim_for_f2(tab: BrowserTab) { choose_csv(tab, "Finding,Status\nF2,Fix claimed") }
-
 test "a client's file makes no claim over another tab's retest, until it's read again" {
   set_time_limit(120s)
   (tab, other) = (open_tab("/findings"), open_tab("/"))
-  read_claim_for_f2(tab)
+  Dialog.read_csv.fill_in(tab)
   retest(other, 2, "It still fails")
   tab.click("Accept the changes")
   expect problem(tab) == out_of_date
   expect status(other) == "Open" and last_event(other) == "Retested on Home: still failing."
 
   tab.click("Cancel")
-  read_claim_for_f2(tab)
+  Dialog.read_csv.fill_in(tab)
   tab.click("Accept the changes")
   expect status(other) == "Fix claimed"
 }
 
-// Gives the button that goes ahead.
-fn begin_replacing(tab: BrowserTab, is_from_file: Bool) -> Str {
-  if is_from_file {
-    choose_book(tab, json.encode(Book(Cover { title: "Library" })))
-    return "Replace it"
-  }
-
-  tab.click("Start a new audit")
-  tab.type("Title", "Library")
-  "Start it"
-}
-
 test "the book isn't replaced once another tab has changed it, until she begins again" {
   set_time_limit(120s)
-  is_from_file = each(false, true)
+  dialog = each(Dialog.new_audit, Dialog.open_file)
   (tab, other) = (open_tab("/"), open_tab("/"))
-  accept = begin_replacing(tab, is_from_file)
+  dialog.fill_in(tab)
   retest(other, 2, "It's fixed")
-  tab.click(accept)
+  tab.click(dialog.accept)
   expect tab.is_visible(out_of_date)
-  if not is_from_file {
-    tab.click(accept)
+  if dialog == :new_audit {
+    tab.click(dialog.accept)
     expect problem(tab) == out_of_date
     tab.click("Cancel")
   }
 
   expect tab.texts(css("h1")) == ["Booking site audit"] and status(other) == "Fixed"
-  tab.click(begin_replacing(tab, is_from_file))
+  dialog.fill_in(tab)
+  tab.click(dialog.accept)
   expect tab.texts(css("h1")) == ["Library"]
-}
-
-// Each form and question whose answer reaches F2.
-table Begun | address: Str {
-  withdraw  | "/findings/2"
-  edit_it   | "/findings/2"
-  claim_it  | "/findings/2"
-  retest_it | "/findings/2"
-  merge     | "/findings"
-  read_csv  | "/findings"
-  new_audit | "/"
-  open_file | "/"
-}
-
-// Fills it in, and gives the button that goes ahead.
-fn Begun.begin(self, tab: BrowserTab) -> Str {
-  match self {
-    :withdraw => {
-      tab.click("Withdraw")
-      "Withdraw it"
-    }
-    :edit_it => {
-      tab.click("Edit")
-      tab.type("Severity", "Minor")
-      "Save"
-    }
-    :claim_it => {
-      tab.click("Record a claimed fix")
-      "Record the claim"
-    }
-    :retest_it => {
-      tab.click("Record a retest")
-      tab.click("It still fails")
-      "Record the retest"
-    }
-    :merge => {
-      begin_merge(tab, [2, 3], "Icon button")
-      "Merge them"
-    }
-    :read_csv => {
-      read_claim_for_f2(tab)
-      "Accept the changes"
-    }
-    :new_audit | :open_file => begin_replacing(tab, self == :open_file)
-  }
 }
 
 // What the other tab records meanwhile. The first three are about F2.
@@ -161,26 +100,31 @@ fn Work.stands_in(self, now: Book) -> Bool {
   }
 }
 
+const reaching_f2 = Dialog.all.filter(dialog => dialog.reaches_f2)
+
+fn Work.stops(self, dialog: Dialog) -> Bool {
+  match dialog {
+    :new_audit | :open_file => true
+    :withdraw | :claim_f2 | :read_csv => self is :fixed | :still_failing | :claimed
+    :merge => self is :fixed | :claimed
+    :edit_f2 | :retest_f2 => self == :claimed
+    else => panic("say which work stops {dialog.name}")
+  }
+}
+
 test "whatever she's answering, the work that another tab has saved since still stands" {
   set_time_limit(120s)
-  (begun, is_heard) = (each(Begun.all), each(true, false))
+  (dialog, is_heard) = (each(reaching_f2), each(true, false))
   for work in Work.all {
-    tab = open_tab(begun.address, browser: work.name)
-    accept = begun.begin(tab)
+    tab = open_tab(dialog.address, browser: work.name)
+    dialog.fill_in(tab)
     save_elsewhere(tab, work.book(), is_heard: is_heard)
-    tab.click(accept)
+    tab.click(dialog.accept)
     now = saved_book(tab) else panic("it's a book")
     expect work.stands_in(now)
 
     // It's refused only where the two could clash, and then she's told why.
-    is_about_f2 = work is :fixed | :still_failing | :claimed
-    is_refused = match begun {
-      :new_audit | :open_file => true
-      :withdraw | :claim_it | :read_csv => is_about_f2
-      :merge => work is :fixed | :claimed
-      :edit_it | :retest_it => work == :claimed
-    }
-
+    is_refused = work.stops(dialog)
     expect (now == work.book()) == is_refused
     expect (tab.is_visible(out_of_date) or problem(tab) != "") == is_refused
     tab.close()

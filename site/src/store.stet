@@ -140,7 +140,7 @@ action ask_to_replace() {
   detail = "Another tab has saved since this one couldn't, and the browser keeps one book. If you cancel, this tab's book stays on the screen, unsaved, and you can save it to a file."
   while is_overtaken() {
     asked_about = Storage.get(:local, storage_key)
-    if not await confirm(:cover, "Replace what another tab has saved?", detail, "Replace it") {
+    if not await confirm(:storage, "Replace what another tab has saved?", detail, "Replace it") {
       return
     }
 

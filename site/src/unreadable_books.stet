@@ -38,7 +38,7 @@ pub view UnreadableBooks() {
 
     detail =
       "This erases it from the browser, and can't be undone. To keep a copy, download it first."
-    if not await store.confirm(:cover, "Discard the unreadable book?", detail, "Discard it") {
+    if not await store.confirm(:storage, "Discard the unreadable book?", detail, "Discard it") {
       return
     }
 

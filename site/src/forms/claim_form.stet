@@ -19,7 +19,7 @@ pub view ClaimForm(id: FindingId, on.close) {
 
   <FormDialog
     title="The client says {finding_code(id)} is fixed"
-    about={:new_claim(id)}
+    about={:findings(Set.of([id]), :overruled_if_open)}
     accept="Record the claim"
     problem={@problem}
     on.save={save()}

@@ -117,7 +117,7 @@ pub view EditFindingForm(id: FindingId, saved: Finding, on.close) {
 
   <FormDialog
     title="Edit {finding_code(id)}"
-    about={:finding(id)}
+    about={:findings(Set.of([id]), :kept)}
     accept="Save"
     problem={@problem}
     on.save={@problem = save()}

@@ -26,7 +26,7 @@ fn ask_and_merge(ids: Set<FindingId>, place: Place) -> Bool fails Refusal {
   codes = by_number(ids).map(finding_code)
   question = "Merge {listed(codes)} into {place_name(store.audit, place)}?"
   detail = "They become one fault, {codes[0]}. {list_failures(store.audit, told)}"
-  if not await store.confirm(:findings(ids), question, detail, "Merge them") { return false }
+  if not await store.confirm(:findings(ids, :kept), question, detail, "Merge them") { return false }
 
   kept = store.change("merge findings", book => {
     if newly_failing(book, ids, place) != told { fail Refusal.out_of_date }
@@ -71,7 +71,7 @@ pub view MergeForm(on.close) {
 
   <FormDialog
     title="Merge findings"
-    about={:findings(@picks.chosen)}
+    about={:findings(@picks.chosen, :kept)}
     accept="Merge"
     problem={@problem}
     on.save={@problem = await save()}

@@ -12,7 +12,7 @@ fn twins_to_withdraw(audit: Audit, id: FindingId) -> Text {
 
 // `suggested` is the page that's chosen at first.
 pub view RetestForm(id: FindingId, suggested: PageId? = none, on.close) {
-  live drawn = audit_for(:finding(id))
+  live drawn = audit_for(:findings(Set.of([id]), :kept))
   live locations = @drawn.audit.locations(id)
   var page: PageId? = if suggested is some(planned) {
     planned
@@ -57,7 +57,7 @@ pub view RetestForm(id: FindingId, suggested: PageId? = none, on.close) {
 
   <FormDialog
     title="Retest {finding_code(id)}"
-    about={:finding(id)}
+    about={:findings(Set.of([id]), :kept)}
     accept="Record the retest"
     problem={@problem}
     on.save={save()}

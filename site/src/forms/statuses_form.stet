@@ -76,7 +76,7 @@ pub view StatusesForm(rows: List<Row>, on.close) {
   } else {
     <FormDialog
       title="Change the status of {@count}?"
-      about={:histories(Set.of(@shown.changes.keys()))}
+      about={:findings(Set.of(@shown.changes.keys()), :overruled)}
       accept="Accept the changes"
       problem={@problem}
       on.save={save()}

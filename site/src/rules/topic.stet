@@ -5,9 +5,10 @@ import ./book { Book }
 import ./finding { Finding, FindingId }
 import ./nesting { ComponentId }
 
-// What a form or a question is about.
+// What a form or a question is about. Whatever that is, it has to be still the same book.
 pub type Topic =
   | addition  // Something that isn't in the book yet.
+  | storage   // Another book that the browser has stored, and nothing in this one.
   | book      // All of it, which is about to be replaced.
   | cover
   | check(CheckId)
@@ -15,10 +16,17 @@ pub type Topic =
   | component(ComponentId)
   | journey(JourneyId)
   | exception(Spot)
-  | finding(FindingId)
-  | findings(Set<FindingId>)
-  | histories(Set<FindingId>)  // Findings with their retests, which it would erase or overrule.
-  | new_claim(FindingId)
+  | findings(Set<FindingId>, Retests)
+
+// What going ahead would do to a retest that another tab has recorded for one of those findings.
+pub type Retests =
+  // An edit, a merge or a further retest keeps it, so it doesn't stop them.
+  | kept
+  // Withdrawing would erase it, and a client's file would put a claim after it.
+  | overruled
+  // So would a claim that she records. But one for a fault that's now fixed is left for the rules
+  // to refuse, since they can say why.
+  | overruled_if_open
 
 pub fn Topic.still_stands(self, seen: Book, now: Book) -> Bool {
   // With one tab, nothing is ever turned away.
@@ -26,7 +34,7 @@ pub fn Topic.still_stands(self, seen: Book, now: Book) -> Bool {
 
   (before, after) = (seen.audit, now.audit)
   means_the_same(seen, now) and match self {
-    :addition => true
+    :addition | :storage => true
     :book => seen == now
     :cover | :check(_) => true  // `means_the_same` has compared these whole.
     :page(id) => before.pages.get(id) == after.pages.get(id)
@@ -35,13 +43,7 @@ pub fn Topic.still_stands(self, seen: Book, now: Book) -> Bool {
     :journey(id) => before.journeys.get(id) == after.journeys.get(id)
     :exception(spot) => before.exceptions.get(spot) == after.exceptions.get(spot)
       and keeps_faults_at(spot, before, after)
-    :finding(id) => is_same_finding(seen, now, id)
-    :findings(ids) => ids.all(id => is_same_finding(seen, now, id))
-    :histories(ids) => ids.all(id => has_same_history(seen, now, id))
-
-    // A claim for a fault that's now fixed is for the rules to refuse.
-    :new_claim(id) => has_same_history(seen, now, id)
-      or (is_same_finding(seen, now, id) and after.findings.get(id)?.is_open() == false)
+    :findings(ids, retests) => ids.all(id => is_same_finding(seen, now, id, retests))
   }
 }
 
@@ -64,17 +66,19 @@ fn keeps_faults_at(spot: Spot, before: Audit, after: Audit) -> Bool {
   })
 }
 
-fn has_same_history(seen: Book, now: Book, id: FindingId) -> Bool {
-  seen.audit.findings.get(id) == now.audit.findings.get(id)
-    and seen.claims.get(id) == now.claims.get(id)
+fn is_same_finding(seen: Book, now: Book, id: FindingId, retests: Retests) -> Bool {
+  (before, after) = (seen.audit, now.audit)
+  must_have_same_retests = match retests {
+    :kept => false
+    :overruled => true
+    :overruled_if_open => after.findings.get(id)?.is_open() != false
+  }
+
+  if seen.claims.get(id) != now.claims.get(id) { return false }
+  if must_have_same_retests { return before.findings.get(id) == after.findings.get(id) }
+  as_logged(before, id) == as_logged(after, id)
 }
 
-fn is_same_finding(seen: Book, now: Book, id: FindingId) -> Bool {
-  as_logged(seen.audit, id) == as_logged(now.audit, id)
-    and seen.claims.get(id) == now.claims.get(id)
-}
-
-// An edit, a merge or a further retest keeps the retests that there are, so they don't stop it.
 fn as_logged(audit: Audit, id: FindingId) -> Finding? {
   Finding { ..copy try audit.findings.get(id), retests: [] }
 }

@@ -6,6 +6,7 @@ import ../frame { Frame, Missing }
 import ../parts/marks { SeverityMark, StatusBadge }
 import ../parts/spread_diagram { SpreadDiagram }
 import ../rules/finding { Entry, FindingId }
+import ../rules/topic { Topic }
 import ../store
 import ../wording {
   also_reported, check_heading, check_name, finding_code, place_name, reach, retest_place,
@@ -28,7 +29,8 @@ pub action withdraw(id: FindingId) {
 
   detail = "This is for a finding that was logged by mistake, and erases its history. If the fault has been fixed, record a retest instead."
   question = "Withdraw {finding_code(id)}?"
-  if not await store.confirm(:histories(Set.of([id])), question, detail, "Withdraw it") { return }
+  about = Topic.findings(Set.of([id]), :overruled)
+  if not await store.confirm(about, question, detail, "Withdraw it") { return }
 
   if store.attempt("withdraw a finding", book => book.withdraw_finding(id)) {
     router.replace("/findings")

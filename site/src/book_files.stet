@@ -2,7 +2,7 @@
 import browser
 import json
 import router
-import widgets/toasts
+import ./error_toast { show_error }
 import ./example { example_book }
 import ./rules/book { Book, read_book }
 import ./store
@@ -16,11 +16,7 @@ pub action open_file(file: File) {
 
   text = await Files.read_text(file) else ""
   opened = read_book(text) else {
-    toasts.show(
-      "That file isn't a findings book, or it's damaged. Nothing was changed.",
-      kind: :error,
-      duration: 10s,
-    )
+    show_error("That file isn't a findings book, or it's damaged. Nothing was changed.")
     return
   }
 

@@ -7,6 +7,7 @@ import extra/text_order { sort_key }
 import extra/undo { History }
 import widgets/dialog
 import widgets/toasts
+import ./error_toast { show_error }
 import ./example { example_book }
 import ./rules/audit { Audit }
 import ./rules/book { Book, read_book }
@@ -75,7 +76,7 @@ pub fn confirm(about: Topic, question: Str, detail: Str, accept: Str) -> Bool {
   }
 
   if still_stands(about, seen) { return true }
-  toasts.show(Refusal.out_of_date.message, kind: :error, duration: 10s)
+  show_error(Refusal.out_of_date.message)
   false
 }
 
@@ -96,7 +97,7 @@ pub fn change<R: Owned>(label: Str, make: fn(edit Book) -> R fails Refusal) -> R
 // The same for a control that has no form in which to show a refusal. Returns whether it was made.
 pub fn attempt(label: Str, make: fn(edit Book) fails Refusal) -> ignorable Bool {
   change(label, make) catch refusal {
-    toasts.show(refusal.message, kind: :error, duration: 10s)
+    show_error(refusal.message)
     return false
   }
 

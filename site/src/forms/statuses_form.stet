@@ -1,6 +1,7 @@
 // Opens a CSV that the client has returned, and asks before its statuses are taken.
 import widgets/dialog
 import widgets/toasts
+import ../error_toast { show_error }
 import ../parts/marks { StatusBadge }
 import ../rules/book { Status }
 import ../rules/client_csv { BadFile, Row, read_rows }
@@ -13,7 +14,7 @@ import ./form_dialog { FormDialog }
 // Returns none if the file is refused, and says why.
 pub fn read_client_file(file: File) -> List<Row>? {
   await rows_in(file) catch problem {
-    toasts.show("{explain_file(problem)} Nothing was changed.", kind: :error, duration: 10s)
+    show_error("{explain_file(problem)} Nothing was changed.")
     return none
   }
 }

@@ -1,7 +1,7 @@
 import icons { Icon }
 import router
-import widgets/toasts
 import ../dropped_exceptions { dropped_by, list_dropped }
+import ../error_toast { show_error }
 import ../rules/audit { CheckId, JourneyId, PageId, Spot }
 import ../rules/book { Book }
 import ../rules/nesting { ComponentId }
@@ -60,7 +60,7 @@ action remove(name: Text, removal: Removal, list: Href) {
 
   // It's tried first, so that she isn't asked to confirm what would then be refused.
   told = removal.exceptions_to_list(store.book) catch refusal {
-    toasts.show(refusal.message, kind: :error, duration: 10s)
+    show_error(refusal.message)
     return
   }
 

@@ -4,13 +4,14 @@ import ../rules/name { read_name }
 import ../rules/pasted_checks { read_checks }
 import ../store
 import ./form_dialog { FormDialog }
+import ./form_state { form_state }
 
 // The names of WCAG 2.2's success criteria at levels A and AA.
 const wcag: Str = embed "wcag.txt"
 
 pub view AddChecksForm(on.close) {
   var text = ""
-  var problem: Text? = none
+  live form = form_state(:addition)
   live pasted = read_checks(@text, store.audit.checks.values())
 
   fn save() -> Text? {
@@ -34,11 +35,10 @@ pub view AddChecksForm(on.close) {
   }
 
   <FormDialog
+    form={@form}
     title="Add checks"
-    about={:addition}
     accept="Add them"
-    problem={@problem}
-    on.save={@problem = save()}
+    on.save={@form.show_problem(save())}
     on.close={on.close()}
   >
     <label>
@@ -67,7 +67,7 @@ pub view AddChecksForm(on.close) {
 pub view CheckForm(id: CheckId, saved: Check, on.close) {
   var code: Text = saved.code
   var title: Text = saved.title
-  var problem: Text? = none
+  live form = form_state(:check(id))
 
   fn save() -> Text? {
     check = Check {
@@ -84,11 +84,10 @@ pub view CheckForm(id: CheckId, saved: Check, on.close) {
   }
 
   <FormDialog
+    form={@form}
     title="Edit the check"
-    about={:check(id)}
     accept="Save"
-    problem={@problem}
-    on.save={@problem = save()}
+    on.save={@form.show_problem(save())}
     on.close={on.close()}
   >
     <label>

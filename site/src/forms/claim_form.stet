@@ -2,27 +2,27 @@ import ../rules/finding { Claim, FindingId }
 import ../store
 import ../wording { finding_code }
 import ./form_dialog { FormDialog }
+import ./form_state { form_state }
 
 pub view ClaimForm(id: FindingId, on.close) {
   var note = ""
-  var problem: Text? = none
+  live form = form_state(:findings(Set.of([id]), :overruled_if_open))
 
-  fn save() {
+  fn save() -> Text? {
     statement = Claim { day: store.today(), note: @note.trim() }
     store.change("record a claim", book => book.claim_fix(id, statement)) catch refusal {
-      @problem = refusal.message
-      return
+      return refusal.message
     }
 
     on.close()
+    none
   }
 
   <FormDialog
+    form={@form}
     title="The client says {finding_code(id)} is fixed"
-    about={:findings(Set.of([id]), :overruled_if_open)}
     accept="Record the claim"
-    problem={@problem}
-    on.save={save()}
+    on.save={@form.show_problem(save())}
     on.close={on.close()}
   >
     <p>"This puts it in the retest plan. No verdict changes until you've retested it."</p>

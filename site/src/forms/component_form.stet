@@ -8,6 +8,7 @@ import ../rules/topic { Topic }
 import ../store
 import ../wording { component_names, page_names }
 import ./form_dialog { FormDialog }
+import ./form_state { StaysOnceNeeded, form_state }
 import ./name_picker { NamePicker }
 
 fn direct_pages(audit: Audit, id: ComponentId?) -> List<Text> {
@@ -20,19 +21,11 @@ pub view ComponentForm(id: ComponentId? = none, saved: Component? = none, on.clo
   var name: Text = saved?.name else ""
   var parts = component_names(store.audit, saved?.parts else [])
   var pages = direct_pages(store.audit, id)
-  var has_had_pages = false
-  var problem: Text? = none
   live about: Topic = if id is some(edited) { :component(edited) } else { :addition }
+  live form = form_state(@about)
   live all_pages = page_names(store.audit, store.audit.pages.keys())
   live holdable =
     store.components.filter(part => id is not some(holder) or store.audit.can_hold(holder, part))
-
-  // The field for pages stays, with its text, if another tab removes them all.
-  task notice_pages {
-    run while not @all_pages.is_empty()
-
-    @has_had_pages = true
-  }
 
   fn save() -> Text? {
     given = read_name(@name) else return "Give the component a name."
@@ -55,11 +48,10 @@ pub view ComponentForm(id: ComponentId? = none, saved: Component? = none, on.clo
   }
 
   <FormDialog
+    form={@form}
     title={if id is none { "Add a component" } else { "Edit the component" }}
-    about={@about}
     accept="Save"
-    problem={@problem}
-    on.save={@problem = await save()}
+    on.save={@form.show_problem(await save())}
     on.close={on.close()}
   >
     <label>"Name" <input value={edit @name}/></label>
@@ -70,7 +62,7 @@ pub view ComponentForm(id: ComponentId? = none, saved: Component? = none, on.clo
       chosen={edit @parts}
       offered={component_names(store.audit, @holdable)}
     />
-    if @has_had_pages or not @all_pages.is_empty() {
+    <StaysOnceNeeded is_needed={not @all_pages.is_empty()}>
       <NamePicker
         id="component-pages"
         label="Directly on these pages"
@@ -84,6 +76,6 @@ pub view ComponentForm(id: ComponentId? = none, saved: Component? = none, on.clo
           "Put it on every page"
         </button>
       </p>
-    }
+    </StaysOnceNeeded>
   </FormDialog>
 }

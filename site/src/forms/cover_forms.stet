@@ -3,6 +3,7 @@ import ../rules/book { Book, Cover }
 import ../rules/name { read_name }
 import ../store
 import ./form_dialog { FormDialog }
+import ./form_state { form_state }
 
 const needs_title = "Give the audit a title."
 
@@ -21,7 +22,7 @@ pub view NewAuditForm(on.close) {
   }
 
   var keeps_checklist = not store.book.cover.is_example
-  var problem: Text? = none
+  live form = form_state(:book)
 
   fn save() -> Text? {
     var book = Book(tidied(@cover) else return needs_title)
@@ -37,11 +38,10 @@ pub view NewAuditForm(on.close) {
   }
 
   <FormDialog
+    form={@form}
     title="Start a new audit"
-    about={:book}
     accept="Start it"
-    problem={@problem}
-    on.save={@problem = save()}
+    on.save={@form.show_problem(save())}
     on.close={on.close()}
   >
     <CoverFields cover={edit @cover}/>
@@ -62,7 +62,7 @@ pub view NewAuditForm(on.close) {
 
 pub view CoverForm(on.close) {
   var cover = store.book.cover
-  var problem: Text? = none
+  live form = form_state(:cover)
 
   fn save() -> Text? {
     given = tidied(@cover) else return needs_title
@@ -72,11 +72,10 @@ pub view CoverForm(on.close) {
   }
 
   <FormDialog
+    form={@form}
     title="The audit's details"
-    about={:cover}
     accept="Save"
-    problem={@problem}
-    on.save={@problem = save()}
+    on.save={@form.show_problem(save())}
     on.close={on.close()}
   >
     <CoverFields cover={edit @cover}/>

@@ -4,6 +4,7 @@ import ../rules/name { read_name }
 import ../store
 import ../wording { check_name, finding_code }
 import ./form_dialog { FormDialog }
+import ./form_state { form_state }
 
 const outcomes: List<(Outcome, Text)> = [
   (:passed, "It passes here"),
@@ -23,11 +24,7 @@ pub view ExceptionForm(spot: Spot, saved: Exception?, on.close) {
   var outcome: Outcome = saved?.outcome else :untested
   var reason: Text = saved?.reason else ""
   var waives = Set.of(saved?.waives else shared_faults(store.audit, spot))
-  var problem: Text? = none
-
-  // These are read once, since another tab may remove the page, the component or the check.
-  var title = "{store.audit.components[spot.component].name} on {store.audit.pages[spot.page].name}"
-  var check = check_name(store.audit, spot.check)
+  live form = form_state(:exception(spot))
 
   fn save() -> Text? {
     given = read_name(@reason) else return "Say why this page is different."
@@ -49,21 +46,20 @@ pub view ExceptionForm(spot: Spot, saved: Exception?, on.close) {
     on.close()
   }
 
-  audit = store.audit
+  (audit, at_opening) = (store.audit, @form.audit_at_opening)
   faults = shared_faults(audit, spot)
 
   <FormDialog
-    title="Exception for {@title}"
-    about={:exception(spot)}
+    form={@form}
+    title="Exception for {at_opening.components[spot.component].name} on {at_opening.pages[spot.page].name}"
     accept="Save the exception"
     remove={if saved is not none { "Remove the exception" } else { none }}
-    problem={@problem}
-    on.save={@problem = save()}
+    on.save={@form.show_problem(save())}
     on.remove={remove()}
     on.close={on.close()}
   >
     <fieldset>
-      <legend>{@check}</legend>
+      <legend>{check_name(at_opening, spot.check)}</legend>
       for (choice, words) in outcomes key choice {
         <label>
           <input

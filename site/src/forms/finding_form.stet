@@ -1,11 +1,12 @@
 import widgets/toasts
-import ../rules/audit { CheckId }
+import ../rules/audit { Audit, CheckId }
 import ../rules/finding { Fault, Finding, FindingId, Place, Severity }
 import ../rules/name { read_name }
 import ../rules/refusal { Refusal }
 import ../store
 import ../wording { check_name, finding_and_place, finding_code, finding_places, reach }
-import ./form_dialog { FormDialog, audit_for }
+import ./form_dialog { FormDialog }
+import ./form_state { form_state }
 import ./place_fields { PlaceFields, Whereabouts, needs_place }
 import ./set_picker { Picks, SetPicker }
 
@@ -23,9 +24,8 @@ pub view NewFindingForm(for_check: CheckId? = none, found_at: Place? = none, on.
   var checks = Picks<CheckId> { chosen: if for_check is some(id) { Set.of([id]) } else { Set() } }
   var whereabouts = Whereabouts { component: found_at?.component_id(), page: found_at?.page_id() }
   var wording = Wording {}
-  var problem: Text? = none
+  live form = form_state(:addition)
 
-  // Returns what's wrong with the form, if anything is.
   fn save() -> Text? {
     fault = @wording.fault() else return needs_title
     if @checks.problem() is some(unpicked) { return unpicked }
@@ -44,30 +44,27 @@ pub view NewFindingForm(for_check: CheckId? = none, found_at: Place? = none, on.
   }
 
   <FormDialog
+    form={@form}
     title="Log a fault"
-    about={:addition}
     accept="Log it"
-    problem={@problem}
-    on.save={@problem = save()}
+    on.save={@form.show_problem(save())}
     on.close={on.close()}
   >
     <WordingFields wording={edit @wording}>
-      <CheckPicker checks={edit @checks}/>
-      <PlaceFields chosen={edit @whereabouts}/>
+      <CheckPicker audit={@form.audit_to_pick_from} checks={edit @checks}/>
+      <PlaceFields audit={@form.audit_to_pick_from} chosen={edit @whereabouts}/>
       <AlreadyLogged checks={@checks.chosen}/>
     </WordingFields>
   </FormDialog>
 }
 
-view CheckPicker(edit checks: Picks<CheckId>) {
-  live drawn = audit_for(:addition)
-
+view CheckPicker(audit: Audit, edit checks: Picks<CheckId>) {
   <SetPicker
     id="fault-checks"
     label="Checks that it fails"
     hint="Pick one or more. It's one fault, however many it fails."
     picks={edit @checks}
-    offered={@drawn.audit.checklist().map(id => (id, check_name(@drawn.audit, id)))}
+    offered={audit.checklist().map(id => (id, check_name(audit, id)))}
   />
 }
 
@@ -95,8 +92,7 @@ pub view EditFindingForm(id: FindingId, saved: Finding, on.close) {
   }
 
   var checks = Picks<CheckId> { chosen: saved.checks }
-  var was_open = saved.is_open()
-  var problem: Text? = none
+  live form = form_state(:findings(Set.of([id]), :kept))
 
   fn save() -> Text? {
     fault = @wording.fault() else return needs_title
@@ -116,16 +112,15 @@ pub view EditFindingForm(id: FindingId, saved: Finding, on.close) {
   }
 
   <FormDialog
+    form={@form}
     title="Edit {finding_code(id)}"
-    about={:findings(Set.of([id]), :kept)}
     accept="Save"
-    problem={@problem}
-    on.save={@problem = save()}
+    on.save={@form.show_problem(save())}
     on.close={on.close()}
   >
     <WordingFields wording={edit @wording}>
-      if @was_open {
-        <CheckPicker checks={edit @checks}/>
+      if saved.is_open() {
+        <CheckPicker audit={@form.audit_to_pick_from} checks={edit @checks}/>
       } else {
         <p class="muted">{Refusal.checks_settled.message}</p>
       }

@@ -4,6 +4,7 @@ import ../rules/audit { Journey, JourneyId, PageId, Step }
 import ../rules/name { read_name }
 import ../store
 import ./form_dialog { FormDialog }
+import ./form_state { form_state, name_of_listed_page }
 
 // A journey may visit a page twice, so each row has a number of its own to be known by.
 data StepRow { number: Int, step: Step }
@@ -12,16 +13,12 @@ fn rows_for(steps: [Step]) -> List<StepRow> {
   List.filled_by(steps.size, number => StepRow { number, step: steps[number] })
 }
 
-fn page_name(row: StepRow) -> Text {
-  store.audit.pages.get(row.step.page)?.name else "A removed page"
-}
-
 // Edits the journey with this id, or adds one.
 pub view JourneyForm(id: JourneyId? = none, saved: Journey? = none, on.close) {
   var name: Text = saved?.name else ""
   var rows = rows_for(saved?.steps else [])
   var next_page: PageId? = none
-  var problem: Text? = none
+  live form = form_state(if id is some(edited) { :journey(edited) } else { :addition })
 
   fn add_step() {
     page = @next_page.take() else return
@@ -47,18 +44,17 @@ pub view JourneyForm(id: JourneyId? = none, saved: Journey? = none, on.close) {
   }
 
   <FormDialog
+    form={@form}
     title={if id is none { "Add a journey" } else { "Edit the journey" }}
-    about={if id is some(edited) { :journey(edited) } else { :addition }}
     accept="Save"
-    problem={@problem}
-    on.save={@problem = save()}
+    on.save={@form.show_problem(save())}
     on.close={on.close()}
   >
     <label>"Name" <input value={edit @name}/></label>
     <Sortable
       items={@rows}
       id={row => row.number}
-      name={row => page_name(row)}
+      name={row => name_of_listed_page(row.step.page)}
       label="Steps"
       by_handle_only
       on.move={value.apply(edit @rows, row => row.number)}
@@ -66,7 +62,7 @@ pub view JourneyForm(id: JourneyId? = none, saved: Journey? = none, on.close) {
       view row(it) {
         position = (@rows.find_where(row => row.number == it.number) else 0) + 1
         <div class="step-row">
-          <span>"{position}. {page_name(it)}"</span>
+          <span>"{position}. {name_of_listed_page(it.step.page)}"</span>
           <input
             aria-label="What's done at step {position}"
             placeholder="What's done here"

@@ -8,7 +8,8 @@ import ../wording {
   check_name, finding_and_place, finding_code, finding_places, listed, page_names, place_name,
   reach,
 }
-import ./form_dialog { FormDialog, audit_for }
+import ./form_dialog { FormDialog }
+import ./form_state { form_state }
 import ./place_fields { PlaceFields, Whereabouts, needs_place }
 import ./set_picker { Picks, SetPicker }
 
@@ -52,15 +53,14 @@ fn explain(audit: Audit, refusal: Refusal, ids: Set<FindingId>, place: Place) ->
 pub view MergeForm(on.close) {
   var picks = Picks<FindingId> {}
   var whereabouts = Whereabouts {}
-  var problem: Text? = none
-  live drawn = audit_for(:addition)
+  live form = form_state(:findings(@picks.chosen, :kept))
 
   fn save() -> Text? {
     if @picks.problem() is some(unpicked) { return unpicked }
     ids = copy @picks.chosen
     if ids.size < 2 { return Refusal.too_few.message }
     place = @whereabouts.place() else return needs_place
-    @problem = none  // An earlier refusal shouldn't show behind the question.
+    @form.show_problem(none)  // An earlier refusal shouldn't show behind the question.
     is_merged = await ask_and_merge(ids, place) catch refusal {
       return explain(store.audit, refusal, ids, place)
     }
@@ -69,12 +69,13 @@ pub view MergeForm(on.close) {
     none
   }
 
+  audit = @form.audit_to_pick_from
+
   <FormDialog
+    form={@form}
     title="Merge findings"
-    about={:findings(@picks.chosen, :kept)}
     accept="Merge"
-    problem={@problem}
-    on.save={@problem = await save()}
+    on.save={@form.show_problem(await save())}
     on.close={on.close()}
   >
     <SetPicker
@@ -82,9 +83,9 @@ pub view MergeForm(on.close) {
       label="Findings that are one fault"
       hint="Pick two or more. A fault that's been fixed can't be merged."
       picks={edit @picks}
-      offered={@drawn.audit.open_findings().map(id => (id, finding_and_place(@drawn.audit, id)))}
+      offered={audit.open_findings().map(id => (id, finding_and_place(audit, id)))}
     />
-    <PlaceFields chosen={edit @whereabouts}/>
+    <PlaceFields audit={audit} chosen={edit @whereabouts}/>
     <p class="muted">
       "The fault keeps the lowest number and its title, and fails all their checks. You'll see what newly fails before anything changes."
     </p>

@@ -8,6 +8,7 @@ import ../rules/topic { Topic }
 import ../store
 import ../wording { component_names }
 import ./form_dialog { FormDialog }
+import ./form_state { form_state }
 import ./name_picker { NamePicker }
 
 // A new page starts with what all the others have, such as a header and a footer.
@@ -21,8 +22,8 @@ pub view PageForm(id: PageId? = none, saved: Page? = none, on.close) {
   var name: Text = saved?.name else ""
   var address = saved?.address else ""
   var parts = component_names(store.audit, saved?.parts else usual_parts(store.audit))
-  var problem: Text? = none
   live about: Topic = if id is some(edited) { :page(edited) } else { :addition }
+  live form = form_state(@about)
 
   fn save() -> Text? {
     given = read_name(@name) else return "Give the page a name."
@@ -40,11 +41,10 @@ pub view PageForm(id: PageId? = none, saved: Page? = none, on.close) {
   }
 
   <FormDialog
+    form={@form}
     title={if id is none { "Add a page" } else { "Edit the page" }}
-    about={@about}
     accept="Save"
-    problem={@problem}
-    on.save={@problem = await save()}
+    on.save={@form.show_problem(await save())}
     on.close={on.close()}
   >
     <div class="pair">

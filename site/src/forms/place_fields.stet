@@ -1,8 +1,7 @@
-import ../rules/audit { PageId }
+import ../rules/audit { Audit, PageId }
 import ../rules/finding { Place }
 import ../rules/nesting { ComponentId }
 import ../store
-import ./form_dialog { audit_for }
 
 // A place as it's being chosen.
 pub data Whereabouts { component: ComponentId? = none, page: PageId? = none }
@@ -18,15 +17,8 @@ pub fn Whereabouts.place(self) -> Place? {
   }
 }
 
-pub view PlaceFields(edit chosen: Whereabouts) {
-  live drawn = audit_for(:addition)
-  live pages = if @chosen.component is some(id) {
-    @drawn.audit.pages_with(id)
-  } else {
-    @drawn.audit.pages.keys()
-  }
-
-  audit = @drawn.audit
+pub view PlaceFields(audit: Audit, edit chosen: Whereabouts) {
+  live pages = if @chosen.component is some(id) { audit.pages_with(id) } else { audit.pages.keys() }
 
   <div class="pair">
     <label>

@@ -3,7 +3,8 @@ import ../rules/audit { Audit, CheckId, PageId }
 import ../rules/finding { FindingId }
 import ../store
 import ../wording { check_name, finding_code, finding_places, place_name }
-import ./form_dialog { FormDialog, audit_for }
+import ./form_dialog { FormDialog }
+import ./form_state { form_state }
 
 fn twins_to_withdraw(audit: Audit, id: FindingId) -> Text {
   twins = audit.open_twins(id)
@@ -12,55 +13,45 @@ fn twins_to_withdraw(audit: Audit, id: FindingId) -> Text {
 
 // `suggested` is the page that's chosen at first.
 pub view RetestForm(id: FindingId, suggested: PageId? = none, on.close) {
-  live drawn = audit_for(:findings(Set.of([id]), :kept))
-  live locations = @drawn.audit.locations(id)
+  live form = form_state(:findings(Set.of([id]), :kept))
+  live locations = @form.audit_to_describe.locations(id)
   var page: PageId? = if suggested is some(planned) {
     planned
   } else {
     store.audit.closing_pages(id).first()
   }
 
-  live can_close = @page is not some(tried) or @drawn.audit.closing_pages(id).has(tried)
+  live can_close = @page is not some(tried) or @form.audit_to_describe.closing_pages(id).has(tried)
 
   // Neither answer is chosen at first, so that a hasty Enter can't close a fault.
   var is_fixed: Bool? = none
   var passing = Set<CheckId>()
   var note = ""
-  var problem: Text? = none
 
-  fn save() {
-    answer = @is_fixed else {
-      @problem = "Say whether it's fixed."
-      return
-    }
-
+  fn save() -> Text? {
+    answer = @is_fixed else return "Say whether it's fixed."
     day = store.today()
     store.change(
       "record a retest",
       book => book.retest(id, @page, day, answer, passing: @passing.keys(), note: @note.trim()),
     ) catch refusal {
-      @problem = if refusal == :twin_is_open {
-        "{refusal.message} {twins_to_withdraw(store.audit, id)}"
-      } else {
-        refusal.message
-      }
-
-      return
+      if refusal != :twin_is_open { return refusal.message }
+      return "{refusal.message} {twins_to_withdraw(store.audit, id)}"
     }
 
     toasts.show("{finding_code(id)} is {if answer { "fixed" } else { "still open" }}.")
     on.close()
+    none
   }
 
-  audit = @drawn.audit
+  audit = @form.audit_to_describe
   finding = audit.findings[id]
 
   <FormDialog
+    form={@form}
     title="Retest {finding_code(id)}"
-    about={:findings(Set.of([id]), :kept)}
     accept="Record the retest"
-    problem={@problem}
-    on.save={save()}
+    on.save={@form.show_problem(save())}
     on.close={on.close()}
   >
     <p>{finding.fault.title}</p>

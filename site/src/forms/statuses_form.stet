@@ -10,6 +10,7 @@ import ../rules/finding { FindingId }
 import ../store
 import ../wording { finding_code, listed }
 import ./form_dialog { FormDialog }
+import ./form_state { form_state }
 
 // Returns none if the file is refused, and says why.
 pub fn read_client_file(file: File) -> List<Row>? {
@@ -49,21 +50,21 @@ fn explain_row(left: LeftOut) -> Text {
 pub view StatusesForm(rows: List<Row>, on.close) {
   // This doesn't follow the book, so that the list can't change as she accepts it.
   var shown = preview(store.book, rows)
-  var problem: Text? = none
+  live form = form_state(:findings(Set.of(@shown.changes.keys()), :overruled))
   live count = @shown.changes.size.with_noun("finding", "findings")
 
-  fn save() {
+  fn save() -> Text? {
     (agreed, today) = (copy @shown, store.today())
     store.change(
       "read the client's CSV",
       book => take_statuses(edit book, rows, agreed, today),
     ) catch refusal {
-      @problem = refusal.message
-      return
+      return refusal.message
     }
 
     toasts.show("Changed the status of {@count}.")
     on.close()
+    none
   }
 
   if @shown.changes.is_empty() {
@@ -76,11 +77,10 @@ pub view StatusesForm(rows: List<Row>, on.close) {
     </dialog.Dialog>
   } else {
     <FormDialog
+      form={@form}
       title="Change the status of {@count}?"
-      about={:findings(Set.of(@shown.changes.keys()), :overruled)}
       accept="Accept the changes"
-      problem={@problem}
-      on.save={save()}
+      on.save={@form.show_problem(save())}
       on.close={on.close()}
     >
       <Listing changes={@shown.changes} left_out={@shown.left_out}/>

@@ -49,7 +49,7 @@ pub fn Topic.still_stands(self, seen: Book, now: Book) -> Bool {
 
 // Every book numbers its records from 1, so another book is known by its cover, or by a number that
 // now has another name. A record that has gone is for the rules to refuse.
-fn means_the_same(seen: Book, now: Book) -> Bool {
+pub fn means_the_same(seen: Book, now: Book) -> Bool {
   (before, after) = (seen.audit, now.audit)
   seen.cover == now.cover
     and before.checks.all((id, check) => (after.checks.get(id) else check) == check)

@@ -1,7 +1,7 @@
 // A fixed fault's pages are those that it had when it was closed.
 import csv
 import test_tabs { BrowserTab, css, open_blank_tab, open_tab }
-import ./example { part_address }
+import ./example { check_id, page_id, part_address }
 import ./steps { choose_book, go_to, log_for, make_exception, open_row, retest, status, take_off }
 
 with test_tabs
@@ -114,6 +114,14 @@ test "a fixed fault still says which of its checks a page had" {
   retest(tab, 9, "It's fixed")
   remove_exception(tab, part_address("Route map", "Island guide"), "1.2.2")
   expect exported(tab, 9).0 == "Island guide (2.4.7 only)"
+}
+
+test "a fixed fault's pages are saved under the key that earlier books have them under" {
+  tab = open_tab("/")
+  retest(tab, 4, "It's fixed")
+  record = "[4,[[{page_id("Payment")},[{check_id("3.3.1")}]]]]"
+  after_key = tab.stored(:local, "book")?.cut_text(`"closed_on":`).1
+  expect after_key?.contains(record) == true
 }
 
 // This is the example, as it was saved before a fixed fault's pages were.

@@ -2,7 +2,7 @@
 import csv
 import ./rules/book { Book }
 import ./wording {
-  check_names, finding_code, journey_names, location_names, other_codes, place_name,
+  check_names, finding_code, journey_names, other_codes, place_name, shown_page_names,
 }
 
 pub fn findings_csv(book: Book) -> Text {
@@ -20,8 +20,8 @@ pub fn findings_csv(book: Book) -> Text {
       finding.fault.severity.label,
       check_names(audit, finding.checks),
       place_name(audit, finding.place),
-      location_names(audit, id).join("; "),
-      journey_names(audit, audit.journeys_hit(id)).join("; "),
+      shown_page_names(audit, id).join("; "),
+      journey_names(audit, audit.shown_journeys(id)).join("; "),
       finding.fault.detail,
       other_codes(finding).join("; "),
     ])

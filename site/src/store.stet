@@ -41,7 +41,7 @@ pub live components = components_by_name(@audit)
 
 // The worst come first, and of those the ones on the most pages.
 pub live open_faults = @audit.open_findings().sorted_by(id => {
-  (Int(@audit.findings[id].fault.severity), -@audit.locations(id).size)
+  (Int(@audit.findings[id].fault.severity), -@audit.pages_today(id).size)
 })
 
 pub fn components_by_name(of: Audit) -> List<ComponentId> {

@@ -73,7 +73,7 @@ pub fn page_names(audit: Audit, pages: [PageId]) -> List<Text> {
 
 // Such as "1.3.1 and 4.1.2 only". It's none unless some of a fault's checks reach the page and some
 // don't.
-pub fn only_some_checks(audit: Audit, id: FindingId, page: PageId) -> Text? {
+pub fn only_some_shown_checks(audit: Audit, id: FindingId, page: PageId) -> Text? {
   checks = audit.findings[id].checks
   reaching = audit.shown_checks(id, page)
   if reaching.is_empty() or reaching == checks { return none }
@@ -81,10 +81,14 @@ pub fn only_some_checks(audit: Audit, id: FindingId, page: PageId) -> Text? {
 }
 
 // Such as "Home", and "Contact us (1.3.1 and 4.1.2 only)".
-pub fn location_names(audit: Audit, id: FindingId) -> List<Text> {
+pub fn shown_page_names(audit: Audit, id: FindingId) -> List<Text> {
   audit.shown_pages(id).map(page => {
     name = audit.pages[page].name
-    if only_some_checks(audit, id, page) is some(which) { "{name} ({which})" } else { "{name}" }
+    if only_some_shown_checks(audit, id, page) is some(which) {
+      "{name} ({which})"
+    } else {
+      "{name}"
+    }
   })
 }
 
@@ -93,9 +97,9 @@ pub fn journey_names(audit: Audit, journeys: [JourneyId]) -> List<Text> {
 }
 
 // Such as "5 pages, 2 journeys".
-pub fn reach(audit: Audit, id: FindingId) -> Text {
+pub fn shown_reach_phrase(audit: Audit, id: FindingId) -> Text {
   pages = audit.shown_pages(id).size.with_noun("page", "pages")
-  journeys = audit.journeys_hit(id).size
+  journeys = audit.shown_journeys(id).size
   if journeys == 0 { pages } else { "{pages}, {journeys.with_noun("journey", "journeys")}" }
 }
 

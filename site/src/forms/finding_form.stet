@@ -4,7 +4,9 @@ import ../rules/finding { Fault, Finding, FindingId, Place, Severity }
 import ../rules/name { read_name }
 import ../rules/refusal { Refusal }
 import ../store
-import ../wording { check_name, finding_and_place, finding_code, finding_places, reach }
+import ../wording {
+  check_name, finding_and_place, finding_code, finding_places, shown_reach_phrase,
+}
 import ./form_dialog { FormDialog }
 import ./form_state { form_state }
 import ./place_fields { PlaceFields, Whereabouts, needs_place }
@@ -38,7 +40,7 @@ pub view NewFindingForm(for_check: CheckId? = none, found_at: Place? = none, on.
       return refusal.message
     }
 
-    toasts.show("Logged {finding_code(id)}, which reaches {reach(store.audit, id)}.")
+    toasts.show("Logged {finding_code(id)}, which reaches {shown_reach_phrase(store.audit, id)}.")
     on.close()
     none
   }

@@ -6,7 +6,7 @@ import ../rules/refusal { Refusal }
 import ../store
 import ../wording {
   check_name, finding_and_place, finding_code, finding_places, listed, page_names, place_name,
-  reach,
+  shown_reach_phrase,
 }
 import ./form_dialog { FormDialog }
 import ./form_state { form_state }
@@ -34,7 +34,9 @@ fn ask_and_merge(ids: Set<FindingId>, place: Place) -> Bool fails Refusal {
     book.merge(ids, place)
   })
 
-  toasts.show("Merged into {finding_code(kept)}, which reaches {reach(store.audit, kept)}.")
+  toasts.show(
+    "Merged into {finding_code(kept)}, which reaches {shown_reach_phrase(store.audit, kept)}."
+  )
   true
 }
 

@@ -14,7 +14,7 @@ fn twins_to_withdraw(audit: Audit, id: FindingId) -> Text {
 // `suggested` is the page that's chosen at first.
 pub view RetestForm(id: FindingId, suggested: PageId? = none, on.close) {
   live form = form_state(:findings(Set.of([id]), :kept))
-  live locations = @form.audit_to_describe.locations(id)
+  live pages_today = @form.audit_to_describe.pages_today(id)
   var page: PageId? = if suggested is some(planned) {
     planned
   } else {
@@ -55,14 +55,14 @@ pub view RetestForm(id: FindingId, suggested: PageId? = none, on.close) {
     on.close={on.close()}
   >
     <p>{finding.fault.title}</p>
-    if @locations.is_empty() {
+    if @pages_today.is_empty() {
       <p class="muted">"No page in the sample has this fault, so test the component by itself."</p>
     } else {
       <label>
         "Retested on"
         <select value={edit @page}>
-          for location in @locations {
-            <option value="{location}">{audit.pages[location].name}</option>
+          for offered in @pages_today {
+            <option value="{offered}">{audit.pages[offered].name}</option>
           }
         </select>
       </label>
@@ -83,8 +83,10 @@ pub view RetestForm(id: FindingId, suggested: PageId? = none, on.close) {
         "It still fails"
       </label>
     </fieldset>
-    if @is_fixed == true and @can_close and finding.is_open() and @locations.size > 1 {
-      <p class="alert">"It's a shared fault, so this closes it on all {@locations.size} pages."</p>
+    if @is_fixed == true and @can_close and finding.is_open() and @pages_today.size > 1 {
+      <p class="alert">
+        "It's a shared fault, so this closes it on all {@pages_today.size} pages."
+      </p>
     }
     if @is_fixed == true and @can_close {
       for check in audit.in_order(audit.last_open_for(id)) {

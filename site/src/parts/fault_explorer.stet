@@ -1,7 +1,7 @@
 // The open faults, and beside them the spread of the one that's chosen.
 import ../rules/finding { FindingId }
 import ../store
-import ../wording { check_names, finding_code, reach }
+import ../wording { check_names, finding_code, shown_reach_phrase }
 import ./spread_diagram { SpreadDiagram }
 
 pub view FaultExplorer() {
@@ -22,7 +22,9 @@ pub view FaultExplorer() {
           <button class="plain" aria-pressed={@shown == id} on.click={@picked = id}>
             <span>{fault.title}</span>
             " "
-            <small>"{finding_code(id)} · {fault.severity.label} · {reach(audit, id)}"</small>
+            <small>
+              "{finding_code(id)} · {fault.severity.label} · {shown_reach_phrase(audit, id)}"
+            </small>
           </button>
         </li>
       }

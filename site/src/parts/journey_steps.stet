@@ -19,7 +19,7 @@ pub view JourneySteps(journey: Journey) {
         " "
         <small class="outcome">
           {verdict.label}
-          for id in store.open_faults if audit.occurs_on(id, step.page) {
+          for id in store.open_faults if audit.occurs_today(id, step.page) {
             " "
             <a href="/findings/{id}" data-tip={audit.findings[id].fault.title}>
               {finding_code(id)}

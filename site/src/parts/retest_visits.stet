@@ -9,7 +9,7 @@ import ../wording { finding_code, place_name }
 pub view RetestVisits(has_buttons: Bool = false) {
   live plan = plan_retest(store.book)
   live placed = @plan.visits.sum(visit => visit.findings.size)
-  live affected = Set.of(store.book.claims.keys().flat_map(id => store.audit.locations(id))).size
+  live affected = Set.of(store.book.claims.keys().flat_map(id => store.audit.pages_today(id))).size
 
   <div class="stack" tabindex="-1">
     if store.book.claims.is_empty() {

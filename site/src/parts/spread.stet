@@ -3,7 +3,7 @@
 import ../rules/audit { Audit, PageId }
 import ../rules/finding { FindingId, Place }
 import ../rules/nesting { Route, routes_to }
-import ../wording { only_some_checks, route_name }
+import ../wording { only_some_shown_checks, route_name }
 
 // `fed_by` has positions in the column before. A page is spared if exceptions waive the fault for
 // all its checks.
@@ -17,57 +17,66 @@ pub data Node {
 
 pub data Column { key title: Text, nodes: List<Node> }
 
-// A page that the fault gets to, and how. The route is none if its component has left the page.
-data Stop { page: PageId, routes: List<Route?>, is_spared: Bool }
+// How a component gets to a page in today's sample. One that has left the page can still be drawn
+// there, for a fixed fault or one for that page alone.
+type Way = along(Route) | has_left
+
+// A page in the diagram. A fault in a page's own content has no `ways`, since nothing carries it.
+data Stop { page: PageId, ways: List<Way>, is_spared: Bool }
 
 pub fn spread_of(audit: Audit, id: FindingId) -> List<Column> {
   var stops = stops_of(audit, id)
-  routes = Set.of(stops.flat_map(stop => stop.routes)).keys()
-  is_nested = routes.any(route => route?.is_empty() == false)
+  ways = Set.of(stops.flat_map(stop => stop.ways)).keys()
+  is_nested = ways.any(way => way is :along(route) and not route.is_empty())
 
-  // Keeping each route's pages together leaves fewer wires to cross.
-  stops.sort_by(stop => feeders(stop, routes).min() else 0)
+  // Keeping each way's pages together leaves fewer wires to cross.
+  stops.sort_by(stop => feeders(stop, ways).min() else 0)
 
   var columns: List<Column> = [
     Column { title: "Recorded once", nodes: [origin(audit, audit.findings[id].place)] },
   ]
   if is_nested {
-    nodes = routes.map(route => route_node(audit, route))
-
+    nodes = ways.map(way => way_node(audit, way))
     columns.push(Column { title: "Carried by", nodes })
   }
 
-  pages = stops.map(
-    stop => page_node(audit, id, stop, if is_nested { feeders(stop, routes) } else { [0] })
-  )
+  pages =
+    stops.map(stop => page_node(audit, id, stop, if is_nested { feeders(stop, ways) } else { [0] }))
   columns.push(Column { title: "Pages", nodes: pages })
   columns.push(Column { title: "Journeys", nodes: journey_nodes(audit, id, stops) })
   columns.filter(column => not column.nodes.is_empty())
 }
 
+// The fault's shown pages, and among them any other that's spared today.
 fn stops_of(audit: Audit, id: FindingId) -> List<Stop> {
-  finding = audit.findings[id]
-  var stops = List<Stop>()
-  for page, record in audit.pages {
-    found =
-      finding.place.component_id().map(it => routes_to(audit.components, record.parts, it)) else []
-    routes: List<Route?> = if found.is_empty() { [none] } else { found.map(route => some(route)) }
-    is_waived =
-      finding.place is :shared(_) and not found.is_empty() and not audit.occurs_on(id, page)
+  place = audit.findings[id].place
+  audit.pages.keys().filter_map(page => {
     is_shown = audit.is_shown_on(id, page)
-    if is_shown or is_waived { stops.push(Stop { page, routes, is_spared: not is_shown }) }
+    if not is_shown and not is_spared_today(audit, id, page) { return none }
+    Stop { page, ways: ways_today(audit, place, page), is_spared: not is_shown }
+  })
+}
+
+// Whether the page has a shared fault's component, and only its exceptions keep the fault off it.
+fn is_spared_today(audit: Audit, id: FindingId, page: PageId) -> Bool {
+  audit.findings[id].place is :shared(component)
+    and audit.components_on(page).has(component)
+    and not audit.occurs_today(id, page)
+}
+
+fn ways_today(audit: Audit, place: Place, page: PageId) -> List<Way> {
+  component = place.component_id() else return []
+  routes = routes_to(audit.components, audit.pages[page].parts, component)
+  if routes.is_empty() { [:has_left] } else { routes.map(route => Way.along(route)) }
+}
+
+fn feeders(stop: Stop, ways: [Way]) -> List<Int> { stop.ways.filter_map(way => ways.find(way)) }
+
+fn way_node(audit: Audit, way: Way) -> Node {
+  match way {
+    :along(route) => Node { label: route_name(audit, route), href: link_to(route), fed_by: [0] }
+    :has_left => Node { label: "No longer on the page", href: none, fed_by: [0] }
   }
-
-  stops
-}
-
-fn feeders(stop: Stop, routes: [Route?]) -> List<Int> {
-  stop.routes.filter_map(route => routes.find(route))
-}
-
-fn route_node(audit: Audit, route: Route?) -> Node {
-  holders = route else return Node { label: "No longer on the page", href: none, fed_by: [0] }
-  Node { label: route_name(audit, holders), href: link_to(holders), fed_by: [0] }
 }
 
 fn link_to(route: Route) -> Href? { "/components/{try route.first()}" }
@@ -85,14 +94,18 @@ fn page_node(audit: Audit, id: FindingId, stop: Stop, fed_by: [Int]) -> Node {
   Node {
     label: audit.pages[stop.page].name,
     href: "/pages/{stop.page}",
-    note: if stop.is_spared { "exception" } else { only_some_checks(audit, id, stop.page) else "" },
+    note: if stop.is_spared {
+      "exception"
+    } else {
+      only_some_shown_checks(audit, id, stop.page) else ""
+    },
     fed_by,
     is_spared: stop.is_spared,
   }
 }
 
 fn journey_nodes(audit: Audit, id: FindingId, stops: [Stop]) -> List<Node> {
-  audit.journeys_hit(id).map(journey_id => {
+  audit.shown_journeys(id).map(journey_id => {
     journey = audit.journeys[journey_id]
     hit = journey.steps.count(step => audit.is_shown_on(id, step.page))
     var fed_by = List<Int>()

@@ -1,5 +1,9 @@
 // All that the auditor has recorded. Other modules can read it, and can change it only through the
 // methods in this module's parts, which leave it as it was when they refuse.
+//
+// A fault has two kinds of pages. A name that ends in `today` goes by today's sample, even for a
+// fixed fault, and every verdict and retest goes by those. A name with `shown` in it is for the
+// screens and the CSV, and differs only for a fixed fault, which keeps its `pages_when_fixed`.
 import json { Json }
 import extra/text_order
 import ./finding { Entry, Fault, Finding, FindingId, Place, Retest }
@@ -43,7 +47,7 @@ pub type Audit {
   pub readonly results: Map<(Subject, CheckId), Outcome> = Map(),
   pub readonly exceptions: Map<Spot, Exception> = Map(),
   pub readonly findings: Map<FindingId, Finding> = Map(),
-  pub readonly closed_on: Map<FindingId, Reach> = Map(),  // Where each fixed fault was.
+  pub readonly pages_when_fixed: Map<FindingId, ChecksByPage> = Map(),
   next_id: Int = 1,
   next_finding: Int = 1,
 }
@@ -119,9 +123,9 @@ pub type Audit {
   }
   // While a fault stays fixed it gains no page, and loses only one that's removed.
   claim every method {
-    every id, had in old @closed_on {
+    every id, had in old @pages_when_fixed {
       if @findings.get(id)?.is_open() == false {
-        @closed_on.get(id) is some(now) and every page: PageId {
+        @pages_when_fixed.get(id) is some(now) and every page: PageId {
           now.get(page) == if @pages.has(page) { had.get(page) } else { none }
         }
       }
@@ -165,7 +169,7 @@ pub type Audit {
   claim every spot, _ in @exceptions {
     @checks.has(spot.check) and @pages.has(spot.page) and @components.has(spot.component)
   }
-  claim every id, had in @closed_on {
+  claim every id, had in @pages_when_fixed {
     @findings.get(id) is some(finding) and not finding.is_open() and every page, checks in had {
       @pages.has(page) and every check in checks { finding.checks.has(check) }
     }
@@ -208,7 +212,8 @@ pub type Audit {
     every id in exception.waives { Int(id) < @next_finding }
   }
 
-pub Audit is Json
+// The field keeps the name that saved books have for it.
+pub Audit is Json { pages_when_fixed as "closed_on" }
 
 pub fn Audit.new() -> Audit { Audit {} }
 

@@ -114,10 +114,10 @@ test "a shared fault is on each page that has its component, and a local one on 
   var shop = new_shop()
   shared = shop.log(:shared(shop.picker))
   local = shop.log(:local(shop.home, shop.picker), "It fades into the photo")
-  expect shop.audit.locations(shared) == [shop.home, shop.checkout]
-  expect shop.audit.journeys_hit(shared) == [shop.buying]
-  expect shop.audit.locations(local) == [shop.home]
-  expect shop.audit.journeys_hit(local) == []
+  expect shop.audit.pages_today(shared) == [shop.home, shop.checkout]
+  expect shop.audit.shown_journeys(shared) == [shop.buying]
+  expect shop.audit.pages_today(local) == [shop.home]
+  expect shop.audit.shown_journeys(local) == []
 }
 
 test "an exception takes one fault off one page, and doesn't cover a later fault" {
@@ -125,8 +125,8 @@ test "an exception takes one fault off one page, and doesn't cover a later fault
   first = shop.log(:shared(shop.picker))
   shop.excuse(shop.home, [first])
   later = shop.log(:shared(shop.picker), "The arrows do nothing")
-  expect shop.audit.locations(first) == [shop.checkout]
-  expect shop.audit.locations(later) == [shop.home, shop.checkout]
+  expect shop.audit.pages_today(first) == [shop.checkout]
+  expect shop.audit.pages_today(later) == [shop.home, shop.checkout]
   expect shop.excuse(shop.about, [first]) fails :gone
 }
 
@@ -136,7 +136,7 @@ test "an exception doesn't come back with a component that had left the page" {
   shop.excuse(shop.home, [finding])
   _ = shop.audit.save_component(shop.form, Component { name: "Form" })
   _ = shop.audit.save_component(shop.form, Component { name: "Form", parts: [shop.picker] })
-  expect shop.audit.locations(finding) == [shop.home, shop.checkout]
+  expect shop.audit.pages_today(finding) == [shop.home, shop.checkout]
 }
 
 test "one untested component keeps its pages, their journeys and the check from passing" {

@@ -3,7 +3,7 @@
 import json { Json }
 import time
 import ./audit {
-  Audit, CheckId, PageId, by_number, follows_merge, follows_retest, is_odd_one_out, is_reach_of,
+  Audit, CheckId, PageId, by_number, follows_merge, follows_retest, is_odd_one_out, matches_today,
 }
 import ./finding { Claim, Entry, FindingId, Place, Retest }
 import ./name { Name, read_name }
@@ -106,7 +106,7 @@ pub fn Book.retest(
 
   // Closing a fault records the pages that it has.
   claim if succeeds and is_fixed and (old @audit).findings[id].is_open() {
-    @audit.closed_on.get(id) is some(had) and is_reach_of(old @audit, id, had)
+    @audit.pages_when_fixed.get(id) is some(had) and matches_today(old @audit, id, had)
   }
 
   claim identical(@audit.exceptions, old @audit.exceptions)
@@ -125,7 +125,7 @@ pub fn Book.retest(
       or (old @audit).has_open_finding(subject, check)
   }
 
-  claim if page is some(tried) and (old @audit).occurs_on(id, tried) {
+  claim if page is some(tried) and (old @audit).occurs_today(id, tried) {
     fails
       == if is_fixed {
         (old @audit).findings[id].is_open() and is_odd_one_out(old @audit, id, tried)
@@ -135,8 +135,8 @@ pub fn Book.retest(
   }
 
   // A page that never had the fault can't show that it's been fixed.
-  claim if succeeds and page is some(tried) { (old @audit).occurs_on(id, tried) }
-  claim if succeeds and page is none { (old @audit).locations(id).is_empty() }
+  claim if succeeds and page is some(tried) { (old @audit).occurs_today(id, tried) }
+  claim if succeeds and page is none { (old @audit).pages_today(id).is_empty() }
 
   // Nor can one where the component is different.
   claim if succeeds and page is some(tried) and is_odd_one_out(old @audit, id, tried) {
@@ -145,9 +145,9 @@ pub fn Book.retest(
 
   if not @audit.findings.has(id) { fail Refusal.gone }
   page_name: Text? = match page {
-    some(tried) if @audit.occurs_on(id, tried) => @audit.pages[tried].name
-    none if @audit.locations(id).is_empty() => none
-    else => fail Refusal.not_a_location
+    some(tried) if @audit.occurs_today(id, tried) => @audit.pages[tried].name
+    none if @audit.pages_today(id).is_empty() => none
+    else => fail Refusal.not_there_today
   }
 
   closes = is_fixed and @audit.findings[id].is_open()
@@ -242,7 +242,7 @@ pub fn read_book(text: Str) -> Book? {
   claim if result is some(opened) { opened.claims_are_open() }
   claim if result is some(opened) {
     every id, finding in opened.audit.findings {
-      finding.is_open() or opened.audit.closed_on.has(id)
+      finding.is_open() or opened.audit.pages_when_fixed.has(id)
     }
   }
 

@@ -122,8 +122,8 @@ test "fixing one of two faults isn't a pass" {
 
 test "a fault is retested on a page that has it, or by itself if none does" {
   var (shop, book, finding) = faulty_shop()
-  expect book.retest(finding, shop.about, day, true) fails :not_a_location
-  expect book.retest(finding, none, day, true) fails :not_a_location
+  expect book.retest(finding, shop.about, day, true) fails :not_there_today
+  expect book.retest(finding, none, day, true) fails :not_there_today
   book.audit.remove_component(shop.form)
   book.retest(finding, none, day, true)
   expect book.status(finding) == :fixed

@@ -27,7 +27,7 @@ proof fn reaches_the_end(audit: Audit, page: PageId, chain: [ComponentId]) {
 // an exception there for that very check names that very fault.
 pub proof fn no_fault_is_buried(audit: Audit, page: PageId, chain: [ComponentId], id: FindingId) {
   require leads_down(audit, page, chain) and audit.findings.has(id)
-  require audit.occurs_on(id, page) returns _
+  require audit.occurs_today(id, page) returns _
 
   spec component = chain[chain.size - 1]
   spec finding = audit.findings[id]
@@ -45,7 +45,7 @@ pub proof fn no_fault_is_buried(audit: Audit, page: PageId, chain: [ComponentId]
 // Today's sample puts a shared fault on every page that has its component, however deep, less those
 // whose exceptions name it for all its checks. That doesn't depend on any verdict, or on whether
 // the fault is still open.
-pub proof fn no_location_is_left_out(
+pub proof fn no_page_is_left_out_today(
   audit: Audit,
   page: PageId,
   chain: [ComponentId],
@@ -56,7 +56,7 @@ pub proof fn no_location_is_left_out(
   spec component = chain[chain.size - 1]
   spec finding = audit.findings[id]
   claim if finding.place == :shared(component) {
-    audit.locations(id).has(page) == not every check in finding.checks {
+    audit.pages_today(id).has(page) == not every check in finding.checks {
       audit.exceptions.get(Spot { page, component, check }) is some(made) and made.waives.has(id)
     }
   }
@@ -102,7 +102,7 @@ pub proof fn no_journey_passes_over_a_fault(audit: Audit, journey: Journey, id: 
   require audit.findings.get(id) is some(finding) and finding.is_open()
 
   claim every step in journey.steps {
-    if audit.occurs_on(id, step.page) { audit.journey_verdict(journey) == :failed }
+    if audit.occurs_today(id, step.page) { audit.journey_verdict(journey) == :failed }
   }
 }
 
@@ -137,15 +137,15 @@ pub proof fn merging_only_fails(
 
   prove identical(now.components_on(page), was.components_on(page))
   prove every id: FindingId {
-    ids.has(id) or now.reaches(id, page, check) == was.reaches(id, page, check)
+    ids.has(id) or now.reaches_today(id, page, check) == was.reaches_today(id, page, check)
   }
 
   prove every id in ids {
-    if was.reaches(id, page, check) { now.reaches(kept, page, check) }
+    if was.reaches_today(id, page, check) { now.reaches_today(kept, page, check) }
   }
 
   prove if was.verdict(page, check) == :failed { now.verdict(page, check) == :failed }
-  prove if not now.reaches(kept, page, check) {
+  prove if not now.reaches_today(kept, page, check) {
     now.result_of(:page(page), check) == was.result_of(:page(page), check)
       and every component in was.components_on(page) {
         now.result_at(Spot { page, component, check })
@@ -154,7 +154,7 @@ pub proof fn merging_only_fails(
   }
 
   prove if now.verdict(page, check) == :failed {
-    was.verdict(page, check) == :failed or now.reaches(kept, page, check)
+    was.verdict(page, check) == :failed or now.reaches_today(kept, page, check)
   }
 }
 

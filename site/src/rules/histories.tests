@@ -3,7 +3,7 @@ import json
 import time
 import ../parts/spread { spread_of }
 import ../spreadsheet { findings_csv }
-import ../wording { listed, location_names, reach }
+import ../wording { listed, shown_page_names, shown_reach_phrase }
 import ./audit { Check, CheckId, Exception, Journey, Outcome, Page, PageId, Spot, Step, Subject }
 import ./book { Book, Status, read_book }
 import ./client_csv { read_rows }
@@ -421,7 +421,7 @@ fn Trial.retest(edit self, id: Int, page: Int?, is_fixed: Bool, passing: Set<Int
   tried = page.map(node => @page(node))
   pages = @model.pages_of(id)
   if not (if page is some(node) { pages.has(node) } else { pages.is_empty() }) {
-    expect @book.retest(FindingId(id), tried, day, is_fixed) fails :not_a_location
+    expect @book.retest(FindingId(id), tried, day, is_fixed) fails :not_there_today
     return
   }
 
@@ -559,7 +559,8 @@ fn Trial.compare_findings(self) {
     id = FindingId(number)
     pages = @model.pages_of(number)
     expect @book.audit.findings[id].checks == Set.of(@checks(bug.items))
-    expect @book.audit.locations(id) == pages.map(page => @page(page)).sorted_by(page => Int(page))
+    expect @book.audit.pages_today(id)
+      == pages.map(page => @page(page)).sorted_by(page => Int(page))
     status: Status = if bug.is_claimed() { :claimed } else if bug.is_open { :open } else { :fixed }
     expect @book.status(id) == status
     expect @book.claims.get(id)?.note == bug.waiting.map(note => "{note.serial}")
@@ -572,14 +573,14 @@ fn Trial.compare_findings(self) {
 fn Trial.compare_shown_pages(self, id: FindingId, bug: Bug) {
   (audit, failed) = (@book.audit, @model.said_to_fail(Int(id)))
   pages = Set.of(failed.map(it => it.0)).keys().sorted_by(page => Int(@page(page)))
-  expect location_names(audit, id) == pages.map(page => {
+  expect shown_page_names(audit, id) == pages.map(page => {
     codes = failed.filter(it => it.0 == page).map(it => "Check {it.1}").sorted()
     if codes.size == bug.items.size { "Page {page}" } else { "Page {page} ({listed(codes)} only)" }
   })
 
   is_on_journey = @model.steps.any(page => pages.has(page))
-  expect audit.journeys_hit(id).is_empty() == not is_on_journey
-  expect reach(audit, id)
+  expect audit.shown_journeys(id).is_empty() == not is_on_journey
+  expect shown_reach_phrase(audit, id)
     == pages.size.with_noun("page", "pages") + if is_on_journey { ", 1 journey" } else { "" }
 
   drawn = spread_of(audit, id).first_where(column => column.title == "Pages")?.nodes else []

@@ -21,6 +21,6 @@ pub table Refusal | message: Str {
   merges_fixed    | "A fault that's been fixed can't be merged."
   leaves_out      | "That place leaves out pages that these findings are on."
   merges_to_twin  | "The merged fault would repeat another finding, and so be counted twice."
-  not_a_location  | "A fault has to be retested on one of the pages that have it."
+  not_there_today | "A fault has to be retested on one of the pages that have it."
   differs_here    | "The component has an exception on that page for a check that this fails, so a fix there says nothing about its other pages. Retest it on a page that has no exception."
 }

@@ -16,7 +16,9 @@ pub fn plan_retest(book: Book) -> RetestPlan {
 
   // She's only sent to look for a claimed fix, and only where its fault was.
   claim every visit in result.visits {
-    every id in visit.findings { book.claims.has(id) and book.audit.occurs_on(id, visit.page) }
+    every id in visit.findings {
+      book.claims.has(id) and book.audit.occurs_today(id, visit.page)
+    }
   }
 
   // She isn't sent where the component is different, if there's a page where it isn't.
@@ -25,7 +27,7 @@ pub fn plan_retest(book: Book) -> RetestPlan {
   }
 
   claim every id in result.unplaced {
-    every page: PageId { not book.audit.occurs_on(id, page) }
+    every page: PageId { not book.audit.occurs_today(id, page) }
   }
 
   // Nothing is planned twice.

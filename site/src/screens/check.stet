@@ -19,7 +19,7 @@ view Details(id: CheckId) {
   check = audit.checks.get(id) else return
   unplaced = store.open_faults.filter(it => {
     audit.findings[it].checks.has(id)
-      and not audit.pages.any((page, _) => audit.reaches(it, page, id))
+      and not audit.pages.any((page, _) => audit.reaches_today(it, page, id))
   })
 
   <title>"{check_name(audit, id)} · Findings Book"</title>

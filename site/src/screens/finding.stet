@@ -9,7 +9,8 @@ import ../rules/finding { Entry, FindingId }
 import ../rules/topic { Topic }
 import ../store
 import ../wording {
-  also_reported, check_heading, check_name, finding_code, place_name, reach, retest_place,
+  also_reported, check_heading, check_name, finding_code, place_name, retest_place,
+  shown_reach_phrase,
 }
 
 view FindingScreen(number: Int) at "/findings/{number}" in Frame {
@@ -73,7 +74,7 @@ view Details(id: FindingId) {
       }
     </div>
     <div><dt>"Found in"</dt><dd>{place_name(audit, finding.place)}</dd></div>
-    <div><dt>"Reach"</dt><dd>{reach(audit, id)}</dd></div>
+    <div><dt>"Reach"</dt><dd>{shown_reach_phrase(audit, id)}</dd></div>
   </dl>
   if not finding.fault.detail.is_empty() { <p class="prose">{finding.fault.detail}</p> }
   <section>

@@ -18,7 +18,7 @@ fn row_for(audit: Audit, id: PageId) -> Row {
     address: audit.pages[id].address,
     verdict: audit.page_verdict(id),
     components: audit.components_on(id).size,
-    faults: audit.open_findings().count(finding => audit.occurs_on(finding, id)),
+    faults: audit.open_findings().count(finding => audit.occurs_today(finding, id)),
   }
 }
 

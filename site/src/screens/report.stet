@@ -12,8 +12,8 @@ import ../rules/gaps { Gap, gaps }
 import ../spreadsheet { findings_csv }
 import ../store
 import ../wording {
-  also_reported, check_heading, check_name, check_names, finding_code, journey_names,
-  location_names, page_names, place_name, retest_place, spot_name,
+  also_reported, check_heading, check_name, check_names, finding_code, journey_names, page_names,
+  place_name, retest_place, shown_page_names, spot_name,
 }
 
 view Report() at "/report" in Frame {
@@ -68,8 +68,8 @@ view Report() at "/report" in Frame {
 view Failure(id: FindingId) {
   audit = store.audit
   finding = audit.findings.get(id) else return
-  pages = location_names(audit, id)
-  journeys = journey_names(audit, audit.journeys_hit(id))
+  pages = shown_page_names(audit, id)
+  journeys = journey_names(audit, audit.shown_journeys(id))
 
   <article class="entry">
     <div class="row spaced">

@@ -20,7 +20,7 @@ pub fn Audit.is_waived(self, id: FindingId, spot: Spot) -> Bool {
 }
 
 // Whether a fault gets to a page for one check. That doesn't depend on whether it's still open.
-pub fn Audit.reaches(self, id: FindingId, page: PageId, check: CheckId) -> Bool {
+pub fn Audit.reaches_today(self, id: FindingId, page: PageId, check: CheckId) -> Bool {
   finding = @findings.get(id) else return false
   finding.checks.has(check) and match finding.place {
     :page(only) | :local(only, _) => page == only
@@ -29,11 +29,11 @@ pub fn Audit.reaches(self, id: FindingId, page: PageId, check: CheckId) -> Bool 
   }
 }
 
-// Whether a page is one of a finding's locations, which it is while any check reaches it.
-pub fn Audit.occurs_on(self, id: FindingId, page: PageId) -> Bool {
+// Whether today's sample puts a fault on a page, which it does while any check reaches it.
+pub fn Audit.occurs_today(self, id: FindingId, page: PageId) -> Bool {
   claim result
     == (@findings.get(id) is some(finding)
-      and any check in finding.checks { @reaches(id, page, check) })
+      and any check in finding.checks { @reaches_today(id, page, check) })
 
   // A fault is never put on a page that has nothing to do with it.
   claim if result {
@@ -57,8 +57,8 @@ pub fn Audit.occurs_on(self, id: FindingId, page: PageId) -> Bool {
 }
 
 // Where today's sample puts a fault, even a fixed one, and so where it can be retested.
-pub fn Audit.locations(self, id: FindingId) -> List<PageId> {
-  claim every page: PageId { result.has(page) == @occurs_on(id, page) }
+pub fn Audit.pages_today(self, id: FindingId) -> List<PageId> {
+  claim every page: PageId { result.has(page) == @occurs_today(id, page) }
   claim result.all_distinct(page => page)
   claim if @findings.get(id) is some(finding) {
     every page: PageId {
@@ -74,7 +74,7 @@ pub fn Audit.locations(self, id: FindingId) -> List<PageId> {
     }
   }
 
-  @pages.keys().filter(page => @occurs_on(id, page))
+  @pages.keys().filter(page => @occurs_today(id, page))
 }
 
 // Whether a shared fault's component has an exception for any of its checks on this page, while a
@@ -84,21 +84,21 @@ pub spec fn is_odd_one_out(audit: Audit, id: FindingId, page: PageId) -> Bool {
   :shared(component) = finding.place else return false
   (any check in finding.checks { audit.exceptions.has(Spot { page, component, check }) })
     and any other, _ in audit.pages {
-      audit.occurs_on(id, other) and every check in finding.checks {
+      audit.occurs_today(id, other) and every check in finding.checks {
         not audit.exceptions.has(Spot { page: other, component, check })
       }
     }
 }
 
-// The locations on which a retest can close a fault.
+// Those of today's pages on which a retest can close a fault.
 pub fn Audit.closing_pages(self, id: FindingId) -> List<PageId> {
   claim every page: PageId {
-    result.has(page) == (@occurs_on(id, page) and not is_odd_one_out(self, id, page))
+    result.has(page) == (@occurs_today(id, page) and not is_odd_one_out(self, id, page))
   }
 
-  claim result.is_empty() == @locations(id).is_empty()
+  claim result.is_empty() == @pages_today(id).is_empty()
 
-  pages = @locations(id)
+  pages = @pages_today(id)
   finding = @findings.get(id) else return pages
   :shared(component) = finding.place else return pages
   plain = pages.filter(page => {
@@ -106,7 +106,7 @@ pub fn Audit.closing_pages(self, id: FindingId) -> List<PageId> {
   })
 
   if plain.is_empty() { return pages }
-  prove pages.has(plain[0]) and @pages.has(plain[0]) and @occurs_on(id, plain[0])
+  prove pages.has(plain[0]) and @pages.has(plain[0]) and @occurs_today(id, plain[0])
   prove every page in pages {
     plain.has(page)
       == every check in finding.checks { not @exceptions.has(Spot { page, component, check }) }

@@ -53,7 +53,8 @@ pub fn Audit.finding_numbered(self, number: FindingId) -> FindingId? {
 // The pages that one of these findings is on, and that the place isn't.
 pub fn Audit.left_out(self, ids: Set<FindingId>, place: Place) -> List<PageId> {
   claim every page: PageId {
-    result.has(page) == (not lies_on(self, place, page) and any id in ids { @occurs_on(id, page) })
+    result.has(page)
+      == (not lies_on(self, place, page) and any id in ids { @occurs_today(id, page) })
   }
 
   @pages.keys().filter(page => {
@@ -62,7 +63,7 @@ pub fn Audit.left_out(self, ids: Set<FindingId>, place: Place) -> List<PageId> {
       :shared(component) => @components_on(page).has(component)
     }
 
-    not is_covered and ids.any(id => @occurs_on(id, page))
+    not is_covered and ids.any(id => @occurs_today(id, page))
   })
 }
 
@@ -131,7 +132,7 @@ fn Audit.spared_by_merge(self, ids: Set<FindingId>, place: Place) -> List<Spot> 
   @exceptions.keys().filter(spot => {
     place.component_id() == spot.component
       and ids.any(id => @is_waived(id, spot))
-      and not ids.any(id => @reaches(id, spot.page, spot.check))
+      and not ids.any(id => @reaches_today(id, spot.page, spot.check))
   })
 }
 
@@ -139,7 +140,7 @@ spec fn spares(audit: Audit, spot: Spot, ids: Set<FindingId>, place: Place) -> B
   opaque
   place.component_id() == spot.component
     and (any id in ids { audit.is_waived(id, spot) })
-    and every id in ids { not audit.reaches(id, spot.page, spot.check) }
+    and every id in ids { not audit.reaches_today(id, spot.page, spot.check) }
 }
 
 // Afterwards the `spared` exceptions name `kept`, and none names any other of `ids`.
@@ -198,7 +199,7 @@ pub spec fn follows_merge(
     and merged.place == place
     and sums_up(was, ids, kept, merged)
     and (every id in ids {
-      every page: PageId { lies_on(was, place, page) or not was.occurs_on(id, page) }
+      every page: PageId { lies_on(was, place, page) or not was.occurs_today(id, page) }
     })
     and (every id: FindingId {
       id == kept

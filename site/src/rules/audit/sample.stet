@@ -135,7 +135,7 @@ pub fn Audit.remove_page(edit self, id: PageId) {
   if @findings.any((_, finding) => finding.place.page_id() == id) { fail Refusal.has_findings }
   @results.retain(((subject, _), _) => subject != :page(id))
   @pages.retain((other, _) => other != id)
-  forget_page(edit @closed_on, id)
+  forget_page(edit @pages_when_fixed, id)
   drop_strays(edit @exceptions, @pages, @components)
 }
 

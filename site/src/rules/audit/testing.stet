@@ -112,7 +112,7 @@ spec fn is_counted_once_for(audit: Audit, id: FindingId, check: CheckId) -> Bool
         and rival.place.component_id() == finding.place.component_id()
         and is_same_name(finding.fault.title, rival.fault.title) {
       every page: PageId {
-        not (audit.occurs_on(id, page) and audit.occurs_on(other, page))
+        not (audit.occurs_today(id, page) and audit.occurs_today(other, page))
       }
     }
   }
@@ -321,7 +321,7 @@ internal fn Audit.add_retest(edit self, id: FindingId, retest: Retest, passing: 
   claim if succeeds { follows_retest(old self, self, id, retest.is_fixed, passing) }
 
   claim if succeeds and retest.is_fixed and (old @findings)[id].is_open() {
-    @closed_on.get(id) is some(had) and is_reach_of(old self, id, had)
+    @pages_when_fixed.get(id) is some(had) and matches_today(old self, id, had)
   }
 
   if not retest.is_fixed and not @open_twins(id).is_empty() { fail Refusal.twin_is_open }
@@ -334,9 +334,9 @@ internal fn Audit.add_retest(edit self, id: FindingId, retest: Retest, passing: 
   finding = @findings.get(id) else fail Refusal.gone
   stays_closed = retest.is_fixed and not finding.is_open()
   if not retest.is_fixed {
-    @closed_on.swap_remove(id)
+    @pages_when_fixed.swap_remove(id)
   } else if not stays_closed {
-    @closed_on[id] = @reach_today(id)
+    @pages_when_fixed[id] = @checks_by_page_today(id)
   }
 
   if not stays_closed { reset_under(edit @results, finding, passed: passed) }
@@ -382,5 +382,5 @@ internal fn Audit.withdraw_finding(edit self, id: FindingId) {
   claim every other, finding in old @findings { other == id or @findings.get(other) == finding }
 
   @findings.retain((other, _) => other != id)
-  @closed_on.swap_remove(id)
+  @pages_when_fixed.swap_remove(id)
 }

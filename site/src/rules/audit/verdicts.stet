@@ -16,7 +16,9 @@ pub fn Audit.open_findings(self) -> List<FindingId> {
 pub fn Audit.faults_on(self, page: PageId, check: CheckId) -> List<FindingId> {
   claim every id: FindingId {
     result.has(id)
-      == (@findings.get(id) is some(finding) and finding.is_open() and @reaches(id, page, check))
+      == (@findings.get(id) is some(finding)
+        and finding.is_open()
+        and @reaches_today(id, page, check))
   }
 
   claim result.all_distinct(id => id)
@@ -33,7 +35,7 @@ pub fn Audit.faults_at(self, spot: Spot) -> List<FindingId> {
 // The overview asks this of every finding for every cell, so it's given the finding, and looks
 // nothing up for most of them.
 fn Audit.is_failing(self, id: FindingId, finding: Finding, page: PageId, check: CheckId) -> Bool {
-  finding.checks.has(check) and finding.is_open() and @reaches(id, page, check)
+  finding.checks.has(check) and finding.is_open() and @reaches_today(id, page, check)
 }
 
 // The verdict on a page's own content, or on a component by itself.
@@ -51,7 +53,7 @@ pub fn Audit.own_verdict(self, subject: Subject, check: CheckId) -> Verdict {
 pub fn Audit.spot_verdict(self, spot: Spot) -> Verdict {
   claim (result == :failed) == any id, finding in @findings {
     finding.is_open()
-      and @reaches(id, spot.page, spot.check)
+      and @reaches_today(id, spot.page, spot.check)
       and (finding.place == :shared(spot.component)
         or finding.place == :local(spot.page, spot.component))
   }
@@ -64,7 +66,7 @@ pub fn Audit.spot_verdict(self, spot: Spot) -> Verdict {
 // The verdict on one check for a whole page, with all its components.
 pub fn Audit.verdict(self, page: PageId, check: CheckId) -> Verdict {
   claim (result == :failed)
-    == any id, finding in @findings { finding.is_open() and @reaches(id, page, check) }
+    == any id, finding in @findings { finding.is_open() and @reaches_today(id, page, check) }
 
   // Untested never counts as passed.
   claim result.is_clear()

@@ -12,8 +12,8 @@ import ./nesting { Component, ComponentId, Components, all_within, has_each_once
 import ./refusal { Refusal }
 import ./verdict { Verdict, combine }
 
-part audit/carrying, audit/checklist, audit/merging, audit/sample, audit/showing
-part audit/testing, audit/verdicts
+part audit/carrying, audit/checklist, audit/duplicates, audit/logging, audit/merging
+part audit/results, audit/retesting, audit/sample, audit/showing, audit/verdicts
 
 pub type CheckId = distinct Int
 pub type PageId = distinct Int

@@ -104,9 +104,9 @@ pub view EditFindingForm(id: FindingId, saved: Finding, on.close) {
       "edit a finding",
       book => book.audit.edit_finding(id, chosen, fault),
     ) catch refusal {
-      if refusal is not (:already_logged | :already_open) { return refusal.message }
-      rivals = store.audit.rivals_of_edit(id, chosen, fault)
-      return "{refusal.message} See {finding_places(store.audit, rivals)}."
+      if refusal is not (:makes_repeat | :makes_twin) { return refusal.message }
+      duplicates = store.audit.duplicates_if_edited(id, chosen, fault)
+      return "{refusal.message} See {finding_places(store.audit, duplicates)}."
     }
 
     on.close()

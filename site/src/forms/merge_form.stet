@@ -46,8 +46,8 @@ fn explain(audit: Audit, refusal: Refusal, ids: Set<FindingId>, place: Place) ->
       pages = page_names(audit, audit.left_out(ids, place))
       "{refusal.message} Choose one that's also on {listed(pages)}."
     }
-    :merges_to_twin =>
-      "{refusal.message} See {finding_places(audit, audit.rivals_of_merge(ids, place))}."
+    :merges_to_duplicate =>
+      "{refusal.message} See {finding_places(audit, audit.duplicates_if_merged(ids, place))}."
     else => refusal.message
   }
 }

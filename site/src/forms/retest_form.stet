@@ -6,9 +6,10 @@ import ../wording { check_name, finding_code, finding_places, place_name }
 import ./form_dialog { FormDialog }
 import ./form_state { form_state }
 
-fn twins_to_withdraw(audit: Audit, id: FindingId) -> Text {
-  twins = audit.open_twins(id)
-  "You can withdraw its {if twins.size == 1 { "twin" } else { "twins" }} first: {finding_places(audit, twins)}."
+// She's told of a repeat as a twin too, since only an earlier book can have one.
+fn duplicates_to_withdraw(audit: Audit, id: FindingId) -> Text {
+  open = audit.duplicates_if_reopened(id)
+  "You can withdraw its {if open.size == 1 { "twin" } else { "twins" }} first: {finding_places(audit, open)}."
 }
 
 // `suggested` is the page that's chosen at first.
@@ -35,8 +36,8 @@ pub view RetestForm(id: FindingId, suggested: PageId? = none, on.close) {
       "record a retest",
       book => book.retest(id, @page, day, answer, passing: @passing.keys(), note: @note.trim()),
     ) catch refusal {
-      if refusal != :twin_is_open { return refusal.message }
-      return "{refusal.message} {twins_to_withdraw(store.audit, id)}"
+      if refusal != :reopens_duplicate { return refusal.message }
+      return "{refusal.message} {duplicates_to_withdraw(store.audit, id)}"
     }
 
     toasts.show("{finding_code(id)} is {if answer { "fixed" } else { "still open" }}.")

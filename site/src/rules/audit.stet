@@ -65,11 +65,11 @@ pub type Audit {
   }
   claim every method {
     every id, finding in @findings {
-      every other, rival in @findings {
-        if id != other and finding.repeats(rival) {
+      every other_id, other in @findings {
+        if id != other_id and finding.repeats(other) {
           (old @findings).has(id)
-            and (old @findings).has(other)
-            and (old @findings)[id].repeats((old @findings)[other])
+            and (old @findings).has(other_id)
+            and (old @findings)[id].repeats((old @findings)[other_id])
         }
       }
     }

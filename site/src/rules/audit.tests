@@ -68,7 +68,7 @@ test "a finding replaces a pass, which doesn't come back when it's withdrawn" {
 test "a fault isn't logged twice, and a withdrawn finding's number isn't reused" {
   var shop = new_shop()
   first = shop.log(:shared(shop.picker), "No label")
-  expect shop.log(:shared(shop.picker), "no label") fails :already_logged
+  expect shop.log(:shared(shop.picker), "no label") fails :makes_repeat
   shop.audit.withdraw_finding(first)
   expect shop.log(:shared(shop.picker), "No label") == FindingId(2)
 }
@@ -80,7 +80,7 @@ test "a fault can't be reworded into a repeat of another in its place" {
   elsewhere = shop.log(:shared(shop.form), "No legend")
   expect shop.audit.edit_finding(other, [shop.keyboard], Fault {
     title: "no label",
-  }) fails :already_logged
+  }) fails :makes_repeat
 
   shop.audit.edit_finding(other, [shop.keyboard], Fault { title: "NO ARROWS", severity: :minor })
   shop.audit.edit_finding(elsewhere, [shop.keyboard], Fault { title: "No label" })
@@ -93,11 +93,11 @@ test "a fault isn't open both for one page and for every page" {
   var places: List<Place> = [:shared(shop.picker), :local(shop.home, shop.picker)]
   if each(false, true) { places.reverse() }
   _ = shop.log(places[0], "No label")
-  expect shop.log(places[1], "no label") fails :already_open
+  expect shop.log(places[1], "no label") fails :makes_twin
   other = shop.log(places[1], "No arrows")
   expect shop.audit.edit_finding(other, [shop.keyboard], Fault {
     title: "No label",
-  }) fails :already_open
+  }) fails :makes_twin
 
   expect shop.audit.faults_on(shop.home, shop.keyboard).size == 2
 }
@@ -186,8 +186,8 @@ test "faults are repeats or twins if they share any check" {
   (everywhere, here) = (Place.shared(shop.picker), Place.local(shop.home, shop.picker))
   fault = Fault { title: "No label" }
   _ = shop.audit.log_finding([shop.keyboard, labels], everywhere, fault)
-  expect shop.audit.log_finding([names, labels], everywhere, fault) fails :already_logged
-  expect shop.audit.log_finding([names, labels], here, fault) fails :already_open
+  expect shop.audit.log_finding([names, labels], everywhere, fault) fails :makes_repeat
+  expect shop.audit.log_finding([names, labels], here, fault) fails :makes_twin
   expect shop.audit.log_finding([], here, fault) fails :no_checks
   expect shop.audit.log_finding([names], here, fault) == FindingId(2)
 }

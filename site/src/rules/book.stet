@@ -130,7 +130,7 @@ pub fn Book.retest(
       == if is_fixed {
         (old @audit).findings[id].is_open() and is_odd_one_out(old @audit, id, tried)
       } else {
-        not (old @audit).open_twins(id).is_empty()
+        not (old @audit).duplicates_if_reopened(id).is_empty()
       }
   }
 

@@ -60,10 +60,10 @@ test "a shared fault that's been fixed can come back on one page alone" {
   expect verdicts(shop, book) == "failed passed passed, passed, failed"
 
   // Then neither is reopened while the other is open.
-  expect book.retest(finding, shop.checkout, day, false) fails :twin_is_open
+  expect book.retest(finding, shop.checkout, day, false) fails :reopens_duplicate
   book.retest(local, shop.home, day, true)
   book.retest(finding, shop.checkout, day, false)
-  expect book.retest(local, shop.home, day, false) fails :twin_is_open
+  expect book.retest(local, shop.home, day, false) fails :reopens_duplicate
   expect book.audit.open_findings() == [finding]
 }
 
@@ -83,8 +83,8 @@ test "twins that are both open in a saved book can be edited and retested, but n
   opened.retest(finding, shop.home, day, false)
   expect opened.audit.open_findings() == [finding, twin]
   opened.retest(finding, shop.home, day, true)
-  expect opened.retest(finding, shop.home, day, false) fails :twin_is_open
-  expect opened.audit.open_twins(finding) == [twin]
+  expect opened.retest(finding, shop.home, day, false) fails :reopens_duplicate
+  expect opened.audit.duplicates_if_reopened(finding) == [twin]
 }
 
 test "twins that are both open in a saved book can't come to share another check" {
@@ -95,8 +95,8 @@ test "twins that are both open in a saved book can't come to share another check
   twin = shop.log(:local(shop.home, shop.picker), "No arrows")
   text = json.encode(Book(audit: shop.audit)).replace("No arrows", "No label")
   var opened = read_book(text) else panic("it opens")
-  expect opened.audit.edit_finding(twin, [shop.keyboard, labels], fault) fails :already_open
-  expect opened.audit.rivals_of_edit(twin, [shop.keyboard, labels], fault) == [finding]
+  expect opened.audit.edit_finding(twin, [shop.keyboard, labels], fault) fails :makes_twin
+  expect opened.audit.duplicates_if_edited(twin, [shop.keyboard, labels], fault) == [finding]
   expect opened.audit.edit_finding(twin, [shop.keyboard, names], fault) succeeds
 }
 

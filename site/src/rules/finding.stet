@@ -97,15 +97,19 @@ pub fn Finding.is_open(self) -> Bool {
 
 pub fn Finding.is_merged(self) -> Bool { not @also_reported_as.is_empty() }
 
+// A fault can be in the book twice in two ways, as a repeat or as a twin. Either is a duplicate.
+pub fn Finding.duplicates(self, other: Finding) -> Bool { @repeats(other) or @is_twin_of(other) }
+
+// A repeat has the same title and place, and shares a check, whether or not either is fixed.
 pub fn Finding.repeats(self, other: Finding) -> Bool {
   @place == other.place
     and @checks.has_any(other.checks)
     and is_same_name(@fault.title, other.fault.title)
 }
 
-// Whether one fault is open both for every page and for one alone. Once either is fixed the other
-// may be logged, since a fault can come back on fewer pages, or on more.
-pub fn Finding.overlaps(self, other: Finding) -> Bool {
+// Twins are one fault that's open both for every page and for one alone. Once either is fixed the
+// other may be logged, since a fault can come back on fewer pages, or on more.
+pub fn Finding.is_twin_of(self, other: Finding) -> Bool {
   is_within = match (@place, other.place) {
     (:shared(everywhere), :local(_, here)) | (:local(_, here), :shared(everywhere)) =>
       here == everywhere

@@ -196,7 +196,7 @@ fn Trial.record(edit self, node: Int, item: Int, outcome: Outcome) {
   @model.results[(node, item)] = outcome
 }
 
-fn Trial.has_twin(self, id: Int, bug: Bug) -> Bool {
+fn Trial.has_repeat(self, id: Int, bug: Bug) -> Bool {
   @model.bugs.any((other, it) => {
     other != id
       and (it.node, it.only_on, it.title) == (bug.node, bug.only_on, bug.title)
@@ -205,7 +205,7 @@ fn Trial.has_twin(self, id: Int, bug: Bug) -> Bool {
 }
 
 // Whether the bug would be open for one page and for every page.
-fn Trial.has_overlap(self, bug: Bug) -> Bool {
+fn Trial.has_twin(self, bug: Bug) -> Bool {
   bug.is_open and @model.bugs.any((_, it) => {
     it.is_open
       and (it.node, it.title) == (bug.node, bug.title)
@@ -224,13 +224,13 @@ fn Trial.log(edit self, bug: Bug) {
     return
   }
 
-  if @has_twin(id, bug) {
-    expect @book.audit.log_finding(checks, place, fault) fails :already_logged
+  if @has_repeat(id, bug) {
+    expect @book.audit.log_finding(checks, place, fault) fails :makes_repeat
     return
   }
 
-  if @has_overlap(bug) {
-    expect @book.audit.log_finding(checks, place, fault) fails :already_open
+  if @has_twin(bug) {
+    expect @book.audit.log_finding(checks, place, fault) fails :makes_twin
     return
   }
 
@@ -253,10 +253,10 @@ fn Trial.edit_bug(edit self, id: Int, items: Set<Int>, title: Int) {
     :no_checks
   } else if not was.is_open and items != was.items {
     :checks_settled
-  } else if @has_twin(id, bug) {
-    :already_logged
-  } else if @has_overlap(bug) {
-    :already_open
+  } else if @has_repeat(id, bug) {
+    :makes_repeat
+  } else if @has_twin(bug) {
+    :makes_twin
   } else {
     none
   }
@@ -304,8 +304,8 @@ fn Trial.merge(edit self, picks: [u8], node: Int, only_on: Int?) {
     :merges_fixed
   } else if not left_out.is_empty() {
     :leaves_out
-  } else if @has_twin(kept, bug) or @has_overlap(bug) {
-    :merges_to_twin
+  } else if @has_repeat(kept, bug) or @has_twin(bug) {
+    :merges_to_duplicate
   } else {
     none
   }
@@ -430,8 +430,8 @@ fn Trial.retest(edit self, id: Int, page: Int?, is_fixed: Bool, passing: Set<Int
     return
   }
 
-  if not is_fixed and not bug.is_open and @has_overlap(Bug { ..bug, is_open: true }) {
-    expect @book.retest(FindingId(id), tried, day, is_fixed) fails :twin_is_open
+  if not is_fixed and not bug.is_open and @has_twin(Bug { ..bug, is_open: true }) {
+    expect @book.retest(FindingId(id), tried, day, is_fixed) fails :reopens_duplicate
     return
   }
 

@@ -27,8 +27,8 @@ pub fn Audit.log_finding(edit self, checks: [CheckId], place: Place, fault: Faul
   if not checks.all(check => @checks.has(check)) { fail Refusal.gone }
   if not is_in_sample(place, @pages, @components) { fail Refusal.gone }
   finding = Finding { checks: Set.of(checks), place, fault }
-  if @findings.any((_, other) => finding.repeats(other)) { fail Refusal.already_logged }
-  if @findings.any((_, other) => finding.overlaps(other)) { fail Refusal.already_open }
+  if @findings.any((_, other) => finding.repeats(other)) { fail Refusal.makes_repeat }
+  if @findings.any((_, other) => finding.is_twin_of(other)) { fail Refusal.makes_twin }
 
   id = FindingId(take_id(edit @next_finding))
   reset_under(edit @results, finding)
@@ -45,7 +45,9 @@ pub fn Audit.edit_finding(edit self, id: FindingId, checks: [CheckId], fault: Fa
 
   claim if succeeds and not was.is_open() { @findings[id].checks == was.checks }
   claim if succeeds and not is_same_name(fault.title, was.fault.title) { is_counted_once(self, id) }
-  claim every other, finding in old @findings { other == id or @findings.get(other) == finding }
+  claim every other_id, finding in old @findings {
+    other_id == id or @findings.get(other_id) == finding
+  }
 
   // An added check has no twin, no earlier exception covers it, and only its result is erased.
   claim if succeeds {
@@ -61,8 +63,10 @@ pub fn Audit.edit_finding(edit self, id: FindingId, checks: [CheckId], fault: Fa
     }
   }
 
-  claim every other: FindingId {
-    other == id or every spot: Spot { @is_waived(other, spot) == (old self).is_waived(other, spot) }
+  claim every other_id: FindingId {
+    other_id == id or every spot: Spot {
+      @is_waived(other_id, spot) == (old self).is_waived(other_id, spot)
+    }
   }
 
   claim every key, _ in old @results {
@@ -75,10 +79,10 @@ pub fn Audit.edit_finding(edit self, id: FindingId, checks: [CheckId], fault: Fa
   if not checks.all(check => @checks.has(check)) { fail Refusal.gone }
   edited = Finding { ..copy saved, checks: Set.of(checks), fault }
   if not saved.is_open() and edited.checks != saved.checks { fail Refusal.checks_settled }
-  rivals = @rivals_of_edit(id, checks, fault)
-  if rivals.any(other => edited.repeats(@findings[other])) { fail Refusal.already_logged }
-  if not rivals.is_empty() { fail Refusal.already_open }
-  prove every other, rival in @findings { other == id or not edited.repeats(rival) }
+  duplicates = @duplicates_if_edited(id, checks, fault)
+  if duplicates.any(other_id => edited.repeats(@findings[other_id])) { fail Refusal.makes_repeat }
+  if not duplicates.is_empty() { fail Refusal.makes_twin }
+  prove every other_id, other in @findings { other_id == id or not edited.repeats(other) }
   prove every check in checks {
     (saved.checks.has(check) and is_same_name(fault.title, saved.fault.title))
       or stands_alone(@findings, id, edited, check)

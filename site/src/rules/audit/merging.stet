@@ -110,21 +110,6 @@ fn Audit.merged(self, ids: Set<FindingId>, place: Place, history: [Entry] = []) 
   }
 }
 
-// The other findings that the merged fault would repeat, or be a twin of.
-pub fn Audit.rivals_of_merge(self, ids: Set<FindingId>, place: Place) -> List<FindingId> {
-  @rivals_of(@merged(ids, place), ids)
-}
-
-fn Audit.rivals_of(self, merged: Finding, ids: Set<FindingId>) -> List<FindingId> {
-  claim result.is_empty() == every other, rival in @findings {
-    ids.has(other) or not (merged.repeats(rival) or merged.overlaps(rival))
-  }
-
-  @findings.keys().filter(other => {
-    not ids.has(other) and (merged.repeats(@findings[other]) or merged.overlaps(@findings[other]))
-  })
-}
-
 // The exceptions that are to name the merged fault.
 fn Audit.spared_by_merge(self, ids: Set<FindingId>, place: Place) -> List<Spot> {
   claim every spot: Spot { result.has(spot) == spares(self, spot, ids, place) }
@@ -240,9 +225,9 @@ proof fn sum_fits_in(audit: Audit, ids: Set<FindingId>, kept: FindingId, merged:
     ids.has(number) or not audit.findings.has(number)
   }
 
-  claim every other, rival in audit.findings {
-    ids.has(other)
-      or every number in merged.also_reported_as { not rival.also_reported_as.has(number) }
+  claim every other_id, other in audit.findings {
+    ids.has(other_id)
+      or every number in merged.also_reported_as { not other.also_reported_as.has(number) }
   }
 
   prove every id in ids { not audit.findings[id].checks.is_empty() }
@@ -254,10 +239,10 @@ proof fn sum_fits_in(audit: Audit, ids: Set<FindingId>, kept: FindingId, merged:
   }
 
   prove every id in ids {
-    every other, rival in audit.findings {
-      not rival.also_reported_as.has(id)
-        and (other == id or every number in audit.findings[id].also_reported_as {
-          not rival.also_reported_as.has(number)
+    every other_id, other in audit.findings {
+      not other.also_reported_as.has(id)
+        and (other_id == id or every number in audit.findings[id].also_reported_as {
+          not other.also_reported_as.has(number)
         })
     }
   }
@@ -280,7 +265,7 @@ internal fn Audit.merge_findings(
   if not ids.all(id => @findings[id].is_open()) { fail Refusal.merges_fixed }
   if not @left_out(ids, place).is_empty() { fail Refusal.leaves_out }
   merged = @merged(ids, place, history: history)
-  if not @rivals_of(merged, ids).is_empty() { fail Refusal.merges_to_twin }
+  if not @duplicates_outside(merged, ids).is_empty() { fail Refusal.merges_to_duplicate }
 
   kept = by_number(ids)[0]
   proof sum_fits_in(self, ids, kept, merged)
@@ -288,8 +273,8 @@ internal fn Audit.merge_findings(
   rename_merged(edit @exceptions, ids, kept, spared)
   reset_under(edit @results, merged)
   replace_all(edit @findings, ids, kept, merged)
-  prove every other, rival in @findings {
-    other == kept or not (merged.repeats(rival) or merged.overlaps(rival))
+  prove every other_id, other in @findings {
+    other_id == kept or not (merged.repeats(other) or merged.is_twin_of(other))
   }
 
   prove every check in merged.checks { stands_alone(@findings, kept, @findings[kept], check) }

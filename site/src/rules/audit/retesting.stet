@@ -10,28 +10,29 @@ pub fn Audit.last_open_for(self, id: FindingId) -> Set<CheckId> {
         and finding.is_open()
         and finding.place.subject() is not none
         and finding.checks.has(check)
-        and every other, rival in @findings {
-          other == id
-            or not rival.checks.has(check)
-            or rival.place != finding.place
-            or not rival.is_open()
+        and every other_id, other in @findings {
+          other_id == id
+            or not other.checks.has(check)
+            or other.place != finding.place
+            or not other.is_open()
         })
   }
 
   finding = @findings.get(id) else return Set()
   if not finding.is_open() or finding.place.subject() is none { return Set() }
-  finding.checks.filter(check => @findings.all((other, rival) => {
-    other == id
-      or not rival.checks.has(check)
-      or rival.place != finding.place
-      or not rival.is_open()
+  finding.checks.filter(check => @findings.all((other_id, other) => {
+    other_id == id
+      or not other.checks.has(check)
+      or other.place != finding.place
+      or not other.is_open()
   }))
 }
 
 // Closing a check's last open fault leaves it untested there, unless it's one of `passing`.
 internal fn Audit.add_retest(edit self, id: FindingId, retest: Retest, passing: [CheckId]) {
   claim succeeds
-    == ((old @findings).has(id) and (retest.is_fixed or (old self).open_twins(id).is_empty()))
+    == ((old @findings).has(id)
+      and (retest.is_fixed or (old self).duplicates_if_reopened(id).is_empty()))
   claim if succeeds {
     @findings[id].retests == (old @findings)[id].retests + [retest]
       and @findings[id] == Finding { ..(old @findings)[id], retests: @findings[id].retests }
@@ -44,7 +45,10 @@ internal fn Audit.add_retest(edit self, id: FindingId, retest: Retest, passing: 
     @pages_when_fixed.get(id) is some(had) and matches_today(old self, id, had)
   }
 
-  if not retest.is_fixed and not @open_twins(id).is_empty() { fail Refusal.twin_is_open }
+  if not retest.is_fixed and not @duplicates_if_reopened(id).is_empty() {
+    fail Refusal.reopens_duplicate
+  }
+
   last_for = @last_open_for(id)
   passed = passing.filter(check => retest.is_fixed and last_for.has(check))
   prove every check: CheckId {

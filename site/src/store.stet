@@ -11,6 +11,7 @@ import ./error_toast { show_error }
 import ./example { example_book }
 import ./rules/audit { Audit }
 import ./rules/book { Book, read_book }
+import ./rules/finding { FindingId }
 import ./rules/nesting { ComponentId }
 import ./rules/refusal { Refusal }
 import ./rules/topic { Topic }
@@ -39,10 +40,12 @@ pub live audit = @book.audit
 pub live checklist = @audit.checklist()
 pub live components = components_by_name(@audit)
 
-// The worst come first, and of those the ones on the most pages.
-pub live open_faults = @audit.open_findings().sorted_by(id => {
-  (Int(@audit.findings[id].fault.severity), -@audit.pages_today(id).size)
-})
+pub live open_faults = worst_first(@audit, @audit.open_findings())
+
+// Of those that are as bad as each other, the ones on the most pages come first.
+pub fn worst_first(of: Audit, faults: [FindingId]) -> List<FindingId> {
+  faults.sorted_by(id => (Int(of.findings[id].fault.severity), -of.pages_today(id).size))
+}
 
 pub fn components_by_name(of: Audit) -> List<ComponentId> {
   of.components.keys().sorted_by(id => sort_key(of.components[id].name))

@@ -1,5 +1,4 @@
-import ../rules/audit { Audit, Exception, Outcome, Spot }
-import ../rules/finding { FindingId }
+import ../rules/audit { Exception, Outcome, Spot }
 import ../rules/name { read_name }
 import ../store
 import ../wording { check_name, finding_code }
@@ -12,18 +11,11 @@ const outcomes: List<(Outcome, Text)> = [
   (:untested, "It needs a test of its own here"),
 ]
 
-// The open faults that the component brings to every page.
-fn shared_faults(audit: Audit, spot: Spot) -> List<FindingId> {
-  audit.open_findings().filter(id => {
-    audit.findings[id].checks.has(spot.check)
-      and audit.findings[id].place == :shared(spot.component)
-  })
-}
-
 pub view ExceptionForm(spot: Spot, saved: Exception?, on.close) {
   var outcome: Outcome = saved?.outcome else :untested
   var reason: Text = saved?.reason else ""
-  var waives = Set.of(saved?.waives else shared_faults(store.audit, spot))
+  var waives =
+    Set.of(saved?.waives else store.audit.own_faults(:component(spot.component), spot.check))
   live form = form_state(:exception(spot))
 
   fn save() -> Text? {
@@ -47,7 +39,7 @@ pub view ExceptionForm(spot: Spot, saved: Exception?, on.close) {
   }
 
   (audit, at_opening) = (store.audit, @form.audit_at_opening)
-  faults = shared_faults(audit, spot)
+  faults = audit.own_faults(:component(spot.component), spot.check)
 
   <FormDialog
     form={@form}

@@ -47,9 +47,7 @@ view ResultRow(subject: Subject, check: CheckId) {
 
   name = check_name(audit, check)
   verdict = audit.own_verdict(subject, check)
-  faults = store.open_faults.filter(id => {
-    audit.findings[id].checks.has(check) and audit.findings[id].place.subject() == subject
-  })
+  faults = store.worst_first(audit, audit.own_faults(subject, check))
 
   <CheckRow check={check}>
     view reasons() { <FaultLinks faults={faults}/> }

@@ -122,7 +122,7 @@ pub fn Book.retest(
   // A result can only take the place of a failure, and never of what was untested.
   claim every (subject, check), outcome in @audit.results {
     (old @audit).results.get((subject, check)) == outcome
-      or (old @audit).has_open_finding(subject, check)
+      or (old @audit).has_own_fault(subject, check)
   }
 
   claim if page is some(tried) and (old @audit).occurs_today(id, tried) {

@@ -16,6 +16,9 @@ fn is_carried(audit: Audit, spot: Spot) -> Bool {
       == (not audit.exceptions.has(spot) and audit.spot_verdict(spot) == :untested)
   }
 
+  // This looks for such a fault by hand, for speed. Asking for each page's `spot_verdict` would
+  // trace every shared fault through the page's components too, which made a large report a third
+  // slower. The claim above shows that the answer is the same.
   not audit.exceptions.has(spot) and not audit.findings.any((_, finding) => {
     finding.place is :local(page, component)
       and page == spot.page

@@ -46,7 +46,7 @@ pub fn Audit.own_verdict(self, subject: Subject, check: CheckId) -> Verdict {
 
   claim if result != :failed { result == (@results.get((subject, check)) else :untested) }
 
-  if @has_open_finding(subject, check) { :failed } else { @result_of(subject, check) }
+  if @has_own_fault(subject, check) { :failed } else { @result_of(subject, check) }
 }
 
 // The verdict on a component as one page has it.

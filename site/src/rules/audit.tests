@@ -123,17 +123,17 @@ test "a shared fault is on each page that has its component, and a local one on 
 test "an exception takes one fault off one page, and doesn't cover a later fault" {
   var shop = new_shop()
   first = shop.log(:shared(shop.picker))
-  shop.excuse(shop.home, [first])
+  shop.make_exception(shop.home, [first])
   later = shop.log(:shared(shop.picker), "The arrows do nothing")
   expect shop.audit.pages_today(first) == [shop.checkout]
   expect shop.audit.pages_today(later) == [shop.home, shop.checkout]
-  expect shop.excuse(shop.about, [first]) fails :gone
+  expect shop.make_exception(shop.about, [first]) fails :gone
 }
 
 test "an exception doesn't come back with a component that had left the page" {
   var shop = new_shop()
   finding = shop.log(:shared(shop.picker))
-  shop.excuse(shop.home, [finding])
+  shop.make_exception(shop.home, [finding])
   _ = shop.audit.save_component(shop.form, Component { name: "Form" })
   _ = shop.audit.save_component(shop.form, Component { name: "Form", parts: [shop.picker] })
   expect shop.audit.pages_today(finding) == [shop.home, shop.checkout]
@@ -153,7 +153,7 @@ test "a shared fault fails its pages, apart from one that has an exception" {
   shop.record_all(:passed)
   finding = shop.log(:shared(shop.picker))
   expect shop.verdicts() == "failed failed passed, failed, failed"
-  shop.excuse(shop.checkout, [finding])
+  shop.make_exception(shop.checkout, [finding])
   expect shop.verdicts() == "failed passed passed, passed, failed"
 }
 

@@ -16,7 +16,7 @@ test "a component that no page relies on isn't a gap, but an untested exception 
   var shop = new_shop()
   shop.record_all(:passed)
   shop.audit.record(:component(shop.picker), shop.keyboard, :untested)
-  shop.excuse(shop.home, [])
+  shop.make_exception(shop.home, [])
   expect gaps(shop.audit).map(gap => gap.pages(shop.audit)) == [[shop.checkout]]
   spot = Spot { page: shop.checkout, component: shop.picker, check: shop.keyboard }
   shop.audit.make_exception(spot, Exception { outcome: :untested, reason: "It's another version" })

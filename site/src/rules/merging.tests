@@ -40,7 +40,7 @@ test "an exception for another component doesn't follow the fault, then or later
   var shop = new_shop()
   shop.record_all(:passed)
   first = shop.log(:shared(shop.picker))
-  shop.excuse(shop.home, [first])
+  shop.make_exception(shop.home, [first])
   _ = shop.merge([first, shop.log(:page(shop.checkout))], :shared(shop.form))
   expect shop.verdicts() == "failed failed passed, failed, failed"
   expect shop.audit.exceptions.values()
@@ -51,8 +51,8 @@ test "an exception doesn't spare a page that another of them failed in its own c
   var shop = new_shop()
   shop.record_all(:passed)
   (own, shared) = (shop.log(:page(shop.home)), shop.log(:shared(shop.picker)))
-  shop.excuse(shop.home, [shared])
-  shop.excuse(shop.checkout, [shared])
+  shop.make_exception(shop.home, [shared])
+  shop.make_exception(shop.checkout, [shared])
   _ = shop.merge([own, shared], :shared(shop.picker))
   expect shop.verdicts() == "failed passed passed, passed, failed"
 }

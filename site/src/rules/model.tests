@@ -2,106 +2,105 @@
 // of the book's code.
 import ./verdict { Verdict }
 
-// Pages and components are all nodes: 0 to 2 are components, and 3 to 5 are pages. A check is an
-// item.
-pub fn is_page(node: Int) -> Bool { node >= 3 }
+// A part is a number. 0 to 2 are components, and 3 to 5 are pages, with their own content.
+pub fn is_page(part: Int) -> Bool { part >= 3 }
 
 // A claim or a retest. `serial` counts those that came before it in the whole book.
 pub data Note { serial: Int, number: Int, day: Int }
 
-pub data Bug {
-  node: Int,
-  items: Set<Int>,
+pub data Finding {
+  part: Int,
+  checks: Set<Int>,
   only_on: Int?,
   title: Int,
   is_open: Bool = true,
   waiting: Note? = none,
   notes: List<Note> = [],  // The rest of its history.
   other_numbers: Set<Int> = Set(),
-  failed_at_closing: List<(Int, Int)> = [],  // Pages and items, as of its latest closing.
+  failed_at_closing: List<(Int, Int)> = [],  // Pages and checks, as of its latest closing.
 }
 
-pub fn Bug.is_claimed(self) -> Bool { @waiting is not none }
+pub fn Finding.is_claimed(self) -> Bool { @waiting is not none }
 
-pub fn Bug.history(self) -> List<Note> {
+pub fn Finding.history(self) -> List<Note> {
   if @waiting is some(note) { @notes + [note] } else { @notes }
 }
 
 pub data Model {
-  nodes: Set<Int> = Set(),
-  items: Set<Int> = Set(),
+  parts: Set<Int> = Set(),
+  checks: Set<Int> = Set(),
   links: Set<(Int, Int)> = Set(),
   steps: List<Int> = [],  // There's one journey, or none if this is empty.
   results: Map<(Int, Int), Verdict> = Map(),
   exceptions: Map<(Int, Int, Int), Verdict> = Map(),
-  named: Set<((Int, Int, Int), Int)> = Set(),  // An exception, and a bug that it names.
-  bugs: Map<Int, Bug> = Map(),
-  bugs_logged: Int = 0,
+  named: Set<((Int, Int, Int), Int)> = Set(),  // An exception, and a finding that it names.
+  findings: Map<Int, Finding> = Map(),
+  findings_logged: Int = 0,
   notes_made: Int = 0,
   today: Int = 1,
   last_retested_on: Int? = none,
 }
 
-pub fn Model.pages(self) -> List<Int> { @nodes.keys().filter(is_page) }
+pub fn Model.pages(self) -> List<Int> { @parts.keys().filter(is_page) }
 
-pub fn Model.bug_numbered(self, number: Int) -> Int? {
-  @bugs.keys().first_where(id => id == number or @bugs[id].other_numbers.has(number))
+pub fn Model.finding_numbered(self, number: Int) -> Int? {
+  @findings.keys().first_where(id => id == number or @findings[id].other_numbers.has(number))
 }
 
-pub fn Model.holds(self, holder: Int, node: Int) -> Bool {
-  holder == node or @links.any(link => link.0 == holder and @holds(link.1, node))
+pub fn Model.holds(self, holder: Int, part: Int) -> Bool {
+  holder == part or @links.any(link => link.0 == holder and @holds(link.1, part))
 }
 
-pub fn Model.has_bug(self, page: Int, item: Int, id: Int) -> Bool {
-  bug = @bugs[id]
-  if not bug.items.has(item) { return false }
-  if bug.only_on is some(only) { return page == only }
-  @holds(page, bug.node) and not @named.has(((page, bug.node, item), id))
+pub fn Model.reaches(self, page: Int, check: Int, id: Int) -> Bool {
+  finding = @findings[id]
+  if not finding.checks.has(check) { return false }
+  if finding.only_on is some(only) { return page == only }
+  @holds(page, finding.part) and not @named.has(((page, finding.part, check), id))
 }
 
 pub fn Model.pages_of(self, id: Int) -> List<Int> {
-  @pages().filter(page => @items.any(item => @has_bug(page, item, id)))
+  @pages().filter(page => @checks.any(check => @reaches(page, check, id)))
 }
 
-// The pages and items that the bug is said to fail, or to have failed if it's fixed.
+// The pages and checks that the finding is said to fail, or to have failed if it's fixed.
 pub fn Model.said_to_fail(self, id: Int) -> List<(Int, Int)> {
-  if not @bugs[id].is_open { return @bugs[id].failed_at_closing }
+  if not @findings[id].is_open { return @findings[id].failed_at_closing }
   @pages().flat_map(
-    page => @items.keys().filter(item => @has_bug(page, item, id)).map(item => (page, item))
+    page => @checks.keys().filter(check => @reaches(page, check, id)).map(check => (page, check))
   )
 }
 
-// The pages that have the bug, less any with an exception for one of its items, unless that leaves
+// The pages that have the finding, less any with an exception for one of its checks, unless that leaves
 // none.
 pub fn Model.closers_of(self, id: Int) -> List<Int> {
-  (bug, pages) = (@bugs[id], @pages_of(id))
-  odd = pages.filter(page => bug.items.any(item => @exceptions.has((page, bug.node, item))))
+  (finding, pages) = (@findings[id], @pages_of(id))
+  odd = pages.filter(page => finding.checks.any(check => @exceptions.has((page, finding.part, check))))
   if odd == pages { pages } else { pages.filter(page => not odd.has(page)) }
 }
 
-pub fn Model.is_blocked(self, node: Int, item: Int) -> Bool {
-  @bugs.any(
-    (_, bug) => bug.is_open and bug.node == node and bug.items.has(item) and bug.only_on is none
+pub fn Model.is_blocked(self, part: Int, check: Int) -> Bool {
+  @findings.any(
+    (_, finding) => finding.is_open and finding.part == part and finding.checks.has(check) and finding.only_on is none
   )
 }
 
-// An exception goes when its component leaves its page, or its item goes.
+// An exception goes when its component leaves its page, or its check goes.
 pub fn Model.drop_strays(edit self) {
   was = copy self
-  @exceptions.retain((spot, _) => was.holds(spot.0, spot.1) and was.items.has(spot.2))
+  @exceptions.retain((spot, _) => was.holds(spot.0, spot.1) and was.checks.has(spot.2))
   @named.retain(((spot, _)) => @exceptions.has(spot))
 }
 
-pub fn Model.own_verdict(self, node: Int, item: Int) -> Verdict {
-  if @is_blocked(node, item) { :failed } else { @results.get((node, item)) else :untested }
+pub fn Model.own_verdict(self, part: Int, check: Int) -> Verdict {
+  if @is_blocked(part, check) { :failed } else { @results.get((part, check)) else :untested }
 }
 
-pub fn Model.part_verdict(self, page: Int, node: Int, item: Int) -> Verdict {
-  if @bugs.any((id, bug) => bug.is_open and bug.node == node and @has_bug(page, item, id)) {
+pub fn Model.part_verdict(self, page: Int, part: Int, check: Int) -> Verdict {
+  if @findings.any((id, finding) => finding.is_open and finding.part == part and @reaches(page, check, id)) {
     return :failed
   }
 
-  @exceptions.get((page, node, item)) else @results.get((node, item)) else :untested
+  @exceptions.get((page, part, check)) else @results.get((part, check)) else :untested
 }
 
 fn worst(verdicts: [Verdict]) -> Verdict {
@@ -109,55 +108,55 @@ fn worst(verdicts: [Verdict]) -> Verdict {
     else :untested
 }
 
-pub fn Model.verdict(self, page: Int, item: Int) -> Verdict {
-  if @bugs.any((id, bug) => bug.is_open and @has_bug(page, item, id)) { return :failed }
+pub fn Model.verdict(self, page: Int, check: Int) -> Verdict {
+  if @findings.any((id, finding) => finding.is_open and @reaches(page, check, id)) { return :failed }
 
   worst(
-    @nodes.keys().filter(node => @holds(page, node)).map(node => @part_verdict(page, node, item))
+    @parts.keys().filter(part => @holds(page, part)).map(part => @part_verdict(page, part, check))
   )
 }
 
 pub fn Model.page_verdict(self, page: Int) -> Verdict {
-  verdict = worst(@items.keys().map(item => @verdict(page, item)))
+  verdict = worst(@checks.keys().map(check => @verdict(page, check)))
   if verdict == :not_applicable { :passed } else { verdict }
 }
 
-pub fn Model.item_verdict(self, item: Int) -> Verdict {
-  if @bugs.any((_, bug) => bug.is_open and bug.items.has(item)) { return :failed }
-  worst(@pages().map(page => @verdict(page, item)))
+pub fn Model.check_verdict(self, check: Int) -> Verdict {
+  if @findings.any((_, finding) => finding.is_open and finding.checks.has(check)) { return :failed }
+  worst(@pages().map(page => @verdict(page, check)))
 }
 
 pub fn Model.journey_verdict(self) -> Verdict { worst(@steps.map(page => @page_verdict(page))) }
 
-// A test that's still to be made, of a node by itself or of its exception on one page.
-pub data Hole { node: Int, only_on: Int?, item: Int, holds_up: List<Int> }
+// A test that's still to be made, of a part by itself or of its exception on one page.
+pub data Gap { part: Int, only_on: Int?, check: Int, holds_up: List<Int> }
 
-pub fn Model.holes(self) -> List<Hole> {
-  var holes = List<Hole>()
-  for node in @nodes {
-    for item in @items {
-      pages = @pages().filter(page => @holds(page, node))
-      untested = pages.filter(page => @part_verdict(page, node, item) == :untested)
-      holds_up = untested.filter(page => not @exceptions.has((page, node, item)))
-      if not holds_up.is_empty() { holes.push(Hole { node, only_on: none, item, holds_up }) }
+pub fn Model.gaps(self) -> List<Gap> {
+  var gaps = List<Gap>()
+  for part in @parts {
+    for check in @checks {
+      pages = @pages().filter(page => @holds(page, part))
+      untested = pages.filter(page => @part_verdict(page, part, check) == :untested)
+      holds_up = untested.filter(page => not @exceptions.has((page, part, check)))
+      if not holds_up.is_empty() { gaps.push(Gap { part, only_on: none, check, holds_up }) }
 
       for page in untested {
         if not holds_up.has(page) {
-          holes.push(Hole { node, only_on: page, item, holds_up: [page] })
+          gaps.push(Gap { part, only_on: page, check, holds_up: [page] })
         }
       }
     }
   }
 
-  holes
+  gaps
 }
 
 // All the smallest sets of pages on which every claimed fix that's on a page can be retested.
 pub fn Model.shortest_plans(self) -> List<List<Int>> {
   var choices: List<List<Int>> = [[]]
   for page in @pages() { choices = choices + choices.map(chosen => chosen + [page]) }
-  plans = choices.filter(chosen => @bugs.all((id, bug) => {
-    not bug.is_claimed()
+  plans = choices.filter(chosen => @findings.all((id, finding) => {
+    not finding.is_claimed()
       or @pages_of(id).is_empty()
       or chosen.any(page => @closers_of(id).has(page))
   }))

@@ -23,7 +23,7 @@ test "only claimed fixes are planned, each once, and never where an exception ap
   everywhere = shop.log(:shared(shop.form))
   local = shop.log(:page(shop.home))
   _ = shop.log(:page(shop.about))
-  shop.excuse(shop.home, [shared])
+  shop.make_exception(shop.home, [shared])
   var book = Book(audit: shop.audit)
   day = time.Date.of(2027, 1, 4) else panic("that's a date")
   for id in [shared, everywhere, local] { book.claim_fix(id, Claim { day }) }

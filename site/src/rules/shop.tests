@@ -41,7 +41,7 @@ pub fn Shop.log(edit self, place: Place, title: Name = "It traps the focus") -> 
 }
 
 // Records that the picker passes on one page, where these faults of its own don't occur.
-pub fn Shop.excuse(edit self, page: PageId, waives: List<FindingId>) {
+pub fn Shop.make_exception(edit self, page: PageId, waives: List<FindingId>) {
   spot = Spot { page, component: @picker, check: @keyboard }
   @audit.make_exception(spot, Exception { outcome: :passed, reason: "It's a text field", waives })
 }

@@ -10,8 +10,8 @@ import ./client_csv { read_rows }
 import ./client_statuses { preview, take_statuses }
 import ./finding { Claim, Fault, FindingId, Place }
 import ./gaps { gaps }
-import ./merge_preview { newly_failing }
-import ./model { Finding, Model, Note, is_page }
+import ./histories/model { Cell, Entry, Finding, Model, Row, is_page }
+import ./merge_preview { NewFailures, newly_failing }
 import ./nesting { Component, ComponentId }
 import ./refusal { Refusal }
 import ./retest_plan { plan_retest }
@@ -25,14 +25,6 @@ type Title = Int where 0 <= it <= 3
 type Picks = List<u8> where it.size <= 3
 type Day = Int where 1 <= it <= 3
 type Stops = List<PageNumber> where it.size <= 3
-
-table Cell | words: Str {
-  blank    | ""
-  open     | "Open"
-  claimed  | "Fix claimed"
-  fixed    | "Fixed"
-  other    | "In progress"
-}
 
 // The rows of a client's file. A u8 picks any number that has been given out, or the next.
 type Sheet = List<(u8, Cell)> where it.size <= 6
@@ -65,13 +57,25 @@ data Trial {
   book: Book = Book(),
   ids_of_parts: Map<Int, Int> = Map(),
   ids_of_checks: Map<Int, CheckId> = Map(),
+  serials_given: Int = 0,
 }
 
 fn january(day: Int) -> time.Date { time.Date.of(2027, 1, day) else panic("that's a date") }
 
-fn Trial.new_note(edit self, number: Int) -> Note {
-  @model.notes_made += 1
-  Note { serial: @model.notes_made, number, day: @model.today }
+// Each claim and retest has a serial as its note, so that it can be told apart in a history.
+fn Trial.new_serial(edit self) -> Int {
+  @serials_given += 1
+  @serials_given
+}
+
+// Makes a change to the book, which has to be refused just as the model's was, or else go ahead.
+fn expect_same(expected: Refusal?, change: fn() fails Refusal) {
+  change() catch given {
+    expect given == expected
+    return
+  }
+
+  expect expected is none
 }
 
 fn Trial.page(self, part: Int) -> PageId { PageId(@ids_of_parts[part]) }
@@ -94,12 +98,6 @@ fn Trial.check_ids(self, checks: Set<Int>) -> List<CheckId> {
   checks.map(check => @ids_of_checks[check])
 }
 
-fn check_set(checks: Checks) -> Set<Int> { Set.of(checks.map(check => Int(check))) }
-
-fn Trial.pick_finding(self, n: u8) -> Int? {
-  @model.findings.keys().get(Int(n) % max(@model.findings.size, 1))
-}
-
 // A move that names something that has been removed adds it afresh.
 fn Trial.add(edit self, parts: [Int], checks: [Int] = []) {
   for part in parts {
@@ -117,67 +115,27 @@ fn Trial.add(edit self, parts: [Int], checks: [Int] = []) {
   }
 }
 
-fn Trial.save_parts(edit self, holder: Int, held: [Int]) {
+fn Trial.toggle(edit self, holder: Int, toggled: Int) {
+  @add([holder, toggled])
+  var held = @model.held_by(holder)
+  if held.has(toggled) { held.retain(part => part != toggled) } else { held.push(toggled) }
   parts = held.map(part => @component(part))
-  if is_page(holder) {
+  expect_same(@model.set_parts(holder, held), () => if is_page(holder) {
     _ = @book.audit.save_page(@page(holder), Page { name: "Page {holder}", parts })
   } else {
     _ = @book.audit.save_component(@component(holder), Component { name: "Part {holder}", parts })
-  }
-}
-
-fn Trial.toggle(edit self, holder: Int, held: Int) {
-  @add([holder, held])
-  var links = copy @model.links
-  if not links.add((holder, held)) { links.swap_remove((holder, held)) }
-  parts = links.keys().filter(link => link.0 == holder).map(link => link.1)
-  if @model.holds(held, holder) {
-    expect @save_parts(holder, parts) fails :holds_itself
-    return
-  }
-
-  @save_parts(holder, parts)
-  @model.links = links
-  @model.drop_strays()
-}
-
-fn Trial.remove_from_book(edit self, part: Int) {
-  if is_page(part) {
-    @book.audit.remove_page(@page(part))
-  } else {
-    @book.audit.remove_component(@component(part))
-  }
+  })
 }
 
 fn Trial.remove_part(edit self, part: Int) {
-  if @model.steps.has(part) {
-    expect @remove_from_book(part) fails :in_journey
-  } else if @model.findings.any((_, finding) => finding.part == part or finding.only_on == part) {
-    expect @remove_from_book(part) fails :has_findings
-  } else {
-    @remove_from_book(part)
-    @model.parts.swap_remove(part)
-    @model.links.retain(link => link.0 != part and link.1 != part)
-    @model.results.retain((key, _) => key.0 != part)
-    @model.drop_strays()
-    for _, edit finding in @model.findings {
-      finding.failed_at_closing.retain(failed => failed.0 != part)
-    }
-
-    if @model.last_retested_on == part { @model.last_retested_on = none }
-  }
+  expect_same(@model.remove_part(part), () => match @subject(part) {
+    :page(id) => @book.audit.remove_page(id)
+    :component(id) => @book.audit.remove_component(id)
+  })
 }
 
 fn Trial.remove_check(edit self, check: Int) {
-  if @model.findings.any((_, finding) => finding.checks.has(check)) {
-    expect @book.audit.remove_check(@ids_of_checks[check]) fails :has_findings
-    return
-  }
-
-  @book.audit.remove_check(@ids_of_checks[check])
-  @model.checks.swap_remove(check)
-  @model.results.retain((key, _) => key.1 != check)
-  @model.drop_strays()
+  expect_same(@model.remove_check(check), () => @book.audit.remove_check(@ids_of_checks[check]))
 }
 
 fn Trial.route(edit self, pages: [Int]) {
@@ -194,150 +152,71 @@ fn Trial.route(edit self, pages: [Int]) {
 
 fn Trial.record(edit self, part: Int, check: Int, outcome: Outcome) {
   @add([part], [check])
-  if @model.is_blocked(part, check) {
-    expect @book.audit.record(@subject(part), @ids_of_checks[check], outcome) fails :needs_retest
-    return
-  }
-
-  @book.audit.record(@subject(part), @ids_of_checks[check], outcome)
-  @model.results[(part, check)] = outcome
-}
-
-fn Trial.has_repeat(self, id: Int, finding: Finding) -> Bool {
-  @model.findings.any((other, it) => {
-    other != id
-      and (it.part, it.only_on, it.title) == (finding.part, finding.only_on, finding.title)
-      and it.checks.any(check => finding.checks.has(check))
+  expect_same(@model.record(part, check, outcome), () => {
+    @book.audit.record(@subject(part), @ids_of_checks[check], outcome)
   })
 }
 
-// Whether the finding would be open for one page and for every page.
-fn Trial.has_twin(self, finding: Finding) -> Bool {
-  finding.is_open and @model.findings.any((_, it) => {
-    it.is_open
-      and (it.part, it.title) == (finding.part, finding.title)
-      and it.checks.any(check => finding.checks.has(check))
-      and (it.only_on is none) != (finding.only_on is none)
+fn Trial.make_exception(
+  edit self,
+  page: Int,
+  part: Int,
+  check: Int,
+  outcome: Outcome,
+  names: [Int],
+) {
+  @add([page, part], [check])
+  made = Exception { outcome, reason: "It differs", waives: names.map(id => FindingId(id)) }
+  expect_same(@model.make_exception((page, part, check), outcome, names), () => {
+    @book.audit.make_exception(@spot(page, part, check), made)
   })
+}
+
+fn Trial.remove_exception(edit self, page: Int, part: Int, check: Int) {
+  @model.remove_exception((page, part, check))
+  @book.audit.remove_exception(@spot(page, part, check))
 }
 
 fn Trial.log(edit self, finding: Finding) {
   @add([finding.part, finding.only_on else finding.part], finding.checks.keys())
-  id = @model.findings_logged + 1
-  (ids, place) = (@check_ids(finding.checks), @place(finding.part, finding.only_on))
-  fault = Fault { title: "Fault {finding.title}" }
-  if finding.checks.is_empty() {
-    expect @book.audit.log_finding(ids, place, fault) fails :no_checks
-    return
-  }
-
-  if @has_repeat(id, finding) {
-    expect @book.audit.log_finding(ids, place, fault) fails :makes_repeat
-    return
-  }
-
-  if @has_twin(finding) {
-    expect @book.audit.log_finding(ids, place, fault) fails :makes_twin
-    return
-  }
-
-  expect @book.audit.log_finding(ids, place, fault) == FindingId(id)
-  @model.findings_logged = id
-  @model.findings[id] = finding
-  @erase_under(finding)
-}
-
-fn Trial.erase_under(edit self, finding: Finding) {
-  if finding.only_on is not none { return }
-  for check in finding.checks { @model.results.swap_remove((finding.part, check)) }
+  (checks, place) = (@check_ids(finding.checks), @place(finding.part, finding.only_on))
+  expect_same(@model.log(finding), () => {
+    id = @book.audit.log_finding(checks, place, Fault { title: "Fault {finding.title}" })
+    expect id == FindingId(@model.findings_logged)
+  })
 }
 
 fn Trial.edit_finding(edit self, id: Int, checks: Set<Int>, title: Int) {
   @add([], checks.keys())
-  was = copy @model.findings[id]
-  finding = Finding { ..copy was, checks, title }
-  refusal: Refusal? = if checks.is_empty() {
-    :no_checks
-  } else if not was.is_open and checks != was.checks {
-    :checks_settled
-  } else if @has_repeat(id, finding) {
-    :makes_repeat
-  } else if @has_twin(finding) {
-    :makes_twin
-  } else {
-    none
-  }
-
-  ids = @check_ids(checks)
-  @book.audit.edit_finding(FindingId(id), ids, Fault { title: "FAULT {title}" }) catch given {
-    expect given == refusal
-    return
-  }
-
-  expect refusal is none
-  @model.findings[id] = finding
-  @erase_under(Finding { ..finding, checks: checks.difference(was.checks) })
-  @model.named.retain(
-    ((spot, named)) => named != id or checks.has(spot.2) == was.checks.has(spot.2)
-  )
+  expect_same(@model.edit_finding(id, checks, title), () => {
+    @book.audit.edit_finding(FindingId(id), @check_ids(checks), Fault { title: "FAULT {title}" })
+  })
 }
 
-fn Trial.merge(edit self, picks: [u8], part: Int, only_on: Int?) {
+fn Trial.withdraw(edit self, id: Int) {
+  @model.withdraw(id)
+  @book.withdraw_finding(FindingId(id))
+}
+
+// `numbers` is in order, and has none twice.
+fn Trial.merge(edit self, numbers: [Int], part: Int, only_on: Int?) {
   @add([part, only_on else part])
-  numbers = Set.of(picks.filter_map(n => @pick_finding(n))).keys().sorted()
-  (ids, place) = (Set.of(numbers.map(n => FindingId(n))), @place(part, only_on))
-  if numbers.size < 2 {
-    expect @book.merge(ids, place) fails :too_few
-    return
-  }
-
   was = copy @model
-  (kept, merging) = (numbers[0], numbers.map(n => was.findings[n]))
-  claims = merging.filter_map(it => it.waiting).sorted_by(note => note.day)
-  waiting: Note? = if claims.size == merging.size { claims.last() } else { none }
-  finding = Finding {
-    part,
-    only_on,
-    checks: Set.of(merging.flat_map(it => it.checks.keys())),
-    title: merging[0].title,
-    waiting,
-    notes: merging.flat_map(it => it.history()).filter(note => note != waiting),
-    other_numbers: Set.of(numbers[1..] + merging.flat_map(it => it.other_numbers.keys())),
-  }
+  refusal = @model.merge(numbers, part, only_on)
 
-  left_out = numbers
-    .flat_map(n => was.pages_of(n))
-    .filter(page => if only_on is some(only) { page != only } else { not was.holds(page, part) })
-  @model.findings.retain((n, _) => not numbers.has(n))
-  refusal: Refusal? = if merging.any(it => not it.is_open) {
-    :merges_fixed
-  } else if not left_out.is_empty() {
-    :leaves_out
-  } else if @has_repeat(kept, finding) or @has_twin(finding) {
-    :merges_to_duplicate
-  } else {
-    none
-  }
-
-  @model.findings = was.findings
-  expect Set.of(@book.audit.left_out(ids, place)) == @page_set(left_out)
+  (ids, place) = (Set.of(numbers.map(n => FindingId(n))), @place(part, only_on))
+  expect Set.of(@book.audit.left_out(ids, place)) == @page_set(was.left_out(numbers, part, only_on))
   told = newly_failing(@book, ids, place) catch _ { [] }
-  merged = @book.merge(ids, place) catch given {
-    expect given == refusal
-    return
-  }
+  expect_same(refusal, () => {
+    kept = @book.merge(ids, place)
+    expect kept == FindingId(numbers[0])
+  })
 
-  expect refusal is none and merged == FindingId(kept)
-  @model.findings.retain((n, _) => not numbers[1..].has(n))
-  @model.findings[kept] = finding
-  @erase_under(finding)
-  @model.named.retain(((_, named)) => not numbers.has(named))
-  for ((page, held, check), named) in was.named {
-    if numbers.has(named) and held == part and not numbers.any(n => was.reaches(page, check, n)) {
-      @model.named.add(((page, held, check), kept))
-    }
-  }
+  if refusal is none { @expect_told(was, told) }
+}
 
+// She was told of just the verdicts that a merge has changed, and each of those is now Failed.
+fn Trial.expect_told(self, was: Model, told: [NewFailures]) {
   expect told.all(failures => not failures.pages.is_empty())
   for page in was.pages() {
     for check in was.checks {
@@ -349,77 +228,27 @@ fn Trial.merge(edit self, picks: [u8], part: Int, only_on: Int?) {
   }
 }
 
-// This replaces any exception that's there, along with the faults that it named.
-fn Trial.make_exception(edit self, page: Int, part: Int, check: Int, outcome: Outcome, names: u8) {
-  @add([page, part], [check])
-  waives = @model.findings.keys().filter(id => (names >> (id % 8)) & 1 == 1)
-  made = Exception { outcome, reason: "It differs", waives: waives.map(id => FindingId(id)) }
-  if not @model.holds(page, part) {
-    expect @book.audit.make_exception(@spot(page, part, check), made) fails :gone
-    return
-  }
-
-  @book.audit.make_exception(@spot(page, part, check), made)
-  @model.exceptions[(page, part, check)] = outcome
-  @waive(page, part, check, waives)
-}
-
-fn Trial.waive(edit self, page: Int, part: Int, check: Int, waives: [Int]) {
-  @model.named.retain(((spot, _)) => spot != (page, part, check))
-  for id in waives { @model.named.add(((page, part, check), id)) }
-}
-
-fn Trial.remove_exception(edit self, n: u8) {
-  spots = @model.exceptions.keys()
-  (page, part, check) = spots.get(Int(n) % max(spots.size, 1)) else return
-  @book.audit.remove_exception(@spot(page, part, check))
-  @model.exceptions.swap_remove((page, part, check))
-  @waive(page, part, check, [])
-}
-
 fn Trial.claim_fix(edit self, id: Int) {
-  note = @new_note(id)
-  statement = Claim { day: january(note.day), note: "{note.serial}" }
-  if not @model.findings[id].is_open {
-    expect @book.claim_fix(FindingId(id), statement) fails :already_fixed
-    return
-  }
-
-  @book.claim_fix(FindingId(id), statement)
-  @model.findings[id].waiting = note
+  serial = @new_serial()
+  statement = Claim { day: january(@model.today), note: "{serial}" }
+  expect_same(@model.claim_fix(id, serial), () => @book.claim_fix(FindingId(id), statement))
 }
 
-fn Trial.read_csv(edit self, sheet: [(u8, Cell)]) {
-  numbers = sheet.map(((n, _)) => Int(n) % (@model.findings_logged + 1) + 1)
-  ids = numbers.map(number => @model.finding_numbered(number))
-  said = List.filled_by(sheet.size, at => (ids[at], sheet[at].1))
-  was = copy @model
-  var text = "Finding,Status,Note", changed = Set<FindingId>(), left_out = List<Int>()
-  for at, (_, cell) in sheet {
-    note = @new_note(ids[at] else numbers[at])
-    text.add("\nF{numbers[at]},{cell.words},{note.serial}")
-    id = ids[at] else {
-      left_out.push(at + 2)
-      continue
-    }
+fn Trial.drop_claim(edit self, id: Int) {
+  @model.drop_claim(id)
+  @book.drop_claim(FindingId(id))
+}
 
-    if cell == :blank { continue }
-    finding = was.findings[id]
-    is_disputed = said.any(other => other.0 == id and other.1 != :blank and other.1 != cell)
-    needs_retest = if cell == :fixed { finding.is_claimed() } else { not finding.is_open }
-    if cell == :other or is_disputed or needs_retest {
-      left_out.push(at + 2)
-    } else if finding.is_open
-        and finding.is_claimed() == (cell == :open)
-        and changed.add(FindingId(id)) {
-      @model.findings[id].waiting = if cell == :open { none } else { note }
-    }
-  }
+// `sheet` has a finding's number and a status for each row.
+fn Trial.read_csv(edit self, sheet: [(Int, Cell)]) {
+  written = sheet.map(((number, status)) => Row { number, status, serial: @new_serial() })
+  expected = @model.read_csv(written)
 
-  rows = read_rows(text)
+  lines = written.map(row => "\nF{row.number},{row.status.words},{row.serial}")
+  rows = read_rows("Finding,Status,Note{lines.join("")}")
   shown = preview(@book, rows)
-  expect Set.of(shown.changes.keys()) == changed
-  expect shown.left_out.map(it => it.row.line) == left_out
+  expect Set.of(shown.changes.keys().map(id => Int(id))) == expected.changed
+  expect shown.left_out.map(it => it.row.line) == expected.left_out
   take_statuses(edit @book, rows, shown, january(@model.today))
   expect preview(@book, rows).changes.is_empty()
 }
@@ -427,48 +256,29 @@ fn Trial.read_csv(edit self, sheet: [(u8, Cell)]) {
 fn Trial.retest(edit self, id: Int, page: Int?, is_fixed: Bool, passing: Set<Int>) {
   @add([], passing.keys())
   if page is some(part) { @add([part]) }
-  finding = copy @model.findings[id]
-  (note, day) = (@new_note(id), january(@model.today))
-  tried = page.map(part => @page(part))
-  pages = @model.pages_of(id)
-  if not (if page is some(part) { pages.has(part) } else { pages.is_empty() }) {
-    expect @book.retest(FindingId(id), tried, day, is_fixed) fails :not_there_today
-    return
-  }
+  serial = @new_serial()
+  (tried, day, checks) = (page.map(part => @page(part)), january(@model.today), @check_ids(passing))
+  expect_same(@model.retest(id, page, is_fixed, passing, serial), () => {
+    @book.retest(FindingId(id), tried, day, is_fixed, passing: checks, note: "{serial}")
+  })
+}
 
-  if is_fixed and finding.is_open and page is some(part) and not @model.closers_of(id).has(part) {
-    expect @book.retest(FindingId(id), tried, day, is_fixed) fails :differs_here
-    return
-  }
+fn check_set(checks: Checks) -> Set<Int> { Set.of(checks.map(check => Int(check))) }
 
-  if not is_fixed and not finding.is_open and @has_twin(Finding { ..finding, is_open: true }) {
-    expect @book.retest(FindingId(id), tried, day, is_fixed) fails :reopens_duplicate
-    return
-  }
+fn Trial.pick_finding(self, n: u8) -> Int? {
+  @model.findings.keys().get(Int(n) % max(@model.findings.size, 1))
+}
 
-  @book.retest(
-    FindingId(id),
-    tried,
-    day,
-    is_fixed,
-    passing: @check_ids(passing),
-    note: "{note.serial}",
-  )
-  @model.findings[id] = Finding {
-    ..finding,
-    is_open: not is_fixed,
-    waiting: none,
-    notes: finding.history() + [note],
-    failed_at_closing: @model.said_to_fail(id),
-  }
+fn Trial.pick_findings(self, picks: [u8]) -> List<Int> {
+  Set.of(picks.filter_map(n => @pick_finding(n))).keys().sorted()
+}
 
-  @model.last_retested_on = page
-  if finding.only_on is none and finding.is_open == is_fixed {
-    for check in finding.checks {
-      is_pass = passing.has(check) and not @model.is_blocked(finding.part, check)
-      @model.results[(finding.part, check)] = if is_pass { :passed } else { :untested }
-    }
-  }
+fn Trial.pick_by_bits(self, bits: u8) -> List<Int> {
+  @model.findings.keys().filter(id => (bits >> (id % 8)) & 1 == 1)
+}
+
+fn Trial.pick_rows(self, sheet: Sheet) -> List<(Int, Cell)> {
+  sheet.map(((n, status)) => (Int(n) % (@model.findings_logged + 1) + 1, status))
 }
 
 fn Trial.play(edit self, move: Move) {
@@ -496,32 +306,31 @@ fn Trial.play(edit self, move: Move) {
         retitle.map(it => Int(it)) else @model.findings[id].title,
       )
     }
-    :merge(picks, part, only_on) => @merge(picks, part, if is_page(part) { none } else { only_on })
+    :merge(picks, part, only_on) =>
+      @merge(@pick_findings(picks), part, if is_page(part) { none } else { only_on })
     :merge_into_first(picks) => {
       finding = copy @model.findings[@pick_finding(picks.first() else return) else return]
-      @merge(picks, finding.part, finding.only_on)
+      @merge(@pick_findings(picks), finding.part, finding.only_on)
     }
-    :withdraw(n) => {
-      id = @pick_finding(n) else return
-      @book.withdraw_finding(FindingId(id))
-      @model.findings.retain((other, _) => other != id)
-    }
+    :withdraw(n) => @withdraw(@pick_finding(n) else return)
     :make_exception(page, part, check, outcome, names) =>
-      @make_exception(page, part, check, outcome, names)
+      @make_exception(page, part, check, outcome, @pick_by_bits(names))
     :except_finding(n, page, at, outcome, names) => {
       finding = copy @model.findings[@pick_finding(n) else return]
       check = finding.checks.keys()[Int(at) % finding.checks.size]
-      if not is_page(finding.part) { @make_exception(page, finding.part, check, outcome, names) }
+      if not is_page(finding.part) {
+        @make_exception(page, finding.part, check, outcome, @pick_by_bits(names))
+      }
     }
-    :remove_exception(n) => @remove_exception(n)
+    :remove_exception(n) => {
+      spots = @model.exceptions.keys()
+      (page, part, check) = spots.get(Int(n) % max(spots.size, 1)) else return
+      @remove_exception(page, part, check)
+    }
     :set_clock(day) => @model.today = day
     :claim_fix(n) => @claim_fix(@pick_finding(n) else return)
-    :drop_claim(n) => {
-      id = @pick_finding(n) else return
-      @book.drop_claim(FindingId(id))
-      @model.findings[id].waiting = none
-    }
-    :read_csv(sheet) => @read_csv(sheet)
+    :drop_claim(n) => @drop_claim(@pick_finding(n) else return)
+    :read_csv(sheet) => @read_csv(@pick_rows(sheet))
     :retest(n, page, is_fixed, passing) =>
       @retest(@pick_finding(n) else return, page, is_fixed, check_set(passing))
   }
@@ -586,7 +395,7 @@ fn Trial.compare_findings(self) {
     }
 
     expect @book.status(id) == status
-    expect @book.claims.get(id)?.note == finding.waiting.map(note => "{note.serial}")
+    expect @book.claims.get(id)?.note == finding.waiting.map(it => "{it.serial}")
     @compare_history(id, finding)
     @compare_shown_pages(id, finding)
   }
@@ -623,7 +432,7 @@ fn Trial.compare_history(self, id: FindingId, finding: Finding) {
     }
 
     serial = words.to_int() else panic("each has its serial")
-    Note { serial, number: Int(entry.number), day: Int(entry.day().day) }
+    Entry { serial, number: Int(entry.number), day: Int(entry.day().day) }
   })
 
   if finding.other_numbers.is_empty() {
@@ -632,9 +441,9 @@ fn Trial.compare_history(self, id: FindingId, finding: Finding) {
   }
 
   // Those of one day and one number stay in the order in which they were recorded.
-  expect shown.map(note => note.day) == shown.map(note => note.day).sorted()
-  expect shown.sorted_by(note => (note.day, note.number))
-    == finding.history().sorted_by(note => (note.day, note.number, note.serial))
+  expect shown.map(it => it.day) == shown.map(it => it.day).sorted()
+  expect shown.sorted_by(it => (it.day, it.number))
+    == finding.history().sorted_by(it => (it.day, it.number, it.serial))
 }
 
 fn Trial.compare_gaps(self) {
@@ -726,7 +535,7 @@ test "a fixed fault's pages agree with the model, whatever happens afterwards" (
   }
 
   for (page, check) in [(4, 0), (4, 1), (5, 0)] {
-    trial.make_exception(page, 1, check, :passed, 0xff)
+    trial.make_exception(page, 1, check, :passed, [1, 2])
   }
 
   for id in [1, 2] { trial.retest(id, 3, true, Set()) }
@@ -747,11 +556,11 @@ test "files of statuses agree with the model, for merged, claimed and fixed faul
     trial.log(Finding { part: 3, checks: Set.of([0]), only_on: none, title })
   }
 
-  trial.merge([0, 1], 3, none)
+  trial.merge([1, 2], 3, none)
   trial.claim_fix(3)
   trial.retest(4, 3, true, Set())
   for sheet in sheets {
-    trial.read_csv(sheet)
+    trial.play(:read_csv(sheet))
     trial.compare_findings()
     trial.compare_verdicts()
   }
